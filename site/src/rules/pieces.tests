@@ -1,0 +1,17 @@
+import ./drawn { drawn }
+
+fn is_a_whole(picture: Str) -> Bool {
+  (grid, owners) = drawn(picture)
+  is_whole(grid, owners, 1)
+}
+
+expect is_a_whole("a a a")
+expect not is_a_whole("a b a")
+expect not is_a_whole("a . a")
+expect is_a_whole("b b b")
+
+test "a ring is one piece until it's cut twice" {
+  expect is_a_whole(" a a/a b a/ a a")
+  expect is_a_whole(" a a/b b a/ a a")
+  expect not is_a_whole(" a a/b b b/ a a")
+}
