@@ -1,0 +1,67 @@
+import ./drawn { cell_at, drawn }
+
+fn board_of(picture: Str) -> Board {
+  (grid, owners) = drawn(picture)
+  Board { grid, owners }
+}
+
+test "a hexagon on the border changes hands, and nothing else does" {
+  var board = board_of("a a b b")
+  board.trade(cell_at(0, 2), 2)
+  expect board == board_of("a b b b")
+}
+
+test "a province can't be cut at its neck, by a neighbor or by the sea" {
+  var board = board_of("a a a/ b b")
+  expect board.trade(cell_at(0, 2), 2) fails Refusal.would_split
+  expect board.trade(cell_at(0, 2), sea) fails Refusal.would_split
+  expect board == board_of("a a a/ b b")
+}
+
+test "a ring can be opened once, and not twice" {
+  var board = board_of(" a a/a b a/ a a")
+  board.trade(cell_at(1, 0), 2)
+  expect board.trade(cell_at(1, 4), 2) fails Refusal.would_split
+}
+
+test "a province can't take what it doesn't touch, what it has, or another's last hexagon" {
+  var board = board_of("a a b c")
+  expect board.trade(cell_at(0, 0), 2) fails Refusal.not_on_border
+  expect board.trade(cell_at(0, 0), 1) fails Refusal.owned_already
+  expect board.trade(cell_at(0, 4), 1) fails Refusal.last_hexagon
+}
+
+test "land rises from the sea as far as the rim" {
+  var board = board_of("a")
+  board.trade(cell_at(0, -2), 1)
+  expect board.trade(cell_at(0, -4), 1) fails Refusal.off_the_map
+}
+
+// Counts a province's pieces by where its cells are drawn, and not by their numbers.
+fn count_pieces(board: Board, province: Owner) -> Int {
+  var pieces = List<List<Int>>()
+  for cell, owner in board.owners {
+    if owner != province { continue }
+    var joined: List<Int> = [cell], apart = List<List<Int>>()
+    for piece in pieces {
+      is_near = piece.any(other => {
+        board.grid.center(other).distance_to(board.grid.center(cell)) < 1.1 * board.grid.spacing()
+      })
+
+      if is_near { joined.extend(piece) } else { apart.push(piece) }
+    }
+
+    pieces = apart + [joined]
+  }
+
+  pieces.size
+}
+
+test "after any trades, each province is drawn as one piece" (trades: List<(u8, u8, u8)>) {
+  var board = board_of("a a a b b/ a a b b b/a c c b b/ c c c c b")
+  for (row, place, taker) in trades {
+    cell = cell_at(row % 4, 2 * (place % 5) + row % 2)
+    board.trade(cell, taker % 4) catch _ { continue }
+    for province in 1..=3 { expect count_pieces(board, province) == 1 }
+  }
+}
