@@ -1,0 +1,29 @@
+fn at(x: F64, y: F64) -> Point { Point { x, y } }
+
+test "a stroke covers all that the brush passes over, and no more" {
+  var painting = Painting.blank()
+  painting.stroke(at(100.0, 300.0), at(500.0, 300.0), 20.0, 3)
+  for inside in [at(85.0, 300.0), at(300.0, 315.0), at(515.0, 300.0)] {
+    expect painting.owner_at(inside) == 3
+  }
+
+  for outside in [at(75.0, 300.0), at(300.0, 325.0), at(525.0, 300.0)] {
+    expect painting.owner_at(outside) == sea
+  }
+}
+
+test "a stroke that runs off the map leaves the rim as sea" {
+  var painting = Painting.blank()
+  painting.stroke(at(-500.0, 300.0), at(2000.0, 300.0), 5000.0, 1)
+  for cell, owner in painting.cells { expect (owner == 1) == sheet.is_inside_rim(cell) }
+}
+
+test "a fill changes one patch, and not another of the same color" {
+  var painting = Painting.blank()
+  painting.stroke(at(100.0, 100.0), at(100.0, 100.0), 30.0, 1)
+  painting.stroke(at(400.0, 100.0), at(400.0, 100.0), 30.0, 1)
+  painting.fill(at(100.0, 100.0), 2)
+  expect painting.owner_at(at(120.0, 100.0)) == 2
+  expect painting.owner_at(at(400.0, 100.0)) == 1
+  expect painting.owner_at(at(250.0, 100.0)) == sea
+}

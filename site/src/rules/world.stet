@@ -1,0 +1,91 @@
+// All that a worldbuilder makes. It's one value, so that it can be saved and undone.
+import json { Json }
+import ./painting { Painting }
+import ./pieces { Owner, max_provinces, sea }
+
+pub const fewest_hexagons = 50
+pub const most_hexagons = 1500
+
+pub type Total = Int where fewest_hexagons <= it <= most_hexagons
+pub type ProvinceId = Int where 1 <= it <= max_provinces
+
+pub type People = Int
+  where 0 <= it <= 100_000_000_000, "Enter a whole number from 0 to 100 billion."
+
+pub type Figure = F64 where 0.0 <= it <= 1_000_000_000.0, "Enter a number from 0 to a billion."
+
+// A color is saved as 0xRRGGBB.
+pub type Pigment = Int where 0 <= it <= 0xffffff
+
+pub data Province { key id: ProvinceId, name: Text, color: Pigment, people: People, figure: Figure }
+
+pub type World {
+  pub painting: Painting = Painting.blank(),
+  pub readonly provinces: List<Province> = [],
+  pub total: Total = 600,
+  pub figure_name: Text = "Harvest per person",
+}
+  // allow(slow-guard): There are only 24 ids, so a long list fails by its 25th province.
+  claim every i in 0..@provinces.size {
+    every j in 0..i { @provinces[i].id != @provinces[j].id }
+  }
+
+pub Province is Json
+pub World is Json
+
+const pigments: [Pigment; max_provinces] = [
+  0xe0654f, 0xe9c46a, 0x5aa9a0, 0x8f7fc9, 0x8fb866, 0xe8955a, 0x6a9bd1, 0xd583a6, 0xb9c7cf,
+  0xb08a5e, 0x4f9668, 0xc4a5e0, 0x86d0dc, 0xb85573, 0xc9cf6b, 0x6674c0, 0xf0b5a0, 0x8a9a8c,
+  0xd19b32, 0x9ed8b0, 0xa560b0, 0x3f8aa8, 0xe6dcc0, 0xa85a3c,
+]
+
+// The color that a province starts with.
+pub fn pigment_for(id: ProvinceId) -> Pigment { pigments[id - 1] }
+
+// A world that's all sea.
+pub fn World.new() -> World { World {} }
+
+pub fn World.province(self, id: Owner) -> read Province? {
+  @provinces.first_where(it => it.id == id)
+}
+
+// Returns none if the world is full.
+pub fn World.add_province(edit self, name: Str) -> ProvinceId? {
+  for id in 1..=max_provinces {
+    if @provinces.any(province => province.id == id) { continue }
+    @provinces.push(Province { id, name, color: pigment_for(id), people: 100_000, figure: 1.0 })
+    return id
+  }
+
+  none
+}
+
+// Replaces the province that has the same id.
+pub fn World.update_province(edit self, province: Province) {
+  if @provinces.find_where(it => it.id == province.id) is some(at) { @provinces[at] = province }
+}
+
+pub fn World.remove_province(edit self, id: ProvinceId) {
+  @provinces.retain(province => province.id != id)
+  @painting.sink(id)
+}
+
+// Each owner's people, by its id. A province that hasn't been painted has no share of the map, so
+// its people aren't counted.
+pub fn World.census(self) -> List<Size> {
+  claim result.size == max_provinces + 1 and result[sea] == 0
+  claim every province in @provinces {
+    result[province.id] == if @painting.cells.has(province.id) { province.people } else { 0 }
+  }
+
+  claim every id in 1..=max_provinces {
+    result[id] == 0 or any province in @provinces { province.id == id }
+  }
+
+  var people = List.filled(max_provinces + 1, Size(0))
+  for province in @provinces {
+    if @painting.cells.has(province.id) { people[province.id] = province.people }
+  }
+
+  people
+}

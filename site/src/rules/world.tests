@@ -1,0 +1,34 @@
+import json
+import ./point { Point }
+
+fn two_provinces() -> World {
+  var world = World { painting: Painting.of(point => if point.x < 300.0 { 1 } else { 2 }) }
+  for name in ["West", "East"] { _ = world.add_province(name) }
+  world
+}
+
+test "a province that's removed sinks, and its id is used again" {
+  var world = two_provinces()
+  world.remove_province(1)
+  expect world.painting.owner_at(Point { x: 100.0, y: 100.0 }) == sea
+  expect world.painting.owner_at(Point { x: 500.0, y: 100.0 }) == 2
+  expect world.add_province("New") == 1
+}
+
+test "a world has room for 24 provinces" {
+  var world = World {}
+  for id in 1..=24 { expect world.add_province("Another") == id }
+  expect world.add_province("One more") is none
+}
+
+test "only painted provinces are counted" {
+  var world = two_provinces()
+  _ = world.add_province("Nowhere")
+  expect world.census()[..4] == [0, 100_000, 100_000, 0]
+}
+
+test "a world reads back as it was saved" {
+  expect json.try_decode<World>(json.encode(two_provinces())) == two_provinces()
+}
+
+expect json.try_decode<World>(`{"painting": {"cells": [1, 2]}}`) is none
