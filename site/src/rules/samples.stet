@@ -1,0 +1,78 @@
+// Worlds to start from.
+import math { pi }
+import random
+import ./point { Point, map_height, map_middle, map_width }
+import ./terrain { Site, paint_sites }
+import ./world { Figure, People, Province, World }
+
+table Sample | title: Str      | x: F64 | y: F64 | reach: F64 | people: People | harvest: Figure {
+  frostmark  | "Frostmark"     | 330.0  | 160.0  | 66.0       | 140_000        | 2.2
+  highpeaks  | "The Horns"     | 490.0  | 165.0  | 58.0       | 90_000         | 1.4
+  desert     | "Glass Desert"  | 660.0  | 275.0  | 112.0      | 60_000         | 0.6
+  wood       | "Elderwood"     | 225.0  | 290.0  | 62.0       | 310_000        | 4.1
+  vale       | "Barleyvale"    | 385.0  | 305.0  | 62.0       | 720_000        | 9.5
+  capital    | "Crownhold"     | 487.0  | 365.0  | 36.0       | 1_450_000      | 1.8
+  downs      | "Amber Downs"   | 375.0  | 450.0  | 52.0       | 540_000        | 6.8
+  port       | "Port Lantern"  | 268.0  | 415.0  | 24.0       | 880_000        | 1.1
+  fen        | "Reedmere"      | 545.0  | 470.0  | 52.0       | 380_000        | 5.2
+  coast      | "Saffron Coast" | 690.0  | 455.0  | 46.0       | 610_000        | 3.4
+  isle       | "Gull Isle"     | 140.0  | 545.0  | 12.0       | 120_000        | 2.7
+}
+
+// The world that a first visit shows.
+pub fn ember_coast() -> World {
+  var world = World()
+  sites = Sample.all.map(it => Site { at: Point { x: it.x, y: it.y }, reach: it.reach })
+  world.painting = paint_sites(sites, 3)
+  for sample in Sample.all {
+    settle(edit world, sample.title, sample.people, sample.harvest)
+  }
+
+  world
+}
+
+fn settle(edit world: World, name: Str, people: People, figure: Figure) {
+  id = world.add_province(name) else panic("a sample has too many provinces")
+  province = copy (world.province(id) else panic("the province was just added"))
+  world.update_province(Province { ..province, people, figure })
+}
+
+const name_starts = [
+  "Ash", "Bram", "Cinder", "Dun", "Ever", "Fal", "Gale", "Hazel", "Iron", "Kings", "Lark", "Moss",
+  "Nor", "Oak", "Raven", "Salt", "Thorn", "Wyn",
+]
+
+const name_ends = ["mark", "dale", "wick", "moor", "haven", "reach", "fell", "ford", "holm", "mere"]
+
+// The same seed always gives the same world. Small provinces tend to be the crowded ones.
+pub fn random_world(seed: Int) -> World {
+  var rng = random.new(seed), world = World()
+  sites = scatter_sites(edit rng)
+  world.painting = paint_sites(sites, rng.below(1000))
+  for index, start in rng.sample(name_starts, sites.size) {
+    thousands = (0.4 + 1.6 * rng.float()) * 900_000.0 / sites[index].reach.powi(2)
+    people = People(thousands.to_int_clamped(10, 2500) * 1000)
+    harvest = Figure(F64(5 + rng.below(90)) / 10.0)
+    settle(edit world, "{start}{name_ends[rng.below(name_ends.size)]}", people, harvest)
+  }
+
+  world
+}
+
+// Sets each site against an earlier one, where there's room for it.
+fn scatter_sites(edit rng: random.Rng) -> List<Site> {
+  wanted = 9 + rng.below(7)
+  var sites: List<Site> = [Site { at: map_middle, reach: 55.0 }]
+  for _ in 0..500 {
+    (beside, reach) = (sites[rng.below(sites.size)], 24.0 + 66.0 * rng.float())
+    angle = 2.0 * pi * rng.float()
+    at = beside.at + Point { x: angle.cos(), y: angle.sin() } * (beside.reach + reach + 8.0)
+    margin = reach + 75.0
+    fits = margin < at.x < map_width - margin
+      and margin < at.y < map_height - margin
+      and sites.all(other => other.at.distance_to(at) > other.reach + reach)
+    if fits and sites.size < wanted { sites.push(Site { at, reach }) }
+  }
+
+  sites
+}

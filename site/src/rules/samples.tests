@@ -1,0 +1,13 @@
+test "every province of the first world is painted and peopled" {
+  world = ember_coast()
+  expect world.provinces.size == 11 and world.census().sum() == 5_300_000
+}
+
+test "every province of a random world is painted, and has a name of its own" {
+  world = random_world(each(0..6))
+  census = world.census()
+  expect world.provinces.size >= 5 and world.provinces.all(province => census[province.id] > 0)
+  expect Set.of(world.provinces.map(province => province.name)).size == world.provinces.size
+}
+
+expect random_world(1) == random_world(1) and random_world(1) != random_world(2)

@@ -1,0 +1,51 @@
+// Paints a natural-looking map from a few circles.
+import ./painting { Painting }
+import ./pieces { Owner, sea }
+import ./point { Point }
+
+// A province claims the land within about `reach` of its site.
+pub data Site { at: Point, reach: F64 }
+
+// The first site is province 1. Noise bends the circles into coasts and borders.
+pub fn paint_sites(sites: [Site], seed: Int) -> Painting {
+  Painting.of(point => {
+    bend = Point { x: rough_noise(point, seed), y: rough_noise(point, seed + 1) }
+    owner_near(sites, point + bend * 44.0)
+  })
+}
+
+fn owner_near(sites: [Site], point: Point) -> Owner {
+  var owner = sea, deepest = 0.0
+  for index, site in sites {
+    // Land reaches a little past each circle, which closes the gaps between them.
+    depth = site.reach + 26.0 - point.distance_to(site.at)
+    if depth > deepest { (owner, deepest) = (Owner(index + 1), depth) }
+  }
+
+  owner
+}
+
+// Large bays, with smaller coves in them.
+fn rough_noise(point: Point, seed: Int) -> F64 {
+  noise(point / 130.0, seed)
+    + 0.5 * noise(point / 52.0, seed + 10)
+    + 0.2 * noise(point / 21.0, seed + 20)
+}
+
+// A smooth surface between -1 and 1, with a hill or a hollow about every unit.
+fn noise(point: Point, seed: Int) -> F64 {
+  (left, top) = (point.x.floor(), point.y.floor())
+  (across, down) = (smooth(point.x - left), smooth(point.y - top))
+  upper = mix(scatter(left, top, seed), scatter(left + 1.0, top, seed), across)
+  lower = mix(scatter(left, top + 1.0, seed), scatter(left + 1.0, top + 1.0, seed), across)
+  mix(upper, lower, down)
+}
+
+// A number between -1 and 1 that looks random, and is always the same for the same arguments.
+fn scatter(x: F64, y: F64, seed: Int) -> F64 {
+  wave = (x * 127.1 + y * 311.7 + F64(seed) * 74.7).sin() * 43758.5453
+  (wave - wave.floor()) * 2.0 - 1.0
+}
+
+fn smooth(part: F64) -> F64 { part * part * (3.0 - 2.0 * part) }
+fn mix(from: F64, to: F64, part: F64) -> F64 { from + (to - from) * part }
