@@ -1,0 +1,46 @@
+import ./survey { holdings, owner_count }
+
+fn cracked(painting: Painting, people: [Size], total: Total) -> Board {
+  census = [Size(0)] + people + List.filled(owner_count - 1 - people.size, Size(0))
+  crack(painting, Swell(painting, census), total)
+}
+
+fn is_near(point: Point, x: F64, y: F64, radius: F64) -> Bool {
+  point.distance_to(Point { x, y }) < radius
+}
+
+test "two equal halves get about half of the hexagons each, on their own sides" {
+  halves = Painting.of(point => {
+    if not is_near(point, 480.0, 330.0, 250.0) { sea } else if point.x < 480.0 { 1 } else { 2 }
+  })
+
+  board = cracked(halves, [500, 500], 400)
+  for id in 1..=2 { expect (holdings(board.owners)[id] - 200).abs() < 20 }
+  for cell, owner in board.owners {
+    if owner != sea {
+      expect (board.grid.center(cell).x - 480.0) * (F64(owner) - 1.5) > -3.0
+    }
+  }
+}
+
+test "specks that lie under the same hexagon get one each" {
+  specks = Painting.of(point => {
+    if not is_near(point, 480.0, 330.0, 10.0) { sea } else if point.x < 480.0 { 1 } else { 2 }
+  })
+
+  expect holdings(cracked(specks, [1, 1], 50).owners)[1..3] == [1, 1]
+}
+
+test "a province that's painted in two pieces gathers on the roomier one" {
+  islands = Painting.of(point => {
+    if is_near(point, 150.0, 200.0, 60.0) or is_near(point, 650.0, 330.0, 200.0) { 1 } else { sea }
+  })
+
+  board = cracked(islands, [1], 300)
+  for cell, owner in board.owners { expect owner == sea or board.grid.center(cell).x > 400.0 }
+}
+
+test "there's room for every hexagon, even if the whole sheet is land" {
+  total = each(50, 51, 200, 1500)
+  expect room_in(grid_for(Painting.of(_ => 1), total)) > total
+}
