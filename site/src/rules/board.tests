@@ -1,9 +1,4 @@
-import ./drawn { cell_at, drawn }
-
-fn board_of(picture: Str) -> Board {
-  (grid, owners) = drawn(picture)
-  Board { grid, owners }
-}
+import ./drawn { board_of, cell_at }
 
 test "a hexagon on the border changes hands, and nothing else does" {
   var board = board_of("a a b b")

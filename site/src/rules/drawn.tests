@@ -1,4 +1,5 @@
 // Lets tests draw a small map as text.
+import ./board { Board }
 import ./grid { Grid }
 import ./pieces { Owner, sea }
 
@@ -20,4 +21,20 @@ pub fn drawn(picture: Str) -> (Grid, List<Owner>) {
   }
 
   (small_grid, owners)
+}
+
+// Builds a picture's board by its own rules, so each province has to be drawn in one piece.
+pub fn board_of(picture: Str) -> Board {
+  (grid, owners) = drawn(picture)
+  var board = Board(grid)
+  for _ in 0..picture.size {
+    for cell, owner in owners {
+      if board.owners[cell] == owner { continue }
+      if not board.owners.has(owner) { board.found(owner, cell) }
+      if board.owners[cell] == sea and board.borders_on(cell, owner) { board.trade(cell, owner) }
+    }
+  }
+
+  expect board.owners == owners
+  board
 }

@@ -1,0 +1,143 @@
+// Finds the best hexagon for one owner to pass to another. Nothing here is trusted: it only makes
+// offers, and the board refuses any that would break a rule.
+import ./board { Board }
+import ./borders { Borders }
+import ./pieces { Owner, sea }
+import ./point { Point }
+import ./survey { centroids, holdings, owner_count }
+
+pub data Trade { cell: Size, taker: Owner }
+
+// What it costs to differ from the painted map. Losing a neighbor is the worst.
+pub const lost_border_harm = 4
+const other_harm = 1
+
+pub type Market {
+  pub readonly board: Board,
+  pub readonly painted: Borders,
+  pub readonly borders: Borders,
+  // How many cells each owner has beyond its goal. The sea's makes these add up to zero.
+  pub readonly surplus: List<Int>,
+  pub readonly trades: List<Trade> = [],
+  middles: List<Point>,
+  radii: List<F64>,
+}
+
+pub fn Market.new(take board: Board, take painted: Borders, targets: [Size]) -> Market {
+  held = holdings(board.owners)
+
+  // A province keeps its last hexagon, even if its target is none.
+  var surplus = List.filled_by(owner_count, id => {
+    if id == sea or held[id] == 0 { 0 } else { Int(held[id]) - max(targets[id], 1) }
+  })
+
+  surplus[sea] = -surplus.sum()
+  Market {
+    borders: Borders.of(board.grid, board.owners),
+    middles: centroids(board.grid, board.owners),
+    radii: targets.map(target => (F64(max(target, 1)) / 3.0).sqrt() * board.grid.spacing()),
+    board,
+    painted,
+    surplus,
+  }
+}
+
+// Makes the cheapest trade that the board allows, of those that do no more than `most_harm`.
+pub fn Market.pass(edit self, giver: Owner, taker: Owner, most_harm: Int) -> Bool {
+  offers = @frontier(giver, taker).filter_map(cell => {
+    harm = @harm(cell, taker)
+    if harm > most_harm { none } else { (10.0 * F64(harm) + @ugliness(cell, taker), cell) }
+  })
+
+  for (_, cell) in offers.sorted_by(offer => offer.0) {
+    if @try_trade(cell, taker) { return true }
+  }
+
+  false
+}
+
+pub fn Market.try_trade(edit self, cell: Size, taker: Owner) -> Bool {
+  giver = @board.owners[cell]
+  @board.trade(cell, taker) catch _ { return false }
+  @borders.follow_trade(@ring(cell), giver, taker)
+  @surplus[giver] -= 1
+  @surplus[taker] += 1
+  @trades.push(Trade { cell, taker })
+  true
+}
+
+// The giver's cells that touch the taker. They're found from the land, since the sea is large.
+pub fn Market.frontier(self, giver: Owner, taker: Owner) -> List<Size> {
+  (grid, owners) = (@board.grid, @board.owners)
+  var cells = List<Size>()
+  for cell, owner in owners {
+    if giver != sea {
+      if owner == giver and @board.borders_on(cell, taker) { cells.push(cell) }
+    } else if owner == taker {
+      for side in 0..6 {
+        next = grid.neighbor(cell, side)
+        if owners[next] == sea and grid.is_inside_rim(next) { cells.push_unique(Size(next)) }
+      }
+    }
+  }
+
+  cells
+}
+
+// The owners of the six cells round this one.
+pub fn Market.ring(self, cell: Size) -> List<Owner> {
+  List.filled_by(6, side => @board.owners[@board.grid.neighbor(cell, side)])
+}
+
+// How much further a trade takes the borders from those that were painted. It's less than zero if
+// the trade mends one.
+pub fn Market.harm(self, cell: Size, taker: Owner) -> Int {
+  (giver, ring) = (@board.owners[cell], @ring(cell))
+  var harm = @border_harm(giver, taker, sides_of(ring, giver) - sides_of(ring, taker))
+  for side, other in ring {
+    if other == giver or other == taker or ring[..side].has(other) { continue }
+    harm += @border_harm(giver, other, -sides_of(ring, other))
+    harm += @border_harm(taker, other, sides_of(ring, other))
+  }
+
+  harm
+}
+
+fn Market.border_harm(self, a: Owner, b: Owner, change: Int) -> Int {
+  length = @borders.length(a, b)
+  @flaw(a, b, length + change > 0) - @flaw(a, b, length > 0)
+}
+
+fn Market.flaw(self, a: Owner, b: Owner, are_neighbors: Bool) -> Int {
+  if are_neighbors == @painted.are_neighbors(a, b) { return 0 }
+  if are_neighbors or a == sea or b == sea { other_harm } else { lost_border_harm }
+}
+
+// A good trade shortens the border, and moves a cell from the giver's outskirts to near the taker's
+// middle. A bad one pinches the giver, or closes the taker round someone else.
+fn Market.ugliness(self, cell: Size, taker: Owner) -> F64 {
+  (giver, ring) = (@board.owners[cell], @ring(cell))
+  longer = sides_of(ring, giver) - sides_of(ring, taker)
+  pinches = max(count_runs(ring, giver) - 1, 0) + count_runs(ring, taker) - 1
+  0.5 * F64(longer)
+    + 6.0 * F64(pinches)
+    + 2.5 * (@remoteness(cell, taker) - @remoteness(cell, giver))
+}
+
+// This is 1 at the edge of a round province that has reached its target.
+fn Market.remoteness(self, cell: Size, owner: Owner) -> F64 {
+  if owner == sea { return 0.0 }
+  @board.grid.center(cell).distance_to(@middles[owner]) / @radii[owner]
+}
+
+fn sides_of(ring: [Owner], owner: Owner) -> Int { ring.count(it => it == owner) }
+
+// How many separate stretches of a ring an owner has.
+fn count_runs(ring: [Owner], owner: Owner) -> Int {
+  var runs = 0
+  for side, it in ring {
+    if it == owner and ring[(side + 1) % 6] != owner { runs += 1 }
+  }
+
+  runs
+}
