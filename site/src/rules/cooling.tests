@@ -1,0 +1,56 @@
+import ./pieces { max_provinces, sea }
+import ./point { Point }
+import ./samples { ember_coast, random_world }
+import ./survey { holdings }
+import ./world { World }
+
+fn cooled(world: World, total: Total) -> Cooling {
+  cool(world.painting, world.census(), total) else panic("nobody lives there")
+}
+
+fn expect_targets_met(cooling: Cooling) {
+  expect holdings(cooling.settled.owners)[1..] == cooling.targets[1..]
+}
+
+test "every province of the first world meets its target" {
+  expect_targets_met(cooled(ember_coast(), each(150, 600, 1500)))
+}
+
+test "so does every province of a random world" {
+  expect_targets_met(cooled(random_world(each(1..9)), 400))
+}
+
+test "replaying the trades leads from the cracked map to the settled one" {
+  cooling = cooled(ember_coast(), 300)
+  expect cooling.owners_after(0) == cooling.cracked.owners
+  expect cooling.owners_after(cooling.trades.size) == cooling.settled.owners
+}
+
+test "a map that nobody lives on isn't cooled" {
+  expect cool(ember_coast().painting, World().census(), 600) is none
+}
+
+data Scribble { province: u8, from: (u8, u8), to: (u8, u8), radius: u8 }
+
+fn place(spot: (u8, u8)) -> Point { Point { x: F64(spot.0) * 3.8, y: F64(spot.1) * 2.6 } }
+
+test "any scribble cools, and just the painted provinces are on the board" (
+  scribbles: List<Scribble>,
+  people: [u32; 6],
+  extra: u8,
+) {
+  set_time_limit(120s)
+  var painting = Painting.blank()
+  for it in scribbles {
+    painting.stroke(place(it.from), place(it.to), 4.0 + F64(it.radius), it.province % 7)
+  }
+
+  census = List.filled_by(max_provinces + 1, id => {
+    if id != sea and painting.cells.has(id) { Size(people[id - 1]) } else { 0 }
+  })
+
+  cooling = cool(painting, census, 50 + Int(extra)) else return
+  for id in 1..=max_provinces {
+    expect cooling.settled.owners.has(id) == painting.cells.has(id)
+  }
+}
