@@ -5,6 +5,7 @@ import ./board { Board }
 import ./borders { Borders }
 import ./crack { crack }
 import ./market { Market, Trade }
+import ./mending { mend }
 import ./painting { Painting, sheet }
 import ./pieces { Owner }
 import ./swell { Swell }
@@ -32,6 +33,7 @@ pub fn cool(painting: Painting, people: [Size], total: Total) -> Cooling? {
   cracked = crack(painting, swell, total)
   var market = Market(cracked, Borders.of(sheet, painting.cells), targets)
   settle(edit market)
+  mend(edit market)
   Cooling {
     targets,
     swell,
