@@ -62,12 +62,10 @@ pub fn Board.trade(edit self, cell: Size, taker: Owner) fails Refusal {
   if owner == taker { fail Refusal.owned_already }
   if not @borders_on(cell, taker) { fail Refusal.not_on_border }
 
-  var owners = copy @owners
-  owners[cell] = taker
-  if owner != sea {
-    if not owners.has(owner) { fail Refusal.last_hexagon }
-    if not is_whole(@grid, owners, owner) { fail Refusal.would_split }
-  }
-
-  @owners = owners
+  @owners[cell] = taker
+  if owner == sea { return }
+  is_left = @owners.has(owner)
+  if is_left and is_whole(@grid, @owners, owner) { return }
+  @owners[cell] = owner
+  fail if is_left { Refusal.would_split } else { Refusal.last_hexagon }
 }
