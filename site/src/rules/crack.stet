@@ -34,6 +34,8 @@ pub fn crack(painting: Painting, swell: Swell, total: Total) -> Board {
   var board = Board(grid)
   for id, heart in hearts(sheet, painting.cells) {
     cell = heart else continue
+
+    // allow(slow-guard): It runs once for each province.
     board.found(Owner(id), nearest_free_cell(board, swell.carry(sheet.center(cell))))
   }
 

@@ -6,17 +6,17 @@ import ./terrain { Site, paint_sites }
 import ./world { Figure, People, Province, World }
 
 table Sample | title: Str      | x: F64 | y: F64 | reach: F64 | people: People | harvest: Figure {
-  frostmark  | "Frostmark"     | 330.0  | 160.0  | 66.0       | 140_000        | 2.2
-  highpeaks  | "The Horns"     | 490.0  | 165.0  | 58.0       | 90_000         | 1.4
-  desert     | "Glass Desert"  | 660.0  | 275.0  | 112.0      | 60_000         | 0.6
-  wood       | "Elderwood"     | 225.0  | 290.0  | 62.0       | 310_000        | 4.1
+  capital    | "Crownhold"     | 487.0  | 355.0  | 40.0       | 1_450_000      | 1.8
   vale       | "Barleyvale"    | 385.0  | 305.0  | 62.0       | 720_000        | 9.5
-  capital    | "Crownhold"     | 487.0  | 365.0  | 36.0       | 1_450_000      | 1.8
-  downs      | "Amber Downs"   | 375.0  | 450.0  | 52.0       | 540_000        | 6.8
-  port       | "Port Lantern"  | 268.0  | 415.0  | 24.0       | 880_000        | 1.1
-  fen        | "Reedmere"      | 545.0  | 470.0  | 52.0       | 380_000        | 5.2
-  coast      | "Saffron Coast" | 690.0  | 455.0  | 46.0       | 610_000        | 3.4
-  isle       | "Gull Isle"     | 140.0  | 545.0  | 12.0       | 120_000        | 2.7
+  fen        | "Reedmere"      | 520.0  | 495.0  | 52.0       | 380_000        | 3.2
+  peaks      | "The Horns"     | 500.0  | 195.0  | 56.0       | 90_000         | 1.4
+  downs      | "Clover Downs"  | 385.0  | 450.0  | 56.0       | 540_000        | 4.4
+  coast      | "Saffron Coast" | 775.0  | 490.0  | 52.0       | 610_000        | 2.4
+  port       | "Port Lantern"  | 272.0  | 430.0  | 30.0       | 880_000        | 1.1
+  isle       | "Gull Isle"     | 135.0  | 560.0  | 14.0       | 120_000        | 2.7
+  north      | "Frostmark"     | 300.0  | 150.0  | 66.0       | 140_000        | 2.2
+  desert     | "Glass Desert"  | 675.0  | 290.0  | 116.0      | 60_000         | 0.6
+  wood       | "Elderwood"     | 205.0  | 305.0  | 66.0       | 310_000        | 5.6
 }
 
 // The world that a first visit shows.

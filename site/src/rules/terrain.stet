@@ -10,19 +10,20 @@ pub data Site { at: Point, reach: F64 }
 pub fn paint_sites(sites: [Site], seed: Int) -> Painting {
   Painting.of(point => {
     bend = Point { x: rough_noise(point, seed), y: rough_noise(point, seed + 1) }
-    owner_near(sites, point + bend * 44.0)
+    owner_near(sites, point + bend * 40.0, 0.5 + 0.3 * rough_noise(point * 2.2, seed + 2))
   })
 }
 
-fn owner_near(sites: [Site], point: Point) -> Owner {
-  var owner = sea, deepest = 0.0
+// Each site raises the ground round it. Where two meet their slopes add up, which closes the gap.
+fn owner_near(sites: [Site], point: Point, sea_level: F64) -> Owner {
+  var owner = sea, highest = 0.0, ground = 0.0
   for index, site in sites {
-    // Land reaches a little past each circle, which closes the gaps between them.
-    depth = site.reach + 26.0 - point.distance_to(site.at)
-    if depth > deepest { (owner, deepest) = (Owner(index + 1), depth) }
+    height = ((site.reach - point.distance_to(site.at)) / 30.0).exp()
+    ground += height
+    if height > highest { (owner, highest) = (Owner(index + 1), height) }
   }
 
-  owner
+  if ground > max(sea_level, 0.2) { owner } else { sea }
 }
 
 // Large bays, with smaller coves in them.

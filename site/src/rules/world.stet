@@ -1,4 +1,5 @@
 // All that a worldbuilder makes. It's one value, so that it can be saved and undone.
+import colors { Color }
 import json { Json }
 import ./painting { Painting }
 import ./pieces { Owner, max_provinces, sea }
@@ -14,10 +15,7 @@ pub type People = Int
 
 pub type Figure = F64 where 0.0 <= it <= 1_000_000_000.0, "Enter a number from 0 to a billion."
 
-// A color is saved as 0xRRGGBB.
-pub type Pigment = Int where 0 <= it <= 0xffffff
-
-pub data Province { key id: ProvinceId, name: Text, color: Pigment, people: People, figure: Figure }
+pub data Province { key id: ProvinceId, name: Text, color: Color, people: People, figure: Figure }
 
 pub type World {
   pub painting: Painting = Painting.blank(),
@@ -33,14 +31,17 @@ pub type World {
 pub Province is Json
 pub World is Json
 
-const pigments: [Pigment; max_provinces] = [
+const pigments: [u32; max_provinces] = [
   0xe0654f, 0xe9c46a, 0x5aa9a0, 0x8f7fc9, 0x8fb866, 0xe8955a, 0x6a9bd1, 0xd583a6, 0xb9c7cf,
   0xb08a5e, 0x4f9668, 0xc4a5e0, 0x86d0dc, 0xb85573, 0xc9cf6b, 0x6674c0, 0xf0b5a0, 0x8a9a8c,
   0xd19b32, 0x9ed8b0, 0xa560b0, 0x3f8aa8, 0xe6dcc0, 0xa85a3c,
 ]
 
 // The color that a province starts with.
-pub fn pigment_for(id: ProvinceId) -> Pigment { pigments[id - 1] }
+fn color_for(id: ProvinceId) -> Color {
+  pigment = pigments[id - 1]
+  colors.rgb(u8.wrap(pigment >> 16), u8.wrap(pigment >> 8), u8.wrap(pigment))
+}
 
 // A world that's all sea.
 pub fn World.new() -> World { World {} }
@@ -53,7 +54,7 @@ pub fn World.province(self, id: Owner) -> read Province? {
 pub fn World.add_province(edit self, name: Str) -> ProvinceId? {
   for id in 1..=max_provinces {
     if @provinces.any(province => province.id == id) { continue }
-    @provinces.push(Province { id, name, color: pigment_for(id), people: 100_000, figure: 1.0 })
+    @provinces.push(Province { id, name, color: color_for(id), people: 100_000, figure: 1.0 })
     return id
   }
 
