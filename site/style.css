@@ -24,4 +24,16 @@
 
 .masthead h1 { margin: 0; font-size: 1.35rem; font-weight: 600 }
 
-.stage { background: radial-gradient(ellipse at 50% 45%, #16303d, var(--sea) 75%) }
+.stage {
+  display: grid;
+  grid-template: minmax(0, 1fr) auto auto / minmax(0, 1fr);
+  background: radial-gradient(ellipse at 50% 45%, #16303d, var(--sea) 75%);
+}
+
+.caption {
+  margin: 0;
+  padding: 0.3rem 1rem 0.7rem;
+  font: italic 1.15rem var(--font-heading);
+  text-align: center;
+  color: #d9cfc0;
+}

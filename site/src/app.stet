@@ -1,8 +1,14 @@
+import ./state/player
 import ./views/map { MapView }
+import ./views/transport { Transport }
 
 view Page() {
   <div class="app dark">
     <header class="masthead"><h1>"The Map Cracks Into Hexagons"</h1></header>
-    <main class="stage"><MapView/></main>
+    <main class="stage">
+      <MapView/>
+      <p class="caption">{player.stage.caption}</p>
+      <Transport/>
+    </main>
   </div>
 }

@@ -12,3 +12,11 @@
   stroke-linejoin: round;
   paint-order: stroke;
 }
+
+.graticule { fill: none; stroke: #9fd3e6; stroke-opacity: 0.09; stroke-width: 0.8 }
+
+.halo { fill: none; stroke-linejoin: round }
+
+.hexagon { stroke-linejoin: round }
+
+.rim { fill: none; stroke-width: 2.4; stroke-linecap: round }

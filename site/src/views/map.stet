@@ -1,28 +1,56 @@
 // The map.
-import /site/src/drawing/labels { Label, spread_out }
-import /site/src/drawing/outline { polygon, trace_outlines }
-import /site/src/rules/painting { sheet }
+import /site/src/drawing/tints { crust, ember, mix, shallows }
 import /site/src/rules/point { map_height, map_width }
-import /site/src/rules/survey { hearts }
 import /site/src/state/atlas
+import /site/src/state/player
+import /site/src/state/scene
 
 pub view MapView() {
-  live outlines = trace_outlines(sheet, atlas.world.painting.cells)
-  live heart_cells = hearts(sheet, atlas.world.painting.cells)
-  live labels = spread_out(atlas.world.provinces.filter_map(it => {
-    Label { owner: it.id, name: it.name, at: sheet.center(try @heart_cells[it.id]) }
-  }))
-
   <svg class="map" viewBox="0 0 {map_width} {map_height}" role="img" aria-label="The map">
+    <path class="graticule" d={scene.grid_lines}/>
+    if player.progress.melt_left() > 0.0 { <Land/> }
+    if player.owners is not none { <Hexagons/> }
+    <Labels/>
+  </svg>
+}
+
+view Land() {
+  <g opacity={player.progress.melt_left()}>
+    <Halo path={scene.lands.join("")} heat={player.progress.glow()}/>
     for province in atlas.world.provinces {
       <path
         class="land"
-        fill="{province.color}"
-        d={@outlines.filter(it => it.owner == province.id).map(it => polygon(it.points)).join("")}
+        data-province={province.id}
+        fill="{scene.land_color(province)}"
+        d={scene.lands[province.id]}
       />
     }
-    for label in @labels {
-      <text class="label" x={label.at.x} y={label.at.y}>{label.name}</text>
+  </g>
+}
+
+view Hexagons() {
+  live heat = 1.0 - player.progress.trading()
+
+  <g opacity={1.0 - player.progress.melt_left()}><Halo path={scene.shore} heat={@heat}/></g>
+  <g stroke="{mix(crust, ember, @heat)}" stroke-width={0.6 + 1.6 * @heat}>
+    for hexagon in scene.hexagons {
+      <g transform="translate({hexagon.at.x} {hexagon.at.y})" opacity={hexagon.opacity}>
+        <path class="hexagon" data-province={hexagon.owner} fill="{hexagon.color}" d={hexagon.top}/>
+        if not hexagon.rim.is_empty() { <path class="rim" d={hexagon.rim}/> }
+      </g>
     }
-  </svg>
+  </g>
+}
+
+// Shallow water round a coast, which glows while the land is hot.
+view Halo(path: Str, heat: F64) {
+  <g class="halo" stroke="{mix(shallows, ember, heat)}" stroke-opacity={0.07 + 0.08 * heat}>
+    for width in [36, 20, 8] { <path d={path} stroke-width={width}/> }
+  </g>
+}
+
+view Labels() {
+  for label in scene.labels {
+    <text class="label" x={label.at.x} y={label.at.y}>{label.name}</text>
+  }
 }

@@ -1,0 +1,58 @@
+// Where the map is on its timeline, and where it's heading.
+import /site/src/drawing/timeline { Progress, Stage }
+import /site/src/rules/pieces { Owner }
+import ./atlas
+
+const cooling_speed = 0.5  // Stages a second.
+const melting_speed = 1.8
+
+var position = 0.0
+var destination: Stage? = none
+
+pub live progress = Progress { position: if atlas.can_cool { @position } else { 0.0 } }
+pub live stage = @progress.stage()
+pub live is_playing = @destination is not none
+
+// It's none while the map is being painted, so that a stroke doesn't wait for a cooling.
+pub live cooling = if @stage == :painted { none } else { atlas.cooling }
+
+// Who owns each hexagon at this point, once there are any.
+pub live owners = owners_now()
+
+live trades_made = @progress.trades_made(@cooling?.trades.size else 0)
+
+fn owners_now() -> List<Owner>? {
+  if @stage == :swollen { return none }
+  (try @cooling).owners_after(@trades_made)
+}
+
+pub fn jump_to(new_position: F64) { (@position, @destination) = (new_position, none) }
+
+pub fn play_to(goal: Stage) {
+  if Window.matches_media("(prefers-reduced-motion: reduce)") {
+    jump_to(goal.position())
+  } else {
+    @destination = goal
+  }
+}
+
+pub fn pause() { @destination = none }
+
+task play {
+  run while @is_playing
+
+  var last_frame = await Window.next_frame()
+  loop {
+    now = await Window.next_frame()
+
+    // A hidden tab gets no frames, so a long gap counts as a short one.
+    advance(min(now - last_frame, 100.0) / 1000.0)
+    last_frame = now
+  }
+}
+
+fn advance(seconds: F64) {
+  goal = (@destination else return).position()
+  @position = goal.clamp(@position - melting_speed * seconds, @position + cooling_speed * seconds)
+  if @position == goal { pause() }
+}

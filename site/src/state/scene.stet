@@ -1,0 +1,70 @@
+// What's drawn on the map at this moment. The slow parts are values of their own, which don't
+// change from frame to frame.
+import colors { Color }
+import /site/src/drawing/crust { Hexagon }
+import /site/src/drawing/labels { Label, spread_out }
+import /site/src/drawing/melt { graticule, graticule_path, land_paths, stretch_outlines }
+import /site/src/drawing/outline { polygon, trace_outlines }
+import /site/src/drawing/tints { mix, molten }
+import /site/src/rules/grid { Grid }
+import /site/src/rules/painting { sheet }
+import /site/src/rules/pieces { Owner }
+import /site/src/rules/point { Point }
+import /site/src/rules/survey { hearts }
+import /site/src/rules/swell { crowding }
+import /site/src/rules/world { Province }
+import ./atlas
+import ./player
+
+live painting = atlas.world.painting
+live swell = player.cooling?.swell
+live swelling = player.progress.swelling()
+live crowdings = crowding(@painting, atlas.census)
+
+live outlines = stretch_outlines(trace_outlines(sheet, @painting.cells), @swell)
+pub live lands = land_paths(@outlines, @swelling)
+
+live graticule_lines = graticule(@swell)
+pub live grid_lines = graticule_path(@graticule_lines, @swelling)
+
+pub fn land_color(province: Province) -> Color {
+  mix(province.color, molten(@crowdings[province.id]), player.progress.glow())
+}
+
+pub live hexagons = draw_hexagons()
+
+fn draw_hexagons() -> List<Hexagon> {
+  (some(cooling), some(owners)) = (player.cooling, player.owners) else return []
+  crust.hexagons(cooling, owners, atlas.world.provinces, player.progress)
+}
+
+// The hexagons' own coast, which has a halo as the painted one does.
+pub live shore = trace_shore()
+
+fn trace_shore() -> Text {
+  (some(cooling), some(owners)) = (player.cooling, player.owners) else return ""
+  land = owners.map(owner => Owner(min(owner, 1)))
+  trace_outlines(cooling.cracked.grid, land).map(outline => polygon(outline.points)).join("")
+}
+
+live painted_hearts = heart_places(sheet, @painting.cells)
+live cracked_hearts = player.cooling.map(it => heart_places(it.cracked.grid, it.cracked.owners))
+live settled_hearts = player.cooling.map(it => heart_places(it.settled.grid, it.settled.owners))
+
+fn heart_places(grid: Grid, owners: [Owner]) -> List<Point?> {
+  hearts(grid, owners).map(heart => grid.center(try heart))
+}
+
+pub live labels = spread_out(atlas.world.provinces.filter_map(province => {
+  Label { owner: province.id, name: province.name, at: try label_place(province.id) }
+}))
+
+// A name glides from its province's heart at one stage to its heart at the next.
+fn label_place(id: Owner) -> Point? {
+  painted = try @painted_hearts[id]
+  flow = @swell else return painted
+  painted
+    .toward(flow.carry(painted), @swelling)
+    .toward(try (try @cracked_hearts)[id], player.progress.cracking())
+    .toward(try (try @settled_hearts)[id], player.progress.trading())
+}

@@ -1,0 +1,57 @@
+// The controls that cool the map and melt it.
+import icons { Icon }
+import /site/src/drawing/timeline { Stage }
+import /site/src/state/atlas
+import /site/src/state/player
+
+const last_stage = Stage.traded
+
+pub view Transport() {
+  live hundredths = (player.progress.position * 100.0).round().to_int_clamped()
+
+  <fieldset class="transport" aria-label="Cooling" disabled={not atlas.can_cool}>
+    <PlayButton/>
+    <div class="track">
+      <input
+        type="range"
+        aria-label="Melt or cool"
+        aria-valuetext={player.stage.title}
+        min="0"
+        max={100 * Int(last_stage)}
+        value={@hundredths}
+        on.input={player.jump_to(F64(value) / 100.0)}
+      />
+      <div class="stops">
+        for stage in Stage.all {
+          <button
+            class="ghost small"
+            aria-current={if player.stage == stage { "step" } else { "false" }}
+            on.click={player.play_to(stage)}
+          >
+            {stage.title}
+          </button>
+        }
+      </div>
+    </div>
+  </fieldset>
+}
+
+// It stays one button, so that it keeps the focus as its job changes.
+view PlayButton() {
+  live is_cold = player.progress.position == last_stage.position()
+
+  fn press() {
+    if player.is_playing { return player.pause() }
+    player.play_to(if @is_cold { :painted } else { last_stage })
+  }
+
+  <button class="primary play" on.click={press()}>
+    if player.is_playing {
+      <Icon name={icons.pause}/> "Pause"
+    } else if @is_cold {
+      <Icon name={icons.flame}/> "Melt the map"
+    } else {
+      <Icon name={icons.hexagon}/> "Cool the map"
+    }
+  </button>
+}
