@@ -34,15 +34,15 @@ test "cooling can be paused, and taking the slider stops it too" {
   expect tab.value("Melt or cool") == "30" and tab.is_visible("Cool the map")
 }
 
-// The first world has 5,300,000 people, so each of 600 hexagons stands for 8,833. The exact shares
-// are 164.15, 81.51, 43.02, 10.19, 61.13, 69.06, 99.62, 13.58, 15.85, 6.79 and 35.09. Rounding down
-// leaves four over, which go to the .85, .79, .62 and .58.
-const first_targets = [164, 81, 43, 10, 61, 69, 100, 14, 16, 7, 35]
+// The first world has six million people, so each of 600 hexagons stands for 10,000. The exact
+// shares are 138.4, 75.6, 42.3, 24.7, 57.1, 64.8, 90.2, 13.5, 28.9, 21.4 and 43.1. Rounding down
+// leaves five over, which go to those that end in .5 or more.
+const first_targets = [138, 76, 42, 25, 57, 65, 90, 14, 29, 21, 43]
 
 test "the trades give each province as many hexagons as its people are due" {
   tab = open_page()
   tab.click("Cracked")
-  expect hexagons_of(tab, 1) < 164 and hexagons_of(tab, 10) > 7
+  expect hexagons_of(tab, 1) < 138 and hexagons_of(tab, 10) > 21
   tab.click("Traded")
   for i, target in first_targets { expect hexagons_of(tab, i + 1) == target }
   expect tab.count(css(".hexagon")) == 600 and tab.count(css(".land")) == 0

@@ -1,10 +1,11 @@
 // Finds the best hexagon for one owner to pass to another. Nothing here is trusted: it only makes
 // offers, and the board refuses any that would break a rule.
+import math { pi }
 import ./board { Board }
 import ./borders { Borders }
 import ./pieces { Owner, sea }
 import ./point { Point }
-import ./survey { centroids, holdings, owner_count }
+import ./survey { holdings, is_on_edge, owner_count }
 
 pub data Trade { cell: Size, taker: Owner }
 
@@ -19,8 +20,15 @@ pub type Market {
   // How many cells each owner has beyond its goal. The sea's makes these add up to zero.
   pub readonly surplus: List<Int>,
   pub readonly trades: List<Trade> = [],
-  middles: List<Point>,
-  radii: List<F64>,
+  shapes: List<Shape>,
+}
+
+// A running total of where an owner's cells are.
+type Shape { sum: Point = Point {}, cells: F64 = 0.0 }
+
+fn Shape.add(edit self, center: Point, cells: F64) {
+  @sum += center * cells
+  @cells += cells
 }
 
 pub fn Market.new(take board: Board, take painted: Borders, targets: [Size]) -> Market {
@@ -32,28 +40,41 @@ pub fn Market.new(take board: Board, take painted: Borders, targets: [Size]) -> 
   })
 
   surplus[sea] = -surplus.sum()
-  Market {
-    borders: Borders.of(board.grid, board.owners),
-    middles: centroids(board.grid, board.owners),
-    radii: targets.map(target => (F64(max(target, 1)) / 3.0).sqrt() * board.grid.spacing()),
-    board,
-    painted,
-    surplus,
-  }
+  var shapes = List.filled(owner_count, Shape {})
+  for cell, owner in board.owners { shapes[owner].add(board.grid.center(cell), 1.0) }
+  Market { borders: Borders.of(board.grid, board.owners), board, painted, surplus, shapes }
 }
 
 // Makes the cheapest trade that the board allows, of those that do no more than `most_harm`.
 pub fn Market.pass(edit self, giver: Owner, taker: Owner, most_harm: Int) -> Bool {
-  offers = @frontier(giver, taker).filter_map(cell => {
-    harm = @harm(cell, taker)
-    if harm > most_harm { none } else { (10.0 * F64(harm) + @ugliness(cell, taker), cell) }
-  })
-
+  offers = @frontier(giver, taker).filter_map(cell => (try @price(cell, taker, most_harm), cell))
   for (_, cell) in offers.sorted_by(offer => offer.0) {
     if @try_trade(cell, taker) { return true }
   }
 
   false
+}
+
+// The price of the cheapest trade from each giver to each taker that has one.
+pub fn Market.quotes(self, most_harm: Int) -> Map<(Owner, Owner), F64> {
+  (grid, owners) = (@board.grid, @board.owners)
+  var quotes = Map<(Owner, Owner), F64>()
+  for cell, giver in owners {
+    if not grid.is_inside_rim(cell) or not is_on_edge(grid, owners, cell) { continue }
+    ring = @ring(cell)
+    for side, taker in ring {
+      if taker == giver or ring[..side].has(taker) { continue }
+      price = @price(cell, taker, most_harm) else continue
+      quotes[(giver, taker)] = min(price, quotes.get((giver, taker)) else price)
+    }
+  }
+
+  quotes
+}
+
+fn Market.price(self, cell: Size, taker: Owner, most_harm: Int) -> F64? {
+  harm = @harm(cell, taker)
+  if harm > most_harm { none } else { 10.0 * F64(harm) + @ugliness(cell, taker) }
 }
 
 pub fn Market.try_trade(edit self, cell: Size, taker: Owner) -> Bool {
@@ -62,6 +83,8 @@ pub fn Market.try_trade(edit self, cell: Size, taker: Owner) -> Bool {
   @borders.follow_trade(@ring(cell), giver, taker)
   @surplus[giver] -= 1
   @surplus[taker] += 1
+  @shapes[giver].add(@board.grid.center(cell), -1.0)
+  @shapes[taker].add(@board.grid.center(cell), 1.0)
   @trades.push(Trade { cell, taker })
   true
 }
@@ -124,10 +147,12 @@ fn Market.ugliness(self, cell: Size, taker: Owner) -> F64 {
     + 2.5 * (@remoteness(cell, taker) - @remoteness(cell, giver))
 }
 
-// This is 1 at the edge of a round province that has reached its target.
+// This is 1 at the edge of a round province, and everywhere in the sea.
 fn Market.remoteness(self, cell: Size, owner: Owner) -> F64 {
-  if owner == sea { return 0.0 }
-  @board.grid.center(cell).distance_to(@middles[owner]) / @radii[owner]
+  if owner == sea { return 1.0 }
+  shape = @shapes[owner]
+  radius = (shape.cells * @board.grid.cell_area() / pi).sqrt()
+  @board.grid.center(cell).distance_to(shape.sum / shape.cells) / radius
 }
 
 fn sides_of(ring: [Owner], owner: Owner) -> Int { ring.count(it => it == owner) }

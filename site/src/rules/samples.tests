@@ -1,6 +1,6 @@
 test "every province of the first world is painted and peopled" {
   world = ember_coast()
-  expect world.provinces.size == 11 and world.census().sum() == 5_300_000
+  expect world.provinces.size == 11 and world.census().sum() == 6_000_000
 }
 
 test "every province of a random world is painted, and has a name of its own" {

@@ -33,7 +33,7 @@ pub fn hearts(grid: Grid, owners: [Owner]) -> List<Int?> {
   found
 }
 
-pub fn centroids(grid: Grid, owners: [Owner]) -> List<Point> {
+fn centroids(grid: Grid, owners: [Owner]) -> List<Point> {
   counts = holdings(owners)
   var sums = List.filled(owner_count, Point {})
   for cell, owner in owners { sums[owner] += grid.center(cell) }

@@ -26,10 +26,11 @@ pub fn balance(edit market: Market, most_harm: Int) {
 // Gives each province a turn, so that they all change together. Returns false if none had a route.
 // A turn either lessens the imbalance, or adds a giver and a taker to `stuck`, so the turns end.
 fn take_turns(edit market: Market, edit stuck: Set<(Owner, Owner)>, most_harm: Int) -> Bool {
-  var has_tried = false
+  var quotes = market.quotes(most_harm), has_tried = false
+  quotes.retain((pair, _) => not stuck.has(pair))
   for province in sea + 1..owner_count {
     if market.surplus[province] == 0 { continue }
-    for (giver, taker) in route(market, province, stuck) {
+    for (giver, taker) in route(market, province, quotes) {
       has_tried = true
       if not market.pass(giver, taker, most_harm) {
         stuck.add((giver, taker))
@@ -43,7 +44,7 @@ fn take_turns(edit market: Market, edit stuck: Set<(Owner, Owner)>, most_harm: I
 
 // The givers and takers on the cheapest way from `start` to an owner whose need is the opposite, by
 // Dijkstra's algorithm. It's empty if there's no way.
-fn route(market: Market, start: Owner, stuck: Set<(Owner, Owner)>) -> List<(Owner, Owner)> {
+fn route(market: Market, start: Owner, quotes: Map<(Owner, Owner), F64>) -> List<(Owner, Owner)> {
   var open = Map<Owner, Way>(), visited = Set<Owner>()
   open[start] = Way {}
   while open.keys().min_by(owner => open[owner].cost) is some(here) {
@@ -52,11 +53,8 @@ fn route(market: Market, start: Owner, stuck: Set<(Owner, Owner)>) -> List<(Owne
     visited.add(here)
     for next in 0..owner_count {
       step = if market.surplus[start] > 0 { (here, next) } else { (next, here) }
-      if visited.has(next) or not market.borders.are_neighbors(here, next) or stuck.has(step) {
-        continue
-      }
-
-      cost = way.cost + toll(market, here, next)
+      if visited.has(next) { continue }
+      cost = way.cost + toll(step, quotes.get(step) else continue)
       if open.get(next) is some(known) and known.cost <= cost { continue }
       open[next] = Way { cost, steps: way.steps + [step] }
     }
@@ -67,7 +65,7 @@ fn route(market: Market, start: Owner, stuck: Set<(Owner, Owner)>) -> List<(Owne
 
 data Way { cost: F64 = 0.0, steps: List<(Owner, Owner)> = [] }
 
-// A long border is better to trade across than a short one, and moving the coast is a last resort.
-fn toll(market: Market, a: Owner, b: Owner) -> F64 {
-  (if a == sea or b == sea { 2.5 } else { 1.0 }) + 4.0 / F64(market.borders.length(a, b))
+// Every step costs something, and moving the coast costs more.
+fn toll(step: (Owner, Owner), price: F64) -> F64 {
+  (if step.0 == sea or step.1 == sea { 1.0 } else { 0.5 }) + (price.clamp(-10.0, 60.0) / 1.5).exp()
 }
