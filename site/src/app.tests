@@ -1,5 +1,5 @@
-import test_tabs { css, open_tab, wait }
-import ./helpers { hexagons_of, land_area, open_page }
+import test_tabs { BrowserTab, css, open_tab, wait }
+import ./helpers { hexagons_of, land_area, open_page, points_in }
 
 with test_tabs
 
@@ -45,5 +45,43 @@ test "the trades give each province as many hexagons as its people are due" {
   expect hexagons_of(tab, 1) < 138 and hexagons_of(tab, 10) > 21
   tab.click("Traded")
   for i, target in first_targets { expect hexagons_of(tab, i + 1) == target }
-  expect tab.count(css(".hexagon")) == 600 and tab.count(css(".land")) == 0
+  expect tab.count(css(".column")) == 600 and tab.count(css(".land")) == 0
+}
+
+// How far a province's first wall drops from its top.
+fn column_height(tab: BrowserTab, id: Int) -> F64 {
+  wall = css(
+    ".column[data-province='{id}']:nth-last-child(1 of [data-province='{id}']) .wall:first-child"
+  )
+  points = points_in(tab.attribute(wall, "d") else "")
+  points[3].y - points[0].y
+}
+
+test "columns are as tall as their harvests" {
+  tab = open_page()
+  tab.click("Traded")
+  expect tab.count(css(".wall")) == 0
+  tab.click("Raised")
+
+  // Barleyvale has 9.5, Reedmere 3.2 and Gull Isle 2.7.
+  expect (column_height(tab, 3) / column_height(tab, 2)).is_near(3.2 / 9.5, 0.003)
+  expect (column_height(tab, 8) / column_height(tab, 2)).is_near(2.7 / 9.5, 0.003)
+}
+
+fn label_x(tab: BrowserTab, name: Str) -> F64 {
+  (tab.attribute(css(".label", text: name), "x") else "").to_float() else panic("no x for {name}")
+}
+
+test "dragging turns the columns round, and melting turns north up again" {
+  tab = open_page()
+  painted_x = label_x(tab, "Gull Isle")
+  tab.click("Raised")
+  expect label_x(tab, "Gull Isle") < label_x(tab, "Saffron Coast")
+  tab.point_at(css(".map"), 50.0, 200.0)
+  tab.pointer_down()
+  tab.point_at(css(".map"), 500.0, 200.0)
+  tab.pointer_up()
+  expect label_x(tab, "Gull Isle") > label_x(tab, "Saffron Coast")
+  tab.click("Melt the map")
+  expect label_x(tab, "Gull Isle") == painted_x
 }

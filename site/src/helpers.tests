@@ -35,5 +35,5 @@ pub fn land_area(tab: BrowserTab, id: Int) -> F64 {
 }
 
 pub fn hexagons_of(tab: BrowserTab, id: Int) -> Int {
-  tab.count(css(".hexagon[data-province='{id}']"))
+  tab.count(css(".column[data-province='{id}']"))
 }

@@ -1,12 +1,11 @@
 // Works out how each hexagon looks at a point on the timeline.
 import colors { Color }
 import /site/src/rules/cooling { Cooling }
-import /site/src/rules/grid { corners }
-import /site/src/rules/pieces { Owner, sea }
+import /site/src/rules/pieces { Owner }
 import /site/src/rules/point { Point, map_middle }
-import /site/src/rules/survey { owner_count }
 import /site/src/rules/world { Province }
-import ./outline { line_through, polygon }
+import ./camera { Camera }
+import ./columns { Prism, Wall }
 import ./timeline { Progress, ramp }
 import ./tints
 
@@ -15,55 +14,75 @@ pub data Hexagon {
   key cell: Size,
   owner: Owner,
   at: Point,
+  foot: Point,
   color: Color,
   opacity: F64,
   top: Text,
   rim: Text,
+  walls: List<Wall>,
 }
 
+// The hexagons from back to front, which is the order to draw them in.
 pub fn hexagons(
   cooling: Cooling,
   owners: [Owner],
   provinces: [Province],
+  heights: [F64],
+  camera: Camera,
   progress: Progress,
 ) -> List<Hexagon> {
-  grid = cooling.cracked.grid
-  points = corners.map(corner => corner * grid.spacing())
-  (top, sides) = (
-    polygon(points),
-    List.filled_by(6, side => { line_through([points[side], points[(side + 1) % 6]]) }),
-  )
-
-  var colors_by_id = List.filled(owner_count, tints.crust)
-  for province in provinces { colors_by_id[province.id] = province.color }
-  heats = trade_heats(cooling, progress)
-
+  (grid, heats) = (cooling.cracked.grid, trade_heats(cooling, progress))
+  prisms =
+    Map.of(provinces, it => (Owner(it.id), Prism(camera, grid.spacing(), heights[it.id], it.color)))
   var drawn = List<Hexagon>()
   for cell, owner in owners {
-    if owner == sea { continue }
-    at = grid.center(cell)
-    age = crack_age(cell, at, progress)
+    prism = prisms.get(owner) else continue
+    place = grid.center(cell)
+    age = crack_age(cell, place, progress)
     if age == 0.0 { continue }
-    var rim = ""
-    for side in 0..6 {
-      if owners[grid.neighbor(cell, side)] != owner { rim.add(sides[side]) }
-    }
-
-    cooled = tints.mix(tints.crust, colors_by_id[owner], ramp(age, 0.3, 1.0))
-    color = tints.mix(cooled, tints.white_hot, heats[cell])
-    drawn.push(Hexagon { cell, owner, at, color, opacity: ramp(age, 0.0, 0.3), top, rim })
+    ring = List.filled_by(6, side => owners[grid.neighbor(cell, side)])
+    cooled = tints.mix(tints.crust, prism.color, ramp(age, 0.3, 1.0) * (1.0 - 0.09 * grain(cell)))
+    drawn.push(Hexagon {
+      cell,
+      owner,
+      at: camera.project(place, heights[owner]),
+      foot: camera.project(place, 0.0),
+      color: tints.mix(cooled, tints.white_hot, heats[cell]),
+      opacity: ramp(age, 0.0, 0.3),
+      top: prism.top,
+      rim: rim_of(prism, owner, ring),
+      walls: prism.walls.filter(wall => heights[ring[wall.side]] < heights[owner]),
+    })
   }
 
-  drawn
+  drawn.sorted_by(hexagon => hexagon.foot.y)
+}
+
+fn rim_of(prism: Prism, owner: Owner, ring: [Owner]) -> Text {
+  var rim = ""
+  for side, neighbor in ring {
+    if neighbor != owner { rim.add(prism.sides[side]) }
+  }
+
+  rim
+}
+
+// Whether a column stands in front of the point `at`, which is straight above `foot`.
+pub fn is_hidden(hexagons: [Hexagon], at: Point, foot: Point, width: F64) -> Bool {
+  hexagons.any(
+    it => it.foot.y > foot.y and it.at.y < at.y - 4.0 and (it.at.x - at.x).abs() < width / 2.0
+  )
 }
 
 // The cracks run out from the middle of the map, with a ragged front. A hexagon's age is 0 until
 // they reach it, and 1 once it has cooled.
 fn crack_age(cell: Int, at: Point, progress: Progress) -> F64 {
-  raggedness = F64(cell * 7919 % 13) / 13.0
-  arrival = 0.45 * ramp(at.distance_to(map_middle), 0.0, 420.0) + 0.1 * raggedness
+  arrival = 0.45 * ramp(at.distance_to(map_middle), 0.0, 420.0) + 0.1 * grain(cell)
   ramp(progress.cracking(), arrival, arrival + 0.45)
 }
+
+// A number from 0 to 1 that looks random, so that no two stones are quite alike.
+fn grain(cell: Int) -> F64 { F64(cell * cell * 7919 % 101) / 101.0 }
 
 // How hot each cell is from having changed hands.
 fn trade_heats(cooling: Cooling, progress: Progress) -> List<F64> {

@@ -6,6 +6,7 @@ pub table Stage | title: Str | caption: Str {
   swollen       | "Swollen"  | "Crowded land glows and swells, and empty land shrinks."
   cracked       | "Cracked"  | "The crust cracks into equal hexagons, but the counts aren't right yet."
   traded        | "Traded"   | "Provinces trade hexagons along their borders, and never break apart."
+  raised        | "Raised"   | "Area shows people, and height shows the second figure. Drag to turn the map."
 }
 
 // Stage n is complete at position n.
@@ -23,6 +24,7 @@ pub fn Progress.glow(self) -> F64 { ramp(@position, 0.0, 0.3) }
 pub fn Progress.swelling(self) -> F64 { ease(ramp(@position, 0.2, 1.0)) }
 pub fn Progress.cracking(self) -> F64 { ramp(@position, 1.0, 2.0) }
 pub fn Progress.trading(self) -> F64 { ramp(@position, 2.0, 3.0) }
+pub fn Progress.rising(self) -> F64 { ease(ramp(@position, 3.0, 4.0)) }
 
 // The molten land fades once the hexagons have covered most of it.
 pub fn Progress.melt_left(self) -> F64 { 1.0 - ramp(@position, 1.6, 2.0) }

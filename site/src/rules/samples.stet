@@ -9,14 +9,14 @@ table Sample | title: Str      | x: F64 | y: F64 | reach: F64 | people: People |
   capital    | "Crownhold"     | 487.0  | 355.0  | 40.0       | 1_384_000      | 1.8
   vale       | "Barleyvale"    | 385.0  | 305.0  | 62.0       | 756_000        | 9.5
   fen        | "Reedmere"      | 520.0  | 495.0  | 52.0       | 423_000        | 3.2
-  peaks      | "The Horns"     | 500.0  | 195.0  | 56.0       | 247_000        | 1.4
-  downs      | "Clover Downs"  | 385.0  | 450.0  | 56.0       | 571_000        | 4.4
+  peaks      | "The Horns"     | 500.0  | 195.0  | 56.0       | 247_000        | 3.6
+  downs      | "Clover Downs"  | 385.0  | 450.0  | 56.0       | 571_000        | 3.9
   coast      | "Saffron Coast" | 775.0  | 490.0  | 52.0       | 648_000        | 2.4
   port       | "Port Lantern"  | 272.0  | 430.0  | 30.0       | 902_000        | 1.1
   isle       | "Gull Isle"     | 135.0  | 560.0  | 14.0       | 135_000        | 2.7
-  north      | "Frostmark"     | 300.0  | 150.0  | 66.0       | 289_000        | 2.2
-  desert     | "Glass Desert"  | 675.0  | 290.0  | 116.0      | 214_000        | 0.6
-  wood       | "Elderwood"     | 205.0  | 305.0  | 66.0       | 431_000        | 5.6
+  north      | "Frostmark"     | 300.0  | 150.0  | 66.0       | 289_000        | 6.3
+  desert     | "Glass Desert"  | 675.0  | 290.0  | 116.0      | 214_000        | 0.8
+  wood       | "Elderwood"     | 205.0  | 305.0  | 66.0       | 431_000        | 4.9
 }
 
 // The world that a first visit shows.

@@ -1,6 +1,8 @@
 // What's drawn on the map at this moment. The slow parts are values of their own, which don't
 // change from frame to frame.
 import colors { Color }
+import /site/src/drawing/camera { Camera }
+import /site/src/drawing/columns { column_heights, pillars_on }
 import /site/src/drawing/crust { Hexagon }
 import /site/src/drawing/labels { Label, spread_out }
 import /site/src/drawing/melt { graticule, graticule_path, land_paths, stretch_outlines }
@@ -10,7 +12,7 @@ import /site/src/rules/grid { Grid }
 import /site/src/rules/painting { sheet }
 import /site/src/rules/pieces { Owner }
 import /site/src/rules/point { Point }
-import /site/src/rules/survey { hearts }
+import /site/src/rules/survey { hearts, holdings }
 import /site/src/rules/swell { crowding }
 import /site/src/rules/world { Province }
 import ./atlas
@@ -31,11 +33,23 @@ pub fn land_color(province: Province) -> Color {
   mix(province.color, molten(@crowdings[province.id]), player.progress.glow())
 }
 
+// How far round the columns have been turned, in degrees.
+var turn = -12.0
+
+pub fn turn_by(degrees: F64) { @turn = (@turn + degrees + 180.0).floor_mod(360.0) - 180.0 }
+
+live rising = player.progress.rising()
+live full_heights = column_heights(atlas.world.provinces, holdings(@painting.cells))
+live heights = @full_heights.map(height => height * @rising)
+live pillars = player.cooling.map(it => pillars_on(it.settled, @full_heights)) else []
+live angled_camera = Camera.framing(@pillars, @turn)
+pub live camera = if @rising == 0.0 { Camera {} } else { @angled_camera.approach(@rising) }
+
 pub live hexagons = draw_hexagons()
 
 fn draw_hexagons() -> List<Hexagon> {
   (some(cooling), some(owners)) = (player.cooling, player.owners) else return []
-  crust.hexagons(cooling, owners, atlas.world.provinces, player.progress)
+  crust.hexagons(cooling, owners, atlas.world.provinces, @heights, @camera, player.progress)
 }
 
 // The hexagons' own coast, which has a halo as the painted one does.
@@ -55,9 +69,15 @@ fn heart_places(grid: Grid, owners: [Owner]) -> List<Point?> {
   hearts(grid, owners).map(heart => grid.center(try heart))
 }
 
-pub live labels = spread_out(atlas.world.provinces.filter_map(province => {
-  Label { owner: province.id, name: province.name, at: try label_place(province.id) }
-}))
+pub live labels = spread_out(atlas.world.provinces.filter_map(province => label_for(province)))
+
+fn label_for(province: Province) -> Label? {
+  place = try label_place(province.id)
+  (at, foot) = (@camera.project(place, @heights[province.id]), @camera.project(place, 0.0))
+  width = (player.cooling?.settled.grid.spacing() else 0.0) * @camera.zoom
+  is_hidden = crust.is_hidden(@hexagons, at, foot, width)
+  Label { owner: province.id, name: province.name, at, is_hidden }
+}
 
 // A name glides from its province's heart at one stage to its heart at the next.
 fn label_place(id: Owner) -> Point? {

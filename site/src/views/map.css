@@ -1,4 +1,4 @@
-.map { display: block; width: 100%; height: 100% }
+.map { display: block; width: 100%; height: 100%; touch-action: none; user-select: none }
 
 .land { stroke: #1a1412; stroke-width: 1.2; stroke-linejoin: round }
 
@@ -17,6 +17,8 @@
 
 .halo { fill: none; stroke-linejoin: round }
 
-.hexagon { stroke-linejoin: round }
+.top, .wall { stroke-linejoin: round }
 
 .rim { fill: none; stroke-width: 2.4; stroke-linecap: round }
+
+.label.behind { opacity: 0.35 }

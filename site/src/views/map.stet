@@ -6,10 +6,26 @@ import /site/src/state/player
 import /site/src/state/scene
 
 pub view MapView() {
-  <svg class="map" viewBox="0 0 {map_width} {map_height}" role="img" aria-label="The map">
-    <path class="graticule" d={scene.grid_lines}/>
-    if player.progress.melt_left() > 0.0 { <Land/> }
-    if player.owners is not none { <Hexagons/> }
+  var is_turning = false
+
+  <svg
+    class="map"
+    viewBox="0 0 {map_width} {map_height}"
+    role="img"
+    aria-label="The map"
+    on.pointerdown={@is_turning = player.stage == :raised}
+    on.pointermove={if @is_turning { scene.turn_by(-0.4 * event.dx) }}
+    on.pointerup={@is_turning = false}
+    on.pointercancel={@is_turning = false}
+  >
+    <g transform={scene.camera.ground_transform()}>
+      <path class="graticule" d={scene.grid_lines}/>
+      if player.progress.melt_left() > 0.0 { <Land/> }
+      <g opacity={1.0 - player.progress.melt_left()}>
+        <Halo path={scene.shore} heat={1.0 - player.progress.trading()}/>
+      </g>
+    </g>
+    <Hexagons/>
     <Labels/>
   </svg>
 }
@@ -31,11 +47,16 @@ view Land() {
 view Hexagons() {
   live heat = 1.0 - player.progress.trading()
 
-  <g opacity={1.0 - player.progress.melt_left()}><Halo path={scene.shore} heat={@heat}/></g>
   <g stroke="{mix(crust, ember, @heat)}" stroke-width={0.6 + 1.6 * @heat}>
     for hexagon in scene.hexagons {
-      <g transform="translate({hexagon.at.x} {hexagon.at.y})" opacity={hexagon.opacity}>
-        <path class="hexagon" data-province={hexagon.owner} fill="{hexagon.color}" d={hexagon.top}/>
+      <g
+        class="column"
+        data-province={hexagon.owner}
+        transform="translate({hexagon.at.x} {hexagon.at.y})"
+        opacity={hexagon.opacity}
+      >
+        for wall in hexagon.walls { <path class="wall" fill="{wall.color}" d={wall.path}/> }
+        <path class="top" fill="{hexagon.color}" d={hexagon.top}/>
         if not hexagon.rim.is_empty() { <path class="rim" d={hexagon.rim}/> }
       </g>
     }
@@ -51,6 +72,8 @@ view Halo(path: Str, heat: F64) {
 
 view Labels() {
   for label in scene.labels {
-    <text class="label" x={label.at.x} y={label.at.y}>{label.name}</text>
+    <text class="label" class.behind={label.is_hidden} x={label.at.x} y={label.at.y}>
+      {label.name}
+    </text>
   }
 }

@@ -4,7 +4,7 @@ import /site/src/drawing/timeline { Stage }
 import /site/src/state/atlas
 import /site/src/state/player
 
-const last_stage = Stage.traded
+const last_stage = Stage.raised
 
 pub view Transport() {
   live hundredths = (player.progress.position * 100.0).round().to_int_clamped()
