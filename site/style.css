@@ -6,15 +6,19 @@
   --font-heading: "Iowan Old Style", "Palatino Linotype", Palatino, Georgia, serif;
   --font-size: 14px;
   --sea: #0e1a22;
+  --above: #ffc266;
+  --below: #8fd8ff;
+  --hexagon: polygon(50% 0, 100% 25%, 100% 75%, 50% 100%, 0 75%, 0 25%);
 }
 
 .app {
   display: grid;
-  grid-template: auto minmax(0, 1fr) / minmax(0, 1fr);
+  grid-template: auto minmax(0, 1fr) / minmax(0, 1fr) 29rem;
   height: 100dvh;
 }
 
 .masthead {
+  grid-column: 1 / -1;
   display: flex;
   align-items: center;
   gap: 0.5rem;
@@ -36,4 +40,13 @@
   font: italic 1.15rem var(--font-heading);
   text-align: center;
   color: #d9cfc0;
+}
+
+.panel {
+  display: flex;
+  flex-direction: column;
+  gap: 0.9rem;
+  padding: 1rem;
+  overflow-y: auto;
+  border-left: 1px solid var(--border);
 }

@@ -1,4 +1,5 @@
 import ./state/player
+import ./views/ledger { Ledger, Summary }
 import ./views/map { MapView }
 import ./views/transport { Transport }
 
@@ -10,5 +11,9 @@ view Page() {
       <p class="caption">{player.stage.caption}</p>
       <Transport/>
     </main>
+    <aside class="panel">
+      <Ledger/>
+      <Summary/>
+    </aside>
   </div>
 }

@@ -37,3 +37,10 @@ pub fn land_area(tab: BrowserTab, id: Int) -> F64 {
 pub fn hexagons_of(tab: BrowserTab, id: Int) -> Int {
   tab.count(css(".column[data-province='{id}']"))
 }
+
+// One of the table's columns, where the first is 1.
+pub fn column(tab: BrowserTab, number: Int) -> List<Text> {
+  tab.texts(css(".ledger tbody tr > :nth-child({number})"))
+}
+
+pub fn summary(tab: BrowserTab) -> List<Text> { tab.texts(css(".summary li")) }

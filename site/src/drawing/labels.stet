@@ -5,7 +5,13 @@ import /site/src/rules/point { Point }
 const letter_width = 7.6
 const line_height = 18.0
 
-pub data Label { key owner: Owner, name: Text, at: Point, is_hidden: Bool = false }
+pub data Label {
+  key owner: Owner,
+  name: Text,
+  at: Point,
+  difference: Int = 0,
+  is_hidden: Bool = false,
+}
 
 // Nudges any two that overlap apart, up and down, which moves them smoothly as the map moves.
 pub fn spread_out(take labels: List<Label>) -> List<Label> {

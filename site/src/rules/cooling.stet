@@ -1,9 +1,9 @@
 // Cools a painted map into hexagons, and keeps what happened on the way, so that it can be
 // replayed.
-import ./apportion { apportion }
 import ./board { Board }
 import ./borders { Borders }
 import ./crack { crack }
+import ./ledger { targets_for }
 import ./market { Market, Trade }
 import ./mending { mend }
 import ./painting { Painting, sheet }
@@ -25,11 +25,11 @@ pub data Cooling {
 pub fn cool(painting: Painting, people: [Size], total: Total) -> Cooling? {
   claim (result is none) == (people.sum() == 0)
   claim if result is some(cooling) {
-    cooling.targets == apportion(people, total) and cooling.targets.sum() == total
+    cooling.targets == targets_for(people, total) and cooling.targets.sum() == total
   }
 
   if people.sum() == 0 { return none }
-  (targets, swell) = (apportion(people, total), Swell(painting, people))
+  (targets, swell) = (targets_for(people, total), Swell(painting, people))
   cracked = crack(painting, swell, total)
   var market = Market(cracked, Borders.of(sheet, painting.cells), targets)
   settle(edit market)

@@ -1,5 +1,6 @@
 // All that a worldbuilder makes. It's one value, so that it can be saved and undone.
 import colors { Color }
+import fields
 import json { Json }
 import ./painting { Painting }
 import ./pieces { Owner, max_provinces, sea }
@@ -28,7 +29,7 @@ pub type World {
     every j in 0..i { @provinces[i].id != @provinces[j].id }
   }
 
-pub Province is Json
+pub Province is Json, fields.Fields
 pub World is Json
 
 const pigments: [u32; max_provinces] = [

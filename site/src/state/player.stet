@@ -1,5 +1,7 @@
 // Where the map is on its timeline, and where it's heading.
 import /site/src/drawing/timeline { Progress, Stage }
+import /site/src/rules/borders { Borders, Comparison, compare }
+import /site/src/rules/ledger
 import /site/src/rules/pieces { Owner }
 import ./atlas
 
@@ -24,6 +26,14 @@ live trades_made = @progress.trades_made(@cooling?.trades.size else 0)
 fn owners_now() -> List<Owner>? {
   if @stage == :swollen { return none }
   (try @cooling).owners_after(@trades_made)
+}
+
+pub live standings = ledger.standings(atlas.world.provinces, atlas.targets, @owners)
+pub live neighbors = compare_neighbors()
+
+fn compare_neighbors() -> Comparison? {
+  (some(cooled), some(cells)) = (@cooling, @owners) else return none
+  compare(cooled.painted_borders, Borders.of(cooled.cracked.grid, cells))
 }
 
 pub fn jump_to(new_position: F64) { (@position, @destination) = (new_position, none) }

@@ -8,7 +8,9 @@ import /site/src/drawing/labels { Label, spread_out }
 import /site/src/drawing/melt { graticule, graticule_path, land_paths, stretch_outlines }
 import /site/src/drawing/outline { polygon, trace_outlines }
 import /site/src/drawing/tints { mix, molten }
+import /site/src/drawing/words { name_of }
 import /site/src/rules/grid { Grid }
+import /site/src/rules/ledger { Standing }
 import /site/src/rules/painting { sheet }
 import /site/src/rules/pieces { Owner }
 import /site/src/rules/point { Point }
@@ -69,14 +71,15 @@ fn heart_places(grid: Grid, owners: [Owner]) -> List<Point?> {
   hearts(grid, owners).map(heart => grid.center(try heart))
 }
 
-pub live labels = spread_out(atlas.world.provinces.filter_map(province => label_for(province)))
+pub live labels = spread_out(player.standings.filter_map(standing => label_for(standing)))
 
-fn label_for(province: Province) -> Label? {
+fn label_for(standing: Standing) -> Label? {
+  (province, difference) = (standing.province, standing.difference else 0)
   place = try label_place(province.id)
   (at, foot) = (@camera.project(place, @heights[province.id]), @camera.project(place, 0.0))
   width = (player.cooling?.settled.grid.spacing() else 0.0) * @camera.zoom
   is_hidden = crust.is_hidden(@hexagons, at, foot, width)
-  Label { owner: province.id, name: province.name, at, is_hidden }
+  Label { owner: province.id, name: name_of(province), at, difference, is_hidden }
 }
 
 // A name glides from its province's heart at one stage to its heart at the next.

@@ -21,4 +21,7 @@
 
 .rim { fill: none; stroke-width: 2.4; stroke-linecap: round }
 
-.label.behind { opacity: 0.35 }
+.label.behind { fill-opacity: 0.55; stroke-opacity: 0.5; font-style: italic }
+
+.difference { font-family: var(--font-sans); fill: var(--below) }
+.difference.above { fill: var(--above) }

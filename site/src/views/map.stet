@@ -1,5 +1,6 @@
 // The map.
 import /site/src/drawing/tints { crust, ember, mix, shallows }
+import /site/src/drawing/words { signed }
 import /site/src/rules/point { map_height, map_width }
 import /site/src/state/atlas
 import /site/src/state/player
@@ -74,6 +75,11 @@ view Labels() {
   for label in scene.labels {
     <text class="label" class.behind={label.is_hidden} x={label.at.x} y={label.at.y}>
       {label.name}
+      if label.difference != 0 {
+        <tspan class="difference" class.above={label.difference > 0}>
+          " {signed(label.difference)}"
+        </tspan>
+      }
     </text>
   }
 }

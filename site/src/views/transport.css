@@ -38,7 +38,7 @@
   border-radius: 0;
   box-shadow: none;
   background: #fff8ec;
-  clip-path: polygon(50% 0, 100% 25%, 100% 75%, 50% 100%, 0 75%, 0 25%);
+  clip-path: var(--hexagon);
 }
 
 .stops { display: flex; justify-content: space-between }

@@ -1,0 +1,30 @@
+.ledger { flex: 1 1 auto; min-height: 9rem; overflow: auto; font-variant-numeric: tabular-nums }
+
+.ledger :global(th), .ledger :global(td) { height: auto; padding: 0.36rem 0.4rem }
+
+.swatch {
+  display: inline-block;
+  width: 0.85rem;
+  height: 0.98rem;
+  margin-right: 0.45rem;
+  vertical-align: -0.15rem;
+  clip-path: var(--hexagon);
+}
+
+.above { color: var(--above); font-weight: 700 }
+.below { color: var(--below); font-weight: 700 }
+
+.summary {
+  display: grid;
+  gap: 0.3rem;
+  max-height: 9rem;
+  margin: 0;
+  padding: 0;
+  overflow: auto;
+  flex: none;
+  list-style: none;
+  color: var(--muted-foreground);
+}
+
+.summary li { margin: 0 }
+.summary b { color: var(--foreground) }

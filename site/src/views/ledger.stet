@@ -1,0 +1,98 @@
+// The table of provinces, and what it adds up to.
+import extra/data_table
+import /site/src/drawing/words { name_of, rounded, signed }
+import /site/src/rules/borders { Comparison }
+import /site/src/rules/ledger { Standing }
+import /site/src/rules/pieces { Owner }
+import /site/src/state/atlas
+import /site/src/state/player
+
+pub view Ledger() {
+  live columns = [
+    data_table.column("province.name", "Province"),
+    data_table.column("province.people", "People"),
+    data_table.column("province.figure", "Height"),
+    data_table.column("target", "Target"),
+    data_table.column("hexagons", "Has"),
+    data_table.column("difference", "Off by"),
+  ]
+  live table = data_table.table(player.standings, row => "{row.province.id}", @columns)
+
+  <data_table.Table
+    table={@table}
+    label="Provinces"
+    empty="There are no provinces yet."
+    cards={false}
+    class="ledger"
+  >
+    view cell(row, field) { <Cell row={row} field={field}/> }
+  </data_table.Table>
+}
+
+view Cell(row: Standing, field: Str) {
+  match field {
+    "province.name" => {
+      <span class="swatch" style.background-color="{row.province.color}"></span>
+      {name_of(row.province)}
+    }
+    "province.people" => "{row.province.people.with_commas()}"
+    "province.figure" => "{row.province.figure.without_exponent()}"
+    "target" => "{row.target}"
+    "hexagons" => if row.hexagons is some(count) { "{count}" } else { "–" }
+    else => if row.difference is some(difference) {
+      <span class.above={difference > 0} class.below={difference < 0}>{signed(difference)}</span>
+    } else {
+      "–"
+    }
+  }
+}
+
+pub view Summary() {
+  live people: Int = atlas.census.sum()
+  live targets = player.standings.sum(row => row.target)
+
+  <ul class="summary">
+    if atlas.can_cool {
+      <li>
+        "The targets add up to " <b>{@targets.with_commas()}</b> ", so a hexagon stands for about "
+        <b>{rounded(F64(@people) / F64(@targets))}</b> " of the {@people.with_commas()} people."
+      </li>
+    }
+    if player.neighbors is some(neighbors) {
+      <li><Balance/></li>
+      <li><Neighbors comparison={neighbors}/></li>
+    }
+  </ul>
+}
+
+view Balance() {
+  live placed = player.standings.sum(row => row.hexagons else 0)
+  live off_target = player.standings.count(row => row.difference != 0)
+
+  "The map has " <b>{@placed.with_commas()}</b> " hexagons, and "
+  match @off_target {
+    0 => "every province is on target."
+    1 => { <b>"1"</b> " province is off target." }
+    else => { <b>"{@off_target}"</b> " provinces are off target." }
+  }
+}
+
+view Neighbors(comparison: Comparison) {
+  live painted = comparison.kept.size + comparison.lost.size
+
+  if @painted == 0 {
+    "No provinces were painted as neighbors."
+  } else {
+    "Borders kept: " <b>"{comparison.kept.size} of {@painted}"</b> "."
+  }
+  if not comparison.lost.is_empty() { " Parted: {name_pairs(comparison.lost)}." }
+  if not comparison.gained.is_empty() { " Newly met: {name_pairs(comparison.gained)}." }
+}
+
+fn name_pairs(pairs: [(Owner, Owner)]) -> Text {
+  pairs
+    .filter_map(((a, b)) => {
+      "{name_of(try atlas.world.province(a))} and {name_of(try atlas.world.province(b))}"
+    })
+    .join("; ")
+}
