@@ -26,7 +26,7 @@
   border-bottom: 1px solid var(--border);
 }
 
-.masthead h1 { margin: 0; font-size: 1.35rem; font-weight: 600 }
+.masthead h1 { flex: 1; margin: 0; font-size: 1.35rem; font-weight: 600 }
 
 .stage {
   display: grid;

@@ -44,3 +44,8 @@ pub fn column(tab: BrowserTab, number: Int) -> List<Text> {
 }
 
 pub fn summary(tab: BrowserTab) -> List<Text> { tab.texts(css(".summary li")) }
+
+pub fn enter(tab: BrowserTab, field: Str, text: Str) {
+  tab.type(field, text)
+  tab.press("enter")
+}

@@ -8,7 +8,9 @@ import ./pieces { Owner, max_provinces, sea }
 pub const fewest_hexagons = 50
 pub const most_hexagons = 1500
 
-pub type Total = Int where fewest_hexagons <= it <= most_hexagons
+pub type Total = Int
+  where fewest_hexagons <= it <= most_hexagons, "Choose from 50 to 1,500 hexagons."
+
 pub type ProvinceId = Int where 1 <= it <= max_provinces
 
 pub type People = Int

@@ -1,9 +1,17 @@
-// The world that's being made.
+// The world that's being made, which is saved at each change.
+import storage
+import extra/undo
 import /site/src/rules/cooling { cool }
 import /site/src/rules/ledger { targets_for }
 import /site/src/rules/samples { ember_coast }
+import /site/src/rules/world { Province, ProvinceId, Total, World }
 
-pub var world = ember_coast()
+var history = undo.History<World>.new(max_steps: 100)
+live saved = storage.slot("world", ember_coast(), on.outside_change: @history.clear())
+
+pub live world = @saved.value
+pub live can_undo = @history.can_undo()
+pub live can_redo = @history.can_redo()
 
 // Cooling is slow, so it reads these and not the world, and isn't done again for a new name or
 // color.
@@ -14,3 +22,37 @@ live total = @world.total
 pub live can_cool = @census.sum() > 0
 pub live targets = targets_for(@census, @total)
 pub live cooling = cool(@painting, @census, @total)
+
+var chosen_id: ProvinceId = 1
+
+// If the chosen province has gone, the first one stands in for it.
+pub live selected: Province? = @world.province(@chosen_id) else @world.provinces.first()
+
+pub fn select(id: ProvinceId) { @chosen_id = id }
+
+// Makes one step that can be undone.
+pub fn change(make_change: fn(edit World)) {
+  var next = copy @world
+  make_change(edit next)
+  if next == @world { return }
+  @history.record(@world)
+  @saved.set(next)
+}
+
+pub fn undo_change() {
+  var earlier = copy @world
+  if @history.undo(edit earlier) { @saved.set(earlier) }
+}
+
+pub fn redo_change() {
+  var later = copy @world
+  if @history.redo(edit later) { @saved.set(later) }
+}
+
+pub fn change_province(id: ProvinceId, make_change: fn(edit Province)) {
+  var province = copy (@world.province(id) else return)
+  make_change(edit province)
+  change((edit it) => it.update_province(province))
+}
+
+pub fn set_total(hexagons: Total) { change((edit it) => it.total = hexagons) }

@@ -32,8 +32,14 @@ pub view Ledger() {
 view Cell(row: Standing, field: Str) {
   match field {
     "province.name" => {
-      <span class="swatch" style.background-color="{row.province.color}"></span>
-      {name_of(row.province)}
+      <button
+        class="plain row-link"
+        aria-current={if atlas.selected?.id == row.province.id { "true" } else { none }}
+        on.click={atlas.select(row.province.id)}
+      >
+        <span class="swatch" style.background-color="{row.province.color}"></span>
+        {name_of(row.province)}
+      </button>
     }
     "province.people" => "{row.province.people.with_commas()}"
     "province.figure" => "{row.province.figure.without_exponent()}"

@@ -1,0 +1,35 @@
+.editor {
+  display: grid;
+  gap: 0.6rem;
+  padding: 0.8rem;
+  border: 1px solid var(--border);
+  border-radius: var(--radius);
+  background: var(--card);
+}
+
+.title { display: flex; align-items: center; gap: 0.5rem }
+
+.title input[type="color"] {
+  flex: none;
+  width: 2.1rem;
+  height: 2.4rem;
+  padding: 0;
+  border: 0;
+  cursor: pointer;
+}
+
+.title input::-webkit-color-swatch-wrapper { padding: 0 }
+.title input::-webkit-color-swatch { border: 0; border-radius: 0; clip-path: var(--hexagon) }
+
+.name { flex: 1; min-width: 0; font: 600 1.25rem var(--font-heading) }
+
+.pair { display: grid; grid-template-columns: repeat(2, minmax(0, 1fr)); gap: 0.8rem }
+.pair input { width: 100%; min-width: 0 }
+
+.clipped { overflow: hidden; text-overflow: ellipsis; white-space: nowrap }
+
+.settings { padding-top: 0.8rem; border-top: 1px solid var(--border) }
+
+.total { display: grid; grid-template-columns: 4.4rem minmax(0, 1fr); align-items: end; gap: 0.5rem }
+.total label { grid-template-columns: 100%; white-space: nowrap }
+.total input[type="range"] { margin-bottom: 0.4rem }

@@ -1,0 +1,92 @@
+import test_tabs { css, open_tab }
+import /site/src/helpers { column, enter, hexagons_of, open_page, summary }
+
+with test_tabs
+
+test "a new population changes the targets, and the hexagons follow" {
+  tab = open_page()
+  tab.click("Traded")
+  tab.click("Glass Desert")
+
+  // That makes twelve million, so a hexagon is 20,000 people, and the desert is due 310.7.
+  enter(tab, "Population", "6,214,000")
+  expect column(tab, 2)[9] == "6,214,000" and column(tab, 4)[9] == "311"
+  expect hexagons_of(tab, 10) == 311 and hexagons_of(tab, 1) == 69
+}
+
+test "a province with nobody in it keeps one hexagon, and says that it's one over" {
+  tab = open_page()
+  tab.click("Gull Isle")
+  enter(tab, "Population", "0")
+  tab.click("Traded")
+  expect [4, 5, 6].map(number => column(tab, number)[7]) == ["0", "1", "+1"]
+  expect summary(tab)[1] == "The map has 601 hexagons, and 1 province is off target."
+  expect tab.texts(css(".label"))[7] == "Gull Isle +1"
+}
+
+test "the targets add up to whichever total is chosen" {
+  total = each(50, 537, 1500)
+  tab = open_page()
+  tab.click("Traded")
+  enter(tab, "Hexagons in all", "{total}")
+  expect column(tab, 4).sum(it => it.to_int() else panic("a target isn't a number")) == total
+  expect tab.count(css(".column")) == total
+}
+
+test "an entry that's out of range, or isn't a number, changes nothing" {
+  tab = open_tab("/")
+  for text in ["-5", "many", "", "1.5", "999999999999999999999"] { enter(tab, "Population", text) }
+  for text in ["-1", "NaN", "1e400"] { enter(tab, "Harvest per person", text) }
+  for text in ["49", "1501"] { enter(tab, "Hexagons in all", text) }
+  expect tab.is_disabled("Undo")
+}
+
+test "an entry that's left half done goes to the province that it was typed for" {
+  tab = open_tab("/")
+  tab.type("Population", "5")
+  tab.click("Barleyvale")
+  expect column(tab, 2)[..2] == ["5", "756,000"] and tab.value("Population") == "756000"
+}
+
+test "names are shown on the map, and a blank one has a stand-in" {
+  tab = open_tab("/")
+  enter(tab, "Name", "Queenhold")
+  expect tab.texts(css(".label"))[0] == "Queenhold"
+  enter(tab, "Name", " ")
+  expect tab.texts(css(".label"))[0] == "Province 1"
+}
+
+test "a color, a figure and the figure's name can be changed" {
+  tab = open_tab("/")
+  tab.type("Color", "#102030")
+  enter(tab, "Height shows", "Dragons")
+  enter(tab, "Dragons", "12.25")
+  expect column(tab, 3)[0] == "12.25"
+  expect tab.attribute(css(".land[data-province='1']"), "fill") == "#102030ff"
+}
+
+test "a removal can be undone and redone, and lasts through a reload" {
+  tab = open_tab("/")
+  tab.click("Remove Crownhold")
+  expect column(tab, 1).size == 10 and tab.value("Name") == "Barleyvale"
+  tab.press("ctrl+z")
+  expect column(tab, 4)[0] == "138"
+  tab.click("Redo")
+  tab.reload()
+  expect column(tab, 1)[0] == "Barleyvale" and tab.count(css(".land")) == 10
+}
+
+test "a change in another tab shows here, and Undo can't erase it" {
+  (tab, other) = (open_tab("/"), open_tab("/"))
+  enter(tab, "Population", "5")
+  enter(other, "Name", "Queenhold")
+  expect column(tab, 1)[0] == "Queenhold" and column(other, 2)[0] == "5"
+  expect tab.is_disabled("Undo")
+}
+
+test "the page still works when there's no room to save" {
+  tab = open_tab("/")
+  tab.set_storage_full(true)
+  enter(tab, "Population", "5")
+  expect column(tab, 2)[0] == "5"
+}
