@@ -30,22 +30,14 @@
 
 .stage {
   display: grid;
-  grid-template: minmax(0, 1fr) auto auto / minmax(0, 1fr);
+  grid-template: auto minmax(0, 1fr) auto auto / minmax(0, 1fr);
   background: radial-gradient(ellipse at 50% 45%, #16303d, var(--sea) 75%);
-}
-
-.caption {
-  margin: 0;
-  padding: 0.3rem 1rem 0.7rem;
-  font: italic 1.15rem var(--font-heading);
-  text-align: center;
-  color: #d9cfc0;
 }
 
 .panel {
   display: flex;
   flex-direction: column;
-  gap: 0.9rem;
+  gap: 0.7rem;
   padding: 1rem;
   overflow-y: auto;
   border-left: 1px solid var(--border);

@@ -1,27 +1,30 @@
 import widgets/shortcuts
 import widgets/tooltips
 import ./state/atlas
-import ./state/player
-import ./views/editor { ProvinceEditor, WorldSettings }
+import ./state/hand
+import ./views/editor { AddProvince, ProvinceEditor, WorldSettings }
 import ./views/ledger { Ledger, Summary }
 import ./views/map { MapView }
 import ./views/masthead { Masthead }
+import ./views/toolbar { Caption, Toolbar }
 import ./views/transport { Transport }
 
-type Shortcut = undo | redo
+type Shortcut = undo | redo | cancel
 
 view Page() {
   var listener = shortcuts.Listener()
   live commands = [
     shortcuts.Command { id: Shortcut.undo, label: "Undo", keys: "mod+z" },
     shortcuts.Command { id: Shortcut.redo, label: "Redo", keys: "mod+shift+z" },
+    shortcuts.Command { id: Shortcut.cancel, label: "Drop the stroke", keys: "escape" },
   ]
 
   <div class="app dark" on.keydown={if @listener.press(event, @commands) is some(id) { run(id) }}>
     <Masthead/>
     <main class="stage">
+      <Toolbar/>
       <MapView/>
-      <p class="caption">{player.stage.caption}</p>
+      <Caption/>
       <Transport/>
     </main>
     <aside class="panel">
@@ -29,6 +32,7 @@ view Page() {
         <ProvinceEditor key={province.id} province={province}/>
       }
       <Ledger/>
+      <AddProvince/>
       <Summary/>
       <WorldSettings/>
     </aside>
@@ -40,5 +44,6 @@ fn run(shortcut: Shortcut) {
   match shortcut {
     :undo => atlas.undo_change()
     :redo => atlas.redo_change()
+    :cancel => hand.cancel()
   }
 }

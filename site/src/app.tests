@@ -1,5 +1,5 @@
 import test_tabs { BrowserTab, css, open_tab, wait }
-import ./helpers { hexagons_of, land_area, open_page, points_in }
+import ./helpers { drag_on_map, hexagons_of, land_area, open_page, points_in }
 
 with test_tabs
 
@@ -77,10 +77,7 @@ test "dragging turns the columns round, and melting turns north up again" {
   painted_x = label_x(tab, "Gull Isle")
   tab.click("Raised")
   expect label_x(tab, "Gull Isle") < label_x(tab, "Saffron Coast")
-  tab.point_at(css(".map"), 50.0, 200.0)
-  tab.pointer_down()
-  tab.point_at(css(".map"), 500.0, 200.0)
-  tab.pointer_up()
+  drag_on_map(tab, (100.0, 200.0), (600.0, 200.0))
   expect label_x(tab, "Gull Isle") > label_x(tab, "Saffron Coast")
   tab.click("Melt the map")
   expect label_x(tab, "Gull Isle") == painted_x

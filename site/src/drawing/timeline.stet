@@ -1,12 +1,12 @@
 // The cooling is one timeline. All that's drawn follows from a position on it, so it can be played,
 // paused or dragged backward.
 
-pub table Stage | title: Str | caption: Str {
-  painted       | "Painted"  | "The world as you drew it."
-  swollen       | "Swollen"  | "Crowded land glows and swells, and empty land shrinks."
-  cracked       | "Cracked"  | "The crust cracks into equal hexagons, but the counts aren't right yet."
-  traded        | "Traded"   | "Provinces trade hexagons along their borders, and never break apart."
-  raised        | "Raised"   | "Area shows people, and height shows the second figure. Drag to turn the map."
+pub table Stage | title: Str {
+  painted       | "Painted"
+  swollen       | "Swollen"
+  cracked       | "Cracked"
+  traded        | "Traded"
+  raised        | "Raised"
 }
 
 // Stage n is complete at position n.

@@ -4,6 +4,7 @@ import colors { Color }
 pub const ember = colors.rgb(255, 122, 26)
 pub const white_hot = colors.rgb(255, 240, 190)
 pub const shallows = colors.rgb(110, 190, 210)
+pub const deep_sea = colors.rgb(18, 38, 49)
 pub const crust = colors.rgb(26, 20, 18)
 const dull_red = colors.rgb(84, 18, 16)
 

@@ -12,6 +12,10 @@ pub fn rounded(number: F64) -> Text {
   number.round_to(if number >= 1.0 { 1 } else { 4 }).without_exponent()
 }
 
+pub fn percent(part: Int, whole: Int) -> Text {
+  if part == 0 { "none" } else { "{rounded(100.0 * F64(part) / F64(whole))}%" }
+}
+
 pub fn name_of(province: Province) -> Text {
   if province.name.is_blank() { "Province {province.id}" } else { province.name.trim() }
 }

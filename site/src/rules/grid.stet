@@ -54,6 +54,12 @@ pub fn Grid.is_inside_rim(self, cell: Int) -> Bool {
   0 < row < @rows() - 1 and 1 < halves < 2 * @columns - 3
 }
 
+// The first cell of the last row that starts at or above `y`.
+pub fn Grid.row_start(self, y: F64) -> Int {
+  row = (y / (row_spacing * @spacing())).floor()
+  (row * (F64(@columns) - 0.5)).ceil().to_int_clamped(0, @size())
+}
+
 // The cell that a point is in, unless that's on the rim or off the map.
 pub fn Grid.cell_at(self, point: Point) -> Int? {
   row_above = (point.y / (row_spacing * @spacing())).floor()

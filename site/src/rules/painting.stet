@@ -31,7 +31,8 @@ pub fn Painting.owner_at(self, point: Point) -> Owner {
 
 // Drags a round brush in a straight line, so that a quick hand leaves no gaps.
 pub fn Painting.stroke(edit self, from: Point, to: Point, radius: F64, owner: Owner) {
-  for cell in 0..@cells.size {
+  (top, bottom) = (min(from.y, to.y) - radius, max(from.y, to.y) + radius + sheet.spacing())
+  for cell in sheet.row_start(top)..sheet.row_start(bottom) {
     if distance_to_line(sheet.center(cell), from, to) <= radius and sheet.is_inside_rim(cell) {
       @cells[cell] = owner
     }
@@ -55,8 +56,9 @@ pub fn Painting.fill(edit self, point: Point, owner: Owner) {
   }
 }
 
-pub fn Painting.sink(edit self, province: Owner) {
-  claim @cells == (old @cells).map(owner => if owner == province { sea } else { owner })
+// Sinks the land of every other province.
+pub fn Painting.keep_only(edit self, provinces: [Owner]) {
+  claim @cells == (old @cells).map(owner => if provinces.has(owner) { owner } else { sea })
 
-  @cells = @cells.map(owner => if owner == province { sea } else { owner })
+  @cells = @cells.map(owner => if provinces.has(owner) { owner } else { sea })
 }

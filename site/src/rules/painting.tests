@@ -27,3 +27,10 @@ test "a fill changes one patch, and not another of the same color" {
   expect painting.owner_at(at(400.0, 100.0)) == 1
   expect painting.owner_at(at(250.0, 100.0)) == sea
 }
+
+test "a dab covers just the cells within its radius" (x: u8, y: u8, radius: u8) {
+  (middle, reach) = (at(4.1 * F64(x), 2.7 * F64(y)), F64(radius) + 0.01)
+  var painting = Painting.blank()
+  painting.stroke(middle, middle, reach, 1)
+  expect painting == Painting.of(point => if point.distance_to(middle) <= reach { 1 } else { sea })
+}

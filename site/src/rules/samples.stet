@@ -23,11 +23,11 @@ table Sample | title: Str      | x: F64 | y: F64 | reach: F64 | people: People |
 pub fn ember_coast() -> World {
   var world = World()
   sites = Sample.all.map(it => Site { at: Point { x: it.x, y: it.y }, reach: it.reach })
-  world.painting = paint_sites(sites, 3)
   for sample in Sample.all {
     settle(edit world, sample.title, sample.people, sample.harvest)
   }
 
+  world.repaint(paint_sites(sites, 3))
   world
 }
 
@@ -48,7 +48,6 @@ const name_ends = ["mark", "dale", "wick", "moor", "haven", "reach", "fell", "fo
 pub fn random_world(seed: Int) -> World {
   var rng = random.new(seed), world = World()
   sites = scatter_sites(edit rng)
-  world.painting = paint_sites(sites, rng.below(1000))
   for index, start in rng.sample(name_starts, sites.size) {
     thousands = (0.4 + 1.6 * rng.float()) * 900_000.0 / sites[index].reach.powi(2)
     people = People(thousands.to_int_clamped(10, 2500) * 1000)
@@ -56,6 +55,7 @@ pub fn random_world(seed: Int) -> World {
     settle(edit world, "{start}{name_ends[rng.below(name_ends.size)]}", people, harvest)
   }
 
+  world.repaint(paint_sites(sites, rng.below(1000)))
   world
 }
 

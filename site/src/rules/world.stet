@@ -21,7 +21,7 @@ pub type Figure = F64 where 0.0 <= it <= 1_000_000_000.0, "Enter a number from 0
 pub data Province { key id: ProvinceId, name: Text, color: Color, people: People, figure: Figure }
 
 pub type World {
-  pub painting: Painting = Painting.blank(),
+  pub readonly painting: Painting = Painting.blank(),
   pub readonly provinces: List<Province> = [],
   pub total: Total = 600,
   pub figure_name: Text = "Harvest per person",
@@ -30,6 +30,9 @@ pub type World {
   claim every i in 0..@provinces.size {
     every j in 0..i { @provinces[i].id != @provinces[j].id }
   }
+  // All the land belongs to a province.
+  // allow(slow-guard): By the claim above, the inner loop is short.
+  claim every owner in @painting.cells { owner == sea or @provinces.any(it => it.id == owner) }
 
 pub Province is Json, fields.Fields
 pub World is Json
@@ -71,7 +74,12 @@ pub fn World.update_province(edit self, province: Province) {
 
 pub fn World.remove_province(edit self, id: ProvinceId) {
   @provinces.retain(province => province.id != id)
-  @painting.sink(id)
+  @painting.keep_only(@provinces.map(province => Owner(province.id)))
+}
+
+pub fn World.repaint(edit self, take painting: Painting) {
+  painting.keep_only(@provinces.map(province => Owner(province.id)))
+  @painting = painting
 }
 
 // Each owner's people, by its id. A province that hasn't been painted has no share of the map, so

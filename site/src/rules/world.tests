@@ -2,8 +2,9 @@ import json
 import ./point { Point }
 
 fn two_provinces() -> World {
-  var world = World { painting: Painting.of(point => if point.x < 300.0 { 1 } else { 2 }) }
+  var world = World()
   for name in ["West", "East"] { _ = world.add_province(name) }
+  world.repaint(Painting.of(point => if point.x < 300.0 { 1 } else { 2 }))
   world
 }
 
@@ -32,3 +33,7 @@ test "a world reads back as it was saved" {
 }
 
 expect json.try_decode<World>(`{"painting": {"cells": [1, 2]}}`) is none
+
+test "a saved world is refused if some of its land has no province" {
+  expect json.try_decode<World>(json.encode(two_provinces()).replace(`"id":2`, `"id":3`)) is none
+}

@@ -3,6 +3,7 @@ import storage
 import extra/undo
 import /site/src/rules/cooling { cool }
 import /site/src/rules/ledger { targets_for }
+import /site/src/rules/painting { Painting }
 import /site/src/rules/samples { ember_coast }
 import /site/src/rules/world { Province, ProvinceId, Total, World }
 
@@ -56,3 +57,16 @@ pub fn change_province(id: ProvinceId, make_change: fn(edit Province)) {
 }
 
 pub fn set_total(hexagons: Total) { change((edit it) => it.total = hexagons) }
+
+pub fn add_province() {
+  var next = copy @world
+  id = next.add_province("") else return
+  change((edit it) => it = copy next)
+  select(id)
+}
+
+pub fn paint(make_change: fn(edit Painting)) {
+  var next = copy @painting
+  make_change(edit next)
+  change((edit it) => it.repaint(next))
+}

@@ -33,3 +33,7 @@
 .total { display: grid; grid-template-columns: 4.4rem minmax(0, 1fr); align-items: end; gap: 0.5rem }
 .total label { grid-template-columns: 100%; white-space: nowrap }
 .total input[type="range"] { margin-bottom: 0.4rem }
+
+.remark { margin: 0; font-size: 0.92rem; color: var(--muted-foreground) }
+
+.add { flex: none }

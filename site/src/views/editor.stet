@@ -1,8 +1,11 @@
 // The fields for the selected province, and those for the whole world.
 import icons { Icon }
-import /site/src/drawing/words { figure_name, name_of }
+import /site/src/drawing/words { figure_name, name_of, percent }
+import /site/src/rules/painting { sheet }
+import /site/src/rules/pieces { is_whole, max_provinces, sea }
 import /site/src/rules/world { Province, fewest_hexagons, most_hexagons }
 import /site/src/state/atlas
+import /site/src/state/hand
 
 pub view ProvinceEditor(province: Province) {
   <section class="editor" aria-label="Selected province">
@@ -49,7 +52,43 @@ pub view ProvinceEditor(province: Province) {
         />
       </label>
     </div>
+    <p class="remark">{remark(province)}</p>
   </section>
+}
+
+// There's always a remark, so that the table below doesn't jump as someone goes to click it.
+fn remark(province: Province) -> Text {
+  cells = atlas.world.painting.cells
+  if not cells.has(province.id) { return "It isn't painted yet, so it gets no hexagons." }
+  if atlas.can_cool and atlas.targets[province.id] == 0 {
+    return "It has too few people to be due a hexagon, but it will keep one."
+  }
+
+  if not is_whole(sheet, cells, province.id) {
+    return "It's painted in pieces. Its hexagons gather on the roomiest one."
+  }
+
+  people = percent(province.people, atlas.census.sum())
+  land = percent(cells.count(owner => owner == province.id), cells.count(owner => owner != sea))
+  "It has {people} of the people, on {land} of the painted land."
+}
+
+pub view AddProvince() {
+  live is_full = atlas.world.provinces.size == max_provinces
+
+  fn add() {
+    atlas.add_province()
+    hand.start_painting()
+    Window.focus("province-name")
+  }
+
+  <button class="add" disabled={@is_full} on.click={add()}>
+    if @is_full {
+      "A world has room for {max_provinces} provinces"
+    } else {
+      <Icon name={icons.plus}/> "Add a province"
+    }
+  </button>
 }
 
 pub view WorldSettings() {

@@ -1,6 +1,8 @@
 .ledger { flex: 1 1 auto; min-height: 9rem; overflow: auto; font-variant-numeric: tabular-nums }
 
-.ledger :global(th), .ledger :global(td) { height: auto; padding: 0.36rem 0.4rem }
+.ledger :global(th), .ledger :global(td) { height: auto; padding: 0.33rem 0.3rem }
+
+.row-link { max-width: 9.5rem; overflow: hidden; text-overflow: ellipsis; white-space: nowrap; vertical-align: bottom }
 
 .swatch {
   display: inline-block;

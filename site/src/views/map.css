@@ -25,3 +25,12 @@
 
 .difference { font-family: var(--font-sans); fill: var(--below) }
 .difference.above { fill: var(--above) }
+
+.map[data-tool] { cursor: crosshair }
+.map[data-tool="look"] { cursor: grab }
+
+.wet { fill: none; stroke-linecap: round; stroke-linejoin: round }
+
+.brush { fill: #fff2; stroke: #fff; stroke-width: 1.2; stroke-dasharray: 4 3 }
+
+.label, .wet, .brush, .rim { pointer-events: none }

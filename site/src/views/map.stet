@@ -1,23 +1,25 @@
 // The map.
-import /site/src/drawing/tints { crust, ember, mix, shallows }
+import /site/src/drawing/outline { line_through }
+import /site/src/drawing/tints { crust, deep_sea, ember, mix, shallows }
 import /site/src/drawing/words { signed }
 import /site/src/rules/point { map_height, map_width }
 import /site/src/state/atlas
+import /site/src/state/hand
 import /site/src/state/player
 import /site/src/state/scene
 
 pub view MapView() {
-  var is_turning = false
-
   <svg
     class="map"
     viewBox="0 0 {map_width} {map_height}"
     role="img"
     aria-label="The map"
-    on.pointerdown={@is_turning = player.stage == :raised}
-    on.pointermove={if @is_turning { scene.turn_by(-0.4 * event.dx) }}
-    on.pointerup={@is_turning = false}
-    on.pointercancel={@is_turning = false}
+    data-tool={hand.tool.map(tool => tool.name)}
+    on.pointerdown={hand.press(event)}
+    on.pointermove={hand.move(event)}
+    on.pointerup={hand.release(event)}
+    on.pointercancel={hand.cancel()}
+    on.pointerleave={hand.leave()}
   >
     <g transform={scene.camera.ground_transform()}>
       <path class="graticule" d={scene.grid_lines}/>
@@ -27,6 +29,7 @@ pub view MapView() {
       </g>
     </g>
     <Hexagons/>
+    <Brush/>
     <Labels/>
   </svg>
 }
@@ -69,6 +72,21 @@ view Halo(path: Str, heat: F64) {
   <g class="halo" stroke="{mix(shallows, ember, heat)}" stroke-opacity={0.07 + 0.08 * heat}>
     for width in [36, 20, 8] { <path d={path} stroke-width={width}/> }
   </g>
+}
+
+// The stroke that's being made, and a ring that shows how wide the next will be.
+view Brush() {
+  if hand.stroke is some(stroke) {
+    <path
+      class="wet"
+      stroke="{atlas.world.province(stroke.owner)?.color else deep_sea}"
+      stroke-width={2.0 * stroke.radius}
+      d={line_through(stroke.points)}
+    />
+  }
+  if hand.brush_place is some(place) {
+    <circle class="brush" cx={place.x} cy={place.y} r={hand.brush_radius}/>
+  }
 }
 
 view Labels() {

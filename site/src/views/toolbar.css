@@ -1,0 +1,20 @@
+.toolbar {
+  display: flex;
+  flex-wrap: wrap;
+  align-items: center;
+  justify-content: center;
+  gap: 0.4rem 1rem;
+  min-height: 3.4rem;
+  padding: 0.7rem 1rem 0;
+}
+
+.width { display: flex; align-items: center; gap: 0.5rem; color: var(--muted-foreground) }
+.width input { width: 7rem }
+
+.caption {
+  margin: 0;
+  padding: 0.3rem 1rem 0.7rem;
+  font: italic 1.15rem var(--font-heading);
+  text-align: center;
+  color: #d9cfc0;
+}
