@@ -42,3 +42,5 @@
   overflow-y: auto;
   border-left: 1px solid var(--border);
 }
+
+.toasts { --toasts-inset: auto auto 8.5rem 1rem }

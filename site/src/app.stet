@@ -1,4 +1,5 @@
 import widgets/shortcuts
+import widgets/toasts
 import widgets/tooltips
 import ./state/atlas
 import ./state/hand
@@ -36,6 +37,7 @@ view Page() {
       <Summary/>
       <WorldSettings/>
     </aside>
+    <toasts.ToastList/>
     <tooltips.Tooltips/>
   </div>
 }

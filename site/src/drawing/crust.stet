@@ -3,13 +3,13 @@ import colors { Color }
 import /site/src/rules/cooling { Cooling }
 import /site/src/rules/pieces { Owner }
 import /site/src/rules/point { Point, map_middle }
-import /site/src/rules/world { Province }
+import /site/src/rules/world { Province, ProvinceId }
 import ./camera { Camera }
 import ./columns { Prism, Wall }
 import ./timeline { Progress, ramp }
 import ./tints
 
-// `top` and `rim` are SVG path data, measured from `at`. The rim is the sides that are on a border.
+// The texts are SVG path data, measured from `at`. The rim is the sides that are on a border.
 pub data Hexagon {
   key cell: Size,
   owner: Owner,
@@ -19,21 +19,26 @@ pub data Hexagon {
   opacity: F64,
   top: Text,
   rim: Text,
+  outline: Text,
   walls: List<Wall>,
 }
+
+// `outlined` is the province to draw a bright line round.
+pub data Look { provinces: [Province], heights: [F64], camera: Camera, outlined: ProvinceId? }
 
 // The hexagons from back to front, which is the order to draw them in.
 pub fn hexagons(
   cooling: Cooling,
   owners: [Owner],
-  provinces: [Province],
-  heights: [F64],
-  camera: Camera,
+  look: Look,
   progress: Progress,
 ) -> List<Hexagon> {
-  (grid, heats) = (cooling.cracked.grid, trade_heats(cooling, progress))
-  prisms =
-    Map.of(provinces, it => (Owner(it.id), Prism(camera, grid.spacing(), heights[it.id], it.color)))
+  (grid, heights, camera) = (cooling.cracked.grid, look.heights, look.camera)
+  heats = trade_heats(cooling, progress)
+  prisms = Map.of(look.provinces, it => {
+    (Owner(it.id), Prism(camera, grid.spacing(), heights[it.id], it.color))
+  })
+
   var drawn = List<Hexagon>()
   for cell, owner in owners {
     prism = prisms.get(owner) else continue
@@ -50,7 +55,8 @@ pub fn hexagons(
       color: tints.mix(cooled, tints.white_hot, heats[cell]),
       opacity: ramp(age, 0.0, 0.3),
       top: prism.top,
-      rim: rim_of(prism, owner, ring),
+      rim: sides_where(prism, ring, neighbor => neighbor != owner),
+      outline: sides_where(prism, ring, neighbor => look.is_outlined(owner, neighbor)),
       walls: prism.walls.filter(wall => heights[ring[wall.side]] < heights[owner]),
     })
   }
@@ -58,13 +64,19 @@ pub fn hexagons(
   drawn.sorted_by(hexagon => hexagon.foot.y)
 }
 
-fn rim_of(prism: Prism, owner: Owner, ring: [Owner]) -> Text {
-  var rim = ""
+fn sides_where(prism: Prism, ring: [Owner], faces: fn(Owner) -> Bool) -> Text {
+  var path = ""
   for side, neighbor in ring {
-    if neighbor != owner { rim.add(prism.sides[side]) }
+    if faces(neighbor) { path.add(prism.sides[side]) }
   }
 
-  rim
+  path
+}
+
+// A level neighbor draws the line too, or it would cover half of it.
+fn Look.is_outlined(self, owner: Owner, neighbor: Owner) -> Bool {
+  owner != neighbor
+    and (@outlined == owner or (@outlined == neighbor and @heights[owner] == @heights[neighbor]))
 }
 
 // Whether a column stands in front of the point `at`, which is straight above `foot`.

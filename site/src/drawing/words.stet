@@ -1,4 +1,5 @@
 // Writes numbers and names for people to read.
+import /site/src/rules/board { Refusal }
 import /site/src/rules/world { Province, World }
 
 // With a plus or a true minus sign.
@@ -22,6 +23,16 @@ pub fn name_of(province: Province) -> Text {
 
 pub fn figure_name(world: World) -> Text {
   if world.figure_name.is_blank() { "Height" } else { world.figure_name.trim() }
+}
+
+pub fn explain(refusal: Refusal, giver: Str, taker: Str) -> Text {
+  match refusal {
+    :would_split => "Refused: that would break {giver} into pieces."
+    :last_hexagon => "Refused: that's the last hexagon that {giver} has."
+    :not_on_border => "Refused: that hexagon doesn't touch {taker}."
+    :owned_already => "That hexagon belongs to {taker} already."
+    :off_the_map => "That's off the edge of the map."
+  }
 }
 
 expect [3, 0, -12].map(it => signed(it)) == ["+3", "0", "−12"]

@@ -1,7 +1,11 @@
 // Who owns each hexagon. Only the functions here can change that, so no trade by the provinces or
 // by a person can break the rules.
+import json { Json }
 import ./grid { Grid }
 import ./pieces { Owner, is_one_piece, is_whole, max_provinces, owns, sea }
+
+pub data Trade { cell: Size, taker: Owner }
+pub Trade is Json
 
 pub type Refusal = off_the_map | owned_already | not_on_border | last_hexagon | would_split
 
@@ -68,4 +72,15 @@ pub fn Board.trade(edit self, cell: Size, taker: Owner) fails Refusal {
   if is_left and is_whole(@grid, @owners, owner) { return }
   @owners[cell] = owner
   fail if is_left { Refusal.would_split } else { Refusal.last_hexagon }
+}
+
+// These may have come from a file, so any that can't be made are left out.
+pub fn Board.after(take self, trades: [Trade]) -> Board {
+  for trade in trades {
+    if trade.cell < @owners.size {
+      @trade(trade.cell, trade.taker) catch _ { continue }
+    }
+  }
+
+  self
 }

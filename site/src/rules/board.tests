@@ -60,3 +60,12 @@ test "after any trades, each province is drawn as one piece" (trades: List<(u8, 
     for province in 1..=3 { expect count_pieces(board, province) == 1 }
   }
 }
+
+test "saved trades are made in order, apart from those that the rules refuse" {
+  trades = [cell_at(0, 0), 999_999, cell_at(0, 4), cell_at(0, 2), cell_at(0, 0)].map(cell => Trade {
+    cell,
+    taker: 2,
+  })
+
+  expect board_of("a a a b").after(trades) == board_of("a b b b")
+}

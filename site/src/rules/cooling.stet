@@ -1,10 +1,10 @@
 // Cools a painted map into hexagons, and keeps what happened on the way, so that it can be
 // replayed.
-import ./board { Board }
+import ./board { Board, Trade }
 import ./borders { Borders }
 import ./crack { crack }
 import ./ledger { targets_for }
-import ./market { Market, Trade }
+import ./market { Market }
 import ./mending { mend }
 import ./painting { Painting, sheet }
 import ./pieces { Owner }

@@ -1,13 +1,11 @@
 // Finds the best hexagon for one owner to pass to another. Nothing here is trusted: it only makes
 // offers, and the board refuses any that would break a rule.
 import math { pi }
-import ./board { Board }
+import ./board { Board, Trade }
 import ./borders { Borders }
 import ./pieces { Owner, sea }
 import ./point { Point }
 import ./survey { holdings, is_on_edge, owner_count }
-
-pub data Trade { cell: Size, taker: Owner }
 
 // What it costs to differ from the painted map. Losing a neighbor is the worst.
 pub const lost_border_harm = 4

@@ -2,6 +2,7 @@
 import colors { Color }
 import fields
 import json { Json }
+import ./board { Trade }
 import ./painting { Painting }
 import ./pieces { Owner, max_provinces, sea }
 
@@ -25,6 +26,8 @@ pub type World {
   pub readonly provinces: List<Province> = [],
   pub total: Total = 600,
   pub figure_name: Text = "Harvest per person",
+  // These are made by hand, after the provinces have finished their own.
+  pub trades: List<Trade> = [],
 }
   // allow(slow-guard): There are only 24 ids, so a long list fails by its 25th province.
   claim every i in 0..@provinces.size {

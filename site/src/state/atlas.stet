@@ -1,6 +1,7 @@
 // The world that's being made, which is saved at each change.
 import storage
 import extra/undo
+import /site/src/rules/board { Refusal, Trade }
 import /site/src/rules/cooling { cool }
 import /site/src/rules/ledger { targets_for }
 import /site/src/rules/painting { Painting }
@@ -24,6 +25,9 @@ pub live can_cool = @census.sum() > 0
 pub live targets = targets_for(@census, @total)
 pub live cooling = cool(@painting, @census, @total)
 
+live trades = @world.trades
+pub live board = @cooling.map(it => it.settled.after(@trades))
+
 var chosen_id: ProvinceId = 1
 
 // If the chosen province has gone, the first one stands in for it.
@@ -35,6 +39,12 @@ pub fn select(id: ProvinceId) { @chosen_id = id }
 pub fn change(make_change: fn(edit World)) {
   var next = copy @world
   make_change(edit next)
+
+  // Trades by hand were made on one board, and would mean nothing on another.
+  if next.painting != @painting or next.census() != @census or next.total != @total {
+    next.trades.clear()
+  }
+
   if next == @world { return }
   @history.record(@world)
   @saved.set(next)
@@ -69,4 +79,10 @@ pub fn paint(make_change: fn(edit Painting)) {
   var next = copy @painting
   make_change(edit next)
   change((edit it) => it.repaint(next))
+}
+
+pub fn trade(cell: Size, taker: ProvinceId) fails Refusal {
+  var trial = copy (@board else return)
+  trial.trade(cell, taker)
+  change((edit it) => it.trades.push(Trade { cell, taker }))
 }

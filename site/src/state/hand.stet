@@ -1,36 +1,49 @@
-// What the pointer does on the map: it paints while the map is molten, and turns it once it's cold.
+// What the pointer does on the map: it paints the map, and later turns the columns or trades them.
+import widgets/toasts
+import /site/src/drawing/words { explain, name_of }
 import /site/src/rules/pieces { Owner, sea }
 import /site/src/rules/point { Point, map_height, map_middle, map_width }
+import /site/src/rules/world { Province }
 import ./atlas
 import ./player
 import ./scene
 
-pub type Tool = brush | fill | sea | look
+pub type Tool = brush | fill | sea | look | trade
 
 // A stroke only reaches the painting when it ends, so one that's interrupted leaves no mark.
 pub data Stroke { owner: Owner, radius: F64, points: List<Point> }
 
-type Gesture = painting(Stroke) | turning
+// A press is a click on a cell until it moves, and then it turns the map.
+type Gesture = painting(Stroke) | pressing(cell: Size?, start_x: F64) | turning
 
 const degrees_a_pixel = 0.4
+const click_slack = 4.0
 
 var paint_tool = Tool.brush
+var board_tool = Tool.look
 pub var brush_radius = 22
 
 // Only the first finger down counts.
 var held: (Int, Gesture)? = none
 var hover: Point? = none
+var touched: Size? = none
+pub var refused_cell: Size? = none
 
-pub live tool: Tool? = match player.stage {
-  :painted => @paint_tool
-  :raised => Tool.look
-  else => none
+pub live tool: Tool? = if player.stage == :painted {
+  @paint_tool
+} else if player.is_settled {
+  @board_tool
+} else {
+  none
 }
 
 pub live stroke: Stroke? = if @held is some((_, :painting(wet))) { wet } else { none }
 pub live brush_place = if @tool is some(:brush | :sea) { @hover } else { none }
 
-pub fn choose(chosen: Tool) { @paint_tool = chosen }
+pub fn choose(chosen: Tool) {
+  if chosen is :look | :trade { @board_tool = chosen } else { @paint_tool = chosen }
+}
+
 pub fn set_brush_radius(radius: Int) { @brush_radius = radius }
 
 pub fn start_painting() {
@@ -38,21 +51,47 @@ pub fn start_painting() {
   player.play_to(:painted)
 }
 
-pub fn press(event: PointerEvent) {
-  if event.button != 0 or @held is not none { return }
-  using = @tool else return
-  if using == :look {
-    @held = (event.id, :turning)
-    return
-  }
+// A hexagon hears a press just before the map does.
+pub fn touch(cell: Size) { @touched = cell }
 
+pub fn press(event: PointerEvent) {
+  cell = @touched.take()
+  if event.button != 0 or @held is not none { return }
+  match @tool else return {
+    :look => @held = (event.id, :pressing(cell, event.x))
+    :trade => trade(cell else return)
+    else => paint(event)
+  }
+}
+
+fn paint(event: PointerEvent) {
   // A map that nobody lived on may have been left further along, and mustn't leap there now.
   player.jump_to(0.0)
-  owner: Owner = if using == :sea { sea } else { atlas.selected?.id else return }
+  owner: Owner = if @paint_tool == :sea { sea } else { atlas.selected?.id else return }
   place = place_of(event)
-  if using == :fill { return atlas.paint((edit it) => it.fill(place, owner)) }
-  @held =
-    (event.id, :painting(Stroke { owner, radius: F64(@brush_radius), points: [place, place] }))
+  if @paint_tool == :fill { return atlas.paint((edit it) => it.fill(place, owner)) }
+  wet = Stroke { owner, radius: F64(@brush_radius), points: [place, place] }
+  @held = (event.id, :painting(wet))
+}
+
+fn trade(cell: Size) {
+  (some(taker), some(giver)) = (atlas.selected, province_at(cell)) else return
+  atlas.trade(cell, taker.id) catch refusal {
+    toasts.show(explain(refusal, name_of(giver), name_of(taker)), kind: :warning, duration: 3s)
+    flash_refusal(cell)
+  }
+}
+
+action flash_refusal(cell: Size) {
+  restart if running
+
+  @refused_cell = cell
+  await sleep(600ms)
+  @refused_cell = none
+}
+
+fn province_at(cell: Size) -> Province? {
+  try atlas.world.province(try (try player.owners).get(cell))
 }
 
 pub fn move(event: PointerEvent) {
@@ -60,16 +99,25 @@ pub fn move(event: PointerEvent) {
   (pointer, gesture) = @held else return
   if pointer != event.id { return }
   match gesture {
-    :turning => scene.turn_by(-degrees_a_pixel * event.dx)
     :painting(wet) =>
       @held = (pointer, :painting(Stroke { ..wet, points: wet.points + [place_of(event)] }))
+    :pressing(_, start_x) if (event.x - start_x).abs() <= click_slack => return
+    :pressing(_, _) | :turning => {
+      @held = (pointer, :turning)
+      if player.stage == :raised { scene.turn_by(-degrees_a_pixel * event.dx) }
+    }
   }
 }
 
 pub fn release(event: PointerEvent) {
   (pointer, gesture) = @held else return
   if pointer != event.id { return }
-  if gesture is :painting(wet) { finish_stroke(wet) }
+  match gesture {
+    :painting(wet) => finish_stroke(wet)
+    :pressing(some(cell), _) => if province_at(cell) is some(province) { atlas.select(province.id) }
+    :pressing(none, _) | :turning => {}
+  }
+
   @held = none
 }
 

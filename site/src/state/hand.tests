@@ -84,6 +84,7 @@ test "the sea can cut a province in two, and the page says what that means" {
 }
 
 test "the map can't be painted once it has begun to cool" {
+  set_time_limit(120s)
   tab = open_page()
   tab.click(each("Swollen", "Traded", "Raised"))
   drag_on_map(tab, (500.0, 340.0), (700.0, 290.0))

@@ -13,6 +13,7 @@ var destination: Stage? = none
 
 pub live progress = Progress { position: if atlas.can_cool { @position } else { 0.0 } }
 pub live stage = @progress.stage()
+pub live is_settled = @progress.trading() == 1.0
 pub live is_playing = @destination is not none
 
 // It's none while the map is being painted, so that a stroke doesn't wait for a cooling.
@@ -25,6 +26,7 @@ live trades_made = @progress.trades_made(@cooling?.trades.size else 0)
 
 fn owners_now() -> List<Owner>? {
   if @stage == :swollen { return none }
+  if @is_settled { return (try atlas.board).owners }
   (try @cooling).owners_after(@trades_made)
 }
 

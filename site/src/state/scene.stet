@@ -51,7 +51,15 @@ pub live hexagons = draw_hexagons()
 
 fn draw_hexagons() -> List<Hexagon> {
   (some(cooling), some(owners)) = (player.cooling, player.owners) else return []
-  crust.hexagons(cooling, owners, atlas.world.provinces, @heights, @camera, player.progress)
+  outlined = if player.is_settled { atlas.selected?.id } else { none }
+  look = crust.Look {
+    provinces: atlas.world.provinces,
+    heights: @heights,
+    camera: @camera,
+    outlined,
+  }
+
+  crust.hexagons(cooling, owners, look, player.progress)
 }
 
 // The hexagons' own coast, which has a halo as the painted one does.
@@ -65,7 +73,7 @@ fn trace_shore() -> Text {
 
 live painted_hearts = heart_places(sheet, @painting.cells)
 live cracked_hearts = player.cooling.map(it => heart_places(it.cracked.grid, it.cracked.owners))
-live settled_hearts = player.cooling.map(it => heart_places(it.settled.grid, it.settled.owners))
+live settled_hearts = atlas.board.map(it => heart_places(it.grid, it.owners))
 
 fn heart_places(grid: Grid, owners: [Owner]) -> List<Point?> {
   hearts(grid, owners).map(heart => grid.center(try heart))

@@ -34,3 +34,11 @@
 .brush { fill: #fff2; stroke: #fff; stroke-width: 1.2; stroke-dasharray: 4 3 }
 
 .label, .wet, .brush, .rim { pointer-events: none }
+
+.outline { stroke: #fffdf5 }
+
+.map[data-tool="trade"] .column { cursor: pointer }
+.map[data-tool="trade"] .column:hover .top { filter: brightness(1.3) }
+
+.refused .top { animation: refuse 0.3s 2 }
+@keyframes refuse { 50% { fill: #2b0505 } }

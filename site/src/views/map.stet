@@ -55,6 +55,9 @@ view Hexagons() {
     for hexagon in scene.hexagons {
       <g
         class="column"
+        class.refused={hand.refused_cell == hexagon.cell}
+        data-cell={hexagon.cell}
+        on.pointerdown={hand.touch(hexagon.cell)}
         data-province={hexagon.owner}
         transform="translate({hexagon.at.x} {hexagon.at.y})"
         opacity={hexagon.opacity}
@@ -62,6 +65,7 @@ view Hexagons() {
         for wall in hexagon.walls { <path class="wall" fill="{wall.color}" d={wall.path}/> }
         <path class="top" fill="{hexagon.color}" d={hexagon.top}/>
         if not hexagon.rim.is_empty() { <path class="rim" d={hexagon.rim}/> }
+        if not hexagon.outline.is_empty() { <path class="rim outline" d={hexagon.outline}/> }
       </g>
     }
   </g>

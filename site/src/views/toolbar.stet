@@ -5,6 +5,7 @@ import /site/src/rules/pieces { sea }
 import /site/src/state/atlas
 import /site/src/state/hand { Tool }
 import /site/src/state/player
+import /site/src/state/scene
 
 pub view Toolbar() {
   <div class="toolbar" tabindex="-1">
@@ -14,8 +15,31 @@ pub view Toolbar() {
       <button on.click={hand.start_painting()}>
         <Icon name={icons.paintbrush}/>"Paint the map"
       </button>
+      if player.is_settled { <BoardTools/> }
     }
   </div>
+}
+
+view BoardTools() {
+  <div class="segmented" role="group" aria-label="Tool">
+    <ToolButton tool={:look}><Icon name={icons.hand}/>"Look"</ToolButton>
+    <ToolButton tool={:trade}><Icon name={icons.arrow_left_right}/>"Trade"</ToolButton>
+  </div>
+  if player.stage == :raised {
+    <button
+      class="ghost icon"
+      aria-label="Turn the map"
+      data-tip="Turn the map"
+      on.click={scene.turn_by(30.0)}
+    >
+      <Icon name={icons.rotate_cw}/>
+    </button>
+  }
+  if not atlas.world.trades.is_empty() {
+    <button class="ghost" on.click={atlas.change((edit it) => it.trades.clear())}>
+      "Take back {atlas.world.trades.size.with_noun("trade", "trades")}"
+    </button>
+  }
 }
 
 view PaintTools() {
@@ -47,6 +71,10 @@ fn caption() -> Text {
   name = name_of(atlas.selected else return "It's all sea. Add a province to begin.")
   if not atlas.can_cool and atlas.world.painting.cells.any(owner => owner != sea) {
     return "Nobody lives here. Give a province some people, and the map can cool."
+  }
+
+  if hand.tool == :trade {
+    return "Click a hexagon that touches {name}, to hand it over."
   }
 
   match player.stage {

@@ -1,0 +1,75 @@
+import test_tabs { BrowserTab, css }
+import /site/src/helpers { column, enter, hexagons_of, open_page, summary }
+import /site/src/rules/board { Refusal }
+import /site/src/rules/cooling { cool }
+import /site/src/rules/samples { ember_coast }
+
+with test_tabs
+
+// Finds one of the giver's hexagons in the first world whose trade would end in this way.
+fn hexagon_for(giver: Int, taker: Int, wanted: Refusal?) -> Text {
+  world = ember_coast()
+  settled = (cool(world.painting, world.census(), world.total) else panic("it's empty")).settled
+  for cell, owner in settled.owners {
+    if owner != giver { continue }
+    var board = copy settled, refusal: Refusal? = none
+    board.trade(cell, taker) catch reason { refusal = reason }
+    if refusal == wanted { return css(".column[data-cell='{cell}'] .top") }
+  }
+
+  panic("there's no such hexagon")
+}
+
+fn ready_to_trade() -> BrowserTab {
+  tab = open_page()
+  tab.click("Traded")
+  tab.click("Trade")
+  tab
+}
+
+test "a trade by hand puts both provinces off target, until it's taken back" {
+  tab = ready_to_trade()
+  tab.click(hexagon_for(2, 1, none))
+  expect hexagons_of(tab, 1) == 139 and hexagons_of(tab, 2) == 75
+  expect column(tab, 6)[..3] == ["+1", "−1", "0"]
+  expect tab.texts(css(".label"))[..3] == ["Crownhold +1", "Barleyvale −1", "Reedmere"]
+  expect summary(tab)[1] == "The map has 600 hexagons, and 2 provinces are off target."
+  tab.click("Take back 1 trade")
+  expect column(tab, 6).all(it => it == "0")
+}
+
+test "a trade that would split a province is refused, and the page says why" {
+  tab = ready_to_trade()
+  tab.click(hexagon_for(4, 1, :would_split))
+  expect tab.is_visible("Refused: that would break The Horns into pieces.")
+  tab.click(hexagon_for(8, 1, :not_on_border))
+  expect tab.is_visible("Refused: that hexagon doesn't touch Crownhold.")
+  expect hexagons_of(tab, 1) == 138 and tab.is_disabled("Undo")
+}
+
+test "a hexagon that's clicked twice is traded once" {
+  tab = ready_to_trade()
+  tab.double_click(hexagon_for(2, 1, none))
+  expect hexagons_of(tab, 1) == 139 and tab.is_visible("Take back 1 trade")
+}
+
+test "a trade outlasts a new name, a melt and a reload, but not a new population" {
+  set_time_limit(120s)
+  tab = ready_to_trade()
+  tab.click(hexagon_for(2, 1, none))
+  enter(tab, "Name", "Queenhold")
+  tab.reload()
+  tab.click("Raised")
+  expect column(tab, 6)[..2] == ["+1", "−1"]
+  enter(tab, "Population", "1384001")
+  expect column(tab, 6)[..2] == ["0", "0"]
+  tab.click("Undo")
+  expect column(tab, 6)[..2] == ["+1", "−1"]
+}
+
+test "with Look, a click selects a province and trades nothing" {
+  tab = open_page()
+  tab.click("Traded")
+  tab.click(hexagon_for(2, 1, none))
+  expect tab.value("Name") == "Barleyvale" and tab.is_disabled("Undo")
+}
