@@ -42,5 +42,3 @@
   overflow-y: auto;
   border-left: 1px solid var(--border);
 }
-
-.toasts { --toasts-inset: auto auto 8.5rem 1rem }

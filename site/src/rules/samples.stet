@@ -14,7 +14,7 @@ table Sample | title: Str      | x: F64 | y: F64 | reach: F64 | people: People |
   coast      | "Saffron Coast" | 775.0  | 490.0  | 52.0       | 648_000        | 2.4
   port       | "Port Lantern"  | 272.0  | 430.0  | 30.0       | 902_000        | 1.1
   isle       | "Gull Isle"     | 135.0  | 560.0  | 14.0       | 135_000        | 2.7
-  north      | "Frostmark"     | 300.0  | 150.0  | 66.0       | 289_000        | 6.3
+  north      | "Frostmark"     | 300.0  | 150.0  | 66.0       | 289_000        | 8.6
   desert     | "Glass Desert"  | 675.0  | 290.0  | 116.0      | 214_000        | 0.8
   wood       | "Elderwood"     | 205.0  | 305.0  | 66.0       | 431_000        | 4.9
 }
@@ -28,6 +28,12 @@ pub fn ember_coast() -> World {
   }
 
   world.repaint(paint_sites(sites, 3))
+  world
+}
+
+pub fn blank_world() -> World {
+  var world = World()
+  _ = world.add_province("")
   world
 }
 

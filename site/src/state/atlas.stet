@@ -45,6 +45,10 @@ pub fn change(make_change: fn(edit World)) {
     next.trades.clear()
   }
 
+  replace_world(next)
+}
+
+pub fn replace_world(next: World) {
   if next == @world { return }
   @history.record(@world)
   @saved.set(next)

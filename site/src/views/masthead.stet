@@ -1,6 +1,10 @@
 // The bar along the top of the page.
 import icons { Icon }
+import uploads
+import widgets/menus
 import /site/src/state/atlas
+import /site/src/state/library
+import /site/src/state/player
 
 pub view Masthead() {
   <header class="masthead">
@@ -23,5 +27,30 @@ pub view Masthead() {
     >
       <Icon name={icons.redo_2}/>
     </button>
+    <uploads.FileButton
+      class="ghost icon"
+      aria-label="Open a saved world"
+      data-tip="Open a saved world"
+      accept=".json"
+      multiple={false}
+      on.files={for file in value { library.open_world(file) }}
+    >
+      <Icon name={icons.folder_open}/>
+    </uploads.FileButton>
+    <WorldMenu/>
   </header>
+}
+
+view WorldMenu() {
+  <menus.Menu>
+    view label() { <Icon name={icons.globe}/>"World" }
+    <menus.MenuItem on.click={library.start_blank()}>"Blank sea"</menus.MenuItem>
+    <menus.MenuItem on.click={library.start_random()}>"Random world"</menus.MenuItem>
+    <menus.MenuItem on.click={library.start_sample()}>"Sample world"</menus.MenuItem>
+    <hr/>
+    <menus.MenuItem on.click={library.save_world()}>"Save to a file"</menus.MenuItem>
+    <menus.MenuItem disabled={not player.is_settled} on.click={library.save_picture()}>
+      "Download the hexagons as SVG"
+    </menus.MenuItem>
+  </menus.Menu>
 }

@@ -1,0 +1,37 @@
+// Writes the hexagons as an SVG file that stands alone.
+import markup
+import /site/src/rules/point { map_height, map_width }
+import ./crust { Hexagon }
+import ./labels { Label }
+import ./words { signed }
+
+pub fn picture(hexagons: [Hexagon], labels: [Label]) -> Html {
+  """
+    <svg xmlns="http://www.w3.org/2000/svg" viewBox="0 0 {map_width} {map_height}">
+      <rect width="100%" height="100%" fill="#122631"/>
+      <g stroke="#1a1412" stroke-width="0.6" stroke-linejoin="round" stroke-linecap="round">
+        {hexagons.map(hexagon => column(hexagon))}
+      </g>
+      <g font-family="Georgia, serif" font-size="15" font-weight="600" text-anchor="middle"
+        fill="#fff8ec" stroke="#1a1412" stroke-width="3.2" stroke-linejoin="round" paint-order="stroke">
+        {labels.map(label => caption(label))}
+      </g>
+    </svg>
+    """
+}
+
+fn column(hexagon: Hexagon) -> Html {
+  var walls = List<Html>()
+  for wall in hexagon.walls { walls.push("<path fill='{wall.color}' d='{wall.path}'/>") }
+  """
+    <g transform="translate({hexagon.at.x} {hexagon.at.y})">
+      {walls}<path class="top" fill="{hexagon.color}" d="{hexagon.top}"/>
+      <path fill="none" stroke-width="2.4" d="{hexagon.rim}"/>
+    </g>
+    """
+}
+
+fn caption(label: Label) -> Html {
+  difference = if label.difference == 0 { "" } else { " {signed(label.difference)}" }
+  "<text x='{label.at.x}' y='{label.at.y}' dominant-baseline='central'>{label.name}{difference}</text>"
+}

@@ -1,0 +1,50 @@
+import test_tabs { BrowserTab, css, open_tab }
+import /site/src/helpers { column, enter, open_page }
+
+with test_tabs
+
+fn pick(tab: BrowserTab, item: Str) {
+  tab.click("World")
+  tab.click(item)
+}
+
+test "a new world replaces the old one, and Undo brings that back" {
+  tab = open_tab("/")
+  pick(tab, "Blank sea")
+  expect column(tab, 1) == ["Province 1"] and tab.is_disabled("Cool the map")
+  pick(tab, "Random world")
+  expect column(tab, 1).size > 4 and not tab.is_disabled("Cool the map")
+  tab.click("Undo")
+  tab.click("Undo")
+  expect column(tab, 1)[0] == "Crownhold"
+}
+
+test "a world that's saved to a file opens as it was" {
+  tab = open_tab("/")
+  enter(tab, "Name", "Queenhold")
+  shape = tab.attribute(css(".land[data-province='1']"), "d")
+  pick(tab, "Save to a file")
+  pick(tab, "Blank sea")
+  tab.add_file("world.json", "application/json", tab.downloads()[0].body)
+  tab.type("Open a saved world", "world.json")
+  expect column(tab, 1)[0] == "Queenhold"
+  expect tab.attribute(css(".land[data-province='1']"), "d") == shape
+}
+
+test "another kind of file is refused, and the world is kept" {
+  tab = open_tab("/")
+  tab.add_file("notes.json", "application/json", each("shopping", `{"eggs": 6}`).bytes)
+  tab.type("Open a saved world", "notes.json")
+  expect tab.is_visible("That file has no world in it that this page can open.")
+  expect tab.is_disabled("Undo")
+}
+
+test "the picture has every hexagon, and names can't break it" {
+  tab = open_page()
+  enter(tab, "Name", "Salt & <Smoke>")
+  tab.click("Raised")
+  pick(tab, "Download the hexagons as SVG")
+  picture = tab.downloads()[0].body.utf8_lossy()
+  expect picture.split_text(`class="top"`).list().size == 601
+  expect picture.contains(">Salt &amp; &lt;Smoke&gt;</text>")
+}
