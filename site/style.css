@@ -17,17 +17,6 @@
   height: 100dvh;
 }
 
-.masthead {
-  grid-column: 1 / -1;
-  display: flex;
-  align-items: center;
-  gap: 0.5rem;
-  padding: 0.6rem 1rem;
-  border-bottom: 1px solid var(--border);
-}
-
-.masthead h1 { flex: 1; margin: 0; font-size: 1.35rem; font-weight: 600 }
-
 .stage {
   display: grid;
   grid-template: auto minmax(0, 1fr) auto auto / minmax(0, 1fr);
@@ -41,4 +30,11 @@
   padding: 1rem;
   overflow-y: auto;
   border-left: 1px solid var(--border);
+}
+
+/* On a narrow screen, the panel goes below the map, and the page scrolls. */
+@media (width < 62rem) {
+  .app { grid-template: none / minmax(0, 1fr); height: auto }
+  .stage { grid-template-rows: auto min(72vw, 65dvh) auto auto }
+  .panel { border-left: 0; border-top: 1px solid var(--border) }
 }

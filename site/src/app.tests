@@ -1,5 +1,5 @@
 import test_tabs { BrowserTab, css, open_tab, wait }
-import ./helpers { drag_on_map, hexagons_of, land_area, open_page, points_in }
+import ./helpers { drag_on_map, enter, hexagons_of, land_area, open_page, points_in }
 
 with test_tabs
 
@@ -81,4 +81,36 @@ test "dragging turns the columns round, and melting turns north up again" {
   expect label_x(tab, "Gull Isle") > label_x(tab, "Saffron Coast")
   tab.click("Melt the map")
   expect label_x(tab, "Gull Isle") == painted_x
+}
+
+test "a newcomer is shown the cooling, and someone with a world of their own isn't" {
+  set_time_limit(120s)
+  tab = open_tab("/")
+  tab.set_frame_rate(10)
+  wait(10s)
+  expect tab.value("Melt or cool") == "400" and tab.is_visible("Melt the map")
+  enter(tab, "Name", "Queenhold")
+  tab.reload()
+  wait(3s)
+  expect tab.value("Melt or cool") == "0"
+}
+
+test "the help opens and closes" {
+  tab = open_tab("/")
+  tab.click("How it works")
+  expect tab.count(css("dialog li")) == 5
+  tab.click("Got it")
+  expect tab.count(css("dialog")) == 0
+}
+
+test "the page fits a phone" {
+  tab = open_page()
+  tab.resize(360, 740)
+  tab.click(each("Painted", "Raised"))
+  expect not tab.overflows_horizontally(css("html"))
+}
+
+test "random use doesn't break the page" {
+  set_time_limit(300s)
+  open_page().run_random_steps(60)
 }

@@ -2,8 +2,8 @@
 import /site/src/rules/pieces { Owner }
 import /site/src/rules/point { Point }
 
-const letter_width = 7.6
-const line_height = 18.0
+const letter_width = 9.0
+const line_height = 20.0
 
 pub data Label {
   key owner: Owner,
@@ -40,4 +40,4 @@ fn label_at(owner: Owner, x: F64, y: F64) -> Label {
 }
 
 expect spread_out([label_at(1, 0.0, 104.0), label_at(2, 20.0, 100.0), label_at(3, 200.0, 100.0)])
-  == [label_at(1, 0.0, 111.0), label_at(2, 20.0, 93.0), label_at(3, 200.0, 100.0)]
+  == [label_at(1, 0.0, 112.0), label_at(2, 20.0, 92.0), label_at(3, 200.0, 100.0)]

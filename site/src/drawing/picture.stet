@@ -12,7 +12,7 @@ pub fn picture(hexagons: [Hexagon], labels: [Label]) -> Html {
       <g stroke="#1a1412" stroke-width="0.6" stroke-linejoin="round" stroke-linecap="round">
         {hexagons.map(hexagon => column(hexagon))}
       </g>
-      <g font-family="Georgia, serif" font-size="15" font-weight="600" text-anchor="middle"
+      <g font-family="Georgia, serif" font-size="17" font-weight="600" text-anchor="middle"
         fill="#fff8ec" stroke="#1a1412" stroke-width="3.2" stroke-linejoin="round" paint-order="stroke">
         {labels.map(label => caption(label))}
       </g>

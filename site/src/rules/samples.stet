@@ -55,7 +55,7 @@ pub fn random_world(seed: Int) -> World {
   var rng = random.new(seed), world = World()
   sites = scatter_sites(edit rng)
   for index, start in rng.sample(name_starts, sites.size) {
-    thousands = (0.4 + 1.6 * rng.float()) * 900_000.0 / sites[index].reach.powi(2)
+    thousands = (0.4 + 1.6 * rng.float()) * 120_000.0 / sites[index].reach.pow(1.5)
     people = People(thousands.to_int_clamped(10, 2500) * 1000)
     harvest = Figure(F64(5 + rng.below(90)) / 10.0)
     settle(edit world, "{start}{name_ends[rng.below(name_ends.size)]}", people, harvest)

@@ -12,6 +12,7 @@ var history = undo.History<World>.new(max_steps: 100)
 live saved = storage.slot("world", ember_coast(), on.outside_change: @history.clear())
 
 pub live world = @saved.value
+pub live is_first_visit = @saved.found is none
 pub live can_undo = @history.can_undo()
 pub live can_redo = @history.can_redo()
 

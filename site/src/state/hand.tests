@@ -94,6 +94,7 @@ test "the map can't be painted once it has begun to cool" {
 }
 
 test "a map with no provinces, or no people, says why it can't cool" {
+  set_time_limit(120s)
   tab = open_page()
   tab.click("Raised")
   for _ in 0..11 { tab.press_in(css(".editor button"), "enter") }

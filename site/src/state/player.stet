@@ -10,6 +10,7 @@ const melting_speed = 1.8
 
 var position = 0.0
 var destination: Stage? = none
+var has_been_steered = false
 
 pub live progress = Progress { position: if atlas.can_cool { @position } else { 0.0 } }
 pub live stage = @progress.stage()
@@ -38,14 +39,21 @@ fn compare_neighbors() -> Comparison? {
   compare(cooled.painted_borders, Borders.of(cooled.cracked.grid, cells))
 }
 
-pub fn jump_to(new_position: F64) { (@position, @destination) = (new_position, none) }
+pub fn jump_to(new_position: F64) {
+  (@position, @destination, @has_been_steered) = (new_position, none, true)
+}
 
 pub fn play_to(goal: Stage) {
-  if Window.matches_media("(prefers-reduced-motion: reduce)") {
-    jump_to(goal.position())
-  } else {
-    @destination = goal
-  }
+  jump_to(if prefers_stillness() { goal.position() } else { @position })
+  if @position != goal.position() { @destination = goal }
+}
+
+fn prefers_stillness() -> Bool { Window.matches_media("(prefers-reduced-motion: reduce)") }
+
+// A newcomer is shown the whole cooling, unless they get there first.
+task introduce {
+  await sleep(1500ms)
+  if atlas.is_first_visit and not @has_been_steered and not prefers_stillness() { play_to(:raised) }
 }
 
 pub fn pause() { @destination = none }

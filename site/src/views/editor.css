@@ -1,5 +1,6 @@
 .editor {
   display: grid;
+  grid-template-columns: minmax(0, 1fr);
   gap: 0.6rem;
   padding: 0.8rem;
   border: 1px solid var(--border);
@@ -37,3 +38,7 @@
 .remark { margin: 0; font-size: 0.92rem; color: var(--muted-foreground) }
 
 .add { flex: none }
+
+@media (width < 36rem) {
+  .remark { min-height: 2lh }
+}

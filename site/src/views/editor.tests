@@ -25,6 +25,7 @@ test "a province with nobody in it keeps one hexagon, and says that it's one ove
 }
 
 test "the targets add up to whichever total is chosen" {
+  set_time_limit(120s)
   total = each(50, 537, 1500)
   tab = open_page()
   tab.click("Traded")

@@ -1,6 +1,7 @@
 .ledger { flex: 1 1 auto; min-height: 9rem; overflow: auto; font-variant-numeric: tabular-nums }
 
 .ledger :global(th), .ledger :global(td) { height: auto; padding: 0.33rem 0.3rem }
+.ledger :global(th button) { gap: 0; margin: 0; padding-inline: 0 }
 
 .row-link { max-width: 9.5rem; overflow: hidden; text-overflow: ellipsis; white-space: nowrap; vertical-align: bottom }
 
@@ -30,3 +31,11 @@
 
 .summary li { margin: 0 }
 .summary b { color: var(--foreground) }
+
+/* A phone has no room for the heights, which are in the fields above. */
+@media (width < 36rem) {
+  .ledger :global(tr > :nth-child(3)) { display: none }
+  .row-link { max-width: 27vw }
+  .ledger :global(table) { font-size: 0.88rem }
+  .ledger :global(th), .ledger :global(td) { padding-inline: 0.15rem }
+}

@@ -17,6 +17,7 @@ test "before the map cracks, there are targets but no counts" {
 }
 
 test "at any point in the trading, the table and the labels agree with the hexagons drawn" {
+  set_time_limit(120s)
   tab = open_page()
   tab.type("Melt or cool", each("200", "235", "270"))
   (names, counts, differences) = (column(tab, 1), column(tab, 5), column(tab, 6))

@@ -3,7 +3,7 @@
 .land { stroke: #1a1412; stroke-width: 1.2; stroke-linejoin: round }
 
 .label {
-  font: 600 15px var(--font-heading);
+  font: 600 17px var(--font-heading);
   text-anchor: middle;
   dominant-baseline: central;
   fill: #fff8ec;
@@ -42,3 +42,8 @@
 
 .refused .top { animation: refuse 0.3s 2 }
 @keyframes refuse { 50% { fill: #2b0505 } }
+
+/* The map is drawn at less than half size on a phone, where the names would be too small to read. */
+@media (width < 36rem) {
+  .label { font-size: 21px; stroke-width: 4.5 }
+}

@@ -5,10 +5,16 @@ import widgets/menus
 import /site/src/state/atlas
 import /site/src/state/library
 import /site/src/state/player
+import ./help { Help }
 
 pub view Masthead() {
+  var shows_help = false
+
   <header class="masthead">
-    <h1>"The Map Cracks Into Hexagons"</h1>
+    <hgroup>
+      <h1>"The Map Cracks Into Hexagons"</h1>
+      <p>"Paint a world, and see it by its people."</p>
+    </hgroup>
     <button
       class="ghost icon"
       aria-label="Undo"
@@ -38,7 +44,16 @@ pub view Masthead() {
       <Icon name={icons.folder_open}/>
     </uploads.FileButton>
     <WorldMenu/>
+    <button
+      class="ghost icon"
+      aria-label="How it works"
+      data-tip="How it works"
+      on.click={@shows_help = true}
+    >
+      <Icon name={icons.circle_question_mark}/>
+    </button>
   </header>
+  if @shows_help { <Help on.close={@shows_help = false}/> }
 }
 
 view WorldMenu() {

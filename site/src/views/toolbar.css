@@ -18,3 +18,9 @@
   text-align: center;
   color: #d9cfc0;
 }
+
+@media (width < 36rem) {
+  .toolbar { column-gap: 0.4rem; padding-inline: 0.4rem }
+  .width input { width: 4rem }
+  .caption { min-height: calc(2lh + 1rem); font-size: 1rem }
+}

@@ -3,6 +3,7 @@
   flex-flow: row wrap;
   align-items: center;
   gap: 0.5rem 1rem;
+  min-width: 0;
   margin: 0;
   padding: 0.8rem 1rem 0.6rem;
   border: 0;
@@ -11,9 +12,9 @@
   background: var(--background);
 }
 
-.play { width: 10.5rem; height: 2.8rem; font-size: 1.05rem }
+.play { flex: 1 0 10.5rem; height: 2.8rem; font-size: 1.05rem }
 
-.track { --stop: 4.6rem; flex: 1 1 22rem; display: grid; gap: 0.3rem }
+.track { --stop: min(4.6rem, 17vw); flex: 100 1 22rem; min-width: 0; display: grid; gap: 0.3rem }
 
 /* The margins put the thumb over the middle of each stage's button. */
 .track input {
