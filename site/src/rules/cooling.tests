@@ -1,5 +1,5 @@
 import ./pieces { max_provinces, sea }
-import ./point { Point }
+import ./point { Point, map_middle }
 import ./samples { ember_coast, random_world }
 import ./survey { holdings }
 import ./world { World }
@@ -24,6 +24,15 @@ test "replaying the trades leads from the cracked map to the settled one" {
   cooling = cooled(ember_coast(), 300)
   expect cooling.owners_after(0) == cooling.cracked.owners
   expect cooling.owners_after(cooling.trades.size) == cooling.settled.owners
+}
+
+test "each step of the replay is a board that the rules allow" {
+  cooling = cooled(ember_coast(), 300)
+  var board = copy cooling.cracked
+  for index, trade in cooling.trades {
+    board.trade(trade.cell, trade.taker)
+    expect cooling.owners_after(index + 1) == board.owners
+  }
 }
 
 test "a map that nobody lives on isn't cooled" {
@@ -52,5 +61,38 @@ test "any scribble cools, and just the painted provinces are on the board" (
   cooling = cool(painting, census, 50 + Int(extra)) else return
   for id in 1..=max_provinces {
     expect cooling.settled.owners.has(id) == painting.cells.has(id)
+  }
+}
+
+type Shape = speck | specks | stripes | rings | confetti
+
+fn awkward_map(shape: Shape) -> Painting {
+  Painting.of(point => {
+    (x, y) = (point.x.to_int_clamped(), point.y.to_int_clamped())
+    from_middle = point.distance_to(map_middle).to_int_clamped()
+    Owner(match shape {
+      :speck => if x < 30 and y < 30 { 1 } else { sea }
+      :specks => if (x + 80) % 160 < 10 and (y + 80) % 165 < 10 {
+        1 + x / 160 + y / 165 * 6
+      } else {
+        sea
+      }
+      :stripes => 1 + x / 41
+      :rings => if from_middle < 312 { 1 + from_middle / 13 } else { sea }
+      :confetti => (x / 25 * 7 + (y / 25).pow(2) * 11) % 25
+    })
+  })
+}
+
+test "an awkward map meets its targets, even if nearly everyone lives in one province" {
+  (painting, total) = (awkward_map(each(Shape.all)), Total(each(50, 400)))
+  census = List.filled_by(max_provinces + 1, id => {
+    Size(if id == sea or not painting.cells.has(id) { 0 } else if id == 1 { 1000 } else { 1 })
+  })
+
+  cooling = cool(painting, census, total) else panic("nobody lives there")
+  held = holdings(cooling.settled.owners)
+  for id in 1..=max_provinces {
+    if census[id] > 0 { expect held[id] == max(cooling.targets[id], 1) }
   }
 }

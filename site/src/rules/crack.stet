@@ -3,7 +3,7 @@
 import ./board { Board }
 import ./grid { Grid }
 import ./painting { Painting, sheet }
-import ./pieces { Owner, sea }
+import ./pieces { Owner, max_provinces, sea }
 import ./point { Point, map_height, map_width }
 import ./survey { hearts }
 import ./swell { Swell }
@@ -16,7 +16,9 @@ const least_land = 0.15 * map_width * map_height
 fn grid_for(painting: Painting, total: Total) -> Grid {
   land = F64(painting.cells.count(owner => owner != sea)) * sheet.cell_area()
   var grid = Grid.with_cell_area(max(land, least_land) / F64(total))
-  while room_in(grid) < total + total / 4 { grid.columns += 1 }
+
+  // Each province may keep a hexagon that it isn't due.
+  while room_in(grid) < total + total / 4 + max_provinces { grid.columns += 1 }
   grid
 }
 

@@ -1,5 +1,6 @@
-import test_tabs { css }
-import /site/src/helpers { column, hexagons_of, open_page, summary }
+import test_tabs { BrowserTab, css }
+import /site/src/helpers { column, enter, hexagons_of, open_page, points_in, summary }
+import /site/src/rules/point { Point }
 
 with test_tabs
 
@@ -48,4 +49,52 @@ test "the table sorts by people" {
   tab = open_page()
   tab.click("People")
   expect column(tab, 1)[..3] == ["Gull Isle", "Glass Desert", "The Horns"]
+}
+
+// The pairs of provinces whose hexagons are drawn against each other.
+fn drawn_neighbors(tab: BrowserTab) -> Set<(Int, Int)> {
+  var places = List<(Int, Point)>()
+  for i in 1..=tab.count(css(".column")) {
+    hexagon = css(".column:nth-child({i})")
+    id = (tab.attribute(hexagon, "data-province") else "").to_int() else panic("it has no owner")
+    place = (tab.attribute(hexagon, "transform") else "").replace("translate(", "").replace(")", "")
+    places.push((id, points_in(place)[0]))
+  }
+
+  (_, first) = places[0]
+  width = places[1..].map(((_, place)) => place.distance_to(first)).min() else panic("there's one")
+  var pairs = Set<(Int, Int)>()
+  for (a, here) in places {
+    for (b, there) in places {
+      if a < b and here.distance_to(there) < 1.1 * width { pairs.add((a, b)) }
+    }
+  }
+
+  pairs
+}
+
+// These were read off a picture of the painted map.
+const painted_neighbors: List<(Int, Int)> = [
+  (1, 2), (1, 3), (1, 4), (1, 5), (1, 10), (2, 4), (2, 5), (2, 7), (2, 9), (2, 11), (3, 5), (3, 10),
+  (4, 9), (4, 10), (5, 7), (6, 10), (7, 11), (9, 11),
+]
+
+test "with too few hexagons to keep every border, the page names those that changed" {
+  set_time_limit(120s)
+  tab = open_page()
+  enter(tab, "Hexagons in all", "50")
+  tab.click("Cracked")
+  (drawn, names) = (drawn_neighbors(tab), column(tab, 1))
+  lost = painted_neighbors.filter(pair => not drawn.has(pair))
+  var gained = List<(Int, Int)>()
+  for pair in drawn {
+    if not painted_neighbors.has(pair) { gained.push(pair) }
+  }
+
+  [parted, met] = [lost, gained.sorted()].map(pairs => {
+    pairs.map(((a, b)) => "{names[a - 1]} and {names[b - 1]}").join("; ")
+  }) else panic("there are two lists")
+
+  expect summary(tab)[2]
+    == "Borders kept: {18 - lost.size} of 18. Parted: {parted}. Newly met: {met}."
 }
