@@ -1,4 +1,5 @@
-import test_tabs { BrowserTab, css, open_tab, wait }
+import colors
+import test_tabs { BrowserTab, css, open_tab, role, wait }
 import ./helpers { drag_on_map, enter, hexagons_of, land_area, open_page, points_in }
 
 with test_tabs
@@ -73,12 +74,15 @@ fn label_x(tab: BrowserTab, name: Str) -> F64 {
 }
 
 test "dragging turns the columns round, and melting turns north up again" {
+  set_time_limit(120s)
   tab = open_page()
   painted_x = label_x(tab, "Gull Isle")
   tab.click("Raised")
   expect label_x(tab, "Gull Isle") < label_x(tab, "Saffron Coast")
   drag_on_map(tab, (100.0, 200.0), (600.0, 200.0))
   expect label_x(tab, "Gull Isle") > label_x(tab, "Saffron Coast")
+  for _ in 0..6 { tab.press_in(role(:button, "Turn the map"), "enter") }
+  expect label_x(tab, "Gull Isle") < label_x(tab, "Saffron Coast")
   tab.click("Melt the map")
   expect label_x(tab, "Gull Isle") == painted_x
 }
@@ -113,4 +117,18 @@ test "the page fits a phone" {
 test "random use doesn't break the page" {
   set_time_limit(300s)
   open_page().run_random_steps(60)
+}
+
+fn brightness(tab: BrowserTab, id: Int) -> Int {
+  fill = tab.attribute(css(".land[data-province='{id}']"), "fill") else ""
+  color = colors.parse(fill) else panic("{fill} isn't a color")
+  Int(color.red()) + color.green() + color.blue()
+}
+
+test "the more crowded a province is, the brighter it glows" {
+  tab = open_page()
+  tab.click("Swollen")
+
+  // These are the capital, the farmland and the desert.
+  expect brightness(tab, 1) > brightness(tab, 2) and brightness(tab, 2) > brightness(tab, 10)
 }
