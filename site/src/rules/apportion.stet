@@ -37,6 +37,7 @@ pub fn apportion(people: [Size], total: Size) -> List<Size> {
       owed[i] == shortfall(people[i], shares[i], total, everyone) and owed[i] > -everyone
     }
 
+    // Nobody who has been served is more than a hexagon ahead of anyone else.
     invariant every i in 0..people.size {
       every j in 0..people.size {
         (if shares[i] > 0 { owed[j] <= owed[i] + everyone })

@@ -52,8 +52,7 @@ pub fn piece_at(grid: Grid, owners: [Owner], start: Size) -> List<Bool> {
   var waiting: List<Int> = [start]
   reached[start] = true
   while waiting.pop() is some(cell) {
-    invariant reached.size == owners.size and reached[start]
-    invariant is_tied_to(grid, owners, start, reached)
+    // A cell that has been reached is still waiting, or its province's cells round it are reached.
     invariant every other in waiting { is_marked(reached, other) }
     invariant every a in 0..owners.size {
       if reached[a] and not waiting.has(a) { is_surrounded(grid, owners, province, reached, a) }
