@@ -1,3 +1,6 @@
+import ./painting { sheet }
+import ./pieces { is_whole }
+
 test "every province of the first world is painted and peopled" {
   world = ember_coast()
   expect world.provinces.size == 11 and world.census().sum() == 6_000_000
@@ -11,3 +14,9 @@ test "every province of a random world is painted, and has a name of its own" {
 }
 
 expect random_world(1) == random_world(1) and random_world(1) != random_world(2)
+
+test "every province is painted in one piece" {
+  for world in [ember_coast(), random_world(1)] {
+    expect world.provinces.all(province => is_whole(sheet, world.painting.cells, province.id))
+  }
+}

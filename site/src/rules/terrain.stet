@@ -1,16 +1,30 @@
 // Paints a natural-looking map from a few circles.
-import ./painting { Painting }
-import ./pieces { Owner, sea }
+import ./painting { Painting, sheet }
+import ./pieces { Owner, piece_at, sea }
 import ./point { Point }
+import ./survey { hearts }
 
 // A province claims the land within about `reach` of its site.
 pub data Site { at: Point, reach: F64 }
 
 // The first site is province 1. Noise bends the circles into coasts and borders.
 pub fn paint_sites(sites: [Site], seed: Int) -> Painting {
-  Painting.of(point => {
+  rough = Painting.of(point => {
     bend = Point { x: rough_noise(point, seed), y: rough_noise(point, seed + 1) }
     owner_near(sites, point + bend * 40.0, 0.5 + 0.3 * rough_noise(point * 2.2, seed + 2))
+  })
+
+  without_specks(rough)
+}
+
+// Noise leaves specks off the coast, which would put a province in pieces for no reason that shows.
+fn without_specks(painting: Painting) -> Painting {
+  mainlands = hearts(sheet, painting.cells)
+    .map(heart => piece_at(sheet, painting.cells, Size(heart else return none)))
+  Painting.of(point => {
+    cell = sheet.cell_at(point) else return sea
+    owner = painting.cells[cell]
+    if mainlands[owner] is some(mainland) and mainland[cell] { owner } else { sea }
   })
 }
 
