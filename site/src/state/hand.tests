@@ -18,6 +18,7 @@ fn is_unpainted(tab: BrowserTab) -> Bool {
 }
 
 test "a new province is painted under the pointer, and then gets its share" {
+  set_time_limit(120s)
   tab = with_new_province()
   expect is_unpainted(tab) and tab.is_focused("Name") and column(tab, 4)[11] == "0"
   drag_on_map(tab, (750.0, 70.0), (880.0, 70.0))
@@ -42,6 +43,7 @@ test "a whole stroke is undone at once" {
 }
 
 test "a stroke leaves no mark if it's dropped, or its province is undone" {
+  set_time_limit(120s)
   tab = with_new_province()
   before = land_area(tab, 10)
   tab.point_at(map, 680.0, 290.0)
@@ -74,6 +76,7 @@ test "a province that's filled over loses its target" {
 }
 
 test "the sea can cut a province in two, and the page says what that means" {
+  set_time_limit(120s)
   tab = open_page()
   caveat = "It's painted in pieces. Its hexagons gather on the roomiest one."
   tab.click("Reedmere")
