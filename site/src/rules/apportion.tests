@@ -7,6 +7,10 @@ expect apportion([47, 34, 19], 10) == [5, 3, 2]
 expect apportion([1, 1, 1], 100) == [34, 33, 33]
 expect apportion([0, 1, 1_000_000_000_000], 1500) == [0, 0, 1500]
 
+// Both remainders are a half, and the earlier place wins, whether it's the smaller or the larger.
+expect apportion([1, 3], 2) == [1, 1]
+expect apportion([3, 1], 2) == [2, 0]
+
 test "it matches rounding down, and then serving the largest remainders" (
   others: List<u16>,
   total: u8,
