@@ -42,6 +42,23 @@ pub fn Board.borders_on(self, cell: Int, owner: Owner) -> Bool {
   false
 }
 
+// Why the rules refuse a trade, or none if they allow it. The first reason that applies is given.
+pub spec fn refusal_of(grid: Grid, owners: [Owner], cell: Size, taker: Owner) -> Refusal? {
+  require cell < owners.size
+
+  (giver, traded) = (owners[cell], owners.with_item_at(cell, taker))
+  if not grid.is_inside_rim(cell) { return Refusal.off_the_map }
+  if giver == taker { return Refusal.owned_already }
+  if not any other in 0..owners.size { owners[other] == taker and grid.touch(cell, other) } {
+    return Refusal.not_on_border
+  }
+
+  if giver == sea { return none }
+  if owners.count(owner => owner == giver) == 1 { return Refusal.last_hexagon }
+  if not is_one_piece(grid, traded, giver) { return Refusal.would_split }
+  none
+}
+
 // Hands a cell to `taker`. The sea can give and take too, and only it may be in several pieces.
 pub fn Board.trade(edit self, cell: Size, taker: Owner) fails Refusal {
   require cell < @owners.size
@@ -55,6 +72,11 @@ pub fn Board.trade(edit self, cell: Size, taker: Owner) fails Refusal {
       and (old self).borders_on(cell, taker)
       and (giver == sea or (traded.has(giver) and is_one_piece(@grid, traded, giver))))
   claim if fails { identical(self, old self) } else { @grid == old @grid and @owners == traded }
+
+  // The reason that's given is the true one.
+  spec refusal = refusal_of(old @grid, old @owners, cell, taker)
+  claim succeeds == (refusal is none)
+  claim if refusal is some(reason) { fails reason }
 
   // No province is ever wiped off the map.
   claim every province in 1..=max_provinces {

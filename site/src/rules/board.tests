@@ -26,6 +26,14 @@ test "a province can't take what it doesn't touch, what it has, or another's las
   expect board.trade(cell_at(0, 4), 1) fails Refusal.last_hexagon
 }
 
+test "if two reasons apply, the refusal gives the one that comes first" {
+  // Province a touches neither b's neck nor c's last hexagon.
+  var board = board_of("a b b b c")
+  expect board.trade(cell_at(0, 4), 1) fails Refusal.not_on_border
+  expect board.trade(cell_at(0, 8), 1) fails Refusal.not_on_border
+  expect board.trade(0, sea) fails Refusal.off_the_map
+}
+
 test "land rises from the sea as far as the rim" {
   var board = board_of("a")
   board.trade(cell_at(0, -2), 1)
