@@ -3,6 +3,7 @@
 import json { Json }
 import ./grid { Grid }
 import ./pieces { Owner, is_one_piece, is_whole, max_provinces, owns, sea }
+import ./replay { replayed }
 
 pub data Trade { cell: Size, taker: Owner }
 pub Trade is Json
@@ -78,10 +79,8 @@ pub fn Board.trade(edit self, cell: Size, taker: Owner) fails Refusal {
   claim succeeds == (refusal is none)
   claim if refusal is some(reason) { fails reason }
 
-  // No province is ever wiped off the map.
-  claim every province in 1..=max_provinces {
-    if (old @owners).has(province) { @owners.has(province) }
-  }
+  // No province is ever wiped off the map, or brought onto it.
+  claim every province in 1..=max_provinces { @owners.has(province) == (old @owners).has(province) }
 
   owner = @owners[cell]
   if not @grid.is_inside_rim(cell) { fail Refusal.off_the_map }
@@ -98,6 +97,13 @@ pub fn Board.trade(edit self, cell: Size, taker: Owner) fails Refusal {
 
 // These may have come from a file, so any that can't be made are left out.
 pub fn Board.after(take self, trades: [Trade]) -> Board {
+  claim result.grid == old @grid and result.owners == replayed(old @grid, old @owners, trades)
+
+  // Whatever the file says, no province is wiped off the map, and no other appears on it.
+  claim every province in 1..=max_provinces {
+    result.owners.has(province) == (old @owners).has(province)
+  }
+
   for trade in trades {
     if trade.cell < @owners.size {
       @trade(trade.cell, trade.taker) catch _ { continue }

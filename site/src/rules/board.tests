@@ -77,3 +77,15 @@ test "saved trades are made in order, apart from those that the rules refuse" {
 
   expect board_of("a a a b").after(trades) == board_of("a b b b")
 }
+
+test "saved trades can't split a province, wipe one out or bring in a stranger" {
+  board = board_of("a a a b")
+  trades = [
+    Trade { cell: cell_at(0, 2), taker: sea },
+    Trade { cell: cell_at(0, 6), taker: 1 },
+    Trade { cell: cell_at(0, 0), taker: 3 },
+    Trade { cell: board.owners.size, taker: 1 },
+  ]
+
+  expect board.after(trades) == board
+}
