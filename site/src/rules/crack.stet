@@ -27,6 +27,10 @@ fn room_in(grid: Grid) -> Int {
 }
 
 pub fn crack(painting: Painting, swell: Swell, total: Total) -> Board {
+  claim every province in 1..=max_provinces {
+    result.owners.has(province) == painting.cells.has(province)
+  }
+
   grid = grid_for(painting, total)
   beneath = List.filled_by(grid.size(), cell => {
     if grid.is_inside_rim(cell) { painting.owner_at(swell.origin(grid.center(cell))) } else { sea }
@@ -35,6 +39,10 @@ pub fn crack(painting: Painting, swell: Swell, total: Total) -> Board {
   // Each province starts from its heart, so even one that's smaller than a hexagon gets one.
   var board = Board(grid)
   for id, heart in hearts(sheet, painting.cells) {
+    invariant every province in 1..=max_provinces {
+      board.owners.has(province) == (province < id and painting.cells.has(province))
+    }
+
     cell = heart else continue
 
     // allow(slow-guard): It runs once for each province.
@@ -58,6 +66,10 @@ fn nearest_free_cell(board: Board, point: Point) -> Size {
 
 // Grows all the provinces at the same pace, into the free cells that they may take.
 fn spread(edit board: Board, may_take: fn(Int, Owner) -> Bool) {
+  claim every province in 1..=max_provinces {
+    board.owners.has(province) == (old board.owners).has(province)
+  }
+
   var waiting = Deque<Int>()
   for cell, owner in board.owners {
     if owner != sea { waiting.push_back(cell) }

@@ -18,11 +18,23 @@ pub fn holdings(owners: [Owner]) -> List<Size> {
 // A province's heart is the cell that's deepest inside it. Unlike its centroid, that's always on
 // its own land. A tie goes to the cell that's nearest the centroid.
 pub fn hearts(grid: Grid, owners: [Owner]) -> List<Int?> {
+  claim result.size == owner_count
+  claim every id in 0..owner_count { (result[id] is not none) == (id != sea and owners.has(id)) }
+
   (depth, middles) = (depths(grid, owners), centroids(grid, owners))
   var found = List<Int?>.filled(owner_count, none)
   for cell, owner in owners {
+    invariant found.size == owner_count
+    invariant every id in 0..owner_count {
+      (found[id] is not none) == (id != sea and owners[..cell].has(id))
+    }
+
     if owner == sea { continue }
-    best = found[owner] else cell
+    best = found[owner] else {
+      found[owner] = cell
+      continue
+    }
+
     is_nearer =
       grid.center(cell).distance_to(middles[owner]) <= grid.center(best).distance_to(middles[owner])
     if depth[cell] > depth[best] or (depth[cell] == depth[best] and is_nearer) {
