@@ -7,19 +7,21 @@ import ./ledger { targets_for }
 import ./market { Market }
 import ./mending { mend }
 import ./painting { Painting, sheet }
-import ./pieces { Owner }
+import ./pieces { Owner, is_one_piece, max_provinces }
+import ./replay { leads_to, provinces_survive, replayed }
 import ./swell { Swell }
 import ./trading { settle }
 import ./world { Total }
 
-pub data Cooling {
-  targets: List<Size>,
-  painted_borders: Borders,
-  swell: Swell,
-  cracked: Board,
-  trades: List<Trade>,
-  settled: Board,
+pub type Cooling {
+  pub readonly targets: List<Size>,
+  pub readonly painted_borders: Borders,
+  pub readonly swell: Swell,
+  pub readonly cracked: Board,
+  pub readonly trades: List<Trade>,
+  pub readonly settled: Board,
 }
+  claim leads_to(@cracked, @trades, @settled)
 
 // `people` is a world's census. A map that nobody lives on can't be shared out.
 pub fn cool(painting: Painting, people: [Size], total: Total) -> Cooling? {
@@ -28,12 +30,21 @@ pub fn cool(painting: Painting, people: [Size], total: Total) -> Cooling? {
     cooling.targets == targets_for(people, total) and cooling.targets.sum() == total
   }
 
+  // Every painted province is on both boards, and no other is.
+  claim if result is some(cooling) {
+    every province in 1..=max_provinces {
+      cooling.cracked.owners.has(province) == painting.cells.has(province)
+        and cooling.settled.owners.has(province) == painting.cells.has(province)
+    }
+  }
+
   if people.sum() == 0 { return none }
   (targets, swell) = (targets_for(people, total), Swell(painting, people))
   cracked = crack(painting, swell, total)
   var market = Market(cracked, Borders.of(sheet, painting.cells), targets)
   settle(edit market)
   mend(edit market)
+  proof provinces_survive(cracked, market.trades)
   Cooling {
     targets,
     swell,
@@ -46,7 +57,18 @@ pub fn cool(painting: Painting, people: [Size], total: Total) -> Cooling? {
 
 // Who owned each cell once this many trades had been made.
 pub fn Cooling.owners_after(self, count: Size) -> List<Owner> {
+  // This writes the owners without asking a board, which is quick enough for every frame. They're
+  // still the ones that the rules would give.
+  claim result == replayed(@cracked.grid, @cracked.owners, @trades.first_items(count))
+  claim if count == 0 { result == @cracked.owners }
+  claim if count >= @trades.size { result == @settled.owners }
+  claim every province in 1..=max_provinces {
+    result.has(province) == @cracked.owners.has(province)
+      and is_one_piece(@cracked.grid, result, province)
+  }
+
   var owners = copy @cracked.owners
   for trade in @trades.first_items(count) { owners[trade.cell] = trade.taker }
+  proof provinces_survive(@cracked, @trades.first_items(count))
   owners
 }

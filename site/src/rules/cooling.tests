@@ -26,13 +26,20 @@ test "replaying the trades leads from the cracked map to the settled one" {
   expect cooling.owners_after(cooling.trades.size) == cooling.settled.owners
 }
 
-test "each step of the replay is a board that the rules allow" {
-  cooling = cooled(ember_coast(), 300)
+fn expect_replay_allowed(cooling: Cooling) {
   var board = copy cooling.cracked
   for index, trade in cooling.trades {
     board.trade(trade.cell, trade.taker)
     expect cooling.owners_after(index + 1) == board.owners
   }
+
+  expect board == cooling.settled
+}
+
+// With few hexagons there are borders to mend, so the search takes trades back.
+test "each step of the replay is a board that the rules allow" {
+  world = if each(true, false) { ember_coast() } else { random_world(3) }
+  expect_replay_allowed(cooled(world, each(50, 300)))
 }
 
 test "a map that nobody lives on isn't cooled" {
@@ -91,6 +98,7 @@ test "an awkward map meets its targets, even if nearly everyone lives in one pro
   })
 
   cooling = cool(painting, census, total) else panic("nobody lives there")
+  expect_replay_allowed(cooling)
   held = holdings(cooling.settled.owners)
   for id in 1..=max_provinces {
     if census[id] > 0 { expect held[id] == max(cooling.targets[id], 1) }

@@ -5,6 +5,7 @@ import ./board { Board, Trade }
 import ./borders { Borders }
 import ./pieces { Owner, sea }
 import ./point { Point }
+import ./replay { leads_to }
 import ./survey { holdings, is_on_edge, owner_count }
 
 // What it costs to differ from the painted map. Losing a neighbor is the worst.
@@ -19,7 +20,11 @@ pub type Market {
   pub readonly surplus: List<Int>,
   pub readonly trades: List<Trade> = [],
   shapes: List<Shape>,
+  // The board as it was before any trade.
+  pub readonly opening: ProofOnly<Board>,
 }
+  // Whatever the search tries or takes back, its list has just the trades that made its board.
+  claim leads_to(@opening, @trades, @board)
 
 // A running total of where an owner's cells are.
 type Shape { sum: Point = Point {}, cells: F64 = 0.0 }
@@ -30,6 +35,8 @@ fn Shape.add(edit self, center: Point, cells: F64) {
 }
 
 pub fn Market.new(take board: Board, take painted: Borders, targets: [Size]) -> Market {
+  claim result.opening == board
+
   held = holdings(board.owners)
 
   // A province keeps its last hexagon, even if its target is none.
@@ -40,7 +47,8 @@ pub fn Market.new(take board: Board, take painted: Borders, targets: [Size]) -> 
   surplus[sea] = -surplus.sum()
   var shapes = List.filled(owner_count, Shape {})
   for cell, owner in board.owners { shapes[owner].add(board.grid.center(cell), 1.0) }
-  Market { borders: Borders.of(board.grid, board.owners), board, painted, surplus, shapes }
+  borders = Borders.of(board.grid, board.owners)
+  Market { opening: proof_only(board), board, painted, borders, surplus, shapes }
 }
 
 // Makes the cheapest trade that the board allows, of those that do no more than `most_harm`.
@@ -78,12 +86,12 @@ fn Market.price(self, cell: Size, taker: Owner, most_harm: Int) -> F64? {
 pub fn Market.try_trade(edit self, cell: Size, taker: Owner) -> Bool {
   giver = @board.owners[cell]
   @board.trade(cell, taker) catch _ { return false }
+  @trades.push(Trade { cell, taker })
   @borders.follow_trade(@ring(cell), giver, taker)
   @surplus[giver] -= 1
   @surplus[taker] += 1
   @shapes[giver].add(@board.grid.center(cell), -1.0)
   @shapes[taker].add(@board.grid.center(cell), 1.0)
-  @trades.push(Trade { cell, taker })
   true
 }
 

@@ -13,6 +13,8 @@ const longest_bridge = 3
 const most_repairs = 12
 
 pub fn mend(edit market: Market) {
+  claim market.opening == old market.opening
+
   flaws = compare(market.painted, market.borders)
   for (a, b) in flaws.lost.first_items(most_repairs) {
     _ = join(edit market, a, b) or join(edit market, b, a)

@@ -1,7 +1,7 @@
 // Says what a list of trades does to the owners of the cells. Only claims use this.
-import ./board { Trade, refusal_of }
+import ./board { Board, Trade, refusal_of }
 import ./grid { Grid }
-import ./pieces { Owner }
+import ./pieces { Owner, is_one_piece, max_provinces }
 
 pub spec fn is_allowed(grid: Grid, owners: [Owner], trade: Trade) -> Bool {
   trade.cell < owners.size and refusal_of(grid, owners, trade.cell, trade.taker) is none
@@ -14,4 +14,22 @@ pub spec fn replayed(grid: Grid, start: [Owner], trades: [Trade]) -> [Owner] {
   last = trades.last() else return start
   before = replayed(grid, start, trades[..trades.size - 1])
   if is_allowed(grid, before, last) { before.with_item_at(last.cell, last.taker) } else { before }
+}
+
+// The rules allow each trade when its turn comes, and the trades turn one board into the other.
+pub spec fn leads_to(first: Board, trades: [Trade], last: Board) -> Bool {
+  last.grid == first.grid
+    and last.owners == replayed(first.grid, first.owners, trades)
+    and every turn in 0..trades.size {
+      is_allowed(first.grid, replayed(first.grid, first.owners, trades[..turn]), trades[turn])
+    }
+}
+
+// No list of trades can break a province, wipe one out or bring in another.
+pub proof fn provinces_survive(board: Board, trades: [Trade]) {
+  spec owners = replayed(board.grid, board.owners, trades)
+  claim every province in 1..=max_provinces { owners.has(province) == board.owners.has(province) }
+  claim every province in 1..=max_provinces { is_one_piece(board.grid, owners, province) }
+
+  if trades.size > 0 { provinces_survive(board, trades[..trades.size - 1]) }
 }

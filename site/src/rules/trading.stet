@@ -7,6 +7,8 @@ import ./survey { owner_count }
 // Trades until every province meets its target, or no allowed trade would help. It only upsets a
 // border once there's no other way.
 pub fn settle(edit market: Market) {
+  claim market.opening == old market.opening
+
   for most_harm in [0, lost_border_harm - 1, Int.max_value()] { balance(edit market, most_harm) }
 }
 
