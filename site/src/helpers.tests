@@ -1,11 +1,23 @@
 // What the page tests share.
-import test_tabs { BrowserTab, css, open_blank_tab }
-import ./rules/point { Point }
+import json
+import test_tabs { BoundingBox, BrowserTab, css, open_blank_tab }
+import ./rules/painting { Painting }
+import ./rules/pieces { Owner, max_provinces, sea }
+import ./rules/point { Point, map_height, map_width }
+import ./rules/world { Province, World }
 
 // With reduced motion, the map goes to a stage at once.
 pub fn open_page() -> BrowserTab {
   tab = open_blank_tab()
   tab.set_reduced_motion(true)
+  tab.visit("/")
+  tab
+}
+
+pub fn open_page_with(world: World) -> BrowserTab {
+  tab = open_blank_tab()
+  tab.set_reduced_motion(true)
+  tab.store(:local, "world", json.encode(world))
   tab.visit("/")
   tab
 }
@@ -56,4 +68,52 @@ pub fn drag_on_map(tab: BrowserTab, from: (F64, F64), to: (F64, F64)) {
   tab.pointer_down()
   tab.point_at(css(".map"), to.0, to.1)
   tab.pointer_up()
+}
+
+pub fn is_within(inner: BoundingBox, outer: BoundingBox) -> Bool {
+  outer.x <= inner.x
+    and inner.x + inner.width <= outer.x + outer.width
+    and outer.y <= inner.y
+    and inner.y + inner.height <= outer.y + outer.height
+}
+
+// A speck at the map's right edge, which is due no hexagons and so shows +1.
+pub fn add_far_eastern_marches(tab: BrowserTab) {
+  tab.click("Add a province")
+  enter(tab, "Name", "The Far Eastern Marches")
+  enter(tab, "Population", "10")
+  drag_on_map(tab, (935.0, 330.0), (935.0, 330.0))
+}
+
+pub type Corner = top_left | bottom_right
+
+// Only a file can have a name that's longer than 24 letters.
+const awkward_names: List<Text> = [
+  "W".repeat(24),
+  "i".repeat(24),
+  "東".repeat(24),
+  "﷽".repeat(24),
+  "ממלכת הצפון",
+  "Far ".repeat(100),
+]
+
+// As many provinces as there can be, with awkward names and numbers, on specks in one corner. All
+// the people live in the first, so the others are each one over their targets.
+pub fn crowded_world(corner: Corner) -> World {
+  var world = World()
+  for id in 1..=max_provinces {
+    _ = world.add_province(awkward_names[id % awkward_names.size])
+    province = copy world.provinces[id - 1]
+    people = if id == 1 { 100_000_000_000 } else { 0 }
+    world.update_province(Province { ..province, people, figure: [1e9, 1.0 / 3.0, 1e-300][id % 3] })
+  }
+
+  world.repaint(Painting.of(point => {
+    place = if corner == :top_left { point } else { Point { x: map_width, y: map_height } - point }
+    (column, row) = ((place.x / 24.0).to_int_clamped(), (place.y / 24.0).to_int_clamped())
+    if column < 6 and row < 4 { Owner(1 + column + 6 * row) } else { sea }
+  }))
+
+  world.total = 200
+  world
 }

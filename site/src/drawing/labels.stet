@@ -1,43 +1,180 @@
-// Places the provinces' names so that they don't cover each other.
-import /site/src/rules/pieces { Owner }
+// Places the provinces' names so that they're on the map, and don't cover each other.
+import /site/src/rules/pieces { Owner, max_provinces }
 import /site/src/rules/point { Point }
+import ./lettering { FontSize, difference_width, name_width, shortened }
 
-const letter_width = 9.0
-const line_height = 20.0
+// The map's size again, since labels are placed in whole units, which keeps the claims exact.
+const map_right = 960
+const map_bottom = 660
 
+// This leaves room for the dark line round the letters.
+const padding = 4
+
+pub type Reach = Int where 0 <= it <= map_right / 2
+
+// `x` and `y` are its middle, and it takes up `reach` to either side.
 pub data Label {
   key owner: Owner,
   name: Text,
-  at: Point,
-  difference: Int = 0,
-  is_hidden: Bool = false,
+  difference: Int,
+  is_hidden: Bool,
+  x: Int,
+  y: Int,
+  name_width: Int,
+  reach: Reach,
 }
 
-// Nudges any two that overlap apart, up and down, which moves them smoothly as the map moves.
-pub fn spread_out(take labels: List<Label>) -> List<Label> {
-  labels.sort_by(label => label.at.y)
-  for _ in 0..4 {
-    for lower in 0..labels.size {
-      for upper in 0..lower {
-        push = overlap(labels[upper], labels[lower]) / 2.0
-        labels[upper].at.y -= push
-        labels[lower].at.y += push
-      }
+pub fn Label.new(
+  owner: Owner,
+  name: Str,
+  difference: Int,
+  at: Point,
+  size: FontSize,
+  is_hidden: Bool = false,
+) -> Label {
+  claim result.owner == owner and result.difference == difference
+
+  short = shortened(name)
+  width = name_width(short, size)
+  Label {
+    owner,
+    name: short,
+    difference,
+    is_hidden,
+    x: at.x.round().to_int_clamped(0, map_right),
+    y: at.y.round().to_int_clamped(0, map_bottom),
+    name_width: width,
+    reach: Reach((width + difference_width(difference, size)).ceil_div(2) + padding),
+  }
+}
+
+fn line_height(size: FontSize) -> Int { size + 6 }
+
+spec fn is_on_map(label: Label, size: FontSize) -> Bool {
+  label.reach <= label.x <= map_right - label.reach
+    and line_height(size) <= 2 * label.y <= 2 * map_bottom - line_height(size)
+}
+
+spec fn are_apart(a: Label, b: Label, size: FontSize) -> Bool {
+  (a.x - b.x).abs() >= a.reach + b.reach or (a.y - b.y).abs() >= line_height(size)
+}
+
+spec fn all_fit(labels: [Label], size: FontSize) -> Bool {
+  every i, label in labels {
+    is_on_map(label, size) and every j in 0..i { are_apart(labels[j], label, size) }
+  }
+}
+
+// The labels come from top to bottom.
+pub fn spread_out(labels: [Label], size: FontSize) -> List<Label> {
+  require labels.size <= max_provinces
+  require labels.is_sorted_by(label => label.y)
+
+  // Only their places change.
+  claim result.size == labels.size
+  claim every i, label in labels {
+    result[i] == Label { ..label, x: result[i].x, y: result[i].y }
+  }
+
+  claim all_fit(result, size)
+
+  // If they all fit where they are, they stay there.
+  claim if all_fit(labels, size) { result == labels }
+
+  inside = labels.map(it => Label { ..it, x: it.x.clamp(it.reach, map_right - it.reach) })
+  var lines = labels.map(label => label.y)
+  prove every i in 0..labels.size {
+    every j in 0..i { lines[j] <= lines[i] }
+  }
+
+  prove if all_fit(labels, size) { inside == labels }
+  prove if all_fit(labels, size) { is_stacked(inside, lines, line_height(size)) }
+  prove if all_fit(labels, size) {
+    every y in lines {
+      line_height(size) <= 2 * y <= 2 * map_bottom - line_height(size)
     }
   }
 
-  labels.sorted_by(label => label.owner)
+  nudge(inside, edit lines, line_height(size))
+  push_down(inside, edit lines, line_height(size))
+  push_up(inside, edit lines, line_height(size))
+  List.filled_by(labels.size, i => Label { ..inside[i], y: lines[i] })
 }
 
-fn overlap(upper: Label, lower: Label) -> F64 {
-  reach = F64(upper.name.char_count() + lower.name.char_count()) * letter_width / 2.0 + 8.0
-  sideways = reach - (upper.at.x - lower.at.x).abs()
-  max(min(sideways, line_height - (lower.at.y - upper.at.y)), 0.0)
+// How far two labels would overlap from side to side, if they were on the same line.
+fn overlap_across(a: Label, b: Label) -> Int { a.reach + b.reach - (a.x - b.x).abs() }
+
+// `lines` has each label's y. Each is at least a line below any earlier one that it could overlap.
+spec fn is_stacked(labels: [Label], lines: [Int], height: Int) -> Bool {
+  lines.size == labels.size and every lower in 0..labels.size {
+    every upper in 0..lower {
+      if overlap_across(labels[upper], labels[lower]) > 0 { lines[lower] >= lines[upper] + height }
+    }
+  }
 }
 
-fn label_at(owner: Owner, x: F64, y: F64) -> Label {
-  Label { owner, name: "Barleyvale", at: Point { x, y } }
+// Nudges any two that overlap apart, up and down, which moves them smoothly as the map moves.
+fn nudge(labels: [Label], edit lines: List<Int>, height: Int) {
+  claim lines.size == old lines.size
+  claim if is_stacked(labels, old lines, height) { lines == old lines }
+
+  for _ in 0..4 {
+    for lower in 0..labels.size {
+      for upper in 0..lower {
+        upright = height - (lines[lower] - lines[upper])
+        push = max(min(overlap_across(labels[upper], labels[lower]), upright), 0).ceil_div(2)
+        lines[upper] -= push
+        lines[lower] += push
+      }
+    }
+  }
 }
 
-expect spread_out([label_at(1, 0.0, 104.0), label_at(2, 20.0, 100.0), label_at(3, 200.0, 100.0)])
-  == [label_at(1, 0.0, 112.0), label_at(2, 20.0, 92.0), label_at(3, 200.0, 100.0)]
+// Nudging doesn't clear a crowd, and may push a label off the map. So this moves each one down,
+// until it's clear of the top and of those above it.
+fn push_down(labels: [Label], edit lines: List<Int>, height: Int) {
+  proved require lines.size == labels.size and height > 0
+  claim is_stacked(labels, lines, height) and every y in lines { height <= 2 * y }
+  claim if is_stacked(labels, old lines, height) and every y in old lines { height <= 2 * y } {
+    lines == old lines
+  }
+
+  for lower in 0..labels.size {
+    var y = max(lines[lower], height.ceil_div(2))
+    for upper in 0..lower {
+      if overlap_across(labels[upper], labels[lower]) > 0 { y = max(y, lines[upper] + height) }
+    }
+
+    lines[lower] = y
+  }
+}
+
+// Moves each one up, until it's clear of the bottom and of those below it. The map has a line for
+// every province, so none is pushed off the top.
+fn push_up(labels: [Label], edit lines: List<Int>, height: Int) {
+  proved require labels.size <= max_provinces and 0 < height <= map_bottom / max_provinces
+  proved require is_stacked(labels, lines, height) and every y in lines { height <= 2 * y }
+  claim is_stacked(labels, lines, height)
+  claim every y in lines { height <= 2 * y <= 2 * map_bottom - height }
+  claim if is_stacked(labels, old lines, height)
+      and every y in old lines { 2 * y <= 2 * map_bottom - height } {
+    lines == old lines
+  }
+
+  lowest = map_bottom - height.ceil_div(2)
+  for upper in reverse 0..labels.size {
+    invariant lines.size == labels.size and every i in 0..upper { lines[i] == (old lines)[i] }
+    invariant every i in upper..labels.size {
+      min((old lines)[i], lowest - (labels.size - 1 - i) * height) <= lines[i] <= lowest
+    }
+
+    var y = min(lines[upper], lowest)
+    for lower in upper + 1..labels.size {
+      invariant y >= min(lines[upper], lowest - (labels.size - 1 - upper) * height)
+
+      if overlap_across(labels[upper], labels[lower]) > 0 { y = min(y, lines[lower] - height) }
+    }
+
+    lines[upper] = y
+  }
+}

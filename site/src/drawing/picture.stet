@@ -3,6 +3,7 @@ import markup
 import /site/src/rules/point { map_height, map_width }
 import ./crust { Hexagon }
 import ./labels { Label }
+import ./lettering { usual_size }
 import ./words { signed }
 
 pub fn picture(hexagons: [Hexagon], labels: [Label]) -> Html {
@@ -12,7 +13,7 @@ pub fn picture(hexagons: [Hexagon], labels: [Label]) -> Html {
       <g stroke="#1a1412" stroke-width="0.6" stroke-linejoin="round" stroke-linecap="round">
         {hexagons.map(hexagon => column(hexagon))}
       </g>
-      <g font-family="Georgia, serif" font-size="17" font-weight="600" text-anchor="middle"
+      <g font-family="Georgia, serif" font-size="{usual_size}" font-weight="600" text-anchor="middle"
         fill="#fff8ec" stroke="#1a1412" stroke-width="3.2" stroke-linejoin="round" paint-order="stroke">
         {labels.map(label => caption(label))}
       </g>
@@ -33,5 +34,6 @@ fn column(hexagon: Hexagon) -> Html {
 
 fn caption(label: Label) -> Html {
   difference = if label.difference == 0 { "" } else { " {signed(label.difference)}" }
-  "<text x='{label.at.x}' y='{label.at.y}' dominant-baseline='central'>{label.name}{difference}</text>"
+  name: Html = "<tspan textLength='{label.name_width}' lengthAdjust='spacingAndGlyphs' unicode-bidi='embed'>{label.name}</tspan>"
+  "<text x='{label.x}' y='{label.y}' dominant-baseline='central'>{name}{difference}</text>"
 }

@@ -2,6 +2,7 @@
 import browser
 import json
 import widgets/toasts
+import /site/src/drawing/lettering { usual_size }
 import /site/src/drawing/picture { picture }
 import /site/src/rules/samples { blank_world, ember_coast, random_world }
 import /site/src/rules/world { World }
@@ -28,7 +29,9 @@ pub fn save_world() {
 }
 
 pub fn save_picture() {
-  Files.download(File([picture(scene.hexagons, scene.labels).text()], "hexagons.svg"))
+  Files.download(
+    File([picture(scene.hexagons, scene.labels_in(usual_size)).text()], "hexagons.svg")
+  )
 }
 
 pub action open_world(file: File) {

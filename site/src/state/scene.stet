@@ -5,6 +5,7 @@ import /site/src/drawing/camera { Camera }
 import /site/src/drawing/columns { column_heights, pillars_on }
 import /site/src/drawing/crust { Hexagon }
 import /site/src/drawing/labels { Label, spread_out }
+import /site/src/drawing/lettering { FontSize, large_size, usual_size }
 import /site/src/drawing/melt { graticule, graticule_path, land_paths, stretch_outlines }
 import /site/src/drawing/outline { polygon, trace_outlines }
 import /site/src/drawing/tints { mix, molten }
@@ -79,15 +80,33 @@ fn heart_places(grid: Grid, owners: [Owner]) -> List<Point?> {
   hearts(grid, owners).map(heart => grid.center(try heart))
 }
 
-pub live labels = spread_out(player.standings.filter_map(standing => label_for(standing)))
+pub var label_size: FontSize = size_for_window()
 
-fn label_for(standing: Standing) -> Label? {
+fn size_for_window() -> FontSize {
+  if Window.matches_media("(width < 36rem)") { large_size } else { usual_size }
+}
+
+task follow_window {
+  loop {
+    await Window.wait_for(["resize"])
+    @label_size = size_for_window()
+  }
+}
+
+pub live labels = labels_in(@label_size)
+
+pub fn labels_in(size: FontSize) -> List<Label> {
+  wanted = player.standings.filter_map(standing => label_for(standing, size))
+  spread_out(wanted.sorted_by(label => label.y), size).sorted_by(label => label.owner)
+}
+
+fn label_for(standing: Standing, size: FontSize) -> Label? {
   (province, difference) = (standing.province, standing.difference else 0)
   place = try label_place(province.id)
   (at, foot) = (@camera.project(place, @heights[province.id]), @camera.project(place, 0.0))
   width = (player.cooling?.settled.grid.spacing() else 0.0) * @camera.zoom
   is_hidden = crust.is_hidden(@hexagons, at, foot, width)
-  Label { owner: province.id, name: name_of(province), at, difference, is_hidden }
+  Label(province.id, name_of(province), difference, at, size, is_hidden: is_hidden)
 }
 
 // A name glides from its province's heart at one stage to its heart at the next.

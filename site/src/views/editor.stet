@@ -1,5 +1,6 @@
 // The fields for the selected province, and those for the whole world.
 import icons { Icon }
+import /site/src/drawing/lettering { longest_name }
 import /site/src/drawing/words { figure_name, name_of, percent }
 import /site/src/rules/painting { sheet }
 import /site/src/rules/pieces { is_whole, max_provinces, sea }
@@ -20,7 +21,7 @@ pub view ProvinceEditor(province: Province) {
         id="province-name"
         class="name"
         aria-label="Name"
-        maxlength="24"
+        maxlength={longest_name}
         autocomplete="off"
         value={province.name}
         on.change={atlas.change_province(province.id, (edit it) => it.name = value)}

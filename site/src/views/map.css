@@ -3,7 +3,8 @@
 .land { stroke: #1a1412; stroke-width: 1.2; stroke-linejoin: round }
 
 .label {
-  font: 600 17px var(--font-heading);
+  font-family: var(--font-heading);
+  font-weight: 600;
   text-anchor: middle;
   dominant-baseline: central;
   fill: #fff8ec;
@@ -22,6 +23,9 @@
 .rim { fill: none; stroke-width: 2.4; stroke-linecap: round }
 
 .label.behind { fill-opacity: 0.55; stroke-opacity: 0.5; font-style: italic }
+
+/* A name that reads from right to left would otherwise turn "+1" into "1+". */
+.place-name { unicode-bidi: isolate }
 
 .difference { font-family: var(--font-sans); fill: var(--below) }
 .difference.above { fill: var(--above) }
@@ -43,7 +47,7 @@
 .refused .top { animation: refuse 0.3s 2 }
 @keyframes refuse { 50% { fill: #2b0505 } }
 
-/* The map is drawn at less than half size on a phone, where the names would be too small to read. */
+/* The names are larger on a phone (lettering.stet). */
 @media (width < 36rem) {
-  .label { font-size: 21px; stroke-width: 4.5 }
+  .label { stroke-width: 4.5 }
 }

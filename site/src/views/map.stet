@@ -95,8 +95,16 @@ view Brush() {
 
 view Labels() {
   for label in scene.labels {
-    <text class="label" class.behind={label.is_hidden} x={label.at.x} y={label.at.y}>
-      {label.name}
+    <text
+      class="label"
+      class.behind={label.is_hidden}
+      x={label.x}
+      y={label.y}
+      font-size={scene.label_size}
+    >
+      <tspan class="place-name" textLength={label.name_width} lengthAdjust="spacingAndGlyphs">
+        {label.name}
+      </tspan>
       if label.difference != 0 {
         <tspan class="difference" class.above={label.difference > 0}>
           " {signed(label.difference)}"

@@ -1,5 +1,5 @@
 import test_tabs { BrowserTab, css, open_tab }
-import /site/src/helpers { column, enter, open_page }
+import /site/src/helpers { add_far_eastern_marches, column, enter, open_page }
 
 with test_tabs
 
@@ -46,5 +46,22 @@ test "the picture has every hexagon, and names can't break it" {
   pick(tab, "Download the hexagons as SVG")
   picture = tab.downloads()[0].body.utf8_lossy()
   expect picture.split_text(`class="top"`).list().size == 601
-  expect picture.contains(">Salt &amp; &lt;Smoke&gt;</text>")
+  expect picture.contains(">Salt &amp; &lt;Smoke&gt;</tspan></text>")
+}
+
+test "the picture has a difference at the map's edge, with room for it" {
+  set_time_limit(120s)
+  tab = open_page()
+  add_far_eastern_marches(tab)
+  tab.click("Traded")
+  pick(tab, "Download the hexagons as SVG")
+  picture = tab.downloads()[0].body.utf8_lossy()
+  caption = picture.split_text("<text ").list()[12]
+  expect caption.contains(">The Far Eastern Marches</tspan> +1</text>")
+  [x, width] = ["x='", "textLength='"].map(start => {
+    (caption.cut_text(start).1 else "").cut('\'').0.to_int() else panic("there's no {start}")
+  }) else panic("there are two numbers")
+
+  // The " +1" takes less than 30.
+  expect x + (width + 30) / 2 < 960
 }

@@ -1,0 +1,45 @@
+import test_tabs { BrowserTab, css }
+import /site/src/helpers {
+  Corner, add_far_eastern_marches, crowded_world, hexagons_of, is_within, open_page, open_page_with,
+}
+
+with test_tabs
+
+// Every name and difference is inside the map, and none covers another.
+fn expect_labels_readable(tab: BrowserTab) {
+  (map, labels) = (tab.bounding_box(css(".map")), tab.bounding_boxes(css(".label")))
+  for i, label in labels {
+    expect is_within(label, map)
+    for earlier in labels[..i] { expect not label.overlaps(earlier) }
+  }
+}
+
+test "a long name at the map's edge shows in full, with its difference" {
+  set_time_limit(120s)
+  tab = open_page()
+  tab.resize(1400, 900)
+  add_far_eastern_marches(tab)
+  tab.click("Traded")
+  expect tab.texts(css(".label"))[11] == "The Far Eastern Marches +1"
+  expect_labels_readable(tab)
+}
+
+// The first province of the crowded world is due all 200 hexagons.
+fn drawn_differences(tab: BrowserTab) -> List<Text> {
+  gaps = List.filled_by(24, i => hexagons_of(tab, i + 1) - if i == 0 { 200 } else { 0 })
+  gaps.filter(gap => gap != 0).map(gap => if gap > 0 { "+{gap}" } else { "−{-gap}" })
+}
+
+test "every difference can be read when 24 long names crowd into a corner" {
+  set_time_limit(120s)
+  tab = open_page_with(crowded_world(each(Corner.all)))
+  for (width, height) in [(1400, 900), (360, 740)] {
+    tab.resize(width, height)
+    for stage in ["Cracked", "Traded", "Raised"] {
+      tab.click(stage)
+      expect tab.count(css(".label")) == 24
+      expect tab.texts(css(".label .difference")) == drawn_differences(tab)
+      expect_labels_readable(tab)
+    }
+  }
+}
