@@ -3,7 +3,14 @@
 .ledger :global(th), .ledger :global(td) { height: auto; padding: 0.33rem 0.3rem }
 .ledger :global(th button) { gap: 0; margin: 0; padding-inline: 0 }
 
-.row-link { max-width: 9.5rem; overflow: hidden; text-overflow: ellipsis; white-space: nowrap; vertical-align: bottom }
+/* The names get whatever room the numbers leave, so that the differences are always in view. */
+.ledger :global(tr > :first-child) { width: 100%; min-width: 0; max-width: 0 }
+
+.row-link, .people, .figure { overflow: hidden; text-overflow: ellipsis; white-space: nowrap; vertical-align: bottom }
+.row-link { max-width: 100% }
+
+/* A figure may have hundreds of decimals. Its field shows them all. */
+.figure { display: inline-block; max-width: 5rem }
 
 .swatch {
   display: inline-block;
@@ -29,13 +36,13 @@
   color: var(--muted-foreground);
 }
 
-.summary li { margin: 0 }
+.summary li { margin: 0; overflow-wrap: anywhere }
 .summary b { color: var(--foreground) }
 
 /* A phone has no room for the heights, which are in the fields above. */
 @media (width < 36rem) {
   .ledger :global(tr > :nth-child(3)) { display: none }
-  .row-link { max-width: 27vw }
+  .people { display: inline-block; max-width: calc(100vw - 15.7rem) }
   .ledger :global(table) { font-size: 0.88rem }
   .ledger :global(th), .ledger :global(td) { padding-inline: 0.15rem }
 }

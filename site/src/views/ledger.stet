@@ -41,8 +41,8 @@ view Cell(row: Standing, field: Str) {
         {name_of(row.province)}
       </button>
     }
-    "province.people" => "{row.province.people.with_commas()}"
-    "province.figure" => "{row.province.figure.without_exponent()}"
+    "province.people" => <span class="people">{row.province.people.with_commas()}</span>
+    "province.figure" => <span class="figure">{row.province.figure.without_exponent()}</span>
     "target" => "{row.target}"
     "hexagons" => if row.hexagons is some(count) { "{count}" } else { "–" }
     else => if row.difference is some(difference) {

@@ -1,5 +1,8 @@
 import test_tabs { BrowserTab, css }
-import /site/src/helpers { column, enter, hexagons_of, open_page, points_in, summary }
+import /site/src/helpers {
+  add_far_eastern_marches, column, crowded_world, enter, hexagons_of, is_within, open_page,
+  open_page_with, points_in, summary,
+}
 import /site/src/rules/point { Point }
 
 with test_tabs
@@ -97,4 +100,45 @@ test "with too few hexagons to keep every border, the page names those that chan
 
   expect summary(tab)[2]
     == "Borders kept: {18 - lost.size} of 18. Parted: {parted}. Newly met: {met}."
+}
+
+// Nothing has to be scrolled sideways, and no count or difference is cut off. The rows may scroll
+// up and down.
+fn expect_differences_in_view(tab: BrowserTab, window_width: F64) {
+  ledger = tab.bounding_box(css(".ledger"))
+  expect not tab.overflows_horizontally(css(".ledger, .summary, html"))
+  expect 0.0 <= ledger.x and ledger.x + ledger.width <= window_width
+  for cell in tab.bounding_boxes(css(".ledger tr > :nth-child(n + 4)")) {
+    expect ledger.x <= cell.x and cell.x + cell.width <= ledger.x + ledger.width
+  }
+
+  expect not tab.overflows_horizontally(css(".ledger tbody tr > :nth-child(n + 4)"))
+
+  // There's still enough of each name to press.
+  expect tab.bounding_boxes(css(".ledger .row-link")).all(name => name.width >= 40.0)
+}
+
+test "a long name doesn't push the differences out of the panel" {
+  set_time_limit(120s)
+  tab = open_page()
+  tab.resize(1400, 900)
+  add_far_eastern_marches(tab)
+  tab.click("Traded")
+  expect column(tab, 6)[11] == "+1"
+  expect_differences_in_view(tab, 1400.0)
+  tab.scroll_by(css(".ledger"), 0.0, 500.0)
+  expect is_within(tab.bounding_box(css(".ledger .above")), tab.bounding_box(css(".ledger")))
+}
+
+test "nor do the longest names and numbers, in a window of any width" {
+  set_time_limit(120s)
+  var world = crowded_world(:top_left)
+  world.total = 1500
+  tab = open_page_with(world)
+  tab.click("Cracked")
+  expect column(tab, 6)[0].starts_with("−1") and column(tab, 6)[0].char_count() == 5
+  for width in [1400, 1000, 990, 580, 570, 360, 320] {
+    tab.resize(width, 800)
+    expect_differences_in_view(tab, F64(width))
+  }
 }
