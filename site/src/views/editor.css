@@ -24,8 +24,16 @@
 
 .name { flex: 1; min-width: 0; font: 600 1.25rem var(--font-heading) }
 
-.pair { display: grid; grid-template-columns: repeat(2, minmax(0, 1fr)); gap: 0.8rem }
+.pair { position: relative; display: grid; grid-template-columns: repeat(2, minmax(0, 1fr)); gap: 0.8rem }
 .pair input { width: 100%; min-width: 0 }
+
+.pair form { margin: 0; min-width: 0 }
+
+/* A message takes no room, or it would move what someone was just about to click. */
+.pair :global(.field-error) { position: absolute; top: 100%; left: 0; right: 0; margin: 0; line-height: 1rem; white-space: normal }
+.editor form { position: relative }
+.editor :global(.field-error) { padding-top: 0.3rem }
+.editor:has(:global(.field-error)) .remark { visibility: hidden }
 
 .clipped { overflow: hidden; text-overflow: ellipsis; white-space: nowrap }
 

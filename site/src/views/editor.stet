@@ -4,11 +4,21 @@ import /site/src/drawing/lettering { longest_name }
 import /site/src/drawing/words { figure_name, name_of, percent }
 import /site/src/rules/painting { sheet }
 import /site/src/rules/pieces { is_whole, max_provinces, sea }
-import /site/src/rules/world { Province, fewest_hexagons, most_hexagons }
+import /site/src/rules/world { Figure, People, Province, fewest_hexagons, most_hexagons }
 import /site/src/state/atlas
 import /site/src/state/hand
 
+// Each number has a form of its own, since only a form shows the sentence that its type has for an
+// entry that's out of range. A reset has the field follow the world again, as it must for Undo.
 pub view ProvinceEditor(province: Province) {
+  fn set_people(people: People) {
+    atlas.change_province(province.id, (edit it) => it.people = people)
+  }
+
+  fn set_figure(figure: Figure) {
+    atlas.change_province(province.id, (edit it) => it.figure = figure)
+  }
+
   <section class="editor" aria-label="Selected province">
     <div class="title">
       <input
@@ -36,22 +46,42 @@ pub view ProvinceEditor(province: Province) {
       </button>
     </div>
     <div class="pair">
-      <label>
-        "Population"
-        <input
-          inputmode="numeric"
-          value={province.people}
-          on.change={atlas.change_province(province.id, (edit it) => it.people = value)}
-        />
-      </label>
-      <label>
-        <span class="clipped">{figure_name(atlas.world)}</span>
-        <input
-          inputmode="decimal"
-          value={province.figure}
-          on.change={atlas.change_province(province.id, (edit it) => it.figure = value)}
-        />
-      </label>
+      <form
+        on.submit={
+          set_people(form)
+          form.reset()
+        }
+      >
+        <label>
+          "Population"
+          <input
+            name="people"
+            inputmode="numeric"
+            autocomplete="off"
+            value={province.people}
+            on.change={set_people(value)}
+            on.blur={form.submit()}
+          />
+        </label>
+      </form>
+      <form
+        on.submit={
+          set_figure(form)
+          form.reset()
+        }
+      >
+        <label>
+          <span class="clipped">{figure_name(atlas.world)}</span>
+          <input
+            name="figure"
+            inputmode="decimal"
+            autocomplete="off"
+            value={province.figure}
+            on.change={set_figure(value)}
+            on.blur={form.submit()}
+          />
+        </label>
+      </form>
     </div>
     <p class="remark">{remark(province)}</p>
   </section>
@@ -94,10 +124,23 @@ pub view AddProvince() {
 
 pub view WorldSettings() {
   <section class="pair settings" aria-label="The whole world">
-    <div class="total">
+    <form
+      class="total"
+      on.submit={
+        atlas.set_total(form)
+        form.reset()
+      }
+    >
       <label>
         "Hexagons in all"
-        <input inputmode="numeric" value={atlas.world.total} on.change={atlas.set_total(value)}/>
+        <input
+          name="hexagons"
+          inputmode="numeric"
+          autocomplete="off"
+          value={atlas.world.total}
+          on.change={atlas.set_total(value)}
+          on.blur={form.submit()}
+        />
       </label>
       <input
         type="range"
@@ -106,9 +149,12 @@ pub view WorldSettings() {
         max={most_hexagons}
         step="10"
         value={atlas.world.total}
-        on.change={atlas.set_total(value)}
+        on.change={
+          atlas.set_total(value)
+          form.reset()
+        }
       />
-    </div>
+    </form>
     <label>
       "Height shows"
       <input

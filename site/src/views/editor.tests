@@ -1,5 +1,5 @@
 import test_tabs { css, open_tab }
-import /site/src/helpers { column, enter, hexagons_of, open_page, summary }
+import /site/src/helpers { column, enter, hexagons_of, is_within, open_page, summary }
 
 with test_tabs
 
@@ -40,6 +40,94 @@ test "an entry that's out of range, or isn't a number, changes nothing" {
   for text in ["-1", "NaN", "1e400"] { enter(tab, "Harvest per person", text) }
   for text in ["49", "1501"] { enter(tab, "Hexagons in all", text) }
   expect tab.is_disabled("Undo")
+}
+
+const total_range = "Choose from 50 to 1,500 hexagons."
+const people_range = "Enter a whole number from 0 to 100 billion."
+const figure_range = "Enter a number from 0 to a billion."
+
+const bad_entries: List<(Text, Text, Text)> = [
+  ("Hexagons in all", "2000", total_range),
+  ("Hexagons in all", "1501", total_range),
+  ("Hexagons in all", "49", total_range),
+  ("Population", "-1", people_range),
+  ("Population", "100,000,000,001", people_range),
+  ("Population", "1.5", "Enter a whole number."),
+  ("Harvest per person", "-0.1", figure_range),
+  ("Harvest per person", "1000000001", figure_range),
+  ("Harvest per person", "many", "Enter a number."),
+]
+
+test "a bad entry is told what would do, whether it's entered or left" {
+  set_time_limit(120s)
+  (tab, key) = (open_tab("/"), each("enter", "tab"))
+  for (field, text, sentence) in bad_entries {
+    before = tab.value(field)
+    tab.type(field, text)
+    tab.press(key)
+    expect tab.texts(css(".field-error")) == [sentence] and tab.is_disabled("Undo")
+    expect not tab.screen().contains("This isn't valid.")
+    expect tab.is_focused(field) == (key == "enter")
+    enter(tab, field, before)
+    expect tab.count(css(".field-error")) == 0
+  }
+}
+
+test "the ends of each range are accepted, as one step each" {
+  tab = open_tab("/")
+  enter(tab, "Population", "100,000,000,000")
+  enter(tab, "Harvest per person", "1000000000")
+  expect column(tab, 2)[0] == "100,000,000,000" and column(tab, 3)[0] == "1000000000"
+  enter(tab, "Harvest per person", "0")
+  expect column(tab, 3)[0] == "0"
+  for _ in 0..3 { tab.click("Undo") }
+  expect tab.is_disabled("Undo")
+  expect tab.value("Population") == "1384000" and tab.value("Harvest per person") == "1.8"
+}
+
+test "a field follows Undo, even after a bad entry has been typed back to what it was" {
+  set_time_limit(120s)
+  (tab, key) = (open_tab("/"), each("enter", "tab"))
+  texts: List<Text> = match each(0..3) {
+    0 => ["70"]
+    1 => ["70", "70"]
+    else => ["70", "-1", "70"]
+  }
+
+  for (field, first) in [
+    ("Population", "1384000"), ("Harvest per person", "1.8"), ("Hexagons in all", "600"),
+  ] {
+    for text in texts {
+      tab.type(field, text)
+      tab.press(key)
+    }
+
+    tab.click("Undo")
+    expect tab.value(field) == first and tab.is_disabled("Undo")
+  }
+}
+
+test "the sentence can be seen, moves nothing, and goes once it no longer applies" {
+  set_time_limit(120s)
+  tab = open_page()
+  tab.resize(1400, 900)
+  ledger = tab.bounding_box(css(".ledger"))
+  enter(tab, "Hexagons in all", "2000")
+  enter(tab, "Population", "-1")
+  enter(tab, "Harvest per person", "-1")
+  expect tab.texts(css(".field-error")) == [people_range, figure_range, total_range]
+  for sentence in tab.bounding_boxes(css(".field-error")) {
+    expect is_within(sentence, tab.bounding_box(css(".panel")))
+    expect tab.bounding_boxes(css(".panel :is(input, .field-error)"))
+        .count(it => it.overlaps(sentence))
+      == 1
+  }
+
+  expect tab.bounding_box(css(".ledger")) == ledger
+  tab.click("Barleyvale")
+  tab.type("More or fewer hexagons", "300")
+  expect tab.count(css(".field-error")) == 0
+  expect tab.value("Population") == "756000" and tab.value("Hexagons in all") == "300"
 }
 
 test "an entry that's left half done goes to the province that it was typed for" {
