@@ -71,7 +71,7 @@ test "any scribble cools, and just the painted provinces are on the board" (
   }
 }
 
-type Shape = speck | specks | stripes | rings | confetti
+type Shape = speck | specks | stripes | rings | confetti | cornered
 
 fn awkward_map(shape: Shape) -> Painting {
   Painting.of(point => {
@@ -87,6 +87,7 @@ fn awkward_map(shape: Shape) -> Painting {
       :stripes => 1 + x / 41
       :rings => if from_middle < 312 { 1 + from_middle / 13 } else { sea }
       :confetti => (x / 25 * 7 + (y / 25).pow(2) * 11) % 25
+      :cornered => if x < 144 and y < 96 { 1 + x / 24 + y / 24 * 6 } else { sea }
     })
   })
 }

@@ -10,29 +10,40 @@ pub fn settle(edit market: Market) {
   claim market.opening == old market.opening
 
   for most_harm in [0, lost_border_harm - 1, Int.max_value()] { balance(edit market, most_harm) }
+
+  // A neighbor that has one hexagon can't pass it on until it's been given another. So a province
+  // that's walled in by those can only grow by routes that start from the end that has too much.
+  if imbalance(market) > 0 { balance(edit market, Int.max_value(), givers_lead: true) }
 }
 
 pub fn imbalance(market: Market) -> Int { market.surplus.sum(it => it.abs()) }
 
 // A border that had nothing to pass may have something after other trades, so this tries again for
 // as long as that helps.
-pub fn balance(edit market: Market, most_harm: Int) {
+pub fn balance(edit market: Market, most_harm: Int, givers_lead: Bool = false) {
   loop {
     before = imbalance(market)
     var stuck = Set<(Owner, Owner)>()
-    while take_turns(edit market, edit stuck, most_harm) {}
+    while take_turns(edit market, edit stuck, most_harm, givers_lead) {}
     if imbalance(market) >= before { return }
   }
 }
 
 // Gives each province a turn, so that they all change together. Returns false if none had a route.
 // A turn either lessens the imbalance, or adds a giver and a taker to `stuck`, so the turns end.
-fn take_turns(edit market: Market, edit stuck: Set<(Owner, Owner)>, most_harm: Int) -> Bool {
+fn take_turns(
+  edit market: Market,
+  edit stuck: Set<(Owner, Owner)>,
+  most_harm: Int,
+  givers_lead: Bool,
+) -> Bool {
   var quotes = market.quotes(most_harm), has_tried = false
   quotes.retain((pair, _) => not stuck.has(pair))
-  for province in sea + 1..owner_count {
-    if market.surplus[province] == 0 { continue }
-    for (giver, taker) in route(market, province, quotes) {
+  for owner in 0..owner_count {
+    surplus = market.surplus[owner]
+    has_turn = if givers_lead { surplus > 0 } else { surplus != 0 and owner != sea }
+    if not has_turn { continue }
+    for (giver, taker) in route(market, owner, quotes) {
       has_tried = true
       if not market.pass(giver, taker, most_harm) {
         stuck.add((giver, taker))

@@ -27,6 +27,11 @@ test "a province whose target is none keeps one hexagon, and nobody goes short f
   expect held(settled("a a b b/ a a b b", [0, 8])) == [1, 8, 0]
 }
 
+test "a province that's walled in by single hexagons pushes them out of its way" {
+  market = settled(" b c/d a e/ f g", [5, 1, 1, 1, 1, 1, 1])
+  expect holdings(market.board.owners)[1..8] == [5, 1, 1, 1, 1, 1, 1]
+}
+
 test "a ring opens if that's the only way to shrink" {
   expect held(settled(" a a/a b a/ a a", [2, 5])) == [2, 5, 0]
 }
