@@ -3,7 +3,7 @@ import fields
 import ./apportion { apportion }
 import ./pieces { Owner }
 import ./survey { holdings, owner_count }
-import ./world { Province }
+import ./world { Province, World }
 
 // `hexagons` and `difference` are none until the map has cracked.
 pub data Standing { province: Province, target: Int, hexagons: Int?, difference: Int? }
@@ -34,6 +34,10 @@ pub fn standings(provinces: [Province], targets: [Size], owners: [Owner]?) -> Li
     }
   }
 
+  claim if owners is none {
+    every row in result { row.hexagons is none and row.difference is none }
+  }
+
   held = owners.map(cells => holdings(cells))
   provinces.map(province => {
     target: Int = targets[province.id]
@@ -41,4 +45,38 @@ pub fn standings(provinces: [Province], targets: [Size], owners: [Owner]?) -> Li
     hexagons: Int = counts[province.id]
     Standing { province, target, hexagons, difference: hexagons - target }
   })
+}
+
+// No target goes to the sea or to an id that has no row, so those in the table add up to the total.
+pub proof fn table_adds_up(world: World, owners: [Owner]?) {
+  require world.census().sum() > 0
+
+  spec targets = targets_for(world.census(), world.total)
+  spec rows = standings(world.provinces, targets, owners)
+  claim rows.sum(row => row.target) == world.total
+
+  // A province that isn't painted has no target.
+  claim every row in rows { row.target == 0 or world.painting.cells.has(row.province.id) }
+
+  sum_by_province(world.provinces, targets)
+  prove rows.map(row => row.target) == world.provinces.map(province => Int(targets[province.id]))
+}
+
+proof fn sum_by_province(provinces: [Province], amounts: [Size]) {
+  require amounts.size == owner_count
+  require every i in 0..provinces.size {
+    every j in 0..i { provinces[i].id != provinces[j].id }
+  }
+
+  require every id in 0..owner_count {
+    amounts[id] == 0 or any province in provinces { province.id == id }
+  }
+
+  claim provinces.sum(province => Int(amounts[province.id])) == amounts.sum()
+
+  if provinces.last() is some(last) {
+    (others, rest) = (provinces[..provinces.size - 1], amounts.with_item_at(last.id, 0))
+    sum_by_province(others, rest)
+    sum_same(others, province => Int(amounts[province.id]), province => Int(rest[province.id]))
+  }
 }
