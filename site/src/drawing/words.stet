@@ -37,3 +37,11 @@ pub fn explain(refusal: Refusal, giver: Str, taker: Str) -> Text {
 
 expect [3, 0, -12].map(it => signed(it)) == ["+3", "0", "−12"]
 expect [8833.4, 12.34, 2.0, 0.0025].map(it => rounded(it)) == ["8,833", "12.3", "2", "0.0025"]
+
+expect Refusal.all.map(refusal => explain(refusal, "Ash", "Oak")) == [
+  "That's off the edge of the map.",
+  "That hexagon belongs to Oak already.",
+  "Refused: that hexagon doesn't touch Oak.",
+  "Refused: that's the last hexagon that Ash has.",
+  "Refused: that would break Ash into pieces.",
+]

@@ -1,23 +1,29 @@
 import test_tabs { BrowserTab, css }
-import /site/src/helpers { column, enter, hexagons_of, open_page, summary }
-import /site/src/rules/board { Refusal }
+import /site/src/helpers {
+  column, drag_on_map, enter, hexagons_of, open_page, open_page_with, summary,
+}
+import /site/src/rules/board { Refusal, Trade }
 import /site/src/rules/cooling { cool }
 import /site/src/rules/samples { ember_coast }
 
 with test_tabs
 
 // Finds one of the giver's hexagons in the first world whose trade would end in this way.
-fn hexagon_for(giver: Int, taker: Int, wanted: Refusal?) -> Text {
+fn cell_for(giver: Int, taker: Int, wanted: Refusal?) -> Size {
   world = ember_coast()
   settled = (cool(world.painting, world.census(), world.total) else panic("it's empty")).settled
   for cell, owner in settled.owners {
     if owner != giver { continue }
     var board = copy settled, refusal: Refusal? = none
     board.trade(cell, taker) catch reason { refusal = reason }
-    if refusal == wanted { return css(".column[data-cell='{cell}'] .top") }
+    if refusal == wanted { return cell }
   }
 
   panic("there's no such hexagon")
+}
+
+fn hexagon_for(giver: Int, taker: Int, wanted: Refusal?) -> Text {
+  css(".column[data-cell='{cell_for(giver, taker, wanted)}'] .top")
 }
 
 fn ready_to_trade() -> BrowserTab {
@@ -72,4 +78,47 @@ test "with Look, a click selects a province and trades nothing" {
   tab.click("Traded")
   tab.click(hexagon_for(2, 1, none))
   expect tab.value("Name") == "Barleyvale" and tab.is_disabled("Undo")
+}
+
+// The first world, as a file might have it.
+fn open_with_trades(trades: [Trade]) -> BrowserTab {
+  var world = ember_coast()
+  world.trades = trades
+  tab = open_page_with(world)
+  tab.click("Traded")
+  tab
+}
+
+test "of a saved world's trades, only those that the rules allow are made" {
+  set_time_limit(120s)
+  tab = open_with_trades([
+    Trade { cell: cell_for(4, 1, :would_split), taker: 1 },
+    Trade { cell: cell_for(8, 1, :not_on_border), taker: 1 },
+    Trade { cell: cell_for(2, 1, none), taker: 1 },
+    Trade { cell: cell_for(2, 1, none), taker: 24 },
+    Trade { cell: 999_999, taker: 1 },
+  ])
+
+  expect column(tab, 6) == ["+1", "−1", "0", "0", "0", "0", "0", "0", "0", "0", "0"]
+  expect hexagons_of(tab, 1) == 139 and tab.count(css(".column")) == 600
+}
+
+test "a new total or a new stroke drops the trades, and a province that isn't painted doesn't" {
+  set_time_limit(120s)
+  tab = open_with_trades([Trade { cell: cell_for(2, 1, none), taker: 1 }])
+  tab.click("Add a province")
+  enter(tab, "Population", "5")
+  tab.click("Crownhold")
+  tab.click("Traded")
+  expect tab.is_visible("Take back 1 trade")
+
+  if each(true, false) {
+    enter(tab, "Hexagons in all", "601")
+  } else {
+    tab.click("Paint the map")
+    drag_on_map(tab, (500.0, 340.0), (600.0, 320.0))
+    tab.click("Traded")
+  }
+
+  expect not tab.is_visible("Take back 1 trade") and column(tab, 6).all(it => it == "0")
 }
