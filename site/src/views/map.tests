@@ -33,8 +33,9 @@ fn drawn_differences(tab: BrowserTab) -> List<Text> {
 test "every difference can be read when 24 long names crowd into a corner" {
   set_time_limit(120s)
   tab = open_page_with(crowded_world(each(Corner.all)))
-  for (width, height) in [(1400, 900), (360, 740)] {
+  for (width, height, font_size) in [(1400, 900, "17"), (360, 740, "21")] {
     tab.resize(width, height)
+    expect tab.count(css(".label[font-size='{font_size}']")) == 24
     for stage in ["Cracked", "Traded", "Raised"] {
       tab.click(stage)
       expect tab.count(css(".label")) == 24
