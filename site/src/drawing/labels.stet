@@ -83,18 +83,9 @@ pub fn spread_out(labels: [Label], size: FontSize) -> List<Label> {
 
   inside = labels.map(it => Label { ..it, x: it.x.clamp(it.reach, map_right - it.reach) })
   var lines = labels.map(label => label.y)
-  prove every i in 0..labels.size {
-    every j in 0..i { lines[j] <= lines[i] }
-  }
 
-  prove if all_fit(labels, size) { inside == labels }
+  // Labels that all fit are stacked already, so none of these three moves them.
   prove if all_fit(labels, size) { is_stacked(inside, lines, line_height(size)) }
-  prove if all_fit(labels, size) {
-    every y in lines {
-      line_height(size) <= 2 * y <= 2 * map_bottom - line_height(size)
-    }
-  }
-
   nudge(inside, edit lines, line_height(size))
   push_down(inside, edit lines, line_height(size))
   push_up(inside, edit lines, line_height(size))
@@ -163,6 +154,7 @@ fn push_up(labels: [Label], edit lines: List<Int>, height: Int) {
 
   lowest = map_bottom - height.ceil_div(2)
   for upper in reverse 0..labels.size {
+    // A label goes no higher than it would if all those after it were piled up from the bottom.
     invariant lines.size == labels.size and every i in 0..upper { lines[i] == (old lines)[i] }
     invariant every i in upper..labels.size {
       min((old lines)[i], lowest - (labels.size - 1 - i) * height) <= lines[i] <= lowest

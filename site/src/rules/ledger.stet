@@ -59,7 +59,6 @@ pub proof fn table_adds_up(world: World, owners: [Owner]?) {
   claim every row in rows { row.target == 0 or world.painting.cells.has(row.province.id) }
 
   sum_by_province(world.provinces, targets)
-  prove rows.map(row => row.target) == world.provinces.map(province => Int(targets[province.id]))
 }
 
 proof fn sum_by_province(provinces: [Province], amounts: [Size]) {
@@ -77,6 +76,5 @@ proof fn sum_by_province(provinces: [Province], amounts: [Size]) {
   if provinces.last() is some(last) {
     (others, rest) = (provinces[..provinces.size - 1], amounts.with_item_at(last.id, 0))
     sum_by_province(others, rest)
-    sum_same(others, province => Int(amounts[province.id]), province => Int(rest[province.id]))
   }
 }

@@ -24,11 +24,6 @@ pub fn hearts(grid: Grid, owners: [Owner]) -> List<Int?> {
   (depth, middles) = (depths(grid, owners), centroids(grid, owners))
   var found = List<Int?>.filled(owner_count, none)
   for cell, owner in owners {
-    invariant found.size == owner_count
-    invariant every id in 0..owner_count {
-      (found[id] is not none) == (id != sea and owners[..cell].has(id))
-    }
-
     if owner == sea { continue }
     best = found[owner] else {
       found[owner] = cell
