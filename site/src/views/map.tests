@@ -1,6 +1,8 @@
 import test_tabs { BrowserTab, css }
+import /site/src/drawing/lettering { name_width, usual_size }
 import /site/src/helpers {
-  Corner, add_far_eastern_marches, crowded_world, hexagons_of, is_within, open_page, open_page_with,
+  Corner, add_far_eastern_marches, crowded_world, enter, hexagons_of, is_within, open_page,
+  open_page_with,
 }
 
 with test_tabs
@@ -42,5 +44,17 @@ test "every difference can be read when 24 long names crowd into a corner" {
       expect tab.texts(css(".label .difference")) == drawn_differences(tab)
       expect_labels_readable(tab)
     }
+  }
+}
+
+// The labels' claims rely on this. It would go unseen above, with a font that's narrow enough.
+test "a name is drawn just as wide as its label says" {
+  tab = open_page()
+  tab.resize(1400, 900)
+  enter(tab, "Name", "ж".repeat(24))
+  scale = tab.bounding_box(css(".map")).width / 960.0
+  (names, boxes) = (tab.texts(css(".place-name")), tab.bounding_boxes(css(".place-name")))
+  for i, name in names {
+    expect (boxes[i].width / scale).is_near(F64(name_width(name, usual_size)), 4.0)
   }
 }
