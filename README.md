@@ -33,7 +33,7 @@ The brief leaves some cases open, and they're settled like this.
 - **An unpainted province** has no target, and its people aren't counted. A map that nobody lives on doesn't cool.
 - **Size comes before neighbors.** A border is given up if the provinces find no other way to their targets. The page lists each pair that was parted, or that newly met.
 - **Your own trades are dropped** when the painting, the people on it or the total changes, since the board is then a new one.
-- **Differences come before names.** A label moves in from the map's edge, or up or down out of a crowd, and shows at most 24 letters of a name. The table cuts short a long name or figure, and on a phone a very long population. Its rows may scroll up and down, but never sideways.
+- **Differences come before names.** A label moves in from the map's edge, or up or down out of a crowd, and shows at most 24 letters of a name. The table cuts short a long name or figure, and on a phone a very long population. Its rows may scroll up and down, but not sideways in a window that's 320 or more wide.
 - **A number that's out of range** changes nothing. It stays in its field, above a sentence that gives the range.
 
 ## What's proved
