@@ -1,3 +1,4 @@
+import random
 import ./pieces { max_provinces, sea }
 import ./point { Point, map_middle }
 import ./samples { ember_coast, random_world }
@@ -104,4 +105,34 @@ test "an awkward map meets its targets, even if nearly everyone lives in one pro
   for id in 1..=max_provinces {
     if census[id] > 0 { expect held[id] == max(cooling.targets[id], 1) }
   }
+}
+
+// Up to 24 provinces in dabs and streaks, with very uneven populations.
+fn cool_doodle(seed: Int) -> Cooling {
+  var rng = random.new(seed), painting = Painting.blank()
+  count = 2 + rng.below(23)
+  if rng.below(3) == 0 { painting.fill(map_middle, 1) }
+  spread = [1.0, 1.0, 0.3][rng.below(3)]
+  for i in 0..count * (1 + rng.below(3)) {
+    from = Point { x: 960.0 * rng.float(), y: 660.0 * rng.float() } * spread
+    heading = Point { x: rng.float() - 0.5, y: rng.float() - 0.5 }
+    to = from + heading * [0.0, 200.0, 900.0][rng.below(3)]
+    painting.stroke(from, to, 6.0 + 64.0 * rng.float() * rng.float(), Owner(1 + i % count))
+  }
+
+  digits = [1.0, 3.0, 6.0, 10.0][rng.below(4)]
+  census = List.filled_by(max_provinces + 1, id => {
+    is_painted = id != sea and painting.cells.has(id)
+    Size(if is_painted { 10.0.pow(1.0 + digits * rng.float()).to_int_clamped() } else { 0 })
+  })
+
+  total = Total([50, 100, 60, 80, 150][rng.below(5)])
+  cool(painting, census, total) else panic("nobody lives there")
+}
+
+// In each of these, a province is walled in until a border has been mended.
+test "a province that mending sets free goes on to its target" {
+  cooling = cool_doodle(each(1150, 9401))
+  held = holdings(cooling.settled.owners)
+  expect held[5] == cooling.targets[5]
 }
