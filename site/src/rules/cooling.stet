@@ -8,7 +8,8 @@ import ./market { Market }
 import ./mending { mend }
 import ./painting { Painting, sheet }
 import ./pieces { Owner, is_one_piece, max_provinces }
-import ./replay { leads_to, provinces_survive, replayed }
+import ./replay { leads_to, no_trade_helps, provinces_survive, replayed }
+import ./survey { owner_count }
 import ./swell { Swell }
 import ./trading { settle }
 import ./world { Total }
@@ -22,9 +23,12 @@ pub type Cooling {
   pub readonly settled: Board,
 }
   claim leads_to(@cracked, @trades, @settled)
+  // A province only ends off its target if the rules refuse every trade that would help it.
+  claim @targets.size == owner_count and no_trade_helps(@settled, @targets)
 
 // `people` is a world's census. A map that nobody lives on can't be shared out.
 pub fn cool(painting: Painting, people: [Size], total: Total) -> Cooling? {
+  require people.size == owner_count
   claim (result is none) == (people.sum() == 0)
   claim if result is some(cooling) {
     cooling.targets == targets_for(people, total) and cooling.targets.sum() == total

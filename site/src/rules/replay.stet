@@ -1,7 +1,8 @@
 // Says what a list of trades does to the owners of the cells. Only claims use this.
 import ./board { Board, Trade, refusal_of }
 import ./grid { Grid }
-import ./pieces { Owner, is_one_piece, max_provinces }
+import ./pieces { Owner, is_one_piece, max_provinces, sea }
+import ./survey { owner_count }
 
 pub spec fn is_allowed(grid: Grid, owners: [Owner], trade: Trade) -> Bool {
   trade.cell < owners.size and refusal_of(grid, owners, trade.cell, trade.taker) is none
@@ -32,4 +33,26 @@ pub proof fn provinces_survive(board: Board, trades: [Trade]) {
   claim every province in 1..=max_provinces { is_one_piece(board.grid, owners, province) }
 
   if trades.size > 0 { provinces_survive(board, trades[..trades.size - 1]) }
+}
+
+// How many hexagons a province has beyond its target. It keeps one, even if its target is none.
+pub spec fn excess(owners: [Owner], targets: [Size], province: Owner) -> Int {
+  require targets.size == owner_count
+
+  owners.count(owner => owner == province) - max(targets[province], 1)
+}
+
+// The rules allow no trade from the sea or a province that has too many, to the sea or a province
+// that has too few.
+pub spec fn no_trade_helps(board: Board, targets: [Size]) -> Bool {
+  require targets.size == owner_count
+
+  every cell, giver in board.owners {
+    every taker: Owner {
+      if (giver == sea or excess(board.owners, targets, giver) > 0)
+          and (taker == sea or excess(board.owners, targets, taker) < 0) {
+        refusal_of(board.grid, board.owners, cell, taker) is not none
+      }
+    }
+  }
 }
