@@ -11,7 +11,7 @@ import ./pieces { Owner, is_one_piece, max_provinces }
 import ./replay { leads_to, no_trade_helps, provinces_survive, replayed }
 import ./survey { owner_count }
 import ./swell { Swell }
-import ./trading { settle }
+import ./trading { finish, settle }
 import ./world { Total }
 
 pub type Cooling {
@@ -48,6 +48,10 @@ pub fn cool(painting: Painting, people: [Size], total: Total) -> Cooling? {
   var market = Market(cracked, Borders.of(sheet, painting.cells), targets)
   settle(edit market)
   mend(edit market)
+
+  // Mending may have opened a way for a province that was walled in.
+  settle(edit market)
+  finish(edit market)
   proof provinces_survive(cracked, market.trades)
   Cooling {
     targets,

@@ -136,3 +136,10 @@ test "a province that mending sets free goes on to its target" {
   held = holdings(cooling.settled.owners)
   expect held[5] == cooling.targets[5]
 }
+
+test "a province that's stuck doesn't keep the others from their targets" {
+  // Province 10 is walled in against the map's edge.
+  cooling = cool_doodle(4240)
+  held = holdings(cooling.settled.owners)
+  expect held[1..3] == cooling.targets[1..3]
+}

@@ -3,9 +3,9 @@
 import math { pi }
 import ./board { Board, Trade }
 import ./borders { Borders }
-import ./pieces { Owner, sea }
+import ./pieces { Owner, max_provinces, sea }
 import ./point { Point }
-import ./replay { leads_to }
+import ./replay { excess, leads_to }
 import ./survey { holdings, is_on_edge, owner_count }
 
 // What it costs to differ from the painted map. Losing a neighbor is the worst.
@@ -14,6 +14,7 @@ const other_harm = 1
 
 pub type Market {
   pub readonly board: Board,
+  pub readonly targets: List<Size>,
   pub readonly painted: Borders,
   pub readonly borders: Borders,
   // How many cells each owner has beyond its goal. The sea's makes these add up to zero.
@@ -25,6 +26,12 @@ pub type Market {
 }
   // Whatever the search tries or takes back, its list has just the trades that made its board.
   claim leads_to(@opening, @trades, @board)
+  claim @targets.size == owner_count and @surplus.size == owner_count
+  claim every province in 1..=max_provinces {
+    if @board.owners.has(province) {
+      @surplus[province] == excess(@board.owners, @targets, province)
+    }
+  }
 
 // A running total of where an owner's cells are.
 type Shape { sum: Point = Point {}, cells: F64 = 0.0 }
@@ -35,7 +42,8 @@ fn Shape.add(edit self, center: Point, cells: F64) {
 }
 
 pub fn Market.new(take board: Board, take painted: Borders, targets: [Size]) -> Market {
-  claim result.opening == board
+  require targets.size == owner_count
+  claim result.opening == board and result.targets == targets
 
   held = holdings(board.owners)
 
@@ -48,7 +56,7 @@ pub fn Market.new(take board: Board, take painted: Borders, targets: [Size]) -> 
   var shapes = List.filled(owner_count, Shape {})
   for cell, owner in board.owners { shapes[owner].add(board.grid.center(cell), 1.0) }
   borders = Borders.of(board.grid, board.owners)
-  Market { opening: proof_only(board), board, painted, borders, surplus, shapes }
+  Market { opening: proof_only(board), board, targets, painted, borders, surplus, shapes }
 }
 
 // Makes the cheapest trade that the board allows, of those that do no more than `most_harm`.
@@ -87,9 +95,9 @@ pub fn Market.try_trade(edit self, cell: Size, taker: Owner) -> Bool {
   giver = @board.owners[cell]
   @board.trade(cell, taker) catch _ { return false }
   @trades.push(Trade { cell, taker })
-  @borders.follow_trade(@ring(cell), giver, taker)
   @surplus[giver] -= 1
   @surplus[taker] += 1
+  @borders.follow_trade(@ring(cell), giver, taker)
   @shapes[giver].add(@board.grid.center(cell), -1.0)
   @shapes[taker].add(@board.grid.center(cell), 1.0)
   true

@@ -13,7 +13,7 @@ const longest_bridge = 3
 const most_repairs = 12
 
 pub fn mend(edit market: Market) {
-  claim market.opening == old market.opening
+  claim market.opening == old market.opening and market.targets == old market.targets
 
   flaws = compare(market.painted, market.borders)
   for (a, b) in flaws.lost.first_items(most_repairs) {

@@ -42,17 +42,21 @@ pub spec fn excess(owners: [Owner], targets: [Size], province: Owner) -> Int {
   owners.count(owner => owner == province) - max(targets[province], 1)
 }
 
-// The rules allow no trade from the sea or a province that has too many, to the sea or a province
-// that has too few.
+// The rules allow the trade. It's from the sea or a province that has too many, and to the sea or a
+// province that has too few.
+pub spec fn helps(board: Board, targets: [Size], cell: Size, taker: Owner) -> Bool {
+  require targets.size == owner_count and cell < board.owners.size
+
+  giver = board.owners[cell]
+  (giver == sea or excess(board.owners, targets, giver) > 0)
+    and (taker == sea or excess(board.owners, targets, taker) < 0)
+    and refusal_of(board.grid, board.owners, cell, taker) is none
+}
+
 pub spec fn no_trade_helps(board: Board, targets: [Size]) -> Bool {
   require targets.size == owner_count
 
-  every cell, giver in board.owners {
-    every taker: Owner {
-      if (giver == sea or excess(board.owners, targets, giver) > 0)
-          and (taker == sea or excess(board.owners, targets, taker) < 0) {
-        refusal_of(board.grid, board.owners, cell, taker) is not none
-      }
-    }
+  every cell in 0..board.owners.size {
+    every taker in 0..owner_count { not helps(board, targets, cell, taker) }
   }
 }

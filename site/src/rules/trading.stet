@@ -2,18 +2,55 @@
 // hexagons are passed along a route, and those in the middle of it end up even.
 import ./market { Market, lost_border_harm }
 import ./pieces { Owner, sea }
+import ./replay { helps, no_trade_helps }
 import ./survey { owner_count }
 
 // Trades until every province meets its target, or no allowed trade would help. It only upsets a
 // border once there's no other way.
 pub fn settle(edit market: Market) {
-  claim market.opening == old market.opening
+  claim market.opening == old market.opening and market.targets == old market.targets
 
   for most_harm in [0, lost_border_harm - 1, Int.max_value()] { balance(edit market, most_harm) }
 
   // A neighbor that has one hexagon can't pass it on until it's been given another. So a province
   // that's walled in by those can only grow by routes that start from the end that has too much.
   if imbalance(market) > 0 { balance(edit market, Int.max_value(), givers_lead: true) }
+}
+
+// Routes keep the total. If a province is stuck, that leaves another off its target to match, so
+// this lets each one take from the sea or give to it, whatever the total comes to.
+pub fn finish(edit market: Market) {
+  claim market.opening == old market.opening and market.targets == old market.targets
+  claim no_trade_helps(market.board, market.targets)
+
+  while helpful_pair(market) is some((giver, taker)) {
+    if not market.pass(giver, taker, Int.max_value()) { panic("the board just allowed a trade") }
+  }
+}
+
+// A giver and a taker who can trade, and bring each province among them nearer its target.
+fn helpful_pair(market: Market) -> (Owner, Owner)? {
+  claim result is not none or no_trade_helps(market.board, market.targets)
+
+  var trial = copy market.board
+  for cell, giver in market.board.owners {
+    invariant identical(trial, market.board)
+    invariant every tried in 0..cell {
+      every taker in 0..owner_count { not helps(market.board, market.targets, tried, taker) }
+    }
+
+    if giver != sea and market.surplus[giver] <= 0 { continue }
+    for taker in 0..owner_count {
+      invariant identical(trial, market.board)
+      invariant every tried in 0..taker { not helps(market.board, market.targets, cell, tried) }
+
+      if taker != sea and market.surplus[taker] >= 0 { continue }
+      trial.trade(cell, taker) catch _ { continue }
+      return (giver, taker)
+    }
+  }
+
+  none
 }
 
 pub fn imbalance(market: Market) -> Int { market.surplus.sum(it => it.abs()) }
