@@ -34,3 +34,10 @@ test "a dab covers just the cells within its radius" (x: u8, y: u8, radius: u8) 
   painting.stroke(middle, middle, reach, 1)
   expect painting == Painting.of(point => if point.distance_to(middle) <= reach { 1 } else { sea })
 }
+
+test "a fill stays in a corner that's been fenced off" {
+  var painting = Painting.blank()
+  painting.stroke(at(350.0, -50.0), at(-50.0, 350.0), 20.0, 1)
+  painting.fill(at(60.0, 60.0), 2)
+  expect painting.owner_at(at(150.0, 30.0)) == 2 and painting.owner_at(at(600.0, 400.0)) == sea
+}
