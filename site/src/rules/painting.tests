@@ -1,3 +1,5 @@
+import ./point { map_middle }
+
 fn at(x: F64, y: F64) -> Point { Point { x, y } }
 
 test "a stroke covers all that the brush passes over, and no more" {
@@ -40,4 +42,25 @@ test "a fill stays in a corner that's been fenced off" {
   painting.stroke(at(350.0, -50.0), at(-50.0, 350.0), 20.0, 1)
   painting.fill(at(60.0, 60.0), 2)
   expect painting.owner_at(at(150.0, 30.0)) == 2 and painting.owner_at(at(600.0, 400.0)) == sea
+}
+
+test "a fill takes all of its side of any line across the map, and none of the other" (
+  degrees: u8,
+  offset: i8,
+  ground: Bool,
+) {
+  across = at(F64(degrees).to_radians().cos(), F64(degrees).to_radians().sin())
+  beneath: Owner = if ground { 3 } else { sea }
+  middle = map_middle + across * F64(offset)
+  var painting =
+    Painting.of(point => if distance_past(point, middle, across).abs() < 8.0 { 1 } else { beneath })
+  painting.fill(middle + across * 50.0, 2)
+  expect painting == Painting.of(point => {
+    distance = distance_past(point, middle, across)
+    if distance.abs() < 8.0 { 1 } else if distance > 0.0 { 2 } else { beneath }
+  })
+}
+
+fn distance_past(point: Point, start: Point, heading: Point) -> F64 {
+  (point.x - start.x) * heading.x + (point.y - start.y) * heading.y
 }
