@@ -50,7 +50,15 @@ fn distance_to_line(point: Point, from: Point, to: Point) -> F64 {
 // Repaints the whole patch of one color that a point is in.
 pub fn Painting.fill(edit self, point: Point, owner: Owner) {
   start = sheet.cell_at(point) else return
-  patch = piece_at(sheet, @cells, Size(start))
+
+  // The rim is sea that can't be painted shut, so a patch mustn't be followed through it.
+  fenced = List.filled_by(@cells.size, cell => if sheet.is_inside_rim(cell) {
+    @cells[cell]
+  } else {
+    owner
+  })
+
+  patch = piece_at(sheet, fenced, Size(start))
   for cell in 0..@cells.size {
     if patch[cell] and sheet.is_inside_rim(cell) { @cells[cell] = owner }
   }
