@@ -65,6 +65,16 @@ test "a second finger doesn't steer the stroke" {
   expect land_area(tab, 12).is_near(3.14 * 22.0 * 22.0, 250.0)
 }
 
+test "a palm that the screen rejects doesn't take the stroke with it" {
+  tab = with_new_province()
+  tab.point_at(map, 750.0, 70.0)
+  tab.pointer_down()
+  tab.finger_down(map, 100.0, 70.0)
+  tab.cancel_touch()
+  tab.pointer_up()
+  expect not is_unpainted(tab)
+}
+
 test "a province that's filled over loses its target" {
   tab = open_page()
   tab.click("Fill")
