@@ -75,6 +75,36 @@ test "a palm that the screen rejects doesn't take the stroke with it" {
   expect not is_unpainted(tab)
 }
 
+test "whatever another pointer does, and whenever, a stroke comes out the same" {
+  set_time_limit(120s)
+  tab = with_new_province()
+  drag_on_map(tab, (750.0, 70.0), (880.0, 70.0))
+  alone = land_area(tab, 12)
+  for ending in ["lifted", "canceled", "left down"] {
+    for is_early in [true, false] {
+      tab.click("Undo")
+      tab.point_at(map, 750.0, 70.0)
+      tab.pointer_down()
+      if not is_early { tab.point_at(map, 880.0, 70.0) }
+      tab.finger_down(map, 100.0, 70.0)
+      tab.finger_move(map, 150.0, 90.0)
+      if ending == "lifted" { tab.finger_up() }
+      if ending == "canceled" { tab.cancel_touch() }
+      if is_early { tab.point_at(map, 880.0, 70.0) }
+      tab.pointer_up()
+      if ending == "left down" { tab.finger_up() }
+      expect land_area(tab, 12) == alone
+    }
+  }
+}
+
+test "a finger's own stroke leaves no mark if its touch is canceled" {
+  tab = with_new_province()
+  tab.finger_down(map, 850.0, 70.0)
+  tab.cancel_touch()
+  expect is_unpainted(tab) and tab.count(css(".wet")) == 0
+}
+
 test "a province that's filled over loses its target" {
   tab = open_page()
   tab.click("Fill")
