@@ -121,6 +121,11 @@ pub fn release(event: PointerEvent) {
   @held = none
 }
 
+// The browser cancels a palm's touch, which mustn't end the pen's stroke.
+pub fn lose_pointer(event: PointerEvent) {
+  if @held is some((pointer, _)) and pointer == event.id { cancel() }
+}
+
 pub fn cancel() { @held = none }
 pub fn leave() { @hover = none }
 

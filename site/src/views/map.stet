@@ -18,7 +18,7 @@ pub view MapView() {
     on.pointerdown={hand.press(event)}
     on.pointermove={hand.move(event)}
     on.pointerup={hand.release(event)}
-    on.pointercancel={hand.cancel()}
+    on.pointercancel={hand.lose_pointer(event)}
     on.pointerleave={hand.leave()}
   >
     <g transform={scene.camera.ground_transform()}>
