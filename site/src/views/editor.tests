@@ -137,6 +137,24 @@ test "an entry that's left half done goes to the province that it was typed for"
   expect column(tab, 2)[..2] == ["5", "756,000"] and tab.value("Population") == "756000"
 }
 
+test "a population that's being typed is kept when a finger picks another province" {
+  tab = open_page()
+  tab.click("Traded")
+  tab.type("Population", "5")
+
+  // This is in Barleyvale, until Crownhold shrinks.
+  tab.finger_down(css(".map"), 370.0, 190.0)
+  tab.finger_up()
+  expect column(tab, 2)[..2] == ["5", "756,000"]
+}
+
+test "a name that's being typed is kept when the page is reloaded" {
+  tab = open_tab("/")
+  tab.type("Name", "Queenhold")
+  tab.reload()
+  expect column(tab, 1)[0] == "Queenhold"
+}
+
 test "names are shown on the map, and a blank one has a stand-in" {
   tab = open_tab("/")
   enter(tab, "Name", "Queenhold")
