@@ -1,5 +1,7 @@
-import test_tabs { css, open_tab }
+import json
+import test_tabs { BrowserTab, css, open_tab }
 import /site/src/helpers { column, enter, hexagons_of, is_within, open_page, summary }
+import /site/src/rules/world { World }
 
 with test_tabs
 
@@ -153,6 +155,43 @@ test "a name that's being typed is kept when the page is reloaded" {
   tab.type("Name", "Queenhold")
   tab.reload()
   expect column(tab, 1)[0] == "Queenhold"
+}
+
+const text_fields = ["Name", "Population", "Harvest per person", "Hexagons in all", "Height shows"]
+
+test "what's typed in any field is kept, however the person goes on" {
+  set_time_limit(120s)
+  (tab, way) = (open_page(), each("finger", "reload", "switch apps", "close"))
+  expect tab.count(css(".panel input:not([type])")) == text_fields.size
+  for field in text_fields {
+    here = if way == "close" { open_page() } else { tab }
+    here.click(css(".ledger tbody tr:first-child .row-link"))
+    if way == "finger" { here.click("Traded") }
+    here.type(field, "77")
+    match way {
+      "finger" => {
+        here.finger_down(css(".map"), 240.0, 300.0)
+        here.finger_up()
+      }
+      "reload" => here.reload()
+      "switch apps" => here.hide()
+      else => here.close()
+    }
+
+    expect saved_entry(tab, field) == "77"
+    if way == "switch apps" { here.show() }
+  }
+}
+
+fn saved_entry(tab: BrowserTab, field: Str) -> Text {
+  world = json.try_decode<World>(tab.stored(:local, "world") else "") else return "nothing"
+  match field {
+    "Name" => world.provinces[0].name
+    "Population" => "{world.provinces[0].people}"
+    "Harvest per person" => world.provinces[0].figure.without_exponent()
+    "Hexagons in all" => "{world.total}"
+    else => world.figure_name
+  }
 }
 
 test "names are shown on the map, and a blank one has a stand-in" {
