@@ -7,6 +7,7 @@ import /site/src/rules/world { Province }
 import ./atlas
 import ./player
 import ./scene
+import ./typing
 
 pub type Tool = brush | fill | sea | look | trade
 
@@ -55,6 +56,7 @@ pub fn start_painting() {
 pub fn touch(cell: Size) { @touched = cell }
 
 pub fn press(event: PointerEvent) {
+  typing.save_entry()
   cell = @touched.take()
   if event.button != 0 or @held is not none { return }
   match @tool else return {

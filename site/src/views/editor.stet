@@ -55,6 +55,7 @@ pub view ProvinceEditor(province: Province) {
         <label>
           "Population"
           <input
+            id="people"
             name="people"
             inputmode="numeric"
             autocomplete="off"
@@ -73,6 +74,7 @@ pub view ProvinceEditor(province: Province) {
         <label>
           <span class="clipped">{figure_name(atlas.world)}</span>
           <input
+            id="figure"
             name="figure"
             inputmode="decimal"
             autocomplete="off"
@@ -134,6 +136,7 @@ pub view WorldSettings() {
       <label>
         "Hexagons in all"
         <input
+          id="hexagons"
           name="hexagons"
           inputmode="numeric"
           autocomplete="off"
@@ -158,6 +161,7 @@ pub view WorldSettings() {
     <label>
       "Height shows"
       <input
+        id="figure-name"
         maxlength="32"
         value={atlas.world.figure_name}
         on.change={atlas.change((edit it) => it.figure_name = value)}

@@ -183,6 +183,21 @@ test "what's typed in any field is kept, however the person goes on" {
   }
 }
 
+test "a field that was only left open doesn't write over another tab's entry" {
+  set_time_limit(120s)
+  (tab, other, has_typed) = (open_tab("/"), open_tab("/"), each(false, true))
+  for field in text_fields {
+    if has_typed { tab.type(field, "66") } else { tab.focus(field) }
+    tab.hide()
+    enter(other, field, "77")
+    tab.show()
+    tab.hide()
+    tab.show()
+    tab.press("shift+tab")
+    expect saved_entry(tab, field) == "77"
+  }
+}
+
 fn saved_entry(tab: BrowserTab, field: Str) -> Text {
   world = json.try_decode<World>(tab.stored(:local, "world") else "") else return "nothing"
   match field {

@@ -1,0 +1,15 @@
+// A field saves its entry when it's left. A finger on the map doesn't leave it, and nor does
+// closing the page, so this has it save then too.
+
+// The field has to have an id.
+pub fn save_entry() {
+  for (id, _) in Window.find("input:focus:not([type])", "id") { Window.report_change(id) }
+}
+
+// A phone may discard a hidden page without telling it.
+task save_on_leaving {
+  loop {
+    await Window.wait_for(["pagehide", "visibilitychange"])
+    save_entry()
+  }
+}
