@@ -1,8 +1,9 @@
 // Nothing that a person has made may be lost.
 import json
 import test_tabs { BrowserTab, open_tab }
-import ./helpers { column, enter }
+import ./helpers { column, drag_on_map, enter, open_page }
 import ./rules/painting { Painting }
+import ./rules/point { Point }
 import ./rules/samples { ember_coast }
 import ./rules/world { Province, World }
 
@@ -31,4 +32,54 @@ test "a tab that missed another's work doesn't erase it" {
   save_unheard(tab)
   enter(tab, "Name", "Queenhold")
   expect saved_world(tab).figure_name == "Dragons" and column(tab, 1)[0] == "Queenhold"
+}
+
+type EditKind = name | population | total | add | remove | stroke | undo | redo
+
+test "no kind of edit in such a tab touches anything else" {
+  set_time_limit(120s)
+  for kind in EditKind.all {
+    tab = open_page()
+    enter(tab, "Harvest per person", "{Int(kind) + 2}")
+    if kind == :redo { tab.click("Undo") }
+    save_unheard(tab)
+    match kind {
+      :name => enter(tab, "Name", "Queenhold")
+      :population => enter(tab, "Population", "5")
+      :total => enter(tab, "Hexagons in all", "77")
+      :add => tab.click("Add a province")
+      :remove => tab.click("Remove Crownhold")
+      :stroke => drag_on_map(tab, (750.0, 70.0), (880.0, 70.0))
+      :undo => tab.click("Undo")
+      :redo => tab.click("Redo")
+    }
+
+    world = saved_world(tab)
+    expect world.figure_name == "Dragons"
+    expect world.painting.owner_at(Point { x: 480.0, y: 630.0 }) == 8
+    expect world.provinces[0].color == ember_coast().provinces[1].color
+    tab.close()
+  }
+}
+
+test "such a tab shows the other's work as soon as it's looked at" {
+  tab = open_tab("/")
+  tab.focus("Height shows")
+  tab.hide()
+  save_unheard(tab)
+  tab.show()
+  expect tab.is_visible("Dragons") and saved_world(tab).figure_name == "Dragons"
+}
+
+test "edits that can't be saved still add up, and can be undone" {
+  tab = open_tab("/")
+  enter(tab, "Name", "Queenhold")
+  tab.set_storage_full(true)
+  enter(tab, "Population", "5")
+  tab.hide()
+  tab.show()
+  enter(tab, "Harvest per person", "7")
+  expect [1, 2, 3].map(number => column(tab, number)[0]) == ["Queenhold", "5", "7"]
+  tab.click("Undo")
+  expect [1, 2, 3].map(number => column(tab, number)[0]) == ["Queenhold", "5", "1.8"]
 }
