@@ -38,28 +38,25 @@ type EditKind = name | population | total | add | remove | stroke | undo | redo
 
 test "no kind of edit in such a tab touches anything else" {
   set_time_limit(120s)
-  for kind in EditKind.all {
-    tab = open_page()
-    enter(tab, "Harvest per person", "{Int(kind) + 2}")
-    if kind == :redo { tab.click("Undo") }
-    save_unheard(tab)
-    match kind {
-      :name => enter(tab, "Name", "Queenhold")
-      :population => enter(tab, "Population", "5")
-      :total => enter(tab, "Hexagons in all", "77")
-      :add => tab.click("Add a province")
-      :remove => tab.click("Remove Crownhold")
-      :stroke => drag_on_map(tab, (750.0, 70.0), (880.0, 70.0))
-      :undo => tab.click("Undo")
-      :redo => tab.click("Redo")
-    }
-
-    world = saved_world(tab)
-    expect world.figure_name == "Dragons"
-    expect world.painting.owner_at(Point { x: 480.0, y: 630.0 }) == 8
-    expect world.provinces[0].color == ember_coast().provinces[1].color
-    tab.close()
+  (tab, kind) = (open_page(), each(EditKind.all))
+  enter(tab, "Harvest per person", "2")
+  if kind == :redo { tab.click("Undo") }
+  save_unheard(tab)
+  match kind {
+    :name => enter(tab, "Name", "Queenhold")
+    :population => enter(tab, "Population", "5")
+    :total => enter(tab, "Hexagons in all", "77")
+    :add => tab.click("Add a province")
+    :remove => tab.click("Remove Crownhold")
+    :stroke => drag_on_map(tab, (750.0, 70.0), (880.0, 70.0))
+    :undo => tab.click("Undo")
+    :redo => tab.click("Redo")
   }
+
+  world = saved_world(tab)
+  expect world.figure_name == "Dragons"
+  expect world.painting.owner_at(Point { x: 480.0, y: 630.0 }) == 8
+  expect world.provinces[0].color == ember_coast().provinces[1].color
 }
 
 test "such a tab shows the other's work as soon as it's looked at" {

@@ -36,9 +36,23 @@ pub live selected: Province? = @world.province(@chosen_id) else @world.provinces
 
 pub fn select(id: ProvinceId) { @chosen_id = id }
 
+// A tab that's frozen in the background doesn't hear what the others save. So it looks when it's
+// shown, and again before each save, which would otherwise put its old world back.
+task catch_up {
+  loop {
+    await Window.wait_for(["pageshow", "visibilitychange"])
+    if Window.is_visible() { @saved.read_again() }
+  }
+}
+
+fn newest_world() -> World {
+  @saved.read_again()
+  @world
+}
+
 // Makes one step that can be undone.
 pub fn change(make_change: fn(edit World)) {
-  var next = copy @world
+  var next = newest_world()
   make_change(edit next)
 
   // Trades by hand were made on one board, and would mean nothing on another.
@@ -50,43 +64,46 @@ pub fn change(make_change: fn(edit World)) {
 }
 
 pub fn replace_world(next: World) {
-  if next == @world { return }
-  @history.record(@world)
+  before = newest_world()
+  if next == before { return }
+  @history.record(before)
   @saved.set(next)
 }
 
 pub fn undo_change() {
-  var earlier = copy @world
+  var earlier = newest_world()
   if @history.undo(edit earlier) { @saved.set(earlier) }
 }
 
 pub fn redo_change() {
-  var later = copy @world
+  var later = newest_world()
   if @history.redo(edit later) { @saved.set(later) }
 }
 
 pub fn change_province(id: ProvinceId, make_change: fn(edit Province)) {
-  var province = copy (@world.province(id) else return)
-  make_change(edit province)
-  change((edit it) => it.update_province(province))
+  change((edit it) => {
+    var province = copy (it.province(id) else return)
+    make_change(edit province)
+    it.update_province(province)
+  })
 }
 
 pub fn set_total(hexagons: Total) { change((edit it) => it.total = hexagons) }
 
 pub fn add_province() {
-  var next = copy @world
-  id = next.add_province("") else return
-  change((edit it) => it = copy next)
-  select(id)
+  change((edit it) => select(it.add_province("") else return))
 }
 
 pub fn paint(make_change: fn(edit Painting)) {
-  var next = copy @painting
-  make_change(edit next)
-  change((edit it) => it.repaint(next))
+  change((edit it) => {
+    var next = copy it.painting
+    make_change(edit next)
+    it.repaint(next)
+  })
 }
 
 pub fn trade(cell: Size, taker: ProvinceId) fails Refusal {
+  @saved.read_again()
   var trial = copy (@board else return)
   trial.trade(cell, taker)
   change((edit it) => it.trades.push(Trade { cell, taker }))

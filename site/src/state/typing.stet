@@ -6,10 +6,17 @@ pub fn save_entry() {
   for (id, _) in Window.find("input:focus:not([type])", "id") { Window.report_change(id) }
 }
 
-// A phone may discard a hidden page without telling it.
-task save_on_leaving {
+task save_on_closing {
   loop {
-    await Window.wait_for(["pagehide", "visibilitychange"])
+    await Window.wait_for(["pagehide"])
     save_entry()
+  }
+}
+
+// A phone may discard a hidden page without telling it.
+task save_on_hiding {
+  loop {
+    await Window.wait_for(["visibilitychange"])
+    if not Window.is_visible() { save_entry() }
   }
 }
