@@ -62,6 +62,11 @@ pub fn enter(tab: BrowserTab, field: Str, text: Str) {
   tab.press("enter")
 }
 
+pub fn pick(tab: BrowserTab, item: Str) {
+  tab.click("World")
+  tab.click(item)
+}
+
 // Places are in the map's own units, which run to 960 across and 660 down.
 pub fn drag_on_map(tab: BrowserTab, from: (F64, F64), to: (F64, F64)) {
   tab.point_at(css(".map"), from.0, from.1)

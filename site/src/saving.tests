@@ -1,7 +1,7 @@
 // Nothing that a person has made may be lost.
 import json
 import test_tabs { BrowserTab, open_tab }
-import ./helpers { column, drag_on_map, enter, open_page }
+import ./helpers { column, drag_on_map, enter, open_page, pick }
 import ./rules/painting { Painting }
 import ./rules/point { Point }
 import ./rules/samples { ember_coast }
@@ -79,4 +79,12 @@ test "edits that can't be saved still add up, and can be undone" {
   expect [1, 2, 3].map(number => column(tab, number)[0]) == ["Queenhold", "5", "7"]
   tab.click("Undo")
   expect [1, 2, 3].map(number => column(tab, number)[0]) == ["Queenhold", "5", "1.8"]
+}
+
+test "one slip in the World menu doesn't lose a world for good" {
+  tab = open_tab("/")
+  enter(tab, "Name", "Queenhold")
+  pick(tab, "Random world")
+  tab.reload()
+  expect column(tab, 1)[0] == "Queenhold"
 }

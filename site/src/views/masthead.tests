@@ -1,12 +1,7 @@
-import test_tabs { BrowserTab, css, open_tab }
-import /site/src/helpers { add_far_eastern_marches, column, enter, open_page }
+import test_tabs { css, open_tab }
+import /site/src/helpers { add_far_eastern_marches, column, enter, open_page, pick }
 
 with test_tabs
-
-fn pick(tab: BrowserTab, item: Str) {
-  tab.click("World")
-  tab.click(item)
-}
 
 test "a new world replaces the old one, and Undo brings that back" {
   tab = open_tab("/")
