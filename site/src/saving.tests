@@ -4,7 +4,7 @@ import test_tabs { BrowserTab, open_tab }
 import ./helpers { column, drag_on_map, enter, open_page, pick }
 import ./rules/painting { Painting }
 import ./rules/point { Point }
-import ./rules/samples { ember_coast }
+import ./rules/samples { ember_coast, random_world }
 import ./rules/world { Province, World }
 
 with test_tabs
@@ -87,4 +87,56 @@ test "one slip in the World menu doesn't lose a world for good" {
   pick(tab, "Random world")
   tab.reload()
   expect column(tab, 1)[0] == "Queenhold"
+}
+
+const ways_to_replace = ["Blank sea", "Random world", "Sample world", "Open a saved world"]
+
+fn replace_by(tab: BrowserTab, way: Str) {
+  if way != "Open a saved world" { return pick(tab, way) }
+  tab.add_file("other.json", "application/json", json.encode(random_world(1)).bytes)
+  tab.type(way, "other.json")
+}
+
+type Past = just_edited | reloaded | edited_since_saving | brought_back
+
+test "a world that's in no file is only replaced once its maker has said yes" {
+  set_time_limit(120s)
+  tab = open_tab("/")
+  enter(tab, "Name", "Queenhold")
+  match each(Past.all) {
+    :just_edited => {}
+    :reloaded => tab.reload()
+    :edited_since_saving => {
+      pick(tab, "Save to a file")
+      enter(tab, "Population", "5")
+    }
+    :brought_back => {
+      pick(tab, "Blank sea")
+      tab.click("Replace it")
+      tab.click("Undo")
+    }
+  }
+
+  made = saved_world(tab)
+  for way in ways_to_replace {
+    replace_by(tab, way)
+    expect saved_world(tab) == made
+    tab.click("Keep it")
+    expect saved_world(tab) == made
+  }
+
+  replace_by(tab, "Open a saved world")
+  tab.click("Replace it")
+  expect saved_world(tab) == random_world(1)
+}
+
+test "nobody is asked about a world that they haven't changed, or have saved to a file" {
+  set_time_limit(120s)
+  tab = open_tab("/")
+  for way in ways_to_replace { replace_by(tab, way) }
+  expect saved_world(tab) == random_world(1)
+  enter(tab, "Name", "Queenhold")
+  pick(tab, "Save to a file")
+  pick(tab, "Sample world")
+  expect saved_world(tab) == ember_coast()
 }
