@@ -1,6 +1,7 @@
 // Starts new worlds, and moves them in and out of files.
 import browser
 import json
+import widgets/dialog
 import widgets/toasts
 import /site/src/drawing/lettering { usual_size }
 import /site/src/drawing/picture { picture }
@@ -18,13 +19,32 @@ pub fn start_blank() { start_with(blank_world()) }
 pub fn start_random() { start_with(random_world(Random.below(1_000_000_000))) }
 pub fn start_sample() { start_with(ember_coast()) }
 
-fn start_with(world: World) {
+// The last world that was started, opened or saved to a file. Nothing is lost by replacing it.
+var spare: World? = none
+
+action start_with(world: World) {
+  queue if running
+
+  has_work = @spare != atlas.world and atlas.world != ember_coast()
+  if has_work and not await may_replace() { return }
+  @spare = world
   atlas.replace_world(world)
   player.jump_to(0.0)
   hand.choose(:brush)
 }
 
+fn may_replace() -> Bool {
+  await dialog.confirm(
+    "Replace this world?",
+    detail: "Undo can bring it back, but not after a reload. To keep it, save it to a file first.",
+    accept: "Replace it",
+    decline: "Keep it",
+    is_destructive: true,
+  )
+}
+
 pub fn save_world() {
+  @spare = atlas.world
   Files.download(File([json.encode(atlas.world)], "world.json"))
 }
 
