@@ -1,6 +1,6 @@
 // Nothing that a person has made may be lost.
 import json
-import test_tabs { BrowserTab, open_tab }
+import test_tabs { BrowserTab, open_blank_tab, open_tab }
 import ./helpers { column, drag_on_map, enter, open_page, pick }
 import ./rules/painting { Painting }
 import ./rules/point { Point }
@@ -139,4 +139,29 @@ test "nobody is asked about a world that they haven't changed, or have saved to 
   pick(tab, "Save to a file")
   pick(tab, "Sample world")
   expect saved_world(tab) == ember_coast()
+}
+
+const unreadable = "The world that's saved in this browser can't be read, so this is the sample."
+
+test "a saved world that can't be read is offered as a file, before an edit takes its place" {
+  damaged = json.encode(random_world(1)).replace(`"total":600`, `"total":6000`)
+  tab = open_blank_tab()
+  tab.store(:local, "world", damaged)
+  tab.visit("/")
+  expect tab.is_visible(unreadable)
+  enter(tab, "Name", "Queenhold")
+  tab.click("Download it")
+  expect tab.downloads()[0].text() == damaged
+  tab.reload()
+  expect not tab.is_visible(unreadable)
+}
+
+test "the browser asks before closing a page whose world it couldn't save, and only then" {
+  (tab, is_full) = (open_tab("/"), each(true, false))
+  tab.set_storage_full(true)
+  enter(tab, "Name", "Queenhold")
+  tab.set_storage_full(is_full)
+  enter(tab, "Population", "5")
+  tab.reload()
+  expect tab.browser_messages().has("Leave site?") == is_full
 }
