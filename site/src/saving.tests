@@ -1,6 +1,6 @@
 // Nothing that a person has made may be lost.
 import json
-import test_tabs { BrowserTab, open_blank_tab, open_tab }
+import test_tabs { BrowserTab, open_blank_tab, open_tab, wait }
 import ./helpers { column, drag_on_map, enter, open_page, pick }
 import ./rules/painting { Painting }
 import ./rules/point { Point }
@@ -148,6 +148,7 @@ test "a saved world that can't be read is offered as a file, before an edit take
   tab = open_blank_tab()
   tab.store(:local, "world", damaged)
   tab.visit("/")
+  wait(1m)
   expect tab.is_visible(unreadable)
   enter(tab, "Name", "Queenhold")
   tab.click("Download it")

@@ -1,4 +1,6 @@
 // The world that's being made, which is saved at each change.
+import page { Storage }
+import router
 import storage
 import extra/undo
 import /site/src/rules/board { Refusal, Trade }
@@ -35,6 +37,17 @@ var chosen_id: ProvinceId = 1
 pub live selected: Province? = @world.province(@chosen_id) else @world.provinces.first()
 
 pub fn select(id: ProvinceId) { @chosen_id = id }
+
+// What the browser has, if that isn't a world that this page can read.
+pub fn unreadable_text() -> Text? {
+  if @saved.is_unreadable { Storage.get(:local, "world") } else { none }
+}
+
+task guard_unsaved_world {
+  run while @saved.has_failed
+
+  await router.ask_before_leaving("Your world couldn't be saved in this browser. Leave anyway?")
+}
 
 // A tab that's frozen in the background doesn't hear what the others save. So it looks when it's
 // shown, and again before each save, which would otherwise put its old world back.

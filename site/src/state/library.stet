@@ -66,3 +66,12 @@ pub action open_world(file: File) {
     toasts.show("That file has no world in it that this page can open.", kind: :error)
   }
 }
+
+// The next edit takes its place in the browser, so the offer stays until it's answered.
+task offer_unreadable_world {
+  text = atlas.unreadable_text() else return
+  warning = "The world that's saved in this browser can't be read, so this is the sample."
+  if await toasts.show_with_button(warning, "Download it", kind: :error, duration: 0s) {
+    Files.download(File([text], "unreadable-world.json"))
+  }
+}
