@@ -26,6 +26,18 @@ test "a world that's saved to a file opens as it was" {
   expect tab.attribute(css(".land[data-province='1']"), "d") == shape
 }
 
+test "a world that has no provinces yet opens too" {
+  tab = open_tab("/")
+  pick(tab, "Blank sea")
+  tab.click("Remove Province 1")
+  enter(tab, "Height shows", "Dragons")
+  pick(tab, "Save to a file")
+  pick(tab, "Sample world")
+  tab.add_file("world.json", "application/json", tab.downloads()[0].body)
+  tab.type("Open a saved world", "world.json")
+  expect tab.value("Height shows") == "Dragons"
+}
+
 test "another kind of file is refused, and the world is kept" {
   tab = open_tab("/")
   tab.add_file("notes.json", "application/json", each("shopping", `{"eggs": 6}`).bytes)
