@@ -55,6 +55,12 @@ fn color_for(id: ProvinceId) -> Color {
 // A world that's all sea.
 pub fn World.new() -> World { World {} }
 
+// Each part of a world has a default, so any JSON object would read as one.
+pub fn World.from_file(text: Str) -> World? {
+  world = try json.try_decode<World>(text)
+  if world.provinces.is_empty() { none } else { world }
+}
+
 pub fn World.province(self, id: Owner) -> read Province? {
   @provinces.first_where(it => it.id == id)
 }

@@ -37,3 +37,17 @@ expect json.try_decode<World>(`{"painting": {"cells": [1, 2]}}`) is none
 test "a saved world is refused if some of its land has no province" {
   expect json.try_decode<World>(json.encode(two_provinces()).replace(`"id":2`, `"id":3`)) is none
 }
+
+test "any world opens from its file, just as it was" (
+  names: List<Text>,
+  is_painted: Bool,
+  total: Total,
+  trades: List<Trade>,
+) {
+  var world = if is_painted { two_provinces() } else { World() }
+  for name in names { _ = world.add_province(name) }
+  (world.total, world.trades) = (total, trades)
+  expect World.from_file(json.encode(world)) == world
+}
+
+expect World.from_file(each(`{}`, `{"total": 60}`, `{"provinces": []}`, `[]`)) is none

@@ -58,9 +58,7 @@ pub action open_world(file: File) {
   queue if running
 
   text = if Files.size(file) > largest_file { none } else { await Files.read_text(file) }
-  if text is some(saved)
-      and json.try_decode<World>(saved) is some(world)
-      and not world.provinces.is_empty() {
+  if text is some(saved) and World.from_file(saved) is some(world) {
     start_with(world)
   } else {
     toasts.show("That file has no world in it that this page can open.", kind: :error)
