@@ -55,10 +55,13 @@ fn color_for(id: ProvinceId) -> Color {
 // A world that's all sea.
 pub fn World.new() -> World { World {} }
 
-// Each part of a world has a default, so any JSON object would read as one.
+// Each part of a world has a default, so any JSON object would read as one. A painting is the sign
+// that this page wrote it.
+data PaintedFile { painting: Painting }
+PaintedFile is Json
+
 pub fn World.from_file(text: Str) -> World? {
-  world = try json.try_decode<World>(text)
-  if world.provinces.is_empty() { none } else { world }
+  if json.try_decode<PaintedFile>(text) is none { none } else { json.try_decode<World>(text) }
 }
 
 pub fn World.province(self, id: Owner) -> read Province? {
