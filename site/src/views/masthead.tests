@@ -56,6 +56,15 @@ test "the picture has every hexagon, and names can't break it" {
   expect picture.contains(">Salt &amp; &lt;Smoke&gt;</tspan></text>")
 }
 
+test "nor can a control character that was pasted into a name" {
+  tab = open_page()
+  tab.type("Name", "")
+  tab.paste("Name", "Salt\u{b}Marsh")
+  tab.click("Traded")
+  pick(tab, "Download the hexagons as SVG")
+  expect tab.downloads()[0].text().contains(">Salt Marsh</tspan>")
+}
+
 test "the picture has a difference at the map's edge, with room for it" {
   set_time_limit(120s)
   tab = open_page()
