@@ -1,4 +1,5 @@
 // Writes numbers and names for people to read.
+import unicode
 import /site/src/rules/board { Refusal }
 import /site/src/rules/world { Province, World }
 
@@ -17,12 +18,18 @@ pub fn percent(part: Int, whole: Int) -> Text {
   if part == 0 { "none" } else { "{rounded(100.0 * F64(part) / F64(whole))}%" }
 }
 
-pub fn name_of(province: Province) -> Text {
-  if province.name.is_blank() { "Province {province.id}" } else { province.name.trim() }
-}
+pub fn name_of(province: Province) -> Text { tidied(province.name) else "Province {province.id}" }
+pub fn figure_name(world: World) -> Text { tidied(world.figure_name) else "Height" }
 
-pub fn figure_name(world: World) -> Text {
-  if world.figure_name.is_blank() { "Height" } else { world.figure_name.trim() }
+// It's none if the name is blank. Pasted text may have characters that an SVG file can't hold.
+fn tidied(name: Str) -> Text? {
+  var plain = ""
+  for letter in name.chars {
+    plain.push_char(if letter < ' ' or letter is '\u{fffe}' | '\u{ffff}' { ' ' } else { letter })
+  }
+
+  trimmed = unicode.trim(plain)
+  if trimmed.is_empty() { none } else { Text(trimmed) }
 }
 
 pub fn explain(refusal: Refusal, giver: Str, taker: Str) -> Text {
