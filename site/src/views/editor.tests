@@ -1,6 +1,6 @@
 import json
 import test_tabs { BrowserTab, css, open_tab }
-import /site/src/helpers { column, enter, hexagons_of, is_within, open_page, summary }
+import /site/src/helpers { column, enter, hexagons_of, is_within, open_page, pick, summary }
 import /site/src/rules/world { World }
 
 with test_tabs
@@ -107,6 +107,13 @@ test "a field follows Undo, even after a bad entry has been typed back to what i
     tab.click("Undo")
     expect tab.value(field) == first and tab.is_disabled("Undo")
   }
+}
+
+test "a bad entry doesn't stay to stand for another world's number" {
+  tab = open_tab("/")
+  enter(tab, "Population", "-1")
+  pick(tab, "Blank sea")
+  expect tab.value("Population") == "100000" and tab.count(css(".field-error")) == 0
 }
 
 test "the sentence can be seen, moves nothing, and goes once it no longer applies" {
