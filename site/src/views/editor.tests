@@ -116,6 +116,18 @@ test "a bad entry doesn't stay to stand for another world's number" {
   expect tab.value("Population") == "100000" and tab.count(css(".field-error")) == 0
 }
 
+test "after Undo, Redo or a new world, each field shows the world's own number" {
+  set_time_limit(120s)
+  (tab, step) = (open_tab("/"), each("Undo", "Redo", "Random world"))
+  pick(tab, "Blank sea")
+  if step == "Redo" { tab.click("Undo") }
+  numbers = ["Population", "Harvest per person", "Hexagons in all"]
+  for field in numbers { enter(tab, field, "-1") }
+  if step == "Random world" { pick(tab, step) } else { tab.click(step) }
+  expect tab.count(css(".field-error")) == 0
+  for field in numbers { expect tab.value(field) == saved_entry(tab, field) }
+}
+
 test "the sentence can be seen, moves nothing, and goes once it no longer applies" {
   set_time_limit(120s)
   tab = open_page()
