@@ -31,6 +31,9 @@ pub live cooling = cool(@painting, @census, @total)
 live trades = @world.trades
 pub live board = @cooling.map(it => it.settled.after(@trades))
 
+// How often a whole world has been swapped in, by Undo, Redo or a new start.
+pub var swaps = 0
+
 var chosen_id: ProvinceId = 1
 
 // If the chosen province has gone, the first one stands in for it.
@@ -73,10 +76,15 @@ pub fn change(make_change: fn(edit World)) {
     next.trades.clear()
   }
 
-  replace_world(next)
+  save_step(next)
 }
 
 pub fn replace_world(next: World) {
+  @swaps += 1
+  save_step(next)
+}
+
+fn save_step(next: World) {
   before = newest_world()
   if next == before { return }
   @history.record(before)
@@ -85,12 +93,16 @@ pub fn replace_world(next: World) {
 
 pub fn undo_change() {
   var earlier = newest_world()
-  if @history.undo(edit earlier) { @saved.set(earlier) }
+  if not @history.undo(edit earlier) { return }
+  @swaps += 1
+  @saved.set(earlier)
 }
 
 pub fn redo_change() {
   var later = newest_world()
-  if @history.redo(edit later) { @saved.set(later) }
+  if not @history.redo(edit later) { return }
+  @swaps += 1
+  @saved.set(later)
 }
 
 pub fn change_province(id: ProvinceId, make_change: fn(edit Province)) {

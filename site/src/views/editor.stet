@@ -10,6 +10,7 @@ import /site/src/state/hand
 
 // Each number has a form of its own, since only a form shows the sentence that its type has for an
 // entry that's out of range. A reset has the field follow the world again, as it must for Undo.
+// A bad entry is never sent or reset, so a new key clears it when another world is swapped in.
 pub view ProvinceEditor(province: Province) {
   fn set_people(people: People) {
     atlas.change_province(province.id, (edit it) => it.people = people)
@@ -52,7 +53,7 @@ pub view ProvinceEditor(province: Province) {
           form.reset()
         }
       >
-        <label>
+        <label key={atlas.swaps}>
           "Population"
           <input
             id="people"
@@ -71,7 +72,7 @@ pub view ProvinceEditor(province: Province) {
           form.reset()
         }
       >
-        <label>
+        <label key={atlas.swaps}>
           <span class="clipped">{figure_name(atlas.world)}</span>
           <input
             id="figure"
@@ -133,7 +134,7 @@ pub view WorldSettings() {
         form.reset()
       }
     >
-      <label>
+      <label key={atlas.swaps}>
         "Hexagons in all"
         <input
           id="hexagons"
