@@ -4,6 +4,10 @@ import /site/src/helpers {
   Corner, add_far_eastern_marches, crowded_world, enter, hexagons_of, is_within, open_page,
   open_page_with,
 }
+import /site/src/rules/board { Trade }
+import /site/src/rules/cooling { cool }
+import /site/src/rules/painting { Painting }
+import /site/src/rules/world { Province, World }
 
 with test_tabs
 
@@ -57,4 +61,35 @@ test "a name is drawn just as wide as its label says" {
   for i, name in names {
     expect (boxes[i].width / scale).is_near(F64(name_width(name, usual_size)), 4.0)
   }
+}
+
+// The north is flat and the south is tall. One of them has been handed all that it can take.
+fn traded_world(taker: Int, total: Int) -> World {
+  var world = World()
+  for name in ["North", "South"] { _ = world.add_province(name) }
+  world.update_province(Province { ..world.provinces[0], figure: 0.0 })
+  world.repaint(Painting.of(point => if point.y < 330.0 { 1 } else { 2 }))
+  world.total = total
+  var board = copy (cool(world.painting, world.census(), total) else panic("it's empty")).settled
+  for _ in 0..total {
+    for cell in 0..board.owners.size {
+      if board.owners[cell] == 0 { continue }
+      board.trade(cell, taker) catch _ { continue }
+      world.trades.push(Trade { cell, taker })
+    }
+  }
+
+  world
+}
+
+fn expect_columns_in_view(tab: BrowserTab) {
+  map = tab.bounding_box(css(".map"))
+  expect tab.bounding_boxes(css(".column")).count(column => not is_within(column, map)) == 0
+}
+
+test "a column that a trade has made tall is still in the picture" {
+  tab = open_page_with(traded_world(2, 50))
+  tab.resize(1400, 900)
+  tab.click("Raised")
+  expect_columns_in_view(tab)
 }
