@@ -93,3 +93,14 @@ test "a column that a trade has made tall is still in the picture" {
   tab.click("Raised")
   expect_columns_in_view(tab)
 }
+
+test "every column is in the picture, whoever has traded and whichever way it's turned" {
+  set_time_limit(120s)
+  tab = open_page_with(traded_world(each(1, 2), each(50, 150)))
+  tab.resize(1400, 900)
+  tab.click("Raised")
+  for _ in 0..12 {
+    expect_columns_in_view(tab)
+    tab.click("Turn the map")
+  }
+}
