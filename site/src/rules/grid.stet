@@ -9,6 +9,8 @@ pub type Columns = Int where 3 <= it <= 1000
 // Sides are numbered clockwise from the east. Side n runs from corner n to the next corner.
 pub type Side = Int where 0 <= it < 6
 
+pub type Heading = east | south | west | north
+
 const row_spacing = 0.75.sqrt()
 
 // The corners of a hexagon that's one unit wide.
@@ -86,6 +88,20 @@ pub fn Grid.neighbor(self, cell: Int, side: Side) -> Int {
     4 => cell - @columns
     else => cell - @columns + 1
   }
+}
+
+// The next cell that way, or the same one at the map's edge. North and south have two each, which
+// are taken by turns, so that a walk keeps straight.
+pub fn Grid.step(self, cell: Int, heading: Heading) -> Int {
+  var sides: List<Side> = match heading {
+    :east => [0]
+    :south => [1, 2]
+    :west => [3]
+    :north => [5, 4]
+  }
+
+  if @locate(cell).0 % 2 == 1 { sides.reverse() }
+  sides.map(side => @neighbor(cell, side)).first_where(next => @is_inside_rim(next)) else cell
 }
 
 // Whether two cells share a side.

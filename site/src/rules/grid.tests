@@ -42,3 +42,22 @@ test "no cell is found far from the point, wherever that is" (x: F64, y: F64) {
 }
 
 expect Grid.with_cell_area(400.0).cell_area().is_near(400.0, 10.0)
+
+test "steps reach every cell inside the rim and no other" {
+  grid = Grid { columns: each(6, 11, 24) }
+  var reached: List<Int> = [inside_cells(grid)[0]], next = 0
+  while next < reached.size {
+    cell = reached[next]
+    for heading in Heading.all { reached.push_unique(grid.step(cell, heading)) }
+    next += 1
+  }
+
+  expect reached.sorted() == inside_cells(grid)
+}
+
+test "a walk to the south keeps straight, and one to the north comes back" {
+  grid = Grid { columns: 11 }
+  below = grid.step(grid.step(35, :south), :south)
+  expect grid.center(below).x == grid.center(35).x and grid.center(below).y > grid.center(35).y
+  expect grid.step(grid.step(below, :north), :north) == 35
+}

@@ -115,9 +115,7 @@ pub fn change_province(id: ProvinceId, make_change: fn(edit Province)) {
 
 pub fn set_total(hexagons: Total) { change((edit it) => it.total = hexagons) }
 
-pub fn add_province() {
-  change((edit it) => select(it.add_province("") else return))
-}
+pub fn add_province() { change((edit it) => select(it.add_province("") else return)) }
 
 pub fn paint(make_change: fn(edit Painting)) {
   change((edit it) => {

@@ -1,4 +1,5 @@
-// What the pointer does on the map: it paints the map, and later turns the columns or trades them.
+// What a pointer or a key does on the map: it paints the map, and later turns the columns or trades
+// them.
 import widgets/toasts
 import /site/src/drawing/words { explain, name_of }
 import /site/src/rules/pieces { Owner, sea }
@@ -17,6 +18,8 @@ pub data Stroke { owner: Owner, radius: F64, points: List<Point> }
 // A press is a click on a cell until it moves, and then it turns the map.
 type Gesture = painting(Stroke) | pressing(cell: Size?, start_x: F64) | turning
 
+pub type Holder = pointer(id: Int) | keyboard
+
 const degrees_a_pixel = 0.4
 const click_slack = 4.0
 
@@ -25,7 +28,7 @@ var board_tool = Tool.look
 pub var brush_radius = 22
 
 // Only the first finger down counts.
-var held: (Int, Gesture)? = none
+var held: (Holder, Gesture)? = none
 var hover: Point? = none
 var touched: Size? = none
 pub var refused_cell: Size? = none
@@ -60,20 +63,29 @@ pub fn press(event: PointerEvent) {
   cell = @touched.take()
   if event.button != 0 or @held is not none { return }
   match @tool else return {
-    :look => @held = (event.id, :pressing(cell, event.x))
+    :look => @held = (:pointer(event.id), :pressing(cell, event.x))
     :trade => trade(cell else return)
-    else => paint(event)
+    else => paint(:pointer(event.id), place_of(event))
   }
 }
 
-fn paint(event: PointerEvent) {
+// A key puts the brush down, and the next press lifts it.
+pub fn press_key(cell: Size, place: Point) {
+  if @held is not none { return lift(:keyboard) }
+  match @tool else return {
+    :look => select_owner(cell)
+    :trade => trade(cell)
+    else => paint(:keyboard, place)
+  }
+}
+
+fn paint(holder: Holder, place: Point) {
   // A map that nobody lived on may have been left further along, and mustn't leap there now.
   player.jump_to(0.0)
   owner: Owner = if @paint_tool == :sea { sea } else { atlas.selected?.id else return }
-  place = place_of(event)
   if @paint_tool == :fill { return atlas.paint((edit it) => it.fill(place, owner)) }
   wet = Stroke { owner, radius: F64(@brush_radius), points: [place, place] }
-  @held = (event.id, :painting(wet))
+  @held = (holder, :painting(wet))
 }
 
 fn trade(cell: Size) {
@@ -96,27 +108,40 @@ fn province_at(cell: Size) -> Province? {
   try atlas.world.province(try (try player.owners).get(cell))
 }
 
+fn select_owner(cell: Size) {
+  if province_at(cell) is some(province) { atlas.select(province.id) }
+}
+
+// It's none if the map is free, or is held by something else.
+fn gesture_of(holder: Holder) -> Gesture? {
+  (first, gesture) = try @held
+  if first == holder { gesture } else { none }
+}
+
 pub fn move(event: PointerEvent) {
-  @hover = place_of(event)
-  (pointer, gesture) = @held else return
-  if pointer != event.id { return }
-  match gesture {
-    :painting(wet) =>
-      @held = (pointer, :painting(Stroke { ..wet, points: wet.points + [place_of(event)] }))
+  holder = Holder.pointer(event.id)
+  move_brush(holder, place_of(event))
+  match gesture_of(holder) else return {
+    :painting(_) => return
     :pressing(_, start_x) if (event.x - start_x).abs() <= click_slack => return
     :pressing(_, _) | :turning => {
-      @held = (pointer, :turning)
+      @held = (holder, :turning)
       if player.stage == :raised { scene.turn_by(-degrees_a_pixel * event.dx) }
     }
   }
 }
 
-pub fn release(event: PointerEvent) {
-  (pointer, gesture) = @held else return
-  if pointer != event.id { return }
-  match gesture {
+pub fn move_brush(holder: Holder, place: Point) {
+  @hover = place
+  if gesture_of(holder) is some(:painting(wet)) {
+    @held = (holder, :painting(Stroke { ..wet, points: wet.points + [place] }))
+  }
+}
+
+pub fn lift(holder: Holder) {
+  match gesture_of(holder) else return {
     :painting(wet) => finish_stroke(wet)
-    :pressing(some(cell), _) => if province_at(cell) is some(province) { atlas.select(province.id) }
+    :pressing(some(cell), _) => select_owner(cell)
     :pressing(none, _) | :turning => {}
   }
 
@@ -124,8 +149,8 @@ pub fn release(event: PointerEvent) {
 }
 
 // The browser cancels a palm's touch, which mustn't end the pen's stroke.
-pub fn lose_pointer(event: PointerEvent) {
-  if @held is some((pointer, _)) and pointer == event.id { cancel() }
+pub fn lose(holder: Holder) {
+  if gesture_of(holder) is not none { cancel() }
 }
 
 pub fn cancel() { @held = none }

@@ -43,7 +43,7 @@ pub fn turn_by(degrees: F64) { @turn = (@turn + degrees + 180.0).floor_mod(360.0
 
 live rising = player.progress.rising()
 live full_heights = column_heights(atlas.world.provinces, holdings(@painting.cells))
-live heights = @full_heights.map(height => height * @rising)
+pub live heights = @full_heights.map(height => height * @rising)
 live pillars = atlas.board.map(it => pillars_on(it, @full_heights)) else []
 live angled_camera = Camera.framing(@pillars, @turn)
 pub live camera = if @rising == 0.0 { Camera {} } else { @angled_camera.approach(@rising) }

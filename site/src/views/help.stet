@@ -23,6 +23,9 @@ pub view Help(on.close) {
       <li><b>"Melt."</b> " Drag the slider back to see where it all came from."</li>
     </ol>
     <p class="muted">
+      "From the keyboard, Tab to the map. The arrows move a cursor, and Space uses the tool there."
+    </p>
+    <p class="muted">
       "Your world is kept in this browser. Painting, or changing a population or the total, cools it afresh without your own trades. Undo brings them back."
     </p>
     <footer><button class="primary" on.click={on.close()}>"Got it"</button></footer>

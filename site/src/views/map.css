@@ -37,7 +37,12 @@
 
 .brush { fill: #fff2; stroke: #fff; stroke-width: 1.2; stroke-dasharray: 4 3 }
 
-.label, .wet, .brush, .rim { pointer-events: none }
+.cursor { fill: none; stroke: #fff; stroke-width: 3; stroke-linejoin: round; filter: drop-shadow(0 0 2px #000) }
+
+.map:focus { outline: none }
+.map:focus-visible { outline: 2px solid var(--primary); outline-offset: -2px }
+
+.label, .wet, .brush, .rim, .cursor { pointer-events: none }
 
 .outline { stroke: #fffdf5 }
 

@@ -4,6 +4,7 @@ import /site/src/drawing/tints { crust, deep_sea, ember, mix, shallows }
 import /site/src/drawing/words { signed }
 import /site/src/rules/point { map_height, map_width }
 import /site/src/state/atlas
+import /site/src/state/cursor
 import /site/src/state/hand
 import /site/src/state/player
 import /site/src/state/scene
@@ -12,13 +13,20 @@ pub view MapView() {
   <svg
     class="map"
     viewBox="0 0 {map_width} {map_height}"
-    role="img"
+    role="application"
+    tabindex="0"
     aria-label="The map"
     data-tool={hand.tool.map(tool => tool.name)}
-    on.pointerdown={hand.press(event)}
+    on.keydown={cursor.press(event)}
+    on.keyup={if event.key == "Tab" { cursor.wake() }}
+    on.blur={cursor.put_away()}
+    on.pointerdown={
+      cursor.put_away()
+      hand.press(event)
+    }
     on.pointermove={hand.move(event)}
-    on.pointerup={hand.release(event)}
-    on.pointercancel={hand.lose_pointer(event)}
+    on.pointerup={hand.lift(:pointer(event.id))}
+    on.pointercancel={hand.lose(:pointer(event.id))}
     on.pointerleave={hand.leave()}
   >
     <g transform={scene.camera.ground_transform()}>
@@ -31,6 +39,7 @@ pub view MapView() {
     <Hexagons/>
     <Brush/>
     <Labels/>
+    if cursor.is_shown { <path class="cursor" d={cursor.outline}/> }
   </svg>
 }
 

@@ -3,6 +3,7 @@ import icons { Icon }
 import /site/src/drawing/words { figure_name, name_of }
 import /site/src/rules/pieces { sea }
 import /site/src/state/atlas
+import /site/src/state/cursor
 import /site/src/state/hand { Tool }
 import /site/src/state/player
 import /site/src/state/scene
@@ -73,6 +74,10 @@ fn caption() -> Text {
     return "Nobody lives here. Give a province some people, and the map can cool."
   }
 
+  if cursor.is_shown and hand.tool is some(tool) {
+    return "The arrows move, and go further with Shift. Space {use_of(tool, name)}."
+  }
+
   if hand.tool == :trade {
     return "Click a hexagon that touches {name}, to hand it over."
   }
@@ -86,5 +91,14 @@ fn caption() -> Text {
     :traded => "Provinces trade hexagons along their borders, and never break apart."
     :raised =>
       "Area shows people, and the columns show “{figure_name(atlas.world)}”. Drag to turn them."
+  }
+}
+
+fn use_of(tool: Tool, name: Str) -> Text {
+  match tool {
+    :brush | :sea => if hand.stroke is none { "puts the brush down" } else { "lifts the brush" }
+    :fill => "gives the patch to {name}"
+    :look => "picks the province"
+    :trade => "hands the hexagon to {name}"
   }
 }
