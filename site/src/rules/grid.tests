@@ -15,6 +15,21 @@ test "a cell's neighbors are just the cells that are drawn against it" {
   }
 }
 
+// Only six cells can be that near, so on every grid that the page makes, these are all of them.
+test "on any grid, a cell's six neighbors are one cell's width away" {
+  set_time_limit(120s)
+  for columns in 3..=161 {
+    grid = Grid { columns }
+    for cell in inside_cells(grid) {
+      for side in 0..6 {
+        next = grid.neighbor(cell, side)
+        gap = grid.center(next).distance_to(grid.center(cell))
+        expect 0 <= next < grid.size() and gap.is_near(grid.spacing(), 0.001)
+      }
+    }
+  }
+}
+
 test "a side is shared with the neighbor that it faces" {
   side = each(0..6)
   grid = Grid { columns: 11 }
