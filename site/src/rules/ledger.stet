@@ -14,6 +14,9 @@ pub Standing is fields.Fields
 pub fn targets_for(census: [Size], total: Size) -> List<Size> {
   claim result.size == census.size
   claim if census.sum() > 0 { result == apportion(census, total) and result.sum() == total }
+  claim if census.sum() == 0 {
+    every target in result { target == 0 }
+  }
 
   if census.sum() == 0 { List.filled(census.size, Size(0)) } else { apportion(census, total) }
 }

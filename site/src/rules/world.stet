@@ -81,10 +81,19 @@ pub fn World.add_province(edit self, name: Str) -> ProvinceId? {
 
 // Replaces the province that has the same id.
 pub fn World.update_province(edit self, province: Province) {
+  claim @painting == old @painting and @provinces.size == (old @provinces).size
+  claim every i, before in old @provinces {
+    identical(@provinces[i], if before.id == province.id { province } else { before })
+  }
+
   if @provinces.find_where(it => it.id == province.id) is some(at) { @provinces[at] = province }
 }
 
 pub fn World.remove_province(edit self, id: ProvinceId) {
+  // Nobody else loses their row, or any of their land.
+  claim identical(@provinces, (old @provinces).filter(province => province.id != id))
+  claim @painting.cells == (old @painting.cells).map(owner => if owner == id { sea } else { owner })
+
   @provinces.retain(province => province.id != id)
   @painting.keep_only(@provinces.map(province => Owner(province.id)))
 }
