@@ -70,6 +70,7 @@ test "such a tab shows the other's work as soon as it's looked at" {
 
 test "edits that can't be saved still add up, and can be undone" {
   tab = open_tab("/")
+  tab.set_storage_full(each(false, true))
   enter(tab, "Name", "Queenhold")
   tab.set_storage_full(true)
   enter(tab, "Population", "5")
