@@ -77,6 +77,8 @@ pub fn Cooling.owners_after(self, count: Size) -> List<Owner> {
 
   var owners = copy @cracked.owners
   for trade in @trades.first_items(count) { owners[trade.cell] = trade.taker }
+
+  // These are a board's owners after some trades, and no trades can break a province or remove one.
   proof provinces_survive(@cracked, @trades.first_items(count))
   owners
 }

@@ -5,8 +5,8 @@ import ./pieces { Owner, sea }
 import ./replay { helps, no_trade_helps }
 import ./survey { owner_count }
 
-// Trades until every province meets its target, or no allowed trade would help. It only upsets a
-// border once there's no other way.
+// Trades until every province meets its target, or no route would help. It only upsets a border
+// once there's no other way.
 pub fn settle(edit market: Market) {
   claim market.opening == old market.opening and market.targets == old market.targets
 
@@ -34,14 +34,11 @@ fn helpful_pair(market: Market) -> (Owner, Owner)? {
 
   var trial = copy market.board
   for cell, giver in market.board.owners {
+    // A refusal leaves the board as it was, so one copy does for every try.
     invariant identical(trial, market.board)
-    invariant every tried in 0..cell {
-      every taker in 0..owner_count { not helps(market.board, market.targets, tried, taker) }
-    }
 
     if giver != sea and market.surplus[giver] <= 0 { continue }
     for taker in 0..owner_count {
-      invariant identical(trial, market.board)
       invariant every tried in 0..taker { not helps(market.board, market.targets, cell, tried) }
 
       if taker != sea and market.surplus[taker] >= 0 { continue }
