@@ -13,9 +13,9 @@ It's written in Stet, whose pages are experimental. It has only been tried in Ch
 - **Paint.** Pick a province in the table or add one, and use Brush, Fill or Sea. A world has up to 24 provinces, and from 50 to 1,500 hexagons.
 - **Cool.** Press "Cool the map", or drag the slider either way through its five stages. Drag the raised map to turn it.
 - **Trade.** Once the provinces have finished, choose Trade, and click a hexagon to hand it to the selected province. A trade that's refused says why.
-- **Keep it.** The world is saved in the browser, and every change can be undone. The World menu starts a blank or random world, saves a file, and downloads the hexagons as SVG.
+- **Keep it.** The world is saved in the browser. The last 100 changes can be undone, until the page is reloaded or another tab changes the world. The World menu starts a blank or random world, saves a file, and downloads the hexagons as SVG. It asks before replacing a world that has changes which may be in no file.
 
-Painting and trading by hand need a mouse, a pen or a finger. The rest works from the keyboard too.
+From the keyboard, Tab to the map. The arrows move a cursor, and go further with Shift. Space or Enter uses the tool there, or puts the brush down and lifts it. Escape drops a stroke.
 
 ## The rules
 
@@ -27,14 +27,18 @@ Painting and trading by hand need a mouse, a pen or a finger. The rest works fro
 The brief leaves some cases open, and they're settled like this.
 
 - **No province vanishes.** One that's due no hexagons keeps one, and shows +1. The map then has one more than the total for each of those, and says so.
+- **A province can be left short** if it's walled in, and each hexagon of the wall is a neighbor's last or holds a neighbor together. It shows its difference, and the map may then have fewer hexagons than the total.
 - **A tie for a spare hexagon** goes to the province with the lower id. That's the one that was added first, unless an id has been used again.
 - **The sea trades too,** which is how an island grows or shrinks.
+- **A fill stops at the map's edge,** so a line from edge to edge divides the sea.
 - **A province that's painted in pieces** gathers on its roomiest piece. The others go to whoever is beside them, or sink.
 - **An unpainted province** has no target, and its people aren't counted. A map that nobody lives on doesn't cool.
 - **Size comes before neighbors.** A border is given up if the provinces find no other way to their targets. The page lists each pair that was parted, or that newly met.
 - **Your own trades are dropped** when the painting, the people on it or the total changes, since the board is then a new one.
 - **Differences come before names.** A label moves in from the map's edge, or up or down out of a crowd, and shows at most 24 letters of a name. The table cuts short a long name or figure, and on a phone a very long population. Its rows may scroll up and down, but not sideways in a window that's 320 or more wide.
-- **A number that's out of range** changes nothing. It stays in its field, above a sentence that gives the range.
+- **A number that's out of range** changes nothing. It stays in its field, above a sentence that gives the range, until it's corrected or another province or world takes its place.
+- **A valid entry is saved** when its field is left, when the map is pressed, and when the page is hidden or closed.
+- **If the browser can't keep the world,** the page says so. A saved world that can't be read is offered as a file, and the browser asks before closing one that couldn't be saved.
 
 ## What's proved
 
@@ -43,24 +47,27 @@ These hold for every input, whenever the code returns. No claim says what the pa
 - **One owner, one piece** (board.stet). A board has one owner for each cell, and every province on it is in one piece. No other code can make or change a board. A trade keeps this by checking, on every call, that the giver is still whole, and that check is proved to be exact (pieces.stet).
 - **Trades** (board.stet). A trade is refused just when the cell is on the map's rim, is the taker's already, doesn't touch the taker, is the giver's last, or holds the giver together. The reason that's given is the first of those that applies. A refusal changes nothing, and a trade changes only that cell.
 - **Your own trades, or a file's** (board.stet, replay.stet). They're taken in order. Each is made if the rules allow it then, and is passed over if not. They can't wipe out a province, or bring in another.
-- **The cooling** (cooling.stet). Every painted province is on the cracked board and on the settled one, and no other is. The rules allow each listed trade in its turn, and those trades turn the one board into the other. This doesn't say that they're good trades.
+- **The cooling** (cooling.stet). Every painted province is on the cracked board and on the settled one, and no other is. The rules allow each listed trade in its turn, and those trades turn the one board into the other. At the end, the rules allow no trade from the sea or a province that has too many, to the sea or a province that has too few. A province that's due none counts as due one. This doesn't say that the targets are met, or that any neighbor is kept.
 - **The replay** (cooling.stet). After any number of those trades, the owners are the ones that the rules would give, with the same provinces, each in one piece.
 - **Targets** (apportion.stet, world.stet, ledger.stet). Each is the exact share rounded up or down. The largest remainders are rounded up, and a tie goes to the lower id. A place with more people never gets a smaller target. The people who are counted are those of the painted provinces, and no other province has a target. If anyone lives on the map, the targets in the table's rows add up to the total.
+- **Editing a province** (world.stet). Changing one changes no other, and none of the painting. Removing one takes just its own row and its own land.
 - **Differences** (ledger.stet). Given the owners of the cells, each province's count is the number that it owns, and its difference is that count less its target.
 - **Labels** (labels.stet). Given the room that each takes, they're all placed inside the map, and none overlaps another. Placing them drops none and changes no name or difference, and if they all fit where they are, they stay there.
 
 ## What's checked as it runs
 
-- A world that's read from a file or from the browser's storage is refused if a number is out of range, an id is used twice, or some land has no province or is on the rim.
+- A world that's read from a file or from the browser's storage is refused if a number is out of range, an id is used twice, or some land has no province or is on the rim. A file is also refused if it has no painting.
 - A typed number that's out of range is refused.
 
 ## What's only tested
 
 - That a cooling ends, and doesn't panic.
-- That the provinces reach their targets and keep their neighbors. This is a search, which isn't promised to succeed. In the tests, which include stripes, rings, specks and a city that's walled into a corner, it meets every target but those of zero. It often loses a few borders when hexagons are few.
+- That the provinces reach their targets and keep their neighbors. This is a search, which isn't promised to succeed. On the tests' stripes, rings, specks and a city that's walled into a corner, it meets every target but those of zero. Of 16,000 random doodles with 50 to 150 hexagons, 5 left a province walled in and short. It often loses a few borders when hexagons are few.
 - That cells which the proofs call neighbors are the ones that are drawn side by side, and that those which they call the rim are at the map's edge.
 - That the page gives the proved rules the right world, board and trades, and drops your trades when it should.
 - That differences can be seen. Page tests measure the labels and the table in Chromium, with the longest names and numbers. The table is tried in windows from 320 to 1,400 wide. They also check that a name takes the room that its label was given. How near its province a moved label stays is only tested on small examples.
+- That work isn't lost: what's being typed, a stroke that another pointer interrupts, another tab's changes, and a world that's replaced, unreadable or unsaved. A browser that's killed can still lose its last minute of saves.
+- That painting, filling and the keyboard's cursor reach the right cells, and that the raised columns are all in the picture.
 - The words of each refusal, and of each message about a bad entry.
 - The swell, the outlines, the columns' heights, the list of borders, and all else that the page shows and saves. Page tests read the table and the labels back, and compare them with the hexagons that are drawn.
 
@@ -70,7 +77,7 @@ These hold for every input, whenever the code returns. No claim says what the pa
 |-|-|
 | rules/ | The world, and how it cools: swell.stet, then crack.stet, trading.stet and mending.stet. cooling.stet puts them together |
 | drawing/ | Plain functions from a cooling and a point on the timeline to shapes and colors |
-| state/ | The saved world, the timeline's position and the pointer |
+| state/ | The saved world, the timeline's position, the pointer and the keyboard's cursor |
 | views/ | The markup, and its styles |
 
 The page uses Stet's look, data table, undo, menus, dialog, toasts, tooltips, shortcuts, icons and file button. It leaves out extra/zoomable, whose drag pans a picture, since a drag here paints or turns the map. It leaves out widgets/tabs too, since the stages are marks on one slider and have no panels.
