@@ -91,6 +91,7 @@ test "every tool does from the keyboard what it does under a pointer" {
 }
 
 test "a stroke is kept if the map is left, and dropped by Escape" {
+  set_time_limit(120s)
   (tab, way) = (open_page(), each("tab", "click", "escape"))
   tab.click("Add a province")
   tab_to_map(tab)

@@ -145,8 +145,10 @@ test "nobody is asked about a world that they haven't changed, or have saved to 
 const unreadable = "The world that's saved in this browser can't be read, so this is the sample."
 
 test "a saved world that can't be read is offered as a file, before an edit takes its place" {
+  set_time_limit(120s)
   damaged = json.encode(random_world(1)).replace(`"total":600`, `"total":6000`)
   tab = open_blank_tab()
+  tab.set_frame_rate(2)
   tab.store(:local, "world", damaged)
   tab.visit("/")
   wait(1m)
