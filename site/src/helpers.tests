@@ -22,6 +22,10 @@ pub fn open_page_with(world: World) -> BrowserTab {
   tab
 }
 
+pub fn saved_world(tab: BrowserTab) -> World {
+  json.decode<World>(tab.stored(:local, "world") else panic("nothing is saved"))
+}
+
 // The points of SVG path data that has only moves and straight lines.
 pub fn points_in(path: Str) -> List<Point> {
   numbers = path

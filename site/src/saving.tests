@@ -1,7 +1,7 @@
 // Nothing that a person has made may be lost.
 import json
 import test_tabs { BrowserTab, open_blank_tab, open_tab, wait }
-import ./helpers { column, drag_on_map, enter, open_page, pick }
+import ./helpers { column, drag_on_map, enter, open_page, pick, saved_world }
 import ./rules/painting { Painting }
 import ./rules/point { Point }
 import ./rules/samples { ember_coast, random_world }
@@ -21,10 +21,6 @@ fn save_unheard(tab: BrowserTab) {
   }))
 
   tab.store(:local, "world", json.encode(world), is_heard: false)
-}
-
-fn saved_world(tab: BrowserTab) -> World {
-  json.decode<World>(tab.stored(:local, "world") else panic("nothing is saved"))
 }
 
 test "a tab that missed another's work doesn't erase it" {

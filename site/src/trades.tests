@@ -1,10 +1,10 @@
 // A change to the world keeps all the trades that were made by hand, or drops them and says so.
 import test_tabs { BrowserTab, css, wait }
-import ./helpers { column, drag_on_map, enter, open_page }
+import ./helpers { column, drag_on_map, enter, open_page, open_page_with, saved_world }
 import ./rules/board { Board, Trade }
 import ./rules/cooling { cool }
 import ./rules/samples { ember_coast }
-import ./rules/world { World }
+import ./rules/world { Province, World }
 
 with test_tabs
 
@@ -90,4 +90,79 @@ test "nothing is said if there were no trades" {
   tab = open_page()
   enter(tab, "Hexagons in all", "700")
   expect column(tab, 4)[0] == "161" and messages(tab).is_empty()
+}
+
+// The sample, with few enough hexagons to be quick, and five trades.
+fn traded_world() -> World {
+  var world = ember_coast()
+  world.total = 300
+  world.trades = trades_in(world, 5)
+  world
+}
+
+type Change =
+  | one_more_person
+  | many_more_people
+  | total
+  | total_by_slider
+  | dab
+  | stroke
+  | sinking
+  | fill
+  | removal
+  | name
+  | figure
+  | unpainted_province
+
+fn make(tab: BrowserTab, change: Change) {
+  match change {
+    :one_more_person => enter(tab, "Population", "1384001")
+    :many_more_people => enter(tab, "Population", "9000000")
+    :total => enter(tab, "Hexagons in all", "301")
+    :total_by_slider => tab.type("More or fewer hexagons", "100")
+    :dab => {
+      tab.click("Sea")
+      tab.type("Width", "6")
+      drag_on_map(tab, (240.0, 240.0), (240.0, 240.0))
+    }
+    :stroke => drag_on_map(tab, (500.0, 340.0), (700.0, 320.0))
+    :sinking | :fill => {
+      tab.click(if change == :fill { "Fill" } else { "Sea" })
+      drag_on_map(tab, (600.0, 320.0), (700.0, 320.0))
+    }
+    :removal => tab.click("Remove Crownhold")
+    :name => enter(tab, "Name", "Queenhold")
+    :figure => enter(tab, "Harvest per person", "7")
+    :unpainted_province => tab.click("Add a province")
+  }
+}
+
+test "every kind of change keeps the trades on the very same board, or drops them and says so" {
+  set_time_limit(120s)
+  (before, change) = (traded_world(), each(Change.all))
+  tab = open_page_with(before)
+  make(tab, change)
+  after = saved_world(tab)
+  expect after != before
+  if settled(after) == settled(before) {
+    expect change is :one_more_person | :dab | :name | :figure | :unpainted_province
+    expect after.trades == before.trades and messages(tab).is_empty()
+  } else {
+    expect change is not :one_more_person | :dab
+    expect after.trades.is_empty() and messages(tab) == [five_dropped]
+  }
+
+  tab.click("Undo")
+  expect saved_world(tab) == before and tab.is_disabled("Undo")
+}
+
+test "a map that can no longer cool counts as changed" {
+  var world = traded_world()
+  for province in copy world.provinces[1..] {
+    world.update_province(Province { ..province, people: 0 })
+  }
+
+  tab = open_page_with(world)
+  enter(tab, "Population", "0")
+  expect saved_world(tab).trades.is_empty() and messages(tab) == [five_dropped]
 }
