@@ -11,7 +11,10 @@ with test_tabs
 const five_dropped = "The board has changed, so your 5 trades were dropped. Undo brings them back."
 const one_dropped = "The board has changed, so your 1 trade was dropped. Undo brings it back."
 
-fn messages(tab: BrowserTab) -> List<Text> { tab.texts(css(".toast")) }
+// The × is a message's button.
+fn messages(tab: BrowserTab) -> List<Text> {
+  tab.texts(css(".toast")).map(text => text.replace(" ×", ""))
+}
 
 fn settled(world: World) -> Board? { cool(world.painting, world.census(), world.total)?.settled }
 

@@ -42,6 +42,11 @@ pub fn explain(refusal: Refusal, giver: Str, taker: Str) -> Text {
   }
 }
 
+pub fn explain_drop(trades: Size) -> Text {
+  (were, them) = if trades == 1 { ("trade was", "it") } else { ("trades were", "them") }
+  "The board has changed, so your {trades} {were} dropped. Undo brings {them} back."
+}
+
 expect [3, 0, -12].map(it => signed(it)) == ["+3", "0", "−12"]
 expect [8833.4, 12.34, 2.0, 0.0025].map(it => rounded(it)) == ["8,833", "12.3", "2", "0.0025"]
 

@@ -3,8 +3,11 @@ import page { Storage }
 import router
 import storage
 import extra/undo
+import widgets/toasts
+import /site/src/drawing/words { explain_drop }
 import /site/src/rules/board { Refusal, Trade }
 import /site/src/rules/cooling { cool }
+import /site/src/rules/keeping { drop_stale_trades }
 import /site/src/rules/ledger { targets_for }
 import /site/src/rules/painting { Painting }
 import /site/src/rules/samples { ember_coast }
@@ -71,9 +74,11 @@ pub fn change(make_change: fn(edit World)) {
   var next = newest_world()
   make_change(edit next)
 
-  // Trades by hand were made on one board, and would mean nothing on another.
-  if next.painting != @painting or next.census() != @census or next.total != @total {
-    next.trades.clear()
+  // A stroke only waits for a cooling if there are trades at stake.
+  may_differ = next.painting != @painting or next.census() != @census or next.total != @total
+  if may_differ and not next.trades.is_empty() {
+    dropped = drop_stale_trades(edit next, @cooling?.settled)
+    if dropped > 0 { toasts.show(explain_drop(dropped), kind: :warning, duration: 10s) }
   }
 
   save_step(next)

@@ -59,7 +59,7 @@ test "a hexagon that's clicked twice is traded once" {
   expect hexagons_of(tab, 1) == 139 and tab.is_visible("Take back 1 trade")
 }
 
-test "a trade outlasts a new name, a melt and a reload, but not a new population" {
+test "a trade outlasts a new name, a melt and a reload, but not a new board" {
   set_time_limit(120s)
   tab = ready_to_trade()
   tab.click(hexagon_for(2, 1, none))
@@ -67,7 +67,7 @@ test "a trade outlasts a new name, a melt and a reload, but not a new population
   tab.reload()
   tab.click("Raised")
   expect column(tab, 6)[..2] == ["+1", "−1"]
-  enter(tab, "Population", "1384001")
+  enter(tab, "Population", "2000000")
   expect column(tab, 6)[..2] == ["0", "0"]
   tab.click("Undo")
   expect column(tab, 6)[..2] == ["+1", "−1"]
