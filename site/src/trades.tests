@@ -169,3 +169,14 @@ test "a map that can no longer cool counts as changed" {
   enter(tab, "Population", "0")
   expect saved_world(tab).trades.is_empty() and messages(tab) == [five_dropped]
 }
+
+test "an entry that's saved by a reload doesn't take the trades without a word" {
+  set_time_limit(120s)
+  tab = open_and_trade(5)
+  tab.type("Population", "2000000")
+  tab.reload()
+  expect column(tab, 2)[0] == "2,000,000" and messages(tab) == [five_dropped]
+  tab.click("Undo")
+  tab.click("Traded")
+  expect_five_trades(tab)
+}
