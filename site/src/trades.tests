@@ -180,3 +180,63 @@ test "an entry that's saved by a reload doesn't take the trades without a word" 
   tab.click("Traded")
   expect_five_trades(tab)
 }
+
+type Leaving = reload | switch_apps | close | close_beside_another_tab
+
+// Gives the tab that they come back to.
+fn leave_and_return(tab: BrowserTab, way: Leaving) -> BrowserTab {
+  match way {
+    :reload => tab.reload()
+    :switch_apps => {
+      tab.hide()
+      wait(1m)
+      tab.show()
+    }
+    :close => {
+      tab.close()
+      return open_page()
+    }
+    :close_beside_another_tab => {
+      other = open_page()
+      tab.close()
+      return other
+    }
+  }
+
+  tab
+}
+
+test "someone who leaves as their trades are dropped is told when they're back, and can undo it" {
+  set_time_limit(120s)
+  first = open_page_with(traded_world())
+  first.type("Population", "9000000")
+  if each(false, true) { first.press("tab") }
+  tab = leave_and_return(first, each(Leaving.all))
+  expect column(tab, 2)[0] == "9,000,000" and messages(tab) == [five_dropped]
+  tab.click("Undo")
+  expect saved_world(tab) == traded_world() and tab.is_disabled("Undo")
+}
+
+test "someone who has had time to read it, or has gone on working, isn't told again" {
+  set_time_limit(120s)
+  tab = open_page_with(traded_world())
+  enter(tab, "Population", "9000000")
+  match each("read", "undo", "edit") {
+    "read" => wait(3s)
+    "undo" => tab.click("Undo")
+    else => enter(tab, "Name", "Queenhold")
+  }
+
+  tab.reload()
+  expect messages(tab).is_empty() and tab.is_disabled("Undo")
+}
+
+test "a browser that has no room to save still says so, and Undo still works" {
+  tab = open_page_with(traded_world())
+  tab.set_storage_full(true)
+  enter(tab, "Population", "9000000")
+  expect messages(tab) == [five_dropped]
+  tab.click("Undo")
+  tab.click("Traded")
+  expect tab.is_visible("Take back 5 trades")
+}
