@@ -36,6 +36,7 @@ The brief leaves some cases open, and they're settled like this.
 - **An unpainted province** has no target, and its people aren't counted. A map that nobody lives on doesn't cool.
 - **Size comes before neighbors.** A border is given up if the provinces find no other way to their targets. The page lists each pair that was parted, or that newly met.
 - **Your own trades stay** through a change to the painting, the people or the total, if the provinces' own trading ends on the very same board. Otherwise they're all dropped, the page says so, and one Undo brings back the world and the trades. A map that can't cool counts as changed.
+- **If you leave as they're dropped,** or within two seconds, you're told when you come back, and Undo still brings them back. That lasts through a reload or a close, until the world's next change.
 - **Differences come before names.** A label moves in from the map's edge, or up or down out of a crowd, and shows at most 24 letters of a name. The table cuts short a long name or figure, and on a phone a very long population. Its rows may scroll up and down, but not sideways in a window that's 320 or more wide.
 - **A number that's out of range** changes nothing. It stays in its field, above a sentence that gives the range, until it's corrected or another province or world takes its place.
 - **A valid entry is saved** when its field is left, when the map is pressed, and when the page is hidden or closed.

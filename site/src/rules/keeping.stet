@@ -3,9 +3,8 @@ import ./board { Board }
 import ./cooling { cool }
 import ./world { World }
 
-// `made_on` is how the provinces had settled before the world changed. Returns how many trades were
-// dropped.
-pub fn drop_stale_trades(edit world: World, made_on: Board?) -> Size {
+// `made_on` is how the provinces had settled before the world changed.
+pub fn drop_stale_trades(edit world: World, made_on: Board?) {
   spec settled = cool(old world.painting, old world.census(), old world.total)?.settled
   spec is_same = settled is some(now)
     and made_on is some(before)
@@ -15,14 +14,11 @@ pub fn drop_stale_trades(edit world: World, made_on: Board?) -> Size {
   // They all stay on the very same board, and all go on any other.
   claim if is_same { world.trades == old world.trades } else { world.trades.is_empty() }
 
-  // None goes uncounted, and nothing else is lost.
-  claim world.trades.size + result == (old world.trades).size
+  // Nothing else is lost.
   claim world.painting == old world.painting and identical(world.provinces, old world.provinces)
   claim world.total == old world.total and world.figure_name == old world.figure_name
 
   cooling = cool(world.painting, world.census(), world.total)
-  if cooling is some(cooled) and cooled.settled == made_on { return 0 }
-  count = world.trades.size
+  if cooling is some(cooled) and cooled.settled == made_on { return }
   world.trades.clear()
-  count
 }

@@ -13,8 +13,15 @@ import /site/src/rules/painting { Painting }
 import /site/src/rules/samples { ember_coast }
 import /site/src/rules/world { Province, ProvinceId, Total, World }
 
+const time_to_notice = 2s
+
 var history = undo.History<World>.new(max_steps: 100)
 live saved = storage.slot("world", ember_coast(), on.outside_change: @history.clear())
+
+// An entry that's saved as someone leaves may drop their trades. So the world that had those is
+// kept here, until they've had time to see the message or have gone on working.
+live before_drop =
+  storage.slot<World?>("before-drop", none, shows_notice: false, on.outside_change: tell_of_drop())
 
 pub live world = @saved.value
 pub live is_first_visit = @saved.found is none
@@ -59,8 +66,12 @@ task guard_unsaved_world {
 // shown, and again before each save, which would otherwise put its old world back.
 task catch_up {
   loop {
+    if not tell_of_drop.running { tell_of_drop() }
     await Window.wait_for(["pageshow", "visibilitychange"])
-    if Window.is_visible() { @saved.read_again() }
+    if Window.is_visible() {
+      @saved.read_again()
+      @before_drop.read_again()
+    }
   }
 }
 
@@ -76,12 +87,28 @@ pub fn change(make_change: fn(edit World)) {
 
   // A stroke only waits for a cooling if there are trades at stake.
   may_differ = next.painting != @painting or next.census() != @census or next.total != @total
-  if may_differ and not next.trades.is_empty() {
-    dropped = drop_stale_trades(edit next, @cooling?.settled)
-    if dropped > 0 { toasts.show(explain_drop(dropped), kind: :warning, duration: 10s) }
-  }
+  if not may_differ or next.trades.is_empty() { return save_step(next) }
 
+  before = copy @world
+  drop_stale_trades(edit next, @cooling?.settled)
   save_step(next)
+  if next.trades.is_empty() {
+    @before_drop.set(before)
+    tell_of_drop()
+  }
+}
+
+action tell_of_drop() {
+  restart if running
+
+  before = @before_drop.value else return
+  if not Window.is_visible() { return }
+
+  // The step was made before a reload, or in another tab.
+  if not @can_undo { @history.record(before) }
+  toasts.show(explain_drop(before.trades.size), kind: :warning, duration: 10s)
+  await sleep(time_to_notice)
+  if Window.is_visible() { @before_drop.set(none) }
 }
 
 pub fn replace_world(next: World) {
@@ -93,6 +120,11 @@ fn save_step(next: World) {
   before = newest_world()
   if next == before { return }
   @history.record(before)
+  save(next)
+}
+
+fn save(next: World) {
+  if @before_drop.value is not none { @before_drop.set(none) }
   @saved.set(next)
 }
 
@@ -100,14 +132,14 @@ pub fn undo_change() {
   var earlier = newest_world()
   if not @history.undo(edit earlier) { return }
   @swaps += 1
-  @saved.set(earlier)
+  save(earlier)
 }
 
 pub fn redo_change() {
   var later = newest_world()
   if not @history.redo(edit later) { return }
   @swaps += 1
-  @saved.set(later)
+  save(later)
 }
 
 pub fn change_province(id: ProvinceId, make_change: fn(edit Province)) {
