@@ -52,12 +52,17 @@ const bad_entries: List<(Text, Text, Text)> = [
   ("Hexagons in all", "2000", total_range),
   ("Hexagons in all", "1501", total_range),
   ("Hexagons in all", "49", total_range),
+  ("Hexagons in all", "lots", total_range),
+  ("Hexagons in all", "600.5", total_range),
   ("Population", "-1", people_range),
   ("Population", "100,000,000,001", people_range),
-  ("Population", "1.5", "Enter a whole number."),
+  ("Population", "2 million", people_range),
+  ("Population", "1.5", people_range),
+  ("Population", "", people_range),
   ("Harvest per person", "-0.1", figure_range),
   ("Harvest per person", "1000000001", figure_range),
-  ("Harvest per person", "many", "Enter a number."),
+  ("Harvest per person", "many", figure_range),
+  ("Harvest per person", "abc", figure_range),
 ]
 
 test "a bad entry is told what would do, whether it's entered or left" {
