@@ -80,6 +80,29 @@ test "a bad entry is told what would do, whether it's entered or left" {
   }
 }
 
+const odd_entries: List<Text> = [
+  "", "60", " ", "-", ".", "NaN", " 70 ", "Infinity", "1e400", "1e2", "0x40", "1,000", "1,5", "6 0",
+  "60%", "٨٠", "9".repeat(30), "+90",
+]
+
+test "whatever is typed for a number is saved, or else gets the range and changes nothing" {
+  set_time_limit(120s)
+  tab = open_tab("/")
+  for (field, range) in [
+    ("Population", people_range),
+    ("Harvest per person", figure_range),
+    ("Hexagons in all", total_range),
+  ] {
+    for text in odd_entries {
+      before = tab.stored(:local, "world")
+      enter(tab, field, text)
+      is_saved = tab.stored(:local, "world") != before
+      expect tab.texts(css(".field-error")).join("|") == if is_saved { "" } else { range }
+      expect tab.value(field) == if is_saved { saved_entry(tab, field) } else { text }
+    }
+  }
+}
+
 test "the ends of each range are accepted, as one step each" {
   tab = open_tab("/")
   enter(tab, "Population", "100,000,000,000")
