@@ -9,15 +9,14 @@ import ./pieces { Owner, max_provinces, sea }
 pub const fewest_hexagons = 50
 pub const most_hexagons = 1500
 
-pub type Total = Int
-  where fewest_hexagons <= it <= most_hexagons, "Choose from 50 to 1,500 hexagons."
+pub const total_range = "Choose from 50 to 1,500 hexagons."
+pub const people_range = "Enter a whole number from 0 to 100 billion."
+pub const figure_range = "Enter a number from 0 to a billion."
 
+pub type Total = Int where fewest_hexagons <= it <= most_hexagons
 pub type ProvinceId = Int where 1 <= it <= max_provinces
-
-pub type People = Int
-  where 0 <= it <= 100_000_000_000, "Enter a whole number from 0 to 100 billion."
-
-pub type Figure = F64 where 0.0 <= it <= 1_000_000_000.0, "Enter a number from 0 to a billion."
+pub type People = Int where 0 <= it <= 100_000_000_000
+pub type Figure = F64 where 0.0 <= it <= 1_000_000_000.0
 
 pub data Province { key id: ProvinceId, name: Text, color: Color, people: People, figure: Figure }
 

@@ -8,9 +8,9 @@ import /site/src/rules/world { Figure, People, Province, fewest_hexagons, most_h
 import /site/src/state/atlas
 import /site/src/state/hand
 
-// Each number has a form of its own, since only a form shows the sentence that its type has for an
-// entry that's out of range. A reset has the field follow the world again, as it must for Undo.
-// A bad entry is never sent or reset, so a new key clears it when another world is swapped in.
+// Each number has a form of its own, since only a form shows a sentence for a bad entry. A reset
+// has the field follow the world again, as it must for Undo. A bad entry is never sent or reset, so
+// a new key clears it when another world is swapped in.
 pub view ProvinceEditor(province: Province) {
   fn set_people(people: People) {
     atlas.change_province(province.id, (edit it) => it.people = people)
@@ -53,18 +53,19 @@ pub view ProvinceEditor(province: Province) {
           form.reset()
         }
       >
-        <label key={atlas.swaps}>
+        <NumberField
+          key={atlas.swaps}
+          id="people"
+          name="people"
+          inputmode="numeric"
+          range={world.people_range}
+          value={province.people}
+          on.input={note_readable(value)}
+          on.change={set_people(value)}
+          on.blur={form.submit()}
+        >
           "Population"
-          <input
-            id="people"
-            name="people"
-            inputmode="numeric"
-            autocomplete="off"
-            value={province.people}
-            on.change={set_people(value)}
-            on.blur={form.submit()}
-          />
-        </label>
+        </NumberField>
       </form>
       <form
         on.submit={
@@ -72,23 +73,45 @@ pub view ProvinceEditor(province: Province) {
           form.reset()
         }
       >
-        <label key={atlas.swaps}>
+        <NumberField
+          key={atlas.swaps}
+          id="figure"
+          name="figure"
+          inputmode="decimal"
+          range={world.figure_range}
+          value={province.figure}
+          on.input={note_readable(value)}
+          on.change={set_figure(value)}
+          on.blur={form.submit()}
+        >
           <span class="clipped">{figure_name(atlas.world)}</span>
-          <input
-            id="figure"
-            name="figure"
-            inputmode="decimal"
-            autocomplete="off"
-            value={province.figure}
-            on.change={set_figure(value)}
-            on.blur={form.submit()}
-          />
-        </label>
+        </NumberField>
       </form>
     </div>
     <p class="remark">{remark(province)}</p>
   </section>
 }
+
+// Its form shows `range` for any text that doesn't read as the field's type. Only a tag that's
+// given a `value` knows that type, and its handlers skip such text. So the caller's on.input has to
+// call `note_readable`, and the label, which hears every input just afterward, sees whether it did.
+view NumberField(range: Str, children: view(), ...input) {
+  var is_refused = false
+
+  <label on.input={@is_refused = not replace(edit @was_readable, false)}>
+    children()
+    <input
+      autocomplete="off"
+      form-problem={if @is_refused { range } else { none }}
+      on.reset={@is_refused = false}
+      ...
+    />
+  </label>
+}
+
+var was_readable = false
+
+fn note_readable<T>(_number: T) { @was_readable = true }
 
 // There's always a remark, so that the table below doesn't jump as someone goes to click it.
 fn remark(province: Province) -> Text {
@@ -134,18 +157,19 @@ pub view WorldSettings() {
         form.reset()
       }
     >
-      <label key={atlas.swaps}>
+      <NumberField
+        key={atlas.swaps}
+        id="hexagons"
+        name="hexagons"
+        inputmode="numeric"
+        range={world.total_range}
+        value={atlas.world.total}
+        on.input={note_readable(value)}
+        on.change={atlas.set_total(value)}
+        on.blur={form.submit()}
+      >
         "Hexagons in all"
-        <input
-          id="hexagons"
-          name="hexagons"
-          inputmode="numeric"
-          autocomplete="off"
-          value={atlas.world.total}
-          on.change={atlas.set_total(value)}
-          on.blur={form.submit()}
-        />
-      </label>
+      </NumberField>
       <input
         type="range"
         aria-label="More or fewer hexagons"

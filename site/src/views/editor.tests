@@ -177,6 +177,8 @@ test "the sentence can be seen, moves nothing, and goes once it no longer applie
   tab.type("More or fewer hexagons", "300")
   expect tab.count(css(".field-error")) == 0
   expect tab.value("Population") == "756000" and tab.value("Hexagons in all") == "300"
+  for field in ["Population", "Hexagons in all"] { tab.press_in(field, "tab") }
+  expect tab.count(css(".field-error")) == 0
 }
 
 test "an entry that's left half done goes to the province that it was typed for" {
