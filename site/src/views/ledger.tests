@@ -1,4 +1,4 @@
-import test_tabs { BrowserTab, css }
+import test_tabs { BoundingBox, BrowserTab, css }
 import /site/src/helpers {
   add_far_eastern_marches, column, crowded_world, enter, hexagons_of, is_within, open_page,
   open_page_with, points_in, summary,
@@ -141,4 +141,38 @@ test "nor do the longest names and numbers, in a window of any width" {
     tab.resize(width, 800)
     expect_differences_in_view(tab, F64(width))
   }
+}
+
+// The part of the table that its heading doesn't cover.
+fn row_window(tab: BrowserTab) -> BoundingBox {
+  ledger = tab.bounding_box(css(".ledger"))
+  heading = tab.bounding_box(css(".ledger thead th:first-child"))
+  top = heading.y + heading.height
+  BoundingBox { ..ledger, y: top, height: ledger.y + ledger.height - top }
+}
+
+// How far the selected row is from the nearer end of that. It's negative if any of it is hidden.
+fn clearance(tab: BrowserTab) -> F64 {
+  (row, shown) = (tab.bounding_box(css(".ledger tr:has([aria-current])")), row_window(tab))
+  min(row.y - shown.y, shown.y + shown.height - row.y - row.height)
+}
+
+fn is_row_in_sight(tab: BrowserTab) -> Bool { clearance(tab) >= 0.0 }
+
+fn click_province(tab: BrowserTab, id: Int) {
+  tab.click(css(".column:nth-child(1 of [data-province='{id}']) .top"))
+}
+
+test "a new province's row is in sight, and so is that of one that's picked on the map" {
+  set_time_limit(120s)
+  tab = open_page()
+  tab.resize(1400, 900)
+  for _ in 0..13 {
+    tab.click("Add a province")
+    expect is_row_in_sight(tab) and tab.is_focused("Name")
+  }
+
+  tab.click("Traded")
+  click_province(tab, 1)
+  expect tab.value("Name") == "Crownhold" and is_row_in_sight(tab) and tab.is_focused("The map")
 }
