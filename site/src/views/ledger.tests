@@ -1,9 +1,11 @@
-import test_tabs { BoundingBox, BrowserTab, css }
+import test_tabs { BoundingBox, BrowserTab, css, wait }
 import /site/src/helpers {
   add_far_eastern_marches, column, crowded_world, enter, hexagons_of, is_within, open_page,
   open_page_with, points_in, summary,
 }
 import /site/src/rules/point { Point }
+import /site/src/rules/samples { ember_coast }
+import /site/src/rules/world { World }
 
 with test_tabs
 
@@ -175,4 +177,72 @@ test "a new province's row is in sight, and so is that of one that's picked on t
   tab.click("Traded")
   click_province(tab, 1)
   expect tab.value("Name") == "Crownhold" and is_row_in_sight(tab) and tab.is_focused("The map")
+}
+
+// The sample, with ten more rows than it has painted provinces.
+fn long_table() -> World {
+  var world = ember_coast()
+  for _ in 0..10 { _ = world.add_province("Marsh") }
+  world.total = 100
+  world
+}
+
+fn first_row_y(tab: BrowserTab) -> F64 { tab.bounding_box(css(".ledger tbody tr:first-child")).y }
+
+test "in any order, picking a province scrolls just enough to show its row" {
+  set_time_limit(120s)
+  tab = open_page_with(long_table())
+  tab.resize(1400, 900)
+  tab.click("Traded")
+  for heading in each("", "Province", "People", "Has Has").words() { tab.click(heading) }
+  for id in [11, 1, 8, 2, 4, 7] {
+    y = first_row_y(tab)
+    click_province(tab, id)
+    expect is_row_in_sight(tab) and (first_row_y(tab) == y or clearance(tab) < 1.5)
+  }
+}
+
+test "the rows can be scrolled away, and stay there until a province is picked or stands in" {
+  set_time_limit(120s)
+  tab = open_page_with(long_table())
+  tab.resize(1400, 900)
+  tab.click("Traded")
+  for way in ["the same again", "keyboard", "removal"] {
+    tab.scroll_by(css(".ledger"), 0.0, 900.0)
+    enter(tab, "Name", way)
+    wait(1s)
+    expect not is_row_in_sight(tab)
+    match way {
+      "the same again" => click_province(tab, 1)
+      "keyboard" => for key in ["left", "enter"] { tab.press_in("The map", key) }
+      else => tab.click("Remove removal")
+    }
+
+    expect is_row_in_sight(tab)
+  }
+}
+
+test "a new row stays in sight as the melting map changes the order" {
+  set_time_limit(120s)
+  tab = open_page_with(long_table())
+  tab.resize(1400, 900)
+  tab.click("Traded")
+  tab.click("Has")
+  tab.set_reduced_motion(false)
+  tab.set_frame_rate(10)
+  tab.click("Add a province")
+  expect is_row_in_sight(tab)
+  wait(3s)
+  expect tab.value("Melt or cool") == "0" and is_row_in_sight(tab)
+}
+
+test "nothing but the rows scrolls, even if the table is out of the window" {
+  set_time_limit(120s)
+  (tab, window) = (open_page_with(long_table()), each((1400, 380), (360, 740)))
+  tab.resize(window.0, window.1)
+  tab.click("Traded")
+  places = tab.bounding_boxes(css(".map, .ledger"))
+  click_province(tab, 11)
+  expect tab.value("Name") == "Elderwood" and is_row_in_sight(tab)
+  expect tab.bounding_boxes(css(".map, .ledger")) == places
 }
