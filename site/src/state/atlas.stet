@@ -49,7 +49,13 @@ var chosen_id: ProvinceId = 1
 // If the chosen province has gone, the first one stands in for it.
 pub live selected: Province? = @world.province(@chosen_id) else @world.provinces.first()
 
-pub fn select(id: ProvinceId) { @chosen_id = id }
+// How often a province has been picked, even if it was selected already.
+pub var picks = 0
+
+pub fn select(id: ProvinceId) {
+  @chosen_id = id
+  @picks += 1
+}
 
 // What the browser has, if that isn't a world that this page can read.
 pub fn unreadable_text() -> Text? {

@@ -1,5 +1,8 @@
 .ledger { flex: 1 1 auto; min-height: 9rem; overflow: auto; font-variant-numeric: tabular-nums }
 
+/* The rows scroll by whole pixels, which could otherwise leave a sliver of the last one hidden. */
+.ledger :global(table) { margin-bottom: 1px }
+
 .ledger :global(th), .ledger :global(td) { height: auto; padding: 0.33rem 0.3rem }
 .ledger :global(th button) { gap: 0; margin: 0; padding-inline: 0 }
 

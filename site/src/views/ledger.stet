@@ -1,4 +1,6 @@
 // The table of provinces, and what it adds up to.
+import browser
+import page
 import extra/data_table
 import /site/src/drawing/words { name_of, rounded, signed }
 import /site/src/rules/borders { Comparison }
@@ -17,6 +19,26 @@ pub view Ledger() {
     data_table.column("difference", "Off by"),
   ]
   live table = data_table.table(player.standings, row => "{row.province.id}", @columns)
+  live selected_id = atlas.selected?.id
+  live selected_place = @table.page.find_where(row => row.record.province.id == @selected_id)
+
+  var is_opening = true
+
+  task show_selection {
+    restart on atlas.picks, @selected_id
+
+    // Nothing has been picked when the page opens.
+    if replace(edit @is_opening, false) { return }
+
+    // If the map is cooling or melting, that may yet change the rows' order.
+    loop {
+      await next_draw()
+      scroll_to_selected_row()
+      place = @selected_place
+      await until @selected_place != place or not player.is_playing
+      if @selected_place == place { return }
+    }
+  }
 
   <data_table.Table
     table={@table}
@@ -27,6 +49,22 @@ pub view Ledger() {
   >
     view cell(row, field) { <Cell row={row} field={field}/> }
   </data_table.Table>
+}
+
+// Window.scroll_into_view would scroll the panel and the page too.
+fn scroll_to_selected_row() {
+  row = page.rect(".ledger tr:has([aria-current])") else return
+  ledger = document.element("div.ledger")
+  frame = ledger.get_bounding_client_rect()
+
+  // The heading stays put, and covers the rows that pass under it.
+  heading = document.element(".ledger thead th").get_bounding_client_rect()
+  (above, below) = (heading.bottom - row.y, row.y + row.height - frame.bottom)
+  if above > 0.0 {
+    ledger.scroll_by(top: -above.ceil())
+  } else if below > 0.0 {
+    ledger.scroll_by(top: below.ceil())
+  }
 }
 
 view Cell(row: Standing, field: Str) {
