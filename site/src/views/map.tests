@@ -2,11 +2,12 @@ import test_tabs { BrowserTab, css }
 import /site/src/drawing/lettering { name_width, usual_size }
 import /site/src/helpers {
   Corner, add_far_eastern_marches, crowded_world, enter, hexagons_of, is_within, open_page,
-  open_page_with,
+  open_page_with, pick, points_in,
 }
 import /site/src/rules/board { Trade }
 import /site/src/rules/cooling { cool }
 import /site/src/rules/painting { Painting }
+import /site/src/rules/point { Point }
 import /site/src/rules/world { Province, World }
 
 with test_tabs
@@ -103,4 +104,63 @@ test "every column is in the picture, whoever has traded and whichever way it's 
     expect_columns_in_view(tab)
     tab.click("Turn the map")
   }
+}
+
+fn place_in(tab: BrowserTab, selector: Str, x: Str, y: Str) -> Point {
+  points_in([x, y].map(name => tab.attribute(css(selector), name) else "").join(" "))[0]
+}
+
+// Asks the browser whether that's what is drawn at a place.
+fn is_drawn_at(tab: BrowserTab, selector: Str, place: Point) -> Bool {
+  tab.point_at(css(".map"), place.x, place.y)
+  tab.count(css("{selector}:hover")) == 1
+}
+
+// Each label is on its own province, or else has a line to the top of one of its hexagons.
+fn expect_labels_tied(tab: BrowserTab) {
+  for id in 1..=tab.count(css(".label")) {
+    (own, line) = (".column[data-province='{id}']", ".leader[data-province='{id}'] line")
+    middle = place_in(tab, ".label:nth-child({id} of .label)", "x", "y")
+    is_at_home = is_drawn_at(tab, own, middle)
+    expect tab.count(css(line)) == if is_at_home { 0 } else { 1 }
+    if is_at_home { continue }
+    expect place_in(tab, line, "x1", "y1") == middle
+    expect is_drawn_at(tab, "{own} .top", place_in(tab, line, "x2", "y2"))
+  }
+}
+
+fn open_with_huge_capital() -> BrowserTab {
+  tab = open_page()
+  tab.resize(1400, 900)
+  enter(tab, "Population", "500000000")
+  tab.click("Traded")
+  tab
+}
+
+test "a label that's crowded off its province points to it, on the page and in the picture" {
+  set_time_limit(120s)
+  tab = open_with_huge_capital()
+  for id in 1..=11 {
+    expect hexagons_of(tab, id) == if id == 1 { 595 } else { 1 }
+  }
+
+  expect tab.count(css(".label")) == 11
+  expect_labels_tied(tab)
+
+  pick(tab, "Download the hexagons as SVG")
+  lines = tab.downloads()[0].text().split_text("<line ").list()[1..].map(it => Text(it))
+  expect lines.size == tab.count(css(".leader"))
+  for i, line in lines {
+    for name in ["x1", "y1", "x2", "y2"] {
+      drawn = tab.attribute(css(".leader:nth-child({i + 1} of .leader) line"), name) else ""
+      expect line.cut('>').0.contains("{name}=\"{drawn}\"")
+    }
+  }
+}
+
+test "the sample's labels need no lines" {
+  tab = open_page()
+  tab.click("Traded")
+  pick(tab, "Download the hexagons as SVG")
+  expect tab.count(css(".leader")) == 0 and not tab.downloads()[0].text().contains("<line ")
 }
