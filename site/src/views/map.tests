@@ -164,3 +164,28 @@ test "the sample's labels need no lines" {
   pick(tab, "Download the hexagons as SVG")
   expect tab.count(css(".leader")) == 0 and not tab.downloads()[0].text().contains("<line ")
 }
+
+test "every label is on its province or points to it, from the cracking on, and not before" {
+  set_time_limit(120s)
+  (tab, position) = (open_with_huge_capital(), each(100, 200, 250, 350))
+  tab.type("Melt or cool", "{position}")
+  if position < 200 { expect tab.count(css(".leader")) == 0 } else { expect_labels_tied(tab) }
+}
+
+test "so is every label on the raised map, whichever way it's turned" {
+  set_time_limit(120s)
+  tab = open_page()
+  enter(tab, "Hexagons in all", "200")
+  tab.click("Raised")
+  for _ in 0..each(0, 3, 6, 9) { tab.click("Turn the map") }
+  expect_labels_tied(tab)
+}
+
+test "and every label of a crowd in a corner, at either size" {
+  set_time_limit(120s)
+  (corner, width) = each((Corner.top_left, 1400), (Corner.bottom_right, 560))
+  tab = open_page_with(crowded_world(corner))
+  tab.resize(width, 900)
+  tab.click("Traded")
+  expect_labels_tied(tab)
+}
