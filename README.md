@@ -24,6 +24,7 @@ From the keyboard, Tab to the map. The arrows move a cursor, and go further with
 3. The targets add up to the chosen total, and are in proportion to people.
 4. A province that's above or below its target shows the exact difference, in the table and on the map.
 5. A change to the painting, the people or the total either keeps all your own trades, on the very same board, or drops them all and tells you.
+6. Once the map has cracked, every label stands on its own province or points to it.
 
 The brief leaves some cases open, and they're settled like this.
 
@@ -38,6 +39,7 @@ The brief leaves some cases open, and they're settled like this.
 - **Your own trades stay** through a change to the painting, the people or the total, if the provinces' own trading ends on the very same board. Otherwise they're all dropped, the page says so, and one Undo brings back the world and the trades. A map that can't cool counts as changed.
 - **If you leave as they're dropped,** or within two seconds, you're told when you come back, and Undo still brings them back. That lasts through a reload or a close, until the world's next change.
 - **Differences come before names.** A label moves in from the map's edge, or up or down out of a crowd, and shows at most 24 letters of a name. The table cuts short a long name or figure, and on a phone a very long population. Its rows may scroll up and down, but not sideways in a window that's 320 or more wide.
+- **A label gets a thin line** if its middle isn't on its own province, from the moment that the cracking is complete, and in the downloaded SVG too. On the raised map that goes by what's seen there, so its own wall counts, and a top that's behind another's column doesn't. The line ends on a near top, in view and clear of the labels if it can. If taller columns hide the whole province, it ends where the nearest top would be.
 - **When a province is added or selected,** the table's rows scroll just enough to show its row, and nothing else scrolls. If the map is cooling or melting then, and that changes the row's place in the order, they follow it until the map stops.
 - **An entry that's out of range, empty or no number** changes nothing. It stays in its field, above a sentence that gives the range, until it's corrected or another province or world takes its place.
 - **A valid entry is saved** when its field is left, when the map is pressed, and when the page is hidden or closed.

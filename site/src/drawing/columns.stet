@@ -36,13 +36,17 @@ pub fn pillars_on(board: Board, heights: [F64]) -> List<Pillar> {
   pillars
 }
 
+pub fn top_corners(camera: Camera, width: F64) -> List<Point> {
+  corners.map(corner => camera.direction(corner * width))
+}
+
 pub data Wall { key side: Side, path: Text, color: Color }
 
 // `walls` has only those that face the viewer.
 pub data Prism { color: Color, top: Text, sides: List<Text>, walls: List<Wall> }
 
 pub fn Prism.new(camera: Camera, width: F64, height: F64, color: Color) -> Prism {
-  points = corners.map(corner => camera.direction(corner * width))
+  points = top_corners(camera, width)
   drop = Point { y: height * camera.zoom }
   var sides = List<Text>(), walls = List<Wall>()
   for side in 0..6 {

@@ -3,16 +3,19 @@ import markup
 import /site/src/rules/point { map_height, map_width }
 import ./crust { Hexagon }
 import ./labels { Label }
+import ./leaders { Leader }
 import ./lettering { usual_size }
+import ./outline { line_through }
 import ./words { signed }
 
-pub fn picture(hexagons: [Hexagon], labels: [Label]) -> Html {
+pub fn picture(hexagons: [Hexagon], labels: [Label], leaders: [Leader]) -> Html {
   """
     <svg xmlns="http://www.w3.org/2000/svg" viewBox="0 0 {map_width} {map_height}">
       <rect width="100%" height="100%" fill="#122631"/>
       <g stroke="#1a1412" stroke-width="0.6" stroke-linejoin="round" stroke-linecap="round">
         {hexagons.map(hexagon => column(hexagon))}
       </g>
+      {leaders.map(leader => leader_line(leader))}
       <g font-family="Georgia, serif" font-size="{usual_size}" font-weight="600" text-anchor="middle"
         fill="#fff8ec" stroke="#1a1412" stroke-width="3.2" stroke-linejoin="round" paint-order="stroke">
         {labels.map(label => caption(label))}
@@ -28,6 +31,17 @@ fn column(hexagon: Hexagon) -> Html {
     <g transform="translate({hexagon.at.x} {hexagon.at.y})">
       {walls}<path class="top" fill="{hexagon.color}" d="{hexagon.top}"/>
       <path fill="none" stroke-width="2.4" d="{hexagon.rim}"/>
+    </g>
+    """
+}
+
+fn leader_line(leader: Leader) -> Html {
+  (from, to) = (leader.from, leader.to)
+  """
+    <g fill="#fff8ec" stroke="#1a1412">
+      <path stroke-width="3" d="{line_through([from, to])}"/>
+      <circle cx="{to.x}" cy="{to.y}" r="2.6"/>
+      <line x1="{from.x}" y1="{from.y}" x2="{to.x}" y2="{to.y}" stroke="#fff8ec" stroke-width="1.2"/>
     </g>
     """
 }

@@ -14,7 +14,7 @@ test "whatever a province is called, the picture is XML and the name isn't blank
     var world = World()
     _ = world.add_province(name)
     label = Label(1, name_of(world.provinces[0]), 1, Point {}, usual_size)
-    expect picture([], [label]).text().chars.list().all(letter => is_xml(letter))
+    expect picture([], [label], []).text().chars.list().all(letter => is_xml(letter))
     expect not unicode.trim(label.name).is_empty()
   }
 }

@@ -49,9 +49,9 @@ pub fn save_world() {
 }
 
 pub fn save_picture() {
-  Files.download(
-    File([picture(scene.hexagons, scene.labels_in(usual_size)).text()], "hexagons.svg")
-  )
+  labels = scene.labels_in(usual_size)
+  drawn = picture(scene.hexagons, labels, scene.leaders_of(labels, usual_size))
+  Files.download(File([drawn.text()], "hexagons.svg"))
 }
 
 pub action open_world(file: File) {

@@ -2,9 +2,10 @@
 // change from frame to frame.
 import colors { Color }
 import /site/src/drawing/camera { Camera }
-import /site/src/drawing/columns { column_heights, pillars_on }
+import /site/src/drawing/columns { column_heights, pillars_on, top_corners }
 import /site/src/drawing/crust { Hexagon }
 import /site/src/drawing/labels { Label, spread_out }
+import /site/src/drawing/leaders { Layout, Leader }
 import /site/src/drawing/lettering { FontSize, large_size, usual_size }
 import /site/src/drawing/melt { graticule, graticule_path, land_paths, stretch_outlines }
 import /site/src/drawing/outline { polygon, trace_outlines }
@@ -98,6 +99,16 @@ pub live labels = labels_in(@label_size)
 pub fn labels_in(size: FontSize) -> List<Label> {
   wanted = player.standings.filter_map(standing => label_for(standing, size))
   spread_out(wanted.sorted_by(label => label.y), size).sorted_by(label => label.owner)
+}
+
+pub live leaders = leaders_of(@labels, @label_size)
+
+pub fn leaders_of(placed: [Label], size: FontSize) -> List<Leader> {
+  cooling = player.cooling else return []
+  if player.progress.cracking() < 1.0 { return [] }
+  top = top_corners(@camera, cooling.cracked.grid.spacing())
+  layout = Layout { hexagons: @hexagons, top, labels: placed, size }
+  placed.filter_map(label => layout.leader_for(label))
 }
 
 fn label_for(standing: Standing, size: FontSize) -> Label? {

@@ -14,6 +14,10 @@
   paint-order: stroke;
 }
 
+.leader { fill: #fff8ec; stroke: #1a1412 }
+.leader path { stroke-width: 3 }
+.leader line { stroke: #fff8ec; stroke-width: 1.2 }
+
 .graticule { fill: none; stroke: #9fd3e6; stroke-opacity: 0.09; stroke-width: 0.8 }
 
 .halo { fill: none; stroke-linejoin: round }
@@ -42,7 +46,7 @@
 .map:focus { outline: none }
 .map:focus-visible { outline: 2px solid var(--primary); outline-offset: -2px }
 
-.label, .wet, .brush, .rim, .cursor { pointer-events: none }
+.label, .leader, .wet, .brush, .rim, .cursor { pointer-events: none }
 
 .outline { stroke: #fffdf5 }
 

@@ -38,6 +38,7 @@ pub view MapView() {
     </g>
     <Hexagons/>
     <Brush/>
+    <Leaders/>
     <Labels/>
     if cursor.is_shown { <path class="cursor" d={cursor.outline}/> }
   </svg>
@@ -99,6 +100,17 @@ view Brush() {
   }
   if hand.brush_place is some(place) {
     <circle class="brush" cx={place.x} cy={place.y} r={hand.brush_radius}/>
+  }
+}
+
+// The path is a dark edge, so that the line shows on any color.
+view Leaders() {
+  for leader in scene.leaders {
+    <g class="leader" data-province={leader.owner}>
+      <path d={line_through([leader.from, leader.to])}/>
+      <circle cx={leader.to.x} cy={leader.to.y} r="2.6"/>
+      <line x1={leader.from.x} y1={leader.from.y} x2={leader.to.x} y2={leader.to.y}/>
+    </g>
   }
 }
 

@@ -116,13 +116,23 @@ fn is_drawn_at(tab: BrowserTab, selector: Str, place: Point) -> Bool {
   tab.count(css("{selector}:hover")) == 1
 }
 
+// The browser gives all of the line between two hexagons to the later one. So a middle that's on
+// that line is judged from either side of it.
+const edge_steps = [
+  Point {},
+  Point { x: 1.0 },
+  Point { x: -1.0 },
+  Point { y: 1.0 },
+  Point { y: -1.0 },
+]
+
 // Each label is on its own province, or else has a line to the top of one of its hexagons.
 fn expect_labels_tied(tab: BrowserTab) {
   for id in 1..=tab.count(css(".label")) {
     (own, line) = (".column[data-province='{id}']", ".leader[data-province='{id}'] line")
     middle = place_in(tab, ".label:nth-child({id} of .label)", "x", "y")
-    is_at_home = is_drawn_at(tab, own, middle)
-    expect tab.count(css(line)) == if is_at_home { 0 } else { 1 }
+    is_at_home = tab.count(css(line)) == 0
+    expect edge_steps.any(step => is_drawn_at(tab, own, middle + step) == is_at_home)
     if is_at_home { continue }
     expect place_in(tab, line, "x1", "y1") == middle
     expect is_drawn_at(tab, "{own} .top", place_in(tab, line, "x2", "y2"))
