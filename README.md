@@ -47,29 +47,33 @@ The brief leaves some cases open, and they're settled like this.
 
 ## What's proved
 
-These hold for every input, whenever the code returns. No claim says what the page draws. The files are in site/src/rules, but for labels.stet, which is in site/src/drawing.
+These hold for every input, whenever the code returns. No claim says what the page draws. The files are in site/src/rules, but for labels.stet and leaders.stet, which are in site/src/drawing.
 
 - **One owner, one piece** (board.stet). A board has one owner for each cell, and every province on it is in one piece. No other code can make or change a board. A trade keeps this by checking, on every call, that the giver is still whole, and that check is proved to be exact (pieces.stet).
 - **Trades** (board.stet). A trade is refused just when the cell is on the map's rim, is the taker's already, doesn't touch the taker, is the giver's last, or holds the giver together. The reason that's given is the first of those that applies. A refusal changes nothing, and a trade changes only that cell.
 - **Your own trades, or a file's** (board.stet, replay.stet). They're taken in order. Each is made if the rules allow it then, and is passed over if not. They can't wipe out a province, or bring in another.
+- **Keeping your trades** (keeping.stet). Given the board that they were made on, they all stay if the changed world settles on that very board, and all go if it settles on another or can't cool. Nothing else in the world changes. Telling you, and Undo, are only tested.
 - **The cooling** (cooling.stet). Every painted province is on the cracked board and on the settled one, and no other is. The rules allow each listed trade in its turn, and those trades turn the one board into the other. At the end, the rules allow no trade from the sea or a province that has too many, to the sea or a province that has too few. A province that's due none counts as due one. This doesn't say that the targets are met, or that any neighbor is kept.
 - **The replay** (cooling.stet). After any number of those trades, the owners are the ones that the rules would give, with the same provinces, each in one piece.
 - **Targets** (apportion.stet, world.stet, ledger.stet). Each is the exact share rounded up or down. The largest remainders are rounded up, and a tie goes to the lower id. A place with more people never gets a smaller target. The people who are counted are those of the painted provinces, and no other province has a target. If anyone lives on the map, the targets in the table's rows add up to the total.
 - **Editing a province** (world.stet). Changing one changes no other, and none of the painting. Removing one takes just its own row and its own land.
 - **Differences** (ledger.stet). Given the owners of the cells, each province's count is the number that it owns, and its difference is that count less its target.
 - **Labels** (labels.stet). Given the room that each takes, they're all placed inside the map, and none overlaps another. Placing them drops none and changes no name or difference, and if they all fit where they are, they stay there.
+- **A label's line** (leaders.stet). A label has one just when what's found under its middle isn't its own province. It runs from that middle to a spot that's worked out from one of that province's hexagons. Finding what's under a label, and that the spot is on the hexagon's top, are only tested.
 
 ## What's checked as it runs
 
 - A world that's read from a file or from the browser's storage is refused if a number is out of range, an id is used twice, or some land has no province or is on the rim. A file is also refused if it has no painting.
-- A typed number that's out of range is refused.
+- An entry in a number's field is refused unless it's a number in range.
 
 ## What's only tested
 
 - That a cooling ends, and doesn't panic.
 - That the provinces reach their targets and keep their neighbors. This is a search, which isn't promised to succeed. On the tests' stripes, rings, specks and a city that's walled into a corner, it meets every target but those of zero. Of 16,000 random doodles with 50 to 150 hexagons, 5 left a province walled in and short. It often loses a few borders when hexagons are few.
 - That cells which the proofs call neighbors are the ones that are drawn side by side, and that those which they call the rim are at the map's edge.
-- That the page gives the proved rules the right world, board and trades, and drops your trades when it should.
+- That the page gives the proved rules the right world, board and trades, at each kind of change. That it tells you of dropped trades, even if you leave just then, and that Undo brings them back.
+- That labels' lines agree with what's drawn. They're compared with a slow model that paints each path, and with what Chromium finds under each label and each line's end.
+- That the selected row comes into sight, and that nothing else scrolls.
 - That differences can be seen. Page tests measure the labels and the table in Chromium, with the longest names and numbers. The table is tried in windows from 320 to 1,400 wide. They also check that a name takes the room that its label was given. How near its province a moved label stays is only tested on small examples.
 - That work isn't lost: what's being typed, a stroke that another pointer interrupts, another tab's changes, and a world that's replaced, unreadable or unsaved. A browser that's killed can still lose its last minute of saves.
 - That painting, filling and the keyboard's cursor reach the right cells, and that the raised columns are all in the picture.
