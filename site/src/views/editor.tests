@@ -1,6 +1,8 @@
 import json
 import test_tabs { BrowserTab, css, open_tab }
-import /site/src/helpers { column, enter, hexagons_of, is_within, open_page, pick, summary }
+import /site/src/helpers {
+  column, drag_on_map, enter, hexagons_of, is_within, open_page, pick, summary,
+}
 import /site/src/rules/world { World }
 
 with test_tabs
@@ -186,6 +188,26 @@ test "an entry that's left half done goes to the province that it was typed for"
   tab.type("Population", "5")
   tab.click("Barleyvale")
   expect column(tab, 2)[..2] == ["5", "756,000"] and tab.value("Population") == "756000"
+}
+
+test "no remark moves the table, in a window of any width" {
+  set_time_limit(120s)
+  tab = open_page()
+  enter(tab, "Population", "5")
+  tab.click("Reedmere")
+  drag_on_map(tab, (880.0, 70.0), (880.0, 70.0))
+  tab.click("Add a province")
+  for width in [1400, 990, 580, 570, 320] {
+    tab.resize(width, 900)
+    var remarks = Set<Text>(), heights = List<F64>()
+    for name in ["Crownhold", "Barleyvale", "Reedmere", "Province 12"] {
+      tab.click(name)
+      remarks.add(tab.texts(css(".remark"))[0])
+      heights.push(tab.bounding_box(css(".editor")).height)
+    }
+
+    expect remarks.size == 4 and heights.min() == heights.max()
+  }
 }
 
 test "a population that's being typed is kept when a finger picks another province" {
