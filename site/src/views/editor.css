@@ -43,10 +43,7 @@
 .total label { grid-template-columns: 100%; white-space: nowrap }
 .total input[type="range"] { margin-bottom: 0.4rem }
 
-.remark { margin: 0; font-size: 0.92rem; color: var(--muted-foreground) }
+/* Some remarks take two lines, which mustn't move the table either. */
+.remark { min-height: 2lh; margin: 0; font-size: 0.92rem; color: var(--muted-foreground) }
 
 .add { flex: none }
-
-@media (width < 36rem) {
-  .remark { min-height: 2lh }
-}
