@@ -20,11 +20,25 @@ From the keyboard, Tab to the map. The arrows move a cursor, and go further with
 ## The rules
 
 1. Every hexagon has one owner.
-2. A province's hexagons are in one piece, and a trade that would break it apart is refused.
-3. The targets add up to the chosen total, and are in proportion to people.
+2. Each piece of a province that stays is one patch of hexagons, and two pieces of one province never touch. No trade, whether the provinces', yours or a file's, breaks a piece, wipes one out or joins two.
+3. The targets add up to the chosen total, and are in proportion to people. The dues of a province's pieces add up to its target.
 4. A province that's above or below its target shows the exact difference, in the table and on the map.
 5. A change to the painting, the people or the total either keeps all your own trades, on the very same board, or drops them all and tells you.
-6. Once the map has cracked, every label stands on its own province or points to it.
+6. Once the map has cracked, every province's name stands on its first piece or points to it.
+7. A world in which no province keeps several pieces cools to the same hexagons as it did before pieces were kept.
+
+### Islands and exclaves
+
+- **A piece** is a connected patch of one province's paint. Pieces rank by painted area, largest first, and a tie goes to the one whose paint comes first, in rows from the top left.
+- **A piece stays** if its exact share of its province's target, by area, is at least one hexagon, and it ranks in the first eight. If fewer than two qualify, the province gathers on its roomiest piece. The others go to whoever is beside them, or sink, and the summary lists them at every stage.
+- **The whole target is shared** among the pieces that stay, by area. The largest remainders are rounded up, and a tie goes to the higher rank.
+- **Each piece trades toward its due,** and tries to keep its own neighbors. If one is walled in, the others make up what they can. The table, the differences and the list of borders go by province.
+- **A hexagon that you hand over** joins the taker's piece that it touches, and is refused if it touches two.
+- **Each piece after the first** shows the name in smaller letters, if that fits with its middle on the piece, inside the map and clear of the other labels.
+- **A key** says what a hexagon stands for, from Cracked on, and at Raised what the tallest column does. It's clear of the labels, and is in the downloaded SVG too.
+- **Trades that were saved before pieces were kept** are all dropped if some province now keeps several, and the page says so once.
+
+### Other cases
 
 The brief leaves some cases open, and they're settled like this.
 
@@ -33,7 +47,6 @@ The brief leaves some cases open, and they're settled like this.
 - **A tie for a spare hexagon** goes to the province with the lower id. That's the one that was added first, unless an id has been used again.
 - **The sea trades too,** which is how an island grows or shrinks.
 - **A fill stops at the map's edge,** so a line from edge to edge divides the sea.
-- **A province that's painted in pieces** gathers on its roomiest piece. The others go to whoever is beside them, or sink.
 - **An unpainted province** has no target, and its people aren't counted. A map that nobody lives on doesn't cool.
 - **Size comes before neighbors.** A border is given up if the provinces find no other way to their targets. The page lists each pair that was parted, or that newly met.
 - **Your own trades stay** through a change to the painting, the people or the total, if the provinces' own trading ends on the very same board. Otherwise they're all dropped, the page says so, and one Undo brings back the world and the trades. A map that can't cool counts as changed.
