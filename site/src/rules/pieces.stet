@@ -7,6 +7,31 @@ pub const max_provinces = 24
 pub type Owner = Int where 0 <= it <= max_provinces
 pub const sea: Owner = 0
 
+// The most pieces that one province keeps.
+pub const max_pieces = 8
+pub const piece_count = max_provinces * max_pieces + 1
+
+// One of a province's pieces, or else the sea. A first piece has its province's id, the second
+// pieces come after all of those, and so on.
+pub type Piece = Int where 0 <= it < piece_count
+
+pub fn piece_of(province: Owner, rank: Int) -> Piece {
+  require province != sea and 0 <= rank < max_pieces
+  claim province_of(result) == province and rank_of(result) == rank
+
+  Piece(province + max_provinces * rank)
+}
+
+pub fn province_of(piece: Piece) -> Owner {
+  if piece == sea { sea } else { Owner((piece - 1) % max_provinces + 1) }
+}
+
+// A first piece's rank is 0.
+pub fn rank_of(piece: Piece) -> Int { (piece - 1) / max_provinces }
+
+// Each cell's province.
+pub fn owners_of(pieces: [Piece]) -> List<Owner> { pieces.map(piece => province_of(piece)) }
+
 pub spec fn owns(owners: [Owner], province: Owner, cell: Int) -> Bool {
   0 <= cell < owners.size and owners[cell] == province
 }

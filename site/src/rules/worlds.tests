@@ -1,0 +1,93 @@
+// Worlds whose provinces are painted in pieces, for tests to share.
+import ./division { Division }
+import ./ledger { targets_for }
+import ./painting { Painting }
+import ./pieces { Owner }
+import ./point { Point }
+import ./samples { ember_coast }
+import ./world { People, Province, Total, World }
+
+pub const gull_isle = 8
+
+pub fn division_of(world: World) -> Division {
+  Division(world.painting, targets_for(world.census(), world.total))
+}
+
+pub fn blank_sea(provinces: [(Text, People)], total: Total) -> World {
+  var world = World()
+  for (name, people) in provinces {
+    id = world.add_province(name) else panic("there are too many provinces")
+    set_people(edit world, id, people)
+  }
+
+  world.total = total
+  world
+}
+
+pub fn set_people(edit world: World, id: Owner, people: People) {
+  world.update_province(Province { ..world.provinces[id - 1], people })
+}
+
+pub fn paint_disc(edit world: World, id: Owner, radius: Int, x: Int, y: Int) {
+  var painting = copy world.painting
+  center = Point { x: F64(x), y: F64(y) }
+  painting.stroke(center, center, F64(radius), id)
+  world.repaint(painting)
+}
+
+pub fn paint_box(edit world: World, id: Owner, from: (Int, Int), to: (Int, Int)) {
+  painting = Painting.of(point => {
+    is_inside = F64(from.0) <= point.x <= F64(to.0) and F64(from.1) <= point.y <= F64(to.1)
+    if is_inside { id } else { world.painting.owner_at(point) }
+  })
+
+  world.repaint(painting)
+}
+
+// The sample, and a speck of Gull Isle that's too small to stay.
+pub fn speck_world() -> World {
+  var world = ember_coast()
+  paint_disc(edit world, gull_isle, 7, 900, 600)
+  world
+}
+
+// The same, with islands in the northeast and the south.
+pub fn gull_world() -> World {
+  var world = speck_world()
+  paint_disc(edit world, gull_isle, 30, 880, 110)
+  paint_disc(edit world, gull_isle, 20, 300, 590)
+  world
+}
+
+pub fn river_world() -> World {
+  var world = blank_sea([("Empire", 300_000), ("River", 200_000)], 50)
+  paint_box(edit world, 1, (200, 101), (760, 569))
+  paint_box(edit world, 2, (200, 361), (760, 439))
+  world
+}
+
+// Ten equal islands in a row.
+pub fn chain_world() -> World {
+  var world = blank_sea([("Chain", 100_000)], 100)
+  for i in 0..10 { paint_disc(edit world, 1, 25, 75 + 90 * i, 330) }
+  world
+}
+
+// West has an exclave in the middle of East.
+pub fn exclave_world() -> World {
+  var world = blank_sea([("West", 100_000), ("East", 100_000)], 200)
+  paint_box(edit world, 1, (120, 120), (440, 540))
+  paint_box(edit world, 2, (440, 120), (840, 540))
+  paint_disc(edit world, 1, 61, 640, 330)
+  world
+}
+
+// As many provinces, pieces and hexagons as there can be.
+pub fn archipelago_world() -> World {
+  var world = blank_sea(List.filled(24, (Text(""), People(100_000))), 1500)
+  for k in 0..192 {
+    paint_disc(edit world, Owner(k % 24 + 1), 18, 75 + 54 * (k % 16), 44 + 52 * (k / 16))
+  }
+
+  world
+}
