@@ -1,9 +1,11 @@
 import random
+import ./division { Division }
 import ./pieces { max_provinces, sea }
 import ./point { Point, map_middle }
 import ./samples { ember_coast, random_world }
 import ./survey { holdings }
 import ./world { World }
+import ./worlds { gull_world, speck_world }
 
 fn cooled(world: World, total: Total) -> Cooling {
   cool(world.painting, world.census(), total) else panic("nobody lives there")
@@ -108,7 +110,7 @@ test "an awkward map meets its targets, even if nearly everyone lives in one pro
 }
 
 // Up to 24 provinces in dabs and streaks, with very uneven populations.
-fn cool_doodle(seed: Int) -> Cooling {
+fn doodle(seed: Int) -> (Painting, List<Size>, Total) {
   var rng = random.new(seed), painting = Painting.blank()
   count = 2 + rng.below(23)
   if rng.below(3) == 0 { painting.fill(map_middle, 1) }
@@ -126,7 +128,11 @@ fn cool_doodle(seed: Int) -> Cooling {
     Size(if is_painted { 10.0.pow(1.0 + digits * rng.float()).to_int_clamped() } else { 0 })
   })
 
-  total = Total([50, 100, 60, 80, 150][rng.below(5)])
+  (painting, census, Total([50, 100, 60, 80, 150][rng.below(5)]))
+}
+
+fn cool_doodle(seed: Int) -> Cooling {
+  (painting, census, total) = doodle(seed)
   cool(painting, census, total) else panic("nobody lives there")
 }
 
@@ -142,4 +148,34 @@ test "a province that's stuck doesn't keep the others from their targets" {
   cooling = cool_doodle(4240)
   held = holdings(cooling.settled.owners)
   expect held[1..3] == cooling.targets[1..3]
+}
+
+// A number that changes if any hexagon does, on any of the cracked or the settled boards.
+fn fingerprint(coolings: [Cooling]) -> Int {
+  var number = 0
+  for cooling in coolings {
+    for owner in cooling.cracked.owners + cooling.settled.owners {
+      number = (number * 31 + owner + 1) % 1_000_000_007
+    }
+  }
+
+  number
+}
+
+fn gathering_doodles(seeds: Int) -> List<Cooling> {
+  List.filled_by(seeds, seed => seed).filter_map(seed => {
+    (painting, census, total) = doodle(seed)
+    if Division(painting, targets_for(census, total)).keeps_several() { return none }
+    cool(painting, census, total)
+  })
+}
+
+// People's saved trades rely on this. The numbers are from before any pieces were kept.
+test "a world in which no province keeps several pieces cools as it always has" {
+  set_time_limit(120s)
+  expect fingerprint([50, 600, 1500].map(total => cooled(speck_world(), total))) == 846214309
+  expect fingerprint([cooled(gull_world(), 50)]) == 588411965
+  expect fingerprint(List.filled_by(8, seed => cooled(random_world(seed), 50 + 60 * seed)))
+    == 981324495
+  expect fingerprint(gathering_doodles(150)) == 959452497
 }
