@@ -21,8 +21,8 @@ fn settled(world: World) -> Board? { cool(world.painting, world.census(), world.
 // These hand hexagons of The Horns to Crownhold.
 fn trades_in(world: World, count: Int) -> List<Trade> {
   var board = settled(world) else panic("nobody lives there"), trades = List<Trade>()
-  for cell in reverse 0..board.owners.size {
-    if board.owners[cell] != 4 { continue }
+  for cell in reverse 0..board.pieces.size {
+    if board.pieces[cell] != 4 { continue }
     board.trade(cell, 1) catch _ { continue }
     trades.push(Trade { cell, taker: 1 })
     if trades.size == count { return trades }

@@ -27,7 +27,7 @@ pub fn column_heights(provinces: [Province], held: [Size]) -> List<F64> {
 
 pub fn pillars_on(board: Board, heights: [F64]) -> List<Pillar> {
   var pillars = List<Pillar>()
-  for cell, owner in board.owners {
+  for cell, owner in board.owners() {
     if owner != sea {
       pillars.push(Pillar { foot: board.grid.center(cell), height: heights[owner] })
     }

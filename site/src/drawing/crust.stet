@@ -98,7 +98,7 @@ fn grain(cell: Int) -> F64 { F64(cell * cell * 7919 % 101) / 101.0 }
 
 // How hot each cell is from having changed hands.
 fn trade_heats(cooling: Cooling, progress: Progress) -> List<F64> {
-  var heats = List.filled(cooling.cracked.owners.size, 0.0)
+  var heats = List.filled(cooling.cracked.pieces.size, 0.0)
   count = cooling.trades.size
   for index, trade in cooling.trades[..progress.trades_made(count)] {
     heats[trade.cell] = progress.heat_of_trade(index, count)

@@ -59,7 +59,7 @@ test "a label anywhere has a line just if it's off its province, to a top that's
   }
 
   look = Look { provinces: world.provinces, heights, camera, outlined: none }
-  drawn = hexagons(cooling, cooling.settled.owners, look, Progress { position: 4.0 })
+  drawn = hexagons(cooling, cooling.settled.owners(), look, Progress { position: 4.0 })
 
   // Each is somewhere near one of its own hexagons.
   labels = world.provinces.filter_map(province => {

@@ -36,6 +36,8 @@ pub fn explain(refusal: Refusal, giver: Str, taker: Str) -> Text {
   match refusal {
     :would_split => "Refused: that would break {giver} into pieces."
     :last_hexagon => "Refused: that's the last hexagon that {giver} has."
+    :last_of_piece => "Refused: that's the last hexagon of this piece of {giver}."
+    :would_join => "Refused: that would join two pieces of {taker}."
     :not_on_border => "Refused: that hexagon doesn't touch {taker}."
     :owned_already => "That hexagon belongs to {taker} already."
     :off_the_map => "That's off the edge of the map."
@@ -55,5 +57,7 @@ expect Refusal.all.map(refusal => explain(refusal, "Ash", "Oak")) == [
   "That hexagon belongs to Oak already.",
   "Refused: that hexagon doesn't touch Oak.",
   "Refused: that's the last hexagon that Ash has.",
+  "Refused: that's the last hexagon of this piece of Ash.",
   "Refused: that would break Ash into pieces.",
+  "Refused: that would join two pieces of Oak.",
 ]

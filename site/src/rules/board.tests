@@ -40,10 +40,40 @@ test "land rises from the sea as far as the rim" {
   expect board.trade(cell_at(0, -4), 1) fails Refusal.off_the_map
 }
 
+test "a hexagon joins the taker's piece that it touches" {
+  var board = board_of("a b b b b A")
+  board.trade(cell_at(0, 8), 1)
+  board.trade(cell_at(0, 2), 1)
+  expect board == board_of("a a b b A A")
+}
+
+test "each piece keeps its last hexagon, and can't be cut" {
+  var board = board_of("a . A A A/ b b b b")
+  expect board.trade(cell_at(0, 0), 2) fails Refusal.last_of_piece
+  expect board.trade(cell_at(0, 6), 2) fails Refusal.would_split
+  expect board.trade(cell_at(0, 6), 1) fails Refusal.owned_already
+}
+
+test "two pieces of a province can't be joined, which is the last reason to be given" {
+  for (picture, reason) in [
+    ("a . A", Refusal.would_join),
+    ("a b A/ b b", Refusal.would_join),
+    ("a b A", Refusal.last_hexagon),
+    ("a b A B", Refusal.last_of_piece),
+  ] {
+    var board = board_of(picture)
+    expect board.trade(cell_at(0, 2), 1) fails reason
+    expect board == board_of(picture)
+  }
+
+  var neck = board_of(". b/ a b A/. . b")
+  expect neck.trade(cell_at(1, 3), 1) fails Refusal.would_split
+}
+
 // Counts a province's pieces by where its cells are drawn, and not by their numbers.
 fn count_pieces(board: Board, province: Owner) -> Int {
   var pieces = List<List<Int>>()
-  for cell, owner in board.owners {
+  for cell, owner in board.owners() {
     if owner != province { continue }
     var joined: List<Int> = [cell], apart = List<List<Int>>()
     for piece in pieces {
@@ -69,6 +99,17 @@ test "after any trades, each province is drawn as one piece" (trades: List<(u8, 
   }
 }
 
+test "after any trades, a province that had two pieces is drawn as two" (
+  trades: List<(u8, u8, u8)>,
+) {
+  var board = board_of("a a b A A/ a b b c A/C . b c c/ C . . c")
+  for (row, place, taker) in trades {
+    board =
+      board.after([Trade { cell: cell_at(row % 4, 2 * (place % 5) + row % 2), taker: taker % 4 }])
+    expect [1, 2, 3].map(province => count_pieces(board, province)) == [2, 1, 2]
+  }
+}
+
 test "saved trades are made in order, apart from those that the rules refuse" {
   trades = [cell_at(0, 0), 999_999, cell_at(0, 4), cell_at(0, 2), cell_at(0, 0)].map(cell => Trade {
     cell,
@@ -84,7 +125,7 @@ test "saved trades can't split a province, wipe one out or bring in a stranger" 
     Trade { cell: cell_at(0, 2), taker: sea },
     Trade { cell: cell_at(0, 6), taker: 1 },
     Trade { cell: cell_at(0, 0), taker: 3 },
-    Trade { cell: board.owners.size, taker: 1 },
+    Trade { cell: board.pieces.size, taker: 1 },
   ]
 
   expect board.after(trades) == board

@@ -1,45 +1,46 @@
-// Which owners are neighbors, and along how many sides of cells. A coast is a border with the sea.
+// Which pieces are neighbors, and along how many sides of cells. A coast is a border with the sea.
 import ./grid { Grid }
-import ./pieces { Owner, sea }
-import ./survey { owner_count }
+import ./pieces { Piece, max_provinces, sea }
 
-pub type Borders { lengths: List<Int> }
+// The table is only as wide as the ids on its map need, since most maps have few of them.
+pub type Borders { pub readonly width: Int, lengths: List<Int> }
 
-pub fn Borders.of(grid: Grid, owners: [Owner]) -> Borders {
-  var borders = Borders { lengths: List.filled(owner_count * owner_count, 0) }
-  for cell, owner in owners {
+pub fn Borders.of(grid: Grid, pieces: [Piece]) -> Borders {
+  width: Int = max(pieces.max() else sea, max_provinces) + 1
+  var borders = Borders { width, lengths: List.filled(width * width, 0) }
+  for cell, piece in pieces {
     // Three sides are enough, since the other three belong to the cells before this one too.
     for side in 0..3 {
-      if owners.get(grid.neighbor(cell, side)) is some(other) { borders.lengthen(owner, other, 1) }
+      if pieces.get(grid.neighbor(cell, side)) is some(other) { borders.lengthen(piece, other, 1) }
     }
   }
 
   borders
 }
 
-pub fn Borders.length(self, a: Owner, b: Owner) -> Int { @lengths[a * owner_count + b] }
+pub fn Borders.length(self, a: Piece, b: Piece) -> Int { @lengths[a * @width + b] }
 
-pub fn Borders.are_neighbors(self, a: Owner, b: Owner) -> Bool { @length(a, b) > 0 }
+pub fn Borders.are_neighbors(self, a: Piece, b: Piece) -> Bool { @length(a, b) > 0 }
 
-// Follows the trade of a cell, whose six neighbors have the owners in `ring`.
-pub fn Borders.follow_trade(edit self, ring: [Owner], giver: Owner, taker: Owner) {
+// Follows the trade of a cell, whose six neighbors are in the pieces of `ring`.
+pub fn Borders.follow_trade(edit self, ring: [Piece], giver: Piece, taker: Piece) {
   for other in ring {
     @lengthen(giver, other, -1)
     @lengthen(taker, other, 1)
   }
 }
 
-fn Borders.lengthen(edit self, a: Owner, b: Owner, sides: Int) {
+fn Borders.lengthen(edit self, a: Piece, b: Piece, sides: Int) {
   if a == b { return }
-  @lengths[a * owner_count + b] += sides
-  @lengths[b * owner_count + a] += sides
+  @lengths[a * @width + b] += sides
+  @lengths[b * @width + a] += sides
 }
 
-// Each pair of provinces that are neighbors, once.
-pub fn Borders.pairs(self) -> List<(Owner, Owner)> {
-  var found = List<(Owner, Owner)>()
-  for a in sea + 1..owner_count {
-    for b in a + 1..owner_count {
+// Each pair of pieces that are neighbors, once.
+pub fn Borders.pairs(self) -> List<(Piece, Piece)> {
+  var found = List<(Piece, Piece)>()
+  for a in sea + 1..@width {
+    for b in a + 1..@width {
       if @are_neighbors(a, b) { found.push((a, b)) }
     }
   }
@@ -49,9 +50,9 @@ pub fn Borders.pairs(self) -> List<(Owner, Owner)> {
 
 // What became of the painted map's pairs of neighbors, and which pairs are new.
 pub data Comparison {
-  kept: List<(Owner, Owner)>,
-  lost: List<(Owner, Owner)>,
-  gained: List<(Owner, Owner)>,
+  kept: List<(Piece, Piece)>,
+  lost: List<(Piece, Piece)>,
+  gained: List<(Piece, Piece)>,
 }
 
 pub fn compare(painted: Borders, now: Borders) -> Comparison {

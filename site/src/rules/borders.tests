@@ -1,8 +1,8 @@
-import ./drawn { drawn }
+import ./drawn { drawn_pieces }
 
 fn borders_of(picture: Str) -> Borders {
-  (grid, owners) = drawn(picture)
-  Borders.of(grid, owners)
+  (grid, pieces) = drawn_pieces(picture)
+  Borders.of(grid, pieces)
 }
 
 test "a border is as long as the sides that are shared" {

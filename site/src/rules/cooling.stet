@@ -1,14 +1,14 @@
 // Cools a painted map into hexagons, and keeps what happened on the way, so that it can be
 // replayed.
-import ./board { Board, Trade }
+import ./board { Board, Trade, piece_beside }
 import ./borders { Borders }
 import ./crack { crack }
 import ./ledger { targets_for }
 import ./market { Market }
 import ./mending { mend }
 import ./painting { Painting, sheet }
-import ./pieces { Owner, is_one_piece, max_provinces }
-import ./replay { leads_to, no_trade_helps, provinces_survive, replayed }
+import ./pieces { Piece, are_kept_apart, is_one_piece, max_provinces, piece_count, undivided }
+import ./replay { leads_to, no_trade_helps, pieces_survive, replayed }
 import ./survey { owner_count }
 import ./swell { Swell }
 import ./trading { finish, settle }
@@ -37,22 +37,23 @@ pub fn cool(painting: Painting, people: [Size], total: Total) -> Cooling? {
   // Every painted province is on both boards, and no other is.
   claim if result is some(cooling) {
     every province in 1..=max_provinces {
-      cooling.cracked.owners.has(province) == painting.cells.has(province)
-        and cooling.settled.owners.has(province) == painting.cells.has(province)
+      cooling.cracked.pieces.has(province) == painting.cells.has(province)
+        and cooling.settled.pieces.has(province) == painting.cells.has(province)
     }
   }
 
   if people.sum() == 0 { return none }
   (targets, swell) = (targets_for(people, total), Swell(painting, people))
   cracked = crack(painting, swell, total)
-  var market = Market(cracked, Borders.of(sheet, painting.cells), targets)
+  dues = targets + List.filled(piece_count - owner_count, Size(0))
+  var market = Market(cracked, Borders.of(sheet, undivided(painting.cells)), dues)
   settle(edit market)
   mend(edit market)
 
   // Mending may have opened a way for a province that was walled in.
   settle(edit market)
-  finish(edit market)
-  proof provinces_survive(cracked, market.trades)
+  finish(edit market, targets)
+  proof pieces_survive(cracked, market.trades)
   Cooling {
     targets,
     swell,
@@ -63,22 +64,25 @@ pub fn cool(painting: Painting, people: [Size], total: Total) -> Cooling? {
   }
 }
 
-// Who owned each cell once this many trades had been made.
-pub fn Cooling.owners_after(self, count: Size) -> List<Owner> {
-  // This writes the owners without asking a board, which is quick enough for every frame. They're
+// Which piece each cell was in once this many trades had been made.
+pub fn Cooling.pieces_after(self, count: Size) -> List<Piece> {
+  // This writes the cells without asking a board, which is quick enough for every frame. They're
   // still the ones that the rules would give.
-  claim result == replayed(@cracked.grid, @cracked.owners, @trades.first_items(count))
-  claim if count == 0 { result == @cracked.owners }
-  claim if count >= @trades.size { result == @settled.owners }
-  claim every province in 1..=max_provinces {
-    result.has(province) == @cracked.owners.has(province)
-      and is_one_piece(@cracked.grid, result, province)
+  claim result == replayed(@cracked.grid, @cracked.pieces, @trades.first_items(count))
+  claim if count == 0 { result == @cracked.pieces }
+  claim if count >= @trades.size { result == @settled.pieces }
+  claim are_kept_apart(@cracked.grid, result)
+  claim every piece in 1..piece_count {
+    result.has(piece) == @cracked.pieces.has(piece) and is_one_piece(@cracked.grid, result, piece)
   }
 
-  var owners = copy @cracked.owners
-  for trade in @trades.first_items(count) { owners[trade.cell] = trade.taker }
+  var pieces = copy @cracked.pieces
+  for trade in @trades.first_items(count) {
+    pieces[trade.cell] = piece_beside(@cracked.grid, pieces, trade.cell, trade.taker)
+      else panic("the rules allowed the trade")
+  }
 
-  // These are a board's owners after some trades, and no trades can break a province or remove one.
-  proof provinces_survive(@cracked, @trades.first_items(count))
-  owners
+  // These are a board's cells after some trades, and no trades can break a piece or remove one.
+  proof pieces_survive(@cracked, @trades.first_items(count))
+  pieces
 }

@@ -1,6 +1,6 @@
 import random
 import ./division { Division }
-import ./pieces { max_provinces, sea }
+import ./pieces { Owner, max_provinces, sea }
 import ./point { Point, map_middle }
 import ./samples { ember_coast, random_world }
 import ./survey { holdings }
@@ -12,7 +12,7 @@ fn cooled(world: World, total: Total) -> Cooling {
 }
 
 fn expect_targets_met(cooling: Cooling) {
-  expect holdings(cooling.settled.owners)[1..] == cooling.targets[1..]
+  expect holdings(cooling.settled.owners())[1..] == cooling.targets[1..]
 }
 
 test "every province of the first world meets its target" {
@@ -25,15 +25,15 @@ test "so does every province of a random world" {
 
 test "replaying the trades leads from the cracked map to the settled one" {
   cooling = cooled(ember_coast(), 300)
-  expect cooling.owners_after(0) == cooling.cracked.owners
-  expect cooling.owners_after(cooling.trades.size) == cooling.settled.owners
+  expect cooling.pieces_after(0) == cooling.cracked.pieces
+  expect cooling.pieces_after(cooling.trades.size) == cooling.settled.pieces
 }
 
 fn expect_replay_allowed(cooling: Cooling) {
   var board = copy cooling.cracked
   for index, trade in cooling.trades {
     board.trade(trade.cell, trade.taker)
-    expect cooling.owners_after(index + 1) == board.owners
+    expect cooling.pieces_after(index + 1) == board.pieces
   }
 
   expect board == cooling.settled
@@ -70,7 +70,7 @@ test "any scribble cools, and just the painted provinces are on the board" (
 
   cooling = cool(painting, census, 50 + Int(extra)) else return
   for id in 1..=max_provinces {
-    expect cooling.settled.owners.has(id) == painting.cells.has(id)
+    expect cooling.settled.owners().has(id) == painting.cells.has(id)
   }
 }
 
@@ -103,7 +103,7 @@ test "an awkward map meets its targets, even if nearly everyone lives in one pro
 
   cooling = cool(painting, census, total) else panic("nobody lives there")
   expect_replay_allowed(cooling)
-  held = holdings(cooling.settled.owners)
+  held = holdings(cooling.settled.owners())
   for id in 1..=max_provinces {
     if census[id] > 0 { expect held[id] == max(cooling.targets[id], 1) }
   }
@@ -139,14 +139,14 @@ fn cool_doodle(seed: Int) -> Cooling {
 // In each of these, a province is walled in until a border has been mended.
 test "a province that mending sets free goes on to its target" {
   cooling = cool_doodle(each(1150, 9401))
-  held = holdings(cooling.settled.owners)
+  held = holdings(cooling.settled.owners())
   expect held[5] == cooling.targets[5]
 }
 
 test "a province that's stuck doesn't keep the others from their targets" {
   // Province 10 is walled in against the map's edge.
   cooling = cool_doodle(4240)
-  held = holdings(cooling.settled.owners)
+  held = holdings(cooling.settled.owners())
   expect held[1..3] == cooling.targets[1..3]
 }
 
@@ -154,7 +154,7 @@ test "a province that's stuck doesn't keep the others from their targets" {
 fn fingerprint(coolings: [Cooling]) -> Int {
   var number = 0
   for cooling in coolings {
-    for owner in cooling.cracked.owners + cooling.settled.owners {
+    for owner in cooling.cracked.owners() + cooling.settled.owners() {
       number = (number * 31 + owner + 1) % 1_000_000_007
     }
   }

@@ -3,7 +3,7 @@
 import ./board { Board }
 import ./grid { Grid }
 import ./painting { Painting, sheet }
-import ./pieces { Owner, max_provinces, sea }
+import ./pieces { Owner, max_provinces, province_of, sea, undivided }
 import ./point { Point, map_height, map_width }
 import ./survey { hearts }
 import ./swell { Swell }
@@ -28,7 +28,7 @@ fn room_in(grid: Grid) -> Int {
 
 pub fn crack(painting: Painting, swell: Swell, total: Total) -> Board {
   claim every province in 1..=max_provinces {
-    result.owners.has(province) == painting.cells.has(province)
+    result.pieces.has(province) == painting.cells.has(province)
   }
 
   grid = grid_for(painting, total)
@@ -38,15 +38,15 @@ pub fn crack(painting: Painting, swell: Swell, total: Total) -> Board {
 
   // Each province starts from its heart, so even one that's smaller than a hexagon gets one.
   var board = Board(grid)
-  for id, heart in hearts(sheet, painting.cells) {
+  for id, heart in hearts(sheet, undivided(painting.cells)) {
     invariant every province in 1..=max_provinces {
-      board.owners.has(province) == (province < id and painting.cells.has(province))
+      board.pieces.has(province) == (province < id and painting.cells.has(province))
     }
 
     cell = heart else continue
 
     // allow(slow-guard): It runs once for each province.
-    board.found(Owner(id), nearest_free_cell(board, swell.carry(sheet.center(cell))))
+    board.found(id, nearest_free_cell(board, swell.carry(sheet.center(cell))))
   }
 
   spread(edit board, (cell, province) => beneath[cell] == province)
@@ -58,8 +58,8 @@ pub fn crack(painting: Painting, swell: Swell, total: Total) -> Board {
 
 fn nearest_free_cell(board: Board, point: Point) -> Size {
   free = List
-    .filled_by(board.owners.size, cell => Size(cell))
-    .filter(cell => board.owners[cell] == sea and board.grid.is_inside_rim(cell))
+    .filled_by(board.pieces.size, cell => Size(cell))
+    .filter(cell => board.pieces[cell] == sea and board.grid.is_inside_rim(cell))
   free.min_by(cell => board.grid.center(cell).distance_to(point))
     else panic("a grid has more room than there are provinces")
 }
@@ -67,19 +67,19 @@ fn nearest_free_cell(board: Board, point: Point) -> Size {
 // Grows all the provinces at the same pace, into the free cells that they may take.
 fn spread(edit board: Board, may_take: fn(Int, Owner) -> Bool) {
   claim every province in 1..=max_provinces {
-    board.owners.has(province) == (old board.owners).has(province)
+    board.pieces.has(province) == (old board.pieces).has(province)
   }
 
   var waiting = Deque<Int>()
-  for cell, owner in board.owners {
+  for cell, owner in board.pieces {
     if owner != sea { waiting.push_back(cell) }
   }
 
   while waiting.pop_front() is some(cell) {
-    province = board.owners[cell]
+    province = board.pieces[cell]
     for side in 0..6 {
       next = board.grid.neighbor(cell, side)
-      if board.owners[next] != sea or not may_take(next, province) { continue }
+      if board.pieces[next] != sea or not may_take(next, province) { continue }
       board.trade(Size(next), province) catch _ { panic("free land can always be taken") }
       waiting.push_back(next)
     }

@@ -15,8 +15,8 @@ test "two equal halves get about half of the hexagons each, on their own sides" 
   })
 
   board = cracked(halves, [500, 500], 400)
-  for id in 1..=2 { expect (holdings(board.owners)[id] - 200).abs() < 20 }
-  for cell, owner in board.owners {
+  for id in 1..=2 { expect (holdings(board.owners())[id] - 200).abs() < 20 }
+  for cell, owner in board.owners() {
     if owner != sea {
       expect (board.grid.center(cell).x - 480.0) * (F64(owner) - 1.5) > -3.0
     }
@@ -28,7 +28,7 @@ test "specks that lie under the same hexagon get one each" {
     if not is_near(point, 480.0, 330.0, 10.0) { sea } else if point.x < 480.0 { 1 } else { 2 }
   })
 
-  expect holdings(cracked(specks, [1, 1], 50).owners)[1..3] == [1, 1]
+  expect holdings(cracked(specks, [1, 1], 50).owners())[1..3] == [1, 1]
 }
 
 test "a province that's painted in two pieces gathers on the roomier one" {
@@ -37,7 +37,7 @@ test "a province that's painted in two pieces gathers on the roomier one" {
   })
 
   board = cracked(islands, [1], 300)
-  for cell, owner in board.owners { expect owner == sea or board.grid.center(cell).x > 400.0 }
+  for cell, owner in board.owners() { expect owner == sea or board.grid.center(cell).x > 400.0 }
 }
 
 test "there's room for every hexagon, even if the whole sheet is land" {

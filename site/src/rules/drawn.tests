@@ -1,7 +1,7 @@
 // Lets tests draw a small map as text.
 import ./board { Board }
 import ./grid { Grid }
-import ./pieces { Owner, sea }
+import ./pieces { Owner, Piece, piece_of, province_of, sea }
 
 const small_grid = Grid { columns: 14 }
 
@@ -23,18 +23,30 @@ pub fn drawn(picture: Str) -> (Grid, List<Owner>) {
   (small_grid, owners)
 }
 
-// Builds a picture's board by its own rules, so each province has to be drawn in one piece.
+// The same, where a capital letter is its province's second piece.
+pub fn drawn_pieces(picture: Str) -> (Grid, List<Piece>) {
+  ((grid, firsts), (_, owners)) = (drawn(picture), drawn(picture.lower_ascii()))
+  pieces = List.filled_by(owners.size, cell => {
+    if owners[cell] == firsts[cell] { Piece(owners[cell]) } else { piece_of(owners[cell], 1) }
+  })
+
+  (grid, pieces)
+}
+
+// Builds a picture's board by its own rules, so each piece has to be drawn as one patch.
 pub fn board_of(picture: Str) -> Board {
-  (grid, owners) = drawn(picture)
+  (grid, pieces) = drawn_pieces(picture)
   var board = Board(grid)
   for _ in 0..picture.size {
-    for cell, owner in owners {
-      if board.owners[cell] == owner { continue }
-      if not board.owners.has(owner) { board.found(owner, cell) }
-      if board.owners[cell] == sea and board.borders_on(cell, owner) { board.trade(cell, owner) }
+    for cell, piece in pieces {
+      if board.pieces[cell] == piece { continue }
+      if not board.pieces.has(piece) { board.found(piece, cell) }
+      if board.pieces[cell] == sea and board.borders_on(cell, piece) {
+        board.trade(cell, province_of(piece))
+      }
     }
   }
 
-  expect board.owners == owners
+  expect board.pieces == pieces
   board
 }

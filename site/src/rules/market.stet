@@ -1,12 +1,12 @@
-// Finds the best hexagon for one owner to pass to another. Nothing here is trusted: it only makes
+// Finds the best hexagon for one piece to pass to another. Nothing here is trusted: it only makes
 // offers, and the board refuses any that would break a rule.
 import math { pi }
 import ./board { Board, Trade }
 import ./borders { Borders }
-import ./pieces { Owner, max_provinces, sea }
+import ./pieces { Piece, piece_count, province_of, sea }
 import ./point { Point }
-import ./replay { excess, leads_to }
-import ./survey { holdings, is_on_edge, owner_count }
+import ./replay { leads_to }
+import ./survey { is_on_edge, piece_sizes }
 
 // What it costs to differ from the painted map. Losing a neighbor is the worst.
 pub const lost_border_harm = 4
@@ -14,10 +14,10 @@ const other_harm = 1
 
 pub type Market {
   pub readonly board: Board,
-  pub readonly targets: List<Size>,
+  pub readonly dues: List<Size>,
   pub readonly painted: Borders,
   pub readonly borders: Borders,
-  // How many cells each owner has beyond its goal. The sea's makes these add up to zero.
+  // How many cells each piece has beyond its goal. The sea's makes these add up to zero.
   pub readonly surplus: List<Int>,
   pub readonly trades: List<Trade> = [],
   shapes: List<Shape>,
@@ -26,14 +26,14 @@ pub type Market {
 }
   // Whatever the search tries or takes back, its list has just the trades that made its board.
   claim leads_to(@opening, @trades, @board)
-  claim @targets.size == owner_count and @surplus.size == owner_count
-  claim every province in 1..=max_provinces {
-    if @board.owners.has(province) {
-      @surplus[province] == excess(@board.owners, @targets, province)
+  claim @dues.size == piece_count and @surplus.size == piece_count
+  claim every piece in 1..piece_count {
+    if @board.pieces.has(piece) {
+      @surplus[piece] == @board.pieces.count(it => it == piece) - max(@dues[piece], 1)
     }
   }
 
-// A running total of where an owner's cells are.
+// A running total of where a piece's cells are.
 type Shape { sum: Point = Point {}, cells: F64 = 0.0 }
 
 fn Shape.add(edit self, center: Point, cells: F64) {
@@ -41,26 +41,26 @@ fn Shape.add(edit self, center: Point, cells: F64) {
   @cells += cells
 }
 
-pub fn Market.new(take board: Board, take painted: Borders, targets: [Size]) -> Market {
-  require targets.size == owner_count
-  claim result.opening == board and result.targets == targets
+pub fn Market.new(take board: Board, take painted: Borders, dues: [Size]) -> Market {
+  require dues.size == piece_count
+  claim result.opening == board and result.dues == dues
 
-  held = holdings(board.owners)
+  held = piece_sizes(board.pieces)
 
-  // A province keeps its last hexagon, even if its target is none.
-  var surplus = List.filled_by(owner_count, id => {
-    if id == sea or held[id] == 0 { 0 } else { Int(held[id]) - max(targets[id], 1) }
+  // A piece keeps its last hexagon, even if it's due none.
+  var surplus = List.filled_by(piece_count, id => {
+    if id == sea or held[id] == 0 { 0 } else { Int(held[id]) - max(dues[id], 1) }
   })
 
   surplus[sea] = -surplus.sum()
-  var shapes = List.filled(owner_count, Shape {})
-  for cell, owner in board.owners { shapes[owner].add(board.grid.center(cell), 1.0) }
-  borders = Borders.of(board.grid, board.owners)
-  Market { opening: proof_only(board), board, targets, painted, borders, surplus, shapes }
+  var shapes = List.filled(piece_count, Shape {})
+  for cell, piece in board.pieces { shapes[piece].add(board.grid.center(cell), 1.0) }
+  borders = Borders.of(board.grid, board.pieces)
+  Market { opening: proof_only(board), board, dues, painted, borders, surplus, shapes }
 }
 
 // Makes the cheapest trade that the board allows, of those that do no more than `most_harm`.
-pub fn Market.pass(edit self, giver: Owner, taker: Owner, most_harm: Int) -> Bool {
+pub fn Market.pass(edit self, giver: Piece, taker: Piece, most_harm: Int) -> Bool {
   offers = @frontier(giver, taker).filter_map(cell => (try @price(cell, taker, most_harm), cell))
   for (_, cell) in offers.sorted_by(offer => offer.0) {
     if @try_trade(cell, taker) { return true }
@@ -70,11 +70,11 @@ pub fn Market.pass(edit self, giver: Owner, taker: Owner, most_harm: Int) -> Boo
 }
 
 // The price of the cheapest trade from each giver to each taker that has one.
-pub fn Market.quotes(self, most_harm: Int) -> Map<(Owner, Owner), F64> {
-  (grid, owners) = (@board.grid, @board.owners)
-  var quotes = Map<(Owner, Owner), F64>()
-  for cell, giver in owners {
-    if not grid.is_inside_rim(cell) or not is_on_edge(grid, owners, cell) { continue }
+pub fn Market.quotes(self, most_harm: Int) -> Map<(Piece, Piece), F64> {
+  (grid, pieces) = (@board.grid, @board.pieces)
+  var quotes = Map<(Piece, Piece), F64>()
+  for cell, giver in pieces {
+    if not grid.is_inside_rim(cell) or not is_on_edge(grid, pieces, cell) { continue }
     ring = @ring(cell)
     for side, taker in ring {
       if taker == giver or ring[..side].has(taker) { continue }
@@ -86,15 +86,17 @@ pub fn Market.quotes(self, most_harm: Int) -> Map<(Owner, Owner), F64> {
   quotes
 }
 
-fn Market.price(self, cell: Size, taker: Owner, most_harm: Int) -> F64? {
+fn Market.price(self, cell: Size, taker: Piece, most_harm: Int) -> F64? {
+  if @board.would_join(cell, taker) { return none }
   harm = @harm(cell, taker)
   if harm > most_harm { none } else { 10.0 * F64(harm) + @ugliness(cell, taker) }
 }
 
-pub fn Market.try_trade(edit self, cell: Size, taker: Owner) -> Bool {
-  giver = @board.owners[cell]
-  @board.trade(cell, taker) catch _ { return false }
-  @trades.push(Trade { cell, taker })
+pub fn Market.try_trade(edit self, cell: Size, taker: Piece) -> Bool {
+  giver = @board.pieces[cell]
+  if not @board.borders_on(cell, taker) { return false }
+  @board.trade(cell, province_of(taker)) catch _ { return false }
+  @trades.push(Trade { cell, taker: province_of(taker) })
   @surplus[giver] -= 1
   @surplus[taker] += 1
   @borders.follow_trade(@ring(cell), giver, taker)
@@ -104,16 +106,16 @@ pub fn Market.try_trade(edit self, cell: Size, taker: Owner) -> Bool {
 }
 
 // The giver's cells that touch the taker. They're found from the land, since the sea is large.
-pub fn Market.frontier(self, giver: Owner, taker: Owner) -> List<Size> {
-  (grid, owners) = (@board.grid, @board.owners)
+pub fn Market.frontier(self, giver: Piece, taker: Piece) -> List<Size> {
+  (grid, pieces) = (@board.grid, @board.pieces)
   var cells = List<Size>()
-  for cell, owner in owners {
+  for cell, piece in pieces {
     if giver != sea {
-      if owner == giver and @board.borders_on(cell, taker) { cells.push(cell) }
-    } else if owner == taker {
+      if piece == giver and @board.borders_on(cell, taker) { cells.push(cell) }
+    } else if piece == taker {
       for side in 0..6 {
         next = grid.neighbor(cell, side)
-        if owners[next] == sea and grid.is_inside_rim(next) { cells.push_unique(Size(next)) }
+        if pieces[next] == sea and grid.is_inside_rim(next) { cells.push_unique(Size(next)) }
       }
     }
   }
@@ -121,15 +123,15 @@ pub fn Market.frontier(self, giver: Owner, taker: Owner) -> List<Size> {
   cells
 }
 
-// The owners of the six cells round this one.
-pub fn Market.ring(self, cell: Size) -> List<Owner> {
-  List.filled_by(6, side => @board.owners[@board.grid.neighbor(cell, side)])
+// The pieces of the six cells round this one.
+pub fn Market.ring(self, cell: Size) -> List<Piece> {
+  List.filled_by(6, side => @board.pieces[@board.grid.neighbor(cell, side)])
 }
 
 // How much further a trade takes the borders from those that were painted. It's less than zero if
 // the trade mends one.
-pub fn Market.harm(self, cell: Size, taker: Owner) -> Int {
-  (giver, ring) = (@board.owners[cell], @ring(cell))
+pub fn Market.harm(self, cell: Size, taker: Piece) -> Int {
+  (giver, ring) = (@board.pieces[cell], @ring(cell))
   var harm = @border_harm(giver, taker, sides_of(ring, giver) - sides_of(ring, taker))
   for side, other in ring {
     if other == giver or other == taker or ring[..side].has(other) { continue }
@@ -140,20 +142,20 @@ pub fn Market.harm(self, cell: Size, taker: Owner) -> Int {
   harm
 }
 
-fn Market.border_harm(self, a: Owner, b: Owner, change: Int) -> Int {
+fn Market.border_harm(self, a: Piece, b: Piece, change: Int) -> Int {
   length = @borders.length(a, b)
   @flaw(a, b, length + change > 0) - @flaw(a, b, length > 0)
 }
 
-fn Market.flaw(self, a: Owner, b: Owner, are_neighbors: Bool) -> Int {
+fn Market.flaw(self, a: Piece, b: Piece, are_neighbors: Bool) -> Int {
   if are_neighbors == @painted.are_neighbors(a, b) { return 0 }
   if are_neighbors or a == sea or b == sea { other_harm } else { lost_border_harm }
 }
 
 // A good trade shortens the border, and moves a cell from the giver's outskirts to near the taker's
 // middle. A bad one pinches the giver, or closes the taker round someone else.
-fn Market.ugliness(self, cell: Size, taker: Owner) -> F64 {
-  (giver, ring) = (@board.owners[cell], @ring(cell))
+fn Market.ugliness(self, cell: Size, taker: Piece) -> F64 {
+  (giver, ring) = (@board.pieces[cell], @ring(cell))
   longer = sides_of(ring, giver) - sides_of(ring, taker)
   pinches = max(count_runs(ring, giver) - 1, 0) + count_runs(ring, taker) - 1
   0.5 * F64(longer)
@@ -161,21 +163,21 @@ fn Market.ugliness(self, cell: Size, taker: Owner) -> F64 {
     + 2.5 * (@remoteness(cell, taker) - @remoteness(cell, giver))
 }
 
-// This is 1 at the edge of a round province, and everywhere in the sea.
-fn Market.remoteness(self, cell: Size, owner: Owner) -> F64 {
-  if owner == sea { return 1.0 }
-  shape = @shapes[owner]
+// This is 1 at the edge of a round piece, and everywhere in the sea.
+fn Market.remoteness(self, cell: Size, piece: Piece) -> F64 {
+  if piece == sea { return 1.0 }
+  shape = @shapes[piece]
   radius = (shape.cells * @board.grid.cell_area() / pi).sqrt()
   @board.grid.center(cell).distance_to(shape.sum / shape.cells) / radius
 }
 
-fn sides_of(ring: [Owner], owner: Owner) -> Int { ring.count(it => it == owner) }
+fn sides_of(ring: [Piece], piece: Piece) -> Int { ring.count(it => it == piece) }
 
-// How many separate stretches of a ring an owner has.
-fn count_runs(ring: [Owner], owner: Owner) -> Int {
+// How many separate stretches of a ring a piece has.
+fn count_runs(ring: [Piece], piece: Piece) -> Int {
   var runs = 0
   for side, it in ring {
-    if it == owner and ring[(side + 1) % 6] != owner { runs += 1 }
+    if it == piece and ring[(side + 1) % 6] != piece { runs += 1 }
   }
 
   runs

@@ -2,7 +2,7 @@ import ./drawn { board_of, cell_at }
 
 fn market_of(picture: Str) -> Market {
   board = board_of(picture)
-  Market(board, Borders.of(board.grid, board.owners), holdings(board.owners))
+  Market(board, Borders.of(board.grid, board.pieces), piece_sizes(board.pieces))
 }
 
 test "the hexagon that's passed is the one that sticks out" {

@@ -1,9 +1,8 @@
 // Tries to put right the borders that cracking and trading upset. Each repair is tried on a copy of
-// the market, and is kept only if the provinces can then trade back to the counts that they had.
+// the market, and is kept only if the pieces can then trade back to the counts that they had.
 import ./borders { compare }
 import ./market { Market, lost_border_harm }
-import ./pieces { Owner }
-import ./survey { owner_count }
+import ./pieces { Piece }
 import ./trading { balance, imbalance }
 
 // A longer bridge would be a tentacle, which looks worse than the lost border does.
@@ -13,7 +12,7 @@ const longest_bridge = 3
 const most_repairs = 12
 
 pub fn mend(edit market: Market) {
-  claim market.opening == old market.opening and market.targets == old market.targets
+  claim market.opening == old market.opening and market.dues == old market.dues
 
   flaws = compare(market.painted, market.borders)
   for (a, b) in flaws.lost.first_items(most_repairs) {
@@ -26,7 +25,7 @@ pub fn mend(edit market: Market) {
 }
 
 // Has `builder` take the cells between itself and `other`.
-fn join(edit market: Market, builder: Owner, other: Owner) -> Bool {
+fn join(edit market: Market, builder: Piece, other: Piece) -> Bool {
   var trial = copy market
   for cell in bridge(market, builder, other) {
     if not trial.try_trade(cell, builder) { return false }
@@ -36,12 +35,12 @@ fn join(edit market: Market, builder: Owner, other: Owner) -> Bool {
 }
 
 // The fewest cells that lead from `builder` to `other`, or none if they're too far apart.
-fn bridge(market: Market, builder: Owner, other: Owner) -> List<Size> {
+fn bridge(market: Market, builder: Piece, other: Piece) -> List<Size> {
   board = market.board
   var paths = List<List<Size>>(), seen = Set<Size>()
-  for owner in 0..owner_count {
-    if owner == builder or owner == other { continue }
-    for cell in market.frontier(owner, builder) { paths.push([cell]) }
+  for piece in 0..market.borders.width {
+    if piece == builder or piece == other { continue }
+    for cell in market.frontier(piece, builder) { paths.push([cell]) }
   }
 
   for _ in 0..longest_bridge {
@@ -60,9 +59,9 @@ fn bridge(market: Market, builder: Owner, other: Owner) -> List<Size> {
   []
 }
 
-// Has a third owner take those of the giver's cells that touch `other`.
-fn part(edit market: Market, giver: Owner, other: Owner) -> Bool {
-  for third in 0..owner_count {
+// Has a third piece take those of the giver's cells that touch `other`.
+fn part(edit market: Market, giver: Piece, other: Piece) -> Bool {
+  for third in 0..market.borders.width {
     is_beside_both =
       market.borders.are_neighbors(third, giver) and market.borders.are_neighbors(third, other)
     if not is_beside_both { continue }

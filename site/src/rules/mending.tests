@@ -1,13 +1,13 @@
 import ./borders { Borders }
-import ./drawn { board_of, drawn }
-import ./survey { holdings }
+import ./drawn { board_of, drawn_pieces }
+import ./survey { piece_sizes }
 
 // Mends a board whose counts are right already.
 fn mended(painted: Str, picture: Str) -> Market {
-  ((grid, owners), board) = (drawn(painted), board_of(picture))
-  var market = Market(board, Borders.of(grid, owners), holdings(board.owners))
+  ((grid, pieces), board) = (drawn_pieces(painted), board_of(picture))
+  var market = Market(board, Borders.of(grid, pieces), piece_sizes(board.pieces))
   mend(edit market)
-  expect holdings(market.board.owners) == holdings(board.owners)
+  expect piece_sizes(market.board.pieces) == piece_sizes(board.pieces)
   market
 }
 

@@ -1,4 +1,5 @@
-// Says what it means for a province to be in one piece, and finds out whether it is.
+// Numbers the provinces' pieces, says what it means for one to be whole, and finds out whether it
+// is.
 import ./grid { Grid }
 
 pub const max_provinces = 24
@@ -32,31 +33,45 @@ pub fn rank_of(piece: Piece) -> Int { (piece - 1) / max_provinces }
 // Each cell's province.
 pub fn owners_of(pieces: [Piece]) -> List<Owner> { pieces.map(piece => province_of(piece)) }
 
-pub spec fn owns(owners: [Owner], province: Owner, cell: Int) -> Bool {
-  0 <= cell < owners.size and owners[cell] == province
+// Counts all of each province's land as its first piece.
+pub fn undivided(owners: [Owner]) -> List<Piece> { owners.map(owner => Piece(owner)) }
+
+// No two pieces of one province touch.
+pub spec fn are_kept_apart(grid: Grid, pieces: [Piece]) -> Bool {
+  every a in 0..pieces.size {
+    every b in 0..pieces.size {
+      if grid.touch(a, b) and province_of(pieces[a]) == province_of(pieces[b]) {
+        pieces[a] == pieces[b]
+      }
+    }
+  }
+}
+
+pub spec fn owns(pieces: [Piece], piece: Piece, cell: Int) -> Bool {
+  0 <= cell < pieces.size and pieces[cell] == piece
 }
 
 pub spec fn is_marked(marks: [Bool], cell: Int) -> Bool { 0 <= cell < marks.size and marks[cell] }
 
-// None of the province's marked cells touches one of its unmarked cells.
-pub spec fn is_cut_off(grid: Grid, owners: [Owner], province: Owner, marks: [Bool]) -> Bool {
-  every a in 0..owners.size {
-    every b in 0..owners.size {
-      if owners[a] == province and owners[b] == province and grid.touch(a, b) {
+// None of the piece's marked cells touches one of its unmarked cells.
+pub spec fn is_cut_off(grid: Grid, pieces: [Piece], piece: Piece, marks: [Bool]) -> Bool {
+  every a in 0..pieces.size {
+    every b in 0..pieces.size {
+      if pieces[a] == piece and pieces[b] == piece and grid.touch(a, b) {
         is_marked(marks, a) == is_marked(marks, b)
       }
     }
   }
 }
 
-// There's no way to mark some of the province's cells, and not all, so that they're cut off from
+// There's no way to mark some of the piece's cells, and not all, so that they're cut off from
 // the rest.
-pub spec fn is_one_piece(grid: Grid, owners: [Owner], province: Owner) -> Bool {
+pub spec fn is_one_piece(grid: Grid, pieces: [Piece], piece: Piece) -> Bool {
   every marks: List<Bool> {
-    if is_cut_off(grid, owners, province, marks) {
-      every a in 0..owners.size {
-        every b in 0..owners.size {
-          if owners[a] == province and owners[b] == province {
+    if is_cut_off(grid, pieces, piece, marks) {
+      every a in 0..pieces.size {
+        every b in 0..pieces.size {
+          if pieces[a] == piece and pieces[b] == piece {
             is_marked(marks, a) == is_marked(marks, b)
           }
         }
@@ -65,27 +80,27 @@ pub spec fn is_one_piece(grid: Grid, owners: [Owner], province: Owner) -> Bool {
   }
 }
 
-// Marks every cell that can be walked to from `start` without leaving its owner's land.
-pub fn piece_at(grid: Grid, owners: [Owner], start: Size) -> List<Bool> {
-  require start < owners.size
-  claim result.size == owners.size and result[start]
-  claim is_cut_off(grid, owners, owners[start], result)
-  claim is_tied_to(grid, owners, start, result)
+// Marks every cell that can be walked to from `start` without leaving its piece.
+pub fn piece_at(grid: Grid, pieces: [Piece], start: Size) -> List<Bool> {
+  require start < pieces.size
+  claim result.size == pieces.size and result[start]
+  claim is_cut_off(grid, pieces, pieces[start], result)
+  claim is_tied_to(grid, pieces, start, result)
 
-  province = owners[start]
-  var reached = List.filled(owners.size, false)
+  piece = pieces[start]
+  var reached = List.filled(pieces.size, false)
   var waiting: List<Int> = [start]
   reached[start] = true
   while waiting.pop() is some(cell) {
-    // A cell that has been reached is still waiting, or its province's cells round it are reached.
+    // A cell that has been reached is still waiting, or its piece's cells round it are reached.
     invariant every other in waiting { is_marked(reached, other) }
-    invariant every a in 0..owners.size {
-      if reached[a] and not waiting.has(a) { is_surrounded(grid, owners, province, reached, a) }
+    invariant every a in 0..pieces.size {
+      if reached[a] and not waiting.has(a) { is_surrounded(grid, pieces, piece, reached, a) }
     }
 
     for side in 0..6 {
       next = grid.neighbor(cell, side)
-      if 0 <= next < owners.size and owners[next] == province and not reached[next] {
+      if 0 <= next < pieces.size and pieces[next] == piece and not reached[next] {
         reached[next] = true
         waiting.push(next)
       }
@@ -95,15 +110,15 @@ pub fn piece_at(grid: Grid, owners: [Owner], start: Size) -> List<Bool> {
   reached
 }
 
-// Each cell that's reached has the same owner as `start`, and can't be cut off from it.
-pub spec fn is_tied_to(grid: Grid, owners: [Owner], start: Size, reached: [Bool]) -> Bool {
-  require start < owners.size
+// Each cell that's reached is in the same piece as `start`, and can't be cut off from it.
+pub spec fn is_tied_to(grid: Grid, pieces: [Piece], start: Size, reached: [Bool]) -> Bool {
+  require start < pieces.size
 
   (every cell in 0..reached.size {
-    if reached[cell] { owns(owners, owners[start], cell) }
+    if reached[cell] { owns(pieces, pieces[start], cell) }
   })
     and every marks: List<Bool> {
-      if is_cut_off(grid, owners, owners[start], marks) {
+      if is_cut_off(grid, pieces, pieces[start], marks) {
         every cell in 0..reached.size {
           if reached[cell] { is_marked(marks, cell) == is_marked(marks, start) }
         }
@@ -113,23 +128,23 @@ pub spec fn is_tied_to(grid: Grid, owners: [Owner], start: Size, reached: [Bool]
 
 spec fn is_surrounded(
   grid: Grid,
-  owners: [Owner],
-  province: Owner,
+  pieces: [Piece],
+  piece: Piece,
   reached: [Bool],
   cell: Int,
 ) -> Bool {
-  every other in 0..owners.size {
-    if owners[other] == province and grid.touch(cell, other) { is_marked(reached, other) }
+  every other in 0..pieces.size {
+    if pieces[other] == piece and grid.touch(cell, other) { is_marked(reached, other) }
   }
 }
 
-pub fn is_whole(grid: Grid, owners: [Owner], province: Owner) -> Bool {
-  claim result == is_one_piece(grid, owners, province)
+pub fn is_whole(grid: Grid, pieces: [Piece], piece: Piece) -> Bool {
+  claim result == is_one_piece(grid, pieces, piece)
 
-  start = owners.find(province) else return true
-  reached = piece_at(grid, owners, Size(start))
-  for cell, owner in owners {
-    if owner == province and not reached[cell] { return false }
+  start = pieces.find(piece) else return true
+  reached = piece_at(grid, pieces, Size(start))
+  for cell, owner in pieces {
+    if owner == piece and not reached[cell] { return false }
   }
 
   true

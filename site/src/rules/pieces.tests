@@ -1,8 +1,8 @@
-import ./drawn { drawn }
+import ./drawn { drawn_pieces }
 
 fn is_a_whole(picture: Str) -> Bool {
-  (grid, owners) = drawn(picture)
-  is_whole(grid, owners, 1)
+  (grid, pieces) = drawn_pieces(picture)
+  is_whole(grid, pieces, 1)
 }
 
 expect is_a_whole("a a a")

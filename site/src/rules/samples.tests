@@ -1,5 +1,5 @@
 import ./painting { sheet }
-import ./pieces { is_whole }
+import ./pieces { is_whole, undivided }
 
 test "every province of the first world is painted and peopled" {
   world = ember_coast()
@@ -17,6 +17,8 @@ expect random_world(1) == random_world(1) and random_world(1) != random_world(2)
 
 test "every province is painted in one piece" {
   for world in [ember_coast(), random_world(1)] {
-    expect world.provinces.all(province => is_whole(sheet, world.painting.cells, province.id))
+    expect world.provinces.all(
+      province => is_whole(sheet, undivided(world.painting.cells), province.id)
+    )
   }
 }

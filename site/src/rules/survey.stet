@@ -1,6 +1,7 @@
-// Measures the provinces on a honeycomb. Each list here has an entry for every owner, by its id.
+// Measures the provinces and their pieces on a honeycomb. Each list here has an entry for every
+// owner, or for every piece, by its id.
 import ./grid { Grid }
-import ./pieces { Owner, max_provinces, sea }
+import ./pieces { Owner, Piece, max_provinces, piece_count, sea }
 import ./point { Point }
 
 pub const owner_count = max_provinces + 1
@@ -15,43 +16,53 @@ pub fn holdings(owners: [Owner]) -> List<Size> {
   counts
 }
 
-// A province's heart is the cell that's deepest inside it. Unlike its centroid, that's always on
-// its own land. A tie goes to the cell that's nearest the centroid.
-pub fn hearts(grid: Grid, owners: [Owner]) -> List<Int?> {
-  claim result.size == owner_count
-  claim every id in 0..owner_count { (result[id] is not none) == (id != sea and owners.has(id)) }
+// How many cells each piece has.
+pub fn piece_sizes(pieces: [Piece]) -> List<Size> {
+  claim result.size == piece_count
+  claim every id in 0..piece_count { result[id] == pieces.count(piece => piece == id) }
 
-  (depth, middles) = (depths(grid, owners), centroids(grid, owners))
-  var found = List<Int?>.filled(owner_count, none)
-  for cell, owner in owners {
-    if owner == sea { continue }
-    best = found[owner] else {
-      found[owner] = cell
+  var counts = List.filled(piece_count, Size(0))
+  for piece in pieces { counts[piece] += 1 }
+  counts
+}
+
+// A piece's heart is the cell that's deepest inside it. Unlike its centroid, that's always on
+// its own land. A tie goes to the cell that's nearest the centroid.
+pub fn hearts(grid: Grid, pieces: [Piece]) -> List<Int?> {
+  claim result.size == piece_count
+  claim every id in 0..piece_count { (result[id] is not none) == (id != sea and pieces.has(id)) }
+
+  (depth, middles) = (depths(grid, pieces), centroids(grid, pieces))
+  var found = List<Int?>.filled(piece_count, none)
+  for cell, piece in pieces {
+    if piece == sea { continue }
+    best = found[piece] else {
+      found[piece] = cell
       continue
     }
 
     is_nearer =
-      grid.center(cell).distance_to(middles[owner]) <= grid.center(best).distance_to(middles[owner])
+      grid.center(cell).distance_to(middles[piece]) <= grid.center(best).distance_to(middles[piece])
     if depth[cell] > depth[best] or (depth[cell] == depth[best] and is_nearer) {
-      found[owner] = cell
+      found[piece] = cell
     }
   }
 
   found
 }
 
-fn centroids(grid: Grid, owners: [Owner]) -> List<Point> {
-  counts = holdings(owners)
-  var sums = List.filled(owner_count, Point {})
-  for cell, owner in owners { sums[owner] += grid.center(cell) }
-  List.filled_by(owner_count, id => sums[id] / F64(max(counts[id], 1)))
+fn centroids(grid: Grid, pieces: [Piece]) -> List<Point> {
+  counts = piece_sizes(pieces)
+  var sums = List.filled(piece_count, Point {})
+  for cell, piece in pieces { sums[piece] += grid.center(cell) }
+  List.filled_by(piece_count, id => sums[id] / F64(max(counts[id], 1)))
 }
 
-// A cell on a province's edge has a depth of 1, and the sea has none.
-fn depths(grid: Grid, owners: [Owner]) -> List<Int> {
-  var depth = List.filled(owners.size, 0), waiting = Deque<Int>()
-  for cell, owner in owners {
-    if owner != sea and is_on_edge(grid, owners, cell) {
+// A cell on a piece's edge has a depth of 1, and the sea has none.
+fn depths(grid: Grid, pieces: [Piece]) -> List<Int> {
+  var depth = List.filled(pieces.size, 0), waiting = Deque<Int>()
+  for cell, piece in pieces {
+    if piece != sea and is_on_edge(grid, pieces, cell) {
       depth[cell] = 1
       waiting.push_back(cell)
     }
@@ -60,7 +71,7 @@ fn depths(grid: Grid, owners: [Owner]) -> List<Int> {
   while waiting.pop_front() is some(cell) {
     for side in 0..6 {
       next = grid.neighbor(cell, side)
-      if owners[next] == owners[cell] and depth[next] == 0 {
+      if pieces[next] == pieces[cell] and depth[next] == 0 {
         depth[next] = depth[cell] + 1
         waiting.push_back(next)
       }
@@ -70,9 +81,9 @@ fn depths(grid: Grid, owners: [Owner]) -> List<Int> {
   depth
 }
 
-pub fn is_on_edge(grid: Grid, owners: [Owner], cell: Int) -> Bool {
+pub fn is_on_edge(grid: Grid, pieces: [Piece], cell: Int) -> Bool {
   for side in 0..6 {
-    if owners[grid.neighbor(cell, side)] != owners[cell] { return true }
+    if pieces[grid.neighbor(cell, side)] != pieces[cell] { return true }
   }
 
   false

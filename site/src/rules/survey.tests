@@ -1,4 +1,4 @@
-import ./drawn { cell_at, drawn }
+import ./drawn { cell_at, drawn, drawn_pieces }
 
 test "each owner's cells are counted" {
   (_, owners) = drawn("a a c/ a . c")
@@ -6,11 +6,11 @@ test "each owner's cells are counted" {
 }
 
 test "a heart is in the roomiest part, though the centroid is elsewhere" {
-  (grid, owners) = drawn(" a a/a a a a a a a a a a/ a a")
-  expect hearts(grid, owners)[1] == Int(cell_at(1, 2))
+  (grid, pieces) = drawn_pieces(" a a/a a a a a a a a a a/ a a")
+  expect hearts(grid, pieces)[1] == Int(cell_at(1, 2))
 }
 
 test "a thin province's heart is in its middle, and one with no land has none" {
-  (grid, owners) = drawn("a a a a a")
-  expect hearts(grid, owners)[..3] == [none, Int(cell_at(0, 4)), none]
+  (grid, pieces) = drawn_pieces("a a a a a")
+  expect hearts(grid, pieces)[..3] == [none, Int(cell_at(0, 4)), none]
 }

@@ -1,6 +1,6 @@
 // Paints a natural-looking map from a few circles.
 import ./painting { Painting, sheet }
-import ./pieces { Owner, piece_at, sea }
+import ./pieces { Owner, piece_at, sea, undivided }
 import ./point { Point }
 import ./survey { hearts }
 
@@ -19,8 +19,9 @@ pub fn paint_sites(sites: [Site], seed: Int) -> Painting {
 
 // Noise leaves specks off the coast, which would put a province in pieces for no reason that shows.
 fn without_specks(painting: Painting) -> Painting {
-  mainlands = hearts(sheet, painting.cells)
-    .map(heart => piece_at(sheet, painting.cells, Size(heart else return none)))
+  cells = undivided(painting.cells)
+  mainlands =
+    hearts(sheet, cells).map(heart => piece_at(sheet, cells, Size(heart else return none)))
   Painting.of(point => {
     cell = sheet.cell_at(point) else return sea
     owner = painting.cells[cell]

@@ -1,16 +1,17 @@
 import ./borders { Borders }
 import ./drawn { board_of }
-import ./survey { holdings }
+import ./pieces { piece_count }
+import ./survey { piece_sizes }
 
 fn settled(picture: Str, targets: [Size]) -> Market {
   board = board_of(picture)
-  all_targets = [Size(0)] + targets + List.filled(owner_count - 1 - targets.size, Size(0))
-  var market = Market(board, Borders.of(board.grid, board.owners), all_targets)
+  all_targets = [Size(0)] + targets + List.filled(piece_count - 1 - targets.size, Size(0))
+  var market = Market(board, Borders.of(board.grid, board.pieces), all_targets)
   settle(edit market)
   market
 }
 
-fn held(market: Market) -> List<Size> { holdings(market.board.owners)[1..4].list() }
+fn held(market: Market) -> List<Size> { piece_sizes(market.board.pieces)[1..4].list() }
 
 test "hexagons are passed through a province that needs none" {
   market = settled("a a a b b c/ a a a b b c/a a a b b c", [6, 6, 6])
@@ -29,7 +30,7 @@ test "a province whose target is none keeps one hexagon, and nobody goes short f
 
 test "a province that's walled in by single hexagons pushes them out of its way" {
   market = settled(" b c/d a e/ f g", [5, 1, 1, 1, 1, 1, 1])
-  expect holdings(market.board.owners)[1..8] == [5, 1, 1, 1, 1, 1, 1]
+  expect piece_sizes(market.board.pieces)[1..8] == [5, 1, 1, 1, 1, 1, 1]
 }
 
 test "a ring opens if that's the only way to shrink" {

@@ -2,7 +2,7 @@
 import /site/src/drawing/timeline { Progress, Stage }
 import /site/src/rules/borders { Borders, Comparison, compare }
 import /site/src/rules/ledger
-import /site/src/rules/pieces { Owner }
+import /site/src/rules/pieces { Piece, owners_of, undivided }
 import ./atlas
 
 const cooling_speed = 0.5  // Stages a second.
@@ -20,15 +20,16 @@ pub live is_playing = @destination is not none
 // It's none while the map is being painted, so that a stroke doesn't wait for a cooling.
 pub live cooling = if @stage == :painted { none } else { atlas.cooling }
 
-// Who owns each hexagon at this point, once there are any.
-pub live owners = owners_now()
+// Which piece each hexagon is in at this point, once there are any, and who owns it.
+pub live pieces = pieces_now()
+pub live owners = @pieces.map(cells => owners_of(cells))
 
 live trades_made = @progress.trades_made(@cooling?.trades.size else 0)
 
-fn owners_now() -> List<Owner>? {
+fn pieces_now() -> List<Piece>? {
   if @stage == :swollen { return none }
-  if @is_settled { return (try atlas.board).owners }
-  (try @cooling).owners_after(@trades_made)
+  if @is_settled { return (try atlas.board).pieces }
+  (try @cooling).pieces_after(@trades_made)
 }
 
 pub live standings = ledger.standings(atlas.world.provinces, atlas.targets, @owners)
@@ -36,7 +37,7 @@ pub live neighbors = compare_neighbors()
 
 fn compare_neighbors() -> Comparison? {
   (some(cooled), some(cells)) = (@cooling, @owners) else return none
-  compare(cooled.painted_borders, Borders.of(cooled.cracked.grid, cells))
+  compare(cooled.painted_borders, Borders.of(cooled.cracked.grid, undivided(cells)))
 }
 
 pub fn jump_to(new_position: F64) {

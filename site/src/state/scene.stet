@@ -14,7 +14,7 @@ import /site/src/drawing/words { name_of }
 import /site/src/rules/grid { Grid }
 import /site/src/rules/ledger { Standing }
 import /site/src/rules/painting { sheet }
-import /site/src/rules/pieces { Owner }
+import /site/src/rules/pieces { Owner, Piece, undivided }
 import /site/src/rules/point { Point }
 import /site/src/rules/survey { hearts, holdings }
 import /site/src/rules/swell { crowding }
@@ -73,12 +73,12 @@ fn trace_shore() -> Text {
   trace_outlines(cooling.cracked.grid, land).map(outline => polygon(outline.points)).join("")
 }
 
-live painted_hearts = heart_places(sheet, @painting.cells)
-live cracked_hearts = player.cooling.map(it => heart_places(it.cracked.grid, it.cracked.owners))
-live settled_hearts = atlas.board.map(it => heart_places(it.grid, it.owners))
+live painted_hearts = heart_places(sheet, undivided(@painting.cells))
+live cracked_hearts = player.cooling.map(it => heart_places(it.cracked.grid, it.cracked.pieces))
+live settled_hearts = atlas.board.map(it => heart_places(it.grid, it.pieces))
 
-fn heart_places(grid: Grid, owners: [Owner]) -> List<Point?> {
-  hearts(grid, owners).map(heart => grid.center(try heart))
+fn heart_places(grid: Grid, pieces: [Piece]) -> List<Point?> {
+  hearts(grid, pieces).map(heart => grid.center(try heart))
 }
 
 pub var label_size: FontSize = size_for_window()

@@ -3,7 +3,7 @@ import icons { Icon }
 import /site/src/drawing/lettering { longest_name }
 import /site/src/drawing/words { figure_name, name_of, percent }
 import /site/src/rules/painting { sheet }
-import /site/src/rules/pieces { is_whole, max_provinces, sea }
+import /site/src/rules/pieces { is_whole, max_provinces, sea, undivided }
 import /site/src/rules/world { Figure, People, Province, fewest_hexagons, most_hexagons }
 import /site/src/state/atlas
 import /site/src/state/hand
@@ -121,7 +121,7 @@ fn remark(province: Province) -> Text {
     return "It has too few people to be due a hexagon, but it will keep one."
   }
 
-  if not is_whole(sheet, cells, province.id) {
+  if not is_whole(sheet, undivided(cells), province.id) {
     return "It's painted in pieces. Its hexagons gather on the roomiest one."
   }
 

@@ -5,7 +5,7 @@ import extra/data_table
 import /site/src/drawing/words { name_of, rounded, signed }
 import /site/src/rules/borders { Comparison }
 import /site/src/rules/ledger { Standing }
-import /site/src/rules/pieces { Owner }
+import /site/src/rules/pieces { Piece }
 import /site/src/state/atlas
 import /site/src/state/player
 
@@ -133,7 +133,7 @@ view Neighbors(comparison: Comparison) {
   if not comparison.gained.is_empty() { " Newly met: {name_pairs(comparison.gained)}." }
 }
 
-fn name_pairs(pairs: [(Owner, Owner)]) -> Text {
+fn name_pairs(pairs: [(Piece, Piece)]) -> Text {
   pairs
     .filter_map(((a, b)) => {
       "{name_of(try atlas.world.province(a))} and {name_of(try atlas.world.province(b))}"

@@ -73,8 +73,8 @@ fn traded_world(taker: Int, total: Int) -> World {
   world.total = total
   var board = copy (cool(world.painting, world.census(), total) else panic("it's empty")).settled
   for _ in 0..total {
-    for cell in 0..board.owners.size {
-      if board.owners[cell] == 0 { continue }
+    for cell in 0..board.pieces.size {
+      if board.pieces[cell] == 0 { continue }
       board.trade(cell, taker) catch _ { continue }
       world.trades.push(Trade { cell, taker })
     }

@@ -12,7 +12,7 @@ with test_tabs
 fn cell_for(giver: Int, taker: Int, wanted: Refusal?) -> Size {
   world = ember_coast()
   settled = (cool(world.painting, world.census(), world.total) else panic("it's empty")).settled
-  for cell, owner in settled.owners {
+  for cell, owner in settled.owners() {
     if owner != giver { continue }
     var board = copy settled, refusal: Refusal? = none
     board.trade(cell, taker) catch reason { refusal = reason }
