@@ -1,4 +1,4 @@
-import ./drawn { board_of, cell_at }
+import ./drawn { board_of, cell_at, patches_of }
 
 test "a hexagon on the border changes hands, and nothing else does" {
   var board = board_of("a a b b")
@@ -70,32 +70,12 @@ test "two pieces of a province can't be joined, which is the last reason to be g
   expect neck.trade(cell_at(1, 3), 1) fails Refusal.would_split
 }
 
-// Counts a province's pieces by where its cells are drawn, and not by their numbers.
-fn count_pieces(board: Board, province: Owner) -> Int {
-  var pieces = List<List<Int>>()
-  for cell, owner in board.owners() {
-    if owner != province { continue }
-    var joined: List<Int> = [cell], apart = List<List<Int>>()
-    for piece in pieces {
-      is_near = piece.any(other => {
-        board.grid.center(other).distance_to(board.grid.center(cell)) < 1.1 * board.grid.spacing()
-      })
-
-      if is_near { joined.extend(piece) } else { apart.push(piece) }
-    }
-
-    pieces = apart + [joined]
-  }
-
-  pieces.size
-}
-
 test "after any trades, each province is drawn as one piece" (trades: List<(u8, u8, u8)>) {
   var board = board_of("a a a b b/ a a b b b/a c c b b/ c c c c b")
   for (row, place, taker) in trades {
     cell = cell_at(row % 4, 2 * (place % 5) + row % 2)
     board.trade(cell, taker % 4) catch _ { continue }
-    for province in 1..=3 { expect count_pieces(board, province) == 1 }
+    for province in 1..=3 { expect patches_of(board, province).size == 1 }
   }
 }
 
@@ -106,7 +86,7 @@ test "after any trades, a province that had two pieces is drawn as two" (
   for (row, place, taker) in trades {
     board =
       board.after([Trade { cell: cell_at(row % 4, 2 * (place % 5) + row % 2), taker: taker % 4 }])
-    expect [1, 2, 3].map(province => count_pieces(board, province)) == [2, 1, 2]
+    expect [1, 2, 3].map(province => patches_of(board, province).size) == [2, 1, 2]
   }
 }
 

@@ -5,13 +5,18 @@ import ./pieces { Piece, max_provinces, sea }
 // The table is only as wide as the ids on its map need, since most maps have few of them.
 pub type Borders { pub readonly width: Int, lengths: List<Int> }
 
-pub fn Borders.of(grid: Grid, pieces: [Piece]) -> Borders {
+pub fn Borders.of(grid: Grid, pieces: [Piece]) -> Borders { Borders.among(grid, pieces, _ => true) }
+
+// Only the sides between two cells that count are measured.
+pub fn Borders.among(grid: Grid, pieces: [Piece], counts: fn(Int) -> Bool) -> Borders {
   width: Int = max(pieces.max() else sea, max_provinces) + 1
   var borders = Borders { width, lengths: List.filled(width * width, 0) }
   for cell, piece in pieces {
     // Three sides are enough, since the other three belong to the cells before this one too.
     for side in 0..3 {
-      if pieces.get(grid.neighbor(cell, side)) is some(other) { borders.lengthen(piece, other, 1) }
+      next = grid.neighbor(cell, side)
+      other = pieces.get(next) else continue
+      if other != piece and counts(cell) and counts(next) { borders.lengthen(piece, other, 1) }
     }
   }
 

@@ -2,7 +2,9 @@
 // replayed.
 import ./board { Board, Trade, piece_beside }
 import ./borders { Borders }
+import ./canals { drain }
 import ./crack { crack }
+import ./division { Division }
 import ./ledger { targets_for }
 import ./market { Market }
 import ./mending { mend }
@@ -16,6 +18,7 @@ import ./world { Total }
 
 pub type Cooling {
   pub readonly targets: List<Size>,
+  // These go by province.
   pub readonly painted_borders: Borders,
   pub readonly swell: Swell,
   pub readonly cracked: Board,
@@ -34,31 +37,42 @@ pub fn cool(painting: Painting, people: [Size], total: Total) -> Cooling? {
     cooling.targets == targets_for(people, total) and cooling.targets.sum() == total
   }
 
+  // Every piece that stays is on both boards, and no other is.
+  spec divided = Division(painting, targets_for(people, total))
+  claim if result is some(cooling) {
+    every piece in 1..piece_count {
+      cooling.cracked.pieces.has(piece) == divided.keeps(piece)
+        and cooling.settled.pieces.has(piece) == divided.keeps(piece)
+    }
+  }
+
   // Every painted province is on both boards, and no other is.
   claim if result is some(cooling) {
     every province in 1..=max_provinces {
-      cooling.cracked.pieces.has(province) == painting.cells.has(province)
-        and cooling.settled.pieces.has(province) == painting.cells.has(province)
+      cooling.cracked.owners().has(province) == painting.cells.has(province)
+        and cooling.settled.owners().has(province) == painting.cells.has(province)
     }
   }
 
   if people.sum() == 0 { return none }
   (targets, swell) = (targets_for(people, total), Swell(painting, people))
-  cracked = crack(painting, swell, total)
-  dues = targets + List.filled(piece_count - owner_count, Size(0))
-  var market = Market(cracked, Borders.of(sheet, undivided(painting.cells)), dues)
+  division = Division(painting, targets)
+  cracked = crack(painting, division, swell, total)
+  dues = List.filled_by(piece_count, piece => division.due(piece))
+  var market = Market(cracked, division.borders(painting), dues)
   settle(edit market)
   mend(edit market)
 
   // Mending may have opened a way for a province that was walled in.
   settle(edit market)
+  drain(edit market)
   finish(edit market, targets)
   proof pieces_survive(cracked, market.trades)
   Cooling {
     targets,
     swell,
     cracked,
-    painted_borders: market.painted,
+    painted_borders: Borders.of(sheet, undivided(painting.cells)),
     trades: market.trades,
     settled: market.board,
   }

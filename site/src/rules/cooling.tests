@@ -1,11 +1,15 @@
 import random
+import ./drawn { patches_of }
 import ./division { Division }
 import ./pieces { Owner, max_provinces, sea }
 import ./point { Point, map_middle }
 import ./samples { ember_coast, random_world }
-import ./survey { holdings }
+import ./survey { hearts, holdings }
 import ./world { World }
-import ./worlds { gull_world, speck_world }
+import ./worlds {
+  archipelago_world, chain_world, division_of, blank_sea, paint_disc, exclave_world, gull_isle,
+  gull_world, river_world, speck_world,
+}
 
 fn cooled(world: World, total: Total) -> Cooling {
   cool(world.painting, world.census(), total) else panic("nobody lives there")
@@ -173,9 +177,91 @@ fn gathering_doodles(seeds: Int) -> List<Cooling> {
 // People's saved trades rely on this. The numbers are from before any pieces were kept.
 test "a world in which no province keeps several pieces cools as it always has" {
   set_time_limit(120s)
-  expect fingerprint([50, 600, 1500].map(total => cooled(speck_world(), total))) == 846214309
+  samples = [cooled(speck_world(), 50), cooled(speck_world(), 600), cooled(ember_coast(), 1500)]
+  expect fingerprint(samples) == 142194262
   expect fingerprint([cooled(gull_world(), 50)]) == 588411965
   expect fingerprint(List.filled_by(8, seed => cooled(random_world(seed), 50 + 60 * seed)))
     == 981324495
   expect fingerprint(gathering_doodles(150)) == 959452497
+}
+
+// The size of each of a province's patches, and where its middle is, from west to east.
+fn patches_in(board: Board, province: Owner) -> List<(Int, Point)> {
+  patches_of(board, province)
+    .map(patch => {
+      var sum = Point {}
+      for cell in patch { sum += board.grid.center(cell) }
+      (Int(patch.size), sum / F64(patch.size))
+    })
+    .sorted_by(patch => patch.1.x)
+}
+
+fn neighbors_on(board: Board) -> List<(Piece, Piece)> {
+  Borders.of(board.grid, board.pieces).pairs()
+}
+
+test "Gull Isle's three islands stay islands, each near its paint and with its due" {
+  cooling = cooled(gull_world(), 600)
+  expect_targets_met(cooling)
+  expect_replay_allowed(cooling)
+  patches = patches_in(cooling.settled, gull_isle)
+  expect patches.map(patch => patch.0) == [7, 2, 5]
+  painted_hearts = hearts(sheet, division_of(gull_world()).cells)
+  for i, piece in [8, 56, 32] {
+    heart = sheet.center(painted_hearts[piece] else panic("it isn't painted"))
+    expect patches[i].1.distance_to(cooling.swell.carry(heart)) < 30.0
+  }
+
+  expect not neighbors_on(cooling.settled).any(((a, b)) => [a, b].any(it => it % 24 == gull_isle))
+}
+
+test "an empire keeps both banks of the river that cuts it in two" {
+  board = cooled(river_world(), 50).settled
+  ([(north, high), (south, low)], [(river, middle)]) = (
+    patches_in(board, 1).sorted_by(patch => patch.1.y),
+    patches_in(board, 2),
+  ) else panic("there should be three patches")
+  expect (north, river, south) == (20, 20, 10) and high.y < middle.y < low.y
+  expect neighbors_on(board) == [(1, 2), (2, 25)]
+}
+
+test "eight islands of a chain all grow to their dues" {
+  expect patches_in(cooled(chain_world(), 100).settled, 1).map(patch => patch.0)
+    == [13, 13, 13, 13, 12, 12, 12, 12]
+}
+
+test "an exclave stays inside its neighbor" {
+  board = cooled(exclave_world(), 200).settled
+  expect patches_in(board, 1).map(patch => patch.0) == [92, 8]
+  expect neighbors_on(board) == [(1, 2), (2, 25)]
+  expect not Borders.of(board.grid, board.pieces).are_neighbors(25, sea)
+}
+
+test "a thinly peopled ring between two pieces of one province still shrinks to its target" {
+  var world = blank_sea([("Bullseye", 97), ("Ring", 3)], each(100, 400))
+  for (id, radius) in [(1, 280), (2, 180), (1, 120)] {
+    paint_disc(edit world, id, radius, 480, 330)
+  }
+
+  expect_targets_met(cooled(world, world.total))
+}
+
+test "24 provinces keep eight islands each" {
+  set_time_limit(120s)
+  cooling = cooled(archipelago_world(), 1500)
+  expect cooling.targets[1..] == List.filled(12, Size(63)) + List.filled(12, Size(62))
+  expect_targets_met(cooling)
+  expect neighbors_on(cooling.settled).is_empty()
+  for board in [cooling.cracked, cooling.settled] {
+    for id in 1..=max_provinces { expect patches_of(board, id).size == 8 }
+  }
+}
+
+test "any doodle has a patch for each piece that stays, on both boards" (seed: u32) {
+  set_time_limit(120s)
+  ((painting, _, _), cooling) = (doodle(seed), cool_doodle(seed))
+  dues = Division(painting, cooling.targets).dues
+  for board in [cooling.cracked, cooling.settled] {
+    for id in 1..=max_provinces { expect patches_of(board, id).size == dues[id].size }
+  }
 }

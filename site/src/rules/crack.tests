@@ -1,8 +1,9 @@
+import ./ledger { targets_for }
 import ./survey { holdings, owner_count }
 
 fn cracked(painting: Painting, people: [Size], total: Total) -> Board {
   census = [Size(0)] + people + List.filled(owner_count - 1 - people.size, Size(0))
-  crack(painting, Swell(painting, census), total)
+  crack(painting, Division(painting, targets_for(census, total)), Swell(painting, census), total)
 }
 
 fn is_near(point: Point, x: F64, y: F64, radius: F64) -> Bool {
@@ -31,16 +32,28 @@ test "specks that lie under the same hexagon get one each" {
   expect holdings(cracked(specks, [1, 1], 50).owners())[1..3] == [1, 1]
 }
 
-test "a province that's painted in two pieces gathers on the roomier one" {
-  islands = Painting.of(point => {
-    if is_near(point, 150.0, 200.0, 60.0) or is_near(point, 650.0, 330.0, 200.0) { 1 } else { sea }
+fn two_islands(west_radius: F64) -> Painting {
+  Painting.of(point => {
+    is_land = is_near(point, 150.0, 200.0, west_radius) or is_near(point, 650.0, 330.0, 200.0)
+    if is_land { 1 } else { sea }
   })
+}
 
-  board = cracked(islands, [1], 300)
+test "a province that's painted in two pieces cracks into them, where they were" {
+  board = cracked(two_islands(60.0), [1], 300)
+  expect board.pieces.has(1) and board.pieces.has(25)
+  for cell, piece in board.pieces {
+    expect piece == sea or piece == if board.grid.center(cell).x > 400.0 { 1 } else { 25 }
+  }
+}
+
+test "if only one is large enough to stay, it gathers on the roomier one" {
+  board = cracked(two_islands(8.0), [1], 300)
   for cell, owner in board.owners() { expect owner == sea or board.grid.center(cell).x > 400.0 }
 }
 
 test "there's room for every hexagon, even if the whole sheet is land" {
-  total = each(50, 51, 200, 1500)
-  expect room_in(grid_for(Painting.of(_ => 1), total)) > total
+  (land, total) = (Painting.of(_ => 1), each(50, 51, 200, 1500))
+  expect room_in(grid_for(land, Division(land, List.filled(owner_count, Size(total))), total))
+    > total
 }

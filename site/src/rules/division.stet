@@ -1,5 +1,6 @@
 // Decides which of each province's painted pieces stay, and how many hexagons each is due.
 import ./apportion { apportion }
+import ./borders { Borders }
 import ./painting { Painting, sheet }
 import ./pieces { Owner, Piece, max_pieces, max_provinces, piece_of, province_of, rank_of, sea }
 import ./survey { owner_count }
@@ -53,6 +54,15 @@ pub fn Division.keeps(self, piece: Piece) -> Bool {
 }
 
 pub fn Division.keeps_several(self) -> Bool { @dues.any(shares => shares.size > 1) }
+
+pub fn Division.due(self, piece: Piece) -> Size {
+  if @keeps(piece) { @dues[province_of(piece)][rank_of(piece)] } else { 0 }
+}
+
+// The neighbors that each piece tries to keep. Paint that's left out is no neighbor, and no coast.
+pub fn Division.borders(self, painting: Painting) -> Borders {
+  Borders.among(sheet, @cells, cell => @cells[cell] != sea or painting.cells[cell] == sea)
+}
 
 // A piece's exact share of the target is at least one hexagon, and it ranks in the first eight.
 spec fn qualifies(areas: [Size], rank: Int, target: Size) -> Bool {

@@ -50,3 +50,23 @@ pub fn board_of(picture: Str) -> Board {
   expect board.pieces == pieces
   board
 }
+
+// Finds a province's patches by where its cells are drawn, and not by their numbers.
+pub fn patches_of(board: Board, province: Owner) -> List<List<Int>> {
+  var patches = List<List<Int>>()
+  for cell, owner in board.owners() {
+    if owner != province { continue }
+    var joined: List<Int> = [cell], apart = List<List<Int>>()
+    for patch in patches {
+      is_near = patch.any(other => {
+        board.grid.center(other).distance_to(board.grid.center(cell)) < 1.1 * board.grid.spacing()
+      })
+
+      if is_near { joined.extend(patch) } else { apart.push(patch) }
+    }
+
+    patches = apart + [joined]
+  }
+
+  patches
+}
