@@ -6,6 +6,7 @@ import ./canals { drain }
 import ./crack { crack }
 import ./division { Division }
 import ./ledger { targets_for }
+import ./making_up { make_up }
 import ./market { Market }
 import ./mending { mend }
 import ./painting { Painting, sheet }
@@ -66,6 +67,7 @@ pub fn cool(painting: Painting, people: [Size], total: Total) -> Cooling? {
   // Mending may have opened a way for a province that was walled in.
   settle(edit market)
   drain(edit market)
+  make_up(edit market, targets)
   finish(edit market, targets)
   proof pieces_survive(cracked, market.trades)
   Cooling {

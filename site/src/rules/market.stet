@@ -20,6 +20,8 @@ pub type Market {
   // How many cells each piece has beyond its goal. The sea's makes these add up to zero.
   pub readonly surplus: List<Int>,
   pub readonly trades: List<Trade> = [],
+  // Once this is false, the sea gives or takes as many cells as it's asked to.
+  pub readonly keeps_total: Bool = true,
   shapes: List<Shape>,
   // The board as it was before any trade.
   pub readonly opening: ProofOnly<Board>,
@@ -57,6 +59,17 @@ pub fn Market.new(take board: Board, take painted: Borders, dues: [Size]) -> Mar
   for cell, piece in board.pieces { shapes[piece].add(board.grid.center(cell), 1.0) }
   borders = Borders.of(board.grid, board.pieces)
   Market { opening: proof_only(board), board, dues, painted, borders, surplus, shapes }
+}
+
+pub fn Market.give_up_total(edit self) { @keeps_total = false }
+
+pub fn Market.set_due(edit self, piece: Piece, due: Size) {
+  require piece != sea
+
+  rise = Int(max(due, 1)) - max(@dues[piece], 1)
+  @dues[piece] = due
+  @surplus[piece] -= rise
+  @surplus[sea] += rise
 }
 
 // Makes the cheapest trade that the board allows, of those that do no more than `most_harm`.

@@ -54,7 +54,9 @@ fn helpful_pair(market: Market, targets: [Size]) -> (Piece, Piece)? {
   none
 }
 
-pub fn imbalance(market: Market) -> Int { market.surplus.sum(it => it.abs()) }
+pub fn imbalance(market: Market) -> Int {
+  market.surplus[if market.keeps_total { sea } else { sea + 1 }..].sum(it => it.abs())
+}
 
 // A border that had nothing to pass may have something after other trades, so this tries again for
 // as long as that helps.
@@ -100,7 +102,8 @@ fn route(market: Market, start: Piece, quotes: Map<(Piece, Piece), F64>) -> List
   open[start] = Way {}
   while open.keys().min_by(piece => open[piece].cost) is some(here) {
     way = open.swap_remove(here) else panic("the key was just found")
-    if market.surplus[here] * market.surplus[start] < 0 { return way.steps }
+    is_open_sea = here == sea and start != sea and not market.keeps_total
+    if is_open_sea or market.surplus[here] * market.surplus[start] < 0 { return way.steps }
     visited.add(here)
     for next in 0..market.borders.width {
       step = if market.surplus[start] > 0 { (here, next) } else { (next, here) }
