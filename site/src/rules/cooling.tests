@@ -215,6 +215,16 @@ test "Gull Isle's three islands stay islands, each near its paint and with its d
   expect not neighbors_on(cooling.settled).any(((a, b)) => [a, b].any(it => it % 24 == gull_isle))
 }
 
+test "an island that's just off another province's coast stays an island" {
+  var world = blank_sea([("Main", 60), ("Isles", 40)], each(50, 100, 300))
+  paint_disc(edit world, 1, 200, 400, 330)
+  paint_disc(edit world, 2, 90, 820, 150)
+  paint_disc(edit world, 2, 40, each(650, 660), 400)
+  cooling = cooled(world, world.total)
+  expect_targets_met(cooling)
+  expect neighbors_on(cooling.cracked).is_empty() and neighbors_on(cooling.settled).is_empty()
+}
+
 test "an empire keeps both banks of the river that cuts it in two" {
   board = cooled(river_world(), 50).settled
   ([(north, high), (south, low)], [(river, middle)]) = (

@@ -37,6 +37,8 @@ pub fn crack(painting: Painting, division: Division, swell: Swell, total: Total)
     if grid.is_inside_rim(cell) { sheet.cell_at(swell.origin(grid.center(cell))) } else { none }
   })
 
+  islands = division.islands(painting)
+
   // Each piece starts from its heart, so even one that's smaller than a hexagon gets one.
   var board = Board(grid)
   painted_hearts = hearts(sheet, division.cells)
@@ -49,28 +51,55 @@ pub fn crack(painting: Painting, division: Division, swell: Swell, total: Total)
     heart = painted_hearts[id] else panic("a piece that stays has paint")
 
     // allow(slow-guard): It runs once for each piece.
-    board.found(id, nearest_free_cell(board, id, swell.carry(sheet.center(heart))))
+    board.found(id, nearest_free_cell(board, islands, id, swell.carry(sheet.center(heart))))
   }
 
-  spread(edit board, (cell, piece) => beneath[cell] is some(at) and division.cells[at] == piece)
+  spread(
+    edit board,
+    islands,
+    (cell, piece) => beneath[cell] is some(at) and division.cells[at] == piece,
+  )
 
   // Land that's left out, or cut off from its piece's heart, goes to whoever is beside it, or else
   // sinks.
-  spread(edit board, (cell, _) => beneath[cell] is some(at) and painting.cells[at] != sea)
+  spread(edit board, islands, (cell, _) => beneath[cell] is some(at) and painting.cells[at] != sea)
   board
 }
 
-fn nearest_free_cell(board: Board, piece: Piece, point: Point) -> Size {
+fn nearest_free_cell(board: Board, islands: Set<Piece>, piece: Piece, point: Point) -> Size {
   free = List
     .filled_by(board.pieces.size, cell => Size(cell))
     .filter(cell => board.pieces[cell] == sea and board.grid.is_inside_rim(cell))
     .filter(cell => not board.would_join(cell, piece))
-  free.min_by(cell => board.grid.center(cell).distance_to(point))
-    else panic("a grid has room for every piece, and a ring round those of a province")
+
+  // It's worth a short way to keep an island clear.
+  nearest = free.min_by(cell => {
+    detour = if crowds_island(board, islands, cell, piece) {
+      1.5 * board.grid.spacing()
+    } else {
+      0.0
+    }
+
+    board.grid.center(cell).distance_to(point) + detour
+  })
+
+  nearest else panic("a grid has room for every piece, and a ring round those of a province")
+}
+
+// Whether giving a cell to a piece would make one of the islands touch other land.
+fn crowds_island(board: Board, islands: Set<Piece>, cell: Int, piece: Piece) -> Bool {
+  for side in 0..6 {
+    other = board.pieces[board.grid.neighbor(cell, side)]
+    if other != sea and other != piece and (islands.has(piece) or islands.has(other)) {
+      return true
+    }
+  }
+
+  false
 }
 
 // Grows all the pieces at the same pace, into the free cells that they may take.
-fn spread(edit board: Board, may_take: fn(Int, Piece) -> Bool) {
+fn spread(edit board: Board, islands: Set<Piece>, may_take: fn(Int, Piece) -> Bool) {
   claim every piece in 1..piece_count { board.pieces.has(piece) == (old board.pieces).has(piece) }
 
   var waiting = Deque<Int>()
@@ -83,7 +112,7 @@ fn spread(edit board: Board, may_take: fn(Int, Piece) -> Bool) {
     for side in 0..6 {
       next = board.grid.neighbor(cell, side)
       if board.pieces[next] != sea or not may_take(next, piece) { continue }
-      if board.would_join(next, piece) { continue }
+      if board.would_join(next, piece) or crowds_island(board, islands, next, piece) { continue }
       board.trade(Size(next), province_of(piece)) catch _ { panic("free land can always be taken") }
       waiting.push_back(next)
     }

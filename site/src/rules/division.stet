@@ -64,6 +64,16 @@ pub fn Division.borders(self, painting: Painting) -> Borders {
   Borders.among(sheet, @cells, cell => @cells[cell] != sea or painting.cells[cell] == sea)
 }
 
+// The pieces that were painted with only the sea round them, of the provinces that keep several.
+pub fn Division.islands(self, painting: Painting) -> Set<Piece> {
+  var islands = Set.of(@cells.filter(piece => @dues[province_of(piece)].size > 1))
+  for (a, b) in @borders(painting).pairs() {
+    for piece in [a, b] { _ = islands.swap_remove(piece) }
+  }
+
+  islands
+}
+
 // A piece's exact share of the target is at least one hexagon, and it ranks in the first eight.
 spec fn qualifies(areas: [Size], rank: Int, target: Size) -> Bool {
   0 <= rank < min(areas.size, 8) and areas[rank] * target >= areas.sum()
