@@ -61,6 +61,11 @@ pub fn column(tab: BrowserTab, number: Int) -> List<Text> {
 
 pub fn summary(tab: BrowserTab) -> List<Text> { tab.texts(css(".summary li")) }
 
+// The × is a message's button.
+pub fn messages(tab: BrowserTab) -> List<Text> {
+  tab.texts(css(".toast")).map(text => text.replace(" ×", ""))
+}
+
 pub fn enter(tab: BrowserTab, field: Str, text: Str) {
   tab.type(field, text)
   tab.press("enter")

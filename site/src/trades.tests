@@ -1,6 +1,6 @@
 // A change to the world keeps all the trades that were made by hand, or drops them and says so.
 import test_tabs { BrowserTab, css, wait }
-import ./helpers { column, drag_on_map, enter, open_page, open_page_with, saved_world }
+import ./helpers { column, drag_on_map, enter, messages, open_page, open_page_with, saved_world }
 import ./rules/board { Board, Trade }
 import ./rules/cooling { cool }
 import ./rules/samples { ember_coast }
@@ -10,11 +10,6 @@ with test_tabs
 
 const five_dropped = "The board has changed, so your 5 trades were dropped. Undo brings them back."
 const one_dropped = "The board has changed, so your 1 trade was dropped. Undo brings it back."
-
-// The × is a message's button.
-fn messages(tab: BrowserTab) -> List<Text> {
-  tab.texts(css(".toast")).map(text => text.replace(" ×", ""))
-}
 
 fn settled(world: World) -> Board? { cool(world.painting, world.census(), world.total)?.settled }
 

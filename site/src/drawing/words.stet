@@ -44,6 +44,21 @@ pub fn explain(refusal: Refusal, giver: Str, taker: Str) -> Text {
   }
 }
 
+// This is for a province that keeps several pieces.
+pub fn explain_dues(dues: [Size]) -> Text {
+  (earlier, last) = (dues[..dues.size - 1].map(due => "{due}").join(", "), dues[dues.size - 1])
+  "Its {dues.size} pieces are due {earlier} and {last} hexagons."
+}
+
+// `left_out` has a count for each province, by its id. It's none if every piece stays.
+pub fn list_losses(provinces: [Province], left_out: [Int]) -> Text? {
+  losses = provinces
+    .filter(province => left_out[province.id] > 0)
+    .sorted_by(province => province.id)
+    .map(province => "{left_out[province.id].with_noun("piece", "pieces")} of {name_of(province)}")
+  if losses.is_empty() { none } else { "Left out: {losses.join("; ")}." }
+}
+
 pub fn explain_drop(trades: Size) -> Text {
   (were, them) = if trades == 1 { ("trade was", "it") } else { ("trades were", "them") }
   "The board has changed, so your {trades} {were} dropped. Undo brings {them} back."

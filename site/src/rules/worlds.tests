@@ -25,7 +25,8 @@ pub fn blank_sea(provinces: [(Text, People)], total: Total) -> World {
 }
 
 pub fn set_people(edit world: World, id: Owner, people: People) {
-  world.update_province(Province { ..world.provinces[id - 1], people })
+  province = copy (world.province(id) else panic("there's no such province"))
+  world.update_province(Province { ..province, people })
 }
 
 pub fn paint_disc(edit world: World, id: Owner, radius: Int, x: Int, y: Int) {

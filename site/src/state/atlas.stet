@@ -7,6 +7,7 @@ import widgets/toasts
 import /site/src/drawing/words { explain_drop }
 import /site/src/rules/board { Refusal, Trade }
 import /site/src/rules/cooling { cool }
+import /site/src/rules/division { Division }
 import /site/src/rules/keeping { drop_stale_trades }
 import /site/src/rules/ledger { targets_for }
 import /site/src/rules/painting { Painting }
@@ -36,6 +37,7 @@ live total = @world.total
 
 pub live can_cool = @census.sum() > 0
 pub live targets = targets_for(@census, @total)
+pub live division = Division(@painting, @targets)
 pub live cooling = cool(@painting, @census, @total)
 
 live trades = @world.trades

@@ -123,6 +123,10 @@ test "the sea can cut a province in two, and the page says what that means" {
   expect not tab.is_visible(caveat)
   tab.click("Sea")
   drag_on_map(tab, (520.0, 380.0), (520.0, 650.0))
+  expect tab.texts(css(".remark")) == ["Its 2 pieces are due 22 and 20 hexagons."]
+
+  // With a target of one, neither piece is due a whole hexagon.
+  enter(tab, "Population", "10000")
   expect tab.is_visible(caveat)
 }
 

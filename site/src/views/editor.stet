@@ -1,9 +1,8 @@
 // The fields for the selected province, and those for the whole world.
 import icons { Icon }
 import /site/src/drawing/lettering { longest_name }
-import /site/src/drawing/words { figure_name, name_of, percent }
-import /site/src/rules/painting { sheet }
-import /site/src/rules/pieces { is_whole, max_provinces, sea, undivided }
+import /site/src/drawing/words { explain_dues, figure_name, name_of, percent }
+import /site/src/rules/pieces { max_provinces, sea }
 import /site/src/rules/world { Figure, People, Province, fewest_hexagons, most_hexagons }
 import /site/src/state/atlas
 import /site/src/state/hand
@@ -121,7 +120,9 @@ fn remark(province: Province) -> Text {
     return "It has too few people to be due a hexagon, but it will keep one."
   }
 
-  if not is_whole(sheet, undivided(cells), province.id) {
+  dues = atlas.division.dues[province.id]
+  if dues.size > 1 { return explain_dues(dues) }
+  if atlas.division.left_out[province.id] > 0 {
     return "It's painted in pieces. Its hexagons gather on the roomiest one."
   }
 

@@ -1,8 +1,9 @@
 import json
 import test_tabs { BrowserTab, css, open_tab }
 import /site/src/helpers {
-  column, drag_on_map, enter, hexagons_of, is_within, open_page, pick, summary,
+  column, drag_on_map, enter, hexagons_of, is_within, open_page, open_page_with, pick, summary,
 }
+import /site/src/rules/worlds { chain_world }
 import /site/src/rules/world { World }
 
 with test_tabs
@@ -208,6 +209,18 @@ test "no remark moves the table, in a window of any width" {
 
     expect remarks.size == 4 and heights.min() == heights.max()
   }
+}
+
+test "nor does the remark of a province that has eight large pieces" {
+  var world = chain_world()
+  world.total = 1500
+  _ = world.add_province("Unpainted")
+  tab = open_page_with(world)
+  tab.resize(each(1400, 320), 900)
+  expect tab.is_visible("Its 8 pieces are due 188, 188, 188, 188, 187, 187, 187 and 187 hexagons.")
+  height = tab.bounding_box(css(".editor")).height
+  tab.click("Unpainted")
+  expect tab.bounding_box(css(".editor")).height == height
 }
 
 test "a population that's being typed is kept when a finger picks another province" {

@@ -2,7 +2,7 @@
 import browser
 import page
 import extra/data_table
-import /site/src/drawing/words { name_of, rounded, signed }
+import /site/src/drawing/words { list_losses, name_of, rounded, signed }
 import /site/src/rules/borders { Comparison }
 import /site/src/rules/ledger { Standing }
 import /site/src/rules/pieces { Piece }
@@ -105,6 +105,10 @@ pub view Summary() {
     if player.neighbors is some(neighbors) {
       <li><Balance/></li>
       <li><Neighbors comparison={neighbors}/></li>
+    }
+    if atlas.can_cool
+        and list_losses(atlas.world.provinces, atlas.division.left_out) is some(losses) {
+      <li>{losses}</li>
     }
   </ul>
 }

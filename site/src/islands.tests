@@ -1,0 +1,140 @@
+// What the page says and does for provinces that are painted in pieces.
+import json
+import test_tabs { BrowserTab, css }
+import ./helpers { column, enter, hexagons_of, messages, open_page_with, pick, points_in, summary }
+import ./rules/board { Board }
+import ./rules/cooling { cool }
+import ./rules/world { World }
+import ./rules/worlds {
+  chain_world, exclave_world, gull_world, paint_disc, river_world, set_people,
+}
+
+with test_tabs
+
+fn remark(tab: BrowserTab) -> Text { tab.texts(css(".remark"))[0] }
+
+fn losses(tab: BrowserTab) -> List<Text> { summary(tab).filter(it => it.starts_with("Left out")) }
+
+// A row's target, count and difference.
+fn standing(tab: BrowserTab, row: Int) -> List<Text> { [4, 5, 6].map(it => column(tab, it)[row]) }
+
+fn open_gull_isle() -> BrowserTab {
+  tab = open_page_with(gull_world())
+  tab.click("Gull Isle")
+  tab
+}
+
+test "the page says what each piece is due and what's left out, at every stage" {
+  set_time_limit(120s)
+  tab = open_gull_isle()
+  for stage in ["Painted", "Swollen", "Cracked", "Traded", "Raised"] {
+    tab.click(stage)
+    expect remark(tab) == "Its 3 pieces are due 7, 5 and 2 hexagons."
+    expect losses(tab) == ["Left out: 1 piece of Gull Isle."]
+  }
+
+  expect standing(tab, 7) == ["14", "14", "0"] and hexagons_of(tab, 8) == 14
+}
+
+test "selecting a province outlines all its pieces" {
+  tab = open_gull_isle()
+  tab.click("Traded")
+
+  // All but the middle one of the largest island's seven are on a coast.
+  expect tab.count(css(".column[data-province='8'] .outline")) == 13
+  expect tab.count(css(".outline")) == 13
+}
+
+test "more pieces are left out as the target falls" {
+  set_time_limit(120s)
+  tab = open_gull_isle()
+  tab.click("Traded")
+  enter(tab, "Hexagons in all", "200")
+  expect remark(tab) == "Its 2 pieces are due 3 and 2 hexagons."
+  expect standing(tab, 7) == ["5", "5", "0"] and losses(tab) == ["Left out: 2 pieces of Gull Isle."]
+
+  enter(tab, "Hexagons in all", "50")
+  expect standing(tab, 7) == ["1", "1", "0"] and losses(tab) == ["Left out: 3 pieces of Gull Isle."]
+  place = (tab.attribute(css(".column[data-province='8']"), "transform") else "")
+  [at] = points_in(place.replace("translate(", "").replace(")", "")) else panic("it's nowhere")
+  expect at.x < 200.0 and at.y > 480.0
+
+  enter(tab, "Hexagons in all", "600")
+  enter(tab, "Population", "0")
+  expect standing(tab, 7) == ["0", "1", "+1"]
+  expect losses(tab) == ["Left out: 3 pieces of Gull Isle."]
+}
+
+test "losses are listed in order of id, whatever the order of the rows" {
+  var world = gull_world()
+  world.remove_province(3)
+  _ = world.add_province("Reedmere")
+  paint_disc(edit world, 3, 50, 520, 500)
+  paint_disc(edit world, 3, 5, 60, 52)
+  set_people(edit world, 8, 0)
+  expect losses(open_page_with(world)) == ["Left out: 1 piece of Reedmere; 3 pieces of Gull Isle."]
+}
+
+test "nothing is listed if every piece stays, or if the map can't cool" {
+  tab = open_page_with(river_world())
+  expect losses(tab).is_empty() and remark(tab) == "Its 2 pieces are due 20 and 10 hexagons."
+  tab.store(:local, "world", json.encode(chain_world()))
+  expect losses(tab) == ["Left out: 2 pieces of Chain."]
+  enter(tab, "Population", "0")
+  expect summary(tab).is_empty()
+}
+
+fn settled(world: World) -> Board {
+  (cool(world.painting, world.census(), world.total) else panic("nobody lives there")).settled
+}
+
+fn hand_over(tab: BrowserTab, cell: Int) { tab.click(css(".column[data-cell='{cell}'] .top")) }
+
+fn open_exclave() -> BrowserTab {
+  tab = open_page_with(exclave_world())
+  tab.click("Traded")
+  tab.click("Trade")
+  tab
+}
+
+// West's second piece.
+const exclave = 25
+
+test "a bridge from an exclave to the rest of its province is refused at its last hexagon" {
+  set_time_limit(120s)
+  (tab, board) = (open_exclave(), settled(exclave_world()))
+  var cell = (board.pieces.find(exclave) else panic("there's no exclave")) - 1, handed = 0
+  while not board.borders_on(cell, 1) {
+    hand_over(tab, cell)
+    (cell, handed) = (cell - 1, handed + 1)
+  }
+
+  expect handed > 0 and messages(tab).is_empty()
+  hand_over(tab, cell)
+  expect messages(tab) == ["Refused: that would join two pieces of West."]
+  expect tab.attribute(css(".column[data-cell='{cell}']"), "data-province") == "2"
+  expect column(tab, 6) == ["+{handed}", "−{handed}"]
+}
+
+test "an exclave keeps its last hexagon, and the trades outlast a reload and a file" {
+  set_time_limit(120s)
+  (tab, board) = (open_exclave(), settled(exclave_world()))
+  tab.click("East")
+  for cell, piece in board.pieces {
+    if piece == exclave { hand_over(tab, cell) }
+  }
+
+  expect messages(tab) == ["Refused: that's the last hexagon of this piece of West."]
+  expect tab.texts(css(".label")) == ["West −7", "East +7"]
+  expect (tab.attribute(css(".label", text: "West −7"), "x") else "").to_int() is some(120..=440)
+
+  tab.reload()
+  tab.click("Traded")
+  expect column(tab, 6) == ["−7", "+7"]
+  pick(tab, "Save to a file")
+  pick(tab, "Blank sea")
+  tab.add_file("world.json", "application/json", tab.downloads()[0].body)
+  tab.type("Open a saved world", "world.json")
+  tab.click("Traded")
+  expect column(tab, 6) == ["−7", "+7"] and messages(tab).is_empty()
+}
