@@ -6,7 +6,7 @@ import ./state/atlas
 import ./state/hand
 import ./views/editor { AddProvince, ProvinceEditor, WorldSettings }
 import ./views/ledger { Ledger, Summary }
-import ./views/map { MapView }
+import ./views/map { KeyBelowMap, MapView }
 import ./views/masthead { Masthead }
 import ./views/toolbar { Caption, Toolbar }
 import ./views/transport { Transport }
@@ -26,6 +26,7 @@ view Page() {
     <main class="stage">
       <Toolbar/>
       <MapView/>
+      <KeyBelowMap/>
       <Caption/>
       <Transport/>
     </main>

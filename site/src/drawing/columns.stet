@@ -15,14 +15,18 @@ const tallest = 115.0
 
 // Each owner's height, by its id. Heights are in proportion to the figures, starting from zero.
 pub fn column_heights(provinces: [Province], held: [Size]) -> List<F64> {
-  on_map = provinces.filter(province => held[province.id] > 0)
-  greatest = on_map.map(province => F64(province.figure)).max() else 0.0
+  (on_map, greatest) = (provinces.filter(it => held[it.id] > 0), tallest_figure(provinces, held))
   var heights = List.filled(owner_count, 0.0)
   for province in on_map {
     if greatest > 0.0 { heights[province.id] = province.figure / greatest * tallest }
   }
 
   heights
+}
+
+// A province that isn't painted has no column.
+pub fn tallest_figure(provinces: [Province], held: [Size]) -> F64 {
+  provinces.filter(it => held[it.id] > 0).map(it => F64(it.figure)).max() else 0.0
 }
 
 pub fn pillars_on(board: Board, heights: [F64]) -> List<Pillar> {

@@ -1,7 +1,7 @@
 // Works out how each hexagon looks at a point on the timeline.
 import colors { Color }
 import /site/src/rules/cooling { Cooling }
-import /site/src/rules/pieces { Owner }
+import /site/src/rules/pieces { Owner, Piece, owners_of }
 import /site/src/rules/point { Point, map_middle }
 import /site/src/rules/world { Province, ProvinceId }
 import ./camera { Camera }
@@ -13,6 +13,7 @@ import ./tints
 pub data Hexagon {
   key cell: Size,
   owner: Owner,
+  piece: Piece,
   at: Point,
   foot: Point,
   color: Color,
@@ -29,12 +30,12 @@ pub data Look { provinces: [Province], heights: [F64], camera: Camera, outlined:
 // The hexagons from back to front, which is the order to draw them in.
 pub fn hexagons(
   cooling: Cooling,
-  owners: [Owner],
+  pieces: [Piece],
   look: Look,
   progress: Progress,
 ) -> List<Hexagon> {
   (grid, heights, camera) = (cooling.cracked.grid, look.heights, look.camera)
-  heats = trade_heats(cooling, progress)
+  (owners, heats) = (owners_of(pieces), trade_heats(cooling, progress))
   prisms = Map.of(look.provinces, it => {
     (Owner(it.id), Prism(camera, grid.spacing(), heights[it.id], it.color))
   })
@@ -50,6 +51,7 @@ pub fn hexagons(
     drawn.push(Hexagon {
       cell,
       owner,
+      piece: pieces[cell],
       at: camera.project(place, heights[owner]),
       foot: camera.project(place, 0.0),
       color: tints.mix(cooled, tints.white_hot, heats[cell]),

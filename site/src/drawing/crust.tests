@@ -8,7 +8,7 @@ fn raised_columns(degrees: F64) -> List<Hexagon> {
   heights = List.filled_by(25, id => 10.0 * F64(id))
   camera = Camera { degrees, squash: 0.5 }
   look = Look { provinces: world.provinces, heights, camera, outlined: none }
-  hexagons(cooling, cooling.settled.owners(), look, Progress { position: 4.0 })
+  hexagons(cooling, cooling.settled.pieces, look, Progress { position: 4.0 })
 }
 
 test "near columns are drawn after far ones, whichever way the map is turned" {

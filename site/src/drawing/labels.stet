@@ -1,5 +1,5 @@
-// Places the provinces' names so that they're on the map, and don't cover each other.
-import /site/src/rules/pieces { Owner, max_provinces }
+// Places the provinces' names so that they're on the map, and don't cover each other or the key.
+import /site/src/rules/pieces { Piece, max_provinces }
 import /site/src/rules/point { Point }
 import ./lettering { FontSize, difference_width, name_width, shortened }
 
@@ -14,7 +14,7 @@ pub type Reach = Int where 0 <= it <= map_right / 2
 
 // `x` and `y` are its middle, and it takes up `reach` to either side.
 pub data Label {
-  key owner: Owner,
+  key piece: Piece,
   name: Text,
   difference: Int,
   is_hidden: Bool,
@@ -24,20 +24,23 @@ pub data Label {
   reach: Reach,
 }
 
+// The room that the key takes, in the map's top left corner.
+pub data Corner { width: Size = 0, height: Size = 0 }
+
 pub fn Label.new(
-  owner: Owner,
+  piece: Piece,
   name: Str,
   difference: Int,
   at: Point,
   size: FontSize,
   is_hidden: Bool = false,
 ) -> Label {
-  claim result.owner == owner and result.difference == difference
+  claim result.piece == piece and result.difference == difference
 
   short = shortened(name)
   width = name_width(short, size)
   Label {
-    owner,
+    piece,
     name: short,
     difference,
     is_hidden,
@@ -48,26 +51,35 @@ pub fn Label.new(
   }
 }
 
-fn line_height(size: FontSize) -> Int { size + 6 }
+pub fn middle_of(label: Label) -> Point { Point { x: F64(label.x), y: F64(label.y) } }
 
-spec fn is_on_map(label: Label, size: FontSize) -> Bool {
+pub fn line_height(size: FontSize) -> Int { size + 6 }
+
+pub fn is_on_map(label: Label, size: FontSize) -> Bool {
   label.reach <= label.x <= map_right - label.reach
     and line_height(size) <= 2 * label.y <= 2 * map_bottom - line_height(size)
+}
+
+pub fn is_clear_of(label: Label, size: FontSize, key: Corner) -> Bool {
+  label.x - label.reach >= key.width or 2 * label.y - line_height(size) >= 2 * key.height
 }
 
 spec fn are_apart(a: Label, b: Label, size: FontSize) -> Bool {
   (a.x - b.x).abs() >= a.reach + b.reach or (a.y - b.y).abs() >= line_height(size)
 }
 
-spec fn all_fit(labels: [Label], size: FontSize) -> Bool {
+spec fn all_fit(labels: [Label], size: FontSize, key: Corner) -> Bool {
   every i, label in labels {
-    is_on_map(label, size) and every j in 0..i { are_apart(labels[j], label, size) }
+    is_on_map(label, size)
+      and is_clear_of(label, size, key)
+      and every j in 0..i { are_apart(labels[j], label, size) }
   }
 }
 
 // The labels come from top to bottom.
-pub fn spread_out(labels: [Label], size: FontSize) -> List<Label> {
+pub fn spread_out(labels: [Label], size: FontSize, key: Corner = Corner {}) -> List<Label> {
   require labels.size <= max_provinces
+  require key.height + max_provinces * line_height(size) <= map_bottom
   require labels.is_sorted_by(label => label.y)
 
   // Only their places change.
@@ -76,19 +88,19 @@ pub fn spread_out(labels: [Label], size: FontSize) -> List<Label> {
     result[i] == Label { ..label, x: result[i].x, y: result[i].y }
   }
 
-  claim all_fit(result, size)
+  claim all_fit(result, size, key)
 
   // If they all fit where they are, they stay there.
-  claim if all_fit(labels, size) { result == labels }
+  claim if all_fit(labels, size, key) { result == labels }
 
   inside = labels.map(it => Label { ..it, x: it.x.clamp(it.reach, map_right - it.reach) })
   var lines = labels.map(label => label.y)
 
   // Labels that all fit are stacked already, so none of these three moves them.
-  prove if all_fit(labels, size) { is_stacked(inside, lines, line_height(size)) }
+  prove if all_fit(labels, size, key) { is_stacked(inside, lines, line_height(size)) }
   nudge(inside, edit lines, line_height(size))
-  push_down(inside, edit lines, line_height(size))
-  push_up(inside, edit lines, line_height(size))
+  push_down(inside, edit lines, line_height(size), key)
+  push_up(inside, edit lines, line_height(size), key)
   List.filled_by(labels.size, i => Label { ..inside[i], y: lines[i] })
 }
 
@@ -102,6 +114,16 @@ spec fn is_stacked(labels: [Label], lines: [Int], height: Int) -> Bool {
       if overlap_across(labels[upper], labels[lower]) > 0 { lines[lower] >= lines[upper] + height }
     }
   }
+}
+
+// How far down the map a label's room starts.
+fn ceiling(label: Label, key: Corner) -> Int {
+  if label.x - label.reach < key.width { key.height } else { 0 }
+}
+
+spec fn are_below_ceilings(labels: [Label], lines: [Int], height: Int, key: Corner) -> Bool {
+  lines.size == labels.size
+    and every i, y in lines { 2 * ceiling(labels[i], key) + height <= 2 * y }
 }
 
 // Nudges any two that overlap apart, up and down, which moves them smoothly as the map moves.
@@ -122,16 +144,17 @@ fn nudge(labels: [Label], edit lines: List<Int>, height: Int) {
 }
 
 // Nudging doesn't clear a crowd, and may push a label off the map. So this moves each one down,
-// until it's clear of the top and of those above it.
-fn push_down(labels: [Label], edit lines: List<Int>, height: Int) {
+// until it's clear of the top, of the key and of those above it.
+fn push_down(labels: [Label], edit lines: List<Int>, height: Int, key: Corner) {
   proved require lines.size == labels.size and height > 0
-  claim is_stacked(labels, lines, height) and every y in lines { height <= 2 * y }
-  claim if is_stacked(labels, old lines, height) and every y in old lines { height <= 2 * y } {
+  claim is_stacked(labels, lines, height) and are_below_ceilings(labels, lines, height, key)
+  claim if is_stacked(labels, old lines, height)
+      and are_below_ceilings(labels, old lines, height, key) {
     lines == old lines
   }
 
   for lower in 0..labels.size {
-    var y = max(lines[lower], height.ceil_div(2))
+    var y = max(lines[lower], ceiling(labels[lower], key) + height.ceil_div(2))
     for upper in 0..lower {
       if overlap_across(labels[upper], labels[lower]) > 0 { y = max(y, lines[upper] + height) }
     }
@@ -141,11 +164,14 @@ fn push_down(labels: [Label], edit lines: List<Int>, height: Int) {
 }
 
 // Moves each one up, until it's clear of the bottom and of those below it. The map has a line for
-// every province, so none is pushed off the top.
-fn push_up(labels: [Label], edit lines: List<Int>, height: Int) {
-  proved require labels.size <= max_provinces and 0 < height <= map_bottom / max_provinces
-  proved require is_stacked(labels, lines, height) and every y in lines { height <= 2 * y }
-  claim is_stacked(labels, lines, height)
+// every province below the key, so none is pushed onto that, or off the top.
+fn push_up(labels: [Label], edit lines: List<Int>, height: Int, key: Corner) {
+  proved require labels.size <= max_provinces
+    and 0 < height
+    and key.height + max_provinces * height <= map_bottom
+  proved require is_stacked(labels, lines, height)
+    and are_below_ceilings(labels, lines, height, key)
+  claim is_stacked(labels, lines, height) and are_below_ceilings(labels, lines, height, key)
   claim every y in lines { height <= 2 * y <= 2 * map_bottom - height }
   claim if is_stacked(labels, old lines, height)
       and every y in old lines { 2 * y <= 2 * map_bottom - height } {

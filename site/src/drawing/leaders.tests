@@ -28,7 +28,7 @@ fn painted_at(drawn: [Hexagon], place: Point) -> Face? {
     if (it.at.x - place.x).abs() > 100.0 { continue }
     is_top = is_inside(it.top, place - it.at)
     if is_top or it.walls.any(wall => is_inside(wall.path, place - it.at)) {
-      face = Face { owner: it.owner, is_top }
+      face = Face { piece: it.piece, is_top }
     }
   }
 
@@ -59,11 +59,11 @@ test "a label anywhere has a line just if it's off its province, to a top that's
   }
 
   look = Look { provinces: world.provinces, heights, camera, outlined: none }
-  drawn = hexagons(cooling, cooling.settled.owners(), look, Progress { position: 4.0 })
+  drawn = hexagons(cooling, cooling.settled.pieces, look, Progress { position: 4.0 })
 
   // Each is somewhere near one of its own hexagons.
   labels = world.provinces.filter_map(province => {
-    near = try drawn.first_where(it => it.owner == province.id)
+    near = try drawn.first_where(it => it.piece == province.id)
     at = near.at + Point { x: rng.float() - 0.5, y: rng.float() - 0.3 } * 120.0
     Label(province.id, province.name, 0, at, usual_size)
   })
@@ -72,11 +72,11 @@ test "a label anywhere has a line just if it's off its province, to a top that's
   layout = Layout { hexagons: drawn, top, labels, size: usual_size }
   for label in labels {
     (middle, own_top) =
-      (Point { x: F64(label.x), y: F64(label.y) }, Face { owner: label.owner, is_top: true })
+      (Point { x: F64(label.x), y: F64(label.y) }, Face { piece: label.piece, is_top: true })
     found = layout.leader_for(label)
-    expect painted_near(drawn, middle).any(face => (face?.owner == label.owner) == (found is none))
+    expect painted_near(drawn, middle).any(face => (face?.piece == label.piece) == (found is none))
     leader = found else continue
-    own = drawn.filter(it => it.owner == label.owner)
+    own = drawn.filter(it => it.piece == label.piece)
     expect leader.from == middle and own.any(it => is_inside(it.top, leader.to - it.at))
     if own.any(it => painted_near(drawn, it.at).all(face => face == own_top)) {
       expect painted_near(drawn, leader.to).has(own_top)

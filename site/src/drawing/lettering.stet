@@ -10,15 +10,19 @@ pub const usual_size = 17
 // The map is drawn at less than half size on a phone, where the names would be too small to read.
 pub const large_size = 21
 
-// The name's field takes no more than this, but a file may have more.
+// The size of a name on any piece but the first.
+pub fn smaller(size: FontSize) -> FontSize { FontSize(max(size - 4, 1)) }
+
+// The names' fields take no more than this, but a file may have more.
 pub const longest_name = 24
+pub const longest_figure_name = 32
 
 // A name as it's written on the map.
-pub fn shortened(name: Str) -> Text {
+pub fn shortened(name: Str, most: Size = longest_name) -> Text {
   letters = name.words().list().join(" ").chars.list()
   var short = ""
-  for letter in letters.first_items(longest_name) { short.push_char(letter) }
-  if letters.size > longest_name { short + "…" } else { short }
+  for letter in letters.first_items(most) { short.push_char(letter) }
+  if letters.size > most { short + "…" } else { short }
 }
 
 pub fn name_width(name: Str, size: FontSize) -> Int {

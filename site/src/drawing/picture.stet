@@ -2,13 +2,20 @@
 import markup
 import /site/src/rules/point { map_height, map_width }
 import ./crust { Hexagon }
+import ./key { KeyLine, key_left, key_size }
 import ./labels { Label }
 import ./leaders { Leader }
-import ./lettering { usual_size }
+import ./lettering { smaller, usual_size }
 import ./outline { line_through }
 import ./words { signed }
 
-pub fn picture(hexagons: [Hexagon], labels: [Label], leaders: [Leader]) -> Html {
+pub fn picture(
+  hexagons: [Hexagon],
+  labels: [Label],
+  small_labels: [Label],
+  leaders: [Leader],
+  key: [KeyLine],
+) -> Html {
   """
     <svg xmlns="http://www.w3.org/2000/svg" viewBox="0 0 {map_width} {map_height}">
       <rect width="100%" height="100%" fill="#122631"/>
@@ -19,6 +26,8 @@ pub fn picture(hexagons: [Hexagon], labels: [Label], leaders: [Leader]) -> Html 
       <g font-family="Georgia, serif" font-size="{usual_size}" font-weight="600" text-anchor="middle"
         fill="#fff8ec" stroke="#1a1412" stroke-width="3.2" stroke-linejoin="round" paint-order="stroke">
         {labels.map(label => caption(label))}
+        <g font-size="{smaller(usual_size)}" stroke-width="2.6">{small_labels.map(label => caption(label))}</g>
+        <g font-size="{key_size}" text-anchor="start">{key.map(line => key_text(line))}</g>
       </g>
     </svg>
     """
@@ -50,4 +59,8 @@ fn caption(label: Label) -> Html {
   difference = if label.difference == 0 { "" } else { " {signed(label.difference)}" }
   name: Html = "<tspan textLength='{label.name_width}' lengthAdjust='spacingAndGlyphs' unicode-bidi='embed'>{label.name}</tspan>"
   "<text x='{label.x}' y='{label.y}' dominant-baseline='central'>{name}{difference}</text>"
+}
+
+fn key_text(line: KeyLine) -> Html {
+  "<text x='{key_left}' y='{line.y}' dominant-baseline='central' textLength='{line.width}' lengthAdjust='spacingAndGlyphs'>{line.text}</text>"
 }

@@ -1,5 +1,5 @@
 // Finds what's seen at a place in the picture.
-import /site/src/rules/pieces { Owner }
+import /site/src/rules/pieces { Piece }
 import /site/src/rules/point { Point }
 import ./crust { Hexagon }
 
@@ -10,7 +10,7 @@ const overlap = 0.000_001
 pub type Top = List<Point>
 
 // A column's top, or else one of its walls.
-pub data Face { owner: Owner, is_top: Bool }
+pub data Face { piece: Piece, is_top: Bool }
 
 // `hexagons` run from back to front. It's none for the sea.
 pub fn seen_at(hexagons: [Hexagon], top: Top, place: Point) -> Face? {
@@ -19,7 +19,7 @@ pub fn seen_at(hexagons: [Hexagon], top: Top, place: Point) -> Face? {
     if (place.x - hexagon.at.x).abs() > reach { continue }
     (far, near) = edges_at(top, place.x - hexagon.at.x) else continue
     if hexagon.at.y + far <= place.y <= hexagon.foot.y + near {
-      return Face { owner: hexagon.owner, is_top: place.y <= hexagon.at.y + near }
+      return Face { piece: hexagon.piece, is_top: place.y <= hexagon.at.y + near }
     }
   }
 

@@ -14,6 +14,10 @@ pub fn rounded(number: F64) -> Text {
   number.round_to(if number >= 1.0 { 1 } else { 4 }).without_exponent()
 }
 
+pub fn people_per_hexagon(people: Int, hexagons: Int) -> Text {
+  rounded(F64(people) / F64(hexagons))
+}
+
 pub fn percent(part: Int, whole: Int) -> Text {
   if part == 0 { "none" } else { "{rounded(100.0 * F64(part) / F64(whole))}%" }
 }

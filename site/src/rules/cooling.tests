@@ -140,7 +140,8 @@ fn cool_doodle(seed: Int) -> Cooling {
   cool(painting, census, total) else panic("nobody lives there")
 }
 
-// In each of these, a province is walled in until a border has been mended.
+// In the second, a province is walled in until a border has been mended. So it was in the first,
+// before pieces were kept.
 test "a province that mending sets free goes on to its target" {
   cooling = cool_doodle(each(1150, 9401))
   held = holdings(cooling.settled.owners())
@@ -148,10 +149,15 @@ test "a province that mending sets free goes on to its target" {
 }
 
 test "a province that's stuck doesn't keep the others from their targets" {
-  // Province 10 is walled in against the map's edge.
-  cooling = cool_doodle(4240)
+  // The first was only walled in before pieces were kept.
+  (seed, stuck) = each((4240, 10), (478, 7), (1143, 13))
+  cooling = cool_doodle(seed)
   held = holdings(cooling.settled.owners())
-  expect held[1..3] == cooling.targets[1..3]
+  for id in 1..=max_provinces {
+    if id != stuck and held[id] > 0 { expect held[id] == max(cooling.targets[id], 1) }
+  }
+
+  if seed == 4240 { expect held[1..3] == cooling.targets[1..3] }
 }
 
 // A number that changes if any hexagon does, on any of the cracked or the settled boards.

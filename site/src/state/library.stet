@@ -50,7 +50,9 @@ pub fn save_world() {
 
 pub fn save_picture() {
   labels = scene.labels_in(usual_size)
-  drawn = picture(scene.hexagons, labels, scene.leaders_of(labels, usual_size))
+  small_labels = scene.small_labels_among(labels, usual_size)
+  leaders = scene.leaders_of(labels, small_labels, usual_size)
+  drawn = picture(scene.hexagons, labels, small_labels, leaders, scene.key)
   Files.download(File([drawn.text()], "hexagons.svg"))
 }
 

@@ -2,19 +2,22 @@
 // change from frame to frame.
 import colors { Color }
 import /site/src/drawing/camera { Camera }
-import /site/src/drawing/columns { column_heights, pillars_on, top_corners }
+import /site/src/drawing/columns { column_heights, pillars_on, tallest_figure, top_corners }
 import /site/src/drawing/crust { Hexagon }
-import /site/src/drawing/labels { Label, spread_out }
+import /site/src/drawing/key { KeyLine, area_note, corner_for, height_note, key_lines }
+import /site/src/drawing/labels { Corner, Label, spread_out }
 import /site/src/drawing/leaders { Layout, Leader }
-import /site/src/drawing/lettering { FontSize, large_size, usual_size }
+import /site/src/drawing/lettering { FontSize, large_size, smaller, usual_size }
 import /site/src/drawing/melt { graticule, graticule_path, land_paths, stretch_outlines }
 import /site/src/drawing/outline { polygon, trace_outlines }
+import /site/src/drawing/sight { seen_at }
+import /site/src/drawing/small_labels { Candidate, fit_in, spots_in_paint, spots_on_tops }
 import /site/src/drawing/tints { mix, molten }
-import /site/src/drawing/words { name_of }
+import /site/src/drawing/words { figure_name, name_of }
 import /site/src/rules/grid { Grid }
 import /site/src/rules/ledger { Standing }
 import /site/src/rules/painting { sheet }
-import /site/src/rules/pieces { Owner, Piece, undivided }
+import /site/src/rules/pieces { Owner, Piece, piece_of }
 import /site/src/rules/point { Point }
 import /site/src/rules/survey { hearts, holdings }
 import /site/src/rules/swell { crowding }
@@ -43,7 +46,8 @@ var turn = -12.0
 pub fn turn_by(degrees: F64) { @turn = (@turn + degrees + 180.0).floor_mod(360.0) - 180.0 }
 
 live rising = player.progress.rising()
-live full_heights = column_heights(atlas.world.provinces, holdings(@painting.cells))
+live painted_areas = holdings(@painting.cells)
+live full_heights = column_heights(atlas.world.provinces, @painted_areas)
 pub live heights = @full_heights.map(height => height * @rising)
 live pillars = atlas.board.map(it => pillars_on(it, @full_heights)) else []
 live angled_camera = Camera.framing(@pillars, @turn)
@@ -52,7 +56,7 @@ pub live camera = if @rising == 0.0 { Camera {} } else { @angled_camera.approach
 pub live hexagons = draw_hexagons()
 
 fn draw_hexagons() -> List<Hexagon> {
-  (some(cooling), some(owners)) = (player.cooling, player.owners) else return []
+  (some(cooling), some(pieces)) = (player.cooling, player.pieces) else return []
   outlined = if player.is_settled { atlas.selected?.id } else { none }
   look = crust.Look {
     provinces: atlas.world.provinces,
@@ -61,7 +65,7 @@ fn draw_hexagons() -> List<Hexagon> {
     outlined,
   }
 
-  crust.hexagons(cooling, owners, look, player.progress)
+  crust.hexagons(cooling, pieces, look, player.progress)
 }
 
 // The hexagons' own coast, which has a halo as the painted one does.
@@ -73,7 +77,8 @@ fn trace_shore() -> Text {
   trace_outlines(cooling.cracked.grid, land).map(outline => polygon(outline.points)).join("")
 }
 
-live painted_hearts = heart_places(sheet, undivided(@painting.cells))
+live painted_pieces = atlas.division.cells
+live painted_hearts = heart_places(sheet, @painted_pieces)
 live cracked_hearts = player.cooling.map(it => heart_places(it.cracked.grid, it.cracked.pieces))
 live settled_hearts = atlas.board.map(it => heart_places(it.grid, it.pieces))
 
@@ -94,20 +99,77 @@ task follow_window {
   }
 }
 
+pub live key = write_key()
+
+fn write_key() -> List<KeyLine> {
+  if player.stage is :painted | :swollen { return [] }
+  var notes: List<Text> = [area_note(atlas.census.sum(), atlas.targets.sum())]
+  if player.stage == :raised {
+    tallest = tallest_figure(atlas.world.provinces, @painted_areas)
+    notes.push(height_note(figure_name(atlas.world), tallest))
+  }
+
+  key_lines(notes)
+}
+
+// A phone's labels may need all of the map's height, so its key goes below the map.
+pub fn has_key_on_map(size: FontSize) -> Bool { size == usual_size }
+
+fn key_corner(size: FontSize) -> Corner {
+  if has_key_on_map(size) { corner_for(@key) } else { Corner {} }
+}
+
 pub live labels = labels_in(@label_size)
 
 pub fn labels_in(size: FontSize) -> List<Label> {
   wanted = player.standings.filter_map(standing => label_for(standing, size))
-  spread_out(wanted.sorted_by(label => label.y), size).sorted_by(label => label.owner)
+  spread_out(wanted.sorted_by(label => label.y), size, key: key_corner(size))
+    .sorted_by(label => label.piece)
 }
 
-pub live leaders = leaders_of(@labels, @label_size)
+// The corners of a hexagon's top, once the cracking is complete.
+live top = if player.progress.cracking() < 1.0 {
+  none
+} else {
+  player.cooling.map(it => top_corners(@camera, it.cracked.grid.spacing()))
+}
 
-pub fn leaders_of(placed: [Label], size: FontSize) -> List<Leader> {
-  cooling = player.cooling else return []
-  if player.progress.cracking() < 1.0 { return [] }
-  top = top_corners(@camera, cooling.cracked.grid.spacing())
-  layout = Layout { hexagons: @hexagons, top, labels: placed, size }
+live painted_spots = spots_in_paint(@painted_pieces, @swell)
+pub live small_labels = small_labels_among(@labels, @label_size)
+
+// The names on the pieces after the first.
+pub fn small_labels_among(placed: [Label], size: FontSize) -> List<Label> {
+  if not atlas.division.keeps_several() { return [] }
+  spots = if @top is some(top) {
+    spots_on_tops(@hexagons, top)
+  } else {
+    @painted_spots.map(it => it.at(@swelling))
+  }
+
+  var candidates = List<Candidate>()
+  for province in atlas.world.provinces {
+    for rank in 1..atlas.division.dues[province.id].size {
+      piece = piece_of(province.id, rank)
+      place = label_place(piece) else panic("a piece that stays has a heart")
+      at = @camera.project(place, @heights[province.id])
+      candidates.push(Candidate {
+        label: Label(piece, name_of(province), 0, at, smaller(size)),
+        spots: [at] + spots[piece].sorted_by(spot => spot.distance_to(at)),
+      })
+    }
+  }
+
+  // Until there are hexagons to look at, the spots are on the paint that they came from.
+  (drawn, corners) = (@hexagons, @top)
+  fit_in(candidates, placed, size, key_corner(size), (piece, middle) => {
+    seen_at(drawn, corners else return true, middle)?.piece == piece
+  })
+}
+
+pub live leaders = leaders_of(@labels, @small_labels, @label_size)
+
+pub fn leaders_of(placed: [Label], small: [Label], size: FontSize) -> List<Leader> {
+  layout = Layout { hexagons: @hexagons, top: @top else return [], labels: placed + small, size }
   placed.filter_map(label => layout.leader_for(label))
 }
 
@@ -120,8 +182,8 @@ fn label_for(standing: Standing, size: FontSize) -> Label? {
   Label(province.id, name_of(province), difference, at, size, is_hidden: is_hidden)
 }
 
-// A name glides from its province's heart at one stage to its heart at the next.
-fn label_place(id: Owner) -> Point? {
+// A name glides from its piece's heart at one stage to its heart at the next.
+fn label_place(id: Piece) -> Point? {
   painted = try @painted_hearts[id]
   flow = @swell else return painted
   painted

@@ -1,6 +1,6 @@
 // The fields for the selected province, and those for the whole world.
 import icons { Icon }
-import /site/src/drawing/lettering { longest_name }
+import /site/src/drawing/lettering { longest_figure_name, longest_name }
 import /site/src/drawing/words { explain_dues, figure_name, name_of, percent }
 import /site/src/rules/pieces { max_provinces, sea }
 import /site/src/rules/world { Figure, People, Province, fewest_hexagons, most_hexagons }
@@ -188,7 +188,7 @@ pub view WorldSettings() {
       "Height shows"
       <input
         id="figure-name"
-        maxlength="32"
+        maxlength={longest_figure_name}
         value={atlas.world.figure_name}
         on.change={atlas.change((edit it) => it.figure_name = value)}
       />

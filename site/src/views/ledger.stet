@@ -2,7 +2,7 @@
 import browser
 import page
 import extra/data_table
-import /site/src/drawing/words { list_losses, name_of, rounded, signed }
+import /site/src/drawing/words { list_losses, name_of, people_per_hexagon, signed }
 import /site/src/rules/borders { Comparison }
 import /site/src/rules/ledger { Standing }
 import /site/src/rules/pieces { Piece }
@@ -99,7 +99,7 @@ pub view Summary() {
     if atlas.can_cool {
       <li>
         "The targets add up to " <b>{@targets.with_commas()}</b> ", so a hexagon stands for about "
-        <b>{rounded(F64(@people) / F64(@targets))}</b> " of the {@people.with_commas()} people."
+        <b>{people_per_hexagon(@people, @targets)}</b> " of the {@people.with_commas()} people."
       </li>
     }
     if player.neighbors is some(neighbors) {

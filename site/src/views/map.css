@@ -2,7 +2,7 @@
 
 .land { stroke: #1a1412; stroke-width: 1.2; stroke-linejoin: round }
 
-.label {
+.label, .small-label, .map .key {
   font-family: var(--font-heading);
   font-weight: 600;
   text-anchor: middle;
@@ -13,6 +13,14 @@
   stroke-linejoin: round;
   paint-order: stroke;
 }
+
+.small-label { stroke-width: 2.6 }
+
+.map .key { text-anchor: start }
+
+/* It always has room for both lines, so that the slider doesn't move as it's dragged. */
+.key-below { min-height: 2lh; padding-inline: 0.5rem; font-size: 0.88rem; text-align: center; overflow-wrap: anywhere }
+.key-below p { margin: 0 }
 
 .leader { fill: #fff8ec; stroke: #1a1412 }
 .leader path { stroke-width: 3 }
@@ -46,7 +54,7 @@
 .map:focus { outline: none }
 .map:focus-visible { outline: 2px solid var(--primary); outline-offset: -2px }
 
-.label, .leader, .wet, .brush, .rim, .cursor { pointer-events: none }
+.label, .small-label, .map .key, .leader, .wet, .brush, .rim, .cursor { pointer-events: none }
 
 .outline { stroke: #fffdf5 }
 
@@ -59,4 +67,5 @@
 /* The names are larger on a phone (lettering.stet). */
 @media (width < 36rem) {
   .label { stroke-width: 4.5 }
+  .small-label { stroke-width: 3.6 }
 }

@@ -1,4 +1,6 @@
 // The map.
+import /site/src/drawing/key { key_left, key_size }
+import /site/src/drawing/lettering { smaller }
 import /site/src/drawing/outline { line_through }
 import /site/src/drawing/tints { crust, deep_sea, ember, mix, shallows }
 import /site/src/drawing/words { signed }
@@ -40,6 +42,8 @@ pub view MapView() {
     <Brush/>
     <Leaders/>
     <Labels/>
+    <SmallLabels/>
+    if scene.has_key_on_map(scene.label_size) { <Key/> }
     if cursor.is_shown { <path class="cursor" d={cursor.outline}/> }
   </svg>
 }
@@ -106,7 +110,7 @@ view Brush() {
 // The path is a dark edge, so that the line shows on any color.
 view Leaders() {
   for leader in scene.leaders {
-    <g class="leader" data-province={leader.owner}>
+    <g class="leader" data-province={leader.piece}>
       <path d={line_through([leader.from, leader.to])}/>
       <circle cx={leader.to.x} cy={leader.to.y} r="2.6"/>
       <line x1={leader.from.x} y1={leader.from.y} x2={leader.to.x} y2={leader.to.y}/>
@@ -132,5 +136,43 @@ view Labels() {
         </tspan>
       }
     </text>
+  }
+}
+
+view SmallLabels() {
+  for label in scene.small_labels {
+    <text
+      class="small-label"
+      x={label.x}
+      y={label.y}
+      font-size={smaller(scene.label_size)}
+      textLength={label.name_width}
+      lengthAdjust="spacingAndGlyphs"
+    >
+      {label.name}
+    </text>
+  }
+}
+
+view Key() {
+  for line in scene.key {
+    <text
+      class="key"
+      x={key_left}
+      y={line.y}
+      font-size={key_size}
+      textLength={line.width}
+      lengthAdjust="spacingAndGlyphs"
+    >
+      {line.text}
+    </text>
+  }
+}
+
+pub view KeyBelowMap() {
+  if not scene.has_key_on_map(scene.label_size) {
+    <div class="key-below">
+      for line in scene.key { <p class="key">{line.text}</p> }
+    </div>
   }
 }

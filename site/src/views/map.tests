@@ -9,12 +9,14 @@ import /site/src/rules/cooling { cool }
 import /site/src/rules/painting { Painting }
 import /site/src/rules/point { Point }
 import /site/src/rules/world { Province, World }
+import /site/src/rules/worlds { archipelago_world, blank_sea, gull_world, paint_box }
 
 with test_tabs
 
-// Every name and difference is inside the map, and none covers another.
+// Every name and difference is inside the map, and none covers another or the key.
 fn expect_labels_readable(tab: BrowserTab) {
-  (map, labels) = (tab.bounding_box(css(".map")), tab.bounding_boxes(css(".label")))
+  (map, labels) =
+    (tab.bounding_box(css(".map")), tab.bounding_boxes(css(".label, .small-label, .map .key")))
   for i, label in labels {
     expect is_within(label, map)
     for earlier in labels[..i] { expect not label.overlaps(earlier) }
@@ -198,4 +200,117 @@ test "and every label of a crowd in a corner, at either size" {
   tab.resize(width, 900)
   tab.click("Traded")
   expect_labels_tied(tab)
+}
+
+fn small_label_places(tab: BrowserTab) -> List<Point> {
+  List.filled_by(tab.count(css(".small-label")), i => {
+    place_in(tab, ".small-label:nth-child({i + 1} of .small-label)", "x", "y")
+  })
+}
+
+test "Gull Isle's name is on its first island, and in smaller letters on the others" {
+  set_time_limit(120s)
+  (tab, stage) = (open_page_with(gull_world()), each("Painted", "Swollen", "Cracked", "Traded"))
+  tab.resize(1400, 900)
+  tab.click(stage)
+  first = place_in(tab, ".label:nth-child(8 of .label)", "x", "y")
+  [second, third] = small_label_places(tab) else panic("there should be two")
+  expect first.x < 200.0 and second.x > 800.0 and second.y < 200.0 and 250.0 < third.x < 350.0
+  expect tab.texts(css(".small-label[font-size='13']")) == ["Gull Isle", "Gull Isle"]
+  for place in [first, second, third] { expect is_drawn_at(tab, "[data-province='8']", place) }
+  expect_labels_readable(tab)
+}
+
+test "the smaller names are on their own columns, on the raised map and in its picture" {
+  set_time_limit(120s)
+  tab = open_page_with(gull_world())
+  tab.resize(1400, 900)
+  tab.click("Raised")
+  for _ in 0..each(0, 5) { tab.click("Turn the map") }
+  pick(tab, "Download the hexagons as SVG")
+  (picture, places) = (tab.downloads()[0].text(), small_label_places(tab))
+  expect not places.is_empty()
+  expect picture.split_text(">Gull Isle<").list().size == places.size + 2
+  for place in places {
+    expect is_drawn_at(tab, ".column[data-province='8']", place)
+    expect picture.contains("<text x='{place.x.to_fixed(0)}' y='{place.y.to_fixed(0)}'")
+  }
+
+  expect_labels_readable(tab)
+}
+
+test "a name that's pushed onto its province's second piece points to the first" {
+  var world = blank_sea([("W".repeat(20), 70), ("East", 335)], 600)
+  paint_box(edit world, 1, (10, 20), (70, 640))
+  paint_box(edit world, 1, (120, 180), (230, 480))
+  paint_box(edit world, 2, (400, 20), (940, 640))
+  tab = open_page_with(world)
+  tab.click("Traded")
+  board = (cool(world.painting, world.census(), 600) else panic("it's empty")).settled
+  (from, to) = (
+    place_in(tab, ".label:nth-child(1 of .label)", "x", "y"),
+    place_in(tab, ".leader line", "x2", "y2"),
+  )
+  expect [from, to].map(place => board.pieces[board.grid.cell_at(place) else 0]) == [25, 1]
+}
+
+test "192 islands have as many names as fit, and none covers another" {
+  set_time_limit(120s)
+  tab = open_page_with(archipelago_world())
+  tab.resize(1400, 900)
+  tab.click(each("Painted", "Traded", "Raised"))
+  expect tab.count(css(".label")) == 24 and tab.count(css(".small-label")) > 30
+  expect_labels_readable(tab)
+}
+
+const area_note = "One hexagon is about 10,000 people"
+const height_note = "Harvest per person: the tallest column is 9.5"
+
+test "the key says what a hexagon stands for once there are any, and then what a column does" {
+  set_time_limit(120s)
+  tab = open_page()
+  tab.resize(each(1400, 360), 900)
+  tab.click("Add a province")
+  enter(tab, "Harvest per person", "50")
+  expect tab.count(css(".key")) == 0
+  tab.click("Swollen")
+  expect tab.count(css(".key")) == 0
+  for stage in ["Cracked", "Traded"] {
+    tab.click(stage)
+    expect tab.texts(css(".key")) == [area_note]
+  }
+
+  pick(tab, "Download the hexagons as SVG")
+  tab.click("Raised")
+  expect tab.texts(css(".key")) == [area_note, height_note]
+  pick(tab, "Download the hexagons as SVG")
+  [flat, raised] = tab.downloads().map(file => file.text()) else panic("there should be two")
+  expect flat.contains(">{area_note}<") and not flat.contains("tallest")
+  expect raised.contains(">{area_note}<") and raised.contains(">{height_note}<")
+}
+
+test "on a phone, the key is below the map and doesn't move the slider" {
+  set_time_limit(120s)
+  tab = open_page()
+  tab.resize(320, 740)
+  gap = tab.bounding_box(css(".caption")).y - tab.bounding_box(css(".map")).y
+  tab.click("Raised")
+  map = tab.bounding_box(css(".map"))
+  expect tab.bounding_boxes(css(".key")).all(line => line.y >= map.y + map.height - 0.1)
+  expect (tab.bounding_box(css(".caption")).y - map.y).is_near(gap, 0.1)
+}
+
+test "the longest key is inside the map, and clear of a crowd of labels in its corner" {
+  set_time_limit(120s)
+  var world = crowded_world(:top_left)
+  world.figure_name = "W".repeat(100)
+  for province in copy world.provinces {
+    world.update_province(Province { ..province, figure: 1e-300 })
+  }
+
+  tab = open_page_with(world)
+  tab.resize(1400, 900)
+  tab.click("Raised")
+  expect tab.texts(css(".key"))[1] == "{"W".repeat(32)}…: the tallest column is 0.{"0".repeat(22)}…"
+  expect_labels_readable(tab)
 }
