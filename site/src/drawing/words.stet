@@ -68,6 +68,10 @@ pub fn explain_drop(trades: Size) -> Text {
   "The board has changed, so your {trades} {were} dropped. Undo brings {them} back."
 }
 
+pub fn explain_outdated(trades: Size) -> Text {
+  "Islands now keep their own hexagons, so your {trades.with_noun("trade was", "trades were")} dropped."
+}
+
 expect [3, 0, -12].map(it => signed(it)) == ["+3", "0", "−12"]
 expect [8833.4, 12.34, 2.0, 0.0025].map(it => rounded(it)) == ["8,833", "12.3", "2", "0.0025"]
 

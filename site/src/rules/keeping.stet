@@ -1,6 +1,8 @@
 // Trades by hand were made on one board, and would mean nothing on another.
 import ./board { Board }
 import ./cooling { cool }
+import ./division { Division }
+import ./ledger { targets_for }
 import ./world { World }
 
 // `made_on` is how the provinces had settled before the world changed.
@@ -28,3 +30,31 @@ pub fn drop_stale_trades(edit world: World, made_on: Board?) {
 
 // A trade names a province and not a piece, so it doesn't matter how the pieces rank.
 fn look_alike(a: Board, b: Board) -> Bool { a.grid == b.grid and a.owners() == b.owners() }
+
+// Whether a world's trades were made before pieces were kept, on a board that it no longer has.
+pub fn has_outdated_trades(world: World) -> Bool {
+  not world.knows_pieces
+    and not world.trades.is_empty()
+    and Division(world.painting, targets_for(world.census(), world.total)).keeps_several()
+}
+
+// A world from the browser's storage or a file, as this page would have saved it.
+pub fn up_to_date(take world: World) -> World {
+  spec dues = Division(old world.painting, targets_for(old world.census(), old world.total)).dues
+
+  // An old world's trades all go if some province now keeps several pieces. Any others all stay.
+  claim if not old world.knows_pieces and any shares in dues { shares.size > 1 } {
+    result.trades.is_empty()
+  } else {
+    result.trades == old world.trades
+  }
+
+  // Nothing else is lost, and the trades that are made from now on won't be.
+  claim result.painting == old world.painting and identical(result.provinces, old world.provinces)
+  claim result.total == old world.total and result.figure_name == old world.figure_name
+  claim result.knows_pieces
+
+  if has_outdated_trades(world) { world.trades.clear() }
+  world.knows_pieces = true
+  world
+}

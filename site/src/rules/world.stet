@@ -27,6 +27,8 @@ pub type World {
   pub figure_name: Text = "Harvest per person",
   // These are made by hand, after the provinces have finished their own.
   pub trades: List<Trade> = [],
+  // It's false for a world that was saved when every province gathered on one piece.
+  pub knows_pieces: Bool = false,
 }
   // allow(slow-guard): There are only 24 ids, so a long list fails by its 25th province.
   claim every i in 0..@provinces.size {
@@ -52,7 +54,7 @@ fn color_for(id: ProvinceId) -> Color {
 }
 
 // A world that's all sea.
-pub fn World.new() -> World { World {} }
+pub fn World.new() -> World { World { knows_pieces: true } }
 
 // Each part of a world has a default, so any JSON object would read as one. A painting is the sign
 // that this page wrote it.

@@ -4,11 +4,11 @@ import router
 import storage
 import extra/undo
 import widgets/toasts
-import /site/src/drawing/words { explain_drop }
+import /site/src/drawing/words { explain_drop, explain_outdated }
 import /site/src/rules/board { Refusal, Trade }
 import /site/src/rules/cooling { cool }
 import /site/src/rules/division { Division }
-import /site/src/rules/keeping { drop_stale_trades }
+import /site/src/rules/keeping { drop_stale_trades, has_outdated_trades, up_to_date }
 import /site/src/rules/ledger { targets_for }
 import /site/src/rules/painting { Painting }
 import /site/src/rules/samples { ember_coast }
@@ -24,7 +24,7 @@ live saved = storage.slot("world", ember_coast(), on.outside_change: @history.cl
 live before_drop =
   storage.slot<World?>("before-drop", none, shows_notice: false, on.outside_change: tell_of_drop())
 
-pub live world = @saved.value
+pub live world = up_to_date(@saved.value)
 pub live is_first_visit = @saved.found is none
 pub live can_undo = @history.can_undo()
 pub live can_redo = @history.can_redo()
@@ -83,6 +83,21 @@ task catch_up {
   }
 }
 
+// Saving tells of them, and so that's said only once. It waits until someone's there to see it.
+task save_without_outdated_trades {
+  run while has_outdated_trades(@saved.value)
+
+  while not Window.is_visible() { await Window.wait_for(["visibilitychange"]) }
+  @saved.read_again()
+  if has_outdated_trades(@saved.value) { save(@world) }
+}
+
+fn tell_if_outdated(found: World) {
+  if has_outdated_trades(found) { warn(explain_outdated(found.trades.size)) }
+}
+
+fn warn(message: Str) { toasts.show(message, kind: :warning, duration: 10s) }
+
 fn newest_world() -> World {
   @saved.read_again()
   @world
@@ -113,15 +128,17 @@ action tell_of_drop() {
   if not Window.is_visible() { return }
 
   // The step was made before a reload, or in another tab.
-  if not @can_undo { @history.record(before) }
-  toasts.show(explain_drop(before.trades.size), kind: :warning, duration: 10s)
+  if not @can_undo { @history.record(up_to_date(before)) }
+  count = before.trades.size
+  warn(if has_outdated_trades(before) { explain_outdated(count) } else { explain_drop(count) })
   await sleep(time_to_notice)
   if Window.is_visible() { @before_drop.set(none) }
 }
 
 pub fn replace_world(next: World) {
   @swaps += 1
-  save_step(next)
+  tell_if_outdated(next)
+  save_step(up_to_date(next))
 }
 
 fn save_step(next: World) {
@@ -132,6 +149,7 @@ fn save_step(next: World) {
 }
 
 fn save(next: World) {
+  tell_if_outdated(@saved.value)
   if @before_drop.value is not none { @before_drop.set(none) }
   @saved.set(next)
 }

@@ -27,8 +27,8 @@ action start_with(world: World) {
 
   has_work = @spare != atlas.world and atlas.world != ember_coast()
   if has_work and not await may_replace() { return }
-  @spare = world
   atlas.replace_world(world)
+  @spare = atlas.world
   player.jump_to(0.0)
   hand.choose(:brush)
 }

@@ -1,0 +1,83 @@
+// Worlds that were saved before pieces were kept still open.
+import json
+import test_tabs { BrowserTab, open_blank_tab, wait }
+import ./helpers { column, enter, messages, open_page, saved_world }
+import ./rules/board { Trade }
+import ./rules/world { World }
+import ./rules/worlds { gull_world, speck_world }
+
+with test_tabs
+
+const five_dropped = "Islands now keep their own hexagons, so your 5 trades were dropped."
+
+// As the old page wrote it. On its boards, these cells could go from The Horns to Crownhold.
+fn old_text(take world: World, trades: Size = 5) -> Text {
+  world.trades = [474, 473, 470, 469, 468][..trades].map(cell => Trade { cell, taker: 1 })
+  text = json.encode(world).replace(`,"knows_pieces":true`, "")
+  expect not text.contains("knows_pieces")
+  text
+}
+
+fn open_saved(text: Str, before_drop: Text? = none) -> BrowserTab {
+  tab = open_blank_tab()
+  tab.set_reduced_motion(true)
+  tab.store(:local, "world", text)
+  if before_drop is some(before) { tab.store(:local, "before-drop", before) }
+  tab.visit("/")
+  tab
+}
+
+fn open_old(text: Str, is_file: Bool) -> BrowserTab {
+  if not is_file { return open_saved(text) }
+  tab = open_page()
+  tab.add_file("world.json", "application/json", text.bytes)
+  tab.type("Open a saved world", "world.json")
+  tab
+}
+
+test "trades that were made before a province kept its islands are dropped, and that's said once" {
+  set_time_limit(120s)
+  tab = open_old(old_text(gull_world()), each(false, true))
+  expect messages(tab) == [five_dropped] and saved_world(tab) == gull_world()
+  tab.click("Traded")
+  expect column(tab, 6).all(it => it == "0")
+  tab.reload()
+  expect messages(tab).is_empty()
+}
+
+test "one trade is told of too, and no trades aren't" {
+  tab = open_saved(old_text(gull_world(), trades: 0))
+  expect messages(tab).is_empty()
+  tab.close()
+  expect messages(open_saved(old_text(gull_world(), trades: 1)))
+    == ["Islands now keep their own hexagons, so your 1 trade was dropped."]
+}
+
+test "an old world in which every province gathers keeps its trades, and nothing is said" {
+  set_time_limit(120s)
+  tab = open_old(old_text(speck_world()), each(false, true))
+  expect messages(tab).is_empty()
+  enter(tab, "Name", "Queenhold")
+  tab.reload()
+  tab.click("Traded")
+  expect column(tab, 6)[..4] == ["+5", "0", "0", "−5"] and tab.is_visible("Take back 5 trades")
+}
+
+test "a hidden tab waits to say so, and one that missed the old page's save says so too" {
+  (tab, is_hidden) = (open_page(), each(true, false))
+  if is_hidden { tab.hide() }
+  tab.store(:local, "world", old_text(gull_world()), is_heard: is_hidden)
+  wait(1m)
+  if is_hidden { tab.show() } else { enter(tab, "Name", "Queenhold") }
+  expect messages(tab) == [five_dropped] and saved_world(tab).trades.is_empty()
+}
+
+test "Undo and Redo don't bring old trades onto the new board" {
+  set_time_limit(120s)
+
+  // The old page had just dropped these, and was closed before it could say so.
+  tab = open_saved(old_text(speck_world(), trades: 0), before_drop: old_text(gull_world()))
+  expect messages(tab) == [five_dropped]
+  for step in ["Undo", "Redo", "Undo"] { tab.click(step) }
+  expect saved_world(tab) == gull_world() and messages(tab) == [five_dropped]
+}
