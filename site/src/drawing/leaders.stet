@@ -2,14 +2,14 @@
 import /site/src/rules/pieces { Piece }
 import /site/src/rules/point { Point }
 import ./crust { Hexagon }
-import ./labels { Label, middle_of }
+import ./labels { Corner, Label, middle_of }
 import ./lettering { FontSize }
 import ./sight { Face, Top, seen_at }
 
 pub data Leader { key piece: Piece, from: Point, to: Point }
 
 // All that's in the picture. The hexagons run from back to front.
-pub data Layout { hexagons: [Hexagon], top: Top, labels: [Label], size: FontSize }
+pub data Layout { hexagons: [Hexagon], top: Top, labels: [Label], size: FontSize, key: Corner }
 
 pub fn Layout.leader_for(self, label: Label) -> Leader? {
   claim (result is none) == (seen_at(@hexagons, @top, middle_of(label))?.piece == label.piece)
@@ -48,6 +48,7 @@ fn Layout.shows_top(self, piece: Piece, spot: Point) -> Bool {
 }
 
 fn Layout.is_under_label(self, spot: Point) -> Bool {
+  if spot.x < F64(@key.width) and spot.y < F64(@key.height) { return true }
   @labels.any(label => {
     gap = spot - middle_of(label)
     gap.x.abs() < F64(label.reach) and gap.y.abs() < F64(@size) / 2.0

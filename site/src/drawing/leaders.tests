@@ -69,7 +69,14 @@ test "a label anywhere has a line just if it's off its province, to a top that's
   })
 
   top = top_corners(camera, cooling.settled.grid.spacing())
-  layout = Layout { hexagons: drawn, top, labels, size: usual_size }
+  layout = Layout {
+    hexagons: drawn,
+    top,
+    labels,
+    size: usual_size,
+    key: Corner { width: 250, height: 48 },
+  }
+
   for label in labels {
     (middle, own_top) =
       (Point { x: F64(label.x), y: F64(label.y) }, Face { piece: label.piece, is_top: true })

@@ -169,7 +169,8 @@ pub fn small_labels_among(placed: [Label], size: FontSize) -> List<Label> {
 pub live leaders = leaders_of(@labels, @small_labels, @label_size)
 
 pub fn leaders_of(placed: [Label], small: [Label], size: FontSize) -> List<Leader> {
-  layout = Layout { hexagons: @hexagons, top: @top else return [], labels: placed + small, size }
+  (corners, everything) = (@top else return [], placed + small)
+  layout = Layout { hexagons: @hexagons, top: corners, labels: everything, size, key: key_corner(size) }
   placed.filter_map(label => layout.leader_for(label))
 }
 

@@ -10,7 +10,7 @@ pub view Help(on.close) {
       </li>
       <li>
         <b>"Cool."</b>
-        " The map cracks into equal hexagons, and provinces trade them until each has its share. They keep their neighbors where they can."
+        " The map cracks into equal hexagons, and provinces trade them until each has its share. They keep their neighbors where they can, and their larger islands."
       </li>
       <li>
         <b>"Raise."</b>
@@ -18,7 +18,7 @@ pub view Help(on.close) {
       </li>
       <li>
         <b>"Trade."</b>
-        " Move hexagons yourself. No trade can break a province into pieces, and any province that's off its target says by how much."
+        " Move hexagons yourself. No trade can break a province's land apart or join its pieces, and any province that's off its target says by how much."
       </li>
       <li><b>"Melt."</b> " Drag the slider back to see where it all came from."</li>
     </ol>
