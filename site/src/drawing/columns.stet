@@ -9,6 +9,7 @@ import /site/src/rules/survey { owner_count }
 import /site/src/rules/world { Province }
 import ./camera { Camera, Pillar }
 import ./outline { line_through, polygon }
+import ./sight { Top }
 import ./tints
 
 const tallest = 115.0
@@ -40,8 +41,8 @@ pub fn pillars_on(board: Board, heights: [F64]) -> List<Pillar> {
   pillars
 }
 
-pub fn top_corners(camera: Camera, width: F64) -> List<Point> {
-  corners.map(corner => camera.direction(corner * width))
+pub fn top_corners(camera: Camera, width: F64) -> Top {
+  Top(corners.map(corner => camera.direction(corner * width)))
 }
 
 pub data Wall { key side: Side, path: Text, color: Color }

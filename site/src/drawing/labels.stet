@@ -4,8 +4,8 @@ import /site/src/rules/point { Point }
 import ./lettering { FontSize, difference_width, name_width, shortened }
 
 // The map's size again, since labels are placed in whole units, which keeps the claims exact.
-const map_right = 960
-const map_bottom = 660
+pub const map_right = 960
+pub const map_bottom = 660
 
 // This leaves room for the dark line round the letters.
 const padding = 4
@@ -55,12 +55,12 @@ pub fn middle_of(label: Label) -> Point { Point { x: F64(label.x), y: F64(label.
 
 pub fn line_height(size: FontSize) -> Int { size + 6 }
 
-pub fn is_on_map(label: Label, size: FontSize) -> Bool {
+pub spec fn is_on_map(label: Label, size: FontSize) -> Bool {
   label.reach <= label.x <= map_right - label.reach
     and line_height(size) <= 2 * label.y <= 2 * map_bottom - line_height(size)
 }
 
-pub fn is_clear_of(label: Label, size: FontSize, key: Corner) -> Bool {
+pub spec fn is_clear_of(label: Label, size: FontSize, key: Corner) -> Bool {
   label.x - label.reach >= key.width or 2 * label.y - line_height(size) >= 2 * key.height
 }
 
@@ -79,7 +79,7 @@ spec fn all_fit(labels: [Label], size: FontSize, key: Corner) -> Bool {
 // The labels come from top to bottom.
 pub fn spread_out(labels: [Label], size: FontSize, key: Corner = Corner {}) -> List<Label> {
   require labels.size <= max_provinces
-  require key.height + max_provinces * line_height(size) <= map_bottom
+  require key.height + max_provinces * line_height(size) < map_bottom
   require labels.is_sorted_by(label => label.y)
 
   // Only their places change.
@@ -168,7 +168,7 @@ fn push_down(labels: [Label], edit lines: List<Int>, height: Int, key: Corner) {
 fn push_up(labels: [Label], edit lines: List<Int>, height: Int, key: Corner) {
   proved require labels.size <= max_provinces
     and 0 < height
-    and key.height + max_provinces * height <= map_bottom
+    and key.height + max_provinces * height < map_bottom
   proved require is_stacked(labels, lines, height)
     and are_below_ceilings(labels, lines, height, key)
   claim is_stacked(labels, lines, height) and are_below_ceilings(labels, lines, height, key)

@@ -7,7 +7,7 @@ import ./crust { Hexagon }
 const overlap = 0.000_001
 
 // The corners of every hexagon's top, as it's drawn, measured from its middle.
-pub type Top = List<Point>
+pub type Top = List<Point> where it.size == 6
 
 // A column's top, or else one of its walls.
 pub data Face { piece: Piece, is_top: Bool }

@@ -5,7 +5,9 @@ import /site/src/rules/point { Point }
 import /site/src/rules/survey { is_on_edge }
 import /site/src/rules/swell { Swell }
 import ./crust { Hexagon }
-import ./labels { Corner, Label, is_clear_of, is_on_map, line_height, middle_of }
+import ./labels {
+  Corner, Label, is_clear_of, is_on_map, line_height, map_bottom, map_right, middle_of,
+}
 import ./leaders { spots_on }
 import ./lettering { FontSize, smaller }
 import ./melt { Stretch }
@@ -27,26 +29,36 @@ pub fn fit_in(
 ) -> List<Label> {
   // Each is on its piece, inside the map, and clear of the key and all the other labels.
   claim every i, label in result {
-    is_on_piece(label.piece, middle_of(label)) and has_room(label, names, result[..i], size, key)
+    is_on_piece(label.piece, middle_of(label)) and is_room(label, names, result[..i], size, key)
   }
 
   // One is only left out if none of its spots would do.
   claim every it in candidates {
     result.any(label => label.piece == it.label.piece) or every spot in it.spots {
       not is_on_piece(it.label.piece, middle_of(moved(it.label, spot)))
-        or not has_room(moved(it.label, spot), names, result, size, key)
+        or not is_room(moved(it.label, spot), names, result, size, key)
     }
   }
 
   var shown = List<Label>()
-  for it in candidates {
-    for spot in it.spots {
-      label = moved(it.label, spot)
-      if has_room(label, names, shown, size, key) and is_on_piece(label.piece, middle_of(label)) {
-        shown.push(label)
-        break
+  for at, it in candidates {
+    invariant every i, label in shown {
+      is_on_piece(label.piece, middle_of(label)) and is_room(label, names, shown[..i], size, key)
+    }
+
+    invariant every done in candidates[..at] {
+      shown.any(label => label.piece == done.label.piece) or every spot in done.spots {
+        not is_on_piece(done.label.piece, middle_of(moved(done.label, spot)))
+          or not is_room(moved(done.label, spot), names, shown, size, key)
       }
     }
+
+    best = it.spots.first_where(spot => {
+      label = moved(it.label, spot)
+      has_room(label, names, shown, size, key) and is_on_piece(label.piece, middle_of(label))
+    })
+
+    shown.push(moved(it.label, best else continue))
   }
 
   shown
@@ -56,17 +68,33 @@ fn moved(label: Label, to: Point) -> Label {
   Label { ..label, x: to.x.round().to_int_clamped(), y: to.y.round().to_int_clamped() }
 }
 
-fn has_room(label: Label, names: [Label], small: [Label], size: FontSize, key: Corner) -> Bool {
-  (tall, short) = (line_height(size), line_height(smaller(size)))
+spec fn is_room(label: Label, names: [Label], small: [Label], size: FontSize, key: Corner) -> Bool {
   is_on_map(label, smaller(size))
     and is_clear_of(label, smaller(size), key)
-    and names.all(other => are_clear(label, other, tall + short))
-    and small.all(other => are_clear(label, other, 2 * short))
+    and (every other in names { are_apart(label, smaller(size), other, size) })
+    and every other in small { are_apart(label, smaller(size), other, smaller(size)) }
+}
+
+spec fn are_apart(a: Label, a_size: FontSize, b: Label, b_size: FontSize) -> Bool {
+  (a.x - b.x).abs() >= a.reach + b.reach
+    or 2 * (a.y - b.y).abs() >= line_height(a_size) + line_height(b_size)
+}
+
+fn has_room(label: Label, names: [Label], small: [Label], size: FontSize, key: Corner) -> Bool {
+  claim result == is_room(label, names, small, size, key)
+
+  (tall, short) = (line_height(size), line_height(smaller(size)))
+  (left, top) = (label.x - label.reach, label.y - short.ceil_div(2))
+  if left < 0 or label.x + label.reach > map_right { return false }
+  if top < 0 or label.y + short.ceil_div(2) > map_bottom { return false }
+  if left < key.width and top < key.height { return false }
+  not names.any(other => overlaps(label, other, tall + short))
+    and not small.any(other => overlaps(label, other, 2 * short))
 }
 
 // `heights` is the two labels' heights, added together.
-fn are_clear(a: Label, b: Label, heights: Int) -> Bool {
-  (a.x - b.x).abs() >= a.reach + b.reach or 2 * (a.y - b.y).abs() >= heights
+fn overlaps(a: Label, b: Label, heights: Int) -> Bool {
+  (a.x - b.x).abs() < a.reach + b.reach and 2 * (a.y - b.y).abs() < heights
 }
 
 // Places on each later piece's hexagons, by its id.

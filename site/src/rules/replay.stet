@@ -10,6 +10,7 @@ pub spec fn is_allowed(grid: Grid, pieces: [Piece], trade: Trade) -> Bool {
 
 // The cells once each trade in turn has been made, or passed over if the rules refuse it then.
 pub spec fn replayed(grid: Grid, start: [Piece], trades: [Trade]) -> [Piece] {
+  require start.size <= Size.max_items()
   claim result.size == start.size
 
   last = trades.last() else return start

@@ -35,6 +35,7 @@ fn helpful_pair(market: Market, targets: [Size]) -> (Piece, Piece)? {
   claim result is not none or no_trade_helps(market.board, targets)
 
   (board, held) = (market.board, holdings(market.board.owners()))
+  prove every id in 0..owner_count { held[id] == board.pieces.count(it => province_of(it) == id) }
   var trial = copy board
   for cell, piece in board.pieces {
     // A refusal leaves the board as it was, so one copy does for every try.

@@ -170,7 +170,14 @@ pub live leaders = leaders_of(@labels, @small_labels, @label_size)
 
 pub fn leaders_of(placed: [Label], small: [Label], size: FontSize) -> List<Leader> {
   (corners, everything) = (@top else return [], placed + small)
-  layout = Layout { hexagons: @hexagons, top: corners, labels: everything, size, key: key_corner(size) }
+  layout = Layout {
+    hexagons: @hexagons,
+    top: corners,
+    labels: everything,
+    size,
+    key: key_corner(size),
+  }
+
   placed.filter_map(label => layout.leader_for(label))
 }
 
