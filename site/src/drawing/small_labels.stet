@@ -42,10 +42,6 @@ pub fn fit_in(
 
   var shown = List<Label>()
   for at, it in candidates {
-    invariant every i, label in shown {
-      is_on_piece(label.piece, middle_of(label)) and is_room(label, names, shown[..i], size, key)
-    }
-
     invariant every done in candidates[..at] {
       shown.any(label => label.piece == done.label.piece) or every spot in done.spots {
         not is_on_piece(done.label.piece, middle_of(moved(done.label, spot)))

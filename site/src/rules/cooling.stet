@@ -70,6 +70,8 @@ pub fn cool(painting: Painting, people: [Size], total: Total) -> Cooling? {
   make_up(edit market, targets)
   finish(edit market, targets)
   proof pieces_survive(cracked, market.trades)
+  proof provinces_follow_pieces(division, cracked)
+  proof provinces_follow_pieces(division, market.board)
   Cooling {
     targets,
     swell,
@@ -77,6 +79,14 @@ pub fn cool(painting: Painting, people: [Size], total: Total) -> Cooling? {
     painted_borders: Borders.of(sheet, undivided(painting.cells)),
     trades: market.trades,
     settled: market.board,
+  }
+}
+
+// A board that has just the pieces that stay has just the provinces that keep any.
+proof fn provinces_follow_pieces(division: Division, board: Board) {
+  require every piece in 1..piece_count { board.pieces.has(piece) == division.keeps(piece) }
+  claim every province in 1..=max_provinces {
+    board.owners().has(province) == (division.dues[province].size > 0)
   }
 }
 

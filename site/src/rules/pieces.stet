@@ -143,8 +143,8 @@ pub fn is_whole(grid: Grid, pieces: [Piece], piece: Piece) -> Bool {
 
   start = pieces.find(piece) else return true
   reached = piece_at(grid, pieces, Size(start))
-  for cell, owner in pieces {
-    if owner == piece and not reached[cell] { return false }
+  for cell, it in pieces {
+    if it == piece and not reached[cell] { return false }
   }
 
   true
