@@ -32,27 +32,28 @@ From the keyboard, Tab to the map. The arrows move a cursor, and go further with
 - **A piece** is a connected patch of one province's paint. Pieces rank by painted area, largest first, and a tie goes to the one whose paint comes first, in rows from the top left.
 - **A piece stays** if its exact share of its province's target, by area, is at least one hexagon, and it ranks in the first eight. If fewer than two qualify, the province gathers on its roomiest piece. The others go to whoever is beside them, or sink, and the summary lists them at every stage.
 - **The whole target is shared** among the pieces that stay, by area. The largest remainders are rounded up, and a tie goes to the higher rank.
-- **Each piece trades toward its due,** and tries to keep its own neighbors. If one is walled in, the others make up what they can. The table, the differences and the list of borders go by province.
+- **Each piece trades toward its due,** and tries to keep its own neighbors. If one is walled in, the others make up what they can, in proportion to their sizes. The table, the differences and the list of borders go by province.
+- **Land that parts two pieces of another province** can't be given to either. If its owner is left with too much, the sea cuts through to take it.
 - **A hexagon that you hand over** joins the taker's piece that it touches, and is refused if it touches two.
-- **Each piece after the first** shows the name in smaller letters, if that fits with its middle on the piece, inside the map and clear of the other labels.
-- **A key** says what a hexagon stands for, from Cracked on, and at Raised what the tallest column does. It's clear of the labels, and is in the downloaded SVG too.
-- **Trades that were saved before pieces were kept** are all dropped if some province now keeps several, and the page says so once.
+- **Each piece that stays, after the first,** shows the name in smaller letters at every stage, if that fits with its middle on the piece, inside the map and clear of the other labels. It's tried at the piece's heart, and then at spots all over it. While the map is cracking, it glides from the paint to the hexagons.
+- **A key** says what a hexagon stands for, once the cracking begins, and what the tallest column does, once they begin to rise. It's in the map's top left corner, where labels make way for it, and in the downloaded SVG too. In a phone's narrow window it's just below the map. It shows at most 32 letters of the figure's name, and 24 of the figure.
+- **Trades that were saved before pieces were kept** are all dropped if some province now keeps several, and the page says so once, when it's in view. Undo doesn't bring them back.
 
 ### Other cases
 
 The brief leaves some cases open, and they're settled like this.
 
 - **No province vanishes.** One that's due no hexagons keeps one, and shows +1. The map then has one more than the total for each of those, and says so.
-- **A province can be left short** if it's walled in, and each hexagon of the wall is a neighbor's last or holds a neighbor together. It shows its difference, and the map may then have fewer hexagons than the total.
+- **A province can be left short** if it's walled in, and each hexagon of the wall is the last of a neighbor's piece, holds one together, or would join two of its own. It shows its difference, and the map may then have fewer hexagons than the total.
 - **A tie for a spare hexagon** goes to the province with the lower id. That's the one that was added first, unless an id has been used again.
 - **The sea trades too,** which is how an island grows or shrinks.
 - **A fill stops at the map's edge,** so a line from edge to edge divides the sea.
 - **An unpainted province** has no target, and its people aren't counted. A map that nobody lives on doesn't cool.
 - **Size comes before neighbors.** A border is given up if the provinces find no other way to their targets. The page lists each pair that was parted, or that newly met.
-- **Your own trades stay** through a change to the painting, the people or the total, if the provinces' own trading ends on the very same board. Otherwise they're all dropped, the page says so, and one Undo brings back the world and the trades. A map that can't cool counts as changed.
+- **Your own trades stay** through a change to the painting, the people or the total, if the provinces' own trading ends on the very same board, which goes by who owns each hexagon. Otherwise they're all dropped, the page says so, and one Undo brings back the world and the trades. A map that can't cool counts as changed.
 - **If you leave as they're dropped,** or within two seconds, you're told when you come back, and Undo still brings them back. That lasts through a reload or a close, until the world's next change.
 - **Differences come before names.** A label moves in from the map's edge, or up or down out of a crowd, and shows at most 24 letters of a name. The table cuts short a long name or figure, and on a phone a very long population. Its rows may scroll up and down, but not sideways in a window that's 320 or more wide.
-- **A label gets a thin line** if its middle isn't on its own province, from the moment that the cracking is complete, and in the downloaded SVG too. On the raised map that goes by what's seen there, so its own wall counts, and a top that's behind another's column doesn't. The line ends on a near top, in view and clear of the labels if it can. If taller columns hide the whole province, it ends where the nearest top would be.
+- **A label gets a thin line** if its middle isn't on its province's first piece, from the moment that the cracking is complete, and in the downloaded SVG too. On the raised map that goes by what's seen there, so its own wall counts, and a top that's behind another's column doesn't. The line ends on a near top, in view and clear of the labels and the key if it can. If taller columns hide the whole piece, it ends where the nearest top would be.
 - **When a province is added or selected,** the table's rows scroll just enough to show its row, and nothing else scrolls. If the map is cooling or melting then, and that changes the row's place in the order, they follow it until the map stops.
 - **An entry that's out of range, empty or no number** changes nothing. It stays in its field, above a sentence that gives the range, until it's corrected or another province or world takes its place.
 - **A valid entry is saved** when its field is left, when the map is pressed, and when the page is hidden or closed.
@@ -60,19 +61,22 @@ The brief leaves some cases open, and they're settled like this.
 
 ## What's proved
 
-These hold for every input, whenever the code returns. No claim says what the page draws. The files are in site/src/rules, but for labels.stet and leaders.stet, which are in site/src/drawing.
+These hold for every input, whenever the code returns. No claim says what the page draws. The files are in site/src/rules, but for labels.stet, small_labels.stet and leaders.stet, which are in site/src/drawing.
 
-- **One owner, one piece** (board.stet). A board has one owner for each cell, and every province on it is in one piece. No other code can make or change a board. A trade keeps this by checking, on every call, that the giver is still whole, and that check is proved to be exact (pieces.stet).
-- **Trades** (board.stet). A trade is refused just when the cell is on the map's rim, is the taker's already, doesn't touch the taker, is the giver's last, or holds the giver together. The reason that's given is the first of those that applies. A refusal changes nothing, and a trade changes only that cell.
-- **Your own trades, or a file's** (board.stet, replay.stet). They're taken in order. Each is made if the rules allow it then, and is passed over if not. They can't wipe out a province, or bring in another.
+- **One owner, and whole pieces** (board.stet). A board has one owner for each cell, every piece on it is one patch, and no two pieces of a province touch. No other code can make or change a board. A trade keeps this by checking, on every call, that the giver's piece is still whole and that the cell joins no two, and those checks are proved to be exact (pieces.stet).
+- **Trades** (board.stet). A trade is refused just when the cell is on the map's rim, is the taker's already, doesn't touch the taker, is the last of the giver or of its piece, holds that piece together, or touches two of the taker's pieces. The reason that's given is the first of those that applies. A refusal changes nothing, and a trade changes only that cell, which joins the taker's piece that it touches.
+- **Your own trades, or a file's** (board.stet, replay.stet). They're taken in order. Each is made if the rules allow it then, and is passed over if not. They can't break a piece, wipe one out, bring in another or join two.
 - **Keeping your trades** (keeping.stet). Given the board that they were made on, they all stay if the changed world settles on that very board, and all go if it settles on another or can't cool. Nothing else in the world changes. Telling you, and Undo, are only tested.
-- **The cooling** (cooling.stet). Every painted province is on the cracked board and on the settled one, and no other is. The rules allow each listed trade in its turn, and those trades turn the one board into the other. At the end, the rules allow no trade from the sea or a province that has too many, to the sea or a province that has too few. A province that's due none counts as due one. This doesn't say that the targets are met, or that any neighbor is kept.
-- **The replay** (cooling.stet). After any number of those trades, the owners are the ones that the rules would give, with the same provinces, each in one piece.
+- **An old world's trades** (keeping.stet). They all go if some province now keeps several pieces, and otherwise all stay, as a newer world's do. The painting, the provinces, the total and the figure's name don't change.
+- **Pieces and their dues** (division.stet). Every painted province keeps a piece, and the dues of its pieces add up to its target. Given their areas in order of rank, several stay just when two qualify, and then they're just those that do. They share the target as provinces share the total, and each is due at least one. Finding, measuring and ranking the pieces, and counting those left out, are only tested.
+- **The cooling** (cooling.stet). Every painted province, and every piece that stays, is on the cracked board and on the settled one, and no other is. The rules allow each listed trade in its turn, and those trades turn the one board into the other. At the end, the rules allow no trade from the sea or a province that has too many, to the sea or a province that has too few. A province that's due none counts as due one. This doesn't say that the targets or the dues are met, that a piece is near its paint, or that any neighbor is kept.
+- **The replay** (cooling.stet). After any number of those trades, the owners are the ones that the rules would give, with the same pieces, each one patch and apart from the others of its province.
 - **Targets** (apportion.stet, world.stet, ledger.stet). Each is the exact share rounded up or down. The largest remainders are rounded up, and a tie goes to the lower id. A place with more people never gets a smaller target. The people who are counted are those of the painted provinces, and no other province has a target. If anyone lives on the map, the targets in the table's rows add up to the total.
 - **Editing a province** (world.stet). Changing one changes no other, and none of the painting. Removing one takes just its own row and its own land.
 - **Differences** (ledger.stet). Given the owners of the cells, each province's count is the number that it owns, and its difference is that count less its target.
-- **Labels** (labels.stet). Given the room that each takes, they're all placed inside the map, and none overlaps another. Placing them drops none and changes no name or difference, and if they all fit where they are, they stay there.
-- **A label's line** (leaders.stet). A label has one just when what's found under its middle isn't its own province. It runs from that middle to a spot that's worked out from one of that province's hexagons. Finding what's under a label, and that the spot is on the hexagon's top, are only tested.
+- **Labels** (labels.stet). Given the room that each takes and that the key does, they're all placed inside the map, and none overlaps another or the key. Placing them drops none and changes no name or difference, and if they all fit where they are, they stay there.
+- **Smaller names** (small_labels.stet). Each that's shown is inside the map, is clear of the key and of every other label, and has passed the test for being on its piece. One is only left out if none of the spots that it's given would do. Choosing the spots, and that test itself, are only tested.
+- **A label's line** (leaders.stet). A label has one just when what's found under its middle isn't its own piece. It runs from that middle to a spot that's worked out from one of that piece's hexagons. Finding what's under a label, and that the spot is on the hexagon's top, are only tested.
 
 ## What's checked as it runs
 
@@ -82,7 +86,10 @@ These hold for every input, whenever the code returns. No claim says what the pa
 ## What's only tested
 
 - That a cooling ends, and doesn't panic.
-- That the provinces reach their targets and keep their neighbors. This is a search, which isn't promised to succeed. On the tests' stripes, rings, specks and a city that's walled into a corner, it meets every target but those of zero. Of 16,000 random doodles with 50 to 150 hexagons, 5 left a province walled in and short. It often loses a few borders when hexagons are few.
+- That the provinces reach their targets and keep their neighbors. This is a search, which isn't promised to succeed. On the tests' stripes, rings, specks and a city that's walled into a corner, it meets every target but those of zero. Of 16,000 random doodles with 50 to 150 hexagons, 4 left a province walled in and short, and 1 left one over. It often loses a few borders when hexagons are few.
+- That pieces reach their dues near where the swell carried them, that the others make up for one that's walled in, and that islands stay islands. On random maps of scattered discs, about 1 island in 150 ended up touching other land, and many do if close specks have to grow a great deal. On a very crowded map, a piece that hexagons are passed through can move several hexagons from its place.
+- That a world in which no province keeps several pieces cools as it used to. A test pins the boards that the old code gave for 39 worlds.
+- That the page tells you once of an old world's dropped trades, and what the key says.
 - That cells which the proofs call neighbors are the ones that are drawn side by side, and that those which they call the rim are at the map's edge.
 - That the page gives the proved rules the right world, board and trades, at each kind of change. That it tells you of dropped trades, even if you leave just then, and that Undo brings them back.
 - That labels' lines agree with what's drawn. They're compared with a slow model that paints each path, and with what Chromium finds under each label and each line's end.
@@ -97,7 +104,7 @@ These hold for every input, whenever the code returns. No claim says what the pa
 
 | In site/src | |
 |-|-|
-| rules/ | The world, and how it cools: swell.stet, then crack.stet, trading.stet and mending.stet. cooling.stet puts them together |
+| rules/ | The world, and how it cools: division.stet and swell.stet, then crack.stet, trading.stet, mending.stet, canals.stet and making_up.stet. cooling.stet puts them together |
 | drawing/ | Plain functions from a cooling and a point on the timeline to shapes and colors |
 | state/ | The saved world, the timeline's position, the pointer and the keyboard's cursor |
 | views/ | The markup, and its styles |
