@@ -84,6 +84,16 @@ test "nothing is listed if every piece stays, or if the map can't cool" {
   expect summary(tab).is_empty()
 }
 
+test "an entry that leaves pieces out doesn't move the button that's being clicked" {
+  set_time_limit(120s)
+  tab = open_page_with(river_world())
+  tab.resize(each(1400, 390), 900)
+  tab.click(each("Painted", "Traded"))
+  tab.type("Population", "5")
+  tab.click("Add a province")
+  expect column(tab, 1).size == 3 and losses(tab) == ["Left out: 1 piece of Empire."]
+}
+
 fn settled(world: World) -> Board {
   (cool(world.painting, world.census(), world.total) else panic("nobody lives there")).settled
 }

@@ -47,3 +47,9 @@
 .remark { min-height: 2lh; margin: 0; font-size: 0.92rem; color: var(--muted-foreground) }
 
 .add { flex: none }
+
+/* Beside the map, the summary grows upward. So the button goes below it, where an entry that adds a
+   line can't move it from under a click. */
+@media (width >= 62rem) {
+  .add, .settings { order: 1 }
+}
