@@ -10,7 +10,7 @@ It's written in Stet, whose pages are experimental. It has only been tried in Ch
 
 ## Using it
 
-- **Paint.** Pick a province in the table or add one, and use Brush, Fill or Sea. A world has up to 24 provinces, and from 50 to 1,500 hexagons.
+- **Paint.** Pick a province in the table or add one, and use Brush, Fill or Sea. A world has up to 24 provinces, and from 50 to 1,500 hexagons. "Least per province", from 0 to 10, keeps the small ones from being smaller than that.
 - **Cool.** Press "Cool the map", or drag the slider either way through its five stages. Drag the raised map to turn it.
 - **Trade.** Once the provinces have finished, choose Trade, and click a hexagon to hand it to the selected province. A trade that's refused says why.
 - **Keep it.** The world is saved in the browser. The last 100 changes can be undone, until the page is reloaded or another tab changes the world. The World menu starts a blank or random world, saves a file, and downloads the hexagons as SVG. It asks before replacing a world that has changes which may be in no file.
@@ -21,11 +21,19 @@ From the keyboard, Tab to the map. The arrows move a cursor, and go further with
 
 1. Every hexagon has one owner.
 2. Each piece of a province that stays is one patch of hexagons, and two pieces of one province never touch. No trade, whether the provinces', yours or a file's, breaks a piece, wipes one out or joins two.
-3. The targets add up to the chosen total, and are in proportion to people. The dues of a province's pieces add up to its target.
+3. The targets add up to the chosen total. They're in proportion to people, but for those that are lifted to the least, and a province with more people never gets a smaller target than another painted one. The dues of a province's pieces add up to its target.
 4. A province that's above or below its target shows the exact difference, in the table and on the map.
-5. A change to the painting, the people or the total either keeps all your own trades, on the very same board, or drops them all and tells you.
+5. A change to the painting, the people, the total or the least either keeps all your own trades, on the very same board, or drops them all and tells you.
 6. Once the map has cracked, every province's name stands on its first piece or points to it.
-7. A world in which no province keeps several pieces cools to the same hexagons as it did before pieces were kept.
+7. A world in which no province is lifted has the same targets, and cools to the same hexagons, as it did before there was a least. If none keeps several pieces either, those are the hexagons that it had before pieces were kept.
+
+### The least per province
+
+- **If the total is too small for it,** rule 3 comes first. The least that's used is then the most that every painted province can have, which is the total over their number, rounded down. The summary says so. The field keeps what you entered, which applies again once there's room. *The ticket leaves this case open, so it's for the owner to confirm.*
+- **A painted province is lifted** if its exact share is below the least, even if it has no people. Its target is just the least. The others share what's left, by people, and any whose exact share is then below the least is lifted too, and so on.
+- **A lifted province trades like any other,** and its target decides which of its pieces stay and what they're due. The glow and the swell still go by people.
+- **The summary names those that are lifted,** in order of id, at every stage. What a hexagon stands for, there and in the key, is the other provinces' people over their targets.
+- **It's 0** in a new world, in the sample and in a world that was saved without one.
 
 ### Islands and exclaves
 
@@ -50,7 +58,7 @@ The brief leaves some cases open, and they're settled like this.
 - **A fill stops at the map's edge,** so a line from edge to edge divides the sea.
 - **An unpainted province** has no target, and its people aren't counted. A map that nobody lives on doesn't cool.
 - **Size comes before neighbors.** A border is given up if the provinces find no other way to their targets. The page lists each pair that was parted, or that newly met.
-- **Your own trades stay** through a change to the painting, the people or the total, if the provinces' own trading ends on the very same board, which goes by who owns each hexagon. Otherwise they're all dropped, the page says so, and one Undo brings back the world and the trades. A map that can't cool counts as changed.
+- **Your own trades stay** through a change to the painting, the people, the total or the least, if the provinces' own trading ends on the very same board, which goes by who owns each hexagon. Otherwise they're all dropped, the page says so, and one Undo brings back the world and the trades. A map that can't cool counts as changed.
 - **If you leave as they're dropped,** or within two seconds, you're told when you come back, and Undo still brings them back. That lasts through a reload or a close, until the world's next change.
 - **Differences come before names.** A label moves in from the map's edge, or up or down out of a crowd, and shows at most 24 letters of a name. The table cuts short a long name or figure, and on a phone a very long population. Its rows may scroll up and down, but not sideways in a window that's 320 or more wide.
 - **A label gets a thin line** if its middle isn't on its province's first piece, from the moment that the cracking is complete, and in the downloaded SVG too. On the raised map that goes by what's seen there, so its own wall counts, and a top that's behind another's column doesn't. The line ends on a near top, in view and clear of the labels and the key if it can. If taller columns hide the whole piece, it ends where the nearest top would be.
