@@ -14,6 +14,7 @@ pub const people_range = "Enter a whole number from 0 to 100 billion."
 pub const figure_range = "Enter a number from 0 to a billion."
 
 pub type Total = Int where fewest_hexagons <= it <= most_hexagons
+pub type Least = Int where 0 <= it <= 10
 pub type ProvinceId = Int where 1 <= it <= max_provinces
 pub type People = Int where 0 <= it <= 100_000_000_000
 pub type Figure = F64 where 0.0 <= it <= 1_000_000_000.0
