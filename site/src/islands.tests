@@ -95,7 +95,8 @@ test "an entry that leaves pieces out doesn't move the button that's being click
 }
 
 fn settled(world: World) -> Board {
-  (cool(world.painting, world.census(), world.total) else panic("nobody lives there")).settled
+  (cool(world.painting, world.census(), world.total, world.least)
+    else panic("nobody lives there")).settled
 }
 
 fn hand_over(tab: BrowserTab, cell: Int) { tab.click(css(".column[data-cell='{cell}'] .top")) }

@@ -13,8 +13,8 @@ const five_dropped = "Islands now keep their own hexagons, so your 5 trades were
 // As the old page wrote it. On its boards, these cells could go from The Horns to Crownhold.
 fn old_text(take world: World, trades: Size = 5) -> Text {
   world.trades = [474, 473, 470, 469, 468][..trades].map(cell => Trade { cell, taker: 1 })
-  text = json.encode(world).replace(`,"knows_pieces":true`, "")
-  expect not text.contains("knows_pieces")
+  text = json.encode(world).replace(`,"knows_pieces":true`, "").replace(`,"least":0`, "")
+  expect not text.contains("knows_pieces") and not text.contains("least")
   text
 }
 

@@ -11,7 +11,9 @@ with test_tabs
 const five_dropped = "The board has changed, so your 5 trades were dropped. Undo brings them back."
 const one_dropped = "The board has changed, so your 1 trade was dropped. Undo brings it back."
 
-fn settled(world: World) -> Board? { cool(world.painting, world.census(), world.total)?.settled }
+fn settled(world: World) -> Board? {
+  cool(world.painting, world.census(), world.total, world.least)?.settled
+}
 
 // These hand hexagons of The Horns to Crownhold.
 fn trades_in(world: World, count: Int) -> List<Trade> {

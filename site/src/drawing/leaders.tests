@@ -49,7 +49,7 @@ test "a label anywhere has a line just if it's off its province, to a top that's
   set_time_limit(120s)
   var rng = random.new(seed)
   world = random_world(seed)
-  cooling = cool(world.painting, world.census(), 80) else panic("nobody lives there")
+  cooling = cool(world.painting, world.census(), 80, world.least) else panic("nobody lives there")
   heights =
     List.filled_by(25, id => if is_raised and id > 0 { 38.0 * F64(rng.below(4)) } else { 0.0 })
   camera = if is_raised {

@@ -15,7 +15,7 @@ import ./replay { leads_to, no_trade_helps, pieces_survive, replayed }
 import ./survey { owner_count }
 import ./swell { Swell }
 import ./trading { finish, settle }
-import ./world { Total }
+import ./world { Least, Total }
 
 pub type Cooling {
   pub readonly targets: List<Size>,
@@ -31,15 +31,16 @@ pub type Cooling {
   claim @targets.size == owner_count and no_trade_helps(@settled, @targets)
 
 // `people` is a world's census. A map that nobody lives on can't be shared out.
-pub fn cool(painting: Painting, people: [Size], total: Total) -> Cooling? {
+pub fn cool(painting: Painting, people: [Size], total: Total, least: Least) -> Cooling? {
   require people.size == owner_count
   claim (result is none) == (people.sum() == 0)
   claim if result is some(cooling) {
-    cooling.targets == targets_for(people, total) and cooling.targets.sum() == total
+    cooling.targets == targets_for(painting, people, total, least)
+      and cooling.targets.sum() == total
   }
 
   // Every piece that stays is on both boards, and no other is.
-  spec divided = Division(painting, targets_for(people, total))
+  spec divided = Division(painting, targets_for(painting, people, total, least))
   claim if result is some(cooling) {
     every piece in 1..piece_count {
       cooling.cracked.pieces.has(piece) == divided.keeps(piece)
@@ -56,7 +57,7 @@ pub fn cool(painting: Painting, people: [Size], total: Total) -> Cooling? {
   }
 
   if people.sum() == 0 { return none }
-  (targets, swell) = (targets_for(people, total), Swell(painting, people))
+  (targets, swell) = (targets_for(painting, people, total, least), Swell(painting, people))
   division = Division(painting, targets)
   cracked = crack(painting, division, swell, total)
   dues = List.filled_by(piece_count, piece => division.due(piece))

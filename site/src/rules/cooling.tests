@@ -8,11 +8,11 @@ import ./survey { hearts, holdings }
 import ./world { World }
 import ./worlds {
   archipelago_world, chain_world, division_of, blank_sea, paint_disc, exclave_world, gull_isle,
-  gull_world, river_world, speck_world,
+  gull_world, river_world, set_people, speck_world, stripes_world,
 }
 
 fn cooled(world: World, total: Total) -> Cooling {
-  cool(world.painting, world.census(), total) else panic("nobody lives there")
+  cool(world.painting, world.census(), total, world.least) else panic("nobody lives there")
 }
 
 fn expect_targets_met(cooling: Cooling) {
@@ -50,7 +50,7 @@ test "each step of the replay is a board that the rules allow" {
 }
 
 test "a map that nobody lives on isn't cooled" {
-  expect cool(ember_coast().painting, World().census(), 600) is none
+  expect cool(ember_coast().painting, World().census(), 600, each(0, 10)) is none
 }
 
 data Scribble { province: u8, from: (u8, u8), to: (u8, u8), radius: u8 }
@@ -61,6 +61,7 @@ test "any scribble cools, and just the painted provinces are on the board" (
   scribbles: List<Scribble>,
   people: [u32; 6],
   extra: u8,
+  least: Least,
 ) {
   set_time_limit(120s)
   var painting = Painting.blank()
@@ -72,7 +73,7 @@ test "any scribble cools, and just the painted provinces are on the board" (
     if id != sea and painting.cells.has(id) { Size(people[id - 1]) } else { 0 }
   })
 
-  cooling = cool(painting, census, 50 + Int(extra)) else return
+  cooling = cool(painting, census, 50 + Int(extra), least) else return
   for id in 1..=max_provinces {
     expect cooling.settled.owners().has(id) == painting.cells.has(id)
   }
@@ -105,7 +106,7 @@ test "an awkward map meets its targets, even if nearly everyone lives in one pro
     Size(if id == sea or not painting.cells.has(id) { 0 } else if id == 1 { 1000 } else { 1 })
   })
 
-  cooling = cool(painting, census, total) else panic("nobody lives there")
+  cooling = cool(painting, census, total, each(0, 10)) else panic("nobody lives there")
   expect_replay_allowed(cooling)
   held = holdings(cooling.settled.owners())
   for id in 1..=max_provinces {
@@ -137,7 +138,7 @@ fn doodle(seed: Int) -> (Painting, List<Size>, Total) {
 
 fn cool_doodle(seed: Int) -> Cooling {
   (painting, census, total) = doodle(seed)
-  cool(painting, census, total) else panic("nobody lives there")
+  cool(painting, census, total, 0) else panic("nobody lives there")
 }
 
 // In the second, a province is walled in until a border has been mended. So it was in the first,
@@ -175,8 +176,8 @@ fn fingerprint(coolings: [Cooling]) -> Int {
 fn gathering_doodles(seeds: Int) -> List<Cooling> {
   List.filled_by(seeds, seed => seed).filter_map(seed => {
     (painting, census, total) = doodle(seed)
-    if Division(painting, targets_for(census, total)).keeps_several() { return none }
-    cool(painting, census, total)
+    if Division(painting, targets_for(painting, census, total, 0)).keeps_several() { return none }
+    cool(painting, census, total, 0)
   })
 }
 
@@ -189,6 +190,16 @@ test "a world in which no province keeps several pieces cools as it always has" 
   expect fingerprint(List.filled_by(8, seed => cooled(random_world(seed), 50 + 60 * seed)))
     == 981324495
   expect fingerprint(gathering_doodles(150)) == 959452497
+}
+
+// These numbers are from before there was a least.
+test "so does any world in which nobody is lifted" {
+  set_time_limit(120s)
+  expect fingerprint([cooled(gull_world(), 200)]) == 503115018
+  expect fingerprint(List.filled_by(30, seed => cool_doodle(seed))) == 775719468
+  var worlds = [gull_world(), river_world(), chain_world(), exclave_world()]
+  for edit world in worlds { world.least = 10 }
+  expect fingerprint(worlds.map(world => cooled(world, world.total))) == 937026402
 }
 
 // The size of each of a province's patches, and where its middle is, from west to east.
@@ -260,6 +271,22 @@ test "a thinly peopled ring between two pieces of one province still shrinks to 
   }
 
   expect_targets_met(cooled(world, world.total))
+}
+
+test "lifted provinces trade to their targets, even if they have no people" {
+  var world = each(stripes_world([600_000, 280_000, 104_000, 16_000]), ember_coast())
+  if each(false, true) { set_people(edit world, 4, 0) }
+  world.least = each(5, 10)
+  cooling = cooled(world, each(50, 200))
+  expect_targets_met(cooling)
+  expect_replay_allowed(cooling)
+}
+
+test "a lifted target decides which pieces stay, and what they're due" {
+  var world = gull_world()
+  expect patches_in(cooled(world, 200).settled, gull_isle).size == 2
+  world.least = 10
+  expect patches_in(cooled(world, 200).settled, gull_isle).map(patch => patch.0) == [5, 2, 3]
 }
 
 test "24 provinces keep eight islands each" {

@@ -3,7 +3,12 @@ import ./survey { holdings, owner_count }
 
 fn cracked(painting: Painting, people: [Size], total: Total) -> Board {
   census = [Size(0)] + people + List.filled(owner_count - 1 - people.size, Size(0))
-  crack(painting, Division(painting, targets_for(census, total)), Swell(painting, census), total)
+  crack(
+    painting,
+    Division(painting, targets_for(painting, census, total, 0)),
+    Swell(painting, census),
+    total,
+  )
 }
 
 fn is_near(point: Point, x: F64, y: F64, radius: F64) -> Bool {

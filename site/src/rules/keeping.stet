@@ -7,7 +7,8 @@ import ./world { World }
 
 // `made_on` is how the provinces had settled before the world changed.
 pub fn drop_stale_trades(edit world: World, made_on: Board?) {
-  spec settled = cool(old world.painting, old world.census(), old world.total)?.settled
+  spec settled =
+    cool(old world.painting, old world.census(), old world.total, old world.least)?.settled
   spec is_same = settled is some(now)
     and made_on is some(before)
     and now.grid == before.grid
@@ -19,8 +20,9 @@ pub fn drop_stale_trades(edit world: World, made_on: Board?) {
   // Nothing else is lost.
   claim world.painting == old world.painting and identical(world.provinces, old world.provinces)
   claim world.total == old world.total and world.figure_name == old world.figure_name
+  claim world.least == old world.least
 
-  cooling = cool(world.painting, world.census(), world.total)
+  cooling = cool(world.painting, world.census(), world.total, world.least)
   if cooling is some(cooled) and made_on is some(before) and look_alike(cooled.settled, before) {
     return
   }
@@ -35,12 +37,17 @@ fn look_alike(a: Board, b: Board) -> Bool { a.grid == b.grid and a.owners() == b
 pub fn has_outdated_trades(world: World) -> Bool {
   not world.knows_pieces
     and not world.trades.is_empty()
-    and Division(world.painting, targets_for(world.census(), world.total)).keeps_several()
+    and Division(
+      world.painting,
+      targets_for(world.painting, world.census(), world.total, world.least),
+    ).keeps_several()
 }
 
 // A world from the browser's storage or a file, as this page would have saved it.
 pub fn up_to_date(take world: World) -> World {
-  spec dues = Division(old world.painting, targets_for(old world.census(), old world.total)).dues
+  spec targets =
+    targets_for(old world.painting, old world.census(), old world.total, old world.least)
+  spec dues = Division(old world.painting, targets).dues
 
   // An old world's trades all go if some province now keeps several pieces. Any others all stay.
   claim if not old world.knows_pieces and any shares in dues { shares.size > 1 } {
@@ -52,7 +59,7 @@ pub fn up_to_date(take world: World) -> World {
   // Nothing else is lost, and the trades that are made from now on won't be.
   claim result.painting == old world.painting and identical(result.provinces, old world.provinces)
   claim result.total == old world.total and result.figure_name == old world.figure_name
-  claim result.knows_pieces
+  claim result.least == old world.least and result.knows_pieces
 
   if has_outdated_trades(world) { world.trades.clear() }
   world.knows_pieces = true

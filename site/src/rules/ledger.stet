@@ -1,9 +1,11 @@
 // How each province stands against its target.
 import fields
 import ./apportion { apportion }
+import ./lifting { Lifting }
+import ./painting { Painting }
 import ./pieces { Owner }
 import ./survey { holdings, owner_count }
-import ./world { Province, World }
+import ./world { Least, Province, Total, World }
 
 // `hexagons` and `difference` are none until the map has cracked.
 pub data Standing { province: Province, target: Int, hexagons: Int?, difference: Int? }
@@ -11,14 +13,26 @@ pub data Standing { province: Province, target: Int, hexagons: Int?, difference:
 pub Standing is fields.Fields
 
 // Each owner's target, by its id. They're all zero if nobody lives on the map.
-pub fn targets_for(census: [Size], total: Size) -> List<Size> {
+pub fn targets_for(painting: Painting, census: [Size], total: Total, least: Least) -> List<Size> {
+  require census.size == owner_count
   claim result.size == census.size
-  claim if census.sum() > 0 { result == apportion(census, total) and result.sum() == total }
+  claim if census.sum() > 0 { result.sum() == total }
   claim if census.sum() == 0 {
     every target in result { target == 0 }
   }
 
-  if census.sum() == 0 { List.filled(census.size, Size(0)) } else { apportion(census, total) }
+  // If nobody is lifted, the whole total is shared by people.
+  spec lifted = Lifting(painting, census, total, least).is_lifted
+  claim if census.sum() > 0 and not lifted.has(true) { result == apportion(census, total) }
+
+  if census.sum() == 0 { return List.filled(census.size, Size(0)) }
+  lifting = Lifting(painting, census, total, least)
+  var targets = apportion(lifting.people, lifting.hexagons)
+  for id, is_lifted in lifting.is_lifted {
+    if is_lifted { targets[id] = lifting.least }
+  }
+
+  targets
 }
 
 pub fn standings(provinces: [Province], targets: [Size], owners: [Owner]?) -> List<Standing> {
@@ -54,7 +68,7 @@ pub fn standings(provinces: [Province], targets: [Size], owners: [Owner]?) -> Li
 pub proof fn table_adds_up(world: World, owners: [Owner]?) {
   require world.census().sum() > 0
 
-  spec targets = targets_for(world.census(), world.total)
+  spec targets = targets_for(world.painting, world.census(), world.total, world.least)
   spec rows = standings(world.provinces, targets, owners)
   claim rows.sum(row => row.target) == world.total
 

@@ -16,7 +16,8 @@ fn huddle() -> World {
 
 test "the others share what a piece that's walled in can't have" {
   world = huddle()
-  settled = (cool(world.painting, world.census(), 600) else panic("it's empty")).settled
+  settled =
+    (cool(world.painting, world.census(), 600, world.least) else panic("it's empty")).settled
   (dues, held) = (division_of(world).dues[1], piece_sizes(settled.pieces))
   expect holdings(settled.owners())[1] == 600 and held[1] < dues[0] / 2
   for rank in 1..7 {

@@ -25,6 +25,8 @@ pub type World {
   pub readonly painting: Painting = Painting.blank(),
   pub readonly provinces: List<Province> = [],
   pub total: Total = 600,
+  // A painted province whose exact share is below this gets this many hexagons.
+  pub least: Least = 0,
   pub figure_name: Text = "Harvest per person",
   // These are made by hand, after the provinces have finished their own.
   pub trades: List<Trade> = [],

@@ -38,15 +38,23 @@ test "a saved world is refused if some of its land has no province" {
   expect json.try_decode<World>(json.encode(two_provinces()).replace(`"id":2`, `"id":3`)) is none
 }
 
+test "a world that was saved with no least has 0, and one that's out of range is refused" {
+  text = json.encode(two_provinces())
+  expect text.contains(`"least":0,`)
+  expect World.from_file(text.replace(`"least":0,`, "")) == two_provinces()
+  expect World.from_file(text.replace(`"least":0`, `"least":` + each("11", "-1", "2.5"))) is none
+}
+
 test "any world opens from its file, just as it was" (
   names: List<Text>,
   is_painted: Bool,
   total: Total,
+  least: Least,
   trades: List<Trade>,
 ) {
   var world = if is_painted { two_provinces() } else { World() }
   for name in names { _ = world.add_province(name) }
-  (world.total, world.trades) = (total, trades)
+  (world.total, world.least, world.trades) = (total, least, trades)
   expect World.from_file(json.encode(world)) == world
 }
 

@@ -10,7 +10,7 @@ import ./world { People, Province, Total, World }
 pub const gull_isle = 8
 
 pub fn division_of(world: World) -> Division {
-  Division(world.painting, targets_for(world.census(), world.total))
+  Division(world.painting, targets_for(world.painting, world.census(), world.total, world.least))
 }
 
 pub fn blank_sea(provinces: [(Text, People)], total: Total) -> World {
@@ -57,6 +57,17 @@ pub fn gull_world() -> World {
   var world = speck_world()
   paint_disc(edit world, gull_isle, 30, 880, 110)
   paint_disc(edit world, gull_isle, 20, 300, 590)
+  world
+}
+
+// Four boxes side by side.
+pub fn stripes_world(people: [People]) -> World {
+  names: List<Text> = ["Ash", "Birch", "Cedar", "Dale"]
+  var world = blank_sea(List.filled_by(4, i => (names[i], people[i])), 50)
+  for i in 0..4 {
+    paint_box(edit world, Owner(i + 1), (160 + 160 * i, 180), (320 + 160 * i, 480))
+  }
+
   world
 }
 

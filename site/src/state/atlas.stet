@@ -34,11 +34,12 @@ pub live can_redo = @history.can_redo()
 live painting = @world.painting
 pub live census = @world.census()
 live total = @world.total
+live least = @world.least
 
 pub live can_cool = @census.sum() > 0
-pub live targets = targets_for(@census, @total)
+pub live targets = targets_for(@painting, @census, @total, @least)
 pub live division = Division(@painting, @targets)
-pub live cooling = cool(@painting, @census, @total)
+pub live cooling = cool(@painting, @census, @total, @least)
 
 live trades = @world.trades
 pub live board = @cooling.map(it => it.settled.after(@trades))
@@ -109,7 +110,10 @@ pub fn change(make_change: fn(edit World)) {
   make_change(edit next)
 
   // A stroke only waits for a cooling if there are trades at stake.
-  may_differ = next.painting != @painting or next.census() != @census or next.total != @total
+  may_differ = next.painting != @painting
+    or next.census() != @census
+    or next.total != @total
+    or next.least != @least
   if not may_differ or next.trades.is_empty() { return save_step(next) }
 
   before = copy @world

@@ -73,7 +73,8 @@ fn traded_world(taker: Int, total: Int) -> World {
   world.update_province(Province { ..world.provinces[0], figure: 0.0 })
   world.repaint(Painting.of(point => if point.y < 330.0 { 1 } else { 2 }))
   world.total = total
-  var board = copy (cool(world.painting, world.census(), total) else panic("it's empty")).settled
+  var board =
+    copy (cool(world.painting, world.census(), total, world.least) else panic("it's empty")).settled
   for _ in 0..total {
     for cell in 0..board.pieces.size {
       if board.pieces[cell] == 0 { continue }
@@ -246,7 +247,7 @@ test "a name that's pushed onto its province's second piece points to the first"
   paint_box(edit world, 2, (400, 20), (940, 640))
   tab = open_page_with(world)
   tab.click("Traded")
-  board = (cool(world.painting, world.census(), 600) else panic("it's empty")).settled
+  board = (cool(world.painting, world.census(), 600, world.least) else panic("it's empty")).settled
   (from, to) = (
     place_in(tab, ".label:nth-child(1 of .label)", "x", "y"),
     place_in(tab, ".leader line", "x2", "y2"),

@@ -11,7 +11,8 @@ with test_tabs
 // Finds one of the giver's hexagons in the first world whose trade would end in this way.
 fn cell_for(giver: Int, taker: Int, wanted: Refusal?) -> Size {
   world = ember_coast()
-  settled = (cool(world.painting, world.census(), world.total) else panic("it's empty")).settled
+  settled = (cool(world.painting, world.census(), world.total, world.least)
+    else panic("it's empty")).settled
   for cell, owner in settled.owners() {
     if owner != giver { continue }
     var board = copy settled, refusal: Refusal? = none
