@@ -54,6 +54,14 @@ pub fn hexagons_of(tab: BrowserTab, id: Int) -> Int {
   tab.count(css(".column[data-province='{id}']"))
 }
 
+// Each hexagon's cell and owner.
+pub fn drawn_hexagons(tab: BrowserTab) -> List<(Text?, Text?)> {
+  List.filled_by(tab.count(css(".column")), i => {
+    hexagon = css(".column:nth-child({i + 1})")
+    (tab.attribute(hexagon, "data-cell"), tab.attribute(hexagon, "data-province"))
+  })
+}
+
 // One of the table's columns, where the first is 1.
 pub fn column(tab: BrowserTab, number: Int) -> List<Text> {
   tab.texts(css(".ledger tbody tr > :nth-child({number})"))

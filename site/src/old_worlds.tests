@@ -1,6 +1,6 @@
-// Worlds that were saved before pieces were kept still open.
+// Worlds that were saved before pieces were kept, or before there was a least, still open.
 import json
-import test_tabs { BrowserTab, open_blank_tab, wait }
+import test_tabs { BrowserTab, css, open_blank_tab, wait }
 import ./helpers { column, enter, messages, open_page, saved_world }
 import ./rules/board { Trade }
 import ./rules/world { World }
@@ -61,6 +61,26 @@ test "an old world in which every province gathers keeps its trades, and nothing
   tab.reload()
   tab.click("Traded")
   expect column(tab, 6)[..4] == ["+5", "0", "0", "−5"] and tab.is_visible("Take back 5 trades")
+}
+
+test "a world from before there was a least has none, and keeps its hexagons and its trades" {
+  set_time_limit(120s)
+
+  // The rules' tests pin its board, on which these could go from The Horns to Crownhold.
+  var world = gull_world()
+  world.total = 200
+  world.trades = [170, 169, 143, 142, 141].map(cell => Trade { cell, taker: 1 })
+  text = json.encode(world).replace(`,"least":0`, "")
+  expect not text.contains("least")
+
+  tab = open_old(text, each(false, true))
+  tab.click("Traded")
+  expect tab.value("Least per province") == "0" and messages(tab).is_empty()
+  expect tab.is_visible("Take back 5 trades")
+  expect column(tab, 5) == ["51", "25", "14", "3", "19", "22", "30", "5", "10", "7", "14"]
+  for trade in world.trades {
+    expect tab.attribute(css(".column[data-cell='{trade.cell}']"), "data-province") == "1"
+  }
 }
 
 test "a hidden tab waits to say so, and one that missed the old page's save says so too" {

@@ -1,6 +1,8 @@
 // A change to the world keeps all the trades that were made by hand, or drops them and says so.
 import test_tabs { BrowserTab, css, wait }
-import ./helpers { column, drag_on_map, enter, messages, open_page, open_page_with, saved_world }
+import ./helpers {
+  column, drag_on_map, drawn_hexagons, enter, messages, open_page, open_page_with, saved_world,
+}
 import ./rules/board { Board, Trade }
 import ./rules/cooling { cool }
 import ./rules/samples { ember_coast }
@@ -28,14 +30,15 @@ fn trades_in(world: World, count: Int) -> List<Trade> {
   panic("The Horns can't spare that many")
 }
 
-fn open_and_trade(count: Int) -> BrowserTab {
-  tab = open_page()
+fn trade_by_hand(tab: BrowserTab, world: World, count: Int) {
   tab.click("Traded")
   tab.click("Trade")
-  for trade in trades_in(ember_coast(), count) {
-    tab.click(css(".column[data-cell='{trade.cell}'] .top"))
-  }
+  for trade in trades_in(world, count) { tab.click(css(".column[data-cell='{trade.cell}'] .top")) }
+}
 
+fn open_and_trade(count: Int) -> BrowserTab {
+  tab = open_page()
+  trade_by_hand(tab, ember_coast(), count)
   tab
 }
 
@@ -69,6 +72,28 @@ test "one that changes the board drops them and says so, and one Undo brings it 
   tab.click("Undo")
   expect column(tab, 2)[0] == "1,384,000"
   expect_five_trades(tab)
+}
+
+test "a least that lifts nobody keeps the hexagons and the trades, and nothing is said" {
+  set_time_limit(120s)
+  tab = open_and_trade(5)
+  before = drawn_hexagons(tab)
+  enter(tab, "Least per province", "10")
+  expect saved_world(tab).least == 10 and drawn_hexagons(tab) == before
+  expect_five_trades(tab)
+  expect messages(tab).is_empty()
+}
+
+test "a least that changes the board drops them, and one Undo brings back both" {
+  set_time_limit(120s)
+  tab = open_page()
+  enter(tab, "Hexagons in all", "200")
+  trade_by_hand(tab, saved_world(tab), 5)
+  enter(tab, "Least per province", "10")
+  expect messages(tab) == [five_dropped] and standings(tab) == ["43 (0)", "10 (0)"]
+  tab.click("Undo")
+  expect tab.value("Least per province") == "0" and tab.is_visible("Take back 5 trades")
+  expect standings(tab) == ["51 (+5)", "3 (−5)"]
 }
 
 test "a fill says so while the painting is showing, and a further stroke says nothing" {
@@ -105,6 +130,8 @@ type Change =
   | many_more_people
   | total
   | total_by_slider
+  | idle_least
+  | lifting_least
   | dab
   | stroke
   | sinking
@@ -120,6 +147,8 @@ fn make(tab: BrowserTab, change: Change) {
     :many_more_people => enter(tab, "Population", "9000000")
     :total => enter(tab, "Hexagons in all", "301")
     :total_by_slider => tab.type("More or fewer hexagons", "100")
+    :idle_least => enter(tab, "Least per province", "6")
+    :lifting_least => enter(tab, "Least per province", "10")
     :dab => {
       tab.click("Sea")
       tab.type("Width", "6")
@@ -145,10 +174,10 @@ test "every kind of change keeps the trades on the very same board, or drops the
   after = saved_world(tab)
   expect after != before
   if settled(after) == settled(before) {
-    expect change is :one_more_person | :dab | :name | :figure | :unpainted_province
+    expect change is :one_more_person | :idle_least | :dab | :name | :figure | :unpainted_province
     expect after.trades == before.trades and messages(tab).is_empty()
   } else {
-    expect change is not :one_more_person | :dab
+    expect change is not :one_more_person | :idle_least | :dab
     expect after.trades.is_empty() and messages(tab) == [five_dropped]
   }
 

@@ -10,6 +10,7 @@ pub const fewest_hexagons = 50
 pub const most_hexagons = 1500
 
 pub const total_range = "Choose from 50 to 1,500 hexagons."
+pub const least_range = "Choose from 0 to 10 hexagons."
 pub const people_range = "Enter a whole number from 0 to 100 billion."
 pub const figure_range = "Enter a number from 0 to a billion."
 

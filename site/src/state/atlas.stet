@@ -12,7 +12,7 @@ import /site/src/rules/keeping { drop_stale_trades, has_outdated_trades, up_to_d
 import /site/src/rules/ledger { targets_for }
 import /site/src/rules/painting { Painting }
 import /site/src/rules/samples { ember_coast }
-import /site/src/rules/world { Province, ProvinceId, Total, World }
+import /site/src/rules/world { Least, Province, ProvinceId, Total, World }
 
 const time_to_notice = 2s
 
@@ -181,6 +181,7 @@ pub fn change_province(id: ProvinceId, make_change: fn(edit Province)) {
 }
 
 pub fn set_total(hexagons: Total) { change((edit it) => it.total = hexagons) }
+pub fn set_least(least: Least) { change((edit it) => it.least = least) }
 
 pub fn add_province() { change((edit it) => select(it.add_province("") else return)) }
 

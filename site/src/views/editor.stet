@@ -193,5 +193,26 @@ pub view WorldSettings() {
         on.change={atlas.change((edit it) => it.figure_name = value)}
       />
     </label>
+    <form
+      class="least"
+      on.submit={
+        atlas.set_least(form)
+        form.reset()
+      }
+    >
+      <NumberField
+        key={atlas.swaps}
+        id="least"
+        name="least"
+        inputmode="numeric"
+        range={world.least_range}
+        value={atlas.world.least}
+        on.input={note_readable(value)}
+        on.change={atlas.set_least(value)}
+        on.blur={form.submit()}
+      >
+        "Least per province"
+      </NumberField>
+    </form>
   </section>
 }

@@ -48,6 +48,7 @@ test "an entry that's out of range, or isn't a number, changes nothing" {
 }
 
 const total_range = "Choose from 50 to 1,500 hexagons."
+const least_range = "Choose from 0 to 10 hexagons."
 const people_range = "Enter a whole number from 0 to 100 billion."
 const figure_range = "Enter a number from 0 to a billion."
 
@@ -57,6 +58,11 @@ const bad_entries: List<(Text, Text, Text)> = [
   ("Hexagons in all", "49", total_range),
   ("Hexagons in all", "lots", total_range),
   ("Hexagons in all", "600.5", total_range),
+  ("Least per province", "11", least_range),
+  ("Least per province", "-1", least_range),
+  ("Least per province", "2.5", least_range),
+  ("Least per province", "few", least_range),
+  ("Least per province", "", least_range),
   ("Population", "-1", people_range),
   ("Population", "100,000,000,001", people_range),
   ("Population", "2 million", people_range),
@@ -76,7 +82,7 @@ test "a bad entry is told what would do, whether it's entered or left" {
     tab.type(field, text)
     tab.press(key)
     expect tab.texts(css(".field-error")) == [sentence] and tab.is_disabled("Undo")
-    expect not tab.screen().contains("This isn't valid.")
+    expect tab.value(field) == text and not tab.screen().contains("This isn't valid.")
     expect tab.is_focused(field) == (key == "enter")
     enter(tab, field, before)
     expect tab.count(css(".field-error")) == 0
@@ -85,7 +91,7 @@ test "a bad entry is told what would do, whether it's entered or left" {
 
 const odd_entries: List<Text> = [
   "", "60", " ", "-", ".", "NaN", " 70 ", "Infinity", "1e400", "1e2", "0x40", "1,000", "1,5", "6 0",
-  "60%", "٨٠", "9".repeat(30), "+90",
+  "60%", "٨٠", "9".repeat(30), " 7 ", "+9", "+90",
 ]
 
 test "whatever is typed for a number is saved, or else gets the range and changes nothing" {
@@ -95,6 +101,7 @@ test "whatever is typed for a number is saved, or else gets the range and change
     ("Population", people_range),
     ("Harvest per person", figure_range),
     ("Hexagons in all", total_range),
+    ("Least per province", least_range),
   ] {
     for text in odd_entries {
       before = tab.stored(:local, "world")
@@ -140,6 +147,23 @@ test "a field follows Undo, even after a bad entry has been typed back to what i
   }
 }
 
+test "the least is 0 in the sample and in a new world, and follows Undo and Redo" {
+  tab = open_tab("/")
+  expect tab.value("Least per province") == "0"
+  for text in ["10", "11", "10", "0", "4"] { enter(tab, "Least per province", text) }
+  for earlier in ["0", "10", "0"] {
+    tab.click("Undo")
+    expect tab.value("Least per province") == earlier
+  }
+
+  expect tab.is_disabled("Undo")
+  tab.click("Redo")
+  expect tab.value("Least per province") == "10"
+  pick(tab, each("Blank sea", "Random world"))
+  tab.click("Replace it")
+  expect tab.value("Least per province") == "0"
+}
+
 test "a bad entry doesn't stay to stand for another world's number" {
   tab = open_tab("/")
   enter(tab, "Population", "-1")
@@ -152,7 +176,7 @@ test "after Undo, Redo or a new world, each field shows the world's own number" 
   (tab, step) = (open_tab("/"), each("Undo", "Redo", "Random world"))
   pick(tab, "Blank sea")
   if step == "Redo" { tab.click("Undo") }
-  numbers = ["Population", "Harvest per person", "Hexagons in all"]
+  numbers = ["Population", "Harvest per person", "Hexagons in all", "Least per province"]
   for field in numbers { enter(tab, field, "-1") }
   if step == "Random world" { pick(tab, step) } else { tab.click(step) }
   expect tab.count(css(".field-error")) == 0
@@ -182,6 +206,21 @@ test "the sentence can be seen, moves nothing, and goes once it no longer applie
   expect tab.value("Population") == "756000" and tab.value("Hexagons in all") == "300"
   for field in ["Population", "Hexagons in all"] { tab.press_in(field, "tab") }
   expect tab.count(css(".field-error")) == 0
+}
+
+test "the total's sentence and the least's are each just below their own field" {
+  set_time_limit(120s)
+  tab = open_page()
+  tab.resize(each(1400, 320), 900)
+  for field in ["Hexagons in all", "Least per province"] { enter(tab, field, "11") }
+  expect tab.texts(css(".field-error")) == [total_range, least_range]
+  for i, sentence in tab.bounding_boxes(css(".field-error")) {
+    field = tab.bounding_boxes(css("#hexagons, #least"))[i]
+    expect (sentence.y - field.y - field.height).abs() < 1.0
+    expect sentence.x < field.x + field.width / 2.0 < sentence.x + sentence.width
+    expect is_within(sentence, tab.bounding_box(css(".panel")))
+    expect not tab.bounding_boxes(css(".settings label")).any(it => it.overlaps(sentence))
+  }
 }
 
 test "an entry that's left half done goes to the province that it was typed for" {
@@ -241,7 +280,15 @@ test "a name that's being typed is kept when the page is reloaded" {
   expect column(tab, 1)[0] == "Queenhold"
 }
 
-const text_fields = ["Name", "Population", "Harvest per person", "Hexagons in all", "Height shows"]
+const text_fields = [
+  "Name", "Population", "Harvest per person", "Hexagons in all", "Height shows",
+  "Least per province",
+]
+
+// Something that the field accepts.
+fn entry_for(field: Str, digit: Str) -> Text {
+  digit.repeat(if field == "Least per province" { 1 } else { 2 })
+}
 
 test "what's typed in any field is kept, however the person goes on" {
   set_time_limit(120s)
@@ -251,7 +298,7 @@ test "what's typed in any field is kept, however the person goes on" {
     here = if way == "close" { open_page() } else { tab }
     here.click(css(".ledger tbody tr:first-child .row-link"))
     if way == "finger" { here.click("Traded") }
-    here.type(field, "77")
+    here.type(field, entry_for(field, "7"))
     match way {
       "finger" => {
         here.finger_down(css(".map"), 240.0, 300.0)
@@ -262,7 +309,7 @@ test "what's typed in any field is kept, however the person goes on" {
       else => here.close()
     }
 
-    expect saved_entry(tab, field) == "77"
+    expect saved_entry(tab, field) == entry_for(field, "7")
     if way == "switch apps" { here.show() }
   }
 }
@@ -271,14 +318,14 @@ test "a field that was only left open doesn't write over another tab's entry" {
   set_time_limit(120s)
   (tab, other, has_typed) = (open_tab("/"), open_tab("/"), each(false, true))
   for field in text_fields {
-    if has_typed { tab.type(field, "66") } else { tab.focus(field) }
+    if has_typed { tab.type(field, entry_for(field, "6")) } else { tab.focus(field) }
     tab.hide()
-    enter(other, field, "77")
+    enter(other, field, entry_for(field, "7"))
     tab.show()
     tab.hide()
     tab.show()
     tab.press("shift+tab")
-    expect saved_entry(tab, field) == "77"
+    expect saved_entry(tab, field) == entry_for(field, "7")
   }
 }
 
@@ -289,6 +336,7 @@ fn saved_entry(tab: BrowserTab, field: Str) -> Text {
     "Population" => "{world.provinces[0].people}"
     "Harvest per person" => world.provinces[0].figure.without_exponent()
     "Hexagons in all" => "{world.total}"
+    "Least per province" => "{world.least}"
     else => world.figure_name
   }
 }

@@ -26,7 +26,7 @@ pub view Help(on.close) {
       "From the keyboard, Tab to the map. The arrows move a cursor, and Space uses the tool there."
     </p>
     <p class="muted">
-      "Your world is kept in this browser. Painting, or changing a population or the total, cools it afresh. If that gives another board, your own trades are dropped, and Undo brings them back."
+      "Your world is kept in this browser. Painting, or changing a population, the total or the least, cools it afresh. If that gives another board, your own trades are dropped, and Undo brings them back."
     </p>
     <footer><button class="primary" on.click={on.close()}>"Got it"</button></footer>
   </dialog.Dialog>
