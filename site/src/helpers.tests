@@ -67,6 +67,11 @@ pub fn column(tab: BrowserTab, number: Int) -> List<Text> {
   tab.texts(css(".ledger tbody tr > :nth-child({number})"))
 }
 
+// A row's target, count and difference.
+pub fn standing(tab: BrowserTab, row: Int) -> List<Text> {
+  [4, 5, 6].map(it => column(tab, it)[row])
+}
+
 pub fn summary(tab: BrowserTab) -> List<Text> { tab.texts(css(".summary li")) }
 
 // The × is a message's button.

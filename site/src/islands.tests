@@ -1,7 +1,9 @@
 // What the page says and does for provinces that are painted in pieces.
 import json
 import test_tabs { BrowserTab, css }
-import ./helpers { column, enter, hexagons_of, messages, open_page_with, pick, points_in, summary }
+import ./helpers {
+  column, enter, hexagons_of, messages, open_page_with, pick, points_in, standing, summary,
+}
 import ./rules/board { Board }
 import ./rules/cooling { cool }
 import ./rules/world { World }
@@ -14,9 +16,6 @@ with test_tabs
 fn remark(tab: BrowserTab) -> Text { tab.texts(css(".remark"))[0] }
 
 fn losses(tab: BrowserTab) -> List<Text> { summary(tab).filter(it => it.starts_with("Left out")) }
-
-// A row's target, count and difference.
-fn standing(tab: BrowserTab, row: Int) -> List<Text> { [4, 5, 6].map(it => column(tab, it)[row]) }
 
 fn open_gull_isle() -> BrowserTab {
   tab = open_page_with(gull_world())

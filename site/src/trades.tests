@@ -2,6 +2,7 @@
 import test_tabs { BrowserTab, css, wait }
 import ./helpers {
   column, drag_on_map, drawn_hexagons, enter, messages, open_page, open_page_with, saved_world,
+  summary,
 }
 import ./rules/board { Board, Trade }
 import ./rules/cooling { cool }
@@ -81,7 +82,7 @@ test "a least that lifts nobody keeps the hexagons and the trades, and nothing i
   enter(tab, "Least per province", "10")
   expect saved_world(tab).least == 10 and drawn_hexagons(tab) == before
   expect_five_trades(tab)
-  expect messages(tab).is_empty()
+  expect messages(tab).is_empty() and not summary(tab).any(it => it.starts_with("Lifted"))
 }
 
 test "a least that changes the board drops them, and one Undo brings back both" {

@@ -1,6 +1,7 @@
 // Writes numbers and names for people to read.
 import unicode
 import /site/src/rules/board { Refusal }
+import /site/src/rules/lifting { Lifting }
 import /site/src/rules/world { Province, World }
 
 // With a plus or a true minus sign.
@@ -61,6 +62,19 @@ pub fn list_losses(provinces: [Province], left_out: [Int]) -> Text? {
     .sorted_by(province => province.id)
     .map(province => "{left_out[province.id].with_noun("piece", "pieces")} of {name_of(province)}")
   if losses.is_empty() { none } else { "Left out: {losses.join("; ")}." }
+}
+
+// It's none if nobody is lifted.
+pub fn list_lifted(provinces: [Province], lifting: Lifting) -> Text? {
+  names = provinces
+    .filter(province => lifting.is_lifted[province.id])
+    .sorted_by(province => province.id)
+    .map(province => name_of(province))
+  if names.is_empty() { none } else { "Lifted to {lifting.least}: {names.join("; ")}." }
+}
+
+pub fn explain_lowered_least(wanted: Int, used: Int) -> Text {
+  "There are too few hexagons for every province to have {wanted}, so the least is {used}."
 }
 
 pub fn explain_drop(trades: Size) -> Text {

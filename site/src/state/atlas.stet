@@ -10,6 +10,7 @@ import /site/src/rules/cooling { cool }
 import /site/src/rules/division { Division }
 import /site/src/rules/keeping { drop_stale_trades, has_outdated_trades, up_to_date }
 import /site/src/rules/ledger { targets_for }
+import /site/src/rules/lifting { Lifting }
 import /site/src/rules/painting { Painting }
 import /site/src/rules/samples { ember_coast }
 import /site/src/rules/world { Least, Province, ProvinceId, Total, World }
@@ -37,6 +38,7 @@ live total = @world.total
 live least = @world.least
 
 pub live can_cool = @census.sum() > 0
+pub live lifting = Lifting(@painting, @census, @total, @least)
 pub live targets = targets_for(@painting, @census, @total, @least)
 pub live division = Division(@painting, @targets)
 pub live cooling = cool(@painting, @census, @total, @least)

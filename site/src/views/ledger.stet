@@ -2,7 +2,9 @@
 import browser
 import page
 import extra/data_table
-import /site/src/drawing/words { list_losses, name_of, people_per_hexagon, signed }
+import /site/src/drawing/words {
+  explain_lowered_least, list_lifted, list_losses, name_of, people_per_hexagon, signed,
+}
 import /site/src/rules/borders { Comparison }
 import /site/src/rules/ledger { Standing }
 import /site/src/rules/pieces { Piece }
@@ -99,8 +101,13 @@ pub view Summary() {
     if atlas.can_cool {
       <li>
         "The targets add up to " <b>{@targets.with_commas()}</b> ", so a hexagon stands for about "
-        <b>{people_per_hexagon(@people, @targets)}</b> " of the {@people.with_commas()} people."
+        <b>{people_per_hexagon(atlas.lifting.people.sum(), atlas.lifting.hexagons)}</b>
+        " of the {@people.with_commas()} people."
       </li>
+      if atlas.lifting.least < atlas.world.least {
+        <li>{explain_lowered_least(atlas.world.least, atlas.lifting.least)}</li>
+      }
+      if list_lifted(atlas.world.provinces, atlas.lifting) is some(lifted) { <li>{lifted}</li> }
     }
     if player.neighbors is some(neighbors) {
       <li><Balance/></li>

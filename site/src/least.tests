@@ -1,0 +1,126 @@
+// What the page says and does for provinces that are lifted to the least.
+import test_tabs { BrowserTab, css }
+import ./helpers {
+  column, enter, hexagons_of, messages, open_page, open_page_with, pick, standing, summary,
+}
+import ./rules/worlds { gull_world, paint_box, set_people, stripes_world }
+
+with test_tabs
+
+fn lifted(tab: BrowserTab) -> List<Text> { summary(tab).filter(it => it.starts_with("Lifted")) }
+
+fn set_sizes(tab: BrowserTab, total: Int, least: Int) {
+  enter(tab, "Hexagons in all", "{total}")
+  enter(tab, "Least per province", "{least}")
+}
+
+test "those that are lifted are named at every stage, and a hexagon goes by the others" {
+  set_time_limit(120s)
+  tab = open_page_with(stripes_world([600_000, 280_000, 104_000, 16_000]))
+  expect column(tab, 4) == ["30", "14", "5", "1"] and lifted(tab).is_empty()
+  enter(tab, "Least per province", "5")
+  for stage in ["Painted", "Swollen", "Cracked", "Raised", "Traded"] {
+    tab.click(stage)
+    expect column(tab, 4) == ["27", "13", "5", "5"]
+    expect summary(tab)[..2] == [
+      "The targets add up to 50, so a hexagon stands for about 22,000 of the 1,000,000 people.",
+      "Lifted to 5: Cedar; Dale.",
+    ]
+  }
+
+  expect [1, 2, 3, 4].map(id => hexagons_of(tab, id)) == [27, 13, 5, 5]
+  expect column(tab, 6).all(it => it == "0")
+  expect tab.texts(css(".key")) == ["One hexagon is about 22,000 people"]
+  pick(tab, "Download the hexagons as SVG")
+  expect tab.downloads()[0].text().contains(">One hexagon is about 22,000 people<")
+}
+
+test "a tie among the others goes to the lower id" {
+  tab = open_page_with(stripes_world([330_000, 330_000, 330_000, 10_000]))
+  enter(tab, "Least per province", "4")
+  expect column(tab, 4) == ["16", "15", "15", "4"] and lifted(tab) == ["Lifted to 4: Dale."]
+}
+
+fn expect_four_lifted(tab: BrowserTab) {
+  expect tab.value("Least per province") == "10"
+  expect [0, 1, 6].map(row => column(tab, 4)[row]) == ["43", "24", "28"]
+  expect summary(tab) == [
+    "The targets add up to 200, so a hexagon stands for about 31,969 of the 6,000,000 people.",
+    "Lifted to 10: The Horns; Gull Isle; Frostmark; Glass Desert.",
+  ]
+}
+
+test "the least outlasts a reload and a file" {
+  set_time_limit(120s)
+  tab = open_page()
+  set_sizes(tab, 200, 10)
+  expect_four_lifted(tab)
+  tab.reload()
+  expect_four_lifted(tab)
+  pick(tab, "Save to a file")
+  pick(tab, "Blank sea")
+  expect tab.value("Least per province") == "0"
+  tab.add_file("world.json", "application/json", tab.downloads()[0].body)
+  tab.type("Open a saved world", "world.json")
+  expect_four_lifted(tab)
+}
+
+test "a painted province with no people is lifted, and an unpainted one isn't" {
+  set_time_limit(120s)
+  tab = open_page()
+  tab.click("Gull Isle")
+  enter(tab, "Population", "0")
+  enter(tab, "Least per province", "3")
+  expect tab.texts(css(".remark"))[0].starts_with("It has none of the people")
+  tab.click("Add a province")
+  tab.click("Traded")
+  expect standing(tab, 7) == ["3", "3", "0"] and tab.texts(css(".label"))[7] == "Gull Isle"
+  expect column(tab, 4)[0] == "141" and standing(tab, 11) == ["0", "0", "0"]
+  expect lifted(tab) == ["Lifted to 3: Gull Isle."]
+}
+
+test "a lifted province keeps the pieces that its new target allows" {
+  set_time_limit(120s)
+  tab = open_page_with(gull_world())
+  tab.click("Gull Isle")
+  set_sizes(tab, 200, 0)
+  expect tab.is_visible("Its 2 pieces are due 3 and 2 hexagons.")
+  enter(tab, "Least per province", "10")
+  tab.click("Traded")
+  expect tab.is_visible("Its 3 pieces are due 5, 3 and 2 hexagons.") and hexagons_of(tab, 8) == 10
+  expect summary(tab).last() == "Left out: 1 piece of Gull Isle."
+}
+
+test "they're named in order of id, whatever the order of the rows" {
+  var world = stripes_world([1, 1000, 1000, 1])
+  world.remove_province(1)
+  _ = world.add_province("Yew")
+  paint_box(edit world, 1, (160, 180), (320, 480))
+  set_people(edit world, 1, 2)
+  world.least = 2
+  expect lifted(open_page_with(world)) == ["Lifted to 2: Yew; Dale."]
+}
+
+test "a map that nobody lives on has no targets, and nobody is lifted" {
+  tab = open_page_with(stripes_world([0, 0, 0, 0]))
+  enter(tab, "Least per province", "5")
+  expect column(tab, 4).all(it => it == "0") and summary(tab).is_empty()
+  expect tab.is_disabled("Cool the map")
+}
+
+test "a least that the total has no room for is lowered, and that's said until there is" {
+  set_time_limit(120s)
+  tab = open_page()
+  set_sizes(tab, 50, 10)
+  tab.click("Traded")
+  expect column(tab, 5) == ["8", "5", "4", "4", "4", "4", "5", "4", "4", "4", "4"]
+  expect tab.value("Least per province") == "10" and messages(tab).is_empty()
+  expect summary(tab)[1..4] == [
+    "There are too few hexagons for every province to have 10, so the least is 4.",
+    "Lifted to 4: Reedmere; The Horns; Clover Downs; Saffron Coast; Gull Isle; Frostmark; Glass Desert; Elderwood.",
+    "The map has 50 hexagons, and every province is on target.",
+  ]
+
+  enter(tab, "Hexagons in all", "110")
+  expect column(tab, 5).all(it => it == "10") and summary(tab)[1].starts_with("Lifted to 10: Barl")
+}
