@@ -1,7 +1,7 @@
 // How each province stands against its target.
 import fields
 import ./apportion { apportion }
-import ./lifting { Lifting }
+import ./lifting { Lifting, is_province_on }
 import ./painting { Painting }
 import ./pieces { Owner }
 import ./survey { holdings, owner_count }
@@ -21,14 +21,53 @@ pub fn targets_for(painting: Painting, census: [Size], total: Total, least: Leas
     every target in result { target == 0 }
   }
 
+  // A lifted province gets just the least, and the others share what's left by people.
+  spec lift = Lifting(painting, census, total, least)
+  claim if census.sum() > 0 {
+    every id in 0..owner_count {
+      result[id]
+        == if lift.is_lifted[id] { lift.least } else { apportion(lift.people, lift.hexagons)[id] }
+    }
+  }
+
   // If nobody is lifted, the whole total is shared by people.
-  spec lifted = Lifting(painting, census, total, least).is_lifted
-  claim if census.sum() > 0 and not lifted.has(true) { result == apportion(census, total) }
+  claim if census.sum() > 0 and not lift.is_lifted.has(true) { result == apportion(census, total) }
+
+  // No painted province is left below the least, or is beaten by one that has fewer people.
+  claim every id in 0..owner_count {
+    if census.sum() > 0 and is_province_on(painting, id) { result[id] >= lift.least }
+  }
+
+  claim every i in 0..owner_count {
+    every j in 0..owner_count {
+      if is_province_on(painting, i) and census[i] > census[j] { result[i] >= result[j] }
+    }
+  }
+
+  claim every id in 0..owner_count {
+    if census[id] == 0 and not is_province_on(painting, id) { result[id] == 0 }
+  }
 
   if census.sum() == 0 { return List.filled(census.size, Size(0)) }
   lifting = Lifting(painting, census, total, least)
   var targets = apportion(lifting.people, lifting.hexagons)
+  spec shares = targets
+
+  // An exact share that isn't below the least can't be rounded to below it.
+  prove every id in 0..owner_count {
+    if lifting.people[id] * lifting.hexagons >= lifting.least * lifting.people.sum() {
+      shares[id] >= lifting.least
+    }
+  }
+
   for id, is_lifted in lifting.is_lifted {
+    invariant targets.size == owner_count
+    invariant targets.sum()
+      == lifting.hexagons + lifting.least * lifting.is_lifted[..id].count(it => it)
+    invariant every i in 0..owner_count {
+      targets[i] == if i < id and lifting.is_lifted[i] { lifting.least } else { shares[i] }
+    }
+
     if is_lifted { targets[id] = lifting.least }
   }
 
@@ -68,14 +107,16 @@ pub fn standings(provinces: [Province], targets: [Size], owners: [Owner]?) -> Li
 pub proof fn table_adds_up(world: World, owners: [Owner]?) {
   require world.census().sum() > 0
 
-  spec targets = targets_for(world.painting, world.census(), world.total, world.least)
-  spec rows = standings(world.provinces, targets, owners)
-  claim rows.sum(row => row.target) == world.total
+  // And a province that isn't painted has no target.
+  claim if targets_for(world.painting, world.census(), world.total, world.least) returns targets {
+    rows = standings(world.provinces, targets, owners)
+    rows.sum(row => row.target) == world.total
+      and every row in rows { row.target == 0 or world.painting.cells.has(row.province.id) }
+  }
 
-  // A province that isn't painted has no target.
-  claim every row in rows { row.target == 0 or world.painting.cells.has(row.province.id) }
-
-  sum_by_province(world.provinces, targets)
+  if targets_for(world.painting, world.census(), world.total, world.least) returns targets {
+    sum_by_province(world.provinces, targets)
+  }
 }
 
 proof fn sum_by_province(provinces: [Province], amounts: [Size]) {

@@ -13,25 +13,110 @@ pub type Lifting {
   pub readonly people: List<Size>,
   pub readonly hexagons: Size,
 }
+  claim @is_lifted.size == owner_count and @people.size == owner_count
+
+pub spec fn is_province_on(painting: Painting, id: Int) -> Bool {
+  id != sea and painting.cells.any(owner => owner == id)
+}
+
+spec fn is_anyone_below(painting: Painting, census: [Size], total: Int, least: Int) -> Bool {
+  any id, people in census {
+    is_province_on(painting, id) and people * total < least * census.sum()
+  }
+}
 
 pub fn Lifting.new(painting: Painting, census: [Size], total: Total, wanted: Least) -> Lifting {
   require census.size == owner_count
 
-  is_painted = List.filled_by(owner_count, id => id != sea and painting.cells.has(id))
+  // The least is the one that's wanted, or else the most that every painted province can have.
+  spec provinces = range_list(0, owner_count).count(id => is_province_on(painting, id))
+  claim result.least <= wanted and result.least * provinces <= total
+  claim result.least == wanted or (result.least + 1) * provinces > total
+
+  // The others share what's left, and some of them have people if anyone does.
+  claim result.hexagons == total - result.least * result.is_lifted.count(it => it)
+  claim every id in 0..owner_count {
+    result.people[id] == if result.is_lifted[id] { 0 } else { census[id] }
+  }
+
+  claim (result.people.sum() > 0) == (census.sum() > 0)
+
+  // A painted province is lifted just if its exact share, at the others' rate, is below the least.
+  claim every id in 0..owner_count {
+    result.is_lifted[id]
+      == (is_province_on(painting, id)
+        and census[id] * result.hexagons < result.least * result.people.sum())
+  }
+
+  // Nobody is lifted unless someone's exact share of the whole total is below the least.
+  claim result.is_lifted.has(true) == is_anyone_below(painting, census, total, result.least)
+
+  // These are the painted provinces that haven't been lifted.
+  var is_sharing = List.filled_by(owner_count, id => id != sea and painting.cells.has(id))
 
   // The targets have to add up to the total, and that comes before the least.
-  painted = is_painted.count(it => it)
+  painted = is_sharing.count(it => it)
+  prove painted == provinces
   least = Size(if painted * wanted > total { total / painted } else { wanted })
 
   var is_lifted = List.filled(owner_count, false), people: List<Size> = census
   var hexagons: Size = total
-  loop {
-    everyone = people.sum()
-    id = List.filled_by(owner_count, id => id).first_where(id => {
-      is_painted[id] and not is_lifted[id] and Int(people[id]) * hexagons < Int(least) * everyone
-    }) else return Lifting { least, is_lifted, people, hexagons }
+  while first_below(is_sharing, people, hexagons, least) is some(next) {
+    invariant is_sharing.size == owner_count and is_lifted.size == owner_count
+    invariant people.size == owner_count and (people.sum() > 0) == (census.sum() > 0)
+    invariant hexagons == total - least * is_lifted.count(it => it)
+    invariant hexagons >= least * is_sharing.count(it => it)
+    invariant every id in 0..owner_count {
+      is_sharing[id] == (is_province_on(painting, id) and not is_lifted[id])
+        and people[id] == if is_lifted[id] { 0 } else { census[id] }
+    }
 
-    (is_lifted[id], people[id]) = (true, 0)
+    invariant every id in 0..owner_count {
+      if is_lifted[id] {
+        is_province_on(painting, id) and census[id] * hexagons < least * people.sum()
+      }
+    }
+
+    invariant if is_lifted.has(true) {
+      is_anyone_below(painting, census, total, least)
+    } else {
+      people == census and hexagons == total
+    }
+
+    spec everyone = people.sum()
+    prove hexagons >= least and people[next] < everyone
+    prove every id in 0..owner_count {
+      if census[id] * hexagons < least * everyone {
+        census[id] * (hexagons - least) < least * (everyone - people[next])
+      }
+    } by {
+      stays_below(census[id], people[next], everyone, hexagons, least)
+    }
+
+    (is_sharing[next], is_lifted[next], people[next]) = (false, true, 0)
     hexagons -= least
   }
+
+  Lifting { least, is_lifted, people, hexagons }
+}
+
+// The first of those that are sharing whose exact share is below the least.
+fn first_below(is_sharing: [Bool], people: [Size], hexagons: Int, least: Int) -> Int? {
+  everyone = people.sum()
+  for id, count in people {
+    if is_sharing[id] and hexagons * count < least * everyone { return id }
+  }
+
+  none
+}
+
+// Lifting a province gives it more than its share, so it raises nobody else's.
+proof fn stays_below(people: Int, lifted: Int, everyone: Int, hexagons: Int, least: Int) {
+  require people >= 0 and 0 <= lifted < everyone and 0 <= least <= hexagons
+  require lifted * hexagons < least * everyone
+  claim if people * hexagons < least * everyone {
+    people * (hexagons - least) < least * (everyone - lifted)
+  }
+
+  prove (hexagons - least) * everyone <= hexagons * (everyone - lifted)
 }
