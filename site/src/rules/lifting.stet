@@ -84,7 +84,11 @@ pub fn Lifting.new(painting: Painting, census: [Size], total: Total, wanted: Lea
     }
 
     spec everyone = people.sum()
-    prove hexagons >= least and people[next] < everyone
+
+    // There's room to lift it, so it can't be the last that has people.
+    prove is_sharing.count(it => it) >= 1
+    prove hexagons >= least
+    prove people[next] < everyone
     prove every id in 0..owner_count {
       if census[id] * hexagons < least * everyone {
         census[id] * (hexagons - least) < least * (everyone - people[next])
@@ -117,6 +121,4 @@ proof fn stays_below(people: Int, lifted: Int, everyone: Int, hexagons: Int, lea
   claim if people * hexagons < least * everyone {
     people * (hexagons - least) < least * (everyone - lifted)
   }
-
-  prove (hexagons - least) * everyone <= hexagons * (everyone - lifted)
 }
