@@ -10,7 +10,7 @@ It's written in Stet, whose pages are experimental. It has only been tried in Ch
 
 ## Using it
 
-- **Paint.** Pick a province in the table or add one, and use Brush, Fill or Sea. A world has up to 24 provinces, and from 50 to 1,500 hexagons. "Least per province", from 0 to 10, keeps the small ones from being smaller than that.
+- **Paint.** Pick a province in the table or add one, and use Brush, Fill or Sea. A world has up to 24 provinces, and from 50 to 1,500 hexagons. "Least per province", from 0 to 10, is the smallest target that a painted province gets.
 - **Cool.** Press "Cool the map", or drag the slider either way through its five stages. Drag the raised map to turn it.
 - **Trade.** Once the provinces have finished, choose Trade, and click a hexagon to hand it to the selected province. A trade that's refused says why.
 - **Keep it.** The world is saved in the browser. The last 100 changes can be undone, until the page is reloaded or another tab changes the world. The World menu starts a blank or random world, saves a file, and downloads the hexagons as SVG. It asks before replacing a world that has changes which may be in no file.
@@ -75,11 +75,12 @@ These hold for every input, whenever the code returns. No claim says what the pa
 - **Trades** (board.stet). A trade is refused just when the cell is on the map's rim, is the taker's already, doesn't touch the taker, is the last of the giver or of its piece, holds that piece together, or touches two of the taker's pieces. The reason that's given is the first of those that applies. A refusal changes nothing, and a trade changes only that cell, which joins the taker's piece that it touches.
 - **Your own trades, or a file's** (board.stet, replay.stet). They're taken in order. Each is made if the rules allow it then, and is passed over if not. They can't break a piece, wipe one out, bring in another or join two.
 - **Keeping your trades** (keeping.stet). Given the board that they were made on, they all stay if the changed world settles on that very board, and all go if it settles on another or can't cool. Nothing else in the world changes. Telling you, and Undo, are only tested.
-- **An old world's trades** (keeping.stet). They all go if some province now keeps several pieces, and otherwise all stay, as a newer world's do. The painting, the provinces, the total and the figure's name don't change.
+- **An old world's trades** (keeping.stet). They all go if some province now keeps several pieces, and otherwise all stay, as a newer world's do. The painting, the provinces, the total, the least and the figure's name don't change.
 - **Pieces and their dues** (division.stet). Every painted province keeps a piece, and the dues of its pieces add up to its target. Given their areas in order of rank, several stay just when two qualify, and then they're just those that do. They share the target as provinces share the total, and each is due at least one. Finding, measuring and ranking the pieces, and counting those left out, are only tested.
 - **The cooling** (cooling.stet). Every painted province, and every piece that stays, is on the cracked board and on the settled one, and no other is. The rules allow each listed trade in its turn, and those trades turn the one board into the other. At the end, the rules allow no trade from the sea or a province that has too many, to the sea or a province that has too few. A province that's due none counts as due one. This doesn't say that the targets or the dues are met, that a piece is near its paint, or that any neighbor is kept.
 - **The replay** (cooling.stet). After any number of those trades, the owners are the ones that the rules would give, with the same pieces, each one patch and apart from the others of its province.
-- **Targets** (apportion.stet, world.stet, ledger.stet). Each is the exact share rounded up or down. The largest remainders are rounded up, and a tie goes to the lower id. A place with more people never gets a smaller target. The people who are counted are those of the painted provinces, and no other province has a target. If anyone lives on the map, the targets in the table's rows add up to the total.
+- **Who is lifted** (lifting.stet). The least that's used is yours if every painted province can have it, and otherwise the most that they can. A painted province is lifted just when its exact share, at the rate that's left for the others, is below that. Nobody is lifted unless someone's share of the whole total is below it. If anyone lives on the map, some province with people isn't lifted.
+- **Targets** (apportion.stet, world.stet, ledger.stet). A lifted province's is just the least that's used. Each other's is its exact share of what's left, rounded up or down, and that's the whole total if nobody is lifted. The largest remainders are rounded up, and a tie goes to the lower id. If anyone lives on the map, no painted province's target is below the least that's used. A province with more people never gets a smaller target than another painted one. The people who are counted are those of the painted provinces, and no other province has a target. If anyone lives on the map, the targets in the table's rows add up to the total.
 - **Editing a province** (world.stet). Changing one changes no other, and none of the painting. Removing one takes just its own row and its own land.
 - **Differences** (ledger.stet). Given the owners of the cells, each province's count is the number that it owns, and its difference is that count less its target.
 - **Labels** (labels.stet). Given the room that each takes and that the key does, they're all placed inside the map, and none overlaps another or the key. Placing them drops none and changes no name or difference, and if they all fit where they are, they stay there.
@@ -94,9 +95,10 @@ These hold for every input, whenever the code returns. No claim says what the pa
 ## What's only tested
 
 - That a cooling ends, and doesn't panic.
-- That the provinces reach their targets and keep their neighbors. This is a search, which isn't promised to succeed. On the tests' stripes, rings, specks and a city that's walled into a corner, it meets every target but those of zero. Of 16,000 random doodles with 50 to 150 hexagons, 4 left a province walled in and short, and 1 left one over. It often loses a few borders when hexagons are few.
+- That the provinces reach their targets and keep their neighbors. This is a search, which isn't promised to succeed. On the tests' stripes, rings, specks and a city that's walled into a corner, it meets every target but those of zero, with a least of 0 or 10. Of 16,000 random doodles with 50 to 150 hexagons, 4 left a province walled in and short, and 1 left one over. It often loses a few borders when hexagons are few.
 - That pieces reach their dues near where the swell carried them, that the others make up for one that's walled in, and that islands stay islands. On random maps of scattered discs, about 1 island in 150 ended up touching other land, and many do if close specks have to grow a great deal. On a very crowded map, a piece that hexagons are passed through can move several hexagons from its place.
-- That a world in which no province keeps several pieces cools as it used to. A test pins the boards that the old code gave for 39 worlds.
+- That a world in which nobody is lifted cools to the hexagons that it used to. Tests pin the boards that the old code gave for 35 worlds before there was a least, and for 39 before pieces were kept.
+- That the least is saved, that an older world opens with 0, and what the summary says of those that are lifted.
 - That the page tells you once of an old world's dropped trades, and what the key says.
 - That cells which the proofs call neighbors are the ones that are drawn side by side, and that those which they call the rim are at the map's edge.
 - That the page gives the proved rules the right world, board and trades, at each kind of change. That it tells you of dropped trades, even if you leave just then, and that Undo brings them back.
@@ -112,7 +114,7 @@ These hold for every input, whenever the code returns. No claim says what the pa
 
 | In site/src | |
 |-|-|
-| rules/ | The world, and how it cools: division.stet and swell.stet, then crack.stet, trading.stet, mending.stet, canals.stet and making_up.stet. cooling.stet puts them together |
+| rules/ | The world, and how it cools: lifting.stet and ledger.stet for the targets, division.stet and swell.stet, then crack.stet, trading.stet, mending.stet, canals.stet and making_up.stet. cooling.stet puts them together |
 | drawing/ | Plain functions from a cooling and a point on the timeline to shapes and colors |
 | state/ | The saved world, the timeline's position, the pointer and the keyboard's cursor |
 | views/ | The markup, and its styles |

@@ -14,7 +14,7 @@ pub view Help(on.close) {
       </li>
       <li>
         <b>"Raise."</b>
-        " A second figure sets the height. If that's an amount per person, such as harvest, a province's bulk shows its total."
+        " A second figure sets the height. If that's an amount per person, such as harvest, a province's bulk shows its total, unless it's been lifted to the least."
       </li>
       <li>
         <b>"Trade."</b>
