@@ -69,23 +69,22 @@ The brief leaves some cases open, and they're settled like this.
 
 ## What's proved
 
-These hold for every input, whenever the code returns. No claim says what the page draws. The files are in site/src/rules, but for labels.stet, small_labels.stet and leaders.stet, which are in site/src/drawing.
+These hold for every input, whenever the code returns. They're about the rules' own answers. That the page gives the rules the right world, and draws what they answer, is only tested. The files are in site/src/rules, but for the last three, which are in site/src/drawing.
 
-- **One owner, and whole pieces** (board.stet). A board has one owner for each cell, every piece on it is one patch, and no two pieces of a province touch. No other code can make or change a board. A trade keeps this by checking, on every call, that the giver's piece is still whole and that the cell joins no two, and those checks are proved to be exact (pieces.stet).
-- **Trades** (board.stet). A trade is refused just when the cell is on the map's rim, is the taker's already, doesn't touch the taker, is the last of the giver or of its piece, holds that piece together, or touches two of the taker's pieces. The reason that's given is the first of those that applies. A refusal changes nothing, and a trade changes only that cell, which joins the taker's piece that it touches.
+- **Who is lifted** (lifting.stet). The least that's used is yours if the total has room for every painted province to have it, and otherwise the most that fits. A painted province is lifted just when its people would earn less than that, at the people per hexagon of those that aren't lifted. If every painted province's exact share of the whole total reaches the least, nobody is lifted.
+- **Targets** (apportion.stet, world.stet, ledger.stet). If anyone lives on the map, the targets add up to the total, and no painted province's is below the least that's used. A lifted province's is just that least. The other painted provinces share what's left by people: each gets its exact share, rounded up or down, with the largest remainders rounded up and a tie going to the lower id. Of two painted provinces, the one with more people never gets the smaller target. An unpainted province has no target, and its people aren't counted.
+- **Pieces and their dues** (division.stet). Every painted province keeps a piece, and the dues of its pieces add up to its target. A piece qualifies if its exact share is at least one hexagon and it ranks in the first eight. If two or more qualify, just those stay, and they share the target by area, with at least one each. Otherwise one piece stays. Finding, measuring and ranking the pieces, and counting those left out, are only tested.
+- **One owner, and whole pieces** (board.stet, pieces.stet). Every hexagon has one owner, every piece is one patch, and no two pieces of a province touch. A trade checks the last two on every call, and those checks are proved to be exact.
+- **Trades** (board.stet). A trade is refused just when the cell is on the map's rim, is the taker's already, doesn't touch the taker, is the last of the giver or of its piece, holds that piece together, or touches two of the taker's pieces. The first of those that applies is the reason given. A refusal changes nothing, and a trade changes only that cell, which joins the taker's piece that it touches.
+- **The cooling** (cooling.stet). Every piece that stays is on the map from the cracking to the end of the trading, and no other is. So no painted province vanishes. Every trade that's played back is one that the rules allow. When the trading ends, no single allowed trade would help. One helps if the giver is over its target and the taker is under, where the sea can be either, and a target of 0 counts as 1. **It isn't proved that a province reaches its target or the least,** that a piece gets its due or stays near its paint, or that any neighbor is kept.
 - **Your own trades, or a file's** (board.stet, replay.stet). They're taken in order. Each is made if the rules allow it then, and is passed over if not. They can't break a piece, wipe one out, bring in another or join two.
-- **Keeping your trades** (keeping.stet). Given the board that they were made on, they all stay if the changed world settles on that very board, and all go if it settles on another or can't cool. Nothing else in the world changes. Telling you, and Undo, are only tested.
-- **An old world's trades** (keeping.stet). They all go if some province now keeps several pieces, and otherwise all stay, as a newer world's do. The painting, the provinces, the total, the least and the figure's name don't change.
-- **Pieces and their dues** (division.stet). Every painted province keeps a piece, and the dues of its pieces add up to its target. Given their areas in order of rank, several stay just when two qualify, and then they're just those that do. They share the target as provinces share the total, and each is due at least one. Finding, measuring and ranking the pieces, and counting those left out, are only tested.
-- **The cooling** (cooling.stet). Every painted province, and every piece that stays, is on the cracked board and on the settled one, and no other is. The rules allow each listed trade in its turn, and those trades turn the one board into the other. At the end, the rules allow no trade from the sea or a province that has too many, to the sea or a province that has too few. A province that's due none counts as due one. This doesn't say that the targets or the dues are met, that a piece is near its paint, or that any neighbor is kept.
-- **The replay** (cooling.stet). After any number of those trades, the owners are the ones that the rules would give, with the same pieces, each one patch and apart from the others of its province.
-- **Who is lifted** (lifting.stet). The least that's used is yours if every painted province can have it, and otherwise the most that they can. A painted province is lifted just when its exact share, at the rate that's left for the others, is below that. Nobody is lifted unless someone's share of the whole total is below it. If anyone lives on the map, some province with people isn't lifted.
-- **Targets** (apportion.stet, world.stet, ledger.stet). A lifted province's is just the least that's used. Each other's is its exact share of what's left, rounded up or down, and that's the whole total if nobody is lifted. The largest remainders are rounded up, and a tie goes to the lower id. If anyone lives on the map, no painted province's target is below the least that's used. A province with more people never gets a smaller target than another painted one. The people who are counted are those of the painted provinces, and no other province has a target. If anyone lives on the map, the targets in the table's rows add up to the total.
-- **Editing a province** (world.stet). Changing one changes no other, and none of the painting. Removing one takes just its own row and its own land.
-- **Differences** (ledger.stet). Given the owners of the cells, each province's count is the number that it owns, and its difference is that count less its target.
-- **Labels** (labels.stet). Given the room that each takes and that the key does, they're all placed inside the map, and none overlaps another or the key. Placing them drops none and changes no name or difference, and if they all fit where they are, they stay there.
-- **Smaller names** (small_labels.stet). Each that's shown is inside the map, is clear of the key and of every other label, and has passed the test for being on its piece. One is only left out if none of the spots that it's given would do. Choosing the spots, and that test itself, are only tested.
-- **A label's line** (leaders.stet). A label has one just when what's found under its middle isn't its own piece. It runs from that middle to a spot that's worked out from one of that piece's hexagons. Finding what's under a label, and that the spot is on the hexagon's top, are only tested.
+- **Keeping your trades** (keeping.stet). When a changed world is compared with the board that they were made on, they all stay if it settles on that very board, and otherwise all go. Making that comparison at each change, telling you, and Undo are only tested.
+- **An old world's trades** (keeping.stet). If they were saved before pieces were kept, they all go if some province now keeps several, and otherwise all stay. Here and above, dropping trades doesn't change the painting, the provinces, the total, the least or the figure's name.
+- **Editing a province** (world.stet). Changing one leaves the painting, and what you entered for the others, as they were. Removing one sinks its own land, and leaves the others' land and entries. Either may still change the targets, and drop your trades.
+- **Differences** (ledger.stet). Each province's count is the number of hexagons that it owns, and its difference is that count less its target.
+- **Labels** (labels.stet). Placing the labels drops none, and changes no name or difference. They all end up inside the map, clear of each other and of the key, and if they all fit where they are, they stay there. That goes by the room that each is given. That its letters fit that room is only tested.
+- **Smaller names** (small_labels.stet). Each that's shown is inside the map, and clear of the key and of every other label. One is only left out if none of the spots that were tried would do. That it has the right name and is on its piece, and which spots are tried, are only tested.
+- **A label's line** (leaders.stet). Once the map has cracked, a label has a line just when its own piece isn't found under its middle. The line runs from there to a spot that's worked out from one of that piece's hexagons. Finding what's under a label, and that the spot is on the hexagon's top, are only tested.
 
 ## What's checked as it runs
 
@@ -96,6 +95,7 @@ These hold for every input, whenever the code returns. No claim says what the pa
 
 - That a cooling ends, and doesn't panic.
 - That the provinces reach their targets and keep their neighbors. This is a search, which isn't promised to succeed. On the tests' stripes, rings, specks and a city that's walled into a corner, it meets every target but those of zero, with a least of 0 or 10. Of 16,000 random doodles with 50 to 150 hexagons, 4 left a province walled in and short, and 1 left one over. It often loses a few borders when hexagons are few.
+- That the sea cuts through to take what a province can't give away. This can fail when a province rings another's exclave, which leaves it well over its target (REVIEWS.md).
 - That pieces reach their dues near where the swell carried them, that the others make up for one that's walled in, and that islands stay islands. On random maps of scattered discs, about 1 island in 150 ended up touching other land, and many do if close specks have to grow a great deal. On a very crowded map, a piece that hexagons are passed through can move several hexagons from its place.
 - That a world in which nobody is lifted cools to the hexagons that it used to. Tests pin the boards that the old code gave for 35 worlds before there was a least, and for 39 before pieces were kept.
 - That the least is saved, that an older world opens with 0, and what the summary says of those that are lifted.
