@@ -14,8 +14,8 @@ pub fn open_page() -> BrowserTab {
   tab
 }
 
-pub fn open_page_with(world: World) -> BrowserTab {
-  tab = open_blank_tab()
+pub fn open_page_with(world: World, browser: Str = "tab") -> BrowserTab {
+  tab = open_blank_tab(browser: browser)
   tab.set_reduced_motion(true)
   tab.store(:local, "world", json.encode(world))
   tab.visit("/")

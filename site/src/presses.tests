@@ -1,6 +1,8 @@
 // A click or a tap acts on what was under it when it was pressed.
-import test_tabs { BrowserTab, css }
-import ./helpers { column, enter, open_page, saved_world }
+import test_tabs { BrowserTab, css, wait }
+import ./helpers { column, enter, messages, open_page, open_page_with, saved_world }
+import ./rules/samples { ember_coast }
+import ./rules/world { World }
 
 with test_tabs
 
@@ -10,16 +12,20 @@ fn press_on(tab: BrowserTab, pointer: Pointer, target: Str) {
   if pointer == :finger { tab.tap(target) } else { tab.click(target) }
 }
 
+fn hold(tab: BrowserTab, pointer: Pointer, target: Str, x: F64, y: F64) {
+  if pointer == :finger { return tab.finger_down(target, x, y) }
+  tab.point_at(target, x, y)
+  tab.pointer_down()
+}
+
+fn release(tab: BrowserTab, pointer: Pointer) {
+  if pointer == :finger { tab.finger_up() } else { tab.pointer_up() }
+}
+
 // Places are in the map's own units.
 fn press_map(tab: BrowserTab, pointer: Pointer, x: F64, y: F64) {
-  if pointer == :finger {
-    tab.finger_down(css(".map"), x, y)
-    tab.finger_up()
-  } else {
-    tab.point_at(css(".map"), x, y)
-    tab.pointer_down()
-    tab.pointer_up()
-  }
+  hold(tab, pointer, css(".map"), x, y)
+  release(tab, pointer)
 }
 
 fn open_wide() -> BrowserTab {
@@ -56,4 +62,136 @@ test "a province is picked on the map though the total that's being typed gives 
   tab.type("Hexagons in all", "700")
   press_map(tab, each(Pointer.all), x, y)
   expect saved_world(tab).total == 700 and tab.value("Name") == name
+}
+
+// Few hexagons are quick to cool, and with a least, an entry changes the summary's length.
+fn small_world() -> World {
+  var world = ember_coast()
+  (world.total, world.least) = (100, 2)
+  world
+}
+
+// Each has a heading to sort by, under which it moves the rows.
+const entries: List<(Text, Text, Text)> = [
+  ("Name", "Zed of the Far Marches", "Province"),
+  ("Population", "5", "People"),
+  ("Population", "100000000000", "Has"),
+  ("Hexagons in all", "50", "Target"),
+  ("Least per province", "9", "Target"),
+]
+
+const buttons: List<Text> = [
+  "Reedmere", "Gull Isle", "People", "Trade", "Raised", "Add a province", css(".editor button"),
+]
+
+// These act as they're pressed, so it doesn't matter if they then move.
+const fields: List<Text> = ["More or fewer hexagons", "Height shows"]
+
+test "a press on any control does what it would have if the entry had been finished first" {
+  set_time_limit(120s)
+  controls = buttons + fields
+  (entry, control) = (each(0..entries.size), each(0..controls.size))
+  (field, text, heading) = entries[entry]
+  (pointer, width) = (Pointer.all[(entry + control) % 2], [1400, 390][entry / 2 % 2])
+  [typing, finished] = ["typing", "finished"].map(way => {
+    tab = open_page_with(small_world(), browser: way)
+    tab.resize(width, 900)
+    for name in ["Traded", heading] { tab.click(name) }
+    tab.type(field, text)
+    if way == "finished" { tab.press("enter") }
+    if control < buttons.size {
+      press_on(tab, pointer, controls[control])
+    } else {
+      hold(tab, pointer, controls[control], 40.0, 8.0)
+      release(tab, pointer)
+    }
+
+    (saved_world(tab), tab.screen(), tab.is_focused("Height shows"))
+  }) else panic("there are two ways")
+
+  expect typing == finished
+}
+
+test "whatever is being typed, a press on the map picks the province that's drawn there" {
+  set_time_limit(120s)
+  ((field, text, _), pointer) = (each(entries), each(Pointer.all))
+  tab = open_page_with(small_world())
+  tab.click(if pointer == :mouse { "Traded" } else { "Raised" })
+  for (x, y) in [(300.0, 250.0), (330.0, 440.0), (560.0, 330.0), (780.0, 400.0)] {
+    tab.point_at(css(".map"), x, y)
+    seen = (tab.attribute(css(".column:hover"), "data-province") else "").to_int()
+      else panic("a hexagon has no owner")
+    tab.type(field, text)
+    press_map(tab, pointer, x, y)
+    expect saved_world(tab) != small_world()
+    tab.click("Undo")
+    expect tab.value("Name") == small_world().provinces[seen - 1].name
+  }
+}
+
+test "a trade that's pressed during an entry stays on the same board, and is dropped on another" {
+  set_time_limit(120s)
+  (tab, people) = (open_wide(), each("1384001", "2000000"))
+  for name in ["Traded", "Trade"] { tab.click(name) }
+  tab.type("Population", people)
+  press_map(tab, each(Pointer.all), 420.0, 305.0)
+  expect "{saved_world(tab).provinces[0].people}" == people
+  if people == "1384001" {
+    expect column(tab, 6)[..2] == ["+1", "−1"] and messages(tab).is_empty()
+  } else {
+    expect column(tab, 6).all(it => it == "0")
+    expect messages(tab)
+      == ["The board has changed, so your 1 trade was dropped. Undo brings it back."]
+  }
+}
+
+test "an Undo that was disabled as it was pressed doesn't take the entry back" {
+  (tab, pointer) = (open_wide(), each(Pointer.all))
+  tab.type("Population", "5")
+  (bar, undo) = (tab.bounding_box(css(".masthead")), tab.bounding_box("Undo"))
+  hold(tab, pointer, css(".masthead"), undo.x - bar.x + 10.0, undo.y - bar.y + 10.0)
+  release(tab, pointer)
+  expect column(tab, 2)[0] == "5"
+}
+
+// The map is cooling, and is this far along the slider.
+fn open_cooling(position: Str) -> BrowserTab {
+  tab = open_page_with(small_world())
+  tab.resize(1400, 900)
+  tab.click("Has")
+  tab.type("Melt or cool", position)
+  tab.set_reduced_motion(false)
+  tab.set_frame_rate(10)
+  tab.click("Cool the map")
+  tab
+}
+
+test "a row that the cooling moves from under a press is picked, and no other is" {
+  set_time_limit(120s)
+  (tab, pointer) = (open_cooling("200"), each(Pointer.all))
+  name = each("Glass Desert", "Frostmark", "Port Lantern")
+  place = column(tab, 1).find(name)
+  hold(tab, pointer, name, 10.0, 10.0)
+  wait(3s)
+  expect column(tab, 1).find(name) != place
+  release(tab, pointer)
+  expect tab.value("Name") == name
+}
+
+test "a press on Pause doesn't melt a map that has just finished cooling" {
+  (tab, pointer) = (open_cooling("390"), each(Pointer.all))
+  hold(tab, pointer, "Pause", 10.0, 10.0)
+  wait(1s)
+  release(tab, pointer)
+  wait(1s)
+  expect tab.value("Melt or cool") == "400"
+}
+
+test "a press that's let go somewhere else does nothing" {
+  tab = open_wide()
+  tab.type("Population", "5")
+  hold(tab, :mouse, "Reedmere", 10.0, 10.0)
+  tab.point_at("Gull Isle", 10.0, 10.0)
+  release(tab, :mouse)
+  expect tab.value("Name") == "Crownhold" and tab.value("Population") == "5"
 }
