@@ -26,6 +26,7 @@ From the keyboard, Tab to the map. The arrows move a cursor, and go further with
 5. A change to the painting, the people, the total or the least either keeps all your own trades, on the very same board, or drops them all and tells you.
 6. Once the map has cracked, every province's name stands on its first piece or points to it.
 7. A world in which no province is lifted has the same targets, and cools to the same hexagons, as it did before there was a least. If none keeps several pieces either, those are the hexagons that it had before pieces were kept.
+8. A click or a tap acts on what was under it when it was pressed, even during an entry, and on nothing that appears there afterward.
 
 ### The least per province
 
@@ -65,6 +66,7 @@ The brief leaves some cases open, and they're settled like this.
 - **When a province is added or selected,** the table's rows scroll just enough to show its row, and nothing else scrolls. If the map is cooling or melting then, and that changes the row's place in the order, they follow it until the map stops.
 - **An entry that's out of range, empty or no number** changes nothing. It stays in its field, above a sentence that gives the range, until it's corrected or another province or world takes its place.
 - **A valid entry is saved** when its field is left, when the map is pressed, and when the page is hidden or closed.
+- **A click during an entry** saves it, and then acts on the control or the province that was pressed. A button that was disabled then does nothing. A trade is made on the board that was showing, so it's dropped like any other if the entry changes that.
 - **If the browser can't keep the world,** the page says so. A saved world that can't be read is offered as a file, and the browser asks before closing one that couldn't be saved.
 
 ## What's proved
@@ -103,6 +105,7 @@ These hold for every input, whenever the code returns. They're about the rules' 
 - That cells which the proofs call neighbors are the ones that are drawn side by side, and that those which they call the rim are at the map's edge.
 - That the page gives the proved rules the right world, board and trades, at each kind of change. That it tells you of dropped trades, even if you leave just then, and that Undo brings them back.
 - That labels' lines agree with what's drawn. They're compared with a slow model that paints each path, and with what Chromium finds under each label and each line's end.
+- That a click or a tap acts on what was pressed. Page tests press buttons, fields and the map during an entry, and hold a press while the map cools.
 - That the selected row comes into sight, and that nothing else scrolls.
 - That differences can be seen. Page tests measure the labels and the table in Chromium, with the longest names and numbers. The table is tried in windows from 320 to 1,400 wide. They also check that a name takes the room that its label was given. How near its province a moved label stays is only tested on small examples.
 - That work isn't lost: what's being typed, a stroke that another pointer interrupts, another tab's changes, and a world that's replaced, unreadable or unsaved. A browser that's killed can still lose its last minute of saves.
@@ -116,7 +119,7 @@ These hold for every input, whenever the code returns. They're about the rules' 
 |-|-|
 | rules/ | The world, and how it cools: lifting.stet and ledger.stet for the targets, division.stet and swell.stet, then crack.stet, trading.stet, mending.stet, canals.stet and making_up.stet. cooling.stet puts them together |
 | drawing/ | Plain functions from a cooling and a point on the timeline to shapes and colors |
-| state/ | The saved world, the timeline's position, the pointer and the keyboard's cursor |
+| state/ | The saved world, the timeline's position, the pointer and the keyboard's cursor. presses.stet keeps each click on the control that was pressed |
 | views/ | The markup, and its styles |
 
 The page uses Stet's look, data table, undo, menus, dialog, toasts, tooltips, shortcuts, icons and file button. It leaves out extra/zoomable, whose drag pans a picture, since a drag here paints or turns the map. It leaves out widgets/tabs too, since the stages are marks on one slider and have no panels.

@@ -4,6 +4,7 @@ import widgets/toasts
 import widgets/tooltips
 import ./state/atlas
 import ./state/hand
+import ./state/presses  // Its task watches every press on the page.
 import ./views/editor { AddProvince, ProvinceEditor, WorldSettings }
 import ./views/ledger { Ledger, Summary }
 import ./views/map { KeyBelowMap, MapView }

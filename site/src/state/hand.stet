@@ -4,7 +4,7 @@ import widgets/toasts
 import /site/src/drawing/words { explain, name_of }
 import /site/src/rules/pieces { Owner, sea }
 import /site/src/rules/point { Point, map_height, map_middle, map_width }
-import /site/src/rules/world { Province }
+import /site/src/rules/world { Province, ProvinceId }
 import ./atlas
 import ./player
 import ./scene
@@ -15,8 +15,9 @@ pub type Tool = brush | fill | sea | look | trade
 // A stroke only reaches the painting when it ends, so one that's interrupted leaves no mark.
 pub data Stroke { owner: Owner, radius: F64, points: List<Point> }
 
-// A press is a click on a cell until it moves, and then it turns the map.
-type Gesture = painting(Stroke) | pressing(cell: Size?, start_x: F64) | turning
+// A press is a click on a province until it moves, and then it turns the map. It keeps the province
+// and not the cell, since the entry that it saves may give another board.
+type Gesture = painting(Stroke) | pressing(province: ProvinceId?, start_x: F64) | turning
 
 pub type Holder = pointer(id: Int) | keyboard
 
@@ -63,7 +64,10 @@ pub fn press(event: PointerEvent) {
   cell = @touched.take()
   if event.button != 0 or @held is not none { return }
   match @tool else return {
-    :look => @held = (:pointer(event.id), :pressing(cell, event.x))
+    :look => {
+      seen = if cell is some(at) { province_at(at)?.id } else { none }
+      @held = (:pointer(event.id), :pressing(seen, event.x))
+    }
     :trade => trade(cell else return)
     else => paint(:pointer(event.id), place_of(event))
   }
@@ -73,7 +77,7 @@ pub fn press(event: PointerEvent) {
 pub fn press_key(cell: Size, place: Point) {
   if @held is not none { return lift(:keyboard) }
   match @tool else return {
-    :look => select_owner(cell)
+    :look => atlas.select(province_at(cell)?.id else return)
     :trade => trade(cell)
     else => paint(:keyboard, place)
   }
@@ -108,10 +112,6 @@ fn province_at(cell: Size) -> Province? {
   try atlas.world.province(try (try player.owners).get(cell))
 }
 
-fn select_owner(cell: Size) {
-  if province_at(cell) is some(province) { atlas.select(province.id) }
-}
-
 // It's none if the map is free, or is held by something else.
 fn gesture_of(holder: Holder) -> Gesture? {
   (first, gesture) = try @held
@@ -141,7 +141,7 @@ pub fn move_brush(holder: Holder, place: Point) {
 pub fn lift(holder: Holder) {
   match gesture_of(holder) else return {
     :painting(wet) => finish_stroke(wet)
-    :pressing(some(cell), _) => select_owner(cell)
+    :pressing(some(id), _) => atlas.select(id)
     :pressing(none, _) | :turning => {}
   }
 

@@ -40,12 +40,28 @@ pub view Transport() {
 view PlayButton() {
   live is_cold = player.progress.position == last_stage.position()
 
-  fn press() {
-    if player.is_playing { return player.pause() }
-    player.play_to(if @is_cold { :painted } else { last_stage })
+  // It's none for Pause.
+  live goal: Stage? = if player.is_playing {
+    none
+  } else if @is_cold {
+    :painted
+  } else {
+    last_stage
   }
 
-  <button class="primary play" on.click={press()}>
+  // The map may start or stop by itself while the button is held down.
+  var pressed_goal: Stage? = none
+
+  fn press(is_key: Bool) {
+    chosen = if is_key { @goal } else { @pressed_goal }
+    player.play_to(chosen else return player.pause())
+  }
+
+  <button
+    class="primary play"
+    on.pointerdown={@pressed_goal = @goal}
+    on.click={press(event.click_count == 0)}
+  >
     if player.is_playing {
       <Icon name={icons.pause}/> "Pause"
     } else if @is_cold {
