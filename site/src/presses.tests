@@ -1,8 +1,10 @@
 // A click or a tap acts on what was under it when it was pressed.
-import test_tabs { BrowserTab, css, wait }
+import json
+import test_tabs { BrowserTab, css, open_blank_tab, wait }
 import ./helpers { column, enter, messages, open_page, open_page_with, saved_world }
 import ./rules/samples { ember_coast }
 import ./rules/world { World }
+import ./rules/worlds { blank_sea, paint_box }
 
 with test_tabs
 
@@ -194,4 +196,35 @@ test "a press that's let go somewhere else does nothing" {
   tab.point_at("Gull Isle", 10.0, 10.0)
   release(tab, :mouse)
   expect tab.value("Name") == "Crownhold" and tab.value("Population") == "5"
+}
+
+fn halves() -> World {
+  var world = blank_sea([("West", 100_000), ("East", 100_000)], 200)
+  paint_box(edit world, 1, (160, 20), (480, 600))
+  paint_box(edit world, 2, (480, 20), (800, 600))
+  world
+}
+
+// It's ready for the first province to take a hexagon.
+fn open_touch_screen(world: World, stage: Str, width: Int, height: Int = 800) -> BrowserTab {
+  tab = open_blank_tab()
+  tab.add_touch_screen()
+  tab.set_reduced_motion(true)
+  tab.resize(width, height)
+  tab.store(:local, "world", json.encode(world))
+  tab.visit("/")
+  for name in [stage, "Trade"] { tab.tap(name) }
+  tab
+}
+
+test "on a phone, a first tap makes one trade, and the map stays where it is" {
+  set_time_limit(120s)
+  tab = open_touch_screen(halves(), "Traded", 390)
+  map = tab.bounding_box(css(".map"))
+  press_map(tab, :finger, 503.0, each(79.0, 158.0))
+  expect column(tab, 5) == ["101", "99"] and column(tab, 6) == ["+1", "−1"]
+  expect tab.bounding_box(css(".map")) == map
+  wait(1s)
+  tab.tap("Take back 1 trade")
+  expect column(tab, 5) == ["100", "100"] and tab.bounding_box(css(".map")) == map
 }
