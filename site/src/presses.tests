@@ -2,8 +2,10 @@
 import json
 import test_tabs { BrowserTab, css, open_blank_tab, wait }
 import ./helpers { column, enter, messages, open_page, open_page_with, saved_world }
+import ./rules/board { Trade }
+import ./rules/cooling { cool }
 import ./rules/samples { ember_coast }
-import ./rules/world { World }
+import ./rules/world { Province, World }
 import ./rules/worlds { blank_sea, paint_box }
 
 with test_tabs
@@ -227,4 +229,84 @@ test "on a phone, a first tap makes one trade, and the map stays where it is" {
   wait(1s)
   tab.tap("Take back 1 trade")
   expect column(tab, 5) == ["100", "100"] and tab.bounding_box(css(".map")) == map
+}
+
+// The hexagons that West can take as the provinces left them, from the top of the map down.
+fn cells_for_west(world: World) -> List<Size> {
+  board = cool(world.painting, world.census(), world.total, world.least)?.settled
+    else panic("nobody lives there")
+  List
+    .filled_by(board.pieces.size, cell => Size(cell))
+    .filter(cell => board.pieces[cell] == 2 and board.borders_on(cell, 1))
+}
+
+test "no trade moves the map, and nor does taking it back, in any window" {
+  set_time_limit(120s)
+  var world = halves()
+  world.update_province(Province { ..world.provinces[1], figure: 0.0 })
+  tab = open_touch_screen(world, each("Traded", "Raised"), 390)
+
+  // This one is at the back, and rises as it's handed over. Its repeats only count on the button.
+  trade = Trade { cell: cells_for_west(world)[0], taker: 1 }
+  for width in [320, 390, 540, 600, 1000, 1050, 1400] {
+    tab.resize(width, 800)
+    places = tab.bounding_boxes(css(".map, .graticule, .toolbar .segmented"))
+    for count in [1, 1000] {
+      tab.store(:local, "world", json.encode(with_trades(world, List.filled(count, trade))))
+      expect column(tab, 6) == ["+1", "−1"]
+      expect tab.bounding_boxes(css(".map, .graticule, .toolbar .segmented")) == places
+      expect not tab.overflows_horizontally(css(".toolbar button"))
+    }
+
+    tab.tap("Take back 1,000 trades")
+    expect column(tab, 6) == ["0", "0"]
+    expect tab.bounding_boxes(css(".map, .graticule, .toolbar .segmented")) == places
+  }
+}
+
+fn with_trades(take world: World, trades: List<Trade>) -> World {
+  world.trades = trades
+  world
+}
+
+test "each tap along a border makes one trade, of the hexagon that was tapped" {
+  set_time_limit(120s)
+  tab = open_touch_screen(halves(), "Traded", each(320, 390))
+  for cell in cells_for_west(halves()) {
+    tab.tap(css(".column[data-cell='{cell}'] .top"))
+    expect saved_world(tab).trades == [Trade { cell, taker: 1 }]
+    wait(1s)
+    tab.tap("Take back 1 trade")
+    wait(1s)
+  }
+}
+
+test "a tap doesn't dismiss the message that it brings up under the finger" {
+  tab = open_touch_screen(halves(), "Traded", 390, height: 410)
+  tab.focus("World")
+  press_map(tab, :finger, 200.0, 100.0)
+  (button, map) = (tab.bounding_box(css(".toast button")), tab.bounding_box(css(".map")))
+  wait(10s)
+
+  // East is painted out to the map's edge, so that it has a hexagon there.
+  scale = min(map.width / 960.0, map.height / 660.0)
+  x = 480.0 + (button.x + button.width / 2.0 - map.x - map.width / 2.0) / scale
+  y = 330.0 + (button.y + button.height / 2.0 - map.y - map.height / 2.0) / scale
+  var world = halves()
+  paint_box(edit world, 2, (480, 0), (960, 660))
+  tab.store(:local, "world", json.encode(world))
+  press_map(tab, :finger, x, y)
+  expect messages(tab) == ["Refused: that hexagon doesn't touch West."]
+}
+
+test "a double click makes one trade, even if that brings another column under the pointer" {
+  set_time_limit(120s)
+  tab = open_wide()
+  for name in ["Raised", "Trade"] { tab.click(name) }
+  tab.point_at(css(".map"), 490.0, 191.0)
+  tab.double_click(css(".map"))
+  expect column(tab, 6)[..4] == ["+1", "0", "0", "−1"]
+  wait(1s)
+  press_map(tab, :mouse, 490.0, 191.0)
+  expect column(tab, 6)[..4] == ["+2", "0", "0", "−2"]
 }
