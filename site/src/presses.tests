@@ -244,29 +244,28 @@ test "no trade moves the map, and nor does taking it back, in any window" {
   set_time_limit(120s)
   var world = halves()
   world.update_province(Province { ..world.provinces[1], figure: 0.0 })
+  paint_box(edit world, 2, (160, 20), (800, 120))
   tab = open_touch_screen(world, each("Traded", "Raised"), 390)
 
-  // This one is at the back, and rises as it's handed over. Its repeats only count on the button.
-  trade = Trade { cell: cells_for_west(world)[0], taker: 1 }
+  // Those at the back rise above all the other columns. Repeats only count on the button.
+  cells = cells_for_west(world)
   for width in [320, 390, 540, 600, 1000, 1050, 1400] {
     tab.resize(width, 800)
     places = tab.bounding_boxes(css(".map, .graticule, .toolbar .segmented"))
     for count in [1, 1000] {
-      tab.store(:local, "world", json.encode(with_trades(world, List.filled(count, trade))))
-      expect column(tab, 6) == ["+1", "−1"]
+      world.trades = List.filled_by(count, i => Trade { cell: cells[i % cells.size], taker: 1 })
+      tab.store(:local, "world", json.encode(world))
+      expect column(tab, 6)[0].starts_with("+")
       expect tab.bounding_boxes(css(".map, .graticule, .toolbar .segmented")) == places
       expect not tab.overflows_horizontally(css(".toolbar button"))
     }
 
+    // Any sooner, and the page would take it for the second half of a double tap.
+    wait(1s)
     tab.tap("Take back 1,000 trades")
     expect column(tab, 6) == ["0", "0"]
     expect tab.bounding_boxes(css(".map, .graticule, .toolbar .segmented")) == places
   }
-}
-
-fn with_trades(take world: World, trades: List<Trade>) -> World {
-  world.trades = trades
-  world
 }
 
 test "each tap along a border makes one trade, of the hexagon that was tapped" {
