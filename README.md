@@ -67,6 +67,7 @@ The brief leaves some cases open, and they're settled like this.
 - **An entry that's out of range, empty or no number** changes nothing. It stays in its field, above a sentence that gives the range, until it's corrected or another province or world takes its place.
 - **A valid entry is saved** when its field is left, when the map is pressed, and when the page is hidden or closed.
 - **A click during an entry** saves it, and then acts on the control or the province that was pressed. A button that was disabled then does nothing. A trade is made on the board that was showing, so it's dropped like any other if the entry changes that.
+- **The map stays where it is** when a trade is made or taken back. The raised map only draws back if a traded column would otherwise be out of the picture. A double click makes one trade, even if that uncovers another column.
 - **If the browser can't keep the world,** the page says so. A saved world that can't be read is offered as a file, and the browser asks before closing one that couldn't be saved.
 
 ## What's proved
@@ -106,6 +107,7 @@ These hold for every input, whenever the code returns. They're about the rules' 
 - That the page gives the proved rules the right world, board and trades, at each kind of change. That it tells you of dropped trades, even if you leave just then, and that Undo brings them back.
 - That labels' lines agree with what's drawn. They're compared with a slow model that paints each path, and with what Chromium finds under each label and each line's end.
 - That a click or a tap acts on what was pressed. Page tests press buttons, fields and the map during an entry, and hold a press while the map cools.
+- That one tap makes one trade, and that no trade moves the map, in windows from 320 to 1,400 wide.
 - That the selected row comes into sight, and that nothing else scrolls.
 - That differences can be seen. Page tests measure the labels and the table in Chromium, with the longest names and numbers. The table is tried in windows from 320 to 1,400 wide. They also check that a name takes the room that its label was given. How near its province a moved label stays is only tested on small examples.
 - That work isn't lost: what's being typed, a stroke that another pointer interrupts, another tab's changes, and a world that's replaced, unreadable or unsaved. A browser that's killed can still lose its last minute of saves.

@@ -245,6 +245,7 @@ test "no trade moves the map, and nor does taking it back, in any window" {
   var world = halves()
   world.update_province(Province { ..world.provinces[1], figure: 0.0 })
   paint_box(edit world, 2, (160, 20), (800, 120))
+  world.total = 300
   tab = open_touch_screen(world, each("Traded", "Raised"), 390)
 
   // Those at the back rise above all the other columns. Repeats only count on the button.
@@ -281,20 +282,22 @@ test "each tap along a border makes one trade, of the hexagon that was tapped" {
 }
 
 test "a tap doesn't dismiss the message that it brings up under the finger" {
-  tab = open_touch_screen(halves(), "Traded", 390, height: 410)
-  tab.focus("World")
-  press_map(tab, :finger, 200.0, 100.0)
+  // East has the corner where messages are shown.
+  var world = blank_sea([("West", 100_000), ("East", 100_000)], 200)
+  paint_box(edit world, 1, (300, 200), (630, 660))
+  paint_box(edit world, 2, (630, 200), (960, 660))
+  tab = open_touch_screen(world, "Traded", 390, height: 460)
+  tab.scroll_by(css(".map"), 0.0, -1000.0)
+  press_map(tab, :finger, 450.0, 400.0)
   (button, map) = (tab.bounding_box(css(".toast button")), tab.bounding_box(css(".map")))
   wait(10s)
-
-  // East is painted out to the map's edge, so that it has a hexagon there.
   scale = min(map.width / 960.0, map.height / 660.0)
   x = 480.0 + (button.x + button.width / 2.0 - map.x - map.width / 2.0) / scale
   y = 330.0 + (button.y + button.height / 2.0 - map.y - map.height / 2.0) / scale
-  var world = halves()
-  paint_box(edit world, 2, (480, 0), (960, 660))
-  tab.store(:local, "world", json.encode(world))
-  press_map(tab, :finger, x, y)
+  hold(tab, :finger, css(".map"), x, y)
+  expect tab.bounding_boxes(css(".map, .toast button")) == [map, button]
+  release(tab, :finger)
+  wait(1s)
   expect messages(tab) == ["Refused: that hexagon doesn't touch West."]
 }
 

@@ -14,7 +14,7 @@ pub data Pillar { foot: Point, height: F64 }
 // The angled view in which all the pillars fit.
 pub fn Camera.framing(pillars: [Pillar], degrees: F64) -> Camera {
   angled = Camera { degrees, squash: lowest_squash }
-  ends = pillars.flat_map(it => [angled.project(it.foot, 0.0), angled.project(it.foot, it.height)])
+  ends = angled.ends_of(pillars)
   var low = ends.first() else return angled
   var high = low
   for end in ends {
@@ -25,6 +25,23 @@ pub fn Camera.framing(pillars: [Pillar], degrees: F64) -> Camera {
   size = high - low + Point { x: margin, y: margin } * 2.0
   zoom = min(min(map_width / size.x, map_height / size.y), closest_zoom)
   Camera { ..angled, zoom, shift: (map_middle - low.toward(high, 0.5)) * zoom }
+}
+
+// The same view, drawn back only if that's needed to show these pillars, which are `width` across.
+pub fn Camera.widened_for(self, pillars: [Pillar], width: F64) -> Camera {
+  radius = min(width / 3.0.sqrt(), margin) * @zoom
+  var scale = 1.0
+  for end in @ends_of(pillars) {
+    offset = end - map_middle
+    scale = min(scale, map_middle.x / (offset.x.abs() + radius))
+    scale = min(scale, map_middle.y / (offset.y.abs() + radius * @squash))
+  }
+
+  Camera { ..self, zoom: @zoom * scale, shift: @shift * scale }
+}
+
+fn Camera.ends_of(self, pillars: [Pillar]) -> List<Point> {
+  pillars.flat_map(it => [@project(it.foot, 0.0), @project(it.foot, it.height)])
 }
 
 // The view that's `part` of the way here from overhead.

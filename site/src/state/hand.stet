@@ -23,6 +23,7 @@ pub type Holder = pointer(id: Int) | keyboard
 
 const degrees_a_pixel = 0.4
 const click_slack = 4.0
+const double_click_time = 500ms
 
 var paint_tool = Tool.brush
 var board_tool = Tool.look
@@ -32,6 +33,7 @@ pub var brush_radius = 22
 var held: (Holder, Gesture)? = none
 var hover: Point? = none
 var touched: Size? = none
+var just_traded: (Size, Point)? = none
 pub var refused_cell: Size? = none
 
 pub live tool: Tool? = if player.stage == :painted {
@@ -68,7 +70,7 @@ pub fn press(event: PointerEvent) {
       seen = if cell is some(at) { province_at(at)?.id } else { none }
       @held = (:pointer(event.id), :pressing(seen, event.x))
     }
-    :trade => trade(cell else return)
+    :trade => trade_once(cell else return, Point { x: event.client_x, y: event.client_y })
     else => paint(:pointer(event.id), place_of(event))
   }
 }
@@ -90,6 +92,24 @@ fn paint(holder: Holder, place: Point) {
   if @paint_tool == :fill { return atlas.paint((edit it) => it.fill(place, owner)) }
   wet = Stroke { owner, radius: F64(@brush_radius), points: [place, place] }
   @held = (holder, :painting(wet))
+}
+
+// A column that sinks uncovers another, which the second half of a double click mustn't take too.
+fn trade_once(cell: Size, pointer: Point) {
+  if player.stage == :raised and @just_traded is some((first, place)) {
+    if cell != first and place.distance_to(pointer) <= click_slack { return }
+  }
+
+  trade(cell)
+  remember_trade(cell, pointer)
+}
+
+action remember_trade(cell: Size, pointer: Point) {
+  restart if running
+
+  @just_traded = (cell, pointer)
+  await sleep(double_click_time)
+  @just_traded = none
 }
 
 fn trade(cell: Size) {

@@ -50,7 +50,12 @@ live painted_areas = holdings(@painting.cells)
 live full_heights = column_heights(atlas.world.provinces, @painted_areas)
 pub live heights = @full_heights.map(height => height * @rising)
 live pillars = atlas.board.map(it => pillars_on(it, @full_heights)) else []
-live angled_camera = Camera.framing(@pillars, @turn)
+live settled_pillars = atlas.cooling.map(it => pillars_on(it.settled, @full_heights)) else []
+
+// It frames the board that the provinces left, so that a trade by hand doesn't move the map.
+live angled_camera = Camera
+  .framing(@settled_pillars, @turn)
+  .widened_for(@pillars, atlas.board?.grid.spacing() else 0.0)
 pub live camera = if @rising == 0.0 { Camera {} } else { @angled_camera.approach(@rising) }
 
 pub live hexagons = draw_hexagons()

@@ -11,6 +11,10 @@
 .width { display: flex; align-items: center; gap: 0.5rem; color: var(--muted-foreground) }
 .width input { width: 7rem }
 
+/* It has the same room with any number of trades, or none, so that a trade doesn't move the map. */
+.take-back { width: 12em; padding-inline: 0; overflow: hidden }
+.vacant { visibility: hidden }
+
 .caption {
   margin: 0;
   padding: 0.3rem 1rem 0.7rem;

@@ -36,8 +36,10 @@ view BoardTools() {
       <Icon name={icons.rotate_cw}/>
     </button>
   }
-  if not atlas.world.trades.is_empty() {
-    <button class="ghost" on.click={atlas.change((edit it) => it.trades.clear())}>
+  if atlas.world.trades.is_empty() {
+    <span class="button take-back vacant"></span>
+  } else {
+    <button class="ghost take-back" on.click={atlas.change((edit it) => it.trades.clear())}>
       "Take back {atlas.world.trades.size.with_noun("trade", "trades")}"
     </button>
   }
