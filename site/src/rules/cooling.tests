@@ -8,7 +8,7 @@ import ./survey { hearts, holdings }
 import ./world { World }
 import ./worlds {
   archipelago_world, chain_world, division_of, blank_sea, paint_disc, exclave_world, gull_isle,
-  gull_world, river_world, set_people, speck_world, stripes_world,
+  gull_world, moat_world, river_world, set_people, speck_world, stripes_world,
 }
 
 fn cooled(world: World, total: Total) -> Cooling {
@@ -271,6 +271,19 @@ test "a thinly peopled ring between two pieces of one province still shrinks to 
   }
 
   expect_targets_met(cooled(world, world.total))
+}
+
+test "the sea cuts through to a moat that has grown round an exclave" {
+  (radii, people, total, least, moat) = each(
+    ([70, 40, 22], 10_000, 600, 0, 6),
+    ([70, 40, 22], 10_000, 200, 0, 2),
+    ([150, 70, 50], 1000, 1500, 5, 5),
+  )
+  var world = moat_world(radii, people, total)
+  world.least = least
+  cooling = cooled(world, total)
+  expect holdings(cooling.settled.owners())[1..3] == [total - moat, moat]
+  expect [1, 2].map(id => patches_of(cooling.settled, id).size) == [2, 1]
 }
 
 test "lifted provinces trade to their targets, even if they have no people" {

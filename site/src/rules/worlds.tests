@@ -94,6 +94,13 @@ pub fn exclave_world() -> World {
   world
 }
 
+// Moat rings an exclave of Empire. The radii go from the outside in.
+pub fn moat_world(radii: [Int], people: People, total: Total) -> World {
+  var world = blank_sea([("Empire", 1_000_000), ("Moat", people)], total)
+  for i, radius in radii { paint_disc(edit world, Owner(1 + i % 2), radius, 480, 330) }
+  world
+}
+
 // As many provinces, pieces and hexagons as there can be.
 pub fn archipelago_world() -> World {
   var world = blank_sea(List.filled(24, (Text(""), People(100_000))), 1500)
