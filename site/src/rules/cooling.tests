@@ -8,7 +8,7 @@ import ./survey { hearts, holdings }
 import ./world { World }
 import ./worlds {
   archipelago_world, chain_world, division_of, blank_sea, paint_disc, exclave_world, gull_isle,
-  gull_world, moat_world, river_world, set_people, speck_world, stripes_world,
+  gull_world, moat_world, paint_box, river_world, set_people, speck_world, stripes_world,
 }
 
 fn cooled(world: World, total: Total) -> Cooling {
@@ -284,6 +284,56 @@ test "the sea cuts through to a moat that has grown round an exclave" {
   cooling = cooled(world, total)
   expect holdings(cooling.settled.owners())[1..3] == [total - moat, moat]
   expect [1, 2].map(id => patches_of(cooling.settled, id).size) == [2, 1]
+}
+
+type Percent = Int where 20 <= it <= 90
+
+// Each disc's radius is a part of the one before.
+test "no moat ends over its target, and no trade on the way breaks or joins a piece" (
+  parts: [Percent; 3],
+  people: u16,
+  total: Total,
+  least: Least,
+) {
+  set_time_limit(120s)
+  var radii = List<Int>()
+  for part in parts { radii.push((radii.last() else 360) * part / 100) }
+  var world = moat_world(radii, people, total)
+  world.least = least
+  cooling = cooled(world, total)
+  (held, dues) = (holdings(cooling.settled.owners()), division_of(world).dues)
+  for id in 1..=2 {
+    expect held[id] <= max(cooling.targets[id], 1)
+    expect patches_of(cooling.settled, id).size == dues[id].size
+  }
+
+  expect cooling.cracked.after(cooling.trades) == cooling.settled
+}
+
+test "two moats, one inside the other, both shrink to their targets" {
+  var world = blank_sea([("Empire", 1_000_000), ("Moat", 5000), ("Ditch", 5000)], each(200, 600))
+  for (id, radius) in [(1, 150), (2, 80), (3, 65), (1, 50)] {
+    paint_disc(edit world, id, radius, 480, 330)
+  }
+
+  cooling = cooled(world, world.total)
+  expect_targets_met(cooling)
+  expect_replay_allowed(cooling)
+}
+
+// These numbers are from before the sea cut through to a ring that had grown again.
+test "a world that ends with no ring over its target cools as it did" {
+  moats = [10_000, 100_000, 1_000_000].map(people => moat_world([280, 180, 120], people, 300))
+  expect fingerprint(moats.map(world => cooled(world, 300))) == 578409625
+
+  // Neither half of this moat rings the exclave.
+  var world = blank_sea([("Empire", 1_000_000), ("East", 5000), ("West", 5000)], 600)
+  for (id, radius) in [(1, 70), (2, 40)] { paint_disc(edit world, id, radius, 480, 330) }
+  paint_box(edit world, 3, (440, 300), (480, 360))
+  paint_disc(edit world, 1, 22, 480, 330)
+  cooling = cooled(world, 600)
+  expect holdings(cooling.settled.owners())[2] > cooling.targets[2]
+  expect fingerprint([cooling]) == 923987309
 }
 
 test "lifted provinces trade to their targets, even if they have no people" {
