@@ -53,9 +53,9 @@ live pillars = atlas.board.map(it => pillars_on(it, @full_heights)) else []
 live settled_pillars = atlas.cooling.map(it => pillars_on(it.settled, @full_heights)) else []
 
 // It frames the board that the provinces left, so that a trade by hand doesn't move the map.
-live angled_camera = Camera
-  .framing(@settled_pillars, @turn)
+live angled_camera = Camera.framing(@settled_pillars, @turn)
   .widened_for(@pillars, atlas.board?.grid.spacing() else 0.0)
+
 pub live camera = if @rising == 0.0 { Camera {} } else { @angled_camera.approach(@rising) }
 
 pub live hexagons = draw_hexagons()
