@@ -25,7 +25,7 @@ From the keyboard, Tab to the map. The arrows move a cursor, and go further with
 4. A province that's above or below its target shows the exact difference, in the table and on the map.
 5. A change to the painting, the people, the total or the least either keeps all your own trades, on the very same board, or drops them all and tells you.
 6. Once the map has cracked, every province's name stands on its first piece or points to it.
-7. A world in which no province is lifted has the same targets, and cools to the same hexagons, as it did before there was a least. If none keeps several pieces either, those are the hexagons that it had before pieces were kept.
+7. A world in which no province is lifted has the same targets, and cools to the same hexagons, as it did before there was a least. If none keeps several pieces either, those are the hexagons that it had before pieces were kept. The one exception is a world that used to end with a ring over its target, as below.
 8. A click or a tap acts on what was under it when it was pressed, even during an entry, and on nothing that appears there afterward.
 
 ### The least per province
@@ -43,6 +43,8 @@ From the keyboard, Tab to the map. The arrows move a cursor, and go further with
 - **The whole target is shared** among the pieces that stay, by area. The largest remainders are rounded up, and a tie goes to the higher rank.
 - **Each piece trades toward its due,** and tries to keep its own neighbors. If one is walled in, the others make up what they can, in proportion to their sizes. The table, the differences and the list of borders go by province.
 - **Land that parts two pieces of another province** can't be given to either. If its owner is left with too much, the sea cuts through to take it.
+- **A ring round another's exclave** may grow again, as hexagons are passed through it. If its province ends over its target, the sea cuts through once more, and those that it cuts take back from the sea what they lost. It's a ring if it goes all the way round, in the paint or in the hexagons, and the other province has a piece outside it too. Trades that were saved on such a world's old hexagons are taken as a file's are.
+- **The cut is a search, and has limits.** It can't cross a piece that it would break in two, it gives up after sinking as many hexagons as the map is wide, and it's only kept if it brings the provinces nearer their targets in all. There's no second cut for a province that's only part of a ring, as half a moat is. So a province may still end well over its target, and shows its difference. The exclave may stay below its due, and its province's other pieces make that up.
 - **A hexagon that you hand over** joins the taker's piece that it touches, and is refused if it touches two.
 - **Each piece that stays, after the first,** shows the name in smaller letters at every stage, if that fits with its middle on the piece, inside the map and clear of the other labels. It's tried at the piece's heart, and then at spots all over it. While the map is cracking, it glides from the paint to the hexagons.
 - **A key** says what a hexagon stands for, once the cracking begins, and what the tallest column does, once they begin to rise. It's in the map's top left corner, where labels make way for it, and in the downloaded SVG too. In a phone's narrow window it's just below the map. It shows at most 32 letters of the figure's name, and 24 of the figure.
@@ -80,6 +82,7 @@ These hold for every input, whenever the code returns. They're about the rules' 
 - **One owner, and whole pieces** (board.stet, pieces.stet). Every hexagon has one owner, every piece is one patch, and no two pieces of a province touch. A trade checks the last two on every call, and those checks are proved to be exact.
 - **Trades** (board.stet). A trade is refused just when the cell is on the map's rim, is the taker's already, doesn't touch the taker, is the last of the giver or of its piece, holds that piece together, or touches two of the taker's pieces. The first of those that applies is the reason given. A refusal changes nothing, and a trade changes only that cell, which joins the taker's piece that it touches.
 - **The cooling** (cooling.stet). Every piece that stays is on the map from the cracking to the end of the trading, and no other is. So no painted province vanishes. Every trade that's played back is one that the rules allow. When the trading ends, no single allowed trade would help. One helps if the giver is over its target and the taker is under, where the sea can be either, and a target of 0 counts as 1. **It isn't proved that a province reaches its target or the least,** that a piece gets its due or stays near its paint, or that any neighbor is kept.
+- **The second cut** (canals.stet). It's made of trades like any others, so all that's said of the cooling covers it. If no province is over its target, it changes nothing. That it leaves alone a world in which one that's no ring is over is only tested.
 - **Your own trades, or a file's** (board.stet, replay.stet). They're taken in order. Each is made if the rules allow it then, and is passed over if not. They can't break a piece, wipe one out, bring in another or join two.
 - **Keeping your trades** (keeping.stet). When a changed world is compared with the board that they were made on, they all stay if it settles on that very board, and otherwise all go. Making that comparison at each change, telling you, and Undo are only tested.
 - **An old world's trades** (keeping.stet). If they were saved before pieces were kept, they all go if some province now keeps several, and otherwise all stay. Here and above, dropping trades doesn't change the painting, the provinces, the total, the least or the figure's name.
@@ -98,9 +101,9 @@ These hold for every input, whenever the code returns. They're about the rules' 
 
 - That a cooling ends, and doesn't panic.
 - That the provinces reach their targets and keep their neighbors. This is a search, which isn't promised to succeed. On the tests' stripes, rings, specks and a city that's walled into a corner, it meets every target but those of zero, with a least of 0 or 10. Of 16,000 random doodles with 50 to 150 hexagons, 4 left a province walled in and short, and 1 left one over. It often loses a few borders when hexagons are few.
-- That the sea cuts through to take what a province can't give away. This can fail when a province rings another's exclave, which leaves it well over its target (REVIEWS.md).
+- That the sea cuts through to take what a province can't give away. Of 10,000 random maps with one moat round an exclave, none left it over its target. Of 6,000 with up to three nests of up to five discs, 8 left a province over, by up to 20 hexagons.
 - That pieces reach their dues near where the swell carried them, that the others make up for one that's walled in, and that islands stay islands. On random maps of scattered discs, about 1 island in 150 ended up touching other land, and many do if close specks have to grow a great deal. On a very crowded map, a piece that hexagons are passed through can move several hexagons from its place.
-- That a world in which nobody is lifted cools to the hexagons that it used to. Tests pin the boards that the old code gave for 35 worlds before there was a least, and for 39 before pieces were kept.
+- That a world in which nobody is lifted cools to the hexagons that it used to. Tests pin the boards that the old code gave for 35 worlds before there was a least, for 39 before pieces were kept, and for 4 with moats before the second cut.
 - That the least is saved, that an older world opens with 0, and what the summary says of those that are lifted.
 - That the page tells you once of an old world's dropped trades, and what the key says.
 - That cells which the proofs call neighbors are the ones that are drawn side by side, and that those which they call the rim are at the map's edge.

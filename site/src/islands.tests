@@ -4,11 +4,11 @@ import test_tabs { BrowserTab, css }
 import ./helpers {
   column, enter, hexagons_of, messages, open_page_with, pick, points_in, standing, summary,
 }
-import ./rules/board { Board }
+import ./rules/board { Board, Trade }
 import ./rules/cooling { cool }
 import ./rules/world { World }
 import ./rules/worlds {
-  chain_world, exclave_world, gull_world, paint_disc, river_world, set_people,
+  chain_world, exclave_world, gull_world, moat_world, paint_disc, river_world, set_people,
 }
 
 with test_tabs
@@ -147,4 +147,26 @@ test "an exclave keeps its last hexagon, and the trades outlast a reload and a f
   tab.type("Open a saved world", "world.json")
   tab.click("Traded")
   expect column(tab, 6) == ["−7", "+7"] and messages(tab).is_empty()
+}
+
+test "a moat that the sea has cut through to is on target, and its saved trades are a file's" {
+  set_time_limit(120s)
+  var world = moat_world([70, 40, 22], 10_000, 600)
+  tab = open_page_with(world)
+  tab.click("Traded")
+  expect column(tab, 5) == ["594", "6"] and hexagons_of(tab, 2) == 6
+  expect summary(tab)[1] == "The map has 600 hexagons, and every province is on target."
+
+  // Moat's hexagons all still part Empire's pieces, but it can take one that's beside it.
+  board = settled(world)
+  for cell, piece in board.pieces {
+    if piece == 2 { world.trades.push(Trade { cell, taker: 1 }) }
+  }
+
+  beside = List
+    .filled_by(board.pieces.size, cell => Size(cell))
+    .first_where(cell => board.pieces[cell] == 1 and board.borders_on(cell, 2))
+  world.trades.push(Trade { cell: beside else panic("Moat has no neighbor"), taker: 2 })
+  tab.store(:local, "world", json.encode(world))
+  expect column(tab, 6) == ["−1", "+1"] and messages(tab).is_empty()
 }

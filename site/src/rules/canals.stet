@@ -1,10 +1,14 @@
 // A piece that lies between two pieces of another province can't give its cells to either, since
 // that would join them. If it's left with too many, the sea cuts through to it, and takes them.
 import ./board { Board }
+import ./grid { Grid }
 import ./market { Market }
-import ./pieces { Piece, is_whole, piece_count, province_of, sea }
+import ./painting { sheet }
+import ./pieces { Owner, Piece, is_whole, piece_at, piece_count, province_of, sea }
 import ./point { Point }
-import ./trading { imbalance, settle }
+import ./replay { excess, no_trade_helps }
+import ./survey { holdings, owner_count }
+import ./trading { finish, imbalance, settle }
 
 // Each canal is tried on a copy of the market, and is kept only if it helps.
 pub fn drain(edit market: Market) {
@@ -18,6 +22,57 @@ pub fn drain(edit market: Market) {
     settle(edit trial)
     if imbalance(trial) < imbalance(market) { market = trial }
   }
+}
+
+// A ring grows again as hexagons are passed through it to the exclave inside. So once the trading
+// is over, the sea cuts through to any that's left with too many, and nothing more is passed along.
+// People's saved trades rely on every other board staying as it is. `painted` has the painting's
+// pieces.
+pub fn open_rings(edit market: Market, painted: [Piece], targets: [Size]) {
+  require targets.size == owner_count
+  proved require no_trade_helps(market.board, targets)
+  claim market.opening == old market.opening and no_trade_helps(market.board, targets)
+  claim if every id in 1..owner_count { excess(old market.board.pieces, targets, id) <= 0 } {
+    identical(market, old market)
+  }
+
+  gaps = gaps_on(market.board, targets)
+  for piece in 1..piece_count {
+    if gaps[province_of(piece)] <= 0 or not market.board.pieces.has(piece) { continue }
+
+    // Two rings that were painted one inside the other may have shrunk into a single one.
+    is_ring = rings_an_exclave(market.board.grid, market.board.pieces, piece)
+      or rings_an_exclave(sheet, painted, piece)
+    if not is_ring { continue }
+    var trial = copy market
+    if not dig_canal(edit trial, piece) { continue }
+    finish(edit trial, targets)
+    if total_gap(trial.board, targets) < total_gap(market.board, targets) { market = trial }
+  }
+}
+
+// How many hexagons each province has beyond its target, or beyond the one that it has to keep.
+fn gaps_on(board: Board, targets: [Size]) -> List<Int> {
+  held = holdings(board.owners())
+  List.filled_by(owner_count, id => {
+    if id == sea or held[id] == 0 { 0 } else { Int(held[id]) - max(targets[id], 1) }
+  })
+}
+
+fn total_gap(board: Board, targets: [Size]) -> Int { gaps_on(board, targets).sum(gap => gap.abs()) }
+
+// Whether another province has one piece inside the ring, and one outside it.
+fn rings_an_exclave(grid: Grid, pieces: [Piece], ring: Piece) -> Bool {
+  // The first cell is on the map's rim.
+  is_outside = piece_at(grid, pieces.map(it => if it == ring { ring } else { Piece(sea) }), 0)
+  var inside = Set<Owner>(), outside = Set<Owner>()
+  for cell, piece in pieces {
+    province = province_of(piece)
+    if province == sea or province == province_of(ring) { continue }
+    if is_outside[cell] { outside.add(province) } else { inside.add(province) }
+  }
+
+  inside.any(province => outside.has(province))
 }
 
 fn parts_a_province(market: Market, piece: Piece) -> Bool {

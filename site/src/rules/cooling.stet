@@ -2,7 +2,7 @@
 // replayed.
 import ./board { Board, Trade, piece_beside }
 import ./borders { Borders }
-import ./canals { drain }
+import ./canals { drain, open_rings }
 import ./crack { crack }
 import ./division { Division }
 import ./ledger { targets_for }
@@ -70,6 +70,7 @@ pub fn cool(painting: Painting, people: [Size], total: Total, least: Least) -> C
   drain(edit market)
   make_up(edit market, targets)
   finish(edit market, targets)
+  open_rings(edit market, division.cells, targets)
   proof pieces_survive(cracked, market.trades)
   proof provinces_follow_pieces(division, cracked)
   proof provinces_follow_pieces(division, market.board)
