@@ -23,16 +23,17 @@ test "those that are lifted are named at every stage, and a hexagon goes by the 
     tab.click(stage)
     expect column(tab, 4) == ["27", "13", "5", "5"]
     expect summary(tab)[..2] == [
-      "The targets add up to 50, so a hexagon stands for about 22,000 of the 1,000,000 people.",
+      "The targets add up to 50. In the provinces that aren't lifted, a hexagon stands for about 22,000 of the 880,000 people.",
       "Lifted to 5: Cedar; Dale.",
     ]
   }
 
   expect [1, 2, 3, 4].map(id => hexagons_of(tab, id)) == [27, 13, 5, 5]
   expect column(tab, 6).all(it => it == "0")
-  expect tab.texts(css(".key")) == ["One hexagon is about 22,000 people"]
+  key = "One hexagon is about 22,000 people, fewer in the smallest provinces"
+  expect tab.texts(css(".key")) == [key]
   pick(tab, "Download the hexagons as SVG")
-  expect tab.downloads()[0].text().contains(">One hexagon is about 22,000 people<")
+  expect tab.downloads()[0].text().contains(">{key}<")
 }
 
 test "a tie among the others goes to the lower id" {
@@ -45,7 +46,7 @@ fn expect_four_lifted(tab: BrowserTab) {
   expect tab.value("Least per province") == "10"
   expect [0, 1, 6].map(row => column(tab, 4)[row]) == ["43", "24", "28"]
   expect summary(tab) == [
-    "The targets add up to 200, so a hexagon stands for about 31,969 of the 6,000,000 people.",
+    "The targets add up to 200. In the provinces that aren't lifted, a hexagon stands for about 31,969 of the 5,115,000 people.",
     "Lifted to 10: The Horns; Gull Isle; Frostmark; Glass Desert.",
   ]
 }
@@ -115,7 +116,8 @@ test "a least that the total has no room for is lowered, and that's said until t
   tab.click("Traded")
   expect column(tab, 5) == ["8", "5", "4", "4", "4", "4", "5", "4", "4", "4", "4"]
   expect tab.value("Least per province") == "10" and messages(tab).is_empty()
-  expect summary(tab)[1..4] == [
+  expect summary(tab)[..4] == [
+    "The targets add up to 50. In the provinces that aren't lifted, a hexagon stands for about 169,000 of the 3,042,000 people.",
     "There are too few hexagons for every province to have 10, so the least is 4.",
     "Lifted to 4: Reedmere; The Horns; Clover Downs; Saffron Coast; Gull Isle; Frostmark; Glass Desert; Elderwood.",
     "The map has 50 hexagons, and every province is on target.",
