@@ -1,8 +1,11 @@
 // What the page says and does for provinces that are lifted to the least.
+import random
 import test_tabs { BrowserTab, css }
 import ./helpers {
-  column, enter, hexagons_of, messages, open_page, open_page_with, pick, standing, summary,
+  column, enter, hexagons_of, is_within, messages, open_page, open_page_with, pick, standing,
+  summary,
 }
+import ./rules/world { Least, People, Total }
 import ./rules/worlds { gull_world, paint_box, set_people, stripes_world }
 
 with test_tabs
@@ -125,4 +128,50 @@ test "a least that the total has no room for is lowered, and that's said until t
 
   enter(tab, "Hexagons in all", "110")
   expect column(tab, 5).all(it => it == "10") and summary(tab)[1].starts_with("Lifted to 10: Barl")
+}
+
+fn numbers_in(text: Str) -> List<F64> {
+  text.replace(",", "").replace(". ", " ").words().list().filter_map(word => word.to_float())
+}
+
+test "whoever is lifted, the summary's numbers multiply out, and the key owns up to the rest" {
+  set_time_limit(120s)
+  var rng = random.new(each(0..12))
+  var world =
+    stripes_world(List.filled_by(4, _ => People(10.pow(4 + rng.below(3)) * (1 + rng.below(9)))))
+  (world.total, world.least) = (Total(50 + rng.below(100)), Least(rng.below(11)))
+  tab = open_page_with(world)
+  tab.click("Cracked")
+  (sentence, key) = (summary(tab)[0], tab.texts(css(".key"))[0])
+  [total, each_hexagon, people] = numbers_in(sentence) else panic("there should be three numbers")
+  expect total == F64(world.total) and numbers_in(key) == [each_hexagon]
+
+  // The sentence is about every province, unless it says otherwise.
+  var hexagons = 0.0, counted = 0.0
+  for i, name in column(tab, 1) {
+    if sentence.contains("aren't lifted") and lifted(tab).any(it => it.contains(name)) { continue }
+    hexagons += numbers_in(column(tab, 4)[i])[0]
+    counted += numbers_in(column(tab, 2)[i])[0]
+  }
+
+  expect counted == people and (people / hexagons).is_near(each_hexagon, 0.51)
+  expect key.ends_with(" people") == lifted(tab).is_empty()
+  expect sentence.contains(", so a hexagon") == lifted(tab).is_empty()
+}
+
+test "all of the longer key can be read, and on a phone it doesn't move the slider" {
+  set_time_limit(120s)
+  (tab, width) = (open_page(), each(320, 390, 600, 1400))
+  tab.resize(width, 900)
+  set_sizes(tab, 200, 10)
+  gap = tab.bounding_box(css(".caption")).y - tab.bounding_box(css(".map")).y
+  tab.click("Raised")
+  (map, caption) = (tab.bounding_box(css(".map")), tab.bounding_box(css(".caption")))
+  expect tab.texts(css(".key"))[0]
+    == "One hexagon is about 31,969 people, fewer in the smallest provinces"
+  expect not tab.overflows_horizontally(css("html")) and (caption.y - map.y).is_near(gap, 0.1)
+  for line in tab.bounding_boxes(css(".key")) {
+    expect is_within(line, tab.bounding_box(css(if width < 576 { ".key-below" } else { ".map" })))
+    expect not tab.bounding_boxes(css(".label")).any(label => label.overlaps(line))
+  }
 }
