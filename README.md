@@ -33,7 +33,7 @@ From the keyboard, Tab to the map. The arrows move a cursor, and go further with
 - **If the total is too small for it,** rule 3 comes first. The least that's used is then the most that every painted province can have, which is the total over their number, rounded down. The summary says so. The field keeps what you entered, which applies again once there's room. *The ticket leaves this case open, so it's for the owner to confirm.*
 - **A painted province is lifted** if its exact share is below the least, even if it has no people. Its target is just the least. The others share what's left, by people, and any whose exact share is then below the least is lifted too, and so on.
 - **A lifted province trades like any other,** and its target decides which of its pieces stay and what they're due. The glow and the swell still go by people.
-- **The summary names those that are lifted,** in order of id, at every stage. What a hexagon stands for, there and in the key, is the other provinces' people over their targets.
+- **The summary names those that are lifted,** in order of id, at every stage. What a hexagon stands for, there and in the key, is then the other provinces' people over their targets. The summary says that it's about those alone, and the key adds "fewer in the smallest provinces".
 - **It's 0** in a new world, in the sample and in a world that was saved without one.
 
 ### Islands and exclaves

@@ -1,4 +1,5 @@
 // The key says what the map measures. It's in the top left corner, where labels make way for it.
+import /site/src/rules/lifting { Lifting }
 import ./labels { Corner, line_height }
 import ./lettering { longest_figure_name, name_width, shortened }
 import ./words { people_per_hexagon }
@@ -10,8 +11,9 @@ const key_top = 6
 // `y` is its middle. Like a name, it's stretched or squeezed to be just this wide.
 pub data KeyLine { key y: Int, text: Text, width: Int }
 
-pub fn area_note(people: Int, hexagons: Int) -> Text {
-  "One hexagon is about {people_per_hexagon(people, hexagons)} people"
+pub fn area_note(lifting: Lifting) -> Text {
+  note = "One hexagon is about {people_per_hexagon(lifting.people.sum(), lifting.hexagons)} people"
+  if lifting.lifts_anyone() { "{note}, fewer in the smallest provinces" } else { note }
 }
 
 // A figure may have hundreds of decimals, and a file may have a name of any length.

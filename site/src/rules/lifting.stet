@@ -104,6 +104,8 @@ pub fn Lifting.new(painting: Painting, census: [Size], total: Total, wanted: Lea
   Lifting { least, is_lifted, people, hexagons }
 }
 
+pub fn Lifting.lifts_anyone(self) -> Bool { @is_lifted.has(true) }
+
 // The first of those that are sharing whose exact share is below the least.
 fn first_below(is_sharing: [Bool], people: [Size], hexagons: Int, least: Int) -> Int? {
   everyone = people.sum()

@@ -108,7 +108,7 @@ pub live key = write_key()
 
 fn write_key() -> List<KeyLine> {
   if player.stage is :painted | :swollen { return [] }
-  var notes: List<Text> = [area_note(atlas.lifting.people.sum(), atlas.lifting.hexagons)]
+  var notes: List<Text> = [area_note(atlas.lifting)]
   if player.stage == :raised {
     tallest = tallest_figure(atlas.world.provinces, @painted_areas)
     notes.push(height_note(figure_name(atlas.world), tallest))

@@ -94,14 +94,16 @@ view Cell(row: Standing, field: Str) {
 }
 
 pub view Summary() {
-  live people: Int = atlas.census.sum()
+  live people: Int = atlas.lifting.people.sum()
   live targets = player.standings.sum(row => row.target)
 
   <ul class="summary">
     if atlas.can_cool {
       <li>
-        "The targets add up to " <b>{@targets.with_commas()}</b> ", so a hexagon stands for about "
-        <b>{people_per_hexagon(atlas.lifting.people.sum(), atlas.lifting.hexagons)}</b>
+        "The targets add up to " <b>{@targets.with_commas()}</b>
+        if atlas.lifting.lifts_anyone() { ". In the provinces that aren't lifted," } else { ", so" }
+        " a hexagon stands for about "
+        <b>{people_per_hexagon(@people, atlas.lifting.hexagons)}</b>
         " of the {@people.with_commas()} people."
       </li>
       if atlas.lifting.least < atlas.world.least {

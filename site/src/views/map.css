@@ -18,8 +18,10 @@
 
 .map .key { text-anchor: start }
 
-/* It always has room for both lines, so that the slider doesn't move as it's dragged. */
+/* It always has room for both notes, so that the slider doesn't move as it's dragged. The first may
+   take two lines if anyone is lifted. */
 .key-below { min-height: 2lh; padding-inline: 0.5rem; font-size: 0.88rem; text-align: center; overflow-wrap: anywhere }
+.key-below.long { min-height: 3lh }
 .key-below p { margin: 0 }
 
 .leader { fill: #fff8ec; stroke: #1a1412 }

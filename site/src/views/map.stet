@@ -171,7 +171,7 @@ view Key() {
 
 pub view KeyBelowMap() {
   if not scene.has_key_on_map(scene.label_size) {
-    <div class="key-below">
+    <div class="key-below" class.long={atlas.lifting.lifts_anyone()}>
       for line in scene.key { <p class="key">{line.text}</p> }
     </div>
   }
