@@ -72,6 +72,9 @@ const bad_entries: List<(Text, Text, Text)> = [
   ("Harvest per person", "1000000001", figure_range),
   ("Harvest per person", "many", figure_range),
   ("Harvest per person", "abc", figure_range),
+  ("Harvest per person", "1,5", figure_range),
+  ("Harvest per person", "0,125", figure_range),
+  ("Harvest per person", "1234,567", figure_range),
 ]
 
 test "a bad entry is told what would do, whether it's entered or left" {
@@ -110,6 +113,16 @@ test "whatever is typed for a number is saved, or else gets the range and change
       expect tab.texts(css(".field-error")).join("|") == if is_saved { "" } else { range }
       expect tab.value(field) == if is_saved { saved_entry(tab, field) } else { text }
     }
+  }
+}
+
+test "a height may have commas between its thousands" {
+  tab = open_tab("/")
+  for (text, height) in [
+    ("25,000", "25000"), ("1,500", "1500"), ("1,500.5", "1500.5"), ("1.500", "1.5"),
+  ] {
+    enter(tab, "Harvest per person", text)
+    expect column(tab, 3)[0] == height and tab.count(css(".field-error")) == 0
   }
 }
 
