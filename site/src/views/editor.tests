@@ -1,5 +1,5 @@
 import json
-import test_tabs { BrowserTab, css, open_tab }
+import test_tabs { BrowserTab, css, open_blank_tab, open_tab }
 import /site/src/helpers {
   column, drag_on_map, enter, hexagons_of, is_within, open_page, open_page_with, pick, summary,
 }
@@ -124,6 +124,59 @@ test "a height may have commas between its thousands" {
     enter(tab, "Harvest per person", text)
     expect column(tab, 3)[0] == height and tab.count(css(".field-error")) == 0
   }
+}
+
+test "any number that the page would write with commas is taken, however the field is left" (
+  digits: u32,
+  dropped: u8,
+  way: Leaving,
+) {
+  set_time_limit(120s)
+  number = Int(digits) % 1_000_000_001 / 10.pow(dropped % 8)
+  tab = open_tab("/")
+  for field in ["Population", "Harvest per person"] {
+    // The second time, it's the number that the field has already.
+    for _ in 0..2 {
+      tab.type(field, number.with_commas())
+      leave(tab, way)
+      expect saved_entry(tab, field) == "{number}" and tab.count(css(".field-error")) == 0
+    }
+  }
+}
+
+type Leaving = enter | tab | click | reload
+
+fn leave(tab: BrowserTab, way: Leaving) {
+  match way {
+    :enter | :tab => tab.press(way.name)
+    :click => tab.click("Crownhold")
+    :reload => tab.reload()
+  }
+}
+
+test "a height that has been typed past its comma goes by all of its text" {
+  tab = open_tab("/")
+  for (key, height, is_refused) in [
+    ("1", "1.8", true), ("backspace", "1.8", true), (".", "25000", false),
+  ] {
+    tab.type("Harvest per person", "25,000")
+    for pressed in [key, "enter"] { tab.press(pressed) }
+    expect column(tab, 3)[0] == height and (tab.count(css(".field-error")) == 1) == is_refused
+  }
+
+  tab.click("Undo")
+  expect tab.value("Harvest per person") == "1.8" and tab.is_disabled("Undo")
+}
+
+// South African English has a decimal comma.
+test "in other browsers, a comma means what it did" {
+  set_time_limit(120s)
+  (language, height) = each(("en-GB", "25000"), ("en-ZA", "25"), ("de", "1.8"), ("ja", "1.8"))
+  tab = open_blank_tab()
+  tab.set_language(language)
+  tab.visit("/")
+  enter(tab, "Harvest per person", "25,000")
+  expect column(tab, 3)[0] == height
 }
 
 test "the ends of each range are accepted, as one step each" {
