@@ -67,6 +67,7 @@ The brief leaves some cases open, and they're settled like this.
 - **A label gets a thin line** if its middle isn't on its province's first piece, from the moment that the cracking is complete, and in the downloaded SVG too. On the raised map that goes by what's seen there, so its own wall counts, and a top that's behind another's column doesn't. The line ends on a near top, in view and clear of the labels and the key if it can. If taller columns hide the whole piece, it ends where the nearest top would be.
 - **When a province is added or selected,** the table's rows scroll just enough to show its row, and nothing else scrolls. If the map is cooling or melting then, and that changes the row's place in the order, they follow it until the map stops.
 - **An entry that's out of range, empty or no number** changes nothing. It stays in its field, above a sentence that gives the range, until it's corrected or another province or world takes its place.
+- **A height may have commas** between groups of three digits, in an English browser. One that could only be a decimal point, as in 1,5 or 0,125, is refused. Where English has a decimal comma, as in South Africa, that's what it is.
 - **A valid entry is saved** when its field is left, when the map is pressed, and when the page is hidden or closed.
 - **A click during an entry** saves it, and then acts on the control or the province that was pressed. A button that was disabled then does nothing. A trade is made on the board that was showing, so it's dropped like any other if the entry changes that.
 - **The map stays where it is** when a trade is made or taken back. The raised map only draws back if a traded column would otherwise be out of the picture. A double click makes one trade, even if that uncovers another column.
@@ -115,7 +116,7 @@ These hold for every input, whenever the code returns. They're about the rules' 
 - That differences can be seen. Page tests measure the labels and the table in Chromium, with the longest names and numbers. The table is tried in windows from 320 to 1,400 wide. They also check that a name takes the room that its label was given. How near its province a moved label stays is only tested on small examples.
 - That work isn't lost: what's being typed, a stroke that another pointer interrupts, another tab's changes, and a world that's replaced, unreadable or unsaved. A browser that's killed can still lose its last minute of saves.
 - That painting, filling and the keyboard's cursor reach the right cells, and that the raised columns are all in the picture.
-- The words of each refusal, and of each message about a bad entry.
+- The words of each refusal, and of each message about a bad entry. That a number with commas is read rightly.
 - The swell, the outlines, the columns' heights, the list of borders, and all else that the page shows and saves. Page tests read the table and the labels back, and compare them with the hexagons that are drawn.
 
 ## The code

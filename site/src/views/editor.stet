@@ -1,4 +1,5 @@
 // The fields for the selected province, and those for the whole world.
+import browser
 import icons { Icon }
 import /site/src/drawing/lettering { longest_figure_name, longest_name }
 import /site/src/drawing/words { explain_dues, figure_name, name_of, percent }
@@ -78,6 +79,7 @@ pub view ProvinceEditor(province: Province) {
           name="figure"
           inputmode="decimal"
           range={world.figure_range}
+          takes_thousands={true}
           value={province.figure}
           on.input={note_readable(value)}
           on.change={set_figure(value)}
@@ -94,18 +96,47 @@ pub view ProvinceEditor(province: Province) {
 // Its form shows `range` for any text that doesn't read as the field's type. Only a tag that's
 // given a `value` knows that type, and its handlers skip such text. So the caller's on.input has to
 // call `note_readable`, and the label, which hears every input just afterward, sees whether it did.
-view NumberField(range: Str, children: view(), ...input) {
+view NumberField(range: Str, takes_thousands: Bool = false, children: view(), ...input) {
   var is_refused = false
 
-  <label on.input={@is_refused = not replace(edit @was_readable, false)}>
+  // What to write in place of an entry that the field can't read for its comma.
+  var plain: Text? = none
+
+  fn check_entry(field: HTMLInputElement) {
+    is_readable = replace(edit @was_readable, false)
+    @plain = if takes_thousands and not is_readable { without_comma(field.value) } else { none }
+    @is_refused = not is_readable and @plain is none
+  }
+
+  // The label hears a change on its way in, before the field reads its text.
+  fn respell_changes(label: HTMLElement) {
+    label.on_change(change => field_of(change).value = @plain.take() else return, capture: true)
+  }
+
+  <label
+    on.mount={respell_changes(element)}
+    on.input={check_entry(field_of(browser.event_of(event.handle)))}
+  >
     children()
     <input
       autocomplete="off"
       form-problem={if @is_refused { range } else { none }}
-      on.reset={@is_refused = false}
+      on.reset={(@is_refused, @plain) = (false, none)}
       ...
     />
   </label>
+}
+
+fn field_of(event: browser.Event?) -> HTMLInputElement {
+  event?.target?.as<HTMLInputElement>() else panic("only a field has entries")
+}
+
+// A field that takes decimals won't read 25,000, which could be 25 in another language. It does
+// read 1,000,000 and 1,500.5.
+fn without_comma(entry: Str) -> Text? {
+  is_english = navigator.language.cut('-').0 == "en"
+  is_thousands = RegExp(`^\s*\+?[1-9][0-9]{0,2},[0-9]{3}\s*$`).test(entry)
+  if is_english and is_thousands { entry.replace(",", "") } else { none }
 }
 
 var was_readable = false

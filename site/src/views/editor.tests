@@ -1,4 +1,5 @@
 import json
+import random
 import test_tabs { BrowserTab, css, open_blank_tab, open_tab }
 import /site/src/helpers {
   column, drag_on_map, enter, hexagons_of, is_within, open_page, open_page_with, pick, summary,
@@ -126,14 +127,11 @@ test "a height may have commas between its thousands" {
   }
 }
 
-test "any number that the page would write with commas is taken, however the field is left" (
-  digits: u32,
-  dropped: u8,
-  way: Leaving,
-) {
+test "any number that the page would write with commas is taken, however the field is left" {
   set_time_limit(120s)
-  number = Int(digits) % 1_000_000_001 / 10.pow(dropped % 8)
-  tab = open_tab("/")
+  (tab, way, digits) = (open_tab("/"), each(Leaving.all), each(1..=9))
+  var rng = random.new(10 * Int(way) + digits)
+  number = 10.pow(digits - 1) + rng.below(9 * 10.pow(digits - 1))
   for field in ["Population", "Harvest per person"] {
     // The second time, it's the number that the field has already.
     for _ in 0..2 {
