@@ -23,7 +23,7 @@ fn control_at(event: Event) -> Element? { try (try event.target_element).closest
 
 // Whether the pointer is still on the control that it pressed, or still on none.
 fn Press.is_on_target(self, event: Event) -> Bool {
-  (@control else return control_at(event) is none).is_same_node(control_at(event))
+  @control == control_at(event)
 }
 
 // Leaving a field saves its entry, which may move a button. So the focus waits for the click.
@@ -66,7 +66,7 @@ fn click_if_moved(event: MouseEvent) {
   if pressed.is_mouse and not has_stayed { return }
 
   clickable = "button, label, input"
-  index = document.query_selector_all(clickable).find_where(it => it.is_same_node(pressed.control))
+  index = document.query_selector_all(clickable).find_where(it => it == pressed.control)
     else return
   pressed.take_focus()
   Window.click_match(clickable, index)
