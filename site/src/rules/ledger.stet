@@ -107,16 +107,14 @@ pub fn standings(provinces: [Province], targets: [Size], owners: [Owner]?) -> Li
 pub proof fn table_adds_up(world: World, owners: [Owner]?) {
   require world.census().sum() > 0
 
-  // And a province that isn't painted has no target.
-  claim if targets_for(world.painting, world.census(), world.total, world.least) returns targets {
-    rows = standings(world.provinces, targets, owners)
-    rows.sum(row => row.target) == world.total
-      and every row in rows { row.target == 0 or world.painting.cells.has(row.province.id) }
-  }
+  spec targets = targets_for(world.painting, world.census(), world.total, world.least)
+  spec rows = standings(world.provinces, targets, owners)
+  claim rows.sum(row => row.target) == world.total
 
-  if targets_for(world.painting, world.census(), world.total, world.least) returns targets {
-    sum_by_province(world.provinces, targets)
-  }
+  // A province that isn't painted has no target.
+  claim every row in rows { row.target == 0 or world.painting.cells.has(row.province.id) }
+
+  sum_by_province(world.provinces, targets)
 }
 
 proof fn sum_by_province(provinces: [Province], amounts: [Size]) {
