@@ -30,7 +30,7 @@ From the keyboard, Tab to the map. The arrows move a cursor, and go further with
 
 ### The least per province
 
-- **If the total is too small for it,** rule 3 comes first. The least that's used is then the most that every painted province can have, which is the total over their number, rounded down. The summary says so. The field keeps what you entered, which applies again once there's room. *The ticket leaves this case open, so it's for the owner to confirm.*
+- **If the total is too small for it,** rule 3 comes first. The least that's used is then the most that every painted province can have, which is the total over their number, rounded down. The summary says so. The field keeps what you entered, which applies again once there's room.
 - **A painted province is lifted** if its exact share is below the least, even if it has no people. Its target is just the least. The others share what's left, by people, and any whose exact share is then below the least is lifted too, and so on.
 - **A lifted province trades like any other,** and its target decides which of its pieces stay and what they're due. The glow and the swell still go by people.
 - **The summary names those that are lifted,** in order of id, at every stage. What a hexagon stands for, there and in the key, is then the other provinces' people over their targets. The summary says that it's about those alone, and the key adds "fewer in the smallest provinces".
@@ -78,7 +78,7 @@ The brief leaves some cases open, and they're settled like this.
 These hold for every input, whenever the code returns. They're about the rules' own answers. That the page gives the rules the right world, and draws what they answer, is only tested. The files are in site/src/rules, but for the last three, which are in site/src/drawing.
 
 - **Who is lifted** (lifting.stet). The least that's used is yours if the total has room for every painted province to have it, and otherwise the most that fits. A painted province is lifted just when its people would earn less than that, at the people per hexagon of those that aren't lifted. If every painted province's exact share of the whole total reaches the least, nobody is lifted.
-- **Targets** (apportion.stet, world.stet, ledger.stet). If anyone lives on the map, the targets add up to the total, and no painted province's is below the least that's used. A lifted province's is just that least. The other painted provinces share what's left by people: each gets its exact share, rounded up or down, with the largest remainders rounded up and a tie going to the lower id. Of two painted provinces, the one with more people never gets the smaller target. An unpainted province has no target, and its people aren't counted.
+- **Targets** (apportion.stet, world.stet, ledger.stet). Working out a world's targets always ends, and never panics. If anyone lives on the map, the targets in the table's rows add up to the total, and no painted province's is below the least that's used. A lifted province's is just that least. The other painted provinces share what's left by people: each gets its exact share, rounded up or down, with the largest remainders rounded up and a tie going to the lower id. Of two painted provinces, the one with more people never gets the smaller target. An unpainted province has no target, and its people aren't counted.
 - **Pieces and their dues** (division.stet). Every painted province keeps a piece, and the dues of its pieces add up to its target. A piece qualifies if its exact share is at least one hexagon and it ranks in the first eight. If two or more qualify, just those stay, and they share the target by area, with at least one each. Otherwise one piece stays. Finding, measuring and ranking the pieces, and counting those left out, are only tested.
 - **One owner, and whole pieces** (board.stet, pieces.stet). Every hexagon has one owner, every piece is one patch, and no two pieces of a province touch. A trade checks the last two on every call, and those checks are proved to be exact.
 - **Trades** (board.stet). A trade is refused just when the cell is on the map's rim, is the taker's already, doesn't touch the taker, is the last of the giver or of its piece, holds that piece together, or touches two of the taker's pieces. The first of those that applies is the reason given. A refusal changes nothing, and a trade changes only that cell, which joins the taker's piece that it touches.

@@ -21,7 +21,9 @@ spec fn remainder(people: [Size], place: Int, total: Size) -> Int {
 
 // Each hexagon in turn goes to whoever is owed the most, and to the earliest if there's a tie.
 pub fn apportion(people: [Size], total: Size) -> List<Size> {
-  require people.sum() > 0
+  require 0 < people.sum() <= Int.max_value() / (total + 1)
+  claim never panics
+  claim terminates
   claim result.size == people.size and result.sum() == total
 
   // Every share is the exact one, rounded up or down.

@@ -15,7 +15,7 @@ import ./replay { leads_to, no_trade_helps, pieces_survive, replayed }
 import ./survey { owner_count }
 import ./swell { Swell }
 import ./trading { finish, settle }
-import ./world { Least, Total }
+import ./world { Least, Total, is_census }
 
 pub type Cooling {
   pub readonly targets: List<Size>,
@@ -32,7 +32,7 @@ pub type Cooling {
 
 // `people` is a world's census. A map that nobody lives on can't be shared out.
 pub fn cool(painting: Painting, people: [Size], total: Total, least: Least) -> Cooling? {
-  require people.size == owner_count
+  require is_census(people)
   claim (result is none) == (people.sum() == 0)
   claim if result is some(cooling) {
     cooling.targets == targets_for(painting, people, total, least)

@@ -5,7 +5,7 @@ import ./lifting { Lifting, is_province_on }
 import ./painting { Painting }
 import ./pieces { Owner }
 import ./survey { holdings, owner_count }
-import ./world { Least, Province, Total, World }
+import ./world { Least, Province, Total, World, is_census }
 
 // `hexagons` and `difference` are none until the map has cracked.
 pub data Standing { province: Province, target: Int, hexagons: Int?, difference: Int? }
@@ -14,7 +14,9 @@ pub Standing is fields.Fields
 
 // Each owner's target, by its id. They're all zero if nobody lives on the map.
 pub fn targets_for(painting: Painting, census: [Size], total: Total, least: Least) -> List<Size> {
-  require census.size == owner_count
+  require is_census(census)
+  claim never panics
+  claim terminates
   claim result.size == census.size
   claim if census.sum() > 0 { result.sum() == total }
   claim if census.sum() == 0 {
@@ -106,6 +108,9 @@ pub fn standings(provinces: [Province], targets: [Size], owners: [Owner]?) -> Li
 // No target goes to the sea or to an id that has no row, so those in the table add up to the total.
 pub proof fn table_adds_up(world: World, owners: [Owner]?) {
   require world.census().sum() > 0
+
+  // Every world meets what targets_for requires, so working out its targets can't fail.
+  claim is_census(world.census())
 
   spec targets = targets_for(world.painting, world.census(), world.total, world.least)
   spec rows = standings(world.provinces, targets, owners)

@@ -2,7 +2,7 @@
 import ./painting { Painting }
 import ./pieces { sea }
 import ./survey { owner_count }
-import ./world { Least, Total }
+import ./world { Least, Total, is_census }
 
 // Each list has an entry for every owner, by its id.
 pub type Lifting {
@@ -26,7 +26,9 @@ spec fn is_anyone_below(painting: Painting, census: [Size], total: Int, least: I
 }
 
 pub fn Lifting.new(painting: Painting, census: [Size], total: Total, wanted: Least) -> Lifting {
-  require census.size == owner_count
+  require is_census(census)
+  claim never panics
+  claim terminates
 
   // The least is the one that's wanted, or else the most that every painted province can have.
   spec provinces = range_list(0, owner_count).count(id => is_province_on(painting, id))
@@ -39,7 +41,7 @@ pub fn Lifting.new(painting: Painting, census: [Size], total: Total, wanted: Lea
     result.people[id] == if result.is_lifted[id] { 0 } else { census[id] }
   }
 
-  claim (result.people.sum() > 0) == (census.sum() > 0)
+  claim (result.people.sum() > 0) == (census.sum() > 0) and result.people.sum() <= census.sum()
 
   // A painted province is lifted just if its exact share, at the others' rate, is below the least.
   claim every id in 0..owner_count {
@@ -64,6 +66,7 @@ pub fn Lifting.new(painting: Painting, census: [Size], total: Total, wanted: Lea
   while first_below(is_sharing, people, hexagons, least) is some(next) {
     invariant is_sharing.size == owner_count and is_lifted.size == owner_count
     invariant people.size == owner_count and (people.sum() > 0) == (census.sum() > 0)
+    invariant people.sum() <= census.sum()
     invariant hexagons == total - least * is_lifted.count(it => it)
     invariant hexagons >= least * is_sharing.count(it => it)
     invariant every id in 0..owner_count {

@@ -20,6 +20,8 @@ pub type ProvinceId = Int where 1 <= it <= max_provinces
 pub type People = Int where 0 <= it <= 100_000_000_000
 pub type Figure = F64 where 0.0 <= it <= 1_000_000_000.0
 
+const most_people: People = 100_000_000_000
+
 pub data Province { key id: ProvinceId, name: Text, color: Color, people: People, figure: Figure }
 
 pub type World {
@@ -108,10 +110,17 @@ pub fn World.repaint(edit self, take painting: Painting) {
   @painting = painting
 }
 
+// It has an entry for every owner, and no more people than a world can have.
+pub fn is_census(people: [Size]) -> Bool {
+  people.size == max_provinces + 1 and people.sum() <= people.size * most_people
+}
+
 // Each owner's people, by its id. A province that hasn't been painted has no share of the map, so
 // its people aren't counted.
 pub fn World.census(self) -> List<Size> {
-  claim result.size == max_provinces + 1 and result[sea] == 0
+  claim never panics
+  claim terminates
+  claim is_census(result) and result[sea] == 0
   claim every province in @provinces {
     result[province.id] == if @painting.cells.has(province.id) { province.people } else { 0 }
   }

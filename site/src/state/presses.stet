@@ -22,9 +22,7 @@ task watch_presses {
 fn control_at(event: Event) -> Element? { try (try event.target_element).closest(controls) }
 
 // Whether the pointer is still on the control that it pressed, or still on none.
-fn Press.is_on_target(self, event: Event) -> Bool {
-  @control == control_at(event)
-}
+fn Press.is_on_target(self, event: Event) -> Bool { @control == control_at(event) }
 
 // Leaving a field saves its entry, which may move a button. So the focus waits for the click.
 fn Press.holds_entry(self) -> Bool {
@@ -66,8 +64,7 @@ fn click_if_moved(event: MouseEvent) {
   if pressed.is_mouse and not has_stayed { return }
 
   clickable = "button, label, input"
-  index = document.query_selector_all(clickable).find_where(it => it == pressed.control)
-    else return
+  index = document.query_selector_all(clickable).find_where(it => it == pressed.control) else return
   pressed.take_focus()
   Window.click_match(clickable, index)
 }
