@@ -175,3 +175,14 @@ test "all of the longer key can be read, and on a phone it doesn't move the slid
     expect not tab.bounding_boxes(css(".label")).any(label => label.overlaps(line))
   }
 }
+
+test "a least of 1 puts a province that's due no hexagons on target" {
+  set_time_limit(120s)
+  (tab, remark) = (open_page(), "It has too few people to be due a hexagon, but it will keep one.")
+  for name in ["Raised", "Gull Isle"] { tab.click(name) }
+  enter(tab, "Population", "1000")
+  expect tab.is_visible(remark) and standing(tab, 7) == ["0", "1", "+1"]
+  enter(tab, "Least per province", "1")
+  expect not tab.is_visible(remark) and standing(tab, 7) == ["1", "1", "0"]
+  expect lifted(tab) == ["Lifted to 1: Gull Isle."]
+}

@@ -159,3 +159,27 @@ test "a map with no provinces, or no people, says why it can't cool" {
   tab.click("Cool the map")
   expect hexagons_of(tab, 1) == 600
 }
+
+fn right_click_at(tab: BrowserTab, x: F64, y: F64) {
+  tab.point_at(map, x, y)
+  tab.right_click(map)
+}
+
+test "the right mouse button doesn't paint, pick or trade" {
+  set_time_limit(120s)
+  tab = open_page()
+  painted = land_area(tab, 1)
+  right_click_at(tab, 880.0, 70.0)
+  expect land_area(tab, 1) == painted and tab.count(css(".wet")) == 0
+
+  // This is one of Barleyvale's hexagons, on its border with Crownhold.
+  tab.click("Traded")
+  for tool in ["Look", "Trade"] {
+    tab.click(tool)
+    right_click_at(tab, 420.0, 305.0)
+    expect tab.value("Name") == "Crownhold" and tab.is_disabled("Undo")
+  }
+
+  drag_on_map(tab, (420.0, 305.0), (420.0, 305.0))
+  expect column(tab, 6)[0] == "+1"
+}

@@ -447,3 +447,21 @@ test "the page still works when there's no room to save" {
   enter(tab, "Population", "5")
   expect column(tab, 2)[0] == "5"
 }
+
+test "a full world takes no more provinces, and a removed one's id is used again" {
+  set_time_limit(120s)
+  tab = open_page()
+  for _ in 0..13 { tab.click("Add a province") }
+  expect tab.is_disabled("A world has room for 24 provinces")
+  for name in ["Reedmere", "Remove Reedmere", "Add a province"] { tab.click(name) }
+  expect tab.texts(css(".ledger tbody tr:last-child > *"))[..4]
+    == ["Province 3", "100,000", "1", "0"]
+}
+
+test "a figure that has no name is called Height, at its field and in the key" {
+  tab = open_page()
+  enter(tab, "Height shows", "")
+  expect tab.name_of(css("#figure")) == "Height"
+  tab.click("Raised")
+  expect tab.texts(css(".key"))[1] == "Height: the tallest column is 9.5"
+}

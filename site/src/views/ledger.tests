@@ -1,7 +1,7 @@
 import test_tabs { BoundingBox, BrowserTab, css, wait }
 import /site/src/helpers {
-  add_far_eastern_marches, column, crowded_world, enter, hexagons_of, is_within, open_page,
-  open_page_with, points_in, summary,
+  add_far_eastern_marches, column, crowded_world, drag_on_map, enter, hexagons_of, is_within,
+  open_page, open_page_with, pick, points_in, summary,
 }
 import /site/src/rules/point { Point }
 import /site/src/rules/samples { ember_coast }
@@ -245,4 +245,20 @@ test "nothing but the rows scrolls, even if the table is out of the window" {
   click_province(tab, 11)
   expect tab.value("Name") == "Elderwood" and is_row_in_sight(tab)
   expect tab.bounding_boxes(css(".map, .ledger")) == places
+}
+
+test "a lone province of three people has all the hexagons, and no neighbors" {
+  set_time_limit(120s)
+  tab = open_page()
+  pick(tab, "Blank sea")
+  enter(tab, "Population", "3")
+  drag_on_map(tab, (480.0, 330.0), (480.0, 330.0))
+  tab.click("Traded")
+  expect summary(tab) == [
+    "The targets add up to 600, so a hexagon stands for about 0.005 of the 3 people.",
+    "The map has 600 hexagons, and every province is on target.",
+    "No provinces were painted as neighbors.",
+  ]
+
+  expect tab.texts(css(".key")) == ["One hexagon is about 0.005 people"]
 }

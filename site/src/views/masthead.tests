@@ -1,5 +1,7 @@
+import json
 import test_tabs { css, open_tab }
-import /site/src/helpers { add_far_eastern_marches, column, enter, open_page, pick }
+import /site/src/helpers { add_far_eastern_marches, column, enter, messages, open_page, pick }
+import /site/src/rules/samples { ember_coast }
 
 with test_tabs
 
@@ -80,4 +82,38 @@ test "the picture has a difference at the map's edge, with room for it" {
 
   // The " +1" takes less than 30.
   expect x + (width + 30) / 2 < 960
+}
+
+test "the last 100 changes can be undone, and Ctrl+Shift+Z on the map redoes one" {
+  set_time_limit(300s)
+  tab = open_page()
+  for people in 1..=101 { enter(tab, "Population", "{people}") }
+  for _ in 0..100 { tab.click("Undo") }
+  expect column(tab, 2)[0] == "1" and tab.is_disabled("Undo")
+  tab.press_in("The map", "ctrl+shift+z")
+  expect column(tab, 2)[0] == "2"
+}
+
+test "a file of 2,000,000 bytes opens, and one that's a byte longer is refused" {
+  set_time_limit(120s)
+  var world = ember_coast()
+  world.total = 200
+  (tab, text) = (open_page(), json.encode(world))
+  for (size, total) in [(2_000_001, "600"), (2_000_000, "200")] {
+    tab.add_file("world.json", "application/json", text.pad_end(size).bytes)
+    tab.type("Open a saved world", "world.json")
+    expect tab.value("Hexagons in all") == total
+    expect messages(tab) == ["That file has no world in it that this page can open."]
+  }
+}
+
+test "the picture can only be downloaded once the trading is over" {
+  set_time_limit(120s)
+  tab = open_page()
+  for (position, is_ready) in [(0, false), (200, false), (299, false), (300, true), (400, true)] {
+    tab.type("Melt or cool", "{position}")
+    tab.click("World")
+    expect tab.is_enabled("Download the hexagons as SVG") == is_ready
+    tab.press("escape")
+  }
 }
