@@ -112,7 +112,7 @@ pub fn add_far_eastern_marches(tab: BrowserTab) {
   drag_on_map(tab, (935.0, 330.0), (935.0, 330.0))
 }
 
-pub type Corner = top_left | bottom_right
+pub type MapCorner = top_left | bottom_right
 
 // Only a file can have a name that's longer than 24 letters.
 const awkward_names: List<Text> = [
@@ -126,7 +126,7 @@ const awkward_names: List<Text> = [
 
 // As many provinces as there can be, with awkward names and numbers, on specks in one corner. All
 // the people live in the first, so the others are each one over their targets.
-pub fn crowded_world(corner: Corner) -> World {
+pub fn crowded_world(corner: MapCorner) -> World {
   var world = World()
   for id in 1..=max_provinces {
     _ = world.add_province(awkward_names[id % awkward_names.size])

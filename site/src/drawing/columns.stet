@@ -3,9 +3,8 @@
 import colors { Color }
 import /site/src/rules/board { Board }
 import /site/src/rules/grid { Side, corners }
-import /site/src/rules/pieces { sea }
+import /site/src/rules/pieces { owner_count, sea }
 import /site/src/rules/point { Point }
-import /site/src/rules/survey { owner_count }
 import /site/src/rules/world { Province }
 import ./camera { Camera, Pillar }
 import ./outline { line_through, polygon }

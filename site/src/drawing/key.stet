@@ -1,6 +1,6 @@
 // The key says what the map measures. It's in the top left corner, where labels make way for it.
 import /site/src/rules/lifting { Lifting }
-import ./labels { Corner, line_height }
+import ./labels { KeyRoom, line_height }
 import ./lettering { longest_figure_name, name_width, shortened }
 import ./words { people_per_hexagon }
 
@@ -30,9 +30,9 @@ pub fn key_lines(notes: [Text]) -> List<KeyLine> {
   })
 }
 
-pub fn corner_for(lines: [KeyLine]) -> Corner {
-  widest = lines.map(line => line.width).max() else return Corner {}
-  Corner {
+pub fn room_for(lines: [KeyLine]) -> KeyRoom {
+  widest = lines.map(line => line.width).max() else return KeyRoom {}
+  KeyRoom {
     width: Size(widest + 2 * key_left),
     height: Size(key_top + line_height(key_size) * lines.size),
   }

@@ -25,7 +25,7 @@ pub data Label {
 }
 
 // The room that the key takes, in the map's top left corner.
-pub data Corner { width: Size = 0, height: Size = 0 }
+pub data KeyRoom { width: Size = 0, height: Size = 0 }
 
 pub fn Label.new(
   piece: Piece,
@@ -60,7 +60,7 @@ pub spec fn is_on_map(label: Label, size: FontSize) -> Bool {
     and line_height(size) <= 2 * label.y <= 2 * map_bottom - line_height(size)
 }
 
-pub spec fn is_clear_of(label: Label, size: FontSize, key: Corner) -> Bool {
+pub spec fn is_clear_of(label: Label, size: FontSize, key: KeyRoom) -> Bool {
   label.x - label.reach >= key.width or 2 * label.y - line_height(size) >= 2 * key.height
 }
 
@@ -68,7 +68,7 @@ spec fn are_apart(a: Label, b: Label, size: FontSize) -> Bool {
   (a.x - b.x).abs() >= a.reach + b.reach or (a.y - b.y).abs() >= line_height(size)
 }
 
-spec fn all_fit(labels: [Label], size: FontSize, key: Corner) -> Bool {
+spec fn all_fit(labels: [Label], size: FontSize, key: KeyRoom) -> Bool {
   every i, label in labels {
     is_on_map(label, size)
       and is_clear_of(label, size, key)
@@ -77,7 +77,7 @@ spec fn all_fit(labels: [Label], size: FontSize, key: Corner) -> Bool {
 }
 
 // The labels come from top to bottom.
-pub fn spread_out(labels: [Label], size: FontSize, key: Corner = Corner {}) -> List<Label> {
+pub fn spread_out(labels: [Label], size: FontSize, key: KeyRoom = KeyRoom {}) -> List<Label> {
   require labels.size <= max_provinces
   require key.height + max_provinces * line_height(size) < map_bottom
   require labels.is_sorted_by(label => label.y)
@@ -117,11 +117,11 @@ spec fn is_stacked(labels: [Label], lines: [Int], height: Int) -> Bool {
 }
 
 // How far down the map a label's room starts.
-fn ceiling(label: Label, key: Corner) -> Int {
+fn ceiling(label: Label, key: KeyRoom) -> Int {
   if label.x - label.reach < key.width { key.height } else { 0 }
 }
 
-spec fn are_below_ceilings(labels: [Label], lines: [Int], height: Int, key: Corner) -> Bool {
+spec fn are_below_ceilings(labels: [Label], lines: [Int], height: Int, key: KeyRoom) -> Bool {
   lines.size == labels.size
     and every i, y in lines { 2 * ceiling(labels[i], key) + height <= 2 * y }
 }
@@ -145,7 +145,7 @@ fn nudge(labels: [Label], edit lines: List<Int>, height: Int) {
 
 // Nudging doesn't clear a crowd, and may push a label off the map. So this moves each one down,
 // until it's clear of the top, of the key and of those above it.
-fn push_down(labels: [Label], edit lines: List<Int>, height: Int, key: Corner) {
+fn push_down(labels: [Label], edit lines: List<Int>, height: Int, key: KeyRoom) {
   proved require lines.size == labels.size and height > 0
   claim is_stacked(labels, lines, height) and are_below_ceilings(labels, lines, height, key)
   claim if is_stacked(labels, old lines, height)
@@ -165,7 +165,7 @@ fn push_down(labels: [Label], edit lines: List<Int>, height: Int, key: Corner) {
 
 // Moves each one up, until it's clear of the bottom and of those below it. The map has a line for
 // every province below the key, so none is pushed onto that, or off the top.
-fn push_up(labels: [Label], edit lines: List<Int>, height: Int, key: Corner) {
+fn push_up(labels: [Label], edit lines: List<Int>, height: Int, key: KeyRoom) {
   proved require labels.size <= max_provinces
     and 0 < height
     and key.height + max_provinces * height < map_bottom

@@ -21,7 +21,7 @@ test "a label at the edge moves in no further than it has to" {
 
 test "a label moves down from under the key, and one beside it stays" {
   labels = [label_at(1, 249, 20), label_at(2, 350, 20)]
-  expect spread_out(labels, usual_size, key: Corner { width: 200, height: 40 })
+  expect spread_out(labels, usual_size, key: KeyRoom { width: 200, height: 40 })
     == [label_at(1, 249, 52), label_at(2, 350, 20)]
 }
 

@@ -2,14 +2,14 @@
 import /site/src/rules/pieces { Piece }
 import /site/src/rules/point { Point }
 import ./crust { Hexagon }
-import ./labels { Corner, Label, middle_of }
+import ./labels { KeyRoom, Label, middle_of }
 import ./lettering { FontSize }
 import ./sight { Face, Top, seen_at }
 
 pub data Leader { key piece: Piece, from: Point, to: Point }
 
 // All that's in the picture. The hexagons run from back to front.
-pub data Layout { hexagons: [Hexagon], top: Top, labels: [Label], size: FontSize, key: Corner }
+pub data Layout { hexagons: [Hexagon], top: Top, labels: [Label], size: FontSize, key: KeyRoom }
 
 pub fn Layout.leader_for(self, label: Label) -> Leader? {
   claim (result is none) == (seen_at(@hexagons, @top, middle_of(label))?.piece == label.piece)

@@ -1,6 +1,7 @@
 import random
 import /site/src/helpers { points_in }
 import /site/src/rules/cooling { cool }
+import /site/src/rules/pieces { owner_count }
 import /site/src/rules/samples { random_world }
 import ./camera { Camera }
 import ./columns { top_corners }
@@ -50,8 +51,12 @@ test "a label anywhere has a line just if it's off its province, to a top that's
   var rng = random.new(seed)
   world = random_world(seed)
   cooling = cool(world.painting, world.census(), 80, world.least) else panic("nobody lives there")
-  heights =
-    List.filled_by(25, id => if is_raised and id > 0 { 38.0 * F64(rng.below(4)) } else { 0.0 })
+  heights = List.filled_by(owner_count, id => if is_raised and id > 0 {
+    38.0 * F64(rng.below(4))
+  } else {
+    0.0
+  })
+
   camera = if is_raised {
     Camera { degrees: 360.0 * rng.float(), squash: 0.68, zoom: 1.2 }
   } else {
@@ -74,7 +79,7 @@ test "a label anywhere has a line just if it's off its province, to a top that's
     top,
     labels,
     size: usual_size,
-    key: Corner { width: 250, height: 48 },
+    key: KeyRoom { width: 250, height: 48 },
   }
 
   for label in labels {

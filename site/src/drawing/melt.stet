@@ -1,7 +1,6 @@
 // The lines of the map at any moment between painted and swollen.
-import /site/src/rules/pieces { Owner }
+import /site/src/rules/pieces { Owner, owner_count }
 import /site/src/rules/point { Point, map_height, map_width }
-import /site/src/rules/survey { owner_count }
 import /site/src/rules/swell { Swell }
 import ./outline { Outline, line_through, polygon }
 

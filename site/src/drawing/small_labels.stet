@@ -6,7 +6,7 @@ import /site/src/rules/survey { is_on_edge }
 import /site/src/rules/swell { Swell }
 import ./crust { Hexagon }
 import ./labels {
-  Corner, Label, is_clear_of, is_on_map, line_height, map_bottom, map_right, middle_of,
+  KeyRoom, Label, is_clear_of, is_on_map, line_height, map_bottom, map_right, middle_of,
 }
 import ./leaders { spots_on }
 import ./lettering { FontSize, smaller }
@@ -24,7 +24,7 @@ pub fn fit_in(
   candidates: [Candidate],
   names: [Label],
   size: FontSize,
-  key: Corner,
+  key: KeyRoom,
   is_on_piece: pure fn(Piece, Point) -> Bool,
 ) -> List<Label> {
   // Each is on its piece, inside the map, and clear of the key and all the other labels.
@@ -64,7 +64,13 @@ fn moved(label: Label, to: Point) -> Label {
   Label { ..label, x: to.x.round().to_int_clamped(), y: to.y.round().to_int_clamped() }
 }
 
-spec fn is_room(label: Label, names: [Label], small: [Label], size: FontSize, key: Corner) -> Bool {
+spec fn is_room(
+  label: Label,
+  names: [Label],
+  small: [Label],
+  size: FontSize,
+  key: KeyRoom,
+) -> Bool {
   is_on_map(label, smaller(size))
     and is_clear_of(label, smaller(size), key)
     and (every other in names { are_apart(label, smaller(size), other, size) })
@@ -76,7 +82,7 @@ spec fn are_apart(a: Label, a_size: FontSize, b: Label, b_size: FontSize) -> Boo
     or 2 * (a.y - b.y).abs() >= line_height(a_size) + line_height(b_size)
 }
 
-fn has_room(label: Label, names: [Label], small: [Label], size: FontSize, key: Corner) -> Bool {
+fn has_room(label: Label, names: [Label], small: [Label], size: FontSize, key: KeyRoom) -> Bool {
   claim result == is_room(label, names, small, size, key)
 
   (tall, short) = (line_height(size), line_height(smaller(size)))

@@ -21,7 +21,7 @@ test "a small label takes the first spot that's on the map, clear, and on its pi
     candidate(73, [(159, 140)]),
   ]
 
-  key = Corner { width: 200, height: 40 }
+  key = KeyRoom { width: 200, height: 40 }
   expect fit_in(
     candidates,
     [label_at(1, 100, 100)],

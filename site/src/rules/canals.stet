@@ -4,10 +4,10 @@ import ./board { Board }
 import ./grid { Grid }
 import ./market { Market }
 import ./painting { sheet }
-import ./pieces { Owner, Piece, is_whole, piece_at, piece_count, province_of, sea }
+import ./pieces { Owner, Piece, is_whole, mark_patch, owner_count, piece_count, province_of, sea }
 import ./point { Point }
 import ./replay { excess, no_trade_helps }
-import ./survey { holdings, owner_count }
+import ./survey { holdings }
 import ./trading { finish, imbalance, settle }
 
 // Each canal is tried on a copy of the market, and is kept only if it helps.
@@ -64,7 +64,7 @@ fn total_gap(board: Board, targets: [Size]) -> Int { gaps_on(board, targets).sum
 // Whether another province has one piece inside the ring, and one outside it.
 fn rings_an_exclave(grid: Grid, pieces: [Piece], ring: Piece) -> Bool {
   // The first cell is on the map's rim.
-  is_outside = piece_at(grid, pieces.map(it => if it == ring { ring } else { Piece(sea) }), 0)
+  is_outside = mark_patch(grid, pieces.map(it => if it == ring { ring } else { Piece(sea) }), 0)
   var inside = Set<Owner>(), outside = Set<Owner>()
   for cell, piece in pieces {
     province = province_of(piece)

@@ -10,9 +10,10 @@ import ./making_up { make_up }
 import ./market { Market }
 import ./mending { mend }
 import ./painting { Painting, sheet }
-import ./pieces { Piece, are_kept_apart, is_one_piece, max_provinces, piece_count, undivided }
+import ./pieces {
+  Piece, are_kept_apart, is_one_piece, max_provinces, owner_count, piece_count, undivided,
+}
 import ./replay { leads_to, no_trade_helps, pieces_survive, replayed }
-import ./survey { owner_count }
 import ./swell { Swell }
 import ./trading { finish, settle }
 import ./world { Least, Total, is_census }

@@ -7,8 +7,8 @@ import ./samples { ember_coast, random_world }
 import ./survey { hearts, holdings }
 import ./world { World }
 import ./worlds {
-  archipelago_world, chain_world, division_of, blank_sea, paint_disc, exclave_world, gull_isle,
-  gull_world, moat_world, paint_box, river_world, set_people, speck_world, stripes_world,
+  archipelago_world, blank_sea, chain_world, division_of, exclave_world, gull_isle, gull_world,
+  moat_world, paint_box, paint_disc, river_world, set_people, speck_world, stripes_world,
 }
 
 fn cooled(world: World, total: Total) -> Cooling {
@@ -69,7 +69,7 @@ test "any scribble cools, and just the painted provinces are on the board" (
     painting.stroke(place(it.from), place(it.to), 4.0 + F64(it.radius), it.province % 7)
   }
 
-  census = List.filled_by(max_provinces + 1, id => {
+  census = List.filled_by(owner_count, id => {
     if id != sea and painting.cells.has(id) { Size(people[id - 1]) } else { 0 }
   })
 
@@ -102,7 +102,7 @@ fn awkward_map(shape: Shape) -> Painting {
 
 test "an awkward map meets its targets, even if nearly everyone lives in one province" {
   (painting, total) = (awkward_map(each(Shape.all)), Total(each(50, 400)))
-  census = List.filled_by(max_provinces + 1, id => {
+  census = List.filled_by(owner_count, id => {
     Size(if id == sea or not painting.cells.has(id) { 0 } else if id == 1 { 1000 } else { 1 })
   })
 
@@ -128,7 +128,7 @@ fn doodle(seed: Int) -> (Painting, List<Size>, Total) {
   }
 
   digits = [1.0, 3.0, 6.0, 10.0][rng.below(4)]
-  census = List.filled_by(max_provinces + 1, id => {
+  census = List.filled_by(owner_count, id => {
     is_painted = id != sea and painting.cells.has(id)
     Size(if is_painted { 10.0.pow(1.0 + digits * rng.float()).to_int_clamped() } else { 0 })
   })

@@ -1,5 +1,6 @@
 import ./ledger { targets_for }
-import ./survey { holdings, owner_count }
+import ./pieces { owner_count }
+import ./survey { holdings }
 
 fn cracked(painting: Painting, people: [Size], total: Total) -> Board {
   census = [Size(0)] + people + List.filled(owner_count - 1 - people.size, Size(0))

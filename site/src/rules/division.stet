@@ -2,8 +2,9 @@
 import ./apportion { apportion }
 import ./borders { Borders }
 import ./painting { Painting, sheet }
-import ./pieces { Owner, Piece, max_pieces, max_provinces, piece_of, province_of, rank_of, sea }
-import ./survey { owner_count }
+import ./pieces {
+  Owner, Piece, max_pieces, max_provinces, owner_count, piece_of, province_of, rank_of, sea,
+}
 
 pub type Division {
   // The painting, by piece. A province that gathers has all its paint in its first piece. Other
@@ -111,16 +112,16 @@ type Patch = List<Int>
 fn ranked_patches(painting: Painting) -> List<List<Patch>> {
   var patches = List.filled(owner_count, List<Patch>()), unseen = copy painting.cells
   for start, owner in painting.cells {
-    if unseen[start] != sea { patches[owner].push(lift_patch(edit unseen, start)) }
+    if unseen[start] != sea { patches[owner].push(take_patch(edit unseen, start)) }
   }
 
   for edit own in patches { own.sort_by(patch => -Int(patch.size)) }
   patches
 }
 
-// Takes a patch off the map. Unlike `piece_at`, this costs no more than the patch's size, and a
+// Takes a patch off the map. Unlike `mark_patch`, this costs no more than the patch's size, and a
 // painting can have thousands of them.
-fn lift_patch(edit owners: List<Owner>, start: Int) -> Patch {
+fn take_patch(edit owners: List<Owner>, start: Int) -> Patch {
   province = replace(edit owners[start], sea)
   var patch: Patch = [start], done = 0
   while done < patch.size {

@@ -1,5 +1,5 @@
 import random
-import ./pieces { piece_at, undivided }
+import ./pieces { mark_patch, undivided }
 import ./point { Point }
 import ./world { World }
 import ./worlds {
@@ -53,7 +53,7 @@ fn model_pieces(painting: Painting, province: Owner) -> List<List<Bool>> {
   var found = List<List<Bool>>()
   for cell, owner in painting.cells {
     if owner == province and not found.any(piece => piece[cell]) {
-      found.push(piece_at(sheet, undivided(painting.cells), cell))
+      found.push(mark_patch(sheet, undivided(painting.cells), cell))
     }
   }
 

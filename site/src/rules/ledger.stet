@@ -3,8 +3,8 @@ import fields
 import ./apportion { apportion }
 import ./lifting { Lifting, is_province_on }
 import ./painting { Painting }
-import ./pieces { Owner }
-import ./survey { holdings, owner_count }
+import ./pieces { Owner, owner_count }
+import ./survey { holdings }
 import ./world { Least, Province, Total, World, is_census }
 
 // `hexagons` and `difference` are none until the map has cracked.

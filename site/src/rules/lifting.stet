@@ -1,7 +1,6 @@
 // Decides which provinces are lifted to the least, and what that leaves for the others to share.
 import ./painting { Painting }
-import ./pieces { sea }
-import ./survey { owner_count }
+import ./pieces { owner_count, sea }
 import ./world { Least, Total, is_census }
 
 // Each list has an entry for every owner, by its id.

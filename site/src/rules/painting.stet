@@ -1,7 +1,7 @@
 // The map as it's painted, on a honeycomb that's too fine to see.
 import json { Json }
 import ./grid { Grid }
-import ./pieces { Owner, piece_at, sea, undivided }
+import ./pieces { Owner, mark_patch, sea, undivided }
 import ./point { Point }
 
 pub const sheet = Grid { columns: 161 }
@@ -58,7 +58,7 @@ pub fn Painting.fill(edit self, point: Point, owner: Owner) {
     owner
   })
 
-  patch = piece_at(sheet, undivided(fenced), Size(start))
+  patch = mark_patch(sheet, undivided(fenced), Size(start))
   for cell in 0..@cells.size {
     if patch[cell] and sheet.is_inside_rim(cell) { @cells[cell] = owner }
   }

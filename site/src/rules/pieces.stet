@@ -7,6 +7,7 @@ pub const max_provinces = 24
 // A cell's owner is a province's id, or else the sea.
 pub type Owner = Int where 0 <= it <= max_provinces
 pub const sea: Owner = 0
+pub const owner_count = max_provinces + 1
 
 // The most pieces that one province keeps.
 pub const max_pieces = 8
@@ -80,8 +81,9 @@ pub spec fn is_one_piece(grid: Grid, pieces: [Piece], piece: Piece) -> Bool {
   }
 }
 
-// Marks every cell that can be walked to from `start` without leaving its piece.
-pub fn piece_at(grid: Grid, pieces: [Piece], start: Size) -> List<Bool> {
+// Marks the patch that `start` is in, which is every cell that can be walked to from there without
+// leaving its piece.
+pub fn mark_patch(grid: Grid, pieces: [Piece], start: Size) -> List<Bool> {
   require start < pieces.size
   claim result.size == pieces.size and result[start]
   claim is_cut_off(grid, pieces, pieces[start], result)
@@ -142,7 +144,7 @@ pub fn is_whole(grid: Grid, pieces: [Piece], piece: Piece) -> Bool {
   claim result == is_one_piece(grid, pieces, piece)
 
   start = pieces.find(piece) else return true
-  reached = piece_at(grid, pieces, Size(start))
+  reached = mark_patch(grid, pieces, Size(start))
   for cell, it in pieces {
     if it == piece and not reached[cell] { return false }
   }

@@ -1,8 +1,9 @@
 // Says what a list of trades does to the cells. Only claims use this.
 import ./board { Board, Trade, refusal_of, traded }
 import ./grid { Grid }
-import ./pieces { Owner, Piece, are_kept_apart, is_one_piece, piece_count, province_of, sea }
-import ./survey { owner_count }
+import ./pieces {
+  Owner, Piece, are_kept_apart, is_one_piece, owner_count, piece_count, province_of, sea,
+}
 
 pub spec fn is_allowed(grid: Grid, pieces: [Piece], trade: Trade) -> Bool {
   trade.cell < pieces.size and refusal_of(grid, pieces, trade.cell, trade.taker) is none

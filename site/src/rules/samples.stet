@@ -24,7 +24,7 @@ pub fn ember_coast() -> World {
   var world = World()
   sites = Sample.all.map(it => Site { at: Point { x: it.x, y: it.y }, reach: it.reach })
   for sample in Sample.all {
-    settle(edit world, sample.title, sample.people, sample.harvest)
+    add_inhabited(edit world, sample.title, sample.people, sample.harvest)
   }
 
   world.repaint(paint_sites(sites, 3))
@@ -37,7 +37,7 @@ pub fn blank_world() -> World {
   world
 }
 
-fn settle(edit world: World, name: Str, people: People, figure: Figure) {
+fn add_inhabited(edit world: World, name: Str, people: People, figure: Figure) {
   id = world.add_province(name) else panic("a sample has too many provinces")
   province = copy (world.province(id) else panic("the province was just added"))
   world.update_province(Province { ..province, people, figure })
@@ -58,7 +58,7 @@ pub fn random_world(seed: Int) -> World {
     thousands = (0.4 + 1.6 * rng.float()) * 120_000.0 / sites[index].reach.pow(1.5)
     people = People(thousands.to_int_clamped(10, 2500) * 1000)
     harvest = Figure(F64(5 + rng.below(90)) / 10.0)
-    settle(edit world, "{start}{name_ends[rng.below(name_ends.size)]}", people, harvest)
+    add_inhabited(edit world, "{start}{name_ends[rng.below(name_ends.size)]}", people, harvest)
   }
 
   world.repaint(paint_sites(sites, rng.below(1000)))

@@ -1,10 +1,8 @@
 // Measures the provinces and their pieces on a honeycomb. Each list here has an entry for every
 // owner, or for every piece, by its id.
 import ./grid { Grid }
-import ./pieces { Owner, Piece, max_provinces, piece_count, sea }
+import ./pieces { Owner, Piece, owner_count, piece_count, sea }
 import ./point { Point }
-
-pub const owner_count = max_provinces + 1
 
 // How many cells each owner has.
 pub fn holdings(owners: [Owner]) -> List<Size> {

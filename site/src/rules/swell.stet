@@ -6,9 +6,9 @@
 // density-equalizing map projections" (2018).
 import ./field { Field }
 import ./painting { Painting }
-import ./pieces { sea }
+import ./pieces { owner_count, sea }
 import ./point { Point }
-import ./survey { holdings, owner_count }
+import ./survey { holdings }
 
 const flow_steps = 14
 

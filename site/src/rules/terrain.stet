@@ -1,6 +1,6 @@
 // Paints a natural-looking map from a few circles.
 import ./painting { Painting, sheet }
-import ./pieces { Owner, piece_at, sea, undivided }
+import ./pieces { Owner, mark_patch, sea, undivided }
 import ./point { Point }
 import ./survey { hearts }
 
@@ -21,7 +21,7 @@ pub fn paint_sites(sites: [Site], seed: Int) -> Painting {
 fn without_specks(painting: Painting) -> Painting {
   cells = undivided(painting.cells)
   mainlands =
-    hearts(sheet, cells).map(heart => piece_at(sheet, cells, Size(heart else return none)))
+    hearts(sheet, cells).map(heart => mark_patch(sheet, cells, Size(heart else return none)))
   Painting.of(point => {
     cell = sheet.cell_at(point) else return sea
     owner = painting.cells[cell]

@@ -1,9 +1,9 @@
 // Decides who trades with whom. A piece that's short may be far from any that has too much, so
 // hexagons are passed along a route, and those in the middle of it end up even.
 import ./market { Market, lost_border_harm }
-import ./pieces { Piece, province_of, sea }
+import ./pieces { Piece, owner_count, province_of, sea }
 import ./replay { helps, no_trade_helps }
-import ./survey { holdings, owner_count }
+import ./survey { holdings }
 
 // Trades until every piece has its due, or no route would help. It only upsets a border
 // once there's no other way.

@@ -4,7 +4,7 @@ import fields
 import json { Json }
 import ./board { Trade }
 import ./painting { Painting }
-import ./pieces { Owner, max_provinces, sea }
+import ./pieces { Owner, max_provinces, owner_count, sea }
 
 pub const fewest_hexagons = 50
 pub const most_hexagons = 1500
@@ -112,7 +112,7 @@ pub fn World.repaint(edit self, take painting: Painting) {
 
 // It has an entry for every owner, and no more people than a world can have.
 pub fn is_census(people: [Size]) -> Bool {
-  people.size == max_provinces + 1 and people.sum() <= people.size * most_people
+  people.size == owner_count and people.sum() <= people.size * most_people
 }
 
 // Each owner's people, by its id. A province that hasn't been painted has no share of the map, so
@@ -129,7 +129,7 @@ pub fn World.census(self) -> List<Size> {
     result[id] == 0 or any province in @provinces { province.id == id }
   }
 
-  var people = List.filled(max_provinces + 1, Size(0))
+  var people = List.filled(owner_count, Size(0))
   for province in @provinces {
     if @painting.cells.has(province.id) { people[province.id] = province.people }
   }

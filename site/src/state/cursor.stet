@@ -49,7 +49,7 @@ pub fn wake() {
 pub fn put_away() {
   if not @is_awake { return }
   @is_awake = false
-  hand.lift(:keyboard)
+  hand.release(:keyboard)
   hand.leave()
 }
 

@@ -77,7 +77,7 @@ pub fn press(event: PointerEvent) {
 
 // A key puts the brush down, and the next press lifts it.
 pub fn press_key(cell: Size, place: Point) {
-  if @held is not none { return lift(:keyboard) }
+  if @held is not none { return release(:keyboard) }
   match @tool else return {
     :look => atlas.select(province_at(cell)?.id else return)
     :trade => trade(cell)
@@ -158,7 +158,7 @@ pub fn move_brush(holder: Holder, place: Point) {
   }
 }
 
-pub fn lift(holder: Holder) {
+pub fn release(holder: Holder) {
   match gesture_of(holder) else return {
     :painting(wet) => finish_stroke(wet)
     :pressing(some(id), _) => atlas.select(id)

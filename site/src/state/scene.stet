@@ -4,8 +4,8 @@ import colors { Color }
 import /site/src/drawing/camera { Camera }
 import /site/src/drawing/columns { column_heights, pillars_on, tallest_figure, top_corners }
 import /site/src/drawing/crust { Hexagon }
-import /site/src/drawing/key { KeyLine, area_note, corner_for, height_note, key_lines }
-import /site/src/drawing/labels { Corner, Label, spread_out }
+import /site/src/drawing/key { KeyLine, area_note, height_note, key_lines, room_for }
+import /site/src/drawing/labels { KeyRoom, Label, spread_out }
 import /site/src/drawing/leaders { Layout, Leader }
 import /site/src/drawing/lettering { FontSize, large_size, smaller, usual_size }
 import /site/src/drawing/melt { graticule, graticule_path, land_paths, stretch_outlines }
@@ -120,15 +120,15 @@ fn write_key() -> List<KeyLine> {
 // A phone's labels may need all of the map's height, so its key goes below the map.
 pub fn has_key_on_map(size: FontSize) -> Bool { size == usual_size }
 
-fn key_corner(size: FontSize) -> Corner {
-  if has_key_on_map(size) { corner_for(@key) } else { Corner {} }
+fn key_room(size: FontSize) -> KeyRoom {
+  if has_key_on_map(size) { room_for(@key) } else { KeyRoom {} }
 }
 
 pub live labels = labels_in(@label_size)
 
 pub fn labels_in(size: FontSize) -> List<Label> {
   wanted = player.standings.filter_map(standing => label_for(standing, size))
-  spread_out(wanted.sorted_by(label => label.y), size, key: key_corner(size))
+  spread_out(wanted.sorted_by(label => label.y), size, key: key_room(size))
     .sorted_by(label => label.piece)
 }
 
@@ -166,7 +166,7 @@ pub fn small_labels_among(placed: [Label], size: FontSize) -> List<Label> {
 
   // Until there are hexagons to look at, the spots are on the paint that they came from.
   (drawn, corners) = (@hexagons, @top)
-  fit_in(candidates, placed, size, key_corner(size), (piece, middle) => {
+  fit_in(candidates, placed, size, key_room(size), (piece, middle) => {
     seen_at(drawn, corners else return true, middle)?.piece == piece
   })
 }
@@ -180,7 +180,7 @@ pub fn leaders_of(placed: [Label], small: [Label], size: FontSize) -> List<Leade
     top: corners,
     labels: everything,
     size,
-    key: key_corner(size),
+    key: key_room(size),
   }
 
   placed.filter_map(label => layout.leader_for(label))

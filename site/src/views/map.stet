@@ -27,7 +27,7 @@ pub view MapView() {
       hand.press(event)
     }
     on.pointermove={hand.move(event)}
-    on.pointerup={hand.lift(:pointer(event.id))}
+    on.pointerup={hand.release(:pointer(event.id))}
     on.pointercancel={hand.lose(:pointer(event.id))}
     on.pointerleave={hand.leave()}
   >

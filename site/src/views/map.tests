@@ -1,7 +1,7 @@
 import test_tabs { BrowserTab, css }
 import /site/src/drawing/lettering { name_width, usual_size }
 import /site/src/helpers {
-  Corner, add_far_eastern_marches, crowded_world, enter, hexagons_of, is_within, open_page,
+  MapCorner, add_far_eastern_marches, crowded_world, enter, hexagons_of, is_within, open_page,
   open_page_with, pick, points_in,
 }
 import /site/src/rules/board { Trade }
@@ -41,7 +41,7 @@ fn drawn_differences(tab: BrowserTab) -> List<Text> {
 
 test "every difference can be read when 24 long names crowd into a corner" {
   set_time_limit(120s)
-  tab = open_page_with(crowded_world(each(Corner.all)))
+  tab = open_page_with(crowded_world(each(MapCorner.all)))
   for (width, height, font_size) in [(1400, 900, "17"), (360, 740, "21")] {
     tab.resize(width, height)
     expect tab.count(css(".label[font-size='{font_size}']")) == 24
@@ -196,7 +196,7 @@ test "so is every label on the raised map, whichever way it's turned" {
 
 test "and every label of a crowd in a corner, at either size" {
   set_time_limit(120s)
-  (corner, width) = each((Corner.top_left, 1400), (Corner.bottom_right, 560))
+  (corner, width) = each((MapCorner.top_left, 1400), (MapCorner.bottom_right, 560))
   tab = open_page_with(crowded_world(corner))
   tab.resize(width, 900)
   tab.click("Traded")
