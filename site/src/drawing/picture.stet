@@ -7,6 +7,7 @@ import ./labels { Label }
 import ./leaders { Leader }
 import ./lettering { smaller, usual_size }
 import ./outline { line_through }
+import ./tints { hex }
 import ./words { signed }
 
 pub fn picture(
@@ -18,13 +19,13 @@ pub fn picture(
 ) -> Html {
   """
     <svg xmlns="http://www.w3.org/2000/svg" viewBox="0 0 {map_width} {map_height}">
-      <rect width="100%" height="100%" fill="#122631"/>
-      <g stroke="#1a1412" stroke-width="0.6" stroke-linejoin="round" stroke-linecap="round">
+      <rect width="100%" height="100%" fill="{hex(tints.deep_sea)}"/>
+      <g stroke="{hex(tints.crust)}" stroke-width="0.6" stroke-linejoin="round" stroke-linecap="round">
         {hexagons.map(hexagon => column(hexagon))}
       </g>
       {leaders.map(leader => leader_line(leader))}
       <g font-family="Georgia, serif" font-size="{usual_size}" font-weight="600" text-anchor="middle"
-        fill="#fff8ec" stroke="#1a1412" stroke-width="3.2" stroke-linejoin="round" paint-order="stroke">
+        fill="{hex(tints.chalk)}" stroke="{hex(tints.crust)}" stroke-width="3.2" stroke-linejoin="round" paint-order="stroke">
         {labels.map(label => caption(label))}
         <g font-size="{smaller(usual_size)}" stroke-width="2.6">{small_labels.map(label => caption(label))}</g>
         <g font-size="{key_size}" text-anchor="start">{key.map(line => key_text(line))}</g>
@@ -47,10 +48,10 @@ fn column(hexagon: Hexagon) -> Html {
 fn leader_line(leader: Leader) -> Html {
   (from, to) = (leader.from, leader.to)
   """
-    <g fill="#fff8ec" stroke="#1a1412">
+    <g fill="{hex(tints.chalk)}" stroke="{hex(tints.crust)}">
       <path stroke-width="3" d="{line_through([from, to])}"/>
       <circle cx="{to.x}" cy="{to.y}" r="2.6"/>
-      <line x1="{from.x}" y1="{from.y}" x2="{to.x}" y2="{to.y}" stroke="#fff8ec" stroke-width="1.2"/>
+      <line x1="{from.x}" y1="{from.y}" x2="{to.x}" y2="{to.y}" stroke="{hex(tints.chalk)}" stroke-width="1.2"/>
     </g>
     """
 }

@@ -6,7 +6,11 @@ pub const white_hot = colors.rgb(255, 240, 190)
 pub const shallows = colors.rgb(110, 190, 210)
 pub const deep_sea = colors.rgb(18, 38, 49)
 pub const crust = colors.rgb(26, 20, 18)
+pub const chalk = colors.rgb(255, 248, 236)
 const dull_red = colors.rgb(84, 18, 16)
+
+// Writes a color as #rrggbb. By itself, a Color prints with its opacity too.
+pub fn hex(color: Color) -> Text { "#{(color.rgba >> 8).hex(6)}" }
 
 pub fn mix(from: Color, to: Color, part: F64) -> Color {
   colors.rgb(
@@ -27,5 +31,6 @@ pub fn molten(crowding: F64) -> Color {
   if heat < 0.0 { mix(ember, dull_red, -heat) } else { mix(ember, white_hot, heat) }
 }
 
+expect hex(deep_sea) == "#122631" and hex(colors.rgb(0, 0, 255)) == "#0000ff"
 expect [0.0, 1.0, 100.0].map(it => molten(it)) == [dull_red, ember, white_hot]
 expect mix(colors.rgb(0, 0, 255), colors.rgb(100, 20, 55), 0.25) == colors.rgb(25, 5, 205)

@@ -137,16 +137,13 @@ pub spec fn traded(grid: Grid, pieces: [Piece], cell: Size, taker: Owner) -> [Pi
 // Hands a cell to `taker`. The sea can give and take too, and only it may be in several patches.
 pub fn Board.trade(edit self, cell: Size, taker: Owner) fails Refusal {
   require cell < @pieces.size
-  spec giver = (old @pieces)[cell]
-  spec without = (old @pieces).with_item_at(cell, sea)
 
-  // A trade is refused for just these reasons.
-  claim succeeds
-    == (@grid.is_inside_rim(cell)
-      and province_of(giver) != taker
-      and touches(@grid, old @pieces, cell, taker)
-      and not touches_two(@grid, old @pieces, cell, taker)
-      and (giver == sea or (without.has(giver) and is_one_piece(@grid, without, giver))))
+  // A trade is refused just when the rules have a reason, and that's the reason that's given.
+  spec refusal = refusal_of(old @grid, old @pieces, cell, taker)
+  claim succeeds == (refusal is none)
+  claim if refusal is some(reason) { fails reason }
+
+  // A refusal changes nothing, and a trade changes only its cell.
   claim if fails {
     identical(self, old self)
   } else {
@@ -154,11 +151,6 @@ pub fn Board.trade(edit self, cell: Size, taker: Owner) fails Refusal {
       and @pieces == traded(@grid, old @pieces, cell, taker)
       and province_of(@pieces[cell]) == taker
   }
-
-  // The reason that's given is the true one.
-  spec refusal = refusal_of(old @grid, old @pieces, cell, taker)
-  claim succeeds == (refusal is none)
-  claim if refusal is some(reason) { fails reason }
 
   // No piece is ever wiped off the map, or brought onto it.
   claim every piece in 1..piece_count { @pieces.has(piece) == (old @pieces).has(piece) }

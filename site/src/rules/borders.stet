@@ -1,11 +1,16 @@
 // Which pieces are neighbors, and along how many sides of cells. A coast is a border with the sea.
 import ./grid { Grid }
-import ./pieces { Piece, max_provinces, sea }
+import ./pieces { Owner, Piece, max_provinces, province_of, sea, undivided }
 
 // The table is only as wide as the ids on its map need, since most maps have few of them.
 pub type Borders { pub readonly width: Int, lengths: List<Int> }
 
 pub fn Borders.of(grid: Grid, pieces: [Piece]) -> Borders { Borders.among(grid, pieces, _ => true) }
+
+// All of a province's land counts as its first piece.
+pub fn Borders.of_provinces(grid: Grid, owners: [Owner]) -> Borders {
+  Borders.of(grid, undivided(owners))
+}
 
 // Only the sides between two cells that count are measured.
 pub fn Borders.among(grid: Grid, pieces: [Piece], counts: fn(Int) -> Bool) -> Borders {
@@ -53,17 +58,24 @@ pub fn Borders.pairs(self) -> List<(Piece, Piece)> {
   found
 }
 
-// What became of the painted map's pairs of neighbors, and which pairs are new.
-pub data Comparison {
-  kept: List<(Piece, Piece)>,
-  lost: List<(Piece, Piece)>,
-  gained: List<(Piece, Piece)>,
-}
+// What became of the painted map's pairs of neighbors, and which pairs are new. They're pairs of
+// pieces, or of provinces.
+pub data Comparison<Id> { kept: List<(Id, Id)>, lost: List<(Id, Id)>, gained: List<(Id, Id)> }
 
-pub fn compare(painted: Borders, now: Borders) -> Comparison {
+pub fn compare(painted: Borders, now: Borders) -> Comparison<Piece> {
   Comparison {
     kept: painted.pairs().filter(((a, b)) => now.are_neighbors(a, b)),
     lost: painted.pairs().filter(((a, b)) => not now.are_neighbors(a, b)),
     gained: now.pairs().filter(((a, b)) => not painted.are_neighbors(a, b)),
   }
+}
+
+// Both sets of borders have to be from `Borders.of_provinces`.
+pub fn compare_provinces(painted: Borders, now: Borders) -> Comparison<Owner> {
+  Comparison { kept, lost, gained } = compare(painted, now)
+  Comparison { kept: as_provinces(kept), lost: as_provinces(lost), gained: as_provinces(gained) }
+}
+
+fn as_provinces(pairs: [(Piece, Piece)]) -> List<(Owner, Owner)> {
+  pairs.map(((a, b)) => (province_of(a), province_of(b)))
 }

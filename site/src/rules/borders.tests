@@ -1,4 +1,5 @@
 import ./drawn { drawn_pieces }
+import ./pieces { owners_of }
 
 fn borders_of(picture: Str) -> Borders {
   (grid, pieces) = drawn_pieces(picture)
@@ -20,4 +21,14 @@ test "following a trade gives the same as measuring again" {
 test "pairs are kept, lost or gained" {
   expect compare(borders_of("a b c d"), borders_of("a b d c"))
     == Comparison { kept: [(1, 2), (3, 4)], lost: [(2, 3)], gained: [(2, 4)] }
+}
+
+test "provinces are neighbors if any of their pieces are" {
+  [painted, now] = ["a b c", "a . b . c A"].map(picture => {
+    (grid, pieces) = drawn_pieces(picture)
+    Borders.of_provinces(grid, owners_of(pieces))
+  }) else panic("there are two maps")
+
+  expect compare_provinces(painted, now)
+    == Comparison<Owner> { kept: [], lost: [(1, 2), (2, 3)], gained: [(1, 3)] }
 }

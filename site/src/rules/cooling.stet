@@ -10,9 +10,7 @@ import ./making_up { make_up }
 import ./market { Market }
 import ./mending { mend }
 import ./painting { Painting, sheet }
-import ./pieces {
-  Piece, are_kept_apart, is_one_piece, max_provinces, owner_count, piece_count, undivided,
-}
+import ./pieces { Piece, are_kept_apart, is_one_piece, max_provinces, owner_count, piece_count }
 import ./replay { leads_to, no_trade_helps, pieces_survive, replayed }
 import ./swell { Swell }
 import ./trading { finish, settle }
@@ -79,7 +77,7 @@ pub fn cool(painting: Painting, people: [Size], total: Total, least: Least) -> C
     targets,
     swell,
     cracked,
-    painted_borders: Borders.of(sheet, undivided(painting.cells)),
+    painted_borders: Borders.of_provinces(sheet, painting.cells),
     trades: market.trades,
     settled: market.board,
   }

@@ -1,8 +1,8 @@
 // Where the map is on its timeline, and where it's heading.
 import /site/src/drawing/timeline { Progress, Stage }
-import /site/src/rules/borders { Borders, Comparison, compare }
+import /site/src/rules/borders { Borders, Comparison, compare_provinces }
 import /site/src/rules/ledger
-import /site/src/rules/pieces { Piece, owners_of, undivided }
+import /site/src/rules/pieces { Owner, Piece, owners_of }
 import ./atlas
 
 const cooling_speed = 0.5  // Stages a second.
@@ -35,9 +35,9 @@ fn pieces_now() -> List<Piece>? {
 pub live standings = ledger.standings(atlas.world.provinces, atlas.targets, @owners)
 pub live neighbors = compare_neighbors()
 
-fn compare_neighbors() -> Comparison? {
+fn compare_neighbors() -> Comparison<Owner>? {
   (some(cooled), some(cells)) = (@cooling, @owners) else return none
-  compare(cooled.painted_borders, Borders.of(cooled.cracked.grid, undivided(cells)))
+  compare_provinces(cooled.painted_borders, Borders.of_provinces(cooled.cracked.grid, cells))
 }
 
 pub fn jump_to(new_position: F64) {

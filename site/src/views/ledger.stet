@@ -7,7 +7,7 @@ import /site/src/drawing/words {
 }
 import /site/src/rules/borders { Comparison }
 import /site/src/rules/ledger { Standing }
-import /site/src/rules/pieces { Piece }
+import /site/src/rules/pieces { Owner }
 import /site/src/state/atlas
 import /site/src/state/player
 
@@ -134,7 +134,7 @@ view Balance() {
   }
 }
 
-view Neighbors(comparison: Comparison) {
+view Neighbors(comparison: Comparison<Owner>) {
   live painted = comparison.kept.size + comparison.lost.size
 
   if @painted == 0 {
@@ -146,7 +146,7 @@ view Neighbors(comparison: Comparison) {
   if not comparison.gained.is_empty() { " Newly met: {name_pairs(comparison.gained)}." }
 }
 
-fn name_pairs(pairs: [(Piece, Piece)]) -> Text {
+fn name_pairs(pairs: [(Owner, Owner)]) -> Text {
   pairs
     .filter_map(((a, b)) => {
       "{name_of(try atlas.world.province(a))} and {name_of(try atlas.world.province(b))}"
