@@ -4,11 +4,10 @@ import test_tabs { BrowserTab, css }
 import ./helpers {
   column, enter, hexagons_of, messages, open_page_with, pick, points_in, standing, summary,
 }
-import ./rules/board { Board, Trade }
-import ./rules/cooling { cool }
-import ./rules/world { World }
+import ./rules/board { Trade }
+import ./rules/drawn { cells_beside }
 import ./rules/worlds {
-  chain_world, exclave_world, gull_world, moat_world, paint_disc, river_world, set_people,
+  chain_world, cooled, exclave_world, gull_world, moat_world, paint_disc, river_world, set_people,
 }
 
 with test_tabs
@@ -93,11 +92,6 @@ test "an entry that leaves pieces out doesn't move the button that's being click
   expect column(tab, 1).size == 3 and losses(tab) == ["Left out: 1 piece of Empire."]
 }
 
-fn settled(world: World) -> Board {
-  (cool(world.painting, world.census(), world.total, world.least)
-    else panic("nobody lives there")).settled
-}
-
 fn hand_over(tab: BrowserTab, cell: Int) { tab.click(css(".column[data-cell='{cell}'] .top")) }
 
 fn open_exclave() -> BrowserTab {
@@ -112,7 +106,7 @@ const exclave = 25
 
 test "a bridge from an exclave to the rest of its province is refused at its last hexagon" {
   set_time_limit(120s)
-  (tab, board) = (open_exclave(), settled(exclave_world()))
+  (tab, board) = (open_exclave(), cooled(exclave_world()).settled)
   var cell = (board.pieces.find(exclave) else panic("there's no exclave")) - 1, handed = 0
   while not board.borders_on(cell, 1) {
     hand_over(tab, cell)
@@ -128,7 +122,7 @@ test "a bridge from an exclave to the rest of its province is refused at its las
 
 test "an exclave keeps its last hexagon, and the trades outlast a reload and a file" {
   set_time_limit(120s)
-  (tab, board) = (open_exclave(), settled(exclave_world()))
+  (tab, board) = (open_exclave(), cooled(exclave_world()).settled)
   tab.click("East")
   for cell, piece in board.pieces {
     if piece == exclave { hand_over(tab, cell) }
@@ -158,15 +152,12 @@ test "a moat that the sea has cut through to is on target, and its saved trades 
   expect summary(tab)[1] == "The map has 600 hexagons, and every province is on target."
 
   // Moat's hexagons all still part Empire's pieces, but it can take one that's beside it.
-  board = settled(world)
+  board = cooled(world).settled
   for cell, piece in board.pieces {
     if piece == 2 { world.trades.push(Trade { cell, taker: 1 }) }
   }
 
-  beside = List
-    .filled_by(board.pieces.size, cell => Size(cell))
-    .first_where(cell => board.pieces[cell] == 1 and board.borders_on(cell, 2))
-  world.trades.push(Trade { cell: beside else panic("Moat has no neighbor"), taker: 2 })
+  world.trades.push(Trade { cell: cells_beside(board, 1, 2)[0], taker: 2 })
   tab.store(:local, "world", json.encode(world))
   expect column(tab, 6) == ["−1", "+1"] and messages(tab).is_empty()
 }

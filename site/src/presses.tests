@@ -3,10 +3,10 @@ import json
 import test_tabs { BrowserTab, css, open_blank_tab, wait }
 import ./helpers { column, enter, messages, open_page, open_page_with, saved_world }
 import ./rules/board { Trade }
-import ./rules/cooling { cool }
+import ./rules/drawn { cells_beside }
 import ./rules/samples { ember_coast }
 import ./rules/world { Province, World }
-import ./rules/worlds { blank_sea, paint_box }
+import ./rules/worlds { blank_sea, cooled, paint_box }
 
 with test_tabs
 
@@ -200,6 +200,9 @@ test "a press that's let go somewhere else does nothing" {
   expect tab.value("Name") == "Crownhold" and tab.value("Population") == "5"
 }
 
+const west = 1
+const east = 2
+
 fn halves() -> World {
   var world = blank_sea([("West", 100_000), ("East", 100_000)], 200)
   paint_box(edit world, 1, (160, 20), (480, 600))
@@ -231,15 +234,6 @@ test "on a phone, a first tap makes one trade, and the map stays where it is" {
   expect column(tab, 5) == ["100", "100"] and tab.bounding_box(css(".map")) == map
 }
 
-// The hexagons that West can take as the provinces left them, from the top of the map down.
-fn cells_for_west(world: World) -> List<Size> {
-  board = cool(world.painting, world.census(), world.total, world.least)?.settled
-    else panic("nobody lives there")
-  List
-    .filled_by(board.pieces.size, cell => Size(cell))
-    .filter(cell => board.pieces[cell] == 2 and board.borders_on(cell, 1))
-}
-
 test "no trade moves the map, and nor does taking it back, in any window" {
   set_time_limit(120s)
   var world = halves()
@@ -249,7 +243,7 @@ test "no trade moves the map, and nor does taking it back, in any window" {
   tab = open_touch_screen(world, each("Traded", "Raised"), 390)
 
   // Those at the back rise above all the other columns. Repeats only count on the button.
-  cells = cells_for_west(world)
+  cells = cells_beside(cooled(world).settled, east, west)
   for width in [320, 390, 540, 600, 1000, 1050, 1400] {
     tab.resize(width, 800)
     places = tab.bounding_boxes(css(".map, .graticule, .toolbar .segmented"))
@@ -272,7 +266,7 @@ test "no trade moves the map, and nor does taking it back, in any window" {
 test "each tap along a border makes one trade, of the hexagon that was tapped" {
   set_time_limit(120s)
   tab = open_touch_screen(halves(), "Traded", each(320, 390))
-  for cell in cells_for_west(halves()) {
+  for cell in cells_beside(cooled(halves()).settled, east, west) {
     tab.tap(css(".column[data-cell='{cell}'] .top"))
     expect saved_world(tab).trades == [Trade { cell, taker: 1 }]
     wait(1s)

@@ -4,23 +4,19 @@ import ./helpers {
   column, drag_on_map, drawn_hexagons, enter, messages, open_page, open_page_with, saved_world,
   summary,
 }
-import ./rules/board { Board, Trade }
-import ./rules/cooling { cool }
+import ./rules/board { Trade }
 import ./rules/samples { ember_coast }
 import ./rules/world { Province, World }
+import ./rules/worlds { cooled }
 
 with test_tabs
 
 const five_dropped = "The board has changed, so your 5 trades were dropped. Undo brings them back."
 const one_dropped = "The board has changed, so your 1 trade was dropped. Undo brings it back."
 
-fn settled(world: World) -> Board? {
-  cool(world.painting, world.census(), world.total, world.least)?.settled
-}
-
 // These hand hexagons of The Horns to Crownhold.
 fn trades_in(world: World, count: Int) -> List<Trade> {
-  var board = settled(world) else panic("nobody lives there"), trades = List<Trade>()
+  var board = cooled(world).settled, trades = List<Trade>()
   for cell in reverse 0..board.pieces.size {
     if board.pieces[cell] != 4 { continue }
     board.trade(cell, 1) catch _ { continue }
@@ -174,7 +170,7 @@ test "every kind of change keeps the trades on the very same board, or drops the
   make(tab, change)
   after = saved_world(tab)
   expect after != before
-  if settled(after) == settled(before) {
+  if cooled(after).settled == cooled(before).settled {
     expect change is :one_more_person | :idle_least | :dab | :name | :figure | :unpainted_province
     expect after.trades == before.trades and messages(tab).is_empty()
   } else {

@@ -1,11 +1,11 @@
-import /site/src/rules/cooling { cool }
 import /site/src/rules/pieces { owner_count }
 import /site/src/rules/samples { ember_coast }
+import /site/src/rules/worlds { cooled }
 
 // The first world, in which each province is ten times as tall as its id.
 fn raised_columns(degrees: F64) -> List<Hexagon> {
   world = ember_coast()
-  cooling = cool(world.painting, world.census(), 150, world.least) else panic("nobody lives there")
+  cooling = cooled(world, total: 150)
   heights = List.filled_by(owner_count, id => 10.0 * F64(id))
   camera = Camera { degrees, squash: 0.5 }
   look = Look { provinces: world.provinces, heights, camera, outlined: none }

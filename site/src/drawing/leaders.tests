@@ -1,8 +1,8 @@
 import random
 import /site/src/helpers { points_in }
-import /site/src/rules/cooling { cool }
 import /site/src/rules/pieces { owner_count }
 import /site/src/rules/samples { random_world }
+import /site/src/rules/worlds { cooled }
 import ./camera { Camera }
 import ./columns { top_corners }
 import ./crust { Look, hexagons }
@@ -50,7 +50,7 @@ test "a label anywhere has a line just if it's off its province, to a top that's
   set_time_limit(120s)
   var rng = random.new(seed)
   world = random_world(seed)
-  cooling = cool(world.painting, world.census(), 80, world.least) else panic("nobody lives there")
+  cooling = cooled(world, total: 80)
   heights = List.filled_by(owner_count, id => if is_raised and id > 0 {
     38.0 * F64(rng.below(4))
   } else {

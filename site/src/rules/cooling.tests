@@ -7,12 +7,9 @@ import ./samples { ember_coast, random_world }
 import ./survey { hearts, holdings }
 import ./world { World }
 import ./worlds {
-  archipelago_world, blank_sea, chain_world, division_of, exclave_world, gull_isle, gull_world,
-  moat_world, paint_box, paint_disc, river_world, set_people, speck_world, stripes_world,
-}
-
-fn cooled(world: World, total: Total) -> Cooling {
-  cool(world.painting, world.census(), total, world.least) else panic("nobody lives there")
+  archipelago_world, blank_sea, chain_world, cooled, division_of, exclave_world, gull_isle,
+  gull_world, moat_world, paint_box, paint_disc, river_world, set_people, speck_world,
+  stripes_world,
 }
 
 fn expect_targets_met(cooling: Cooling) {
@@ -20,15 +17,15 @@ fn expect_targets_met(cooling: Cooling) {
 }
 
 test "every province of the first world meets its target" {
-  expect_targets_met(cooled(ember_coast(), each(150, 600, 1500)))
+  expect_targets_met(cooled(ember_coast(), total: each(150, 600, 1500)))
 }
 
 test "so does every province of a random world" {
-  expect_targets_met(cooled(random_world(each(1..9)), 400))
+  expect_targets_met(cooled(random_world(each(1..9)), total: 400))
 }
 
 test "replaying the trades leads from the cracked map to the settled one" {
-  cooling = cooled(ember_coast(), 300)
+  cooling = cooled(ember_coast(), total: 300)
   expect cooling.pieces_after(0) == cooling.cracked.pieces
   expect cooling.pieces_after(cooling.trades.size) == cooling.settled.pieces
 }
@@ -46,7 +43,7 @@ fn expect_replay_allowed(cooling: Cooling) {
 // With few hexagons there are borders to mend, so the search takes trades back.
 test "each step of the replay is a board that the rules allow" {
   world = if each(true, false) { ember_coast() } else { random_world(3) }
-  expect_replay_allowed(cooled(world, each(50, 300)))
+  expect_replay_allowed(cooled(world, total: each(50, 300)))
 }
 
 test "a map that nobody lives on isn't cooled" {
@@ -184,10 +181,14 @@ fn gathering_doodles(seeds: Int) -> List<Cooling> {
 // People's saved trades rely on this. The numbers are from before any pieces were kept.
 test "a world in which no province keeps several pieces cools as it always has" {
   set_time_limit(120s)
-  samples = [cooled(speck_world(), 50), cooled(speck_world(), 600), cooled(ember_coast(), 1500)]
+  samples = [
+    cooled(speck_world(), total: 50),
+    cooled(speck_world(), total: 600),
+    cooled(ember_coast(), total: 1500),
+  ]
   expect fingerprint(samples) == 142194262
-  expect fingerprint([cooled(gull_world(), 50)]) == 588411965
-  expect fingerprint(List.filled_by(8, seed => cooled(random_world(seed), 50 + 60 * seed)))
+  expect fingerprint([cooled(gull_world(), total: 50)]) == 588411965
+  expect fingerprint(List.filled_by(8, seed => cooled(random_world(seed), total: 50 + 60 * seed)))
     == 981324495
   expect fingerprint(gathering_doodles(150)) == 959452497
 }
@@ -195,11 +196,11 @@ test "a world in which no province keeps several pieces cools as it always has" 
 // These numbers are from before there was a least.
 test "so does any world in which nobody is lifted" {
   set_time_limit(120s)
-  expect fingerprint([cooled(gull_world(), 200)]) == 503115018
+  expect fingerprint([cooled(gull_world(), total: 200)]) == 503115018
   expect fingerprint(List.filled_by(30, seed => cool_doodle(seed))) == 775719468
   var worlds = [gull_world(), river_world(), chain_world(), exclave_world()]
   for edit world in worlds { world.least = 10 }
-  expect fingerprint(worlds.map(world => cooled(world, world.total))) == 937026402
+  expect fingerprint(worlds.map(world => cooled(world))) == 937026402
 }
 
 // The size of each of a province's patches, and where its middle is, from west to east.
@@ -218,7 +219,7 @@ fn neighbors_on(board: Board) -> List<(Piece, Piece)> {
 }
 
 test "Gull Isle's three islands stay islands, each near its paint and with its due" {
-  cooling = cooled(gull_world(), 600)
+  cooling = cooled(gull_world())
   expect_targets_met(cooling)
   expect_replay_allowed(cooling)
   patches = patches_in(cooling.settled, gull_isle)
@@ -237,13 +238,13 @@ test "an island that's just off another province's coast stays an island" {
   paint_disc(edit world, 1, 200, 400, 330)
   paint_disc(edit world, 2, 90, 820, 150)
   paint_disc(edit world, 2, 40, each(650, 660), 400)
-  cooling = cooled(world, world.total)
+  cooling = cooled(world)
   expect_targets_met(cooling)
   expect neighbors_on(cooling.cracked).is_empty() and neighbors_on(cooling.settled).is_empty()
 }
 
 test "an empire keeps both banks of the river that cuts it in two" {
-  board = cooled(river_world(), 50).settled
+  board = cooled(river_world()).settled
   ([(north, high), (south, low)], [(river, middle)]) = (
     patches_in(board, 1).sorted_by(patch => patch.1.y),
     patches_in(board, 2),
@@ -253,12 +254,12 @@ test "an empire keeps both banks of the river that cuts it in two" {
 }
 
 test "eight islands of a chain all grow to their dues" {
-  expect patches_in(cooled(chain_world(), 100).settled, 1).map(patch => patch.0)
+  expect patches_in(cooled(chain_world()).settled, 1).map(patch => patch.0)
     == [13, 13, 13, 13, 12, 12, 12, 12]
 }
 
 test "an exclave stays inside its neighbor" {
-  board = cooled(exclave_world(), 200).settled
+  board = cooled(exclave_world()).settled
   expect patches_in(board, 1).map(patch => patch.0) == [92, 8]
   expect neighbors_on(board) == [(1, 2), (2, 25)]
   expect not Borders.of(board.grid, board.pieces).are_neighbors(25, sea)
@@ -270,7 +271,7 @@ test "a thinly peopled ring between two pieces of one province still shrinks to 
     paint_disc(edit world, id, radius, 480, 330)
   }
 
-  expect_targets_met(cooled(world, world.total))
+  expect_targets_met(cooled(world))
 }
 
 test "the sea cuts through to a moat that has grown round an exclave" {
@@ -281,7 +282,7 @@ test "the sea cuts through to a moat that has grown round an exclave" {
   )
   var world = moat_world(radii, people, total)
   world.least = least
-  cooling = cooled(world, total)
+  cooling = cooled(world)
   expect holdings(cooling.settled.owners())[1..3] == [total - moat, moat]
   expect [1, 2].map(id => patches_of(cooling.settled, id).size) == [2, 1]
 }
@@ -300,7 +301,7 @@ test "no moat ends over its target, and no trade on the way breaks or joins a pi
   for part in parts { radii.push((radii.last() else 360) * part / 100) }
   var world = moat_world(radii, people, total)
   world.least = least
-  cooling = cooled(world, total)
+  cooling = cooled(world)
   (held, dues) = (holdings(cooling.settled.owners()), division_of(world).dues)
   for id in 1..=2 {
     expect held[id] <= max(cooling.targets[id], 1)
@@ -316,7 +317,7 @@ test "two moats, one inside the other, both shrink to their targets" {
     paint_disc(edit world, id, radius, 480, 330)
   }
 
-  cooling = cooled(world, world.total)
+  cooling = cooled(world)
   expect_targets_met(cooling)
   expect_replay_allowed(cooling)
 }
@@ -324,14 +325,14 @@ test "two moats, one inside the other, both shrink to their targets" {
 // These numbers are from before the sea cut through to a ring that had grown again.
 test "a world that ends with no ring over its target cools as it did" {
   moats = [10_000, 100_000, 1_000_000].map(people => moat_world([280, 180, 120], people, 300))
-  expect fingerprint(moats.map(world => cooled(world, 300))) == 578409625
+  expect fingerprint(moats.map(world => cooled(world))) == 578409625
 
   // Neither half of this moat rings the exclave.
   var world = blank_sea([("Empire", 1_000_000), ("East", 5000), ("West", 5000)], 600)
   for (id, radius) in [(1, 70), (2, 40)] { paint_disc(edit world, id, radius, 480, 330) }
   paint_box(edit world, 3, (440, 300), (480, 360))
   paint_disc(edit world, 1, 22, 480, 330)
-  cooling = cooled(world, 600)
+  cooling = cooled(world)
   expect holdings(cooling.settled.owners())[2] > cooling.targets[2]
   expect fingerprint([cooling]) == 923987309
 }
@@ -340,21 +341,21 @@ test "lifted provinces trade to their targets, even if they have no people" {
   var world = each(stripes_world([600_000, 280_000, 104_000, 16_000]), ember_coast())
   if each(false, true) { set_people(edit world, 4, 0) }
   world.least = each(5, 10)
-  cooling = cooled(world, each(50, 200))
+  cooling = cooled(world, total: each(50, 200))
   expect_targets_met(cooling)
   expect_replay_allowed(cooling)
 }
 
 test "a lifted target decides which pieces stay, and what they're due" {
   var world = gull_world()
-  expect patches_in(cooled(world, 200).settled, gull_isle).size == 2
+  expect patches_in(cooled(world, total: 200).settled, gull_isle).size == 2
   world.least = 10
-  expect patches_in(cooled(world, 200).settled, gull_isle).map(patch => patch.0) == [5, 2, 3]
+  expect patches_in(cooled(world, total: 200).settled, gull_isle).map(patch => patch.0) == [5, 2, 3]
 }
 
 test "24 provinces keep eight islands each" {
   set_time_limit(120s)
-  cooling = cooled(archipelago_world(), 1500)
+  cooling = cooled(archipelago_world())
   expect cooling.targets[1..] == List.filled(12, Size(63)) + List.filled(12, Size(62))
   expect_targets_met(cooling)
   expect neighbors_on(cooling.settled).is_empty()

@@ -1,4 +1,4 @@
-// Lets tests draw a small map as text.
+// Lets tests draw a small map as text, and read a board back.
 import ./board { Board }
 import ./grid { Grid }
 import ./pieces { Owner, Piece, piece_of, province_of, sea }
@@ -69,4 +69,11 @@ pub fn patches_of(board: Board, province: Owner) -> List<List<Int>> {
   }
 
   patches
+}
+
+// A piece's cells that touch another piece, from the top of the map down.
+pub fn cells_beside(board: Board, piece: Piece, other: Piece) -> List<Size> {
+  List
+    .filled_by(board.pieces.size, cell => Size(cell))
+    .filter(cell => board.pieces[cell] == piece and board.borders_on(cell, other))
 }

@@ -1,7 +1,6 @@
-import ./cooling { cool }
 import ./survey { holdings }
 import ./world { World }
-import ./worlds { blank_sea, division_of, paint_disc }
+import ./worlds { blank_sea, cooled, division_of, paint_disc }
 
 // Seven small islands, close together, which have to grow a great deal. The first is in the middle.
 fn huddle() -> World {
@@ -16,8 +15,7 @@ fn huddle() -> World {
 
 test "the others share what a piece that's walled in can't have" {
   world = huddle()
-  settled =
-    (cool(world.painting, world.census(), 600, world.least) else panic("it's empty")).settled
+  settled = cooled(world).settled
   (dues, held) = (division_of(world).dues[1], piece_sizes(settled.pieces))
   expect holdings(settled.owners())[1] == 600 and held[1] < dues[0] / 2
   for rank in 1..7 {

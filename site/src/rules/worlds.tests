@@ -1,4 +1,5 @@
-// Worlds whose provinces are painted in pieces, for tests to share.
+// Worlds for tests to share, and ways to build them and cool them.
+import ./cooling { Cooling, cool }
 import ./division { Division }
 import ./ledger { targets_for }
 import ./painting { Painting }
@@ -8,6 +9,12 @@ import ./samples { ember_coast }
 import ./world { People, Province, Total, World }
 
 pub const gull_isle = 8
+
+// `total` takes the place of the world's own.
+pub fn cooled(take world: World, total: Total? = none) -> Cooling {
+  world.total = total else world.total
+  cool(world.painting, world.census(), world.total, world.least) else panic("nobody lives there")
+}
 
 pub fn division_of(world: World) -> Division {
   Division(world.painting, targets_for(world.painting, world.census(), world.total, world.least))

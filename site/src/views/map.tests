@@ -5,11 +5,10 @@ import /site/src/helpers {
   open_page_with, pick, points_in,
 }
 import /site/src/rules/board { Trade }
-import /site/src/rules/cooling { cool }
 import /site/src/rules/painting { Painting }
 import /site/src/rules/point { Point }
 import /site/src/rules/world { Province, World }
-import /site/src/rules/worlds { archipelago_world, blank_sea, gull_world, paint_box }
+import /site/src/rules/worlds { archipelago_world, blank_sea, cooled, gull_world, paint_box }
 
 with test_tabs
 
@@ -73,8 +72,7 @@ fn traded_world(taker: Int, total: Int) -> World {
   world.update_province(Province { ..world.provinces[0], figure: 0.0 })
   world.repaint(Painting.of(point => if point.y < 330.0 { 1 } else { 2 }))
   world.total = total
-  var board =
-    copy (cool(world.painting, world.census(), total, world.least) else panic("it's empty")).settled
+  var board = cooled(world).settled
   for _ in 0..total {
     for cell in 0..board.pieces.size {
       if board.pieces[cell] == 0 { continue }
@@ -247,7 +245,7 @@ test "a name that's pushed onto its province's second piece points to the first"
   paint_box(edit world, 2, (400, 20), (940, 640))
   tab = open_page_with(world)
   tab.click("Traded")
-  board = (cool(world.painting, world.census(), 600, world.least) else panic("it's empty")).settled
+  board = cooled(world).settled
   (from, to) = (
     place_in(tab, ".label:nth-child(1 of .label)", "x", "y"),
     place_in(tab, ".leader line", "x2", "y2"),

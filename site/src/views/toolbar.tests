@@ -3,16 +3,14 @@ import /site/src/helpers {
   column, drag_on_map, enter, hexagons_of, open_page, open_page_with, summary,
 }
 import /site/src/rules/board { Refusal, Trade }
-import /site/src/rules/cooling { cool }
 import /site/src/rules/samples { ember_coast }
+import /site/src/rules/worlds { cooled }
 
 with test_tabs
 
 // Finds one of the giver's hexagons in the first world whose trade would end in this way.
 fn cell_for(giver: Int, taker: Int, wanted: Refusal?) -> Size {
-  world = ember_coast()
-  settled = (cool(world.painting, world.census(), world.total, world.least)
-    else panic("it's empty")).settled
+  settled = cooled(ember_coast()).settled
   for cell, owner in settled.owners() {
     if owner != giver { continue }
     var board = copy settled, refusal: Refusal? = none
