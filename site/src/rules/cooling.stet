@@ -9,12 +9,12 @@ import ./ledger { targets_for }
 import ./making_up { make_up }
 import ./market { Market }
 import ./mending { mend }
-import ./painting { Painting, sheet }
+import ./painting { sheet }
 import ./pieces { Piece, are_kept_apart, is_one_piece, max_provinces, owner_count, piece_count }
 import ./replay { leads_to, no_trade_helps, pieces_survive, replayed }
 import ./swell { Swell }
 import ./trading { finish, settle }
-import ./world { Least, Total, is_census }
+import ./world { Recipe }
 
 pub type Cooling {
   pub readonly targets: List<Size>,
@@ -29,17 +29,15 @@ pub type Cooling {
   // A province only ends off its target if the rules refuse every trade that would help it.
   claim @targets.size == owner_count and no_trade_helps(@settled, @targets)
 
-// `people` is a world's census. A map that nobody lives on can't be shared out.
-pub fn cool(painting: Painting, people: [Size], total: Total, least: Least) -> Cooling? {
-  require is_census(people)
-  claim (result is none) == (people.sum() == 0)
+// A map that nobody lives on can't be shared out.
+pub fn cool(recipe: Recipe) -> Cooling? {
+  claim (result is none) == (recipe.census.sum() == 0)
   claim if result is some(cooling) {
-    cooling.targets == targets_for(painting, people, total, least)
-      and cooling.targets.sum() == total
+    cooling.targets == targets_for(recipe) and cooling.targets.sum() == recipe.total
   }
 
   // Every piece that stays is on both boards, and no other is.
-  spec divided = Division(painting, targets_for(painting, people, total, least))
+  spec divided = Division(recipe.painting, targets_for(recipe))
   claim if result is some(cooling) {
     every piece in 1..piece_count {
       cooling.cracked.pieces.has(piece) == divided.keeps(piece)
@@ -50,15 +48,16 @@ pub fn cool(painting: Painting, people: [Size], total: Total, least: Least) -> C
   // Every painted province is on both boards, and no other is.
   claim if result is some(cooling) {
     every province in 1..=max_provinces {
-      cooling.cracked.owners().has(province) == painting.cells.has(province)
-        and cooling.settled.owners().has(province) == painting.cells.has(province)
+      cooling.cracked.owners().has(province) == recipe.painting.cells.has(province)
+        and cooling.settled.owners().has(province) == recipe.painting.cells.has(province)
     }
   }
 
-  if people.sum() == 0 { return none }
-  (targets, swell) = (targets_for(painting, people, total, least), Swell(painting, people))
+  if recipe.census.sum() == 0 { return none }
+  painting = recipe.painting
+  (targets, swell) = (targets_for(recipe), Swell(painting, recipe.census))
   division = Division(painting, targets)
-  cracked = crack(painting, division, swell, total)
+  cracked = crack(painting, division, swell, recipe.total)
   dues = List.filled_by(piece_count, piece => division.due(piece))
   var market = Market(cracked, division.borders(painting), dues)
   settle(edit market)

@@ -1,14 +1,15 @@
 import random
 import ./drawn { patches_of }
 import ./division { Division }
+import ./painting { Painting }
 import ./pieces { Owner, max_provinces, sea }
 import ./point { Point, map_middle }
 import ./samples { ember_coast, random_world }
 import ./survey { hearts, holdings }
-import ./world { World }
+import ./world { Least, Total }
 import ./worlds {
-  archipelago_world, blank_sea, chain_world, cooled, division_of, exclave_world, gull_isle,
-  gull_world, moat_world, paint_box, paint_disc, river_world, set_people, speck_world,
+  archipelago_world, blank_sea, census_of, chain_world, cooled, division_of, exclave_world,
+  gull_isle, gull_world, moat_world, paint_box, paint_disc, river_world, set_people, speck_world,
   stripes_world,
 }
 
@@ -47,7 +48,8 @@ test "each step of the replay is a board that the rules allow" {
 }
 
 test "a map that nobody lives on isn't cooled" {
-  expect cool(ember_coast().painting, World().census(), 600, each(0, 10)) is none
+  expect cool(Recipe { ..ember_coast().recipe(), census: census_of([]), least: each(0, 10) })
+    is none
 }
 
 data Scribble { province: u8, from: (u8, u8), to: (u8, u8), radius: u8 }
@@ -70,7 +72,7 @@ test "any scribble cools, and just the painted provinces are on the board" (
     if id != sea and painting.cells.has(id) { Size(people[id - 1]) } else { 0 }
   })
 
-  cooling = cool(painting, census, 50 + Int(extra), least) else return
+  cooling = cool(Recipe { painting, census, total: 50 + Int(extra), least }) else return
   for id in 1..=max_provinces {
     expect cooling.settled.owners().has(id) == painting.cells.has(id)
   }
@@ -103,7 +105,8 @@ test "an awkward map meets its targets, even if nearly everyone lives in one pro
     Size(if id == sea or not painting.cells.has(id) { 0 } else if id == 1 { 1000 } else { 1 })
   })
 
-  cooling = cool(painting, census, total, each(0, 10)) else panic("nobody lives there")
+  cooling =
+    cool(Recipe { painting, census, total, least: each(0, 10) }) else panic("nobody lives there")
   expect_replay_allowed(cooling)
   held = holdings(cooling.settled.owners())
   for id in 1..=max_provinces {
@@ -112,7 +115,7 @@ test "an awkward map meets its targets, even if nearly everyone lives in one pro
 }
 
 // Up to 24 provinces in dabs and streaks, with very uneven populations.
-fn doodle(seed: Int) -> (Painting, List<Size>, Total) {
+fn doodle(seed: Int) -> Recipe {
   var rng = random.new(seed), painting = Painting.blank()
   count = 2 + rng.below(23)
   if rng.below(3) == 0 { painting.fill(map_middle, 1) }
@@ -130,13 +133,10 @@ fn doodle(seed: Int) -> (Painting, List<Size>, Total) {
     Size(if is_painted { 10.0.pow(1.0 + digits * rng.float()).to_int_clamped() } else { 0 })
   })
 
-  (painting, census, Total([50, 100, 60, 80, 150][rng.below(5)]))
+  Recipe { painting, census, total: Total([50, 100, 60, 80, 150][rng.below(5)]), least: 0 }
 }
 
-fn cool_doodle(seed: Int) -> Cooling {
-  (painting, census, total) = doodle(seed)
-  cool(painting, census, total, 0) else panic("nobody lives there")
-}
+fn cool_doodle(seed: Int) -> Cooling { cool(doodle(seed)) else panic("nobody lives there") }
 
 // In the second, a province is walled in until a border has been mended. So it was in the first,
 // before pieces were kept.
@@ -172,9 +172,9 @@ fn fingerprint(coolings: [Cooling]) -> Int {
 
 fn gathering_doodles(seeds: Int) -> List<Cooling> {
   List.filled_by(seeds, seed => seed).filter_map(seed => {
-    (painting, census, total) = doodle(seed)
-    if Division(painting, targets_for(painting, census, total, 0)).keeps_several() { return none }
-    cool(painting, census, total, 0)
+    recipe = doodle(seed)
+    if Division(recipe.painting, targets_for(recipe)).keeps_several() { return none }
+    cool(recipe)
   })
 }
 
@@ -366,8 +366,8 @@ test "24 provinces keep eight islands each" {
 
 test "any doodle has a patch for each piece that stays, on both boards" (seed: u32) {
   set_time_limit(120s)
-  ((painting, _, _), cooling) = (doodle(seed), cool_doodle(seed))
-  dues = Division(painting, cooling.targets).dues
+  cooling = cool_doodle(seed)
+  dues = Division(doodle(seed).painting, cooling.targets).dues
   for board in [cooling.cracked, cooling.settled] {
     for id in 1..=max_provinces { expect patches_of(board, id).size == dues[id].size }
   }

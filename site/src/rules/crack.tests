@@ -1,15 +1,13 @@
 import ./ledger { targets_for }
 import ./pieces { owner_count }
 import ./survey { holdings }
+import ./world { Recipe }
+import ./worlds { census_of }
 
 fn cracked(painting: Painting, people: [Size], total: Total) -> Board {
-  census = [Size(0)] + people + List.filled(owner_count - 1 - people.size, Size(0))
-  crack(
-    painting,
-    Division(painting, targets_for(painting, census, total, 0)),
-    Swell(painting, census),
-    total,
-  )
+  census = census_of(people)
+  targets = targets_for(Recipe { painting, census, total, least: 0 })
+  crack(painting, Division(painting, targets), Swell(painting, census), total)
 }
 
 fn is_near(point: Point, x: F64, y: F64, radius: F64) -> Bool {

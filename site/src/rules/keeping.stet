@@ -3,12 +3,11 @@ import ./board { Board }
 import ./cooling { cool }
 import ./division { Division }
 import ./ledger { targets_for }
-import ./world { World }
+import ./world { World, differ_only_in_trades }
 
 // `made_on` is how the provinces had settled before the world changed.
 pub fn drop_stale_trades(edit world: World, made_on: Board?) {
-  spec settled =
-    cool(old world.painting, old world.census(), old world.total, old world.least)?.settled
+  spec settled = cool(old world.recipe())?.settled
   spec is_same = settled is some(now)
     and made_on is some(before)
     and now.grid == before.grid
@@ -18,11 +17,9 @@ pub fn drop_stale_trades(edit world: World, made_on: Board?) {
   claim if is_same { world.trades == old world.trades } else { world.trades.is_empty() }
 
   // Nothing else is lost.
-  claim world.painting == old world.painting and identical(world.provinces, old world.provinces)
-  claim world.total == old world.total and world.figure_name == old world.figure_name
-  claim world.least == old world.least
+  claim differ_only_in_trades(world, old world)
 
-  cooling = cool(world.painting, world.census(), world.total, world.least)
+  cooling = cool(world.recipe())
   if cooling is some(cooled) and made_on is some(before) and look_alike(cooled.settled, before) {
     return
   }
@@ -37,17 +34,12 @@ fn look_alike(a: Board, b: Board) -> Bool { a.grid == b.grid and a.owners() == b
 pub fn has_outdated_trades(world: World) -> Bool {
   not world.knows_pieces
     and not world.trades.is_empty()
-    and Division(
-      world.painting,
-      targets_for(world.painting, world.census(), world.total, world.least),
-    ).keeps_several()
+    and Division(world.painting, targets_for(world.recipe())).keeps_several()
 }
 
 // A world from the browser's storage or a file, as this page would have saved it.
 pub fn up_to_date(take world: World) -> World {
-  spec targets =
-    targets_for(old world.painting, old world.census(), old world.total, old world.least)
-  spec dues = Division(old world.painting, targets).dues
+  spec dues = Division(old world.painting, targets_for(old world.recipe())).dues
 
   // An old world's trades all go if some province now keeps several pieces. Any others all stay.
   claim if not old world.knows_pieces and any shares in dues { shares.size > 1 } {
@@ -57,9 +49,7 @@ pub fn up_to_date(take world: World) -> World {
   }
 
   // Nothing else is lost, and the trades that are made from now on won't be.
-  claim result.painting == old world.painting and identical(result.provinces, old world.provinces)
-  claim result.total == old world.total and result.figure_name == old world.figure_name
-  claim result.least == old world.least and result.knows_pieces
+  claim differ_only_in_trades(result, old world) and result.knows_pieces
 
   if has_outdated_trades(world) { world.trades.clear() }
   world.knows_pieces = true

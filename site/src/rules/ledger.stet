@@ -2,10 +2,9 @@
 import fields
 import ./apportion { apportion }
 import ./lifting { Lifting, is_province_on }
-import ./painting { Painting }
 import ./pieces { Owner, owner_count }
 import ./survey { holdings }
-import ./world { Least, Province, Total, World, is_census }
+import ./world { Province, Recipe, World }
 
 // `hexagons` and `difference` are none until the map has cracked.
 pub data Standing { province: Province, target: Int, hexagons: Int?, difference: Int? }
@@ -13,8 +12,10 @@ pub data Standing { province: Province, target: Int, hexagons: Int?, difference:
 pub Standing is fields.Fields
 
 // Each owner's target, by its id. They're all zero if nobody lives on the map.
-pub fn targets_for(painting: Painting, census: [Size], total: Total, least: Least) -> List<Size> {
-  require is_census(census)
+pub fn targets_for(recipe: Recipe) -> List<Size> {
+  spec painting = recipe.painting
+  spec census = recipe.census
+  spec total = recipe.total
   claim never panics
   claim terminates
   claim result.size == census.size
@@ -24,7 +25,7 @@ pub fn targets_for(painting: Painting, census: [Size], total: Total, least: Leas
   }
 
   // A lifted province gets just the least, and the others share what's left by people.
-  spec lift = Lifting(painting, census, total, least)
+  spec lift = Lifting(recipe)
   claim if census.sum() > 0 {
     every id in 0..owner_count {
       result[id]
@@ -50,8 +51,8 @@ pub fn targets_for(painting: Painting, census: [Size], total: Total, least: Leas
     if census[id] == 0 and not is_province_on(painting, id) { result[id] == 0 }
   }
 
-  if census.sum() == 0 { return List.filled(census.size, Size(0)) }
-  lifting = Lifting(painting, census, total, least)
+  if recipe.census.sum() == 0 { return List.filled(owner_count, Size(0)) }
+  lifting = Lifting(recipe)
   var targets = apportion(lifting.people, lifting.hexagons)
   spec shares = targets
 
@@ -109,10 +110,7 @@ pub fn standings(provinces: [Province], targets: [Size], owners: [Owner]?) -> Li
 pub proof fn table_adds_up(world: World, owners: [Owner]?) {
   require world.census().sum() > 0
 
-  // Every world meets what targets_for requires, so working out its targets can't fail.
-  claim is_census(world.census())
-
-  spec targets = targets_for(world.painting, world.census(), world.total, world.least)
+  spec targets = targets_for(world.recipe())
   spec rows = standings(world.provinces, targets, owners)
   claim rows.sum(row => row.target) == world.total
 

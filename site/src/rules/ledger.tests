@@ -1,6 +1,8 @@
 import random
 import ./drawn { drawn }
+import ./painting { Painting }
 import ./samples { ember_coast }
+import ./world { Least, People, Total }
 import ./worlds { stripes_world }
 
 test "a province can be above its target, below it or on it" {
@@ -11,9 +13,8 @@ test "a province can be above its target, below it or on it" {
     == [(some(3), some(2)), (some(1), some(-3)), (some(2), some(0))]
 }
 
-fn stripe_targets(people: [world.People], least: Least) -> List<Size> {
-  stripes = stripes_world(people)
-  targets_for(stripes.painting, stripes.census(), 50, least)[1..5]
+fn stripe_targets(people: [People], least: Least) -> List<Size> {
+  targets_for(Recipe { ..stripes_world(people).recipe(), least })[1..5]
 }
 
 expect stripe_targets([0, 0, 0, 0], each(0, 10)) == [0, 0, 0, 0]
@@ -62,9 +63,9 @@ test "who is lifted, and the targets, match a plain model" {
     census = people.map(count => Size(count else 0))
     for total in [50, 60, Total(50 + rng.below(200)), 1500] {
       least = Least(rng.below(11))
-      targets = targets_for(painting, census, Total(total), least).map(target => Int(target))
-      expect (Lifting(painting, census, Total(total), least).is_lifted, targets)
-        == plain_targets(people, total, least)
+      recipe = Recipe { painting, census, total: Total(total), least }
+      targets = targets_for(recipe).map(target => Int(target))
+      expect (Lifting(recipe).is_lifted, targets) == plain_targets(people, total, least)
     }
   }
 }

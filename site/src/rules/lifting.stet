@@ -1,7 +1,7 @@
 // Decides which provinces are lifted to the least, and what that leaves for the others to share.
 import ./painting { Painting }
 import ./pieces { owner_count, sea }
-import ./world { Least, Total, is_census }
+import ./world { Recipe }
 
 // Each list has an entry for every owner, by its id.
 pub type Lifting {
@@ -18,39 +18,41 @@ pub spec fn is_province_on(painting: Painting, id: Int) -> Bool {
   id != sea and painting.cells.any(owner => owner == id)
 }
 
-spec fn is_anyone_below(painting: Painting, census: [Size], total: Int, least: Int) -> Bool {
-  any id, people in census {
-    is_province_on(painting, id) and people * total < least * census.sum()
+spec fn is_anyone_below(recipe: Recipe, least: Int) -> Bool {
+  any id, people in recipe.census {
+    is_province_on(recipe.painting, id) and people * recipe.total < least * recipe.census.sum()
   }
 }
 
-pub fn Lifting.new(painting: Painting, census: [Size], total: Total, wanted: Least) -> Lifting {
-  require is_census(census)
+pub fn Lifting.new(recipe: Recipe) -> Lifting {
   claim never panics
   claim terminates
 
   // The least is the one that's wanted, or else the most that every painted province can have.
-  spec provinces = range_list(0, owner_count).count(id => is_province_on(painting, id))
-  claim result.least <= wanted and result.least * provinces <= total
-  claim result.least == wanted or (result.least + 1) * provinces > total
+  spec provinces = range_list(0, owner_count).count(id => is_province_on(recipe.painting, id))
+  claim result.least <= recipe.least and result.least * provinces <= recipe.total
+  claim result.least == recipe.least or (result.least + 1) * provinces > recipe.total
 
   // The others share what's left, and some of them have people if anyone does.
-  claim result.hexagons == total - result.least * result.is_lifted.count(it => it)
+  claim result.hexagons == recipe.total - result.least * result.is_lifted.count(it => it)
   claim every id in 0..owner_count {
-    result.people[id] == if result.is_lifted[id] { 0 } else { census[id] }
+    result.people[id] == if result.is_lifted[id] { 0 } else { recipe.census[id] }
   }
 
-  claim (result.people.sum() > 0) == (census.sum() > 0) and result.people.sum() <= census.sum()
+  claim (result.people.sum() > 0) == (recipe.census.sum() > 0)
+    and result.people.sum() <= recipe.census.sum()
 
   // A painted province is lifted just if its exact share, at the others' rate, is below the least.
   claim every id in 0..owner_count {
     result.is_lifted[id]
-      == (is_province_on(painting, id)
-        and census[id] * result.hexagons < result.least * result.people.sum())
+      == (is_province_on(recipe.painting, id)
+        and recipe.census[id] * result.hexagons < result.least * result.people.sum())
   }
 
   // Nobody is lifted unless someone's exact share of the whole total is below the least.
-  claim result.is_lifted.has(true) == is_anyone_below(painting, census, total, result.least)
+  claim result.is_lifted.has(true) == is_anyone_below(recipe, result.least)
+
+  Recipe { painting, census, total, least: wanted } = recipe
 
   // These are the painted provinces that haven't been lifted.
   var is_sharing = List.filled_by(owner_count, id => id != sea and painting.cells.has(id))
@@ -80,7 +82,7 @@ pub fn Lifting.new(painting: Painting, census: [Size], total: Total, wanted: Lea
     }
 
     invariant if is_lifted.has(true) {
-      is_anyone_below(painting, census, total, least)
+      is_anyone_below(recipe, least)
     } else {
       people == census and hexagons == total
     }

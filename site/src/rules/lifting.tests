@@ -1,3 +1,6 @@
+import ./world { Least, Total }
+import ./worlds { census_of }
+
 // A stripe for each of the first provinces.
 fn painting_with(provinces: Int) -> Painting {
   Painting.of(point => {
@@ -7,8 +10,7 @@ fn painting_with(provinces: Int) -> Painting {
 }
 
 fn lifting_of(people: [Size], total: Total, least: Least) -> Lifting {
-  census = [Size(0)] + people + List.filled(owner_count - 1 - people.size, Size(0))
-  Lifting(painting_with(people.size), census, total, least)
+  Lifting(Recipe { painting: painting_with(people.size), census: census_of(people), total, least })
 }
 
 fn lifted(lifting: Lifting) -> List<Int> {

@@ -1,4 +1,5 @@
 import ./point { map_middle }
+import ./worlds { census_of }
 
 // A city with a radius of 50, in the middle of a countryside with a radius of 200.
 fn swell_of(city: Size, countryside: Size) -> Swell {
@@ -7,7 +8,7 @@ fn swell_of(city: Size, countryside: Size) -> Swell {
     if distance < 50.0 { 1 } else if distance < 200.0 { 2 } else { sea }
   })
 
-  Swell(painting, [0, city, countryside] + List.filled(owner_count - 3, Size(0)))
+  Swell(painting, census_of([city, countryside]))
 }
 
 fn radius_after(swell: Swell, radius: F64) -> F64 {

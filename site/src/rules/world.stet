@@ -110,6 +110,11 @@ pub fn World.repaint(edit self, take painting: Painting) {
   @painting = painting
 }
 
+// The worlds are the same, but for their trades and what they know of the board that those are on.
+pub spec fn differ_only_in_trades(a: World, b: World) -> Bool {
+  identical(a, World { ..b, trades: a.trades, knows_pieces: a.knows_pieces })
+}
+
 // It has an entry for every owner, and no more people than a world can have.
 pub fn is_census(people: [Size]) -> Bool {
   people.size == owner_count and people.sum() <= people.size * most_people
@@ -135,4 +140,18 @@ pub fn World.census(self) -> List<Size> {
   }
 
   people
+}
+
+// All that a cooling depends on. Worlds that have the same recipe cool to the same board, so the
+// page compares recipes to see whether a change puts someone's trades at stake.
+pub data Recipe { painting: Painting, census: List<Size>, total: Total, least: Least }
+  where is_census(census)
+
+pub fn World.recipe(self) -> Recipe {
+  claim never panics
+  claim terminates
+  claim result.painting == @painting and result.census == @census()
+  claim result.total == @total and result.least == @least
+
+  Recipe { painting: @painting, census: @census(), total: @total, least: @least }
 }

@@ -3,7 +3,7 @@ import ./cooling { Cooling, cool }
 import ./division { Division }
 import ./ledger { targets_for }
 import ./painting { Painting }
-import ./pieces { Owner }
+import ./pieces { Owner, owner_count }
 import ./point { Point }
 import ./samples { ember_coast }
 import ./world { People, Province, Total, World }
@@ -13,11 +13,16 @@ pub const gull_isle = 8
 // `total` takes the place of the world's own.
 pub fn cooled(take world: World, total: Total? = none) -> Cooling {
   world.total = total else world.total
-  cool(world.painting, world.census(), world.total, world.least) else panic("nobody lives there")
+  cool(world.recipe()) else panic("nobody lives there")
+}
+
+// `people` starts with the first province's.
+pub fn census_of(people: [Size]) -> List<Size> {
+  [Size(0)] + people + List.filled(owner_count - 1 - people.size, Size(0))
 }
 
 pub fn division_of(world: World) -> Division {
-  Division(world.painting, targets_for(world.painting, world.census(), world.total, world.least))
+  Division(world.painting, targets_for(world.recipe()))
 }
 
 pub fn blank_sea(provinces: [(Text, People)], total: Total) -> World {

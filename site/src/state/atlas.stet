@@ -30,18 +30,17 @@ pub live is_first_visit = @saved.found is none
 pub live can_undo = @history.can_undo()
 pub live can_redo = @history.can_redo()
 
-// Cooling is slow, so it reads these and not the world, and isn't done again for a new name or
+// Cooling is slow, so it reads the recipe and not the world, and isn't done again for a new name or
 // color.
-live painting = @world.painting
-pub live census = @world.census()
-live total = @world.total
-live least = @world.least
+live recipe = @world.recipe()
+live painting = @recipe.painting
+pub live census = @recipe.census
 
 pub live can_cool = @census.sum() > 0
-pub live lifting = Lifting(@painting, @census, @total, @least)
-pub live targets = targets_for(@painting, @census, @total, @least)
+pub live lifting = Lifting(@recipe)
+pub live targets = targets_for(@recipe)
 pub live division = Division(@painting, @targets)
-pub live cooling = cool(@painting, @census, @total, @least)
+pub live cooling = cool(@recipe)
 
 live trades = @world.trades
 pub live board = @cooling.map(it => it.settled.after(@trades))
@@ -112,11 +111,7 @@ pub fn change(make_change: fn(edit World)) {
   make_change(edit next)
 
   // A stroke only waits for a cooling if there are trades at stake.
-  may_differ = next.painting != @painting
-    or next.census() != @census
-    or next.total != @total
-    or next.least != @least
-  if not may_differ or next.trades.is_empty() { return save_step(next) }
+  if next.trades.is_empty() or next.recipe() == @recipe { return save_step(next) }
 
   before = copy @world
   drop_stale_trades(edit next, @cooling?.settled)
