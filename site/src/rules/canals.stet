@@ -1,5 +1,14 @@
 // A piece that lies between two pieces of another province can't give its cells to either, since
 // that would join them. If it's left with too many, the sea cuts through to it, and takes them.
+//
+// The sea cuts twice, and `try_canal` digs and judges both. They differ in three things, and each
+// decides some worlds' hexagons:
+//
+//                    The first cut                   The last cut
+//   Who gets one     a piece that's over its due,    a province that's over its target,
+//                    and parts another province      and goes all the way round an exclave
+//   What follows     pieces trade along routes       only direct trades that help
+//   What's better    pieces nearer their dues        provinces nearer their targets
 import ./board { Board }
 import ./grid { Grid }
 import ./market { Market }
@@ -7,28 +16,30 @@ import ./painting { sheet }
 import ./pieces { Owner, Piece, is_whole, mark_patch, owner_count, piece_count, province_of, sea }
 import ./point { Point }
 import ./replay { excess, no_trade_helps }
-import ./survey { holdings }
-import ./trading { finish, imbalance, settle }
+import ./trading { finish, gaps_on, imbalance, settle }
 
-// Each canal is tried on a copy of the market, and is kept only if it helps.
-pub fn drain(edit market: Market) {
+// This comes while the pieces are still trading toward their dues.
+pub fn make_first_cut(edit market: Market) {
   claim market.opening == old market.opening and market.dues == old market.dues
 
   for piece in 1..piece_count {
     if market.surplus[piece] <= 0 or not parts_a_province(market, piece) { continue }
-    var trial = copy market
-    if not dig_canal(edit trial, piece) { continue }
-    while trial.surplus[piece] > 0 and trial.pass(piece, sea, Int.max_value()) {}
-    settle(edit trial)
-    if imbalance(trial) < imbalance(market) { market = trial }
+    try_canal(
+      edit market,
+      piece,
+      it => imbalance(it),
+      (edit trial) => {
+        while trial.surplus[piece] > 0 and trial.pass(piece, sea, Int.max_value()) {}
+        settle(edit trial)
+      },
+    )
   }
 }
 
-// A ring grows again as hexagons are passed through it to the exclave inside. So once the trading
-// is over, the sea cuts through to any that's left with too many, and nothing more is passed along.
-// People's saved trades rely on every other board staying as it is. `painted` has the painting's
-// pieces.
-pub fn open_rings(edit market: Market, painted: [Piece], targets: [Size]) {
+// A ring grows again as hexagons are passed through it to the exclave inside, so no route may
+// follow this cut. By now only the targets count, and the dues are no guide. `painted` has the
+// painting's pieces.
+pub fn make_last_cut(edit market: Market, painted: [Piece], targets: [Size]) {
   require targets.size == owner_count
   proved require no_trade_helps(market.board, targets)
   claim market.opening == old market.opening and no_trade_helps(market.board, targets)
@@ -36,30 +47,50 @@ pub fn open_rings(edit market: Market, painted: [Piece], targets: [Size]) {
     identical(market, old market)
   }
 
+  // This goes by who was over before any of these canals was dug.
   gaps = gaps_on(market.board, targets)
   for piece in 1..piece_count {
-    if gaps[province_of(piece)] <= 0 or not market.board.pieces.has(piece) { continue }
-
-    // Two rings that were painted one inside the other may have shrunk into a single one.
-    is_ring = rings_an_exclave(market.board.grid, market.board.pieces, piece)
-      or rings_an_exclave(sheet, painted, piece)
-    if not is_ring { continue }
-    var trial = copy market
-    if not dig_canal(edit trial, piece) { continue }
-    finish(edit trial, targets)
-    if total_gap(trial.board, targets) < total_gap(market.board, targets) { market = trial }
+    if gaps[province_of(piece)] <= 0 or not is_ring(market.board, painted, piece) { continue }
+    try_canal(
+      edit market,
+      piece,
+      it => total_gap(it.board, targets),
+      (edit trial) => { finish(edit trial, targets) },
+    )
   }
 }
 
-// How many hexagons each province has beyond its target, or beyond the one that it has to keep.
-fn gaps_on(board: Board, targets: [Size]) -> List<Int> {
-  held = holdings(board.owners())
-  List.filled_by(owner_count, id => {
-    if id == sea or held[id] == 0 { 0 } else { Int(held[id]) - max(targets[id], 1) }
-  })
+// Digs to the piece on a copy of the market, and lets the trading `recover`. The copy is only kept
+// if that lessens the `error`.
+fn try_canal(
+  edit market: Market,
+  piece: Piece,
+  error: fn(Market) -> Int,
+  recover: fn(edit Market),
+) {
+  var trial = copy market
+  if not dig_canal(edit trial, piece) { return }
+  recover(edit trial)
+  if error(trial) < error(market) { market = trial }
 }
 
 fn total_gap(board: Board, targets: [Size]) -> Int { gaps_on(board, targets).sum(gap => gap.abs()) }
+
+// Whether two pieces of one province are beside this piece.
+fn parts_a_province(market: Market, piece: Piece) -> Bool {
+  beside = List
+    .filled_by(market.borders.width, other => Piece(other))
+    .filter(other => market.borders.are_neighbors(piece, other))
+  Set.of(beside.map(other => province_of(other))).size < beside.size
+}
+
+// Two rings that were painted one inside the other may have shrunk into a single one, so a ring in
+// the paint counts too.
+fn is_ring(board: Board, painted: [Piece], piece: Piece) -> Bool {
+  board.pieces.has(piece)
+    and (rings_an_exclave(board.grid, board.pieces, piece)
+      or rings_an_exclave(sheet, painted, piece))
+}
 
 // Whether another province has one piece inside the ring, and one outside it.
 fn rings_an_exclave(grid: Grid, pieces: [Piece], ring: Piece) -> Bool {
@@ -73,13 +104,6 @@ fn rings_an_exclave(grid: Grid, pieces: [Piece], ring: Piece) -> Bool {
   }
 
   inside.any(province => outside.has(province))
-}
-
-fn parts_a_province(market: Market, piece: Piece) -> Bool {
-  beside = List
-    .filled_by(market.borders.width, other => Piece(other))
-    .filter(other => market.borders.are_neighbors(piece, other))
-  Set.of(beside.map(other => province_of(other))).size < beside.size
 }
 
 // Sinks land on the way to a cell that the piece can spare, until the sea has taken one. It follows

@@ -2,7 +2,7 @@
 // replayed.
 import ./board { Board, Trade, piece_beside }
 import ./borders { Borders }
-import ./canals { drain, open_rings }
+import ./canals { make_first_cut, make_last_cut }
 import ./crack { crack }
 import ./division { Division }
 import ./ledger { targets_for }
@@ -60,15 +60,7 @@ pub fn cool(recipe: Recipe) -> Cooling? {
   cracked = crack(painting, division, swell, recipe.total)
   dues = List.filled_by(piece_count, piece => division.due(piece))
   var market = Market(cracked, division.borders(painting), dues)
-  settle(edit market)
-  mend(edit market)
-
-  // Mending may have opened a way for a province that was walled in.
-  settle(edit market)
-  drain(edit market)
-  make_up(edit market, targets)
-  finish(edit market, targets)
-  open_rings(edit market, division.cells, targets)
+  trade_out(edit market, division, targets)
   proof pieces_survive(cracked, market.trades)
   proof provinces_follow_pieces(division, cracked)
   proof provinces_follow_pieces(division, market.board)
@@ -80,6 +72,34 @@ pub fn cool(recipe: Recipe) -> Cooling? {
     trades: market.trades,
     settled: market.board,
   }
+}
+
+// Each step takes up what those before it couldn't do. A saved world's trades rely on its hexagons,
+// which depend on this order, and pinned_boards.tests will tell if they move.
+fn trade_out(edit market: Market, division: Division, targets: [Size]) {
+  require targets.size == owner_count
+  claim market.opening == old market.opening and no_trade_helps(market.board, targets)
+
+  // The pieces trade toward their dues, which is all that most maps need.
+  settle(edit market)
+
+  // The cracking and those trades may have parted neighbors, or brought strangers together.
+  mend(edit market)
+
+  // Mending may have opened a way for a province that was walled in.
+  settle(edit market)
+
+  // A piece that parts two of another province's may have had nobody to give to.
+  make_first_cut(edit market)
+
+  // A piece that's still off its due is stuck, so its province's other pieces make that up.
+  make_up(edit market, targets)
+
+  // From here on only the provinces' targets count, and not the dues or the total.
+  finish(edit market, targets)
+
+  // A ring may have grown again since the first cut, as hexagons were passed through it.
+  make_last_cut(edit market, division.cells, targets)
 }
 
 // A board that has just the pieces that stay has just the provinces that keep any.

@@ -6,7 +6,7 @@ import ./borders { Borders }
 import ./pieces { Piece, piece_count, province_of, sea }
 import ./point { Point }
 import ./replay { leads_to }
-import ./survey { is_on_edge, piece_sizes }
+import ./survey { beyond_goals, goal_for, is_on_edge, piece_sizes }
 
 // What it costs to differ from the painted map. Losing a neighbor is the worst.
 pub const lost_border_harm = 4
@@ -47,13 +47,7 @@ pub fn Market.new(take board: Board, take painted: Borders, dues: [Size]) -> Mar
   require dues.size == piece_count
   claim result.opening == board and result.dues == dues
 
-  held = piece_sizes(board.pieces)
-
-  // A piece keeps its last hexagon, even if it's due none.
-  var surplus = List.filled_by(piece_count, id => {
-    if id == sea or held[id] == 0 { 0 } else { Int(held[id]) - max(dues[id], 1) }
-  })
-
+  var surplus = beyond_goals(piece_sizes(board.pieces), dues)
   surplus[sea] = -surplus.sum()
   var shapes = List.filled(piece_count, Shape {})
   for cell, piece in board.pieces { shapes[piece].add(board.grid.center(cell), 1.0) }
@@ -66,7 +60,7 @@ pub fn Market.give_up_total(edit self) { @keeps_total = false }
 pub fn Market.set_due(edit self, piece: Piece, due: Size) {
   require piece != sea
 
-  rise = Int(max(due, 1)) - max(@dues[piece], 1)
+  rise = Int(goal_for(due)) - goal_for(@dues[piece])
   @dues[piece] = due
   @surplus[piece] -= rise
   @surplus[sea] += rise

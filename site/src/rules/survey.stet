@@ -24,6 +24,20 @@ pub fn piece_sizes(pieces: [Piece]) -> List<Size> {
   counts
 }
 
+// What a province trades toward, given its target, or a piece, given its due. Each keeps its last
+// hexagon, so 0 counts as 1.
+pub fn goal_for(target: Size) -> Size { max(target, 1) }
+
+// How many cells each province or each piece has beyond its goal. It's 0 for the sea, and for any
+// that isn't on the board.
+pub fn beyond_goals(held: [Size], targets: [Size]) -> List<Int> {
+  require held.size == targets.size
+
+  List.filled_by(held.size, id => {
+    if id == sea or held[id] == 0 { 0 } else { Int(held[id]) - goal_for(targets[id]) }
+  })
+}
+
 // A piece's heart is the cell that's deepest inside it. Unlike its centroid, that's always on
 // its own land. A tie goes to the cell that's nearest the centroid.
 pub fn hearts(grid: Grid, pieces: [Piece]) -> List<Int?> {

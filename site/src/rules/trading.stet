@@ -1,9 +1,10 @@
 // Decides who trades with whom. A piece that's short may be far from any that has too much, so
 // hexagons are passed along a route, and those in the middle of it end up even.
+import ./board { Board }
 import ./market { Market, lost_border_harm }
 import ./pieces { Piece, owner_count, province_of, sea }
-import ./replay { helps, no_trade_helps }
-import ./survey { holdings }
+import ./replay { excess, helps, no_trade_helps }
+import ./survey { beyond_goals, holdings }
 
 // Trades until every piece has its due, or no route would help. It only upsets a border
 // once there's no other way.
@@ -34,19 +35,18 @@ fn helpful_pair(market: Market, targets: [Size]) -> (Piece, Piece)? {
   require targets.size == owner_count
   claim result is not none or no_trade_helps(market.board, targets)
 
-  (board, held) = (market.board, holdings(market.board.owners()))
-  prove every id in 0..owner_count { held[id] == board.pieces.count(it => province_of(it) == id) }
+  (board, gaps) = (market.board, gaps_on(market.board, targets))
   var trial = copy board
   for cell, piece in board.pieces {
     // A refusal leaves the board as it was, so one copy does for every try.
     invariant identical(trial, board)
 
     giver = province_of(piece)
-    if giver != sea and held[giver] <= max(targets[giver], 1) { continue }
+    if giver != sea and gaps[giver] <= 0 { continue }
     for taker in 0..owner_count {
       invariant every tried in 0..taker { not helps(board, targets, cell, tried) }
 
-      if taker != sea and (held[taker] == 0 or held[taker] >= max(targets[taker], 1)) { continue }
+      if taker != sea and gaps[taker] >= 0 { continue }
       trial.trade(cell, taker) catch _ { continue }
       return (piece, trial.pieces[cell])
     }
@@ -55,6 +55,23 @@ fn helpful_pair(market: Market, targets: [Size]) -> (Piece, Piece)? {
   none
 }
 
+// How far each province is above its target, by its id.
+pub fn gaps_on(board: Board, targets: [Size]) -> List<Int> {
+  require targets.size == owner_count
+  claim result.size == owner_count
+  claim every id in 1..owner_count {
+    result[id]
+      == if board.pieces.any(it => province_of(it) == id) {
+        excess(board.pieces, targets, id)
+      } else {
+        0
+      }
+  }
+
+  beyond_goals(holdings(board.owners()), targets)
+}
+
+// How far the pieces are from their dues, in all.
 pub fn imbalance(market: Market) -> Int {
   market.surplus[if market.keeps_total { sea } else { sea + 1 }..].sum(it => it.abs())
 }
