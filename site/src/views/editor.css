@@ -25,9 +25,9 @@
 .name { flex: 1; min-width: 0; font: 600 1.25rem var(--font-heading) }
 
 .pair { display: grid; grid-template-columns: repeat(2, minmax(0, 1fr)); gap: 0.8rem }
-.pair input { width: 100%; min-width: 0 }
+.pair :global(input) { width: 100%; min-width: 0 }
 
-.pair form { position: relative; margin: 0; min-width: 0 }
+.pair :global(form) { position: relative; margin: 0; min-width: 0 }
 
 /* A message takes no room, or it would move what someone was just about to click. */
 .pair :global(.field-error) { position: absolute; top: 100%; left: 0; right: 0; margin: 0; line-height: 1rem; white-space: normal }
@@ -41,13 +41,13 @@
 .settings :global(.field-error) { right: auto; white-space: nowrap }
 
 .total { display: grid; grid-template-columns: 4.4rem minmax(0, 1fr); align-items: end; gap: 0.5rem }
-.total label { grid-template-columns: 100%; white-space: nowrap }
-.total input[type="range"] { margin-bottom: 0.4rem }
+.total :global(label) { grid-template-columns: 100%; white-space: nowrap }
+.total :global(input[type="range"]) { margin-bottom: 0.4rem }
 
 /* Its name is beside it, to leave the table as much height as it can. */
 .least { grid-column: 1 / -1 }
-.least label { display: flex; align-items: center; gap: 0.6rem }
-.least input { width: 4.4rem }
+.least :global(label) { display: flex; align-items: center; gap: 0.6rem }
+.least :global(input) { width: 4.4rem }
 
 /* Some remarks take two lines, which mustn't move the table either. */
 .remark { min-height: 2lh; margin: 0; font-size: 0.92rem; color: var(--muted-foreground) }
