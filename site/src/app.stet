@@ -2,9 +2,10 @@ import widgets/dialog
 import widgets/shortcuts
 import widgets/toasts
 import widgets/tooltips
-import ./state/atlas
 import ./state/hand
+import ./state/history
 import ./state/presses  // Its task watches every press on the page.
+import ./state/selection
 import ./views/editor { AddProvince, ProvinceEditor, WorldSettings }
 import ./views/ledger { Ledger, Summary }
 import ./views/map { KeyBelowMap, MapView }
@@ -32,7 +33,7 @@ view Page() {
       <Transport/>
     </main>
     <aside class="panel">
-      if atlas.selected is some(province) {
+      if selection.province is some(province) {
         <ProvinceEditor key={province.id} province={province}/>
       }
       <Ledger/>
@@ -48,8 +49,8 @@ view Page() {
 
 fn run(shortcut: Shortcut) {
   match shortcut {
-    :undo => atlas.undo_change()
-    :redo => atlas.redo_change()
+    :undo => history.undo_change()
+    :redo => history.redo_change()
     :cancel => hand.cancel()
   }
 }

@@ -8,6 +8,7 @@ import /site/src/rules/world { Province, ProvinceId }
 import ./atlas
 import ./player
 import ./scene
+import ./selection
 import ./typing
 
 pub type Tool = brush | fill | sea | look | trade
@@ -79,7 +80,7 @@ pub fn press(event: PointerEvent) {
 pub fn press_key(cell: Size, place: Point) {
   if @held is not none { return release(:keyboard) }
   match @tool else return {
-    :look => atlas.select(province_at(cell)?.id else return)
+    :look => selection.select(province_at(cell)?.id else return)
     :trade => trade(cell)
     else => paint(:keyboard, place)
   }
@@ -88,7 +89,7 @@ pub fn press_key(cell: Size, place: Point) {
 fn paint(holder: Holder, place: Point) {
   // A map that nobody lived on may have been left further along, and mustn't leap there now.
   player.jump_to(0.0)
-  owner: Owner = if @paint_tool == :sea { sea } else { atlas.selected?.id else return }
+  owner: Owner = if @paint_tool == :sea { sea } else { selection.province?.id else return }
   if @paint_tool == :fill { return atlas.paint((edit it) => it.fill(place, owner)) }
   wet = Stroke { owner, radius: F64(@brush_radius), points: [place, place] }
   @held = (holder, :painting(wet))
@@ -113,7 +114,7 @@ action remember_trade(cell: Size, pointer: Point) {
 }
 
 fn trade(cell: Size) {
-  (some(taker), some(giver)) = (atlas.selected, province_at(cell)) else return
+  (some(taker), some(giver)) = (selection.province, province_at(cell)) else return
   atlas.trade(cell, taker.id) catch refusal {
     toasts.show(explain(refusal, name_of(giver), name_of(taker)), kind: :warning, duration: 3s)
     flash_refusal(cell)
@@ -161,7 +162,7 @@ pub fn move_brush(holder: Holder, place: Point) {
 pub fn release(holder: Holder) {
   match gesture_of(holder) else return {
     :painting(wet) => finish_stroke(wet)
-    :pressing(some(id), _) => atlas.select(id)
+    :pressing(some(id), _) => selection.select(id)
     :pressing(none, _) | :turning => {}
   }
 

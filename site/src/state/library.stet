@@ -10,6 +10,7 @@ import /site/src/rules/world { World }
 import ./atlas
 import ./hand
 import ./player
+import ./saving
 import ./scene
 
 // A saved world is about 50 KB, so anything much larger is some other file.
@@ -69,7 +70,7 @@ pub action open_world(file: File) {
 
 // The next edit takes its place in the browser, so the offer stays until it's answered.
 task offer_unreadable_world {
-  text = atlas.unreadable_text() else return
+  text = saving.unreadable_text() else return
   warning = "The world that's saved in this browser can't be read, so this is the sample."
   if await toasts.show_with_button(warning, "Download it", kind: :error, duration: 0s) {
     Files.download(File([text], "unreadable-world.json"))

@@ -4,6 +4,7 @@ import /site/src/rules/borders { Borders, Comparison, compare_provinces }
 import /site/src/rules/ledger
 import /site/src/rules/pieces { Owner, Piece, owners_of }
 import ./atlas
+import ./saving
 
 const cooling_speed = 0.5  // Stages a second.
 const melting_speed = 1.8
@@ -54,7 +55,9 @@ fn prefers_stillness() -> Bool { Window.matches_media("(prefers-reduced-motion: 
 // A newcomer is shown the whole cooling, unless they get there first.
 task introduce {
   await sleep(1500ms)
-  if atlas.is_first_visit and not @has_been_steered and not prefers_stillness() { play_to(:raised) }
+  if saving.is_first_visit and not @has_been_steered and not prefers_stillness() {
+    play_to(:raised)
+  }
 }
 
 pub fn pause() { @destination = none }

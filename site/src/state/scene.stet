@@ -24,6 +24,7 @@ import /site/src/rules/swell { crowding }
 import /site/src/rules/world { Province }
 import ./atlas
 import ./player
+import ./selection
 
 live painting = atlas.world.painting
 live swell = player.cooling?.swell
@@ -62,7 +63,7 @@ pub live hexagons = draw_hexagons()
 
 fn draw_hexagons() -> List<Hexagon> {
   (some(cooling), some(pieces)) = (player.cooling, player.pieces) else return []
-  outlined = if player.is_settled { atlas.selected?.id } else { none }
+  outlined = if player.is_settled { selection.province?.id } else { none }
   look = crust.Look {
     provinces: atlas.world.provinces,
     heights: @heights,

@@ -10,6 +10,7 @@ import /site/src/rules/ledger { Standing }
 import /site/src/rules/pieces { Owner }
 import /site/src/state/atlas
 import /site/src/state/player
+import /site/src/state/selection
 
 pub view Ledger() {
   live columns = [
@@ -21,13 +22,13 @@ pub view Ledger() {
     data_table.column("difference", "Off by"),
   ]
   live table = data_table.table(player.standings, row => "{row.province.id}", @columns)
-  live selected_id = atlas.selected?.id
+  live selected_id = selection.province?.id
   live selected_place = @table.page.find_where(row => row.record.province.id == @selected_id)
 
   var is_opening = true
 
   task show_selection {
-    restart on atlas.picks, @selected_id
+    restart on selection.picks, @selected_id
 
     // Nothing has been picked when the page opens.
     if replace(edit @is_opening, false) { return }
@@ -74,8 +75,8 @@ view Cell(row: Standing, field: Str) {
     "province.name" => {
       <button
         class="plain row-link"
-        aria-current={if atlas.selected?.id == row.province.id { "true" } else { none }}
-        on.click={atlas.select(row.province.id)}
+        aria-current={if selection.province?.id == row.province.id { "true" } else { none }}
+        on.click={selection.select(row.province.id)}
       >
         <span class="swatch" style.background-color="{row.province.color}"></span>
         {name_of(row.province)}

@@ -2,7 +2,7 @@
 import icons { Icon }
 import uploads
 import widgets/menus
-import /site/src/state/atlas
+import /site/src/state/history
 import /site/src/state/library
 import /site/src/state/player
 import ./help { Help }
@@ -19,8 +19,8 @@ pub view Masthead() {
       class="ghost icon"
       aria-label="Undo"
       data-tip="Undo"
-      disabled={not atlas.can_undo}
-      on.click={atlas.undo_change()}
+      disabled={not history.can_undo}
+      on.click={history.undo_change()}
     >
       <Icon name={icons.undo_2}/>
     </button>
@@ -28,8 +28,8 @@ pub view Masthead() {
       class="ghost icon"
       aria-label="Redo"
       data-tip="Redo"
-      disabled={not atlas.can_redo}
-      on.click={atlas.redo_change()}
+      disabled={not history.can_redo}
+      on.click={history.redo_change()}
     >
       <Icon name={icons.redo_2}/>
     </button>

@@ -5,7 +5,7 @@
 // the label. There are two views, since a field can't read its text as a generic type. Each has a
 // form of its own, since only a form shows a sentence for a bad entry.
 import browser
-import /site/src/state/atlas
+import /site/src/state/history
 
 // Another way to set a whole number, which is drawn beside its field.
 pub data Slider { label: Text, from: Int, to: Int, step: Int }
@@ -33,7 +33,7 @@ pub view WholeField<T: Copy + Owned>(
     ...
   >
     <Entry
-      key={atlas.swaps}
+      key={history.swaps}
       id={id}
       name="entry"
       inputmode="numeric"
@@ -83,7 +83,7 @@ pub view DecimalField<T: Copy + Owned>(
     }
   >
     <Entry
-      key={atlas.swaps}
+      key={history.swaps}
       id={id}
       name="entry"
       inputmode="decimal"

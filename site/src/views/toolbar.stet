@@ -7,6 +7,7 @@ import /site/src/state/cursor
 import /site/src/state/hand { Tool }
 import /site/src/state/player
 import /site/src/state/scene
+import /site/src/state/selection
 
 pub view Toolbar() {
   <div class="toolbar" tabindex="-1">
@@ -71,7 +72,7 @@ view ToolButton(tool: Tool, children: view()) {
 pub view Caption() { <p class="caption">{caption()}</p> }
 
 fn caption() -> Text {
-  name = name_of(atlas.selected else return "It's all sea. Add a province to begin.")
+  name = name_of(selection.province else return "It's all sea. Add a province to begin.")
   if not atlas.can_cool and atlas.world.painting.cells.any(owner => owner != sea) {
     return "Nobody lives here. Give a province some people, and the map can cool."
   }
