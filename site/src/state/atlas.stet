@@ -17,7 +17,7 @@ pub live world = saving.world
 // Cooling is slow, so it reads the recipe and not the world, and isn't done again for a new name or
 // color.
 live recipe = @world.recipe()
-live painting = @recipe.painting
+pub live painting = @recipe.painting
 pub live census = @recipe.census
 
 pub live can_cool = @census.sum() > 0

@@ -6,7 +6,7 @@ import /site/src/rules/point { map_middle }
 import ./atlas
 import ./hand
 import ./player
-import ./scene
+import ./relief
 
 // With Shift, an arrow goes this many cells.
 const long_step = 8
@@ -35,9 +35,9 @@ pub live outline = draw_outline()
 
 fn draw_outline() -> Text {
   (some(on), some(at)) = (@grid, @cell) else return ""
-  height = player.owners.map(owners => scene.heights[owners[at]]) else 0.0
+  height = player.owners.map(owners => relief.heights[owners[at]]) else 0.0
   width = max(on.spacing(), least_width)
-  polygon(corners.map(corner => scene.camera.project(on.center(at) + corner * width, height)))
+  polygon(corners.map(corner => relief.camera.project(on.center(at) + corner * width, height)))
 }
 
 pub fn wake() {
@@ -74,6 +74,6 @@ pub fn press(event: KeyEvent) {
 // An arrow points across the screen, however the map has been turned.
 fn heading_of(key: Str) -> Heading? {
   arrow = try ["ArrowRight", "ArrowDown", "ArrowLeft", "ArrowUp"].find(key)
-  quarter_turns = (scene.camera.degrees / 90.0).round().to_int_clamped(-2, 2)
+  quarter_turns = (relief.camera.degrees / 90.0).round().to_int_clamped(-2, 2)
   Heading.all[(arrow - quarter_turns).floor_mod(4)]
 }

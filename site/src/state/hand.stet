@@ -7,7 +7,7 @@ import /site/src/rules/point { Point, map_height, map_middle, map_width }
 import /site/src/rules/world { Province, ProvinceId }
 import ./atlas
 import ./player
-import ./scene
+import ./relief
 import ./selection
 import ./typing
 
@@ -147,7 +147,7 @@ pub fn move(event: PointerEvent) {
     :pressing(_, start_x) if (event.x - start_x).abs() <= click_slack => return
     :pressing(_, _) | :turning => {
       @held = (holder, :turning)
-      if player.stage == :raised { scene.turn_by(-degrees_a_pixel * event.dx) }
+      if player.stage == :raised { relief.turn_by(-degrees_a_pixel * event.dx) }
     }
   }
 }

@@ -9,6 +9,8 @@ import /site/src/rules/samples { blank_world, ember_coast, random_world }
 import /site/src/rules/world { World }
 import ./atlas
 import ./hand
+import ./labeling
+import ./map_key
 import ./player
 import ./saving
 import ./scene
@@ -50,10 +52,8 @@ pub fn save_world() {
 }
 
 pub fn save_picture() {
-  labels = scene.labels_in(usual_size)
-  small_labels = scene.small_labels_among(labels, usual_size)
-  leaders = scene.leaders_of(labels, small_labels, usual_size)
-  drawn = picture(scene.hexagons, labels, small_labels, leaders, scene.key)
+  placed = labeling.placed_in(usual_size)
+  drawn = picture(scene.hexagons, placed.labels, placed.small_labels, placed.leaders, map_key.lines)
   Files.download(File([drawn.text()], "hexagons.svg"))
 }
 

@@ -8,7 +8,11 @@ import /site/src/rules/point { map_height, map_width }
 import /site/src/state/atlas
 import /site/src/state/cursor
 import /site/src/state/hand
+import /site/src/state/labeling
+import /site/src/state/land
+import /site/src/state/map_key
 import /site/src/state/player
+import /site/src/state/relief
 import /site/src/state/scene
 
 pub view MapView() {
@@ -31,8 +35,8 @@ pub view MapView() {
     on.pointercancel={hand.lose(:pointer(event.id))}
     on.pointerleave={hand.leave()}
   >
-    <g transform={scene.camera.ground_transform()}>
-      <path class="graticule" d={scene.grid_lines}/>
+    <g transform={relief.camera.ground_transform()}>
+      <path class="graticule" d={land.grid_lines}/>
       if player.progress.melt_left() > 0.0 { <Land/> }
       <g opacity={1.0 - player.progress.melt_left()}>
         <Halo path={scene.shore} heat={1.0 - player.progress.trading()}/>
@@ -43,20 +47,20 @@ pub view MapView() {
     <Leaders/>
     <Labels/>
     <SmallLabels/>
-    if scene.has_key_on_map(scene.label_size) { <Key/> }
+    if map_key.is_on_map(labeling.font_size) { <Key/> }
     if cursor.is_shown { <path class="cursor" d={cursor.outline}/> }
   </svg>
 }
 
 view Land() {
   <g opacity={player.progress.melt_left()}>
-    <Halo path={scene.lands.join("")} heat={player.progress.glow()}/>
+    <Halo path={land.paths.join("")} heat={player.progress.glow()}/>
     for province in atlas.world.provinces {
       <path
         class="land"
         data-province={province.id}
-        fill="{scene.land_color(province)}"
-        d={scene.lands[province.id]}
+        fill="{land.color_of(province)}"
+        d={land.paths[province.id]}
       />
     }
   </g>
@@ -109,7 +113,7 @@ view Brush() {
 
 // The path is a dark edge, so that the line shows on any color.
 view Leaders() {
-  for leader in scene.leaders {
+  for leader in labeling.shown.leaders {
     <g class="leader" data-province={leader.piece}>
       <path d={line_through([leader.from, leader.to])}/>
       <circle cx={leader.to.x} cy={leader.to.y} r="2.6"/>
@@ -119,13 +123,13 @@ view Leaders() {
 }
 
 view Labels() {
-  for label in scene.labels {
+  for label in labeling.shown.labels {
     <text
       class="label"
       class.behind={label.is_hidden}
       x={label.x}
       y={label.y}
-      font-size={scene.label_size}
+      font-size={labeling.font_size}
     >
       <tspan class="place-name" textLength={label.name_width} lengthAdjust="spacingAndGlyphs">
         {label.name}
@@ -140,12 +144,12 @@ view Labels() {
 }
 
 view SmallLabels() {
-  for label in scene.small_labels {
+  for label in labeling.shown.small_labels {
     <text
       class="small-label"
       x={label.x}
       y={label.y}
-      font-size={smaller(scene.label_size)}
+      font-size={smaller(labeling.font_size)}
       textLength={label.name_width}
       lengthAdjust="spacingAndGlyphs"
     >
@@ -155,7 +159,7 @@ view SmallLabels() {
 }
 
 view Key() {
-  for line in scene.key {
+  for line in map_key.lines {
     <text
       class="key"
       x={key_left}
@@ -170,9 +174,9 @@ view Key() {
 }
 
 pub view KeyBelowMap() {
-  if not scene.has_key_on_map(scene.label_size) {
+  if not map_key.is_on_map(labeling.font_size) {
     <div class="key-below" class.long={atlas.lifting.lifts_anyone()}>
-      for line in scene.key { <p class="key">{line.text}</p> }
+      for line in map_key.lines { <p class="key">{line.text}</p> }
     </div>
   }
 }

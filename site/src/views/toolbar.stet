@@ -6,7 +6,7 @@ import /site/src/state/atlas
 import /site/src/state/cursor
 import /site/src/state/hand { Tool }
 import /site/src/state/player
-import /site/src/state/scene
+import /site/src/state/relief
 import /site/src/state/selection
 
 pub view Toolbar() {
@@ -32,7 +32,7 @@ view BoardTools() {
       class="ghost icon"
       aria-label="Turn the map"
       data-tip="Turn the map"
-      on.click={scene.turn_by(30.0)}
+      on.click={relief.turn_by(30.0)}
     >
       <Icon name={icons.rotate_cw}/>
     </button>
