@@ -1,6 +1,7 @@
 import colors
 import test_tabs { BrowserTab, css, open_tab, role, wait }
 import ./helpers { drag_on_map, enter, hexagons_of, land_area, open_page, points_in }
+import ./rules/worlds { sample_targets }
 
 with test_tabs
 
@@ -35,17 +36,12 @@ test "cooling can be paused, and taking the slider stops it too" {
   expect tab.value("Melt or cool") == "30" and tab.is_visible("Cool the map")
 }
 
-// The first world has six million people, so each of 600 hexagons stands for 10,000. The exact
-// shares are 138.4, 75.6, 42.3, 24.7, 57.1, 64.8, 90.2, 13.5, 28.9, 21.4 and 43.1. Rounding down
-// leaves five over, which go to those that end in .5 or more.
-const first_targets = [138, 76, 42, 25, 57, 65, 90, 14, 29, 21, 43]
-
 test "the trades give each province as many hexagons as its people are due" {
   tab = open_page()
   tab.click("Cracked")
   expect hexagons_of(tab, 1) < 138 and hexagons_of(tab, 10) > 21
   tab.click("Traded")
-  for i, target in first_targets { expect hexagons_of(tab, i + 1) == target }
+  for i, target in sample_targets { expect hexagons_of(tab, i + 1) == target }
   expect tab.count(css(".column")) == 600 and tab.count(css(".land")) == 0
 }
 

@@ -6,20 +6,31 @@ import ./rules/pieces { Owner, max_provinces, sea }
 import ./rules/point { Point, map_height, map_width }
 import ./rules/world { Province, World }
 
-// With reduced motion, the map goes to a stage at once.
-pub fn open_page() -> BrowserTab {
-  tab = open_blank_tab()
+// With reduced motion, the map goes to a stage at once. Without a `world`, the page opens with what
+// the browser has, or else the sample. `prepare` sets up the tab before the page loads.
+pub fn open_page(
+  world: World? = none,
+  browser: Str = "tab",
+  prepare: fn(BrowserTab) = leave_as_it_is,
+) -> BrowserTab {
+  tab = open_blank_tab(browser: browser)
   tab.set_reduced_motion(true)
+  if world is some(saved) { store_world(tab, saved) }
+  prepare(tab)
   tab.visit("/")
   tab
 }
 
-pub fn open_page_with(world: World, browser: Str = "tab") -> BrowserTab {
-  tab = open_blank_tab(browser: browser)
-  tab.set_reduced_motion(true)
-  tab.store(:local, "world", json.encode(world))
-  tab.visit("/")
-  tab
+pub fn leave_as_it_is(_tab: BrowserTab) {}
+
+// Saves a world as another tab would. A tab that's frozen in the background doesn't hear of it.
+pub fn store_world(tab: BrowserTab, world: World, is_heard: Bool = true) {
+  tab.store(:local, "world", json.encode(world), is_heard: is_heard)
+}
+
+pub fn open_file(tab: BrowserTab, contents: [u8]) {
+  tab.add_file("world.json", "application/json", contents)
+  tab.type("Open a saved world", "world.json")
 }
 
 pub fn saved_world(tab: BrowserTab) -> World {
@@ -53,6 +64,9 @@ pub fn land_area(tab: BrowserTab, id: Int) -> F64 {
 pub fn hexagons_of(tab: BrowserTab, id: Int) -> Int {
   tab.count(css(".column[data-province='{id}']"))
 }
+
+// A target to click or tap.
+pub fn hexagon_at(cell: Int) -> Text { css(".column[data-cell='{cell}'] .top") }
 
 // Each hexagon's cell and owner.
 pub fn drawn_hexagons(tab: BrowserTab) -> List<(Text?, Text?)> {

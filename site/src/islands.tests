@@ -1,8 +1,8 @@
 // What the page says and does for provinces that are painted in pieces.
-import json
 import test_tabs { BrowserTab, css }
 import ./helpers {
-  column, enter, hexagons_of, messages, open_page_with, pick, points_in, standing, summary,
+  column, enter, hexagon_at, hexagons_of, messages, open_file, open_page, pick, points_in, standing,
+  store_world, summary,
 }
 import ./rules/board { Trade }
 import ./rules/drawn { cells_beside }
@@ -17,7 +17,7 @@ fn remark(tab: BrowserTab) -> Text { tab.texts(css(".remark"))[0] }
 fn losses(tab: BrowserTab) -> List<Text> { summary(tab).filter(it => it.starts_with("Left out")) }
 
 fn open_gull_isle() -> BrowserTab {
-  tab = open_page_with(gull_world())
+  tab = open_page(world: gull_world())
   tab.click("Gull Isle")
   tab
 }
@@ -70,13 +70,14 @@ test "losses are listed in order of id, whatever the order of the rows" {
   paint_disc(edit world, 3, 50, 520, 500)
   paint_disc(edit world, 3, 5, 60, 52)
   set_people(edit world, 8, 0)
-  expect losses(open_page_with(world)) == ["Left out: 1 piece of Reedmere; 3 pieces of Gull Isle."]
+  expect losses(open_page(world: world))
+    == ["Left out: 1 piece of Reedmere; 3 pieces of Gull Isle."]
 }
 
 test "nothing is listed if every piece stays, or if the map can't cool" {
-  tab = open_page_with(river_world())
+  tab = open_page(world: river_world())
   expect losses(tab).is_empty() and remark(tab) == "Its 2 pieces are due 20 and 10 hexagons."
-  tab.store(:local, "world", json.encode(chain_world()))
+  store_world(tab, chain_world())
   expect losses(tab) == ["Left out: 2 pieces of Chain."]
   enter(tab, "Population", "0")
   expect summary(tab).is_empty()
@@ -84,7 +85,7 @@ test "nothing is listed if every piece stays, or if the map can't cool" {
 
 test "an entry that leaves pieces out doesn't move the button that's being clicked" {
   set_time_limit(120s)
-  tab = open_page_with(river_world())
+  tab = open_page(world: river_world())
   tab.resize(each(1400, 390), 900)
   tab.click(each("Painted", "Traded"))
   tab.type("Population", "5")
@@ -92,10 +93,8 @@ test "an entry that leaves pieces out doesn't move the button that's being click
   expect column(tab, 1).size == 3 and losses(tab) == ["Left out: 1 piece of Empire."]
 }
 
-fn hand_over(tab: BrowserTab, cell: Int) { tab.click(css(".column[data-cell='{cell}'] .top")) }
-
 fn open_exclave() -> BrowserTab {
-  tab = open_page_with(exclave_world())
+  tab = open_page(world: exclave_world())
   tab.click("Traded")
   tab.click("Trade")
   tab
@@ -109,12 +108,12 @@ test "a bridge from an exclave to the rest of its province is refused at its las
   (tab, board) = (open_exclave(), cooled(exclave_world()).settled)
   var cell = (board.pieces.find(exclave) else panic("there's no exclave")) - 1, handed = 0
   while not board.borders_on(cell, 1) {
-    hand_over(tab, cell)
+    tab.click(hexagon_at(cell))
     (cell, handed) = (cell - 1, handed + 1)
   }
 
   expect handed > 0 and messages(tab).is_empty()
-  hand_over(tab, cell)
+  tab.click(hexagon_at(cell))
   expect messages(tab) == ["Refused: that would join two pieces of West."]
   expect tab.attribute(css(".column[data-cell='{cell}']"), "data-province") == "2"
   expect column(tab, 6) == ["+{handed}", "−{handed}"]
@@ -125,7 +124,7 @@ test "an exclave keeps its last hexagon, and the trades outlast a reload and a f
   (tab, board) = (open_exclave(), cooled(exclave_world()).settled)
   tab.click("East")
   for cell, piece in board.pieces {
-    if piece == exclave { hand_over(tab, cell) }
+    if piece == exclave { tab.click(hexagon_at(cell)) }
   }
 
   expect messages(tab) == ["Refused: that's the last hexagon of this piece of West."]
@@ -137,8 +136,7 @@ test "an exclave keeps its last hexagon, and the trades outlast a reload and a f
   expect column(tab, 6) == ["−7", "+7"]
   pick(tab, "Save to a file")
   pick(tab, "Blank sea")
-  tab.add_file("world.json", "application/json", tab.downloads()[0].body)
-  tab.type("Open a saved world", "world.json")
+  open_file(tab, tab.downloads()[0].body)
   tab.click("Traded")
   expect column(tab, 6) == ["−7", "+7"] and messages(tab).is_empty()
 }
@@ -146,7 +144,7 @@ test "an exclave keeps its last hexagon, and the trades outlast a reload and a f
 test "a moat that the sea has cut through to is on target, and its saved trades are a file's" {
   set_time_limit(120s)
   var world = moat_world([70, 40, 22], 10_000, 600)
-  tab = open_page_with(world)
+  tab = open_page(world: world)
   tab.click("Traded")
   expect column(tab, 5) == ["594", "6"] and hexagons_of(tab, 2) == 6
   expect summary(tab)[1] == "The map has 600 hexagons, and every province is on target."
@@ -158,6 +156,6 @@ test "a moat that the sea has cut through to is on target, and its saved trades 
   }
 
   world.trades.push(Trade { cell: cells_beside(board, 1, 2)[0], taker: 2 })
-  tab.store(:local, "world", json.encode(world))
+  store_world(tab, world)
   expect column(tab, 6) == ["−1", "+1"] and messages(tab).is_empty()
 }

@@ -2,8 +2,7 @@
 import random
 import test_tabs { BrowserTab, css }
 import ./helpers {
-  column, enter, hexagons_of, is_within, messages, open_page, open_page_with, pick, standing,
-  summary,
+  column, enter, hexagons_of, is_within, messages, open_file, open_page, pick, standing, summary,
 }
 import ./rules/world { Least, People, Total }
 import ./rules/worlds { gull_world, paint_box, set_people, stripes_world }
@@ -19,7 +18,7 @@ fn set_sizes(tab: BrowserTab, total: Int, least: Int) {
 
 test "those that are lifted are named at every stage, and a hexagon goes by the others" {
   set_time_limit(120s)
-  tab = open_page_with(stripes_world([600_000, 280_000, 104_000, 16_000]))
+  tab = open_page(world: stripes_world([600_000, 280_000, 104_000, 16_000]))
   expect column(tab, 4) == ["30", "14", "5", "1"] and lifted(tab).is_empty()
   enter(tab, "Least per province", "5")
   for stage in ["Painted", "Swollen", "Cracked", "Raised", "Traded"] {
@@ -40,7 +39,7 @@ test "those that are lifted are named at every stage, and a hexagon goes by the 
 }
 
 test "a tie among the others goes to the lower id" {
-  tab = open_page_with(stripes_world([330_000, 330_000, 330_000, 10_000]))
+  tab = open_page(world: stripes_world([330_000, 330_000, 330_000, 10_000]))
   enter(tab, "Least per province", "4")
   expect column(tab, 4) == ["16", "15", "15", "4"] and lifted(tab) == ["Lifted to 4: Dale."]
 }
@@ -64,8 +63,7 @@ test "the least outlasts a reload and a file" {
   pick(tab, "Save to a file")
   pick(tab, "Blank sea")
   expect tab.value("Least per province") == "0"
-  tab.add_file("world.json", "application/json", tab.downloads()[0].body)
-  tab.type("Open a saved world", "world.json")
+  open_file(tab, tab.downloads()[0].body)
   expect_four_lifted(tab)
 }
 
@@ -85,7 +83,7 @@ test "a painted province with no people is lifted, and an unpainted one isn't" {
 
 test "a lifted province keeps the pieces that its new target allows" {
   set_time_limit(120s)
-  tab = open_page_with(gull_world())
+  tab = open_page(world: gull_world())
   tab.click("Gull Isle")
   set_sizes(tab, 200, 0)
   expect tab.is_visible("Its 2 pieces are due 3 and 2 hexagons.")
@@ -102,11 +100,11 @@ test "they're named in order of id, whatever the order of the rows" {
   paint_box(edit world, 1, (160, 180), (320, 480))
   set_people(edit world, 1, 2)
   world.least = 2
-  expect lifted(open_page_with(world)) == ["Lifted to 2: Yew; Dale."]
+  expect lifted(open_page(world: world)) == ["Lifted to 2: Yew; Dale."]
 }
 
 test "a map that nobody lives on has no targets, and nobody is lifted" {
-  tab = open_page_with(stripes_world([0, 0, 0, 0]))
+  tab = open_page(world: stripes_world([0, 0, 0, 0]))
   enter(tab, "Least per province", "5")
   expect column(tab, 4).all(it => it == "0") and summary(tab).is_empty()
   expect tab.is_disabled("Cool the map")
@@ -140,7 +138,7 @@ test "whoever is lifted, the summary's numbers multiply out, and the key owns up
   var world =
     stripes_world(List.filled_by(4, _ => People(10.pow(4 + rng.below(3)) * (1 + rng.below(9)))))
   (world.total, world.least) = (Total(50 + rng.below(100)), Least(rng.below(11)))
-  tab = open_page_with(world)
+  tab = open_page(world: world)
   tab.click("Cracked")
   (sentence, key) = (summary(tab)[0], tab.texts(css(".key"))[0])
   [total, each_hexagon, people] = numbers_in(sentence) else panic("there should be three numbers")

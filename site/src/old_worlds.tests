@@ -1,7 +1,7 @@
 // Worlds that were saved before pieces were kept, or before there was a least, still open.
 import json
-import test_tabs { BrowserTab, css, open_blank_tab, wait }
-import ./helpers { column, enter, messages, open_page, saved_world }
+import test_tabs { BrowserTab, css, wait }
+import ./helpers { column, enter, messages, open_file, open_page, saved_world }
 import ./rules/board { Trade }
 import ./rules/world { World }
 import ./rules/worlds { gull_world, speck_world }
@@ -18,26 +18,16 @@ fn old_text(take world: World, trades: Size = 5) -> Text {
   text
 }
 
-fn open_saved(text: Str, before_drop: Text? = none) -> BrowserTab {
-  tab = open_blank_tab()
-  tab.set_reduced_motion(true)
-  tab.store(:local, "world", text)
-  if before_drop is some(before) { tab.store(:local, "before-drop", before) }
-  tab.visit("/")
-  tab
-}
-
-fn open_old(text: Str, is_file: Bool) -> BrowserTab {
-  if not is_file { return open_saved(text) }
-  tab = open_page()
-  tab.add_file("world.json", "application/json", text.bytes)
-  tab.type("Open a saved world", "world.json")
+// The page finds it in the browser's storage, or is given it as a file.
+fn open_old(text: Str, is_file: Bool = false) -> BrowserTab {
+  tab = open_page(prepare: blank => if not is_file { blank.store(:local, "world", text) })
+  if is_file { open_file(tab, text) }
   tab
 }
 
 test "trades that were made before a province kept its islands are dropped, and that's said once" {
   set_time_limit(120s)
-  tab = open_old(old_text(gull_world()), each(false, true))
+  tab = open_old(old_text(gull_world()), is_file: each(false, true))
   expect messages(tab) == [five_dropped] and saved_world(tab) == gull_world()
   tab.click("Traded")
   expect column(tab, 6).all(it => it == "0")
@@ -46,16 +36,16 @@ test "trades that were made before a province kept its islands are dropped, and 
 }
 
 test "one trade is told of too, and no trades aren't" {
-  tab = open_saved(old_text(gull_world(), trades: 0))
+  tab = open_old(old_text(gull_world(), trades: 0))
   expect messages(tab).is_empty()
   tab.close()
-  expect messages(open_saved(old_text(gull_world(), trades: 1)))
+  expect messages(open_old(old_text(gull_world(), trades: 1)))
     == ["Islands now keep their own hexagons, so your 1 trade was dropped."]
 }
 
 test "an old world in which every province gathers keeps its trades, and nothing is said" {
   set_time_limit(120s)
-  tab = open_old(old_text(speck_world()), each(false, true))
+  tab = open_old(old_text(speck_world()), is_file: each(false, true))
   expect messages(tab).is_empty()
   enter(tab, "Name", "Queenhold")
   tab.reload()
@@ -73,7 +63,7 @@ test "a world from before there was a least has none, and keeps its hexagons and
   text = json.encode(world).replace(`,"least":0`, "")
   expect not text.contains("least")
 
-  tab = open_old(text, each(false, true))
+  tab = open_old(text, is_file: each(false, true))
   tab.click("Traded")
   expect tab.value("Least per province") == "0" and messages(tab).is_empty()
   expect tab.is_visible("Take back 5 trades")
@@ -96,7 +86,11 @@ test "Undo and Redo don't bring old trades onto the new board" {
   set_time_limit(120s)
 
   // The old page had just dropped these, and was closed before it could say so.
-  tab = open_saved(old_text(speck_world(), trades: 0), before_drop: old_text(gull_world()))
+  tab = open_page(prepare: blank => {
+    blank.store(:local, "world", old_text(speck_world(), trades: 0))
+    blank.store(:local, "before-drop", old_text(gull_world()))
+  })
+
   expect messages(tab) == [five_dropped]
   for step in ["Undo", "Redo", "Undo"] { tab.click(step) }
   expect saved_world(tab) == gull_world() and messages(tab) == [five_dropped]

@@ -1,7 +1,6 @@
 // A click or a tap acts on what was under it when it was pressed.
-import json
-import test_tabs { BrowserTab, css, open_blank_tab, wait }
-import ./helpers { column, enter, messages, open_page, open_page_with, saved_world }
+import test_tabs { BrowserTab, css, wait }
+import ./helpers { column, enter, hexagon_at, messages, open_page, saved_world, store_world }
 import ./rules/board { Trade }
 import ./rules/drawn { cells_beside }
 import ./rules/samples { ember_coast }
@@ -98,7 +97,7 @@ test "a press on any control does what it would have if the entry had been finis
   (field, text, heading) = entries[entry]
   (pointer, width) = (Pointer.all[(entry + control) % 2], [1400, 390][entry / 2 % 2])
   [typing, finished] = ["typing", "finished"].map(way => {
-    tab = open_page_with(small_world(), browser: way)
+    tab = open_page(world: small_world(), browser: way)
     tab.resize(width, 900)
     for name in ["Traded", heading] { tab.click(name) }
     tab.type(field, text)
@@ -119,7 +118,7 @@ test "a press on any control does what it would have if the entry had been finis
 test "whatever is being typed, a press on the map picks the province that's drawn there" {
   set_time_limit(120s)
   ((field, text, _), pointer) = (each(entries), each(Pointer.all))
-  tab = open_page_with(small_world())
+  tab = open_page(world: small_world())
   tab.click(if pointer == :mouse { "Traded" } else { "Raised" })
   for (x, y) in [(300.0, 250.0), (330.0, 440.0), (560.0, 330.0), (780.0, 400.0)] {
     tab.point_at(css(".map"), x, y)
@@ -160,7 +159,7 @@ test "an Undo that was disabled as it was pressed doesn't take the entry back" {
 
 // The map is cooling, and is this far along the slider.
 fn open_cooling(position: Str) -> BrowserTab {
-  tab = open_page_with(small_world())
+  tab = open_page(world: small_world())
   tab.resize(1400, 900)
   tab.click("Has")
   tab.type("Melt or cool", position)
@@ -210,21 +209,20 @@ fn halves() -> World {
   world
 }
 
-// It's ready for the first province to take a hexagon.
-fn open_touch_screen(world: World, stage: Str, width: Int, height: Int = 800) -> BrowserTab {
-  tab = open_blank_tab()
-  tab.add_touch_screen()
-  tab.set_reduced_motion(true)
-  tab.resize(width, height)
-  tab.store(:local, "world", json.encode(world))
-  tab.visit("/")
+// The first province is ready to take a hexagon, on a touch screen.
+fn ready_to_tap(world: World, stage: Str, width: Int, height: Int = 800) -> BrowserTab {
+  tab = open_page(world: world, prepare: blank => {
+    blank.add_touch_screen()
+    blank.resize(width, height)
+  })
+
   for name in [stage, "Trade"] { tab.tap(name) }
   tab
 }
 
 test "on a phone, a first tap makes one trade, and the map stays where it is" {
   set_time_limit(120s)
-  tab = open_touch_screen(halves(), "Traded", 390)
+  tab = ready_to_tap(halves(), "Traded", 390)
   map = tab.bounding_box(css(".map"))
   press_map(tab, :finger, 503.0, each(79.0, 158.0))
   expect column(tab, 5) == ["101", "99"] and column(tab, 6) == ["+1", "−1"]
@@ -240,7 +238,7 @@ test "no trade moves the map, and nor does taking it back, in any window" {
   world.update_province(Province { ..world.provinces[1], figure: 0.0 })
   paint_box(edit world, 2, (160, 20), (800, 120))
   world.total = 300
-  tab = open_touch_screen(world, each("Traded", "Raised"), 390)
+  tab = ready_to_tap(world, each("Traded", "Raised"), 390)
 
   // Those at the back rise above all the other columns. Repeats only count on the button.
   cells = cells_beside(cooled(world).settled, east, west)
@@ -249,7 +247,7 @@ test "no trade moves the map, and nor does taking it back, in any window" {
     places = tab.bounding_boxes(css(".map, .graticule, .toolbar .segmented"))
     for count in [1, 1000] {
       world.trades = List.filled_by(count, i => Trade { cell: cells[i % cells.size], taker: 1 })
-      tab.store(:local, "world", json.encode(world))
+      store_world(tab, world)
       expect column(tab, 6)[0].starts_with("+")
       expect tab.bounding_boxes(css(".map, .graticule, .toolbar .segmented")) == places
       expect not tab.overflows_horizontally(css(".toolbar button"))
@@ -265,9 +263,9 @@ test "no trade moves the map, and nor does taking it back, in any window" {
 
 test "each tap along a border makes one trade, of the hexagon that was tapped" {
   set_time_limit(120s)
-  tab = open_touch_screen(halves(), "Traded", each(320, 390))
+  tab = ready_to_tap(halves(), "Traded", each(320, 390))
   for cell in cells_beside(cooled(halves()).settled, east, west) {
-    tab.tap(css(".column[data-cell='{cell}'] .top"))
+    tab.tap(hexagon_at(cell))
     expect saved_world(tab).trades == [Trade { cell, taker: 1 }]
     wait(1s)
     tab.tap("Take back 1 trade")
@@ -280,7 +278,7 @@ test "a tap doesn't dismiss the message that it brings up under the finger" {
   var world = blank_sea([("West", 100_000), ("East", 100_000)], 200)
   paint_box(edit world, 1, (300, 200), (630, 660))
   paint_box(edit world, 2, (630, 200), (960, 660))
-  tab = open_touch_screen(world, "Traded", 390, height: 460)
+  tab = ready_to_tap(world, "Traded", 390, height: 460)
   tab.scroll_by(css(".map"), 0.0, -1000.0)
   press_map(tab, :finger, 450.0, 400.0)
   (button, map) = (tab.bounding_box(css(".toast button")), tab.bounding_box(css(".map")))

@@ -1,11 +1,13 @@
 // Nothing that a person has made may be lost.
 import json
 import test_tabs { BrowserTab, open_blank_tab, open_tab, wait }
-import ./helpers { column, drag_on_map, enter, open_page, pick, saved_world }
+import ./helpers {
+  column, drag_on_map, enter, open_file, open_page, pick, saved_world, store_world,
+}
 import ./rules/painting { Painting }
 import ./rules/point { Point }
 import ./rules/samples { ember_coast, random_world }
-import ./rules/world { Province, World }
+import ./rules/world { Province }
 
 with test_tabs
 
@@ -20,7 +22,7 @@ fn save_unheard(tab: BrowserTab) {
     world.painting.owner_at(point)
   }))
 
-  tab.store(:local, "world", json.encode(world), is_heard: false)
+  store_world(tab, world, is_heard: false)
 }
 
 test "a tab that missed another's work doesn't erase it" {
@@ -90,8 +92,7 @@ const ways_to_replace = ["Blank sea", "Random world", "Sample world", "Open a sa
 
 fn replace_by(tab: BrowserTab, way: Str) {
   if way != "Open a saved world" { return pick(tab, way) }
-  tab.add_file("other.json", "application/json", json.encode(random_world(1)).bytes)
-  tab.type(way, "other.json")
+  open_file(tab, json.encode(random_world(1)))
 }
 
 type Past = just_edited | reloaded | edited_since_saving | brought_back

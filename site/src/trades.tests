@@ -1,8 +1,7 @@
 // A change to the world keeps all the trades that were made by hand, or drops them and says so.
-import test_tabs { BrowserTab, css, wait }
+import test_tabs { BrowserTab, wait }
 import ./helpers {
-  column, drag_on_map, drawn_hexagons, enter, messages, open_page, open_page_with, saved_world,
-  summary,
+  column, drag_on_map, drawn_hexagons, enter, hexagon_at, messages, open_page, saved_world, summary,
 }
 import ./rules/board { Trade }
 import ./rules/samples { ember_coast }
@@ -30,7 +29,7 @@ fn trades_in(world: World, count: Int) -> List<Trade> {
 fn trade_by_hand(tab: BrowserTab, world: World, count: Int) {
   tab.click("Traded")
   tab.click("Trade")
-  for trade in trades_in(world, count) { tab.click(css(".column[data-cell='{trade.cell}'] .top")) }
+  for trade in trades_in(world, count) { tab.click(hexagon_at(trade.cell)) }
 }
 
 fn open_and_trade(count: Int) -> BrowserTab {
@@ -166,7 +165,7 @@ fn make(tab: BrowserTab, change: Change) {
 test "every kind of change keeps the trades on the very same board, or drops them and says so" {
   set_time_limit(120s)
   (before, change) = (traded_world(), each(Change.all))
-  tab = open_page_with(before)
+  tab = open_page(world: before)
   make(tab, change)
   after = saved_world(tab)
   expect after != before
@@ -188,7 +187,7 @@ test "a map that can no longer cool counts as changed" {
     world.update_province(Province { ..province, people: 0 })
   }
 
-  tab = open_page_with(world)
+  tab = open_page(world: world)
   enter(tab, "Population", "0")
   expect saved_world(tab).trades.is_empty() and messages(tab) == [five_dropped]
 }
@@ -231,7 +230,7 @@ fn leave_and_return(tab: BrowserTab, way: Leaving) -> BrowserTab {
 
 test "someone who leaves as their trades are dropped is told when they're back, and can undo it" {
   set_time_limit(120s)
-  first = open_page_with(traded_world())
+  first = open_page(world: traded_world())
   first.type("Population", "9000000")
   if each(false, true) { first.press("tab") }
   tab = leave_and_return(first, each(Leaving.all))
@@ -242,7 +241,7 @@ test "someone who leaves as their trades are dropped is told when they're back, 
 
 test "someone who has had time to read it, or has gone on working, isn't told again" {
   set_time_limit(120s)
-  tab = open_page_with(traded_world())
+  tab = open_page(world: traded_world())
   enter(tab, "Population", "9000000")
   match each("read", "undo", "edit") {
     "read" => wait(3s)
@@ -255,7 +254,7 @@ test "someone who has had time to read it, or has gone on working, isn't told ag
 }
 
 test "a browser that has no room to save still says so, and Undo still works" {
-  tab = open_page_with(traded_world())
+  tab = open_page(world: traded_world())
   tab.set_storage_full(true)
   enter(tab, "Population", "9000000")
   expect messages(tab) == [five_dropped]

@@ -3,7 +3,7 @@ import ./pieces { mark_patch, undivided }
 import ./point { Point }
 import ./world { World }
 import ./worlds {
-  blank_sea, chain_world, division_of, gull_isle, gull_world, paint_box, paint_disc, set_people,
+  blank_sea, chain_world, division_of, gull_isle, gull_world, paint_disc, set_people,
 }
 
 fn gull_pieces(world: World) -> (List<Size>, Int) {

@@ -10,6 +10,11 @@ import ./world { People, Province, Total, World }
 
 pub const gull_isle = 8
 
+// The sample has six million people, so each of 600 hexagons stands for 10,000. The exact
+// shares are 138.4, 75.6, 42.3, 24.7, 57.1, 64.8, 90.2, 13.5, 28.9, 21.4 and 43.1. Rounding down
+// leaves five over, which go to those that end in .5 or more.
+pub const sample_targets: List<Int> = [138, 76, 42, 25, 57, 65, 90, 14, 29, 21, 43]
+
 // `total` takes the place of the world's own.
 pub fn cooled(take world: World, total: Total? = none) -> Cooling {
   world.total = total else world.total

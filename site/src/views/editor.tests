@@ -2,7 +2,7 @@ import json
 import random
 import test_tabs { BrowserTab, css, open_blank_tab, open_tab }
 import /site/src/helpers {
-  column, drag_on_map, enter, hexagons_of, is_within, open_page, open_page_with, pick, summary,
+  column, drag_on_map, enter, hexagons_of, is_within, open_page, pick, summary,
 }
 import /site/src/rules/worlds { chain_world }
 import /site/src/rules/world { World }
@@ -318,7 +318,7 @@ test "nor does the remark of a province that has eight large pieces" {
   var world = chain_world()
   world.total = 1500
   _ = world.add_province("Unpainted")
-  tab = open_page_with(world)
+  tab = open_page(world: world)
   tab.resize(each(1400, 320), 900)
   expect tab.is_visible("Its 8 pieces are due 188, 188, 188, 188, 187, 187, 187 and 187 hexagons.")
   height = tab.bounding_box(css(".editor")).height

@@ -1,23 +1,20 @@
 import test_tabs { BoundingBox, BrowserTab, css, wait }
 import /site/src/helpers {
   add_far_eastern_marches, column, crowded_world, drag_on_map, enter, hexagons_of, is_within,
-  open_page, open_page_with, pick, points_in, summary,
+  open_page, pick, points_in, summary,
 }
 import /site/src/rules/point { Point }
 import /site/src/rules/samples { ember_coast }
 import /site/src/rules/world { World }
+import /site/src/rules/worlds { sample_targets }
 
 with test_tabs
-
-const first_targets: List<Text> = [
-  "138", "76", "42", "25", "57", "65", "90", "14", "29", "21", "43",
-]
 
 test "before the map cracks, there are targets but no counts" {
   tab = open_page()
   expect tab.texts(css(".ledger tbody tr:first-child > *"))
     == ["Crownhold", "1,384,000", "1.8", "138", "–", "–"]
-  expect column(tab, 4) == first_targets
+  expect column(tab, 4) == sample_targets.map(it => "{it}")
   expect summary(tab)
     == ["The targets add up to 600, so a hexagon stands for about 10,000 of the 6,000,000 people."]
 }
@@ -29,9 +26,9 @@ test "at any point in the trading, the table and the labels agree with the hexag
   (names, counts, differences) = (column(tab, 1), column(tab, 5), column(tab, 6))
   labels = tab.texts(css(".label"))
   var off_target = 0
-  for i, target in first_targets {
+  for i, target in sample_targets {
     drawn = hexagons_of(tab, i + 1)
-    gap = drawn - (target.to_int() else panic("a target isn't a number"))
+    gap = drawn - target
     written = if gap > 0 { "+{gap}" } else { "{gap}".replace("-", "−") }
     expect counts[i] == "{drawn}" and differences[i] == written
     expect labels[i] == if gap == 0 { names[i] } else { "{names[i]} {written}" }
@@ -45,7 +42,7 @@ test "at any point in the trading, the table and the labels agree with the hexag
 test "once the trades are over, the first world is on target and has kept its borders" {
   tab = open_page()
   tab.click("Traded")
-  expect column(tab, 5) == first_targets and column(tab, 6).all(it => it == "0")
+  expect column(tab, 5) == sample_targets.map(it => "{it}") and column(tab, 6).all(it => it == "0")
   expect summary(tab)[1..]
     == ["The map has 600 hexagons, and every province is on target.", "Borders kept: 18 of 18."]
 }
@@ -136,7 +133,7 @@ test "nor do the longest names and numbers, in a window of any width" {
   set_time_limit(120s)
   var world = crowded_world(:top_left)
   world.total = 1500
-  tab = open_page_with(world)
+  tab = open_page(world: world)
   tab.click("Cracked")
   expect column(tab, 6)[0].starts_with("−1") and column(tab, 6)[0].char_count() == 5
   for width in [1400, 1000, 990, 580, 570, 360, 320] {
@@ -191,7 +188,7 @@ fn first_row_y(tab: BrowserTab) -> F64 { tab.bounding_box(css(".ledger tbody tr:
 
 test "in any order, picking a province scrolls just enough to show its row" {
   set_time_limit(120s)
-  tab = open_page_with(long_table())
+  tab = open_page(world: long_table())
   tab.resize(1400, 900)
   tab.click("Traded")
   for heading in each("", "Province", "People", "Has Has").words() { tab.click(heading) }
@@ -204,7 +201,7 @@ test "in any order, picking a province scrolls just enough to show its row" {
 
 test "the rows can be scrolled away, and stay there until a province is picked or stands in" {
   set_time_limit(120s)
-  tab = open_page_with(long_table())
+  tab = open_page(world: long_table())
   tab.resize(1400, 900)
   tab.click("Traded")
   for way in ["the same again", "keyboard", "removal"] {
@@ -224,7 +221,7 @@ test "the rows can be scrolled away, and stay there until a province is picked o
 
 test "a new row stays in sight as the melting map changes the order" {
   set_time_limit(120s)
-  tab = open_page_with(long_table())
+  tab = open_page(world: long_table())
   tab.resize(1400, 900)
   tab.click("Traded")
   tab.click("Has")
@@ -238,7 +235,7 @@ test "a new row stays in sight as the melting map changes the order" {
 
 test "nothing but the rows scrolls, even if the table is out of the window" {
   set_time_limit(120s)
-  (tab, window) = (open_page_with(long_table()), each((1400, 380), (360, 740)))
+  (tab, window) = (open_page(world: long_table()), each((1400, 380), (360, 740)))
   tab.resize(window.0, window.1)
   tab.click("Traded")
   places = tab.bounding_boxes(css(".map, .ledger"))

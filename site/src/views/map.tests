@@ -1,8 +1,8 @@
 import test_tabs { BrowserTab, css }
 import /site/src/drawing/lettering { name_width, usual_size }
 import /site/src/helpers {
-  MapCorner, add_far_eastern_marches, crowded_world, enter, hexagons_of, is_within, open_page,
-  open_page_with, pick, points_in,
+  MapCorner, add_far_eastern_marches, crowded_world, enter, hexagons_of, is_within, open_page, pick,
+  points_in,
 }
 import /site/src/rules/board { Trade }
 import /site/src/rules/painting { Painting }
@@ -40,7 +40,7 @@ fn drawn_differences(tab: BrowserTab) -> List<Text> {
 
 test "every difference can be read when 24 long names crowd into a corner" {
   set_time_limit(120s)
-  tab = open_page_with(crowded_world(each(MapCorner.all)))
+  tab = open_page(world: crowded_world(each(MapCorner.all)))
   for (width, height, font_size) in [(1400, 900, "17"), (360, 740, "21")] {
     tab.resize(width, height)
     expect tab.count(css(".label[font-size='{font_size}']")) == 24
@@ -90,7 +90,7 @@ fn expect_columns_in_view(tab: BrowserTab) {
 }
 
 test "a column that a trade has made tall is still in the picture" {
-  tab = open_page_with(traded_world(2, 50))
+  tab = open_page(world: traded_world(2, 50))
   tab.resize(1400, 900)
   tab.click("Raised")
   expect_columns_in_view(tab)
@@ -98,7 +98,7 @@ test "a column that a trade has made tall is still in the picture" {
 
 test "every column is in the picture, whoever has traded and whichever way it's turned" {
   set_time_limit(120s)
-  tab = open_page_with(traded_world(each(1, 2), each(50, 150)))
+  tab = open_page(world: traded_world(each(1, 2), each(50, 150)))
   tab.resize(1400, 900)
   tab.click("Raised")
   for _ in 0..12 {
@@ -195,7 +195,7 @@ test "so is every label on the raised map, whichever way it's turned" {
 test "and every label of a crowd in a corner, at either size" {
   set_time_limit(120s)
   (corner, width) = each((MapCorner.top_left, 1400), (MapCorner.bottom_right, 560))
-  tab = open_page_with(crowded_world(corner))
+  tab = open_page(world: crowded_world(corner))
   tab.resize(width, 900)
   tab.click("Traded")
   expect_labels_tied(tab)
@@ -209,7 +209,7 @@ fn small_label_places(tab: BrowserTab) -> List<Point> {
 
 test "Gull Isle's name is on its first island, and in smaller letters on the others" {
   set_time_limit(120s)
-  (tab, stage) = (open_page_with(gull_world()), each("Painted", "Swollen", "Cracked", "Traded"))
+  (tab, stage) = (open_page(world: gull_world()), each("Painted", "Swollen", "Cracked", "Traded"))
   tab.resize(1400, 900)
   tab.click(stage)
   first = place_in(tab, ".label:nth-child(8 of .label)", "x", "y")
@@ -222,7 +222,7 @@ test "Gull Isle's name is on its first island, and in smaller letters on the oth
 
 test "the smaller names are on their own columns, on the raised map and in its picture" {
   set_time_limit(120s)
-  tab = open_page_with(gull_world())
+  tab = open_page(world: gull_world())
   tab.resize(1400, 900)
   tab.click("Raised")
   for _ in 0..each(0, 5) { tab.click("Turn the map") }
@@ -243,7 +243,7 @@ test "a name that's pushed onto its province's second piece points to the first"
   paint_box(edit world, 1, (10, 20), (70, 640))
   paint_box(edit world, 1, (120, 180), (230, 480))
   paint_box(edit world, 2, (400, 20), (940, 640))
-  tab = open_page_with(world)
+  tab = open_page(world: world)
   tab.click("Traded")
   board = cooled(world).settled
   (from, to) = (
@@ -255,7 +255,7 @@ test "a name that's pushed onto its province's second piece points to the first"
 
 test "192 islands have as many names as fit, and none covers another" {
   set_time_limit(120s)
-  tab = open_page_with(archipelago_world())
+  tab = open_page(world: archipelago_world())
   tab.resize(1400, 900)
   tab.click(each("Painted", "Traded", "Raised"))
   expect tab.count(css(".label")) == 24 and tab.count(css(".small-label")) > 30
@@ -307,7 +307,7 @@ test "the longest key is inside the map, and clear of a crowd of labels in its c
     world.update_province(Province { ..province, figure: 1e-300 })
   }
 
-  tab = open_page_with(world)
+  tab = open_page(world: world)
   tab.resize(1400, 900)
   tab.click("Raised")
   expect tab.texts(css(".key"))[1] == "{"W".repeat(32)}…: the tallest column is 0.{"0".repeat(22)}…"

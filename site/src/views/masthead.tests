@@ -1,6 +1,8 @@
 import json
 import test_tabs { css, open_tab }
-import /site/src/helpers { add_far_eastern_marches, column, enter, messages, open_page, pick }
+import /site/src/helpers {
+  add_far_eastern_marches, column, enter, messages, open_file, open_page, pick,
+}
 import /site/src/rules/samples { ember_coast }
 
 with test_tabs
@@ -22,8 +24,7 @@ test "a world that's saved to a file opens as it was" {
   shape = tab.attribute(css(".land[data-province='1']"), "d")
   pick(tab, "Save to a file")
   pick(tab, "Blank sea")
-  tab.add_file("world.json", "application/json", tab.downloads()[0].body)
-  tab.type("Open a saved world", "world.json")
+  open_file(tab, tab.downloads()[0].body)
   expect column(tab, 1)[0] == "Queenhold"
   expect tab.attribute(css(".land[data-province='1']"), "d") == shape
 }
@@ -35,15 +36,13 @@ test "a world that has no provinces yet opens too" {
   enter(tab, "Height shows", "Dragons")
   pick(tab, "Save to a file")
   pick(tab, "Sample world")
-  tab.add_file("world.json", "application/json", tab.downloads()[0].body)
-  tab.type("Open a saved world", "world.json")
+  open_file(tab, tab.downloads()[0].body)
   expect tab.value("Height shows") == "Dragons"
 }
 
 test "another kind of file is refused, and the world is kept" {
   tab = open_tab("/")
-  tab.add_file("notes.json", "application/json", each("shopping", `{"eggs": 6}`).bytes)
-  tab.type("Open a saved world", "notes.json")
+  open_file(tab, each("shopping", `{"eggs": 6}`))
   expect tab.is_visible("That file has no world in it that this page can open.")
   expect tab.is_disabled("Undo")
 }
@@ -100,8 +99,7 @@ test "a file of 2,000,000 bytes opens, and one that's a byte longer is refused" 
   world.total = 200
   (tab, text) = (open_page(), json.encode(world))
   for (size, total) in [(2_000_001, "600"), (2_000_000, "200")] {
-    tab.add_file("world.json", "application/json", text.pad_end(size).bytes)
-    tab.type("Open a saved world", "world.json")
+    open_file(tab, text.pad_end(size))
     expect tab.value("Hexagons in all") == total
     expect messages(tab) == ["That file has no world in it that this page can open."]
   }

@@ -1,7 +1,5 @@
 import test_tabs { BrowserTab, css }
-import /site/src/helpers {
-  column, drag_on_map, enter, hexagons_of, open_page, open_page_with, summary,
-}
+import /site/src/helpers { column, drag_on_map, enter, hexagon_at, hexagons_of, open_page, summary }
 import /site/src/rules/board { Refusal, Trade }
 import /site/src/rules/samples { ember_coast }
 import /site/src/rules/worlds { cooled }
@@ -22,7 +20,7 @@ fn cell_for(giver: Int, taker: Int, wanted: Refusal?) -> Size {
 }
 
 fn hexagon_for(giver: Int, taker: Int, wanted: Refusal?) -> Text {
-  css(".column[data-cell='{cell_for(giver, taker, wanted)}'] .top")
+  hexagon_at(cell_for(giver, taker, wanted))
 }
 
 fn ready_to_trade() -> BrowserTab {
@@ -83,7 +81,7 @@ test "with Look, a click selects a province and trades nothing" {
 fn open_with_trades(trades: [Trade]) -> BrowserTab {
   var world = ember_coast()
   world.trades = trades
-  tab = open_page_with(world)
+  tab = open_page(world: world)
   tab.click("Traded")
   tab
 }
