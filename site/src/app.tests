@@ -5,7 +5,7 @@ import ./rules/worlds { sample_targets }
 
 with test_tabs
 
-test "the first world is drawn, with a name on each province" {
+test "the sample is drawn, with a name on each province" {
   tab = open_page()
   expect tab.count(css(".land")) == 11
   expect tab.texts(css(".label"))[..3] == ["Crownhold", "Barleyvale", "Reedmere"]

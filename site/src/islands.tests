@@ -43,7 +43,7 @@ test "selecting a province outlines all its pieces" {
   expect tab.count(css(".outline")) == 13
 }
 
-test "more pieces are left out as the target falls" {
+test "the summary lists more pieces as left out, as their province's target falls" {
   set_time_limit(120s)
   tab = open_gull_isle()
   tab.click("Traded")
@@ -63,7 +63,7 @@ test "more pieces are left out as the target falls" {
   expect losses(tab) == ["Left out: 3 pieces of Gull Isle."]
 }
 
-test "losses are listed in order of id, whatever the order of the rows" {
+test "pieces that are left out are listed in order of id, whatever the order of the rows" {
   var world = gull_world()
   world.remove_province(3)
   _ = world.add_province("Reedmere")
@@ -74,7 +74,7 @@ test "losses are listed in order of id, whatever the order of the rows" {
     == ["Left out: 1 piece of Reedmere; 3 pieces of Gull Isle."]
 }
 
-test "nothing is listed if every piece stays, or if the map can't cool" {
+test "no piece is listed as left out if every piece stays, or if the map can't cool" {
   tab = open_page(world: river_world())
   expect losses(tab).is_empty() and remark(tab) == "Its 2 pieces are due 20 and 10 hexagons."
   store_world(tab, chain_world())

@@ -16,7 +16,7 @@ fn set_sizes(tab: BrowserTab, total: Int, least: Int) {
   enter(tab, "Least per province", "{least}")
 }
 
-test "those that are lifted are named at every stage, and a hexagon goes by the others" {
+test "lifted provinces are named at every stage, and a hexagon's people go by the others" {
   set_time_limit(120s)
   tab = open_page(world: stripes_world([600_000, 280_000, 104_000, 16_000]))
   expect column(tab, 4) == ["30", "14", "5", "1"] and lifted(tab).is_empty()
@@ -38,7 +38,7 @@ test "those that are lifted are named at every stage, and a hexagon goes by the 
   expect tab.downloads()[0].text().contains(">{key}<")
 }
 
-test "a tie among the others goes to the lower id" {
+test "a tie among the provinces that aren't lifted goes to the lower id" {
   tab = open_page(world: stripes_world([330_000, 330_000, 330_000, 10_000]))
   enter(tab, "Least per province", "4")
   expect column(tab, 4) == ["16", "15", "15", "4"] and lifted(tab) == ["Lifted to 4: Dale."]
@@ -93,7 +93,7 @@ test "a lifted province keeps the pieces that its new target allows" {
   expect summary(tab).last() == "Left out: 1 piece of Gull Isle."
 }
 
-test "they're named in order of id, whatever the order of the rows" {
+test "lifted provinces are named in order of id, whatever the order of the rows" {
   var world = stripes_world([1, 1000, 1000, 1])
   world.remove_province(1)
   _ = world.add_province("Yew")
@@ -157,7 +157,7 @@ test "whoever is lifted, the summary's numbers multiply out, and the key owns up
   expect sentence.contains(", so a hexagon") == lifted(tab).is_empty()
 }
 
-test "all of the longer key can be read, and on a phone it doesn't move the slider" {
+test "the key can be read when provinces are lifted, and on a phone it doesn't move the slider" {
   set_time_limit(120s)
   (tab, width) = (open_page(), each(320, 390, 600, 1400))
   tab.resize(width, 900)

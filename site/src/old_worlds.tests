@@ -35,7 +35,7 @@ test "trades that were made before a province kept its islands are dropped, and 
   expect messages(tab).is_empty()
 }
 
-test "one trade is told of too, and no trades aren't" {
+test "an old world's one dropped trade is told of, and nothing is said if it had none" {
   tab = open_old(old_text(gull_world(), trades: 0))
   expect messages(tab).is_empty()
   tab.close()
@@ -73,7 +73,7 @@ test "a world from before there was a least has none, and keeps its hexagons and
   }
 }
 
-test "a hidden tab waits to say so, and one that missed the old page's save says so too" {
+test "an old world's dropped trades are told of in a tab that was hidden, or missed the save" {
   (tab, is_hidden) = (open_page(), each(true, false))
   if is_hidden { tab.hide() }
   tab.store(:local, "world", old_text(gull_world()), is_heard: is_hidden)

@@ -3,7 +3,7 @@ import test_tabs { BrowserTab, css, wait }
 import ./helpers { column, enter, hexagon_at, messages, open_page, saved_world, store_world }
 import ./rules/board { Trade }
 import ./rules/drawn { cells_beside }
-import ./rules/samples { ember_coast }
+import ./rules/samples { sample_world }
 import ./rules/world { Province, World }
 import ./rules/worlds { blank_sea, cooled, paint_box }
 
@@ -47,7 +47,7 @@ test "a row is picked though the population that's being typed sorts it elsewher
   expect saved_world(tab).provinces[..3].map(it => Int(it.people)) == [1000, 756_000, 500_000]
 }
 
-test "and though the name that's being typed does" {
+test "a row is picked though the name that's being typed sorts it elsewhere" {
   set_time_limit(120s)
   tab = open_wide()
   tab.click("Province")
@@ -69,7 +69,7 @@ test "a province is picked on the map though the total that's being typed gives 
 
 // Few hexagons are quick to cool, and with a least, an entry changes the summary's length.
 fn small_world() -> World {
-  var world = ember_coast()
+  var world = sample_world()
   (world.total, world.least) = (100, 2)
   world
 }

@@ -6,14 +6,14 @@ import ./helpers {
 }
 import ./rules/painting { Painting }
 import ./rules/point { Point }
-import ./rules/samples { ember_coast, random_world }
+import ./rules/samples { random_world, sample_world }
 import ./rules/world { Province }
 
 with test_tabs
 
 // Another tab's work, which a tab that's frozen in the background doesn't hear of.
 fn save_unheard(tab: BrowserTab) {
-  var world = ember_coast()
+  var world = sample_world()
   world.figure_name = "Dragons"
   world.update_province(Province { ..world.provinces[0], color: world.provinces[1].color })
   world.repaint(Painting.of(point => if point.y > 600.0 {
@@ -34,7 +34,7 @@ test "a tab that missed another's work doesn't erase it" {
 
 type EditKind = name | population | total | add | remove | stroke | undo | redo
 
-test "no kind of edit in such a tab touches anything else" {
+test "no kind of edit in a tab that missed another's work touches anything else" {
   set_time_limit(120s)
   (tab, kind) = (open_page(), each(EditKind.all))
   enter(tab, "Harvest per person", "2")
@@ -54,10 +54,10 @@ test "no kind of edit in such a tab touches anything else" {
   world = saved_world(tab)
   expect world.figure_name == "Dragons"
   expect world.painting.owner_at(Point { x: 480.0, y: 630.0 }) == 8
-  expect world.provinces[0].color == ember_coast().provinces[1].color
+  expect world.provinces[0].color == sample_world().provinces[1].color
 }
 
-test "such a tab shows the other's work as soon as it's looked at" {
+test "a tab that missed another's work shows it as soon as it's looked at" {
   tab = open_tab("/")
   tab.focus("Height shows")
   tab.hide()
@@ -136,7 +136,7 @@ test "nobody is asked about a world that they haven't changed, or have saved to 
   enter(tab, "Name", "Queenhold")
   pick(tab, "Save to a file")
   pick(tab, "Sample world")
-  expect saved_world(tab) == ember_coast()
+  expect saved_world(tab) == sample_world()
 }
 
 const unreadable = "The world that's saved in this browser can't be read, so this is the sample."

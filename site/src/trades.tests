@@ -4,7 +4,7 @@ import ./helpers {
   column, drag_on_map, drawn_hexagons, enter, hexagon_at, messages, open_page, saved_world, summary,
 }
 import ./rules/board { Trade }
-import ./rules/samples { ember_coast }
+import ./rules/samples { sample_world }
 import ./rules/world { Province, World }
 import ./rules/worlds { cooled }
 
@@ -34,7 +34,7 @@ fn trade_by_hand(tab: BrowserTab, world: World, count: Int) {
 
 fn open_and_trade(count: Int) -> BrowserTab {
   tab = open_page()
-  trade_by_hand(tab, ember_coast(), count)
+  trade_by_hand(tab, sample_world(), count)
   tab
 }
 
@@ -60,7 +60,7 @@ test "a population that leaves the board as it was keeps the trades, and nothing
   expect column(tab, 2)[0] == "1,384,001" and messages(tab).is_empty()
 }
 
-test "one that changes the board drops them and says so, and one Undo brings it all back" {
+test "a population that changes the board drops the trades and says so, until it's undone" {
   set_time_limit(120s)
   tab = open_and_trade(5)
   enter(tab, "Population", "2000000")
@@ -80,7 +80,7 @@ test "a least that lifts nobody keeps the hexagons and the trades, and nothing i
   expect messages(tab).is_empty() and not summary(tab).any(it => it.starts_with("Lifted"))
 }
 
-test "a least that changes the board drops them, and one Undo brings back both" {
+test "a least that changes the board drops the trades, and one Undo brings back both" {
   set_time_limit(120s)
   tab = open_page()
   enter(tab, "Hexagons in all", "200")
@@ -92,7 +92,7 @@ test "a least that changes the board drops them, and one Undo brings back both" 
   expect standings(tab) == ["51 (+5)", "3 (−5)"]
 }
 
-test "a fill says so while the painting is showing, and a further stroke says nothing" {
+test "a fill tells of dropped trades at Painted, and a further stroke says nothing" {
   set_time_limit(120s)
   tab = open_and_trade(1)
   tab.click("Painted")
@@ -107,7 +107,7 @@ test "a fill says so while the painting is showing, and a further stroke says no
   expect messages(tab).is_empty()
 }
 
-test "nothing is said if there were no trades" {
+test "a change to the board says nothing if there were no trades" {
   tab = open_page()
   enter(tab, "Hexagons in all", "700")
   expect column(tab, 4)[0] == "161" and messages(tab).is_empty()
@@ -115,7 +115,7 @@ test "nothing is said if there were no trades" {
 
 // The sample, with few enough hexagons to be quick, and five trades.
 fn traded_world() -> World {
-  var world = ember_coast()
+  var world = sample_world()
   world.total = 300
   world.trades = trades_in(world, 5)
   world
@@ -181,7 +181,7 @@ test "every kind of change keeps the trades on the very same board, or drops the
   expect saved_world(tab) == before and tab.is_disabled("Undo")
 }
 
-test "a map that can no longer cool counts as changed" {
+test "the trades are dropped if the map can no longer cool" {
   var world = traded_world()
   for province in copy world.provinces[1..] {
     world.update_province(Province { ..province, people: 0 })
@@ -239,7 +239,7 @@ test "someone who leaves as their trades are dropped is told when they're back, 
   expect saved_world(tab) == traded_world() and tab.is_disabled("Undo")
 }
 
-test "someone who has had time to read it, or has gone on working, isn't told again" {
+test "someone who has had time to read of a drop, or has gone on working, isn't told again" {
   set_time_limit(120s)
   tab = open_page(world: traded_world())
   enter(tab, "Population", "9000000")
@@ -253,7 +253,7 @@ test "someone who has had time to read it, or has gone on working, isn't told ag
   expect messages(tab).is_empty() and tab.is_disabled("Undo")
 }
 
-test "a browser that has no room to save still says so, and Undo still works" {
+test "a browser that has no room to save still tells of dropped trades, and Undo still works" {
   tab = open_page(world: traded_world())
   tab.set_storage_full(true)
   enter(tab, "Population", "9000000")

@@ -1,10 +1,10 @@
 import /site/src/rules/pieces { owner_count }
-import /site/src/rules/samples { ember_coast }
+import /site/src/rules/samples { sample_world }
 import /site/src/rules/worlds { cooled }
 
-// The first world, in which each province is ten times as tall as its id.
+// The sample, in which each province is ten times as tall as its id.
 fn raised_columns(degrees: F64) -> List<Hexagon> {
-  world = ember_coast()
+  world = sample_world()
   cooling = cooled(world, total: 150)
   heights = List.filled_by(owner_count, id => 10.0 * F64(id))
   camera = Camera { degrees, squash: 0.5 }

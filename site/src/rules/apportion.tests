@@ -11,7 +11,7 @@ expect apportion([0, 1, 1_000_000_000_000], 1500) == [0, 0, 1500]
 expect apportion([1, 3], 2) == [1, 1]
 expect apportion([3, 1], 2) == [2, 0]
 
-test "it matches rounding down, and then serving the largest remainders" (
+test "apportioning matches rounding down, and then serving the largest remainders" (
   others: List<u16>,
   total: u8,
 ) {

@@ -18,7 +18,7 @@ test "following a trade gives the same as measuring again" {
   expect borders == borders_of("a b c/ b b")
 }
 
-test "pairs are kept, lost or gained" {
+test "comparing borders finds the neighbors that are kept, lost and gained" {
   expect compare(borders_of("a b c d"), borders_of("a b d c"))
     == Comparison { kept: [(1, 2), (3, 4)], lost: [(2, 3)], gained: [(2, 4)] }
 }

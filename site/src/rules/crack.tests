@@ -51,7 +51,7 @@ test "a province that's painted in two pieces cracks into them, where they were"
   }
 }
 
-test "if only one is large enough to stay, it gathers on the roomier one" {
+test "a province with only one piece that's large enough to stay gathers on the roomier one" {
   board = cracked(two_islands(8.0), [1], 300)
   for cell, owner in board.owners() { expect owner == sea or board.grid.center(cell).x > 400.0 }
 }

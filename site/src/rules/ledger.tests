@@ -1,14 +1,14 @@
 import random
 import ./drawn { drawn }
 import ./painting { Painting }
-import ./samples { ember_coast }
+import ./samples { sample_world }
 import ./world { Least, People, Total }
 import ./worlds { stripes_world }
 
 test "a province can be above its target, below it or on it" {
   (_, owners) = drawn("a a a b c c")
   targets = [Size(0), 1, 4, 2] + List.filled(owner_count - 4, Size(0))
-  rows = standings(ember_coast().provinces[..3], targets, owners[..])
+  rows = standings(sample_world().provinces[..3], targets, owners[..])
   expect rows.map(row => (row.hexagons, row.difference))
     == [(some(3), some(2)), (some(1), some(-3)), (some(2), some(0))]
 }
@@ -22,8 +22,8 @@ expect stripe_targets([600_000, 280_000, 104_000, 16_000], 0) == [30, 14, 5, 1]
 expect stripe_targets([600_000, 280_000, 104_000, 16_000], 5) == [27, 13, 5, 5]
 expect stripe_targets([330_000, 330_000, 330_000, 10_000], 4) == [16, 15, 15, 4]
 
-// The ticket's words, round by round. An owner's people are none if it isn't painted. It gives who
-// is lifted, and the targets.
+// A slow model of README.md's rules for targets, round by round. An owner's people are none if it
+// isn't painted. It gives who is lifted, and the targets.
 fn plain_targets(people: [Int?], total: Int, wanted: Int) -> (List<Bool>, List<Int>) {
   var sharing = List.filled_by(people.size, id => id).filter(id => people[id] is not none)
   var least = wanted, left = total, targets = List.filled(people.size, 0)

@@ -24,7 +24,7 @@ test "lifting one province can bring another below the least" {
   expect lifting.people.sum() == 880_000 and lifting.hexagons == 40
 }
 
-test "it goes by the exact share, and not the rounded one" {
+test "lifting goes by the exact share, and not the rounded one" {
   expect lifted(lifting_of([900, 100], 50, 5)).is_empty()
   expect lifted(lifting_of([901, 100], 50, 5)) == [2]
 }
@@ -42,7 +42,7 @@ test "a least that just fits is kept, and the largest province still isn't lifte
   expect lifting.people.sum() == 5 and lifting.hexagons == 10
 }
 
-test "one that doesn't fit is lowered to the most that they can all have" {
+test "a least that doesn't fit is lowered to the most that every province can have" {
   expect lifting_of([1, 2, 5, 4, 3, 6], each(54, 59), 10).least == 9
   expect lifting_of(List.filled(24, Size(1)), 50, 3).least == 2
 }

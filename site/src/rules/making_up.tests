@@ -13,7 +13,7 @@ fn huddle() -> World {
   world
 }
 
-test "the others share what a piece that's walled in can't have" {
+test "a province's other pieces share what one that's walled in can't have" {
   world = huddle()
   settled = cooled(world).settled
   (dues, held) = (division_of(world).dues[1], piece_sizes(settled.pieces))

@@ -11,16 +11,16 @@ fn mended(painted: Str, picture: Str) -> Market {
   market
 }
 
-test "neighbors that were parted meet again" {
+test "mending brings together neighbors that were parted" {
   market = mended("a b/ c", "a a a . b b b/ a a c c b b/. c c c c c")
   expect market.borders.pairs() == [(1, 2), (1, 3), (2, 3)]
 }
 
-test "strangers that met are parted" {
+test "mending parts strangers that met" {
   market = mended("a c b", "a a a b b b/ a a c b b/. c c c c c")
   expect market.borders.pairs() == [(1, 3), (2, 3)]
 }
 
-test "neighbors that are far apart are left so" {
+test "mending leaves alone neighbors that are far apart" {
   expect mended("a b", "a a . . . . b b").trades.is_empty()
 }

@@ -5,7 +5,7 @@ import ./cooling { Cooling, cool }
 import ./division { Division }
 import ./doodles { cool_doodle, doodle }
 import ./ledger { targets_for }
-import ./samples { ember_coast, random_world }
+import ./samples { random_world, sample_world }
 import ./survey { holdings }
 import ./worlds {
   blank_sea, chain_world, cooled, exclave_world, gull_world, moat_world, paint_box, paint_disc,
@@ -37,7 +37,7 @@ test "worlds in which no province keeps several pieces cool to their pinned boar
   samples = [
     cooled(speck_world(), total: 50),
     cooled(speck_world(), total: 600),
-    cooled(ember_coast(), total: 1500),
+    cooled(sample_world(), total: 1500),
   ]
   expect fingerprint(samples) == 142194262
   expect fingerprint([cooled(gull_world(), total: 50)]) == 588411965

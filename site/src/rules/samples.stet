@@ -19,8 +19,8 @@ table Sample | title: Str      | x: F64 | y: F64 | reach: F64 | people: People |
   wood       | "Elderwood"     | 205.0  | 305.0  | 66.0       | 431_000        | 4.9
 }
 
-// The world that a first visit shows.
-pub fn ember_coast() -> World {
+// The sample, which is what a first visit shows.
+pub fn sample_world() -> World {
   var world = World()
   sites = Sample.all.map(it => Site { at: Point { x: it.x, y: it.y }, reach: it.reach })
   for sample in Sample.all {

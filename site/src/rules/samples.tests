@@ -1,8 +1,8 @@
 import ./painting { sheet }
 import ./pieces { is_whole, undivided }
 
-test "every province of the first world is painted and peopled" {
-  world = ember_coast()
+test "every province of the sample is painted and peopled" {
+  world = sample_world()
   expect world.provinces.size == 11 and world.census().sum() == 6_000_000
 }
 
@@ -15,8 +15,8 @@ test "every province of a random world is painted, and has a name of its own" {
 
 expect random_world(1) == random_world(1) and random_world(1) != random_world(2)
 
-test "every province is painted in one piece" {
-  for world in [ember_coast(), random_world(1)] {
+test "every province of the sample or of a random world is painted in one piece" {
+  for world in [sample_world(), random_world(1)] {
     expect world.provinces.all(
       province => is_whole(sheet, undivided(world.painting.cells), province.id)
     )

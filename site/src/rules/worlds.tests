@@ -5,7 +5,7 @@ import ./ledger { targets_for }
 import ./painting { Painting }
 import ./pieces { Owner, owner_count }
 import ./point { Point }
-import ./samples { ember_coast }
+import ./samples { sample_world }
 import ./world { People, Province, Total, World }
 
 pub const gull_isle = 8
@@ -64,7 +64,7 @@ pub fn paint_box(edit world: World, id: Owner, from: (Int, Int), to: (Int, Int))
 
 // The sample, and a speck of Gull Isle that's too small to stay.
 pub fn speck_world() -> World {
-  var world = ember_coast()
+  var world = sample_world()
   paint_disc(edit world, gull_isle, 7, 900, 600)
   world
 }

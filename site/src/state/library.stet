@@ -5,7 +5,7 @@ import widgets/dialog
 import widgets/toasts
 import /site/src/drawing/lettering { usual_size }
 import /site/src/drawing/picture { picture }
-import /site/src/rules/samples { blank_world, ember_coast, random_world }
+import /site/src/rules/samples { blank_world, random_world, sample_world }
 import /site/src/rules/world { World }
 import ./atlas
 import ./hand
@@ -20,7 +20,7 @@ const largest_file = 2_000_000
 
 pub fn start_blank() { start_with(blank_world()) }
 pub fn start_random() { start_with(random_world(Random.below(1_000_000_000))) }
-pub fn start_sample() { start_with(ember_coast()) }
+pub fn start_sample() { start_with(sample_world()) }
 
 // The last world that was started, opened or saved to a file. Nothing is lost by replacing it.
 var spare: World? = none
@@ -28,7 +28,7 @@ var spare: World? = none
 action start_with(world: World) {
   queue if running
 
-  has_work = @spare != atlas.world and atlas.world != ember_coast()
+  has_work = @spare != atlas.world and atlas.world != sample_world()
   if has_work and not await may_replace() { return }
   atlas.replace_world(world)
   @spare = atlas.world

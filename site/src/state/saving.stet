@@ -3,13 +3,13 @@ import page { Storage }
 import router
 import storage
 import /site/src/rules/keeping { has_outdated_trades, up_to_date }
-import /site/src/rules/samples { ember_coast }
+import /site/src/rules/samples { sample_world }
 import /site/src/rules/world { World }
 import ./dropped_trades
 import ./history
 
 // Undo would erase another tab's work, so that ends the history.
-live saved = storage.slot("world", ember_coast(), on.outside_change: history.clear())
+live saved = storage.slot("world", sample_world(), on.outside_change: history.clear())
 
 pub live world = up_to_date(@saved.value)
 pub live is_first_visit = @saved.found is none

@@ -167,7 +167,7 @@ test "a height that has been typed past its comma goes by all of its text" {
 }
 
 // South African English has a decimal comma.
-test "in other browsers, a comma means what it did" {
+test "a comma in a height is read by the browser's language" {
   set_time_limit(120s)
   (language, height) = each(("en-GB", "25000"), ("en-ZA", "25"), ("de", "1.8"), ("ja", "1.8"))
   tab = open_blank_tab()
@@ -247,7 +247,7 @@ test "after Undo, Redo or a new world, each field shows the world's own number" 
   for field in numbers { expect tab.value(field) == saved_entry(tab, field) }
 }
 
-test "the sentence can be seen, moves nothing, and goes once it no longer applies" {
+test "a bad entry's sentence can be seen, moves nothing, and goes once it no longer applies" {
   set_time_limit(120s)
   tab = open_page()
   tab.resize(1400, 900)
@@ -314,7 +314,7 @@ test "no remark moves the table, in a window of any width" {
   }
 }
 
-test "nor does the remark of a province that has eight large pieces" {
+test "the remark of a province that has eight large pieces doesn't move the table" {
   var world = chain_world()
   world.total = 1500
   _ = world.add_province("Unpainted")

@@ -4,7 +4,7 @@ import /site/src/helpers {
   open_page, pick, points_in, summary,
 }
 import /site/src/rules/point { Point }
-import /site/src/rules/samples { ember_coast }
+import /site/src/rules/samples { sample_world }
 import /site/src/rules/world { World }
 import /site/src/rules/worlds { sample_targets }
 
@@ -39,7 +39,7 @@ test "at any point in the trading, the table and the labels agree with the hexag
     == "The map has {tab.count(css(".column"))} hexagons, and {off_target} provinces are off target."
 }
 
-test "once the trades are over, the first world is on target and has kept its borders" {
+test "once the trades are over, the sample is on target and has kept its borders" {
   tab = open_page()
   tab.click("Traded")
   expect column(tab, 5) == sample_targets.map(it => "{it}") and column(tab, 6).all(it => it == "0")
@@ -129,7 +129,7 @@ test "a long name doesn't push the differences out of the panel" {
   expect is_within(tab.bounding_box(css(".ledger .above")), tab.bounding_box(css(".ledger")))
 }
 
-test "nor do the longest names and numbers, in a window of any width" {
+test "the longest names and numbers leave the differences in view, in a window of any width" {
   set_time_limit(120s)
   var world = crowded_world(:top_left)
   world.total = 1500
@@ -178,7 +178,7 @@ test "a new province's row is in sight, and so is that of one that's picked on t
 
 // The sample, with ten more rows than it has painted provinces.
 fn long_table() -> World {
-  var world = ember_coast()
+  var world = sample_world()
   for _ in 0..10 { _ = world.add_province("Marsh") }
   world.total = 100
   world

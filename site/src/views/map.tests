@@ -183,7 +183,7 @@ test "every label is on its province or points to it, from the cracking on, and 
   if position < 200 { expect tab.count(css(".leader")) == 0 } else { expect_labels_tied(tab) }
 }
 
-test "so is every label on the raised map, whichever way it's turned" {
+test "every label is on its province or points to it, however the raised map is turned" {
   set_time_limit(120s)
   tab = open_page()
   enter(tab, "Hexagons in all", "200")
@@ -192,7 +192,7 @@ test "so is every label on the raised map, whichever way it's turned" {
   expect_labels_tied(tab)
 }
 
-test "and every label of a crowd in a corner, at either size" {
+test "every label of a crowd in a corner is on its province or points to it, at either size" {
   set_time_limit(120s)
   (corner, width) = each((MapCorner.top_left, 1400), (MapCorner.bottom_right, 560))
   tab = open_page(world: crowded_world(corner))

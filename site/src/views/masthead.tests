@@ -3,7 +3,7 @@ import test_tabs { css, open_tab }
 import /site/src/helpers {
   add_far_eastern_marches, column, enter, messages, open_file, open_page, pick,
 }
-import /site/src/rules/samples { ember_coast }
+import /site/src/rules/samples { sample_world }
 
 with test_tabs
 
@@ -29,7 +29,7 @@ test "a world that's saved to a file opens as it was" {
   expect tab.attribute(css(".land[data-province='1']"), "d") == shape
 }
 
-test "a world that has no provinces yet opens too" {
+test "a world that has no provinces yet opens from its file" {
   tab = open_tab("/")
   pick(tab, "Blank sea")
   tab.click("Remove Province 1")
@@ -40,7 +40,7 @@ test "a world that has no provinces yet opens too" {
   expect tab.value("Height shows") == "Dragons"
 }
 
-test "another kind of file is refused, and the world is kept" {
+test "a file that isn't a world is refused, and the world is kept" {
   tab = open_tab("/")
   open_file(tab, each("shopping", `{"eggs": 6}`))
   expect tab.is_visible("That file has no world in it that this page can open.")
@@ -57,7 +57,7 @@ test "the picture has every hexagon, and names can't break it" {
   expect picture.contains(">Salt &amp; &lt;Smoke&gt;</tspan></text>")
 }
 
-test "nor can a control character that was pasted into a name" {
+test "a control character that was pasted into a name can't break the picture" {
   tab = open_page()
   tab.type("Name", "")
   tab.paste("Name", "Salt\u{b}Marsh")
@@ -95,7 +95,7 @@ test "the last 100 changes can be undone, and Ctrl+Shift+Z on the map redoes one
 
 test "a file of 2,000,000 bytes opens, and one that's a byte longer is refused" {
   set_time_limit(120s)
-  var world = ember_coast()
+  var world = sample_world()
   world.total = 200
   (tab, text) = (open_page(), json.encode(world))
   for (size, total) in [(2_000_001, "600"), (2_000_000, "200")] {

@@ -1,14 +1,14 @@
 import test_tabs { BrowserTab, css }
 import /site/src/helpers { column, drag_on_map, enter, hexagon_at, hexagons_of, open_page, summary }
 import /site/src/rules/board { Refusal, Trade }
-import /site/src/rules/samples { ember_coast }
+import /site/src/rules/samples { sample_world }
 import /site/src/rules/worlds { cooled }
 
 with test_tabs
 
-// Finds one of the giver's hexagons in the first world whose trade would end in this way.
+// Finds one of the giver's hexagons in the sample whose trade would end in this way.
 fn cell_for(giver: Int, taker: Int, wanted: Refusal?) -> Size {
-  settled = cooled(ember_coast()).settled
+  settled = cooled(sample_world()).settled
   for cell, owner in settled.owners() {
     if owner != giver { continue }
     var board = copy settled, refusal: Refusal? = none
@@ -77,9 +77,9 @@ test "with Look, a click selects a province and trades nothing" {
   expect tab.value("Name") == "Barleyvale" and tab.is_disabled("Undo")
 }
 
-// The first world, as a file might have it.
+// The sample, as a file might have it.
 fn open_with_trades(trades: [Trade]) -> BrowserTab {
-  var world = ember_coast()
+  var world = sample_world()
   world.trades = trades
   tab = open_page(world: world)
   tab.click("Traded")
