@@ -1,6 +1,6 @@
 import colors
 import test_tabs { BrowserTab, css, open_tab, role, wait }
-import ./helpers { drag_on_map, enter, hexagons_of, land_area, open_page, points_in }
+import ./helpers { column_height, drag_on_map, enter, hexagons_of, land_area, open_page }
 import ./rules/worlds { sample_targets }
 
 with test_tabs
@@ -43,15 +43,6 @@ test "the trades give each province as many hexagons as its people are due" {
   tab.click("Traded")
   for i, target in sample_targets { expect hexagons_of(tab, i + 1) == target }
   expect tab.count(css(".column")) == 600 and tab.count(css(".land")) == 0
-}
-
-// How far a province's first wall drops from its top.
-fn column_height(tab: BrowserTab, id: Int) -> F64 {
-  wall = css(
-    ".column[data-province='{id}']:nth-last-child(1 of [data-province='{id}']) .wall:first-child"
-  )
-  points = points_in(tab.attribute(wall, "d") else "")
-  points[3].y - points[0].y
 }
 
 test "columns are as tall as their harvests" {

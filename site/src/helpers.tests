@@ -65,6 +65,15 @@ pub fn hexagons_of(tab: BrowserTab, id: Int) -> Int {
   tab.count(css(".column[data-province='{id}']"))
 }
 
+// How far a province's first wall drops from its top.
+pub fn column_height(tab: BrowserTab, id: Int) -> F64 {
+  wall = css(
+    ".column[data-province='{id}']:nth-last-child(1 of [data-province='{id}']) .wall:first-child"
+  )
+  points = points_in(tab.attribute(wall, "d") else "")
+  points[3].y - points[0].y
+}
+
 // A target to click or tap.
 pub fn hexagon_at(cell: Int) -> Text { css(".column[data-cell='{cell}'] .top") }
 
