@@ -55,7 +55,7 @@ pub fn make_last_cut(edit market: Market, painted: [Piece], targets: [Size]) {
       edit market,
       piece,
       it => total_gap(it.board, targets),
-      (edit trial) => { finish(edit trial, targets) },
+      (edit trial) => finish(edit trial, targets),
     )
   }
 }
